@@ -1,0 +1,59 @@
+// One day's opening hours. Times are counted from the midnight that began the day, and go on past
+// the next one, so 1 am on Friday night is minute 1,500 of Friday. That's how hours after midnight
+// stay with the day on which the store opened.
+import json { Json }
+
+pub const hour = 60
+pub const whole_day = 24 * hour
+
+// What a clock shows, in minutes after midnight.
+pub type ClockTime = Int where 0 <= it < whole_day
+
+// A time in a trading day, which may run into the next morning.
+pub type Minute = Int where 0 <= it <= 2 * whole_day
+
+pub data Span { opens: Minute, closes: Minute } where opens < closes and closes - opens <= whole_day
+
+pub type Hours = closed | open(Span)
+pub Hours is Json
+
+pub fn clock_time(minute: Minute) -> ClockTime { minute % whole_day }
+
+// The hours on a sign. A closing time that isn't after the opening time is on the next morning.
+pub fn Hours.between(opens: ClockTime, closes: ClockTime) -> Hours {
+  claim result is :open(span) and span.opens == opens and clock_time(span.closes) == closes
+
+  :open(Span { opens, closes: if closes > opens { closes } else { closes + whole_day } })
+}
+
+// Returns none if no day can have these hours.
+pub fn Hours.spanning(opens: Int, closes: Int) -> Hours? {
+  if not (0 <= opens < closes <= min(opens + whole_day, 2 * whole_day)) { return none }
+  Hours.open(Span { opens, closes })
+}
+
+// A store is open in the minute that it opens, and shut in the minute that it closes.
+pub fn Hours.covers(self, minute: Int) -> Bool {
+  self is :open(span) and span.opens <= minute < span.closes
+}
+
+// The part of these hours that's inside the other's.
+pub fn Hours.within(self, outer: Hours) -> Hours {
+  claim every minute: Int {
+    result.covers(minute) == (@covers(minute) and outer.covers(minute))
+  }
+
+  claim if outer is :closed { result is :closed }
+
+  (:open(own), :open(limit)) = (self, outer) else return :closed
+  Hours.spanning(max(own.opens, limit.opens), min(own.closes, limit.closes)) else :closed
+}
+
+expect Hours.between(18 * hour, 2 * hour).covers(25 * hour)
+expect not Hours.between(18 * hour, 2 * hour).covers(1 * hour)
+expect Hours.between(0, 0) == :open(Span { opens: 0, closes: whole_day })
+
+expect Hours.between(9 * hour, 21 * hour).within(Hours.between(10 * hour, 1 * hour))
+  == Hours.between(10 * hour, 21 * hour)
+
+expect Hours.between(6 * hour, 9 * hour).within(Hours.between(9 * hour, 17 * hour)) == :closed
