@@ -1,0 +1,118 @@
+// A store and the counters inside it, such as a pharmacy.
+import json { Json }
+import ./calendar { Day }
+import ./hours { ClockTime, Hours, Minute, hour, whole_day }
+import ./schedule { Change, Layer, Schedule }
+
+// A store, or one of its counters.
+pub data Place { store: Text, counter: Text? = none }
+pub Place is Json
+
+pub fn Place.name(self) -> Text {
+  if @counter is some(counter) { "{@store} · {counter}" } else { @store }
+}
+
+pub fn Place.whole_store(self) -> Place { Place { store: @store } }
+
+// A counter keeps its own schedule, so it gets its full hours back when the store's do.
+pub data Store { schedule: Schedule, counters: Map<Text, Schedule> = Map() }
+pub Store is Json
+
+pub fn Store.has(self, counter: Text?) -> Bool { @counters.has(counter else return true) }
+
+// A place's own schedule. For a counter, that isn't yet cut to fit the store's.
+pub fn Store.schedule_of(self, counter: Text?) -> read Schedule {
+  name = counter else return @schedule
+  @counters.get(name) else panic("the store has no such counter")
+}
+
+// The hours that the store finder shows.
+pub fn Store.shown(self, counter: Text?, day: Day, top: Layer = :day) -> Hours {
+  // A counter is shown open just when its own schedule and the store's both say so.
+  claim every minute: Int {
+    result.covers(minute)
+      == (@schedule_of(counter).hours_on(day, top: top).covers(minute)
+        and @schedule.hours_on(day, top: top).covers(minute))
+  }
+
+  @schedule_of(counter).hours_on(day, top: top).within(@schedule.hours_on(day, top: top))
+}
+
+// The trading day that's under way at a time on the calendar, or none while the place is shut.
+pub fn Store.open_for(self, counter: Text?, date: Day, time: ClockTime) -> Day? {
+  // Hours after midnight belong to the day that the store opened, whatever the next day's are.
+  claim if @shown(counter, date - 1).covers(time + whole_day) { result == date - 1 }
+  claim (result is not none)
+    == (@shown(counter, date).covers(time) or @shown(counter, date - 1).covers(time + whole_day))
+
+  if @shown(counter, date - 1).covers(time + whole_day) { return date - 1 }
+  if @shown(counter, date).covers(time) { date } else { none }
+}
+
+pub proof fn no_counter_is_open_in_a_closed_store(
+  store: Store,
+  counter: Text,
+  date: Day,
+  time: ClockTime,
+) {
+  require store.counters.has(counter) and date > 0
+  claim if store.open_for(counter, date, time) is not none {
+    store.open_for(none, date, time) is not none
+  }
+}
+
+// Nearly every store is shut at 4 am, so that's where one trading day usually gives way to the
+// next.
+const usual_turnover = 4 * hour
+
+// Says which trading day something that happened at the store belongs to, such as a sale. The store
+// may not have kept to its hours, so this has an answer for any time.
+pub fn Store.trading_time(self, date: Day, time: ClockTime) -> (Day, Minute) {
+  spec is_last_night = @schedule.hours_on(date - 1).covers(time + whole_day)
+  claim result == (date, time) or result == (date - 1, time + whole_day)
+  claim if is_last_night { result.0 == date - 1 }
+  claim if @schedule.hours_on(date).covers(time) and not is_last_night { result.0 == date }
+
+  (last_night, today) = (@schedule.hours_on(date - 1), @schedule.hours_on(date))
+  is_early = last_night.covers(time + whole_day)
+    or (not today.covers(time) and time < turnover(last_night, today))
+  if is_early { (date - 1, time + whole_day) } else { (date, time) }
+}
+
+// If the store is open near 4 am, the day turns over in the middle of the time that it's shut.
+fn turnover(last_night: Hours, today: Hours) -> Int {
+  closed_at = if last_night is :open(span) { max(span.closes - whole_day, 0) } else { 0 }
+  opens_at = if today is :open(span) { span.opens } else { whole_day }
+  if closed_at + hour <= usual_turnover <= opens_at - hour { return usual_turnover }
+  (closed_at + opens_at) / 2
+}
+
+pub fn Store.add(edit self, counter: Text?, take change: Change) {
+  // A one-day change never alters another day, for the store or for any of its counters.
+  claim if change.scope is :once(only) {
+    every day: Day {
+      every place: Text? {
+        if day != only and (old self).has(place) {
+          @shown(place, day) == (old self).shown(place, day)
+        }
+      }
+    }
+  }
+
+  claim if counter is not none { @schedule == old @schedule }
+
+  name = counter else return @schedule.add(change)
+  edit own = @counters.get(name) else panic("the store has no such counter")
+  own.add(change)
+}
+
+pub fn Store.with_change(self, counter: Text?, change: Change) -> Store {
+  var changed = self
+  changed.add(counter, change)
+  changed
+}
+
+// The store itself, and then its counters.
+pub fn Store.places(self, name: Str) -> List<Place> {
+  [Place { store: name }] + @counters.keys().map(counter => Place { store: name, counter })
+}

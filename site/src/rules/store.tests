@@ -1,0 +1,42 @@
+import ./fixtures { change, daily, on, open }
+
+fn with_pharmacy(store_hours: Hours, pharmacy_hours: Hours) -> Store {
+  var store = Store { schedule: daily(store_hours) }
+  store.counters["Pharmacy"] = daily(pharmacy_hours)
+  store
+}
+
+test "a counter closes with its store, and gets its own hours back afterward" {
+  var store = with_pharmacy(open(8, 22), open(9, 21))
+  store.add(none, change(:once(on("2026-12-24")), open(8, 16)))
+  store.add(none, change(:once(on("2026-12-25")), :closed))
+  store.add("Pharmacy", change(:once(on("2026-12-25")), open(10, 14)))
+  expect store.shown("Pharmacy", on("2026-12-24")) == open(9, 16)
+  expect store.shown("Pharmacy", on("2026-12-25")) == :closed
+  expect store.shown("Pharmacy", on("2026-12-26")) == open(9, 21)
+}
+
+test "closing on Saturday doesn't cut Friday night short" {
+  (friday, saturday) = (on("2027-01-08"), on("2027-01-09"))
+  var store = with_pharmacy(open(18, 2), open(18, 1))
+  store.add(none, change(:once(saturday), :closed))
+  expect store.open_for(none, saturday, 90) == friday
+  expect store.open_for("Pharmacy", saturday, 90) is none
+  expect store.open_for(none, saturday, 120) is none
+  expect store.open_for(none, saturday + 1, 90) is none
+}
+
+test "a sale in the small hours belongs to the night before, even after closing time" {
+  saturday = on("2027-01-09")
+  store = Store { schedule: daily(open(8, 22)) }
+  expect store.trading_time(saturday, 3 * hour + 59) == (saturday - 1, 27 * hour + 59)
+  expect store.trading_time(saturday, 4 * hour) == (saturday, 4 * hour)
+}
+
+test "the day turns over later for a store that's open all night, and earlier for a bakery" {
+  saturday = on("2027-01-09")
+  expect Store { schedule: daily(open(20, 6)) }.trading_time(saturday, 7 * hour).0 == saturday - 1
+  expect Store { schedule: daily(open(20, 6)) }.trading_time(saturday, 19 * hour).0 == saturday
+  expect Store { schedule: daily(open(4, 14)) }.trading_time(saturday, 3 * hour).0 == saturday
+  expect Store { schedule: daily(open(0, 0)) }.trading_time(saturday, 1).0 == saturday
+}
