@@ -5,6 +5,9 @@ import time
 // A count of days from January 1, 1970.
 pub type Day = time.DayNumber
 
+// December 31, 9999.
+pub const last_day = 2_932_896
+
 pub table Weekday | short: Str | long: Str {
   monday          | "Mon"      | "Monday"
   tuesday         | "Tue"      | "Tuesday"
@@ -30,6 +33,13 @@ pub fn monday_of(day: Day) -> Day { day - week_index(day) }
 // The first such weekday that isn't before `day`.
 pub fn next_on(weekday: Weekday, day: Day) -> Day {
   day + (Int(weekday) - week_index(day)).floor_mod(7)
+}
+
+// It's empty if `last` is before `first`.
+pub fn days_through(first: Day, last: Day) -> List<Day> {
+  var days = List<Day>()
+  for day in first..=last { days.push(day) }
+  days
 }
 
 pub fn date_of(day: Day) -> time.Date { time.Date.from_day_number(day) }

@@ -1,8 +1,10 @@
 // Short ways to write dates, hours and changes in tests.
 import time
+import ./adjustment { Adjustment, Times }
 import ./calendar { Day, Weekday }
 import ./hours { Hours, hour }
 import ./schedule { Change, Range, Schedule, Scope }
+import ./store { Place, Store }
 
 pub fn on(date: Str) -> Day {
   (time.Date.parse(date) else panic("not a date")).day_number()
@@ -19,4 +21,23 @@ pub fn change(scope: Scope, hours: Hours, weekdays: [Weekday] = Weekday.all) -> 
   var week: [Hours?; 7] = [none; 7]
   for weekday in weekdays { week[Int(weekday)] = hours }
   Change { scope, week }
+}
+
+pub fn opens_at(time: Int) -> Adjustment { :times(Times { opens: time * hour }) }
+
+pub fn closes_at(time: Int) -> Adjustment { :times(Times { closes: time * hour }) }
+
+pub fn open_for(opens: Int, closes: Int) -> Adjustment {
+  :times(Times { opens: opens * hour, closes: closes * hour })
+}
+
+pub const workdays: List<Weekday> = [:monday, :tuesday, :wednesday, :thursday, :friday]
+pub const mill = Place { store: "Mill" }
+pub const pharmacy = Place { store: "Mill", counter: "Pharmacy" }
+
+// It's open from 8 to 21 every day, and its pharmacy from 9 to 20.
+pub fn mill_store() -> Store {
+  var store = Store { schedule: daily(open(8, 21)) }
+  store.counters["Pharmacy"] = daily(open(9, 20))
+  store
 }

@@ -1,6 +1,6 @@
 // The published hours of one store or counter: a week, and the changes that have been made to it.
 import json { Json }
-import ./calendar { Day, week_index }
+import ./calendar { Day, days_through, week_index }
 import ./hours { Hours }
 
 // A later layer outranks an earlier one. Seasons and single days are the dated exceptions.
@@ -41,6 +41,9 @@ pub fn Scope.has(self, day: Day) -> Bool {
     :onward(first) => first <= day
   }
 }
+
+// A schedule that goes on for good is known by its first week.
+pub fn Scope.days(self) -> List<Day> { days_through(@first(), @last() else (@first() + 6)) }
 
 // `week` starts on Monday, and has none for each weekday that's left alone.
 pub data Change { id: Int = 0, scope: Scope, week: [Hours?; 7] }

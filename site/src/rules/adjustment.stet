@@ -1,0 +1,51 @@
+// What's different about a day's hours, such as "closes at 7 pm", whatever time the day opens.
+import json { Json }
+import ./hours { ClockTime, Hours, clock_time, hour, whole_day }
+
+// A time that's none stays as it is.
+pub data Times { opens: ClockTime? = none, closes: ClockTime? = none }
+  where opens is not none or closes is not none
+
+pub type Adjustment = closed | times(Times)
+pub Adjustment is Json
+
+// "Closes at 2 am" means tomorrow, but "closes at 10 am" on a day that opens at 11 is a mistake.
+const latest_night = 8 * hour
+
+// Returns none if there's nothing to change.
+pub fn Adjustment.between(before: Hours, after: Hours) -> Adjustment? {
+  if before == after { return none }
+  :open(wanted) = after else return Adjustment.closed
+  (opens, closes) = (clock_time(wanted.opens), clock_time(wanted.closes))
+  if before is :open(span) {
+    if span.opens == wanted.opens { return Adjustment.times(Times { closes }) }
+    if span.closes == wanted.closes { return Adjustment.times(Times { opens }) }
+  }
+
+  Adjustment.times(Times { opens, closes })
+}
+
+// Returns none where it makes no sense, as a closing time by itself doesn't on a closed day.
+pub fn Adjustment.applied_to(self, hours: Hours) -> Hours? {
+  claim if result is some(adjusted) { @matches(adjusted) }
+
+  :times(times) = self else return Hours.closed
+  if times.opens is some(opens) and times.closes is some(closes) {
+    return Hours.between(opens, closes)
+  }
+
+  :open(span) = hours else return none
+  midnight = if span.opens >= whole_day { whole_day } else { 0 }
+  if times.opens is some(opens) { return Hours.spanning(midnight + opens, span.closes) }
+  closes = try times.closes
+  if midnight + closes > span.opens { return Hours.spanning(span.opens, midnight + closes) }
+  if closes <= latest_night { Hours.spanning(span.opens, whole_day + closes) } else { none }
+}
+
+// Whether the hours already say this.
+pub fn Adjustment.matches(self, hours: Hours) -> Bool {
+  :times(times) = self else return hours is :closed
+  :open(span) = hours else return false
+  (times.opens is none or times.opens == clock_time(span.opens))
+    and (times.closes is none or times.closes == clock_time(span.closes))
+}

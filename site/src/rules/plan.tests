@@ -1,0 +1,42 @@
+import ./fixtures {
+  change, closes_at, mill, mill_store, on, open, open_for, pharmacy, range, workdays,
+}
+
+test "a range changes only its weekdays, and only the time that it names" {
+  var store = mill_store()
+  store.add(none, change(range("2027-01-18", "2027-01-24"), open(6, 23)))
+  scope = range("2027-01-05", "2027-01-28")
+  changed =
+    Plan { place: mill, scope, weekdays: workdays, adjustment: closes_at(19) }.applied_to(store)
+
+  expect changed.shown(none, on("2027-01-04")) == open(8, 21)
+  expect changed.shown(none, on("2027-01-05")) == open(8, 19)
+  expect changed.shown(none, on("2027-01-09")) == open(8, 21)
+  expect changed.shown(none, on("2027-01-19")) == open(6, 19)
+  expect changed.shown(none, on("2027-01-23")) == open(6, 23)
+  expect changed.shown(none, on("2027-01-28")) == open(8, 19)
+  expect changed.shown(none, on("2027-01-29")) == open(8, 21)
+}
+
+test "a new weekly schedule doesn't take its opening time from a holiday in its first week" {
+  var store = mill_store()
+  store.add(none, change(:once(on("2027-01-04")), open(12, 16)))
+  plan = Plan {
+    place: mill,
+    scope: :onward(on("2027-01-04")),
+    weekdays: workdays,
+    adjustment: closes_at(19),
+  }
+
+  expect plan.applied_to(store).shown(none, on("2027-01-04")) == open(12, 16)
+  expect plan.applied_to(store).shown(none, on("2027-01-11")) == open(8, 19)
+}
+
+test "a counter that opens after midnight does so on the night that its store opened" {
+  friday = on("2027-01-08")
+  store = mill_store().with_change(none, change(:once(friday), open(18, 3)))
+  changed =
+    Plan { place: pharmacy, scope: :once(friday), adjustment: open_for(1, 2) }.applied_to(store)
+  expect changed.open_for("Pharmacy", friday + 1, 90) == friday
+  expect changed.open_for("Pharmacy", friday, 90) is none
+}

@@ -1,0 +1,48 @@
+// Turns hours that are given day by day into a few changes that repeat by the week.
+import ./calendar { Day, last_day, week_index }
+import ./hours { Hours }
+import ./schedule { Change, Range }
+
+// `wanted` has an item for each day from `first` on, which is none for a day to leave alone.
+pub fn as_ranges(first: Day, wanted: [Hours?]) -> List<Change> {
+  require first + wanted.size <= last_day
+  tested claim every at in 0..wanted.size {
+    result.filter_map(change => change.hours_on(first + at)).first() == wanted[at]
+  }
+
+  var ranges = List<Change>(), start = 0
+  while start < wanted.size {
+    if wanted[start] is none {
+      start += 1
+      continue
+    }
+
+    size = run_size(wanted[start..])
+    var week: [Hours?; 7] = [none; 7]
+    for at in start..start + min(size, 7) { week[week_index(first + at)] = wanted[at] }
+    ranges.push(Change {
+      scope: :range(Range { first: first + start, last: first + start + size - 1 }),
+      week,
+    })
+
+    start += size
+  }
+
+  ranges
+}
+
+// How long each day goes on being like the one a week before, up to the last that has hours.
+fn run_size(wanted: [Hours?]) -> Size {
+  var size = 1
+  for at in 1..wanted.size {
+    if at >= 7 and wanted[at] != wanted[at - 7] { break }
+    if wanted[at] is not none { size = at + 1 }
+  }
+
+  size
+}
+
+test "ten closed Sundays are one range, from the first to the last" {
+  wanted = List.filled_by(70, at => if week_index(at) == 6 { some(Hours.closed) } else { none })
+  expect as_ranges(0, wanted).map(change => change.scope) == [:range(Range { first: 3, last: 66 })]
+}
