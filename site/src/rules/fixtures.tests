@@ -3,6 +3,7 @@ import time
 import ./adjustment { Adjustment, Times }
 import ./calendar { Day, Weekday }
 import ./hours { Hours, hour }
+import ./report { Report, Statement }
 import ./schedule { Change, Range, Schedule, Scope }
 import ./store { Place, Store }
 
@@ -40,4 +41,8 @@ pub fn mill_store() -> Store {
   var store = Store { schedule: daily(open(8, 21)) }
   store.counters["Pharmacy"] = daily(open(9, 20))
   store
+}
+
+pub fn report(place: Place, date: Str, says: Statement) -> Report {
+  Report { place, scope: :once(on(date)), says, received: on(date) }
 }

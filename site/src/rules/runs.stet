@@ -6,8 +6,13 @@ import ./schedule { Change, Range }
 // `wanted` has an item for each day from `first` on, which is none for a day to leave alone.
 pub fn as_ranges(first: Day, wanted: [Hours?]) -> List<Change> {
   require first + wanted.size <= last_day
+
+  // A day is in some range if it has hours, and no range gives it any others.
   tested claim every at in 0..wanted.size {
-    result.filter_map(change => change.hours_on(first + at)).first() == wanted[at]
+    (wanted[at] is none or any change in result { change.hours_on(first + at) == wanted[at] })
+      and every change in result {
+        change.hours_on(first + at) is none or change.hours_on(first + at) == wanted[at]
+      }
   }
 
   var ranges = List<Change>(), start = 0
@@ -45,4 +50,13 @@ fn run_size(wanted: [Hours?]) -> Size {
 test "ten closed Sundays are one range, from the first to the last" {
   wanted = List.filled_by(70, at => if week_index(at) == 6 { some(Hours.closed) } else { none })
   expect as_ranges(0, wanted).map(change => change.scope) == [:range(Range { first: 3, last: 66 })]
+}
+
+test "any mix of days comes back from its ranges" (kinds: List<Bool?>) {
+  wanted =
+    kinds.map(kind => kind.map(is_open => if is_open { Hours.between(0, 60) } else { :closed }))
+  ranges = as_ranges(100, wanted)
+  for at, hours in wanted {
+    expect ranges.filter_map(range => range.hours_on(100 + at)).first() == hours
+  }
 }

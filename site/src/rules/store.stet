@@ -112,6 +112,11 @@ pub fn Store.with_change(self, counter: Text?, change: Change) -> Store {
   changed
 }
 
+pub fn Store.withdraw(edit self, id: Int) {
+  @schedule.changes.retain(change => change.id != id)
+  for _, edit own in @counters { own.changes.retain(change => change.id != id) }
+}
+
 // The store itself, and then its counters.
 pub fn Store.places(self, name: Str) -> List<Place> {
   [Place { store: name }] + @counters.keys().map(counter => Place { store: name, counter })

@@ -1,0 +1,163 @@
+// The editor's desk: every store's published hours, the reports, and what was decided about them.
+import json { Json }
+import ./calendar { Day }
+import ./plan { Plan }
+import ./report { Report }
+import ./store { Place, Store }
+
+// A report that was `applied` or `explained` has the id of the amendment that closed it.
+pub type Status = waiting | applied(Int) | explained(Int) | rejected(Text)
+
+pub data Filed { report: Report, status: Status = :waiting }
+
+// A plan that an editor has published.
+pub data Amendment { plan: Plan, made: Day }
+
+pub type Refusal = gone | already_decided | other_store | alters_nothing | misses_report
+
+// Stores are known by their names, and reports and amendments by ids that are never used again.
+pub type Desk {
+  pub readonly stores: Map<Text, Store> = Map(),
+  pub readonly reports: Map<Int, Filed> = Map(),
+  pub readonly amendments: Map<Int, Amendment> = Map(),
+  next_id: Int = 1,
+}
+  claim every id, _ in @reports { id < @next_id }
+
+pub Desk is Json
+
+pub fn Desk.new(take stores: Map<Text, Store> = Map()) -> Desk { Desk { stores } }
+
+pub fn Desk.store_at(self, place: Place) -> read Store? {
+  store = try @stores.get(place.store)
+  if store.has(place.counter) { store } else { none }
+}
+
+pub fn Desk.file(edit self, take report: Report) -> Int {
+  claim if succeeds { @reports.get(result) == Filed { report } }
+  claim every id, filed in old @reports { @reports.get(id) == filed }
+
+  if @store_at(report.place) is none { fail Refusal.gone }
+  @reports[@next_id] = Filed { report }
+  @next_id += 1
+  @next_id - 1
+}
+
+// Whether `filed` is a waiting report that the plan would explain. `store` is the plan's.
+pub fn is_closed_by(filed: Filed, plan: Plan, store: Store, changed: Store) -> Bool {
+  filed.status is :waiting
+    and filed.report.place.store == plan.place.store
+    and filed.report.is_explained(store, changed)
+}
+
+// Says why a plan can't be published, either by itself or as the answer to a report.
+pub fn Desk.objection(self, plan: Plan, answering: Int?) -> Refusal? {
+  store = @store_at(plan.place) else return :gone
+  changed = plan.applied_to(store)
+  if answering is some(id) {
+    filed = @reports.get(id) else return :gone
+    if filed.status is not :waiting { return :already_decided }
+    if filed.report.place.store != plan.place.store { return :other_store }
+    if not alters(plan, store, changed) { return :alters_nothing }
+    if not bears_on(filed.report, store, changed) { return :misses_report }
+  }
+
+  if alters(plan, store, changed) { none } else { :alters_nothing }
+}
+
+fn alters(plan: Plan, store: Store, changed: Store) -> Bool {
+  (counter, top) = (plan.place.counter, plan.scope.layer())
+  plan.scope.days()
+    .any(day => store.shown(counter, day, top: top) != changed.shown(counter, day, top: top))
+}
+
+// An editor may know better than the report, but has to change a day that it's about.
+fn bears_on(report: Report, store: Store, changed: Store) -> Bool {
+  counter = report.place.counter
+  report.is_explained(store, changed)
+    or report.days().any(day => store.shown(counter, day) != changed.shown(counter, day))
+}
+
+// Returns the amendment's id.
+pub fn Desk.publish(edit self, plan: Plan, answering: Int?, today: Day) -> Int {
+  claim succeeds == ((old self).objection(plan, answering) is none)
+  claim if fails { identical(self, old self) }
+
+  // The plan's store gets the plan, and no other is touched.
+  claim if succeeds and (old @stores).get(plan.place.store) is some(store) {
+    @stores.get(plan.place.store) == plan.applied_to(store, id: result)
+  }
+
+  claim every name, store in old @stores { name == plan.place.store or @stores.get(name) == store }
+
+  // The other reports that it explains are closed, and the rest stay as they were.
+  claim if succeeds and (old @stores).get(plan.place.store) is some(store) {
+    every id, filed in old @reports {
+      @reports.get(id)
+        == if id == answering {
+          Filed { ..filed, status: :applied(result) }
+        } else if is_closed_by(filed, plan, store, plan.applied_to(store, id: result)) {
+          Filed { ..filed, status: :explained(result) }
+        } else {
+          filed
+        }
+    }
+  }
+
+  // Nobody's report is closed unread while the hours still disagree with it.
+  claim every id, filed in old @reports {
+    if id != answering and @reports.get(id) != filed {
+      @stores.get(filed.report.place.store) is some(store) and filed.report.is_met_by(store)
+    }
+  }
+
+  if @objection(plan, answering) is some(refusal) { fail refusal }
+  store = copy @stores.get(plan.place.store) else panic("a missing store is an objection")
+  amendment = @next_id
+  changed = plan.applied_to(store, id: amendment)
+  for id, edit filed in @reports {
+    if id == answering {
+      filed.status = :applied(amendment)
+    } else if is_closed_by(filed, plan, store, changed) {
+      filed.status = :explained(amendment)
+    }
+  }
+
+  @stores[plan.place.store] = changed
+  @amendments[amendment] = Amendment { plan, made: today }
+  @next_id += 1
+  amendment
+}
+
+pub fn Desk.reject(edit self, id: Int, reason: Str) {
+  claim identical(@stores, old @stores)
+  claim every other, filed in old @reports { other == id or @reports.get(other) == filed }
+
+  edit filed = @reports.get(id) else fail Refusal.gone
+  if filed.status is not :waiting { fail Refusal.already_decided }
+  filed.status = :rejected(reason)
+}
+
+// Puts a rejected report back in the queue.
+pub fn Desk.reopen(edit self, id: Int) {
+  edit filed = @reports.get(id) else return
+  if filed.status is :rejected(_) { filed.status = :waiting }
+}
+
+// Takes an amendment out of the hours, and puts the reports that it closed back in the queue.
+pub fn Desk.withdraw(edit self, amendment: Int) {
+  place = copy (@amendments.get(amendment) else return).plan.place
+  @amendments.retain((id, _) => id != amendment)
+  if edit @stores.get(place.store) is some(store) { store.withdraw(amendment) }
+  for _, edit filed in @reports {
+    if filed.amendment() == amendment { filed.status = :waiting }
+  }
+}
+
+// The amendment that closed the report.
+pub fn Filed.amendment(self) -> Int? {
+  match @status {
+    :applied(id) | :explained(id) => id
+    :waiting | :rejected(_) => none
+  }
+}

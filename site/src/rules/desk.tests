@@ -1,0 +1,98 @@
+import ./fixtures { closes_at, mill, mill_store, on, open, pharmacy, range, report, workdays }
+import ./hours { hour }
+
+const today = on("2027-01-09")
+
+const early_tuesday = Plan {
+  place: mill,
+  scope: :once(on("2027-01-05")),
+  adjustment: closes_at(19),
+}
+
+fn desk_with(reports: [Report]) -> Desk {
+  var desk = Desk(stores: Map.of(["Mill", "Quay"], name => (Text(name), mill_store())))
+  for each_report in reports { _ = desk.file(each_report) }
+  desk
+}
+
+fn statuses(desk: Desk) -> List<Status> { desk.reports.values().map(filed => filed.status) }
+
+test "a change closes the reports that it explains, at the store and its counter, and no others" {
+  var desk = desk_with([
+    report(mill, "2027-01-05", :hours(closes_at(19))),
+    report(mill, "2027-01-05", :shut_at(20 * hour)),
+    report(pharmacy, "2027-01-05", :shut_at(19 * hour)),
+    report(mill, "2027-01-05", :shut_at(18 * hour)),
+    report(mill, "2027-01-06", :shut_at(20 * hour)),
+    report(Place { store: "Quay" }, "2027-01-05", :shut_at(20 * hour)),
+    // The hours agreed with this one all along, so the change has explained nothing.
+    report(mill, "2027-01-05", :open_at(12 * hour)),
+  ])
+  id = desk.publish(early_tuesday, 1, today)
+  expect statuses(desk)
+    == [:applied(id), :explained(id), :explained(id), :waiting, :waiting, :waiting, :waiting]
+}
+
+test "a report of a season isn't closed by a change to its first day" {
+  scope = range("2027-01-05", "2027-01-29")
+  season = Report { ..report(mill, "2027-01-05", :hours(closes_at(19))), scope, weekdays: workdays }
+  var desk = desk_with([season])
+  _ = desk.publish(early_tuesday, none, today)
+  expect statuses(desk) == [:waiting]
+
+  // A holiday in the middle keeps its own hours, and doesn't hold the report open.
+  _ = desk.publish(
+    Plan { place: mill, scope: :once(on("2027-01-18")), adjustment: :closed },
+    none,
+    today,
+  )
+  id = desk.publish(Plan { ..early_tuesday, scope, weekdays: workdays }, none, today)
+  expect statuses(desk) == [:explained(id)]
+}
+
+test "a plan that changes nothing, misses the report's day or comes twice is refused" {
+  var desk = desk_with([report(mill, "2027-01-06", :hours(closes_at(19)))])
+  wednesday = Plan { ..early_tuesday, scope: :once(on("2027-01-06")) }
+  expect desk.publish(
+    Plan { ..wednesday, adjustment: closes_at(21) },
+    1,
+    today,
+  ) fails Refusal.alters_nothing
+  expect desk.publish(early_tuesday, 1, today) fails Refusal.misses_report
+  expect desk.publish(
+    Plan { ..wednesday, place: Place { store: "Quay" } },
+    1,
+    today,
+  ) fails Refusal.other_store
+  _ = desk.publish(wednesday, 1, today)
+  expect desk.publish(wednesday, 1, today) fails Refusal.already_decided
+  expect desk.reject(1, "Too late") fails Refusal.already_decided
+}
+
+test "withdrawing a change restores the hours and the reports, and keeps a later change" {
+  var desk = desk_with([
+    report(mill, "2027-01-05", :shut_at(20 * hour)),
+    report(pharmacy, "2027-01-05", :shut_at(19 * hour)),
+    report(mill, "2027-01-06", :hours(:closed)),
+  ])
+  first = desk.publish(early_tuesday, 1, today)
+  second = desk.publish(
+    Plan { place: mill, scope: :once(on("2027-01-06")), adjustment: :closed },
+    3,
+    today,
+  )
+  desk.withdraw(first)
+  desk.withdraw(first)
+  expect statuses(desk) == [:waiting, :waiting, :applied(second)]
+  expect desk.store_at(mill)?.shown(none, on("2027-01-05")) == open(8, 21)
+  expect desk.store_at(mill)?.shown(none, on("2027-01-06")) == :closed
+}
+
+test "a rejected report stays rejected until it's reopened" {
+  var desk = desk_with([report(mill, "2027-01-05", :shut_at(20 * hour))])
+  desk.reject(1, "Wrong store")
+  _ = desk.publish(early_tuesday, none, today)
+  expect statuses(desk) == [:rejected("Wrong store")]
+  desk.reopen(1)
+  expect statuses(desk) == [:waiting]
+}
