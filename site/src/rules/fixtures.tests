@@ -1,9 +1,10 @@
 // Short ways to write dates, hours and changes in tests.
 import time
 import ./adjustment { Adjustment, Times }
-import ./calendar { Day, Weekday }
+import ./calendar { Day, Weekday, days_through }
 import ./hours { Hours, hour }
 import ./report { Report, Statement }
+import ./sales { Sales, Takings, Till }
 import ./schedule { Change, Range, Schedule, Scope }
 import ./store { Place, Store }
 
@@ -45,4 +46,16 @@ pub fn mill_store() -> Store {
 
 pub fn report(place: Place, date: Str, says: Statement) -> Report {
   Report { place, scope: :once(on(date)), says, received: on(date) }
+}
+
+// The sales of a place that kept these hours.
+pub fn takings(kept: Hours) -> Takings {
+  :open(span) = kept else return :nothing
+  :sold(Sales { first: span.opens + 7, last: span.closes - 12 })
+}
+
+// A till for each day of 2026 and the first eight of 2027, at a store that really kept `truth`.
+pub fn till_of(truth: Store, counter: Text? = none) -> Till {
+  days = days_through(on("2026-01-01"), on("2027-01-08"))
+  Map.of(days, day => (day, takings(truth.shown(counter, day))))
 }

@@ -1,0 +1,159 @@
+// Weighs an adjustment against the sales, and finds the run of days that it fits best.
+import ./adjustment { Adjustment }
+import ./calendar { Day, Weekday, days_through, week_index, weekday_of }
+import ./hours { Hours }
+import ./plan { Plan, adjusted }
+import ./report { Report }
+import ./sales { Takings, Till }
+import ./schedule { Layer }
+import ./store { Place, Store }
+
+// What one day says about an adjustment. The weights make a run pay for each day that it would
+// change without a reason, and take three good days to carry it past one that's plainly against it.
+pub table Lean | weight: Int {
+  agrees       | 2
+  reported     | 2
+  untouched    | 0
+  unknown      | -1
+  disagrees    | -4
+}
+
+pub fn compare(takings: Takings?, before: Hours, after: Hours) -> Lean {
+  if before == after { return :untouched }
+  known = takings else return :unknown
+  if known.misfit(after) < known.misfit(before) { return :agrees }
+  if known.misfit(after) > known.misfit(before) { :disagrees } else { :unknown }
+}
+
+// All that's known about one place. `reports` are those that are waiting there.
+pub data Evidence { place: Place, store: read Store, till: read Till, reports: List<Report> }
+
+pub fn Evidence.shown(self, day: Day) -> Hours { @store.shown(@place.counter, day) }
+
+pub fn Evidence.has_own_hours(self, day: Day) -> Bool {
+  @store.schedule_of(@place.counter).layer_on(day) == :day
+}
+
+// Where the sales can't tell, a report of that day counts in their place.
+pub fn Evidence.lean(self, adjustment: Adjustment, day: Day, top: Layer = :day) -> Lean {
+  own = adjusted(@store, @place.counter, day, adjustment, top) else return :untouched
+  after = if @place.counter is none { own } else { own.within(@store.shown(none, day, top: top)) }
+  before = @store.shown(@place.counter, day, top: top)
+  lean = compare(@till.get(day), before, after)
+  if lean != :unknown { return lean }
+  is_reported = @reports.any(report => {
+    report.scope == :once(day) and report.says.fits(after) and not report.says.fits(before)
+  })
+
+  if is_reported { :reported } else { :unknown }
+}
+
+// `agreeing` has the days in it whose sales agree. It `has_ended` if a later one's disagree.
+pub data Run {
+  first: Day,
+  last: Day,
+  weekdays: List<Weekday>,
+  score: Int,
+  agreeing: List<Day> = [],
+  has_ended: Bool = false,
+}
+
+// How far to look on each side of a report.
+const reach = 26 * 7
+
+// The run through `day` with the best score, and of those the one with the fewest days. If it isn't
+// given `weekdays`, it tries every choice of them.
+pub fn Evidence.best_run(
+  self,
+  adjustment: Adjustment,
+  day: Day,
+  weekdays: List<Weekday>? = none,
+  top: Layer = :day,
+) -> Run {
+  // No range or weekly schedule can change a day that has hours of its own.
+  leans = days_through(day - reach, day + reach).map(other => {
+    if other != day and @has_own_hours(other) {
+      Lean.untouched
+    } else {
+      @lean(adjustment, other, top: top)
+    }
+  })
+
+  choices: List<List<Weekday>> = if weekdays is some(given) {
+    [given]
+  } else {
+    weekday_choices(leans, day)
+  }
+
+  var run = choices
+      .map(choice => stretch(leans, day, choice))
+      .min_by(run => (-run.score, run.weekdays.size, run.last - run.first))
+    else panic("there's always a choice")
+
+  for at, lean in leans {
+    other = day - reach + at
+    if other < run.first or not run.weekdays.has(weekday_of(other)) { continue }
+    if other <= run.last and lean == :agrees { run.agreeing.push(other) }
+    if other > run.last and lean == :disagrees { run.has_ended = true }
+  }
+
+  run
+}
+
+// The day's own weekday, with each selection of the others that have anything in their favor.
+fn weekday_choices(leans: [Lean], day: Day) -> List<List<Weekday>> {
+  var is_favored = [false; 7]
+  for at, lean in leans {
+    if lean.weight > 0 { is_favored[week_index(day - reach + at)] = true }
+  }
+
+  var choices: List<List<Weekday>> = [[]]
+  for weekday in Weekday.all {
+    with_it = choices.map(choice => choice + [weekday])
+    if weekday == weekday_of(day) {
+      choices = with_it
+    } else if is_favored[Int(weekday)] {
+      choices.append(with_it)
+    }
+  }
+
+  choices
+}
+
+// Goes as far each way from `day`, which is in the middle of `leans`, as adds the most to the
+// score.
+fn stretch(leans: [Lean], day: Day, weekdays: [Weekday]) -> Run {
+  var run = Run { first: day, last: day, weekdays, score: leans[reach].weight }
+  for direction in [-1, 1] {
+    var total = 0, best = 0
+    for distance in 1..=reach {
+      other = day + direction * distance
+      if weekdays.has(weekday_of(other)) { total += leans[reach + direction * distance].weight }
+      if total <= best { continue }
+      best = total
+      if direction < 0 { run.first = other } else { run.last = other }
+    }
+
+    run.score += best
+  }
+
+  run
+}
+
+// How many days' sales a plan fits better than the published hours do, and how many worse.
+pub data Tally { better: Int = 0, worse: Int = 0 }
+
+pub fn tally(plan: Plan, store: Store, till: Till) -> Tally {
+  (counter, changed) = (plan.place.counter, plan.applied_to(store))
+  var counts = Tally {}
+  for day, takings in till {
+    if not plan.scope.has(day) { continue }
+    match compare(takings, store.shown(counter, day), changed.shown(counter, day)) {
+      :agrees => counts.better += 1
+      :disagrees => counts.worse += 1
+      else => {}
+    }
+  }
+
+  counts
+}

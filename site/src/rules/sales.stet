@@ -1,0 +1,53 @@
+// What the tills say about when a place was really open.
+import json { Json }
+import ./calendar { Day }
+import ./hours { Hours, Minute }
+
+pub data Sales { first: Minute, last: Minute } where first <= last
+
+pub type Takings = nothing | sold(Sales)
+pub Takings is Json
+
+// A day that's missing has no data, which isn't the same as selling nothing.
+pub type Till = Map<Day, Takings>
+
+// The last customer is still served a few minutes after closing.
+pub const grace = 10
+
+// An open store can go this long without a sale, at either end of the day.
+pub const lull = 30
+
+// How badly the hours fit the sales, where 0 is a fit. A sale behind a locked door counts for more
+// than a quiet evening, since only the second can really happen.
+pub fn Takings.misfit(self, hours: Hours) -> Int {
+  match (self, hours) {
+    (:nothing, :closed) => 0
+    (:sold(sales), :open(span)) =>
+      edge_misfit(sales.first - span.opens) + edge_misfit(span.closes - sales.last)
+    else => 5
+  }
+}
+
+fn edge_misfit(minutes_inside: Int) -> Int {
+  if minutes_inside < -grace { 2 } else if minutes_inside > lull { 1 } else { 0 }
+}
+
+pub fn half_hour_before(minute: Int) -> Int { minute.floor_div(30) * 30 }
+
+pub fn half_hour_after(minute: Int) -> Int { minute.ceil_div(30) * 30 }
+
+// The hours that the sales point to. A published time is kept if it fits, and any other is rounded
+// to the half hour. Returns none if no day could have such hours.
+pub fn Takings.suggest(self, published: Hours) -> Hours? {
+  claim if result is some(hours) { @misfit(hours) == 0 }
+  claim if @misfit(published) == 0 { result == published }
+
+  :sold(sales) = self else return Hours.closed
+  var opens = half_hour_before(sales.first + grace), closes = half_hour_after(sales.last - grace)
+  if published is :open(span) {
+    if edge_misfit(sales.first - span.opens) == 0 { opens = span.opens }
+    if edge_misfit(span.closes - sales.last) == 0 { closes = span.closes }
+  }
+
+  Hours.spanning(opens, closes)
+}
