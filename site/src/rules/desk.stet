@@ -33,6 +33,12 @@ pub fn Desk.store_at(self, place: Place) -> read Store? {
   if store.has(place.counter) { store } else { none }
 }
 
+pub fn Desk.waiting_at(self, place: Place) -> List<Report> {
+  @reports.values()
+    .filter(filed => filed.status is :waiting and filed.report.place == place)
+    .map(filed => filed.report)
+}
+
 pub fn Desk.file(edit self, take report: Report) -> Int {
   claim if succeeds { @reports.get(result) == Filed { report } }
   claim every id, filed in old @reports { @reports.get(id) == filed }

@@ -100,6 +100,12 @@ pub fn Evidence.best_run(
   run
 }
 
+pub fn Evidence.lone_day(self, adjustment: Adjustment, day: Day) -> Run {
+  lean = @lean(adjustment, day)
+  agreeing: List<Day> = if lean == :agrees { [day] } else { [] }
+  Run { first: day, last: day, weekdays: [weekday_of(day)], score: lean.weight, agreeing }
+}
+
 // The day's own weekday, with each selection of the others that have anything in their favor.
 fn weekday_choices(leans: [Lean], day: Day) -> List<List<Weekday>> {
   var is_favored = [false; 7]

@@ -1,0 +1,96 @@
+// The adjustments that might lie behind a report, and which of them the sales support best.
+import ./adjustment { Adjustment }
+import ./calendar { Day }
+import ./evidence { Evidence, Run }
+import ./hours { Hours }
+import ./plan { Plan }
+import ./report { Report }
+import ./sales { half_hour_before }
+import ./schedule { Scope }
+import ./store { Place }
+
+pub data Candidate { place: Place, adjustment: Adjustment, run: Run }
+
+pub fn Candidate.plan(self, scope: Scope) -> Plan {
+  Plan { place: @place, scope, weekdays: @run.weekdays, adjustment: @adjustment }
+}
+
+// The days whose sales may suggest an adjustment, as distances from the report's.
+const neighbors = [0, -7, 7, -1, 1, -14, 14]
+
+// What the report asks for when it's taken by itself. A time at which the door was locked, or open,
+// moves the nearer end of the day just past it.
+pub fn at_face_value(report: Report, own_hours: Hours) -> Adjustment? {
+  wanted = match report.says {
+    :hours(adjustment) => adjustment.applied_to(own_hours)
+    :shut_at(minute) => shut_for(half_hour_before(minute), own_hours)
+    :open_at(minute) => open_for(half_hour_before(minute), own_hours)
+  }
+
+  Adjustment.between(own_hours, try wanted)
+}
+
+fn shut_for(half_hour: Int, hours: Hours) -> Hours? {
+  :open(span) = hours else return none
+  is_morning = half_hour - span.opens < span.closes - half_hour
+  if is_morning {
+    Hours.spanning(half_hour + 30, span.closes) else :closed
+  } else {
+    Hours.spanning(span.opens, half_hour)
+  }
+}
+
+fn open_for(half_hour: Int, hours: Hours) -> Hours? {
+  :open(span) = hours else return none
+  Hours.spanning(min(span.opens, half_hour), max(span.closes, half_hour + 30))
+}
+
+// Each adjustment that the sales suggest on or near `day`.
+fn suggestions(evidence: Evidence, day: Day) -> List<Adjustment> {
+  var found = List<Adjustment>()
+  for distance in neighbors {
+    takings = evidence.till.get(day + distance) else continue
+    shown = evidence.shown(day + distance)
+    kept = takings.suggest(shown) else continue
+    adjustment = Adjustment.between(shown, kept) else continue
+    if not found.has(adjustment) { found.push(adjustment) }
+  }
+
+  found
+}
+
+// Returns none unless it makes the report true on its day, without going against that day's sales.
+fn weigh(evidence: Evidence, report: Report, adjustment: Adjustment) -> Candidate? {
+  (place, day) = (evidence.place, report.day())
+  changed = Plan { place, scope: :once(day), adjustment }.applied_to(evidence.store)
+  if not report.says.fits(changed.shown(report.place.counter, day)) { return none }
+  if evidence.lean(adjustment, day) is :disagrees | :untouched { return none }
+  run = if evidence.has_own_hours(day) {
+    evidence.lone_day(adjustment, day)
+  } else {
+    evidence.best_run(adjustment, day)
+  }
+
+  Candidate { place, adjustment, run }
+}
+
+// The best of what the sales suggest. One odd day nearby isn't enough to say what happened on this.
+pub fn from_sales(evidence: Evidence, report: Report) -> Candidate? {
+  suggestions(evidence, report.day())
+    .filter_map(adjustment => weigh(evidence, report, adjustment))
+    .filter(found => found.run.agreeing.has(report.day()) or found.run.agreeing.size >= 2)
+    .min_by(found => -found.run.score)
+}
+
+// A time that the report gives exactly is used as it's given. Otherwise the sales come first.
+pub fn best(evidence: Evidence, report: Report) -> Candidate? {
+  own_hours = evidence.store.schedule_of(report.place.counter).hours_on(report.day())
+  plain = if at_face_value(report, own_hours) is some(adjustment) {
+    weigh(evidence, report, adjustment)
+  } else {
+    none
+  }
+
+  if report.says is :hours(_) and plain is not none { return plain }
+  if from_sales(evidence, report) is some(found) { found } else { plain }
+}

@@ -1,0 +1,158 @@
+// Works out whether a report describes one day, a season or a new weekly schedule.
+import ./calendar { weekday_of }
+import ./candidates { Candidate }
+import ./desk { Desk }
+import ./evidence { Evidence, Run }
+import ./plan { Plan, adjusted }
+import ./report { Report }
+import ./sales { Till }
+import ./schedule { Range, Scope }
+import ./store { Place }
+
+pub type Finding =
+  | alone                // That day's sales agree, and those of comparable days don't.
+  | unchecked            // There are no sales that could say.
+  | ended                // It went on for a while, and the old hours have come back.
+  | as_last_year(Range)  // It's still going on, and did the same between these dates a year ago.
+  | too_early            // It's still going on, but hasn't yet for long.
+  | under_exception      // It has lasted, but a weekly schedule can't outrank the day's exception.
+  | settled              // It has lasted, and shows no sign of ending.
+  | as_stated            // The report gives its own dates, and the sales don't contradict them.
+  | already_right
+  | contradicted
+  | outside_store  // A counter is said to be open while its store is closed.
+  | needs_times    // It's said to be open on a closed day, and nothing says for how long.
+
+// The smallest change that explains the report and the sales. It has no plan if there's none to
+// make.
+pub data Proposal { finding: Finding, plan: Plan? = none, run: Run? = none }
+
+// Fifty-two weeks, so that a year ago was the same weekday.
+pub const year = 52 * 7
+
+// A pattern has lasted once it's been seen this often, from one week into a third.
+const days_to_settle = 3
+const span_to_settle = 14
+
+pub fn propose(desk: Desk, tills: Map<Place, Till>, report: Report) -> Proposal {
+  store = desk.store_at(report.place) else panic("a report's place is always on the desk")
+  if report.is_met_by(store) { return Proposal { finding: :already_right } }
+
+  no_sales = Till()
+  at_store = Evidence {
+    place: report.place.whole_store(),
+    store,
+    till: tills.get(report.place.whole_store()) else no_sales,
+    reports: desk.waiting_at(report.place.whole_store()),
+  }
+
+  here = Evidence {
+    ..at_store,
+    place: report.place,
+    till: tills.get(report.place) else no_sales,
+    reports: desk.waiting_at(report.place),
+  }
+
+  if as_stated(here, report) is some(proposal) { return proposal }
+
+  // A counter that was shut because its whole store was needs no change of its own.
+  if report.place.counter is not none and candidates.from_sales(at_store, report) is some(found) {
+    return classify(at_store, report, found)
+  }
+
+  classify(here, report, candidates.best(here, report) else return why_not(here, report))
+}
+
+// Takes a report's word for its dates, unless the latest sales in them say otherwise. The sales may
+// show that it began sooner.
+fn as_stated(evidence: Evidence, report: Report) -> Proposal? {
+  :hours(adjustment) = report.says else return none
+  if report.scope is :once(_) { return none }
+  run = evidence.best_run(adjustment, report.day(), weekdays: report.weekdays)
+  last = report.scope.last()
+  is_over = evidence.till.any((day, _) => {
+    day >= run.last
+      and report.scope.has(day)
+      and report.weekdays.has(weekday_of(day))
+      and not evidence.has_own_hours(day)
+      and evidence.lean(adjustment, day) == :disagrees
+  })
+
+  if is_over { return none }
+
+  first = min(run.first, report.scope.first())
+  scope: Scope = if last is some(end) { :range(Range { first, last: end }) } else { :onward(first) }
+  plan = Plan { place: report.place, scope, weekdays: report.weekdays, adjustment }
+  if not report.is_met_by(plan.applied_to(evidence.store)) { return none }
+  Proposal { finding: :as_stated, plan, run }
+}
+
+fn classify(evidence: Evidence, report: Report, found: Candidate) -> Proposal {
+  (finding, scope) = extent(evidence, report, found)
+  Proposal { finding, plan: found.plan(scope), run: found.run }
+}
+
+fn extent(evidence: Evidence, report: Report, found: Candidate) -> (Finding, Scope) {
+  run = found.run
+  if run.first == run.last {
+    return (if run.agreeing.is_empty() { :unchecked } else { :alone }, :once(run.first))
+  }
+
+  so_far = Scope.range(Range { first: run.first, last: run.last })
+  if run.has_ended { return (:ended, so_far) }
+  if last_year(evidence, found) is some(then) {
+    return (:as_last_year(then), :range(Range { first: run.first, last: then.last + year }))
+  }
+
+  if not has_lasted(run) { return (:too_early, so_far) }
+  changed = found.plan(:onward(run.first)).applied_to(evidence.store)
+  if not report.says.fits(changed.shown(report.place.counter, report.day())) {
+    return (:under_exception, so_far)
+  }
+
+  (:settled, :onward(run.first))
+}
+
+fn has_lasted(run: Run) -> Bool {
+  run.agreeing.size >= days_to_settle
+    and run.agreeing[run.agreeing.size - 1] - run.agreeing[0] >= span_to_settle
+}
+
+// The same run a year ago, if there was one and it came to an end. It's set against the weekly
+// schedule, since it may have been published at the time.
+fn last_year(evidence: Evidence, found: Candidate) -> Range? {
+  then = evidence.best_run(
+    found.adjustment,
+    found.run.last - year,
+    weekdays: found.run.weekdays,
+    top: :weekly,
+  )
+  if not then.has_ended or then.agreeing.size < days_to_settle { return none }
+  Range { first: then.first, last: then.last }
+}
+
+fn why_not(evidence: Evidence, report: Report) -> Proposal {
+  (counter, day) = (report.place.counter, report.day())
+  own_hours = evidence.store.schedule_of(counter).hours_on(day)
+  face_value = candidates.at_face_value(report, own_hours)
+  wanted = if face_value is some(adjustment) {
+    adjusted(evidence.store, counter, day, adjustment, :day) else own_hours
+  } else {
+    own_hours
+  }
+
+  store_hours = evidence.store.shown(none, day)
+  if counter is not none
+      and report.says.fits(wanted)
+      and not report.says.fits(wanted.within(store_hours)) {
+    return Proposal { finding: :outside_store }
+  }
+
+  Proposal {
+    finding: if evidence.till.has(day) or face_value is not none {
+      :contradicted
+    } else {
+      :needs_times
+    },
+  }
+}

@@ -1,0 +1,160 @@
+import ./adjustment { Adjustment }
+import ./calendar { Weekday }
+import ./fixtures {
+  change, closes_at, mill, mill_store, on, open, open_for, pharmacy, range, report, till_of,
+  workdays,
+}
+import ./hours { hour }
+import ./schedule { Change }
+import ./store { Store }
+
+// What's proposed for a report, at a store that has really kept its hours with these changes.
+fn proposed(filed: Report, truth: [Change], published: Store = mill_store()) -> Proposal {
+  var real = published
+  for made in truth { real.add(none, made) }
+  var desk = Desk(stores: Map.of([published], store => (Text("Mill"), store)))
+  _ = desk.file(filed)
+  propose(
+    desk,
+    Map.of([mill, pharmacy], place => (place, till_of(real, counter: place.counter))),
+    filed,
+  )
+}
+
+fn early(scope: Scope) -> Change { change(scope, open(8, 19), weekdays: workdays) }
+
+fn outcome(proposal: Proposal) -> (Finding, Scope?) { (proposal.finding, proposal.plan?.scope) }
+
+const locked_out = report(mill, "2027-01-05", :shut_at(20 * hour))
+
+test "one early night is one day, at the time that the sales give" {
+  proposal = proposed(locked_out, [early(locked_out.scope)])
+  expect outcome(proposal) == (:alone, locked_out.scope)
+  expect proposal.plan?.adjustment == closes_at(19)
+}
+
+test "early nights that have stopped are a season" {
+  season = range("2026-12-01", "2027-01-06")
+  expect outcome(proposed(locked_out, [early(season)])) == (:ended, season)
+}
+
+test "early nights become a weekly schedule in their third week" {
+  expect outcome(proposed(locked_out, [early(:onward(on("2026-12-28")))]))
+    == (:too_early, range("2026-12-28", "2027-01-08"))
+  settled = Scope.onward(on("2026-12-25"))
+  expect outcome(proposed(locked_out, [early(settled)])) == (:settled, settled)
+}
+
+test "early nights that came and went last year will end 52 weeks after those did" {
+  proposal = proposed(locked_out, [
+    early(range("2026-01-02", "2026-03-06")), early(:onward(on("2026-11-02"))),
+  ])
+  expect proposal.finding
+    == :as_last_year(Range { first: on("2026-01-02"), last: on("2026-03-06") })
+  expect proposal.plan?.scope == range("2026-11-02", "2027-03-05")
+}
+
+test "last year's season counts even if it was published then" {
+  published = mill_store().with_change(none, early(range("2026-01-02", "2026-03-06")))
+  proposal = proposed(locked_out, [early(:onward(on("2026-11-02")))], published: published)
+  expect proposal.plan?.scope == range("2026-11-02", "2027-03-05")
+}
+
+test "a weekly schedule isn't proposed for a day that an exception would hide it on" {
+  season = change(range("2026-12-01", "2027-01-31"), open(8, 23))
+  truth = [early(range("2026-12-01", "2027-01-31"))]
+  expect outcome(proposed(locked_out, truth, published: mill_store().with_change(none, season)))
+    == (:under_exception, range("2026-12-01", "2027-01-08"))
+  holiday = change(locked_out.scope, open(8, 23))
+  expect outcome(
+    proposed(
+      locked_out,
+      truth + [early(locked_out.scope)],
+      published: mill_store().with_change(none, holiday),
+    )
+  ) == (:alone, locked_out.scope)
+}
+
+test "a report that the sales contradict, or that the hours already agree with, gets no plan" {
+  expect outcome(proposed(locked_out, [])) == (:contradicted, none)
+  expect outcome(proposed(report(mill, "2027-01-05", :hours(:closed)), [])) == (:contradicted, none)
+  expect outcome(proposed(report(mill, "2027-01-05", :open_at(22 * hour)), []))
+    == (:contradicted, none)
+  expect outcome(proposed(report(mill, "2027-01-05", :shut_at(21 * hour)), []))
+    == (:already_right, none)
+}
+
+test "a day with no sales yet rests on the report, and not on a snow day the week before" {
+  tonight = report(mill, "2027-01-09", :shut_at(20 * hour + 10))
+  proposal = proposed(tonight, [change(:once(on("2027-01-02")), :closed)])
+  expect outcome(proposal) == (:unchecked, tonight.scope)
+  expect proposal.plan?.adjustment == closes_at(20)
+}
+
+test "a closed day that's said to be open needs sales to say for how long" {
+  published =
+    mill_store().with_change(none, change(:onward(on("2026-01-01")), :closed, weekdays: [:sunday]))
+  truth = [change(:once(on("2027-01-03")), open(10, 16))]
+  expect proposed(
+    report(mill, "2027-01-03", :open_at(12 * hour)),
+    truth,
+    published: published,
+  ).plan?.adjustment == open_for(10, 16)
+  expect proposed(
+    report(mill, "2027-01-17", :open_at(12 * hour)),
+    truth,
+    published: published,
+  ).finding == :needs_times
+}
+
+test "a counter that was shut with its store is explained by a change to the store" {
+  proposal =
+    proposed(report(pharmacy, "2027-01-05", :shut_at(19 * hour + 30)), [early(locked_out.scope)])
+  expect proposal.plan?.place == mill
+}
+
+test "a counter can't be open after its store has closed" {
+  expect proposed(report(pharmacy, "2027-01-05", :hours(closes_at(22))), []).finding
+    == :outside_store
+}
+
+test "a manager's dates are taken as given, until the sales show otherwise" {
+  stated = Report { ..report(mill, "2027-01-05", :hours(closes_at(19))), weekdays: workdays }
+  (future, past) = (Scope.onward(on("2027-02-01")), Scope.onward(on("2026-12-01")))
+  expect outcome(proposed(Report { ..stated, scope: future }, [])) == (:as_stated, future)
+  expect outcome(proposed(Report { ..stated, scope: past }, [])) == (:contradicted, none)
+  sooner = Scope.onward(on("2026-11-16"))
+  expect outcome(proposed(Report { ..stated, scope: past }, [early(sooner)]))
+    == (:as_stated, sooner)
+  season = range("2026-12-01", "2026-12-18")
+  expect outcome(proposed(Report { ..stated, scope: past }, [early(season)])) == (:ended, season)
+}
+
+type Offset = Int where 0 <= it <= 60
+type Closing = Int where 10 <= it <= 26 and it != 21
+
+test "any change that a store has made and undone is found exactly, from one day of it" (
+  start: Offset,
+  length: Offset,
+  pick: Offset,
+  closing: Closing,
+  weekdays: List<Weekday>,
+) {
+  (first, day) = (on("2026-08-01") + start, on("2026-08-01") + start + min(pick, length))
+  made = change(
+    :range(Range { first, last: first + length }),
+    open(8, closing % 24),
+    weekdays: weekdays + [weekday_of(day)],
+  )
+  filed = Report {
+    ..locked_out,
+    scope: :once(day),
+    says: if closing < 21 { :shut_at(20 * hour + 30) } else { :open_at(21 * hour + 30) },
+  }
+
+  plan = proposed(filed, [made]).plan else panic("there's no plan")
+  (found, real) = (plan.applied_to(mill_store()), mill_store().with_change(none, made))
+  for other in first - 14..first + 200 {
+    expect found.shown(none, other) == real.shown(none, other)
+  }
+}
