@@ -67,7 +67,7 @@ pub fn Evidence.best_run(
   self,
   adjustment: Adjustment,
   day: Day,
-  weekdays: List<Weekday>? = none,
+  weekdays: [Weekday]? = none,
   top: Layer = :day,
 ) -> Run {
   // No range or weekly schedule can change a day that has hours of its own.

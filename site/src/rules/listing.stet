@@ -1,0 +1,96 @@
+// Tidy opening hours: the week as it stands, and only those changes that are still to be felt.
+import ./calendar { Day, Weekday, days_through, week_index }
+import ./hours { Hours }
+import ./runs
+import ./schedule { Change, Schedule }
+import ./store { Store }
+import ./words { hours_text, scope_text, weekdays_text }
+
+const a_year = 366
+
+// A schedule that gives what the store finder shows from today on, with nothing to spare. It's
+// built a layer at a time, and each layer has only what the ones below it get wrong.
+pub fn tidy(store: Store, counter: Text?, today: Day) -> Schedule {
+  claim every day in today..=today + a_year { result.hours_on(day) == store.shown(counter, day) }
+
+  var tidied = Schedule { week: [Hours.closed; 7] }
+  for day in today..today + 7 {
+    tidied.week[week_index(day)] = store.shown(counter, day, top: :weekly)
+  }
+
+  scopes = (store.schedule.changes + store.schedule_of(counter).changes).map(change => change.scope)
+  starts =
+    scopes.filter(scope => scope is :onward(first) and first > today).map(scope => scope.first())
+  for start in starts.sorted() {
+    var week: [Hours?; 7] = [none; 7]
+    for day in start..start + 7 {
+      week[week_index(day)] = correction(tidied, day, store.shown(counter, day, top: :weekly))
+    }
+
+    if week.any(hours => hours is not none) { tidied.add(Change { scope: :onward(start), week }) }
+  }
+
+  horizon: Day = max(scopes.filter_map(scope => scope.last()).max() else today, today + a_year)
+  seasons = days_through(today, horizon)
+    .map(day => correction(tidied, day, store.shown(counter, day, top: :season)))
+  for season in runs.as_ranges(today, seasons) {
+    // A range of one day is left to the layer for single days.
+    if season.scope.last() != season.scope.first() { tidied.add(season) }
+  }
+
+  for day in today..=horizon {
+    invariant every done in today..day { tidied.hours_on(done) == store.shown(counter, done) }
+
+    var week: [Hours?; 7] = [none; 7]
+    week[week_index(day)] = correction(tidied, day, store.shown(counter, day)) else continue
+    tidied.add(Change { scope: :once(day), week })
+  }
+
+  tidied
+}
+
+fn correction(tidied: Schedule, day: Day, hours: Hours) -> Hours? {
+  if tidied.hours_on(day) == hours { none } else { hours }
+}
+
+// Neighboring weekdays that have the same hours.
+pub data Line { weekdays: List<Weekday>, hours: Hours }
+
+pub fn lines_of(week: [Hours?]) -> List<Line> {
+  var lines = List<Line>()
+  for at, weekday in Weekday.all {
+    hours = week[at] else continue
+    if at > 0 and week[at - 1] == hours {
+      lines[lines.size - 1].weekdays.push(weekday)
+    } else {
+      lines.push(Line { weekdays: [weekday], hours })
+    }
+  }
+
+  lines
+}
+
+pub fn Line.text(self) -> Text { "{weekdays_text(@weekdays)} {hours_text(@hours)}" }
+
+// A change in words. `is_exception` is false for a weekly schedule that has yet to begin.
+pub data Notice { dates: Text, hours: Text, is_exception: Bool }
+
+pub data Listing { week: List<Line>, notices: List<Notice> }
+
+pub fn listing(store: Store, counter: Text?, today: Day) -> Listing {
+  tidied = tidy(store, counter, today)
+  notices = tidied.changes.sorted_by(change => change.scope.first()).map(change => Notice {
+    dates: scope_text(change.scope, today),
+    hours: change_text(change),
+    is_exception: change.scope is not :onward(_),
+  })
+
+  Listing { week: lines_of(tidied.week.map(hours => some(hours))), notices }
+}
+
+// The weekdays go without saying if every day has the same hours.
+fn change_text(change: Change) -> Text {
+  days = change.scope.days().map(day => change.hours_on(day))
+  if days[0] is some(hours) and days.all(other => other == hours) { return hours_text(hours) }
+  lines_of(change.week).map(line => line.text()).join("; ")
+}

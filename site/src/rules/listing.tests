@@ -1,0 +1,80 @@
+import ./fixtures { change, mill_store, on, open, range, workdays }
+import ./schedule { Range, Scope }
+
+const today = on("2027-01-09")
+
+fn written(store: Store, counter: Text? = none) -> List<Text> {
+  found = listing(store, counter, today)
+  found.week.map(line => line.text())
+    + found.notices.map(notice => "{notice.dates}: {notice.hours}")
+}
+
+test "changes that are over, or that change nothing, are left out" {
+  var store = mill_store()
+  store.add(none, change(:onward(on("2026-10-01")), open(8, 1), weekdays: [:friday, :saturday]))
+  store.add(none, change(:once(on("2026-12-25")), :closed))
+  store.add(none, change(:once(on("2027-01-12")), open(8, 21)))
+  expect written(store) == ["Mon–Thu 8 am–9 pm", "Fri–Sat 8 am–1 am", "Sun 8 am–9 pm"]
+}
+
+test "a season, a day inside it and a later schedule are listed in order" {
+  var store = mill_store()
+  store.add(none, change(:onward(on("2027-04-01")), :closed, weekdays: [:sunday]))
+  store.add(none, change(:once(on("2027-01-18")), :closed))
+  store.add(none, change(range("2026-11-02", "2027-03-05"), open(8, 19), weekdays: workdays))
+  store.add(none, change(range("2027-03-22", "2027-03-24"), open(6, 23)))
+  expect written(store) == [
+    "Every day 8 am–9 pm",
+    "Jan 11 – Mar 5: Mon–Fri 8 am–7 pm",
+    "Mon, Jan 18: Closed",
+    "Mar 22 – Mar 24: 6 am–11 pm",
+    "From Apr 1: Sun Closed",
+  ]
+
+  // The pharmacy is cut short with its store, and isn't lengthened with it.
+  expect written(store, counter: "Pharmacy") == [
+    "Every day 9 am–8 pm",
+    "Jan 11 – Mar 5: Mon–Fri 9 am–7 pm",
+    "Mon, Jan 18: Closed",
+    "From Apr 1: Sun Closed",
+  ]
+}
+
+type Offset = Int where -10 <= it <= 40
+type Length = Int where 0 <= it <= 30
+type Hour = Int where 0 <= it < 24
+type Extent = once | range(Length) | onward
+
+data Step {
+  is_counter: Bool,
+  start: Offset,
+  extent: Extent,
+  weekdays: List<Weekday>,
+  times: (Hour, Hour)?,
+}
+
+test "the tidy hours are the store finder's on every day, whatever has been changed" (
+  steps: List<Step>,
+) {
+  var store = mill_store()
+  for step in steps {
+    first = today + step.start
+    scope: Scope = match step.extent {
+      :once => :once(first)
+      :range(length) => :range(Range { first, last: first + length })
+      :onward => :onward(first)
+    }
+
+    hours = if step.times is some((opens, closes)) { open(opens, closes) } else { Hours.closed }
+    store.add(
+      if step.is_counter { "Pharmacy" } else { none },
+      change(scope, hours, weekdays: step.weekdays),
+    )
+  }
+
+  (whole, counter) = (tidy(store, none, today), tidy(store, "Pharmacy", today))
+  for day in today..today + 90 {
+    expect whole.hours_on(day) == store.shown(none, day)
+    expect counter.hours_on(day) == store.shown("Pharmacy", day)
+  }
+}
