@@ -72,7 +72,7 @@ pub fn Plan.applied_to(self, store: Store, id: Int = 0) -> Store {
     return store.with_change(@place.counter, Change { ..only, id })
   }
 
-  var changed = store
+  var changed = copy store
   for change in changes { changed.add(@place.counter, Change { ..change, id }) }
   changed
 }

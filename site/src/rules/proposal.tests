@@ -1,4 +1,3 @@
-import ./adjustment { Adjustment }
 import ./calendar { Weekday }
 import ./fixtures {
   change, closes_at, mill, mill_store, on, open, open_for, pharmacy, range, report, till_of,

@@ -107,7 +107,7 @@ pub fn Store.add(edit self, counter: Text?, take change: Change) {
 }
 
 pub fn Store.with_change(self, counter: Text?, change: Change) -> Store {
-  var changed = self
+  var changed = copy self
   changed.add(counter, change)
   changed
 }

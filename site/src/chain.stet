@@ -1,0 +1,31 @@
+// The chain's hours, reports and sales, which are saved in the browser. Other files can read them,
+// and can change them only by calling the functions here.
+import json { Json }
+import storage
+import ./now
+import ./rules/calendar { Day, monday_of }
+import ./rules/desk { Desk }
+import ./rules/sales { Takings, Till }
+import ./rules/store { Place }
+import ./sample
+
+// The sample's sales aren't saved, since they follow from the Monday of `sample_week`.
+data Saved { desk: Desk, sample_week: Day? = none }
+Saved is Json
+
+live slot = storage.slot("chain", sample_for(now.today))
+
+pub live desk = @slot.value.desk
+live sample_week = @slot.value.sample_week
+
+pub live tills = if @sample_week is some(monday) {
+  sample.tills(monday, now.today)
+} else {
+  Map<Place, Till>()
+}
+
+fn sample_for(today: Day) -> Saved {
+  Saved { desk: sample.desk(monday_of(today)), sample_week: monday_of(today) }
+}
+
+pub fn takings(place: Place, day: Day) -> Takings? { (try @tills.get(place)).get(day) }

@@ -1,0 +1,101 @@
+// Why a proposal is what it is, in words for the editor.
+import ./calendar { Day }
+import ./evidence { Run }
+import ./hours { Hours }
+import ./proposal { Proposal }
+import ./report { Report }
+import ./sales { Takings }
+import ./store { Store }
+import ./words { date_text, day_text, hours_text, time_text }
+
+pub table Verdict | label: Str {
+  one_day         | "One day"
+  season          | "A season"
+  so_far          | "Too soon to say"
+  weekly          | "New weekly hours"
+  no_change       | "No change"
+  needs_editor    | "Needs a look"
+}
+
+pub fn verdict_of(proposal: Proposal) -> Verdict {
+  match (proposal.finding, proposal.plan?.scope) {
+    (:too_early, _) => :so_far
+    (:outside_store | :needs_times, _) => :needs_editor
+    (_, some(:once(_))) => :one_day
+    (_, some(:range(_))) => :season
+    (_, some(:onward(_))) => :weekly
+    (_, none) => :no_change
+  }
+}
+
+// `takings` are those of the report's place and day.
+pub fn reason_for(
+  proposal: Proposal,
+  report: Report,
+  store: Store,
+  takings: Takings?,
+  today: Day,
+) -> Text {
+  date = day_text(report.day(), today)
+  shown = store.shown(report.place.counter, report.day())
+  agreeing = agreeing_text(proposal.run, today)
+  reason: Text = match proposal.finding {
+    :alone => "The sales of {date} bear this out, and no run of comparable days does."
+    :unchecked => "No sales can confirm this or rule it out, so it rests on the report alone."
+    :ended => "{agreeing} After that, the published hours fit again."
+    :as_last_year(then) => {
+      (first, last) = (date_text(then.first, today), date_text(then.last, today))
+      "{agreeing} The same happened from {first} to {last}, so it should end in the same week this time."
+    }
+    :too_early =>
+      "{agreeing} That's not long enough to call it the new week, so only those days change."
+    :under_exception =>
+      "{agreeing} A season is published for {date}, and would outrank a new weekly schedule."
+    :settled =>
+      "{agreeing} It hasn't let up since, and there's no sign of such a season a year ago."
+    :as_stated => "The report gives its own dates. {agreeing}"
+    :already_right => if report.scope is :once(_) {
+      "The store finder shows “{hours_text(shown)}” for {date}, which agrees with the report."
+    } else {
+      "The store finder already shows this for all of these days."
+    }
+    :contradicted => contradiction_text(date, shown, takings)
+    :outside_store => {
+      store_hours = hours_text(store.shown(none, report.day()))
+      "A counter is never shown open while its store is closed, and the store shows “{store_hours}” for {date}. If that's wrong, change the store's hours first."
+    }
+    :needs_times => "The store finder shows {date} as closed, and no sales say when it opened or shut. Fill in both times to apply this."
+  }
+
+  if proposal.plan is some(plan) and plan.place != report.place {
+    return "It wasn't just the counter, but the whole store. {reason}"
+  }
+
+  reason
+}
+
+fn agreeing_text(run: Run?, today: Day) -> Text {
+  found = run else return ""
+  first = found.agreeing.first() else return "No sales can confirm it yet."
+  last = found.agreeing[found.agreeing.size - 1]
+  if first == last {
+    return "The sales of {day_text(first, today)} fit these hours."
+  }
+
+  noun = if found.weekdays is [only] { only.long } else { "day" }
+  "The sales of {found.agreeing.size} {noun}s from {date_text(first, today)} to {date_text(last, today)} fit these hours."
+}
+
+fn contradiction_text(date: Str, shown: Hours, takings: Takings?) -> Text {
+  known = takings else return "No hours on {date} would make this true."
+  facts = match known {
+    :nothing => "Nothing was sold on {date}."
+    :sold(sales) => "On {date}, sales ran from {time_text(sales.first)} to {time_text(sales.last)}."
+  }
+
+  if known.misfit(shown) == 0 {
+    return "{facts} That fits the published hours, and not the report."
+  }
+
+  "{facts} That doesn't bear out the report, though it doesn't fit the published hours either."
+}

@@ -1,0 +1,41 @@
+.queue {
+  display: grid;
+  grid-template-columns: 21rem minmax(0, 1fr);
+  align-items: start;
+}
+
+.reports {
+  position: sticky;
+  top: var(--look-bars);
+  height: calc(100dvh - var(--look-bars));
+  overflow-y: auto;
+  border-right: 1px solid var(--border);
+  background: var(--card);
+}
+
+ul { margin: 0; padding: 0; list-style: none }
+li { margin: 0; border-bottom: 1px solid var(--border) }
+
+li a {
+  display: grid;
+  grid-template-columns: minmax(0, 1fr) auto;
+  gap: 0.1rem 0.5rem;
+  align-items: center;
+  padding: 0.65rem 1rem;
+  color: inherit;
+  text-decoration: none;
+  outline-offset: -2px;
+}
+
+li a:hover { background: var(--muted) }
+li a[aria-current] { background: var(--selected); box-shadow: inset 3px 0 var(--primary) }
+.place, .says { grid-column: 1 / -1; overflow-wrap: anywhere }
+.when { color: var(--muted-foreground) }
+
+/* A narrow screen shows either the list or the report. */
+@media (max-width: 60rem) {
+  .queue { display: block }
+  .reports { position: static; height: auto; border: 0 }
+  .queue.has-chosen .reports, .queue:not(.has-chosen) > :global(article) { display: none }
+  li a[aria-current] { background: none; box-shadow: none }
+}
