@@ -2,6 +2,7 @@
 // it.
 import icons { Icon }
 import site
+import widgets/tooltips
 import ./views/queue { Queue }
 
 const config = site.Config { base: "./" }
@@ -15,5 +16,6 @@ view Page(report: Int? = none) at "/" {
       </nav>
     </header>
     <Queue chosen={report}/>
+    <tooltips.Tooltips delay={100ms}/>
   </div>
 }

@@ -23,13 +23,15 @@ pub fn hours_text(hours: Hours) -> Text {
   "{time_text(span.opens)}–{time_text(span.closes)}"
 }
 
-pub fn month_text(day: Day) -> Text { time.month_names[date_of(day).month - 1][..3] }
+pub fn short_date_text(day: Day) -> Text {
+  date = date_of(day)
+  "{time.month_names[date.month - 1][..3]} {date.day}"
+}
 
 // The year is left out within six months of today, where nobody would doubt it.
 pub fn date_text(day: Day, today: Day) -> Text {
-  date = date_of(day)
-  if (day - today).abs() <= 182 { return "{month_text(day)} {date.day}" }
-  "{month_text(day)} {date.day}, {date.year}"
+  if (day - today).abs() <= 182 { return short_date_text(day) }
+  "{short_date_text(day)}, {date_of(day).year}"
 }
 
 pub fn day_text(day: Day, today: Day) -> Text { "{weekday_of(day).short}, {date_text(day, today)}" }

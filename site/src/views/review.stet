@@ -7,15 +7,21 @@ import ../rules/reasons { Verdict, reason_for, verdict_of }
 import ../rules/report { Report }
 import ../rules/store { Store }
 import ../rules/words { date_text, hours_text, plan_text, report_text }
+import ./evidence_chart { EvidenceChart }
 
 pub view Review(filed: Filed) {
   <article class="review">
-    store = chain.desk.store_at(filed.report.place) else return
-    <Heading report={filed.report}/>
-    <Finding
-      report={filed.report}
+    report = filed.report
+    store = chain.desk.store_at(report.place) else return
+    proposal = propose(chain.desk, chain.tills, report)
+    <Heading report={report}/>
+    <Finding report={report} store={store} proposal={proposal}/>
+    <EvidenceChart
+      report={report}
+      place={proposal.plan?.place else report.place}
+      scope={proposal.plan?.scope else report.scope}
       store={store}
-      proposal={propose(chain.desk, chain.tills, filed.report)}
+      changed={proposal.plan?.applied_to(store) else store}
     />
   </article>
 }
