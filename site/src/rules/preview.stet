@@ -1,0 +1,115 @@
+// What publishing a draft would do, worked out before the editor commits to it.
+import ./calendar { Day }
+import ./desk { Desk, Refusal, is_closed_by }
+import ./draft { Draft }
+import ./evidence { Tally, tally }
+import ./plan { Plan, adjusted, days_in }
+import ./sales { Till }
+import ./schedule { Range, Scope }
+import ./store { Place, Store }
+import ./words { day_text }
+
+// `closes` has the other reports that it explains, and `notes` whatever might surprise the editor.
+pub data Preview { plan: Plan, changed: Store, tally: Tally, closes: List<Int>, notes: List<Text> }
+
+pub type Outlook = ready(Preview) | blocked(Text)
+
+pub table refusal_text(refusal: Refusal) -> Str {
+  :gone            => "That has been removed, perhaps in another tab."
+  :already_decided => "This report has already been decided."
+  :other_store     => "This change is for another store."
+  :alters_nothing  => "That wouldn't change what the store finder shows."
+  :misses_report   => "That wouldn't change the day that the report is about."
+}
+
+pub fn outlook(
+  desk: Desk,
+  tills: Map<Place, Till>,
+  draft: Draft,
+  answering: Int?,
+  today: Day,
+) -> Outlook {
+  plan = draft.plan(today) catch mistake { return :blocked(mistake.message) }
+  store = desk.store_at(plan.place) else return :blocked(refusal_text(:gone))
+  if desk.objection(plan, answering) is some(refusal) {
+    return :blocked(([Text(refusal_text(refusal))] + limits(plan, store, today)).join(" "))
+  }
+
+  changed = plan.applied_to(store)
+  closes = desk.reports.keys().filter(id => {
+    id != answering
+      and desk.reports.get(id) is some(filed)
+      and is_closed_by(filed, plan, store, changed)
+  })
+
+  var notes = limits(plan, store, today) + counters_affected(plan, store, changed)
+  if answering is some(id)
+      and desk.reports.get(id) is some(filed)
+      and not filed.report.is_met_by(changed) {
+    notes.push("The hours still won't agree with all that this report says.")
+  }
+
+  counts = if tills.get(plan.place) is some(till) { tally(plan, store, till) } else { Tally {} }
+  :ready(Preview { plan, changed, tally: counts, closes, notes })
+}
+
+// Where the plan won't have its way.
+fn limits(plan: Plan, store: Store, today: Day) -> List<Text> {
+  (counter, layer) = (plan.place.counter, plan.scope.layer())
+  own = store.schedule_of(counter)
+  days = days_in(plan.scope, plan.weekdays)
+  var notes = List<Text>()
+
+  outranked =
+    days_in(reach_of(plan, store), plan.weekdays).filter(day => Int(own.layer_on(day)) > Int(layer))
+  if not outranked.is_empty() {
+    notes.push("A dated exception outranks this on {some_days(outranked, today)}.")
+  }
+
+  skipped = days.filter(day => adjusted(store, counter, day, plan.adjustment, layer) is none)
+  if not skipped.is_empty() {
+    notes.push("It needs both times on {some_days(skipped, today)}, which would be left alone.")
+  }
+
+  is_cut = counter is not none and days.any(day => {
+    adjusted(store, counter, day, plan.adjustment, layer) is some(hours)
+      and hours.within(store.shown(none, day, top: layer)) != hours
+  })
+
+  if is_cut {
+    notes.push("The counter is shown open only while the store is.")
+  }
+
+  notes
+}
+
+// A weekly schedule goes on for good, so it may meet any exception that's been published.
+fn reach_of(plan: Plan, store: Store) -> Scope {
+  :onward(first) = plan.scope else return plan.scope
+  last =
+    store.schedule_of(plan.place.counter).changes.filter_map(change => change.scope.last()).max()
+  :range(Range { first, last: max(first, last else first) })
+}
+
+fn counters_affected(plan: Plan, store: Store, changed: Store) -> List<Text> {
+  if plan.place.counter is not none { return [] }
+  top = plan.scope.layer()
+  names = store.counters.keys().filter(name => {
+    plan.scope.days()
+      .any(day => store.shown(name, day, top: top) != changed.shown(name, day, top: top))
+  })
+
+  if names.is_empty() {
+    []
+  } else {
+    ["This also changes what's shown for {names.join(" and ")}."]
+  }
+}
+
+fn some_days(days: [Day], today: Day) -> Text {
+  match days {
+    [only] => day_text(only, today)
+    [first, second] => "{day_text(first, today)} and {day_text(second, today)}"
+    else => "{day_text(days[0], today)} and {days.size - 1} more days"
+  }
+}

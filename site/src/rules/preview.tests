@@ -1,0 +1,64 @@
+import ./calendar { date_of }
+import ./draft { Dates, HoursDraft }
+import ./fixtures { change, mill, mill_store, on, open, pharmacy }
+import ./hours { hour }
+
+const today = on("2027-01-09")
+
+const early = Draft {
+  place: mill,
+  dates: Dates { ..Dates.starting(today), extent: :range, last: date_of(today + 20) },
+  hours: HoursDraft { closes: 20 * hour },
+}
+
+// The notes, or else why it can't be published.
+fn said(draft: Draft, store: Store = mill_store()) -> List<Text> {
+  match outlook(
+    Desk(stores: Map.of([store], only => (Text("Mill"), only))),
+    Map(),
+    draft,
+    none,
+    today,
+  ) {
+    :ready(preview) => preview.notes
+    :blocked(why) => [why]
+  }
+}
+
+fn with_dates(dates: Dates) -> List<Text> { said(Draft { ..early, dates }) }
+
+expect said(early) == []
+
+expect said(Draft { ..early, hours: HoursDraft {} })
+  == ["Choose an opening time, a closing time or both."]
+
+expect with_dates(Dates { ..early.dates, last: none }) == ["Fill in the date."]
+
+expect with_dates(Dates { ..early.dates, last: date_of(today - 1) })
+  == ["The last day comes before the first."]
+
+expect with_dates(Dates { ..early.dates, first: date_of(on("0027-01-09")) })
+  == ["Dates have to be within five years of today."]
+
+expect with_dates(Dates { ..early.dates, last: date_of(today), weekdays: [:monday] })
+  == ["Choose a day of the week that falls within these dates."]
+
+test "the editor is told of an exception that outranks the change, however far off" {
+  store = mill_store().with_change(none, change(:once(on("2027-05-31")), open(10, 22)))
+  expect said(early, store: store) == []
+  expect said(Draft { ..early, dates: Dates { ..early.dates, extent: :onward } }, store: store)
+    == ["A dated exception outranks this on Mon, May 31."]
+}
+
+test "the editor is told of closed days that a closing time leaves alone" {
+  store = mill_store().with_change(none, change(:onward(today), :closed, weekdays: [:sunday]))
+  expect said(early, store: store)
+    == ["It needs both times on Sun, Jan 10 and 2 more days, which would be left alone."]
+}
+
+test "the editor is told when a store takes its counter with it, or holds it back" {
+  expect said(Draft { ..early, hours: HoursDraft { closes: 19 * hour } })
+    == ["This also changes what's shown for Pharmacy."]
+  expect said(Draft { ..early, place: pharmacy, hours: HoursDraft { closes: 23 * hour } })
+    == ["The counter is shown open only while the store is."]
+}
