@@ -19,6 +19,7 @@ article :is(h1, h2, h3, p, section, ul, form), article > * { margin-block: 0 }
 [data-verdict="season"], [data-verdict="so_far"] { --tone: light-dark(#9a4f06, #f0b464) }
 [data-verdict="weekly"] { --tone: light-dark(#74389f, #cfa4ee) }
 [data-verdict="needs_editor"] { --tone: light-dark(#b0302a, #f3a09a) }
+[data-verdict="done"] { --tone: light-dark(#17594a, #86d3bd) }
 
 .badge.verdict {
   color: var(--tone);
@@ -46,4 +47,45 @@ article :is(h1, h2, h3, p, section, ul, form), article > * { margin-block: 0 }
   text-align: center;
   text-transform: uppercase;
   rotate: -2deg;
+}
+
+/* A sign, with a headline and a sentence or two beside it. */
+.finding {
+  display: grid;
+  grid-template-columns: 9rem 1fr;
+  gap: 1.25rem;
+  align-items: center;
+}
+
+.finding h2 { font-size: 1.25rem }
+.finding .reason { margin-top: 0.2rem; max-width: 46rem; overflow-wrap: anywhere }
+
+.panel {
+  padding: 1rem;
+  border: 1px solid var(--border);
+  border-radius: 0.75rem;
+  background: var(--card);
+}
+
+/* The buttons that settle a report stay in view at the foot of the window. */
+article > .action-bar {
+  position: sticky;
+  z-index: 3;
+  bottom: 0;
+  display: flex;
+  gap: 0.5rem;
+  align-items: center;
+  margin-top: auto;
+  padding-block: 0.7rem;
+  border-top: 1px solid var(--border);
+  background: var(--paper);
+}
+
+.action-bar > p { flex: 1 }
+
+@media (max-width: 36rem) {
+  .finding { grid-template-columns: 1fr; gap: 0.75rem }
+  .finding .sign { width: fit-content }
+  article > .action-bar { position: static; flex-wrap: wrap }
+  .action-bar > p { flex-basis: 100% }
 }

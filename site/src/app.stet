@@ -2,6 +2,7 @@
 // it.
 import icons { Icon }
 import site
+import widgets/toasts
 import widgets/tooltips
 import ./views/queue { Queue }
 
@@ -16,6 +17,7 @@ view Page(report: Int? = none) at "/" {
       </nav>
     </header>
     <Queue chosen={report}/>
+    <toasts.ToastList/>
     <tooltips.Tooltips delay={100ms}/>
   </div>
 }

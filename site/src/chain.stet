@@ -5,6 +5,7 @@ import storage
 import ./now
 import ./rules/calendar { Day, monday_of }
 import ./rules/desk { Desk }
+import ./rules/plan { Plan }
 import ./rules/sales { Takings, Till }
 import ./rules/store { Place }
 import ./sample
@@ -16,6 +17,7 @@ Saved is Json
 live slot = storage.slot("chain", sample_for(now.today))
 
 pub live desk = @slot.value.desk
+pub live waiting = @desk.waiting()
 live sample_week = @slot.value.sample_week
 
 pub live tills = if @sample_week is some(monday) {
@@ -29,3 +31,14 @@ fn sample_for(today: Day) -> Saved {
 }
 
 pub fn takings(place: Place, day: Day) -> Takings? { (try @tills.get(place)).get(day) }
+
+pub fn publish(plan: Plan, answering: Int?) {
+  today = now.today
+  _ = @slot.change(saved => saved.desk.publish(plan, answering, today))
+}
+
+pub fn withdraw(amendment: Int) { @slot.change(saved => saved.desk.withdraw(amendment)) }
+
+pub fn reject(id: Int, reason: Str) { @slot.change(saved => saved.desk.reject(id, reason)) }
+
+pub fn reopen(id: Int) { @slot.change(saved => saved.desk.reopen(id)) }

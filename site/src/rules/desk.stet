@@ -33,6 +33,31 @@ pub fn Desk.store_at(self, place: Place) -> read Store? {
   if store.has(place.counter) { store } else { none }
 }
 
+// A store's reports are kept together, since one change often answers several of them.
+fn Desk.in_order(self) -> List<Int> {
+  @stores.keys()
+    .flat_map(name => @reports.keys().filter(id => @reports.get(id)?.report.place.store == name))
+}
+
+fn Desk.is_waiting(self, id: Int) -> Bool { @reports.get(id)?.status == :waiting }
+
+pub fn Desk.waiting(self) -> List<Int> { @in_order().filter(id => @is_waiting(id)) }
+
+pub fn Desk.closed(self) -> List<Int> { @in_order().filter(id => not @is_waiting(id)) }
+
+// The other reports that were closed by the same amendment as this one.
+pub fn Desk.closed_with(self, id: Int) -> List<Int> {
+  amendment = @reports.get(id)?.amendment() else return []
+  @reports.keys().filter(other => other != id and @reports.get(other)?.amendment() == amendment)
+}
+
+// The next report that's waiting, going round at the end of the queue.
+pub fn Desk.next_after(self, id: Int) -> Int? {
+  ids = @in_order()
+  at = try ids.find(id)
+  (ids[at + 1..] + ids[..at]).first_where(other => @is_waiting(other))
+}
+
 pub fn Desk.waiting_at(self, place: Place) -> List<Report> {
   @reports.values()
     .filter(filed => filed.status is :waiting and filed.report.place == place)

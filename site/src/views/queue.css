@@ -13,6 +13,23 @@
   background: var(--card);
 }
 
+header {
+  position: sticky;
+  top: 0;
+  display: flex;
+  align-items: center;
+  justify-content: space-between;
+  padding-inline: 1rem 0.5rem;
+  border-bottom: 1px solid var(--border);
+  background: var(--card);
+}
+
+header :global([role="tablist"]) { border: 0; box-shadow: none }
+.reports :global([role="tabpanel"]) { margin: 0; padding: 0 }
+.none { padding: 2rem 1rem; text-align: center; color: var(--muted-foreground) }
+.all-done { display: grid; gap: 1.5rem; justify-items: center; padding: 25vh 1rem 0 }
+.all-done .sign { padding: 1.5rem 2.5rem; font-size: 2rem }
+
 ul { margin: 0; padding: 0; list-style: none }
 li { margin: 0; border-bottom: 1px solid var(--border) }
 

@@ -1,35 +1,70 @@
 // The list of reports, beside the one that's open.
+import widgets/tabs
 import ../chain
 import ../now
 import ../rules/desk { Filed }
 import ../rules/proposal { propose }
 import ../rules/reasons { verdict_of }
 import ../rules/words { statement_text, when_text }
+import ./outcome { status_label }
 import ./review { Review, VerdictBadge }
 
-// A store's reports are kept together, since one change often answers several of them.
-pub live waiting = chain.desk.stores.keys().flat_map(name => {
-  chain.desk.reports.keys().filter(id => {
-    chain.desk.reports.get(id) is some(filed)
-      and filed.status is :waiting
-      and filed.report.place.store == name
-  })
-})
+type Tray = waiting | closed
 
 pub view Queue(chosen: Int?) {
-  live open_id = if chosen is some(id) { some(id) } else { @waiting.first() }
+  var tray = Tray.waiting
+  live closed = chain.desk.closed()
+  live listed = if @tray == :waiting { chain.waiting } else { @closed }
+  live open_id = if chosen is some(id) and chain.desk.reports.has(id) {
+    some(id)
+  } else {
+    chain.waiting.first()
+  }
 
-  <main class="queue" class.has-chosen={chosen is not none}>
+  <main class="queue" class.has-chosen={chosen is not none and chosen == @open_id}>
     <section class="reports" aria-label="Reports">
-      <ul>
-        for id in @waiting {
-          filed = chain.desk.reports.get(id) else continue
-          <Row id={id} filed={filed} is_open={id == @open_id}/>
+      <header>
+        <tabs.Tabs
+          id="tray"
+          aria-label="Reports"
+          items={Tray.all}
+          selected={@tray}
+          on.select={@tray = value}
+        >
+          view label(tray) {
+            if tray == :waiting {
+              "Waiting ({chain.waiting.size})"
+            } else {
+              "Closed ({@closed.size})"
+            }
+          }
+        </tabs.Tabs>
+      </header>
+      <tabs.Panel id="tray">
+        <ul>
+          for id in @listed {
+            filed = chain.desk.reports.get(id) else continue
+            <Row id={id} filed={filed} is_open={id == @open_id}/>
+          }
+        </ul>
+        if @listed.is_empty() {
+          <p class="none">
+            if @tray == :waiting {
+              "No reports are waiting."
+            } else {
+              "No reports have been closed yet."
+            }
+          </p>
         }
-      </ul>
+      </tabs.Panel>
     </section>
     if @open_id is some(id) and chain.desk.reports.get(id) is some(filed) {
-      <Review key={id} filed={filed}/>
+      <Review key={id} id={id} filed={filed}/>
+    } else {
+      <article class="all-done">
+        <p class="sign" data-verdict="done">"All clear"</p>
+        <p>"Nobody is waiting to hear about the hours."</p>
+      </article>
     }
   </main>
 }
@@ -42,7 +77,11 @@ view Row(id: Int, filed: Filed, is_open: Bool) {
       <strong class="place">{@report.place.name()}</strong>
       <span class="says">{statement_text(@report.says)}</span>
       <small class="when">{when_text(@report.scope, @report.weekdays, now.today)}</small>
-      <VerdictBadge verdict={verdict_of(propose(chain.desk, chain.tills, @report))}/>
+      if filed.status is :waiting {
+        <VerdictBadge verdict={verdict_of(propose(chain.desk, chain.tills, @report))}/>
+      } else {
+        <span class="badge">{status_label(filed.status)}</span>
+      }
     </a>
   </li>
 }

@@ -7,22 +7,20 @@ import ../rules/reasons { Verdict, reason_for, verdict_of }
 import ../rules/report { Report }
 import ../rules/store { Store }
 import ../rules/words { date_text, hours_text, plan_text, report_text }
-import ./evidence_chart { EvidenceChart }
+import ./decision { Decision }
+import ./outcome { Outcome }
 
-pub view Review(filed: Filed) {
-  <article class="review">
-    report = filed.report
-    store = chain.desk.store_at(report.place) else return
-    proposal = propose(chain.desk, chain.tills, report)
-    <Heading report={report}/>
-    <Finding report={report} store={store} proposal={proposal}/>
-    <EvidenceChart
-      report={report}
-      place={proposal.plan?.place else report.place}
-      scope={proposal.plan?.scope else report.scope}
-      store={store}
-      changed={proposal.plan?.applied_to(store) else store}
-    />
+pub view Review(id: Int, filed: Filed) {
+  <article class="review" id="review" tabindex="-1">
+    store = chain.desk.store_at(filed.report.place) else return
+    <Heading report={filed.report}/>
+    if filed.status is :waiting {
+      proposal = propose(chain.desk, chain.tills, filed.report)
+      <Finding report={filed.report} store={store} proposal={proposal}/>
+      <Decision id={id} report={filed.report} store={store} proposal={proposal}/>
+    } else {
+      <Outcome id={id} filed={filed} store={store}/>
+    }
   </article>
 }
 

@@ -1,0 +1,54 @@
+// The fields that say what the hours are, and on which days.
+import ../rules/calendar { Weekday }
+import ../rules/draft { Dates, HoursDraft }
+import ../rules/hours { ClockTime, hour, whole_day }
+import ../rules/words { time_text }
+
+// Every quarter of an hour from 4 am, so that the small hours follow the evening.
+const quarters: List<ClockTime> = List.filled_by(96, at => (4 * hour + 15 * at) % whole_day)
+
+// `blank` is what it's called when no time is chosen.
+pub view TimeField(label: Str, edit time: ClockTime?, blank: Str, disabled: Bool = false) {
+  <label>
+    {label}
+    <select value={edit @time} disabled={disabled}>
+      <option value="">{blank}</option>
+      for quarter in quarters { <option value="{quarter}">{time_text(quarter)}</option> }
+    </select>
+  </label>
+}
+
+pub view HoursFields(edit hours: HoursDraft, blank: Str) {
+  <div class="fields">
+    <TimeField label="Opens" time={edit @hours.opens} blank={blank} disabled={@hours.is_closed}/>
+    <TimeField label="Closes" time={edit @hours.closes} blank={blank} disabled={@hours.is_closed}/>
+    <label class="closed">
+      <input type="checkbox" checked={edit @hours.is_closed}/>"Closed all day"
+    </label>
+  </div>
+}
+
+pub view DateFields(edit dates: Dates) {
+  <div class="fields">
+    if @dates.extent == :once {
+      <label>"Day" <input type="date" value={edit @dates.day}/></label>
+    } else {
+      <label>"First day" <input type="date" value={edit @dates.first}/></label>
+      if @dates.extent == :range {
+        <label>"Last day" <input type="date" value={edit @dates.last}/></label>
+      }
+      <div class="weekdays" role="group" aria-label="Days of the week">
+        for weekday in Weekday.all {
+          <button
+            type="button"
+            aria-label={weekday.long}
+            aria-pressed={@dates.weekdays.has(weekday)}
+            on.click={@dates.toggle(weekday)}
+          >
+            {weekday.short}
+          </button>
+        }
+      </div>
+    }
+  </div>
+}

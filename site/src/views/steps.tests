@@ -1,0 +1,15 @@
+// Steps that several page tests take. In a test, today is Monday, March 1, 2027.
+import test_tabs { BrowserTab, css }
+
+// `words` and `date` are parts of the report's row in the queue.
+pub fn open_report(tab: BrowserTab, words: Str, date: Str = "") {
+  at = tab.texts(css(".reports li")).find_where(row => row.contains(words) and row.contains(date))
+  tab.click(css(".reports li:nth-child({(at else panic("there's no such report")) + 1}) a"))
+}
+
+pub fn trays(tab: BrowserTab) -> List<Text> { tab.texts(css(".reports [role=tab]")) }
+
+pub fn only_text(tab: BrowserTab, selector: Str) -> Text {
+  [text] = tab.texts(css(selector)) else panic("there isn't just one {selector}")
+  text
+}
