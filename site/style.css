@@ -52,7 +52,7 @@ article :is(h1, h2, h3, p, section, ul, form), article > * { margin-block: 0 }
 /* A sign, with a headline and a sentence or two beside it. */
 .finding {
   display: grid;
-  grid-template-columns: 9rem 1fr;
+  grid-template-columns: 10.5rem 1fr;
   gap: 1.25rem;
   align-items: center;
 }

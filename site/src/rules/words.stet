@@ -90,9 +90,13 @@ pub fn plan_text(plan: Plan, today: Day) -> Text {
 pub fn statement_text(statement: Statement) -> Text {
   match statement {
     :hours(adjustment) => adjustment_text(adjustment)
-    :shut_at(minute) => "Found shut at {time_text(minute)}"
-    :open_at(minute) => "Found open at {time_text(minute)}"
+    :shut_at(minute) => "Found shut at {visit_text(minute)}"
+    :open_at(minute) => "Found open at {visit_text(minute)}"
   }
+}
+
+fn visit_text(minute: Int) -> Text {
+  if minute >= whole_day { "{time_text(minute)} that night" } else { time_text(minute) }
 }
 
 pub fn report_text(report: Report, today: Day) -> Text {

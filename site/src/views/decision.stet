@@ -10,6 +10,7 @@ import ../rules/proposal { Finding, Proposal }
 import ../rules/report { Report }
 import ../rules/store { Store }
 import ../rules/words { plan_text }
+import ./comparable_days { ComparableDays }
 import ./evidence_chart { EvidenceChart }
 import ./plan_editor { PlanEditor, outlook_for }
 
@@ -50,6 +51,7 @@ pub view Decision(id: Int, report: Report, store: Store, proposal: Proposal) {
       />
     </section>
   }
+  <ComparableDays day={report.day()} place={@draft.place} store={store} changed={@changed}/>
   <footer class="action-bar">
     if @is_editing {
       <Summary outlook={@outlook}/>

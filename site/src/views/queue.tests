@@ -19,7 +19,7 @@ test "the queue says what each report describes" {
     "Station Square Found open at 6:20 am Thu, Feb 25 Too soon to say",
     "Station Square · Café Closes at 10 pm Fri, Feb 19 Needs a look",
     "Station Square Found shut at 11 am Sun, Feb 21 No change",
-    "University Row Found open at 12:30 am Sat, Feb 27 New weekly hours",
+    "University Row Found open at 12:30 am that night Sat, Feb 27 New weekly hours",
     "University Row Closes at 1 am Fri, Feb 12 New weekly hours",
   ]
 }
