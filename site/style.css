@@ -89,3 +89,20 @@ article > .action-bar {
   article > .action-bar { position: static; flex-wrap: wrap }
   .action-bar > p { flex-basis: 100% }
 }
+
+/* A screen that's read from top to bottom. */
+.sheet {
+  display: grid;
+  grid-template-columns: minmax(0, 1fr);
+  gap: 1.25rem;
+  align-content: start;
+  box-sizing: border-box;
+  width: 100%;
+  max-width: 76rem;
+  margin-inline: auto;
+  padding: 1.5rem clamp(1rem, 3vw, 2rem) 3rem;
+}
+
+.sheet > header { display: flex; flex-wrap: wrap; gap: 0.5rem; align-items: center }
+.sheet > header hgroup { flex: 1 1 20rem; overflow-wrap: anywhere }
+.sheet h1 { font-size: 1.75rem }

@@ -5,18 +5,29 @@ import site
 import widgets/toasts
 import widgets/tooltips
 import ./views/queue { Queue }
+import ./views/stores { Stores }
 
 const config = site.Config { base: "./" }
 
-view Page(report: Int? = none) at "/" {
+type Screen = reports | stores
+
+view Page(screen: Screen = :reports, report: Int? = none) at "/" {
   <div class="shell">
     <header>
       <a class="brand" href="?"><Icon name={icons.clock}/>"Are These the Right Hours"</a>
       <nav>
-        <a href="?" aria-current="page"><Icon name={icons.inbox}/>"Reports"</a>
+        <a href="?" aria-current={if screen == :reports { "page" }}>
+          <Icon name={icons.inbox}/>"Reports"
+        </a>
+        <a href="?screen=stores" aria-current={if screen == :stores { "page" }}>
+          <Icon name={icons.store}/>"Stores"
+        </a>
       </nav>
     </header>
-    <Queue chosen={report}/>
+    match screen {
+      :reports => <Queue chosen={report}/>
+      :stores => <Stores/>
+    }
     <toasts.ToastList/>
     <tooltips.Tooltips delay={100ms}/>
   </div>

@@ -43,6 +43,11 @@ fn Desk.is_waiting(self, id: Int) -> Bool { @reports.get(id)?.status == :waiting
 
 pub fn Desk.waiting(self) -> List<Int> { @in_order().filter(id => @is_waiting(id)) }
 
+// Those of a store and of its counters.
+pub fn Desk.waiting_for(self, store: Str) -> List<Int> {
+  @reports.keys().filter(id => @is_waiting(id) and @reports.get(id)?.report.place.store == store)
+}
+
 pub fn Desk.closed(self) -> List<Int> { @in_order().filter(id => not @is_waiting(id)) }
 
 // The other reports that were closed by the same amendment as this one.

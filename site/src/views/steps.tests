@@ -13,3 +13,8 @@ pub fn only_text(tab: BrowserTab, selector: Str) -> Text {
   [text] = tab.texts(css(selector)) else panic("there isn't just one {selector}")
   text
 }
+
+// The lines on a store's door, with its counters' after its own.
+pub fn door(tab: BrowserTab, store: Str) -> List<Text> {
+  tab.texts(css(`.door[aria-label="` + store + `"] dl > div`))
+}

@@ -1,0 +1,45 @@
+// Every store's tidy hours.
+import browser
+import icons { Icon }
+import widgets/toasts
+import ../chain
+import ../now
+import ../rules/calendar { date_of }
+import ../rules/finder
+import ./door { Door }
+
+action copy_text() {
+  skip if running
+
+  if await Clipboard.write(finder.as_text(chain.desk.stores, now.today)) {
+    toasts.show("Every store's hours were copied.", kind: :success)
+  } else {
+    toasts.show("This browser wouldn't copy them.", kind: :error)
+  }
+}
+
+fn download_csv() {
+  Files.download(
+    File([finder.as_csv(chain.desk.stores, now.today)], "hours-{date_of(now.today)}.csv")
+  )
+}
+
+pub view Stores() {
+  <main class="sheet">
+    <header>
+      <hgroup>
+        <h1>"Opening hours"</h1>
+        <p>"What the store finder shows, with every change that's been applied."</p>
+      </hgroup>
+      <button on.click={copy_text()}><Icon name={icons.clipboard}/>"Copy as text"</button>
+      <button data-tip="Day by day, for {finder.weeks_in_feed} weeks" on.click={download_csv()}>
+        <Icon name={icons.download}/>"Download CSV"
+      </button>
+    </header>
+    <div class="doors">
+      for name, store in chain.desk.stores {
+        <Door name={name} store={store}></Door>
+      }
+    </div>
+  </main>
+}
