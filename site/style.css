@@ -106,3 +106,6 @@ article > .action-bar {
 .sheet > header { display: flex; flex-wrap: wrap; gap: 0.5rem; align-items: center }
 .sheet > header hgroup { flex: 1 1 20rem; overflow-wrap: anywhere }
 .sheet h1 { font-size: 1.75rem }
+
+dialog.wide { width: min(44rem, 100vw - 2rem); max-width: none }
+.pair { display: grid; grid-template-columns: repeat(auto-fill, minmax(min(15rem, 100%), 1fr)); gap: 0.75rem }

@@ -6,6 +6,7 @@ import ./now
 import ./rules/calendar { Day, monday_of }
 import ./rules/desk { Desk }
 import ./rules/plan { Plan }
+import ./rules/report { Report }
 import ./rules/sales { Takings, Till }
 import ./rules/store { Place }
 import ./sample
@@ -31,6 +32,9 @@ fn sample_for(today: Day) -> Saved {
 }
 
 pub fn takings(place: Place, day: Day) -> Takings? { (try @tills.get(place)).get(day) }
+
+// Returns the report's id.
+pub fn file(report: Report) -> Int { @slot.change(saved => saved.desk.file(report)) }
 
 pub fn publish(plan: Plan, answering: Int?) {
   today = now.today

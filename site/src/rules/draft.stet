@@ -30,6 +30,8 @@ pub table Mistake | message: Str {
   far_date        | "Dates have to be within five years of today."
   backward        | "The last day comes before the first."
   no_weekdays     | "Choose a day of the week that falls within these dates."
+  no_visit_time   | "Fill in the time of the visit."
+  future_visit    | "The visit can't be after today."
 }
 
 // A date that's further off than this is a slip in the year, and would take long to list.

@@ -1,7 +1,9 @@
 // The fields that say what the hours are, and on which days.
+import ../chain
 import ../rules/calendar { Weekday }
 import ../rules/draft { Dates, HoursDraft }
 import ../rules/hours { ClockTime, hour, whole_day }
+import ../rules/store { Place }
 import ../rules/words { time_text }
 
 // Every quarter of an hour from 4 am, so that the small hours follow the evening.
@@ -51,4 +53,19 @@ pub view DateFields(edit dates: Dates) {
       </div>
     }
   </div>
+}
+
+// Chooses between a store and its counters, if it has any.
+pub view CounterField(edit place: Place) {
+  live counters = chain.desk.stores.get(@place.store)?.counters.keys() else []
+
+  if not @counters.is_empty() {
+    <label>
+      "Counter"
+      <select value={edit @place.counter}>
+        <option value="">"The whole store"</option>
+        for name in @counters { <option value={name}>{name}</option> }
+      </select>
+    </label>
+  }
 }

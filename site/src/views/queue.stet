@@ -1,4 +1,5 @@
 // The list of reports, beside the one that's open.
+import icons { Icon }
 import widgets/tabs
 import ../chain
 import ../now
@@ -6,6 +7,7 @@ import ../rules/desk { Filed }
 import ../rules/proposal { propose }
 import ../rules/reasons { verdict_of }
 import ../rules/words { statement_text, when_text }
+import ./new_report { NewReport }
 import ./outcome { status_label }
 import ./review { Review, VerdictBadge }
 
@@ -13,6 +15,7 @@ type Tray = waiting | closed
 
 pub view Queue(chosen: Int?) {
   var tray = Tray.waiting
+  var is_logging = false
   live closed = chain.desk.closed()
   live listed = if @tray == :waiting { chain.waiting } else { @closed }
   live open_id = if chosen is some(id) and chain.desk.reports.has(id) {
@@ -39,6 +42,14 @@ pub view Queue(chosen: Int?) {
             }
           }
         </tabs.Tabs>
+        <button
+          class="small"
+          aria-label="Log a report"
+          disabled={chain.desk.stores.is_empty()}
+          on.click={@is_logging = true}
+        >
+          <Icon name={icons.plus}/>"Log"
+        </button>
       </header>
       <tabs.Panel id="tray">
         <ul>
@@ -65,6 +76,9 @@ pub view Queue(chosen: Int?) {
         <p class="sign" data-verdict="done">"All clear"</p>
         <p>"Nobody is waiting to hear about the hours."</p>
       </article>
+    }
+    if @is_logging and chain.desk.stores.keys().first() is some(store) {
+      <NewReport store={store} on.close={@is_logging = false}/>
     }
   </main>
 }
