@@ -2,16 +2,19 @@
 // it.
 import icons { Icon }
 import site
+import widgets/dialog
 import widgets/toasts
 import widgets/tooltips
+import ./chain
 import ./views/queue { Queue }
+import ./views/store_page { StorePage }
 import ./views/stores { Stores }
 
 const config = site.Config { base: "./" }
 
 type Screen = reports | stores
 
-view Page(screen: Screen = :reports, report: Int? = none) at "/" {
+view Page(screen: Screen = :reports, report: Int? = none, store: Text = "") at "/" {
   <div class="shell">
     <header>
       <a class="brand" href="?"><Icon name={icons.clock}/>"Are These the Right Hours"</a>
@@ -26,8 +29,13 @@ view Page(screen: Screen = :reports, report: Int? = none) at "/" {
     </header>
     match screen {
       :reports => <Queue chosen={report}/>
-      :stores => <Stores/>
+      :stores => if chain.desk.stores.get(store) is some(found) {
+        <StorePage key={store} name={store} store={found}/>
+      } else {
+        <Stores/>
+      }
     }
+    <dialog.ConfirmDialog/>
     <toasts.ToastList/>
     <tooltips.Tooltips delay={100ms}/>
   </div>

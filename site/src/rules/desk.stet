@@ -56,6 +56,11 @@ pub fn Desk.closed_with(self, id: Int) -> List<Int> {
   @reports.keys().filter(other => other != id and @reports.get(other)?.amendment() == amendment)
 }
 
+// The newest comes first.
+pub fn Desk.amendments_at(self, store: Str) -> List<Int> {
+  @amendments.keys().filter(id => @amendments.get(id)?.plan.place.store == store).reversed()
+}
+
 // The next report that's waiting, going round at the end of the queue.
 pub fn Desk.next_after(self, id: Int) -> Int? {
   ids = @in_order()

@@ -10,10 +10,10 @@ import ./report { Report }
 import ./schedule { Range, Scope }
 import ./store { Place, Store }
 
-pub table Extent | label: Str         | verb: Str {
-  once           | "Once"             | "Apply once"
-  range          | "For a date range" | "Apply for these dates"
-  onward         | "Permanently"      | "Apply permanently"
+pub table Extent | label: Str         | hint: Str                   | verb: Str {
+  once           | "Once"             | "One day, and no other"     | "Apply once"
+  range          | "For a date range" | "A season, which then ends" | "Apply for these dates"
+  onward         | "Permanently"      | "A new weekly schedule"     | "Apply permanently"
 }
 
 pub fn extent_of(scope: Scope) -> Extent {

@@ -3,16 +3,14 @@ import router
 import widgets/dialog
 import widgets/toasts
 import ../chain
-import ../now
 import ../rules/draft { Draft, extent_of }
-import ../rules/preview { Outlook, refusal_text }
+import ../rules/preview { refusal_text }
 import ../rules/proposal { Finding, Proposal }
 import ../rules/report { Report }
 import ../rules/store { Store }
-import ../rules/words { plan_text }
 import ./comparable_days { ComparableDays }
 import ./evidence_chart { EvidenceChart }
-import ./plan_editor { PlanEditor, outlook_for }
+import ./plan_editor { PlanEditor, Summary, outlook_for }
 
 pub view Decision(id: Int, report: Report, store: Store, proposal: Proposal) {
   var draft = Draft.answering(report, proposal, store)
@@ -72,23 +70,6 @@ pub view Decision(id: Int, report: Report, store: Store, proposal: Proposal) {
       on.close={@is_rejecting = false}
     />
   }
-}
-
-pub view Summary(outlook: Outlook) {
-  <p class="summary" role="status">
-    match outlook {
-      :ready(preview) => {
-        <strong>"{preview.plan.place.name()}: {plan_text(preview.plan, now.today)}"</strong>
-        if not preview.closes.is_empty() {
-          " "
-          <small class="muted">
-            "Also closes {preview.closes.size.with_noun("report", "reports")}."
-          </small>
-        }
-      }
-      :blocked(why) => <span class="danger">{why}</span>
-    }
-  </p>
 }
 
 table usual_reason(finding: Finding) -> Str {

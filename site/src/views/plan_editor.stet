@@ -3,7 +3,7 @@ import ../chain
 import ../now
 import ../rules/draft { Dates, Draft, Extent }
 import ../rules/preview { Outlook, Preview, outlook }
-import ../rules/words { report_text, scope_text }
+import ../rules/words { plan_text, report_text, scope_text }
 import ./fields { DateFields, HoursFields }
 
 pub fn outlook_for(draft: Draft, answering: Int?) -> Outlook {
@@ -28,6 +28,7 @@ pub view PlanEditor(edit draft: Draft, answering: Int?, proposed: Extent? = none
             }
           </strong>
           <Prospect
+            hint={extent.hint}
             outlook={outlook_for(
               Draft { ..@draft, dates: Dates { ..@draft.dates, extent } },
               answering,
@@ -42,7 +43,7 @@ pub view PlanEditor(edit draft: Draft, answering: Int?, proposed: Extent? = none
   </div>
 }
 
-view Prospect(outlook: Outlook) {
+view Prospect(hint: Str, outlook: Outlook) {
   <span class="prospect">
     if outlook is :ready(preview) {
       (better, worse) = (preview.tally.better, preview.tally.worse)
@@ -56,7 +57,7 @@ view Prospect(outlook: Outlook) {
         if worse > 0 { ", " <b class="danger">"goes against {worse}"</b> }
       </span>
     } else {
-      "Not as it stands"
+      {hint}
     }
   </span>
 }
@@ -71,4 +72,22 @@ view Consequences(preview: Preview) {
       for note in preview.notes { <li>{note}</li> }
     </ul>
   }
+}
+
+// The draft in a line, or else what's wrong with it.
+pub view Summary(outlook: Outlook) {
+  <p class="summary" role="status">
+    match outlook {
+      :ready(preview) => {
+        <strong>"{preview.plan.place.name()}: {plan_text(preview.plan, now.today)}"</strong>
+        if not preview.closes.is_empty() {
+          " "
+          <small class="muted">
+            "Also closes {preview.closes.size.with_noun("report", "reports")}."
+          </small>
+        }
+      }
+      :blocked(why) => <span class="danger">{why}</span>
+    }
+  </p>
 }

@@ -38,7 +38,11 @@ pub view Stores() {
     </header>
     <div class="doors">
       for name, store in chain.desk.stores {
-        <Door name={name} store={store}></Door>
+        <Door name={name} store={store}>
+          <a class="button small" href="?screen=stores&store={name}" aria-label="Edit {name}">
+            "Edit"
+          </a>
+        </Door>
       }
     </div>
   </main>
