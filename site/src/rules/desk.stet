@@ -126,7 +126,7 @@ pub fn Desk.publish(edit self, plan: Plan, answering: Int?, today: Day) -> Int {
 
   // The plan's store gets the plan, and no other is touched.
   claim if succeeds and (old @stores).get(plan.place.store) is some(store) {
-    @stores.get(plan.place.store) == plan.applied_to(store, id: result)
+    @stores.get(plan.place.store) == plan.applied_to(store)
   }
 
   claim every name, store in old @stores { name == plan.place.store or @stores.get(name) == store }
@@ -137,7 +137,7 @@ pub fn Desk.publish(edit self, plan: Plan, answering: Int?, today: Day) -> Int {
       @reports.get(id)
         == if id == answering {
           Filed { ..filed, status: :applied(result) }
-        } else if is_closed_by(filed, plan, store, plan.applied_to(store, id: result)) {
+        } else if is_closed_by(filed, plan, store, plan.applied_to(store)) {
           Filed { ..filed, status: :explained(result) }
         } else {
           filed
@@ -155,7 +155,7 @@ pub fn Desk.publish(edit self, plan: Plan, answering: Int?, today: Day) -> Int {
   if @objection(plan, answering) is some(refusal) { fail refusal }
   store = copy @stores.get(plan.place.store) else panic("a missing store is an objection")
   amendment = @next_id
-  changed = plan.applied_to(store, id: amendment)
+  changed = plan.applied_to(store)
   for id, edit filed in @reports {
     if id == answering {
       filed.status = :applied(amendment)
@@ -185,14 +185,25 @@ pub fn Desk.reopen(edit self, id: Int) {
   if filed.status is :rejected(_) { filed.status = :waiting }
 }
 
-// Takes an amendment out of the hours, and puts the reports that it closed back in the queue.
+// The store's other plans are applied afresh, since a later one may have taken a time from this
+// one. The reports that it closed go back in the queue, with any others that are no longer met.
 pub fn Desk.withdraw(edit self, amendment: Int) {
-  place = copy (@amendments.get(amendment) else return).plan.place
+  name = copy (@amendments.get(amendment) else return).plan.place.store
+  before = copy @stores.get(name) else return
   @amendments.retain((id, _) => id != amendment)
-  if edit @stores.get(place.store) is some(store) { store.withdraw(amendment) }
-  for _, edit filed in @reports {
-    if filed.amendment() == amendment { filed.status = :waiting }
+  var after = before.without_changes()
+  for _, kept in @amendments {
+    if kept.plan.place.store == name { after = kept.plan.applied_to(after) }
   }
+
+  for _, edit filed in @reports {
+    closer = filed.amendment() else continue
+    if filed.report.place.store != name { continue }
+    is_lost = filed.report.is_met_by(before) and not filed.report.is_met_by(after)
+    if closer == amendment or is_lost { filed.status = :waiting }
+  }
+
+  @stores[name] = after
 }
 
 // The amendment that closed the report.

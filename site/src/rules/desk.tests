@@ -1,4 +1,6 @@
-import ./fixtures { closes_at, mill, mill_store, on, open, pharmacy, range, report, workdays }
+import ./fixtures {
+  closes_at, mill, mill_store, on, open, opens_at, pharmacy, range, report, workdays,
+}
 import ./hours { hour }
 
 const today = on("2027-01-09")
@@ -86,6 +88,24 @@ test "withdrawing a change restores the hours and the reports, and keeps a later
   expect statuses(desk) == [:waiting, :waiting, :applied(second)]
   expect desk.store_at(mill)?.shown(none, on("2027-01-05")) == open(8, 21)
   expect desk.store_at(mill)?.shown(none, on("2027-01-06")) == :closed
+}
+
+test "a withdrawn time doesn't live on in a later change that was made on top of it" {
+  var desk = desk_with([report(mill, "2027-01-05", :open_at(7 * hour))])
+  earlier = desk.publish(Plan { ..early_tuesday, adjustment: opens_at(7) }, 1, today)
+  _ = desk.publish(early_tuesday, none, today)
+  expect desk.store_at(mill)?.shown(none, on("2027-01-05")) == open(7, 19)
+  desk.withdraw(earlier)
+  expect desk.store_at(mill)?.shown(none, on("2027-01-05")) == open(8, 19)
+}
+
+test "a counter's report comes back when the store's change that made room for it is withdrawn" {
+  var desk = desk_with([report(pharmacy, "2027-01-05", :open_at(22 * hour))])
+  late = Plan { ..early_tuesday, adjustment: closes_at(23) }
+  room = desk.publish(late, none, today)
+  _ = desk.publish(Plan { ..late, place: pharmacy }, 1, today)
+  desk.withdraw(room)
+  expect statuses(desk) == [:waiting]
 }
 
 test "a rejected report stays rejected until it's reopened" {

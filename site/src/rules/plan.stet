@@ -54,8 +54,8 @@ pub fn Plan.changes(self, store: Store) -> List<Change> {
   [Change { scope: @scope, week }]
 }
 
-// The store as it would be with this plan. Its changes get `id`, by which they can be withdrawn.
-pub fn Plan.applied_to(self, store: Store, id: Int = 0) -> Store {
+// The store as it would be with this plan.
+pub fn Plan.applied_to(self, store: Store) -> Store {
   // A one-day plan never alters another day.
   claim if @scope is :once(only) {
     every day: Day {
@@ -68,11 +68,9 @@ pub fn Plan.applied_to(self, store: Store, id: Int = 0) -> Store {
   }
 
   changes = @changes(store)
-  if changes is [only] {
-    return store.with_change(@place.counter, Change { ..only, id })
-  }
+  if changes is [only] { return store.with_change(@place.counter, only) }
 
   var changed = copy store
-  for change in changes { changed.add(@place.counter, Change { ..change, id }) }
+  for change in changes { changed.add(@place.counter, change) }
   changed
 }

@@ -46,7 +46,7 @@ pub fn Scope.has(self, day: Day) -> Bool {
 pub fn Scope.days(self) -> List<Day> { days_through(@first(), @last() else (@first() + 6)) }
 
 // `week` starts on Monday, and has none for each weekday that's left alone.
-pub data Change { id: Int = 0, scope: Scope, week: [Hours?; 7] }
+pub data Change { scope: Scope, week: [Hours?; 7] }
 
 pub fn Change.hours_on(self, day: Day) -> Hours? {
   if @scope.has(day) { @week[week_index(day)] } else { none }

@@ -112,9 +112,11 @@ pub fn Store.with_change(self, counter: Text?, change: Change) -> Store {
   changed
 }
 
-pub fn Store.withdraw(edit self, id: Int) {
-  @schedule.changes.retain(change => change.id != id)
-  for _, edit own in @counters { own.changes.retain(change => change.id != id) }
+pub fn Store.without_changes(self) -> Store {
+  var plain = copy self
+  plain.schedule.changes.clear()
+  for _, edit own in plain.counters { own.changes.clear() }
+  plain
 }
 
 // The store itself, and then its counters.
