@@ -5,6 +5,7 @@ import storage
 import ./now
 import ./rules/calendar { Day, monday_of }
 import ./rules/desk { Desk }
+import ./rules/hours { Hours }
 import ./rules/plan { Plan }
 import ./rules/report { Report }
 import ./rules/sales { Takings, Till }
@@ -46,3 +47,9 @@ pub fn withdraw(amendment: Int) { @slot.change(saved => saved.desk.withdraw(amen
 pub fn reject(id: Int, reason: Str) { @slot.change(saved => saved.desk.reject(id, reason)) }
 
 pub fn reopen(id: Int) { @slot.change(saved => saved.desk.reopen(id)) }
+
+pub fn add_place(place: Place, week: [Hours; 7]) {
+  @slot.change(saved => saved.desk.add_place(place, week))
+}
+
+pub fn remove_place(place: Place) { @slot.change(saved => saved.desk.remove_place(place)) }

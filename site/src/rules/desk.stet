@@ -1,8 +1,11 @@
 // The editor's desk: every store's published hours, the reports, and what was decided about them.
 import json { Json }
+import unicode
 import ./calendar { Day }
-import ./plan { Plan }
+import ./hours { Hours }
+import ./plan { Plan, after_midnight }
 import ./report { Report }
+import ./schedule { Schedule }
 import ./store { Place, Store }
 
 // A report that was `applied` or `explained` has the id of the amendment that closed it.
@@ -13,7 +16,14 @@ pub data Filed { report: Report, status: Status = :waiting }
 // A plan that an editor has published.
 pub data Amendment { plan: Plan, made: Day }
 
-pub type Refusal = gone | already_decided | other_store | alters_nothing | misses_report
+pub type Refusal =
+  | gone
+  | already_decided
+  | other_store
+  | alters_nothing
+  | misses_report
+  | no_name
+  | name_taken
 
 // Stores are known by their names, and reports and amendments by ids that are never used again.
 pub type Desk {
@@ -211,5 +221,44 @@ pub fn Filed.amendment(self) -> Int? {
   match @status {
     :applied(id) | :explained(id) => id
     :waiting | :rejected(_) => none
+  }
+}
+
+pub fn Desk.places(self) -> List<Place> {
+  var places = List<Place>()
+  for name, store in @stores { places.append(store.places(name)) }
+  places
+}
+
+// Names are compared as a person would, since that's how a file of sales is matched to them.
+pub fn name_key(place: Place) -> (Text, Text) {
+  (unicode.name_key(place.store), unicode.name_key(place.counter else ""))
+}
+
+pub fn Desk.add_place(edit self, place: Place, week: [Hours; 7]) {
+  if (place.counter else place.store).is_blank() { fail Refusal.no_name }
+  if @places().any(other => name_key(other) == name_key(place)) { fail Refusal.name_taken }
+  name = place.counter else {
+    @stores[place.store] = Store { schedule: Schedule { week } }
+    return
+  }
+
+  edit store = @stores.get(place.store) else fail Refusal.gone
+  var own = Schedule { week }
+  for at in 0..7 {
+    own.week[at] = after_midnight(week[at], store.schedule.week[at])
+  }
+
+  store.counters[name] = own
+}
+
+// Its reports and amendments go with it, and a store's counters do too.
+pub fn Desk.remove_place(edit self, place: Place) {
+  @reports.retain((_, filed) => not place.contains(filed.report.place))
+  @amendments.retain((_, amendment) => not place.contains(amendment.plan.place))
+  if place.counter is none {
+    @stores.retain((name, _) => name != place.store)
+  } else if edit @stores.get(place.store) is some(store) {
+    store.counters.retain((name, _) => name != place.counter)
   }
 }

@@ -32,6 +32,7 @@ pub table Mistake | message: Str {
   no_weekdays     | "Choose a day of the week that falls within these dates."
   no_visit_time   | "Fill in the time of the visit."
   future_visit    | "The visit can't be after today."
+  no_week         | "Give both times for the first day that it's open."
 }
 
 // A date that's further off than this is a slip in the year, and would take long to list.

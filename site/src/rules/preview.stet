@@ -20,6 +20,8 @@ pub table refusal_text(refusal: Refusal) -> Str {
   :other_store     => "This change is for another store."
   :alters_nothing  => "That wouldn't change what the store finder shows."
   :misses_report   => "That wouldn't change the day that the report is about."
+  :no_name         => "Give it a name."
+  :name_taken      => "That name is already in use."
 }
 
 pub fn outlook(

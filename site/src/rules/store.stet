@@ -14,6 +14,8 @@ pub fn Place.name(self) -> Text {
 
 pub fn Place.whole_store(self) -> Place { Place { store: @store } }
 
+pub fn Place.contains(self, other: Place) -> Bool { self == other or self == other.whole_store() }
+
 // A counter keeps its own schedule, so it gets its full hours back when the store's do.
 pub data Store { schedule: Schedule, counters: Map<Text, Schedule> = Map() }
 pub Store is Json

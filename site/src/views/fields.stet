@@ -10,20 +10,21 @@ import ../rules/words { time_text }
 const quarters: List<ClockTime> = List.filled_by(96, at => (4 * hour + 15 * at) % whole_day)
 
 // `blank` is what it's called when no time is chosen.
-pub view TimeField(label: Str, edit time: ClockTime?, blank: Str, disabled: Bool = false) {
-  <label>
-    {label}
-    <select value={edit @time} disabled={disabled}>
-      <option value="">{blank}</option>
-      for quarter in quarters { <option value="{quarter}">{time_text(quarter)}</option> }
-    </select>
-  </label>
+pub view TimeSelect(edit time: ClockTime?, blank: Str, ...select) {
+  <select ... value={edit @time}>
+    <option value="">{blank}</option>
+    for quarter in quarters { <option value="{quarter}">{time_text(quarter)}</option> }
+  </select>
 }
 
 pub view HoursFields(edit hours: HoursDraft, blank: Str) {
   <div class="fields">
-    <TimeField label="Opens" time={edit @hours.opens} blank={blank} disabled={@hours.is_closed}/>
-    <TimeField label="Closes" time={edit @hours.closes} blank={blank} disabled={@hours.is_closed}/>
+    <label>
+      "Opens" <TimeSelect time={edit @hours.opens} blank={blank} disabled={@hours.is_closed}/>
+    </label>
+    <label>
+      "Closes" <TimeSelect time={edit @hours.closes} blank={blank} disabled={@hours.is_closed}/>
+    </label>
     <label class="closed">
       <input type="checkbox" checked={edit @hours.is_closed}/>"Closed all day"
     </label>

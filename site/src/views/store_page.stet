@@ -1,4 +1,5 @@
 // One store, whose hours can be changed here without waiting for a report.
+import icons { Icon }
 import widgets/dialog
 import widgets/toasts
 import ../chain
@@ -9,23 +10,51 @@ import ../rules/store { Place, Store }
 import ../rules/words { date_text, plan_text }
 import ./door { Door }
 import ./fields { CounterField }
+import ./new_place { NewPlace }
 import ./plan_editor { PlanEditor, Summary, outlook_for }
 
+action remove(place: Place) {
+  skip if running
+
+  detail = "Its hours, reports and sales go with it. This can't be undone."
+  if await dialog.confirm(
+    "Remove {place.name()}?",
+    detail: detail,
+    accept: "Remove it",
+    is_destructive: true,
+  ) {
+    chain.remove_place(place)
+  }
+}
+
 pub view StorePage(name: Str, store: Store) {
+  var is_adding = false
+
   <main class="sheet">
     <header>
       <hgroup>
         <p><a href="?screen=stores">"← All stores"</a></p>
         <h1>{name}</h1>
       </hgroup>
+      <button on.click={@is_adding = true}><Icon name={icons.plus}/>"Add a counter"</button>
     </header>
     <div class="sides">
-      <Door name={name} store={store}></Door>
       <div class="work">
-        <ChangeHours store={name}/>
+        <Door name={name} store={store}></Door>
+        <div class="removals">
+          for place in store.places(name) key place.name() {
+            <button class="ghost small" on.click={remove(place)}>
+              "Remove {place.counter else name}"
+            </button>
+          }
+        </div>
+      </div>
+      <div class="work">
+        <ChangeHours key={store.counters.size} store={name}/>
         <History store={name}/>
       </div>
     </div>
+    if @is_adding { <NewPlace inside={name} on.close={@is_adding = false}/> }
   </main>
 }
 

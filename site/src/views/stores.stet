@@ -7,6 +7,7 @@ import ../now
 import ../rules/calendar { date_of }
 import ../rules/finder
 import ./door { Door }
+import ./new_place { NewPlace }
 
 action copy_text() {
   skip if running
@@ -25,12 +26,15 @@ fn download_csv() {
 }
 
 pub view Stores() {
+  var is_adding = false
+
   <main class="sheet">
     <header>
       <hgroup>
         <h1>"Opening hours"</h1>
         <p>"What the store finder shows, with every change that's been applied."</p>
       </hgroup>
+      <button on.click={@is_adding = true}><Icon name={icons.plus}/>"Add a store"</button>
       <button on.click={copy_text()}><Icon name={icons.clipboard}/>"Copy as text"</button>
       <button data-tip="Day by day, for {finder.weeks_in_feed} weeks" on.click={download_csv()}>
         <Icon name={icons.download}/>"Download CSV"
@@ -45,5 +49,9 @@ pub view Stores() {
         </Door>
       }
     </div>
+    if chain.desk.stores.is_empty() {
+      <p class="empty">"There are no stores yet. Add one to begin."</p>
+    }
+    if @is_adding { <NewPlace inside={none} on.close={@is_adding = false}/> }
   </main>
 }
