@@ -36,7 +36,7 @@ pub table Mistake | message: Str {
 }
 
 // A date that's further off than this is a slip in the year, and would take long to list.
-const farthest = 5 * 366
+pub const farthest = 5 * 366
 
 pub fn day_from(date: time.Date?, today: Day) -> Day {
   day = (date else fail Mistake.no_date).day_number()

@@ -1,0 +1,111 @@
+// Reads a till's export, which has a row for each sale, into each day's first and last.
+import csv
+import time
+import ./calendar { Day }
+import ./desk { Desk, name_key }
+import ./draft { farthest }
+import ./hours { ClockTime, hour, whole_day }
+import ./sales { Sales, Till }
+import ./store { Place }
+
+pub data Unreadable { why: Text }
+
+// `strangers` has the names that matched no place. `untimely` counts the sales of a day that isn't
+// over, or is over five years ago.
+pub data Receipts {
+  tills: Map<Place, Till> = Map(),
+  count: Int = 0,
+  untimely: Int = 0,
+  strangers: List<Text> = [],
+}
+
+pub fn read_receipts(text: Str, desk: Desk, today: Day) -> Receipts {
+  read_rows(text, desk, today) catch csv.ParseError(problem) {
+    fail Unreadable { why: "It isn't valid CSV, at line {problem.line}." }
+  }
+}
+
+fn read_rows(text: Str, desk: Desk, today: Day) -> Receipts {
+  var rows = csv.named_reader(text, csv.guess_separator(text))
+  rows.rename_columns(name => name.trim().lower_ascii())
+  if not rows.names.has("store") or not rows.names.has("time") {
+    fail Unreadable { why: "Its first row has to name the columns “store” and “time”." }
+  }
+
+  places = Map.of(desk.places(), place => (name_key(place), place))
+  var receipts = Receipts {}
+  while rows.next() {
+    if rows.row.all(cell => cell.is_blank()) { continue }
+    (date, clock) = parse_time((rows.get("time") else "").trim()) else fail Unreadable {
+      why: "The time in line {rows.line} isn't written like 2027-01-08 21:04.",
+    }
+
+    counter = (rows.get("counter") else "").trim()
+    named = Place {
+      store: (rows.get("store") else "").trim(),
+      counter: if counter.is_empty() { none } else { Text(counter) },
+    }
+
+    if places.get(name_key(named)) is some(place) {
+      receipts.add(desk, place, date, clock, today)
+    } else if receipts.strangers.size < strangers_to_name
+        and not receipts.strangers.has(named.name()) {
+      receipts.strangers.push(named.name())
+    }
+  }
+
+  receipts
+}
+
+const strangers_to_name = 10
+
+fn parse_time(text: Str) -> (Day, ClockTime)? {
+  if text.size < 11 or text[10] is not ' ' | 'T' { return none }
+  clock = try time.TimeOfDay.parse(text.bytes[11..])
+  ((try time.Date.parse(text.bytes[..10])).day_number(), clock.hour * hour + clock.minute)
+}
+
+fn Receipts.add(edit self, desk: Desk, place: Place, date: Day, clock: ClockTime, today: Day) {
+  store = desk.store_at(place) else panic("the place came from the desk")
+  if date >= today - farthest {
+    (day, minute) = store.trading_time(date, clock)
+    if day < today {
+      record(edit @tills.get_or_insert(place, Till()), day, Sales { first: minute, last: minute })
+      @count += 1
+      return
+    }
+  }
+
+  @untimely += 1
+}
+
+fn record(edit till: Till, day: Day, sales: Sales) {
+  till[day] = if till.get(day) is some(:sold(known)) {
+    :sold(Sales { first: min(known.first, sales.first), last: max(known.last, sales.last) })
+  } else {
+    :sold(sales)
+  }
+}
+
+// A longer gap in a file is more likely to be missing data than a closed store.
+pub const longest_closure = 14
+
+// Adds to what's known, so a file may be read twice, or go on from where another left off.
+pub fn Receipts.add_to(self, edit tills: Map<Place, Till>) {
+  for place, found in @tills {
+    edit till = tills.get_or_insert(place, Till())
+    days = found.keys().sorted()
+    for at, day in days {
+      some(:sold(sales)) = found.get(day) else continue
+
+      // A file that starts at midnight has only the end of the night before.
+      if at == 0 and sales.first >= whole_day and not till.has(day) { continue }
+      record(edit till, day, sales)
+    }
+
+    for at in 1..days.size {
+      if days[at] - days[at - 1] - 1 > longest_closure { continue }
+      for day in days[at - 1] + 1..days[at] { _ = till.get_or_insert(day, :nothing) }
+    }
+  }
+}

@@ -1,0 +1,71 @@
+import ./fixtures { mill, mill_store, on, pharmacy }
+import ./sales { Takings }
+
+fn read_file(text: Str) -> Receipts {
+  read_receipts(
+    text,
+    Desk(stores: Map.of(["Mill"], name => (Text(name), mill_store()))),
+    on("2027-01-09"),
+  )
+}
+
+fn till_from(files: [Str]) -> Till {
+  var tills = Map<Place, Till>()
+  for times in files {
+    read_file("store,time\n" + times.split(',').list().map(when => "Mill,{when}\n").join(""))
+      .add_to(edit tills)
+  }
+
+  tills.get(mill) else Till()
+}
+
+fn sold(first: Int, last: Int) -> Takings {
+  :sold(Sales { first: first * hour, last: last * hour })
+}
+
+test "sales in any order give each day's first and last, and a late one goes to the day before" {
+  till = till_from([
+    "2027-01-05 01:00,2027-01-04 12:00,2027-01-05T09:00:59,2027-01-04 08:00,2027-01-05 20:00",
+  ])
+  expect till == Map.of(
+    [("2027-01-04", sold(8, 25)), ("2027-01-05", sold(9, 20))],
+    ((date, takings)) => (on(date), takings),
+  )
+}
+
+test "a short gap means that nothing was sold, and a long one that nothing is known" {
+  till = till_from(["2026-12-01 09:00,2026-12-16 09:00,2027-01-01 09:00"])
+  expect till.get(on("2026-12-02")) == :nothing and till.get(on("2026-12-15")) == :nothing
+  expect till.get(on("2026-12-17")) is none and till.size == 17
+}
+
+test "a night that's split between two files is put together, and half of one is left out" {
+  (before, after) = ("2027-01-04 08:00,2027-01-04 23:00", "2027-01-05 01:00,2027-01-05 09:00")
+  expect till_from([before, after, before]).get(on("2027-01-04")) == sold(8, 25)
+  expect till_from([after]).get(on("2027-01-04")) is none
+}
+
+test "names are matched as a person would, and rows that can't be used are accounted for" {
+  receipts = read_file("""
+    Time;Total; Store ;Counter
+    2027-01-04 10:00;3,50;MILL; pharmacy
+    ;;;
+    2027-01-04 10:00;1,00;Quay;
+    2027-01-09 10:00;1,00;Mill;
+    0000-01-01 00:00;1,00;Mill;
+    """)
+  expect receipts.tills.keys() == [pharmacy]
+  expect (receipts.count, receipts.untimely, receipts.strangers) == (1, 2, ["Quay"])
+}
+
+test "a file that can't be read says where" {
+  expect read_file(
+    "store,time\nMill,2027-01-04 10:00\nMill,2027-01-04T10:00:00Z\n"
+  ) fails Unreadable { why: "The time in line 3 isn't written like 2027-01-08 21:04." }
+  expect read_file("shop,when\n") fails Unreadable { .. }
+  expect read_file("store,time\nMill\n") fails Unreadable { why: "It isn't valid CSV, at line 2." }
+}
+
+test "no text makes it panic" (text: Text) {
+  _ = read_file("store,time\nMill,{text}") catch _ { Receipts {} }
+}
