@@ -11,6 +11,7 @@ body { background: var(--paper) }
 h1, h2, .brand { font-family: var(--font-heading) }
 :is(article, .panel) :is(h1, h2, h3, p, section, ul, form), article > * { margin-block: 0 }
 .shell > header { padding-inline: 1rem }
+.shell > header .sample { margin-right: auto; text-decoration: none }
 .shell > header .brand { font-size: 1.2rem; color: var(--primary-text) }
 
 /* Each verdict has a color, which it keeps wherever it appears. */

@@ -7,17 +7,23 @@ import widgets/toasts
 import widgets/tooltips
 import ./chain
 import ./views/queue { Queue }
+import ./views/sales_data { SalesData }
 import ./views/store_page { StorePage }
 import ./views/stores { Stores }
 
 const config = site.Config { base: "./" }
 
-type Screen = reports | stores
+type Screen = reports | stores | sales
 
 view Page(screen: Screen = :reports, report: Int? = none, store: Text = "") at "/" {
   <div class="shell">
     <header>
       <a class="brand" href="?"><Icon name={icons.clock}/>"Are These the Right Hours"</a>
+      if chain.is_sample {
+        <a class="badge wide-only sample" href="?screen=sales">
+          "This is a sample chain. Use your own →"
+        </a>
+      }
       <nav>
         <a href="?" aria-current={if screen == :reports { "page" }}>
           <Icon name={icons.inbox}/>"Reports"
@@ -25,10 +31,14 @@ view Page(screen: Screen = :reports, report: Int? = none, store: Text = "") at "
         <a href="?screen=stores" aria-current={if screen == :stores { "page" }}>
           <Icon name={icons.store}/>"Stores"
         </a>
+        <a href="?screen=sales" aria-current={if screen == :sales { "page" }}>
+          <Icon name={icons.receipt}/>"Sales"
+        </a>
       </nav>
     </header>
     match screen {
       :reports => <Queue chosen={report}/>
+      :sales => <SalesData/>
       :stores => if chain.desk.stores.get(store) is some(found) {
         <StorePage key={store} name={store} store={found}/>
       } else {

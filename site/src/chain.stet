@@ -7,6 +7,7 @@ import ./rules/calendar { Day, monday_of }
 import ./rules/desk { Desk }
 import ./rules/hours { Hours }
 import ./rules/plan { Plan }
+import ./rules/receipts { Receipts }
 import ./rules/report { Report }
 import ./rules/sales { Takings, Till }
 import ./rules/store { Place }
@@ -16,16 +17,28 @@ import ./sample
 data Saved { desk: Desk, sample_week: Day? = none }
 Saved is Json
 
+// The sales are kept apart, so that a decision doesn't have to write them all again.
+data Imported { tills: Map<Place, Till> = Map() }
+Imported is Json
+
 live slot = storage.slot("chain", sample_for(now.today))
+live imported = storage.slot("sales", Imported {})
 
 pub live desk = @slot.value.desk
 pub live waiting = @desk.waiting()
 live sample_week = @slot.value.sample_week
+pub live is_sample = @sample_week is not none
+pub live has_imports = not @imported.value.tills.is_empty()
+pub live tills = all_tills(@sample_week, @imported.value, now.today)
 
-pub live tills = if @sample_week is some(monday) {
-  sample.tills(monday, now.today)
-} else {
-  Map<Place, Till>()
+// Where a file and the sample have the same day, the file wins.
+fn all_tills(sample_monday: Day?, files: Imported, today: Day) -> Map<Place, Till> {
+  var all = sample.tills(sample_monday else return files.tills, today)
+  for place, till in files.tills {
+    for day, sold in till { all.get_or_insert(place, Till())[day] = sold }
+  }
+
+  all
 }
 
 fn sample_for(today: Day) -> Saved {
@@ -52,4 +65,20 @@ pub fn add_place(place: Place, week: [Hours; 7]) {
   @slot.change(saved => saved.desk.add_place(place, week))
 }
 
-pub fn remove_place(place: Place) { @slot.change(saved => saved.desk.remove_place(place)) }
+pub fn remove_place(place: Place) {
+  @slot.change(saved => saved.desk.remove_place(place))
+  @imported.change(files => files.tills.retain((other, _) => not place.contains(other)))
+}
+
+// Returns false if the browser had no room for them.
+pub fn add_sales(receipts: Receipts) -> Bool {
+  @imported.change(files => receipts.add_to(edit files.tills))
+  not @imported.has_failed
+}
+
+pub fn forget_sales() { @imported.set(Imported {}) }
+
+pub fn start_over(with_sample: Bool) {
+  @slot.set(if with_sample { sample_for(now.today) } else { Saved { desk: Desk() } })
+  forget_sales()
+}
