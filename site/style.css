@@ -58,6 +58,7 @@ h1, h2, .brand { font-family: var(--font-heading) }
   align-items: center;
 }
 
+.finding .lead { font-size: 0.8rem; color: var(--muted-foreground) }
 .finding h2 { font-size: 1.25rem }
 .finding .reason { margin-top: 0.2rem; max-width: 46rem; overflow-wrap: anywhere }
 
@@ -84,10 +85,14 @@ article > .action-bar {
 
 .action-bar > p { flex: 1 }
 
+/* On a narrow screen, the foot of the window belongs to the navigation. */
+@media (max-width: 60rem) {
+  article > .action-bar { position: static; flex-wrap: wrap; margin-top: 0; padding-top: 0; border: 0 }
+}
+
 @media (max-width: 36rem) {
   .finding { grid-template-columns: 1fr; gap: 0.75rem }
   .finding .sign { width: fit-content }
-  article > .action-bar { position: static; flex-wrap: wrap }
   .action-bar > p { flex-basis: 100% }
 }
 
@@ -110,3 +115,4 @@ article > .action-bar {
 
 dialog.wide { width: min(44rem, 100vw - 2rem); max-width: none }
 .pair { display: grid; grid-template-columns: repeat(auto-fill, minmax(min(15rem, 100%), 1fr)); gap: 0.75rem }
+.panel tr { --row-background: var(--card) }

@@ -42,12 +42,13 @@ test "each way of applying a report is scored against the sales" {
   // It opened late for two weeks, and there have been two usual ones since.
   expect tab.texts(css(".extent")) == [
     "Once Tue, Feb 9 Fits 1 day of sales",
-    "For a date range Proposed Feb 1 – Feb 12 Fits 10 days of sales",
-    "Permanently From Feb 1 Fits 10 days of sales, goes against 10",
+    "For a date range Proposed Mon–Fri · Feb 1 – Feb 12 Fits 10 days of sales",
+    "Permanently Mon–Fri · From Feb 1 Fits 10 days of sales, goes against 10",
   ]
   tab.click("Friday")
   tab.type("Last day", "2027-02-16")
-  expect tab.texts(css(".prospect"))[1] == "Feb 1 – Feb 16 Fits 8 days of sales, goes against 2"
+  expect tab.texts(css(".prospect"))[1]
+    == "Mon–Thu · Feb 1 – Feb 16 Fits 8 days of sales, goes against 2"
   tab.click("Permanently")
   tab.click("Apply permanently")
   expect only_text(tab, ".finding h2") == "Opens at noon · Mon–Thu · From Feb 1"

@@ -46,7 +46,7 @@ header {
   position: relative;
   display: flex;
   height: 13rem;
-  margin: 0.5rem 0 1.5rem;
+  margin: 0.9rem 0 1.5rem;
   padding-left: 3.4rem;
   font-size: 0.72rem;
   color: var(--muted-foreground);

@@ -3,7 +3,7 @@ import ../chain
 import ../now
 import ../rules/draft { Dates, Draft, Extent }
 import ../rules/preview { Outlook, Preview, outlook }
-import ../rules/words { plan_text, report_text, scope_text }
+import ../rules/words { plan_text, report_text, when_text }
 import ./fields { DateFields, HoursFields }
 
 pub fn outlook_for(draft: Draft, answering: Int?) -> Outlook {
@@ -47,7 +47,7 @@ view Prospect(hint: Str, outlook: Outlook) {
   <span class="prospect">
     if outlook is :ready(preview) {
       (better, worse) = (preview.tally.better, preview.tally.worse)
-      <span>{scope_text(preview.plan.scope, now.today)}</span>
+      <span>{when_text(preview.plan.scope, preview.plan.weekdays, now.today)}</span>
       <span>
         if better + worse == 0 {
           "No sales to go by"

@@ -1,7 +1,7 @@
 .review {
   display: flex;
   flex-direction: column;
-  gap: 1.25rem;
+  gap: 1.1rem;
   box-sizing: border-box;
   width: 100%;
   max-width: 72rem;

@@ -45,6 +45,7 @@ view Finding(report: Report, store: Store, proposal: Proposal) {
   <section class="finding" data-verdict={@verdict} aria-label="Proposal">
     <p class="sign">{@verdict.label}</p>
     <div>
+      if proposal.plan is not none { <p class="lead">"The smallest change that explains it"</p> }
       <h2>
         if proposal.plan is some(plan) {
           {plan_text(plan, now.today)}

@@ -6,7 +6,7 @@
 }
 
 .sides > * { min-width: 0 }
-.panel { --background: var(--card); --gap: 0.75rem; padding: 1.25rem }
+.panel { --gap: 0.75rem; padding: 1.25rem }
 h2 { font-size: 1.25rem }
 pre { margin: 0; overflow-x: auto }
 .alert { overflow-wrap: anywhere }
