@@ -63,7 +63,8 @@ fn suggestions(evidence: Evidence, day: Day) -> List<Adjustment> {
 fn weigh(evidence: Evidence, report: Report, adjustment: Adjustment) -> Candidate? {
   (place, day) = (evidence.place, report.day())
   changed = Plan { place, scope: :once(day), adjustment }.applied_to(evidence.store)
-  if not report.says.fits(changed.shown(report.place.counter, day)) { return none }
+  on_its_day = Report { ..report, scope: :once(day) }
+  if not on_its_day.is_explained(evidence.store, changed) { return none }
   if evidence.lean(adjustment, day) is :disagrees | :untouched { return none }
   run = if evidence.has_own_hours(day) {
     evidence.lone_day(adjustment, day)

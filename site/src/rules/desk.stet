@@ -5,7 +5,7 @@ import ./calendar { Day }
 import ./hours { Hours }
 import ./plan { Plan, after_midnight }
 import ./report { Report }
-import ./schedule { Schedule }
+import ./schedule { Layer, Schedule }
 import ./store { Place, Store }
 
 // A report that was `applied` or `explained` has the id of the amendment that closed it.
@@ -110,23 +110,21 @@ pub fn Desk.objection(self, plan: Plan, answering: Int?) -> Refusal? {
     if filed.status is not :waiting { return :already_decided }
     if filed.report.place.store != plan.place.store { return :other_store }
     if not alters(plan, store, changed) { return :alters_nothing }
-    if not bears_on(filed.report, store, changed) { return :misses_report }
+
+    // An editor may know better than the report, but has to change a day that it's about.
+    if not filed.report.is_touched(store, changed) { return :misses_report }
   }
 
   if alters(plan, store, changed) { none } else { :alters_nothing }
 }
 
+// It counts if it's seen at once, or only after the exceptions that hide it have passed.
 fn alters(plan: Plan, store: Store, changed: Store) -> Bool {
-  (counter, top) = (plan.place.counter, plan.scope.layer())
-  plan.scope.days()
-    .any(day => store.shown(counter, day, top: top) != changed.shown(counter, day, top: top))
-}
-
-// An editor may know better than the report, but has to change a day that it's about.
-fn bears_on(report: Report, store: Store, changed: Store) -> Bool {
-  counter = report.place.counter
-  report.is_explained(store, changed)
-    or report.days().any(day => store.shown(counter, day) != changed.shown(counter, day))
+  counter = plan.place.counter
+  [Layer.day, plan.scope.layer()].any(top => {
+    plan.scope.days()
+      .any(day => store.shown(counter, day, top: top) != changed.shown(counter, day, top: top))
+  })
 }
 
 // Returns the amendment's id.

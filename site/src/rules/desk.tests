@@ -1,5 +1,5 @@
 import ./fixtures {
-  closes_at, mill, mill_store, on, open, opens_at, pharmacy, range, report, workdays,
+  closes_at, mill, mill_store, on, open, open_for, opens_at, pharmacy, range, report, workdays,
 }
 import ./hours { hour }
 
@@ -106,6 +106,26 @@ test "a counter's report comes back when the store's change that made room for i
   _ = desk.publish(Plan { ..late, place: pharmacy }, 1, today)
   desk.withdraw(room)
   expect statuses(desk) == [:waiting]
+}
+
+test "a counter's range counts if it shows only on a day that the store has opened specially" {
+  var desk = desk_with([])
+  _ = desk.publish(
+    Plan {
+      place: mill,
+      scope: :onward(on("2027-01-01")),
+      weekdays: [:tuesday],
+      adjustment: :closed,
+    },
+    none,
+    today,
+  )
+  _ = desk.publish(Plan { ..early_tuesday, adjustment: open_for(8, 21) }, none, today)
+  scope = range("2027-01-05", "2027-01-12")
+  expect desk.objection(
+    Plan { ..early_tuesday, place: pharmacy, scope, weekdays: [:tuesday] },
+    none,
+  ) is none
 }
 
 test "a rejected report stays rejected until it's reopened" {

@@ -1,4 +1,5 @@
 // Works out whether a report describes one day, a season or a new weekly schedule.
+import ./adjustment { Adjustment }
 import ./calendar { weekday_of }
 import ./candidates { Candidate }
 import ./desk { Desk }
@@ -15,13 +16,13 @@ pub type Finding =
   | ended                // It went on for a while, and the old hours have come back.
   | as_last_year(Range)  // It's still going on, and did the same between these dates a year ago.
   | too_early            // It's still going on, but hasn't yet for long.
-  | under_exception      // It has lasted, but a weekly schedule can't outrank the day's exception.
+  | under_exception      // A longer change would be hidden by an exception on the report's day.
   | settled              // It has lasted, and shows no sign of ending.
   | as_stated            // The report gives its own dates, and the sales don't contradict them.
   | already_right
   | contradicted
   | outside_store  // A counter is said to be open while its store is closed.
-  | needs_times    // It's said to be open on a closed day, and nothing says for how long.
+  | needs_times    // Neither the report nor the sales give enough to make a day's hours.
 
 // The smallest change that explains the report and the sales. It has no plan if there's none to
 // make.
@@ -68,31 +69,48 @@ pub fn propose(desk: Desk, tills: Map<Place, Till>, report: Report) -> Proposal 
 fn as_stated(evidence: Evidence, report: Report) -> Proposal? {
   :hours(adjustment) = report.says else return none
   if report.scope is :once(_) { return none }
+  if is_outlived(evidence, report, adjustment) { return none }
+
   run = evidence.best_run(adjustment, report.day(), weekdays: report.weekdays)
   last = report.scope.last()
-  is_over = evidence.till.any((day, _) => {
+  first = min(run.first, report.scope.first())
+  scope: Scope = if last is some(end) { :range(Range { first, last: end }) } else { :onward(first) }
+  plan = Plan { place: report.place, scope, weekdays: report.weekdays, adjustment }
+  if not report.is_touched(evidence.store, plan.applied_to(evidence.store)) { return none }
+  Proposal { finding: :as_stated, plan, run }
+}
+
+fn is_outlived(evidence: Evidence, report: Report, adjustment: Adjustment) -> Bool {
+  run = evidence.best_run(adjustment, report.day(), weekdays: report.weekdays)
+  evidence.till.any((day, _) => {
     day >= run.last
       and report.scope.has(day)
       and report.weekdays.has(weekday_of(day))
       and not evidence.has_own_hours(day)
       and evidence.lean(adjustment, day) == :disagrees
   })
-
-  if is_over { return none }
-
-  first = min(run.first, report.scope.first())
-  scope: Scope = if last is some(end) { :range(Range { first, last: end }) } else { :onward(first) }
-  plan = Plan { place: report.place, scope, weekdays: report.weekdays, adjustment }
-  if not report.is_met_by(plan.applied_to(evidence.store)) { return none }
-  Proposal { finding: :as_stated, plan, run }
 }
 
+// A candidate is sure to explain the report as a one-day change, which nothing outranks. Anything
+// longer has to be checked.
 fn classify(evidence: Evidence, report: Report, found: Candidate) -> Proposal {
-  (finding, scope) = extent(evidence, report, found)
-  Proposal { finding, plan: found.plan(scope), run: found.run }
+  (run, day) = (found.run, report.day())
+  (finding, scope) = extent(evidence, found)
+  for shorter in [scope, :range(Range { first: run.first, last: run.last }), :once(day)] {
+    plan = found.plan(shorter)
+    if report.says.fits(plan.applied_to(evidence.store).shown(report.place.counter, day)) {
+      return Proposal {
+        finding: if shorter == scope { finding } else { :under_exception },
+        plan,
+        run,
+      }
+    }
+  }
+
+  panic("the candidate doesn't explain the report")
 }
 
-fn extent(evidence: Evidence, report: Report, found: Candidate) -> (Finding, Scope) {
+fn extent(evidence: Evidence, found: Candidate) -> (Finding, Scope) {
   run = found.run
   if run.first == run.last {
     return (if run.agreeing.is_empty() { :unchecked } else { :alone }, :once(run.first))
@@ -104,13 +122,7 @@ fn extent(evidence: Evidence, report: Report, found: Candidate) -> (Finding, Sco
     return (:as_last_year(then), :range(Range { first: run.first, last: then.last + year }))
   }
 
-  if not has_lasted(run) { return (:too_early, so_far) }
-  changed = found.plan(:onward(run.first)).applied_to(evidence.store)
-  if not report.says.fits(changed.shown(report.place.counter, report.day())) {
-    return (:under_exception, so_far)
-  }
-
-  (:settled, :onward(run.first))
+  if has_lasted(run) { (:settled, :onward(run.first)) } else { (:too_early, so_far) }
 }
 
 fn has_lasted(run: Run) -> Bool {
@@ -148,11 +160,11 @@ fn why_not(evidence: Evidence, report: Report) -> Proposal {
     return Proposal { finding: :outside_store }
   }
 
-  Proposal {
-    finding: if evidence.till.has(day) or face_value is not none {
-      :contradicted
-    } else {
-      :needs_times
-    },
+  is_contradicted = if report.scope is not :once(_) and report.says is :hours(adjustment) {
+    is_outlived(evidence, report, adjustment)
+  } else {
+    evidence.till.has(day)
   }
+
+  Proposal { finding: if is_contradicted { :contradicted } else { :needs_times } }
 }

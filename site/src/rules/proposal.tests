@@ -1,9 +1,12 @@
 import ./calendar { Weekday }
+import ./draft { Draft }
 import ./fixtures {
-  change, closes_at, mill, mill_store, on, open, open_for, pharmacy, range, report, till_of,
-  workdays,
+  change, closes_at, mill, mill_store, on, open, open_for, opens_at, pharmacy, range, report,
+  till_of, workdays,
 }
-import ./hours { hour }
+import ./hours { Hours, hour }
+import ./report as reports
+import ./sales { Sales }
 import ./schedule { Change }
 import ./store { Store }
 
@@ -127,6 +130,114 @@ test "a manager's dates are taken as given, until the sales show otherwise" {
     == (:as_stated, sooner)
   season = range("2026-12-01", "2026-12-18")
   expect outcome(proposed(Report { ..stated, scope: past }, [early(season)])) == (:ended, season)
+}
+
+test "a quiet store's early closing is seen, though its last sale is never near the end" {
+  var till = till_of(mill_store())
+  for day in on("2026-12-01")..=on("2027-01-08") {
+    till[day] = :sold(Sales { first: 8 * hour, last: 18 * hour + 15 })
+  }
+
+  desk = Desk(stores: Map.of(["Mill"], name => (Text(name), mill_store())))
+  filed = report(mill, "2027-01-05", :hours(closes_at(19)))
+  expect outcome(propose(desk, Map.of([mill], place => (place, till)), filed))
+    == (:settled, Scope.onward(on("2026-12-01")))
+}
+
+test "a counter's new week is proposed whole, though the store cuts one day of it short" {
+  published = mill_store()
+    .with_change(none, change(:onward(on("2026-01-01")), open(10, 17), weekdays: [:sunday]))
+  scope = Scope.onward(on("2027-02-01"))
+  stated = Report {
+    ..report(pharmacy, "2027-01-05", :hours(closes_at(21))),
+    scope,
+    weekdays: Weekday.all,
+  }
+
+  expect outcome(proposed(stated, [], published: published)) == (:as_stated, scope)
+}
+
+test "a counter's report isn't put down to a store change that it's no better off for" {
+  day = Scope.once(on("2026-12-01"))
+  published = mill_store().with_change(none, change(day, open(0, 1)))
+  stated = Report {
+    ..report(pharmacy, "2026-12-01", :hours(:closed)),
+    scope: :onward(day.first()),
+    weekdays: [:tuesday],
+  }
+
+  expect outcome(proposed(stated, [change(day, :closed)], published: published))
+    == (:contradicted, none)
+}
+
+test "a counter's range isn't proposed if the store's own day would hide it" {
+  day = Scope.once(on("2026-12-01"))
+  published = mill_store()
+    .with_change(none, change(day, open(1, 1)))
+    .with_change(none, change(:once(on("2026-12-02")), :closed))
+  truth = [
+    change(range("2026-12-01", "2026-12-03"), :closed, weekdays: [:tuesday, :thursday]),
+    change(day, :closed),
+  ]
+  filed = report(pharmacy, "2026-12-01", :hours(open_for(0, 1)))
+  expect outcome(proposed(filed, truth, published: published)) == (:under_exception, day)
+}
+
+type Hour = Int where 0 <= it < 24
+type Term = once | range(Offset) | onward
+data When { start: Offset, term: Term, weekdays: List<Weekday> }
+data Made { when: When, times: (Hour, Hour)? }
+type Says = closed | opens(Hour) | closes(Hour) | both(Hour, Hour) | shut(Hour) | open(Hour)
+
+fn When.scope(self) -> Scope {
+  first = on("2026-12-01") + @start
+  match @term {
+    :once => :once(first)
+    :range(length) => :range(Range { first, last: first + length })
+    :onward => :onward(first)
+  }
+}
+
+fn Made.change(self) -> Change {
+  hours = if @times is some((opens, closes)) { open(opens, closes) } else { Hours.closed }
+  change(@when.scope(), hours, weekdays: @when.weekdays + [weekday_of(@when.scope().first())])
+}
+
+table statement(says: Says) -> reports.Statement {
+  :closed              => :hours(:closed)
+  :opens(time)         => :hours(opens_at(time))
+  :closes(time)        => :hours(closes_at(time))
+  :both(opens, closes) => :hours(open_for(opens, closes))
+  :shut(time)          => :shut_at((time + 4) * hour)
+  :open(time)          => :open_at((time + 4) * hour)
+}
+
+test "whatever is proposed can be applied, and opens in the editor as it was proposed" (
+  known: [Made; 2],
+  unknown: [Made; 2],
+  when: When,
+  says: Says,
+  is_counter: Bool,
+) {
+  var published = mill_store()
+  for made in known { published.add(none, made.change()) }
+  first = when.scope().first()
+  filed = Report {
+    place: if is_counter { pharmacy } else { mill },
+    scope: if says is :shut(_) | :open(_) { :once(first) } else { when.scope() },
+    weekdays: when.weekdays + [weekday_of(first)],
+    says: statement(says),
+    received: first,
+  }
+
+  proposal = proposed(filed, unknown.map(made => made.change()), published: published)
+  plan = proposal.plan else return
+  var desk = Desk(stores: Map.of(["Mill"], name => (Text(name), published)))
+  id = desk.file(filed)
+  expect desk.objection(plan, id) is none
+  drafted = Draft.answering(filed, proposal, published).plan(first)
+  expect drafted.applied_to(published) == plan.applied_to(published)
+  if filed.scope is :once(_) { expect filed.is_met_by(plan.applied_to(published)) }
 }
 
 type Offset = Int where 0 <= it <= 60

@@ -42,7 +42,7 @@ pub fn reason_for(
   reason: Text = match proposal.finding {
     :alone => "The sales of {date} bear this out, and no run of comparable days does."
     :unchecked => "No sales can confirm this or rule it out, so it rests on the report alone."
-    :ended => "{agreeing} After that, the published hours fit again."
+    :ended => "{agreeing} Then they stop doing so."
     :as_last_year(then) => {
       (first, last) = (date_text(then.first, today), date_text(then.last, today))
       "{agreeing} The same happened from {first} to {last}, so it should end in the same week this time."
@@ -50,21 +50,25 @@ pub fn reason_for(
     :too_early =>
       "{agreeing} That's not long enough to call it the new week, so only those days change."
     :under_exception =>
-      "{agreeing} A season is published for {date}, and would outrank a new weekly schedule."
+      "{agreeing} But what's already published for {date} would outrank any longer change."
     :settled =>
-      "{agreeing} It hasn't let up since, and there's no sign of such a season a year ago."
+      "{agreeing} It hasn't let up since, and nothing from a year ago shows it to be a season."
     :as_stated => "The report gives its own dates. {agreeing}"
     :already_right => if report.scope is :once(_) {
       "The store finder shows “{hours_text(shown)}” for {date}, which agrees with the report."
     } else {
       "The store finder already shows this for all of these days."
     }
-    :contradicted => contradiction_text(date, shown, takings)
+    :contradicted => if report.scope is :once(_) and takings is some(known) {
+      contradiction_text(date, shown, known)
+    } else {
+      "The latest sales within these dates don't bear it out."
+    }
     :outside_store => {
       store_hours = hours_text(store.shown(none, report.day()))
       "A counter is never shown open while its store is closed, and the store shows “{store_hours}” for {date}. If that's wrong, change the store's hours first."
     }
-    :needs_times => "The store finder shows {date} as closed, and no sales say when it opened or shut. Fill in both times to apply this."
+    :needs_times => "The store finder shows “{hours_text(shown)}” for {date}, and no sales say what the hours really were. Fill in both times to apply this."
   }
 
   if proposal.plan is some(plan) and plan.place != report.place {
@@ -86,8 +90,7 @@ fn agreeing_text(run: Run?, today: Day) -> Text {
   "The sales of {found.agreeing.size} {noun}s from {date_text(first, today)} to {date_text(last, today)} fit these hours."
 }
 
-fn contradiction_text(date: Str, shown: Hours, takings: Takings?) -> Text {
-  known = takings else return "No hours on {date} would make this true."
+fn contradiction_text(date: Str, shown: Hours, known: Takings) -> Text {
   facts = match known {
     :nothing => "Nothing was sold on {date}."
     :sold(sales) => "On {date}, sales ran from {time_text(sales.first)} to {time_text(sales.last)}."

@@ -62,3 +62,9 @@ fn Report.passes_over(self, hours: Hours) -> Bool {
 pub fn Report.is_explained(self, before: Store, after: Store) -> Bool {
   @is_met_by(after) and not @is_met_by(before)
 }
+
+// Whether a change does anything about the report, even if that isn't all that it asks.
+pub fn Report.is_touched(self, before: Store, after: Store) -> Bool {
+  @is_explained(before, after)
+    or @days().any(day => before.shown(@place.counter, day) != after.shown(@place.counter, day))
+}

@@ -17,6 +17,9 @@ pub const grace = 10
 // An open store can go this long without a sale, at either end of the day.
 pub const lull = 30
 
+// A quiet store never quite fits its hours, but still fits the right ones better than the wrong.
+const long_lull = 90
+
 // How badly the hours fit the sales, where 0 is a fit. A sale behind a locked door counts for more
 // than a quiet evening, since only the second can really happen.
 pub fn Takings.misfit(self, hours: Hours) -> Int {
@@ -24,12 +27,13 @@ pub fn Takings.misfit(self, hours: Hours) -> Int {
     (:nothing, :closed) => 0
     (:sold(sales), :open(span)) =>
       edge_misfit(sales.first - span.opens) + edge_misfit(span.closes - sales.last)
-    else => 5
+    else => 7
   }
 }
 
 fn edge_misfit(minutes_inside: Int) -> Int {
-  if minutes_inside < -grace { 2 } else if minutes_inside > lull { 1 } else { 0 }
+  if minutes_inside < -grace { return 3 }
+  if minutes_inside > long_lull { 2 } else if minutes_inside > lull { 1 } else { 0 }
 }
 
 pub fn half_hour_before(minute: Int) -> Int { minute.floor_div(30) * 30 }

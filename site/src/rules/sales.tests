@@ -6,7 +6,8 @@ fn sold(first: Minute, last: Minute) -> Takings { :sold(Sales { first, last }) }
 expect sold(8 * hour - 10, 21 * hour + 10).misfit(open(8, 21)) == 0
 expect sold(8 * hour + 30, 21 * hour - 30).misfit(open(8, 21)) == 0
 expect sold(8 * hour + 31, 21 * hour).misfit(open(8, 21)) == 1
-expect sold(8 * hour, 21 * hour + 11).misfit(open(8, 21)) == 2
+expect sold(8 * hour, 21 * hour + 11).misfit(open(8, 21)) == 3
+expect sold(8 * hour + 91, 21 * hour).misfit(open(8, 21)) == 2
 expect sold(8 * hour + 25, 18 * hour + 48).suggest(open(8, 21)) == open(8, 19)
 expect sold(8 * hour, 25 * hour + 4).suggest(open(8, 21)) == open(8, 1)
 expect sold(9 * hour + 55, 15 * hour + 41).suggest(:closed) == open(10, 16)
