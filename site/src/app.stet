@@ -36,6 +36,11 @@ view Page(screen: Screen = :reports, report: Int? = none, store: Text = "") at "
         </a>
       </nav>
     </header>
+    if chain.is_unreadable {
+      <p class="alert warning" role="alert">
+        "Some of what was saved in this browser couldn't be read, so it isn't shown here."
+      </p>
+    }
     match screen {
       :reports => <Queue chosen={report}/>
       :sales => <SalesData/>

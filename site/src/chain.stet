@@ -28,6 +28,7 @@ pub live desk = @slot.value.desk
 pub live waiting = @desk.waiting()
 live sample_week = @slot.value.sample_week
 pub live is_sample = @sample_week is not none
+pub live is_unreadable = @slot.is_unreadable or @imported.is_unreadable
 pub live has_imports = not @imported.value.tills.is_empty()
 pub live tills = all_tills(@sample_week, @imported.value, now.today)
 

@@ -1,5 +1,5 @@
 import test_tabs { css, open_tab }
-import ./steps { only_text, open_report, trays }
+import ./steps { door, only_text, open_report, trays }
 
 with test_tabs
 
@@ -14,11 +14,13 @@ test "applying a season closes the other reports that it said it would" {
     "This also changes what's shown for Pharmacy.",
   ]
   tab.click("Apply for these dates")
-  expect only_text(tab, ".sign") == "Applied" and trays(tab) == ["Waiting (12)", "Closed (3)"]
+  expect only_text(tab, ".finding .sign") == "Applied"
+    and trays(tab) == ["Waiting (12)", "Closed (3)"]
   expect tab.texts(css(".others li")) == [
     "Harbor Street: Closes at 7 pm · Thu, Feb 11",
     "Harbor Street · Pharmacy: Found shut at 7:15 pm · Wed, Feb 17",
   ]
+  expect door(tab, "Harbor Street")[2] == "Mar 1 – Apr 9 Mon–Fri 8 am–7 pm"
   tab.reload()
   tab.click("Closed (3)")
   expect tab.texts(css(".reports .badge")) == ["Applied", "Explained", "Explained"]
@@ -102,7 +104,7 @@ test "a report that the sales contradict is rejected with a reason, and can be r
   expect trays(tab) == ["Waiting (15)", "Closed (0)"]
   tab.click("Reject…")
   tab.click("Reject report")
-  expect only_text(tab, ".sign") == "Rejected"
+  expect only_text(tab, ".finding .sign") == "Rejected"
     and only_text(tab, ".reason") == "The sales don't bear it out."
   tab.click("Reopen")
   tab.click("Change the hours anyway")
@@ -124,7 +126,8 @@ test "two editors can work at once, and one's undo keeps the other's change" {
   bob.click("Apply once")
   expect trays(ann) == trays(bob) == ["Waiting (10)", "Closed (5)"]
   ann.click("Undo this change")
-  expect trays(bob) == ["Waiting (13)", "Closed (2)"] and only_text(bob, ".sign") == "Applied"
+  expect trays(bob) == ["Waiting (13)", "Closed (2)"]
+    and only_text(bob, ".finding .sign") == "Applied"
 }
 
 test "the queue can be worked to its end" {

@@ -4,6 +4,7 @@ import ../now
 import ../rules/desk { Filed, Status }
 import ../rules/store { Store }
 import ../rules/words { date_text, plan_text, report_text }
+import ./door { Door }
 import ./evidence_chart { EvidenceChart }
 
 pub table status_label(status: Status) -> Str {
@@ -51,19 +52,24 @@ pub view Outcome(id: Int, filed: Filed, store: Store) {
     store={store}
     changed={store}
   />
-  if not @others.is_empty() {
-    <section class="panel others">
-      <h3>"Closed by the same change"</h3>
-      <ul>
-        for other in @others {
-          report = (chain.desk.reports.get(other) else continue).report
-          <li>
-            <a href="?report={other}">"{report.place.name()}: {report_text(report, now.today)}"</a>
-          </li>
-        }
-      </ul>
-    </section>
-  }
+  <div class="results">
+    <Door name={filed.report.place.store} store={store}></Door>
+    if not @others.is_empty() {
+      <section class="panel others">
+        <h3>"Closed by the same change"</h3>
+        <ul>
+          for other in @others {
+            report = (chain.desk.reports.get(other) else continue).report
+            <li>
+              <a href="?report={other}">
+                "{report.place.name()}: {report_text(report, now.today)}"
+              </a>
+            </li>
+          }
+        </ul>
+      </section>
+    }
+  </div>
   <footer class="action-bar">
     <button on.click={undo()}>
       if @amendment is none { "Reopen" } else { "Undo this change" }

@@ -74,7 +74,11 @@ pub view Queue(chosen: Int?) {
     } else {
       <article class="all-done">
         <p class="sign" data-verdict="done">"All clear"</p>
-        <p>"Nobody is waiting to hear about the hours."</p>
+        if chain.desk.stores.is_empty() {
+          <p>"There are no stores yet. " <a href="?screen=stores">"Add the first one."</a></p>
+        } else {
+          <p>"No reports are waiting. " <a href="?screen=stores">"See every store's hours."</a></p>
+        }
       </article>
     }
     if @is_logging and chain.desk.stores.keys().first() is some(store) {

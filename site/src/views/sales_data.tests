@@ -7,6 +7,8 @@ fn with_own_store() -> BrowserTab {
   tab = open_tab("/?screen=sales")
   tab.click("Start with no stores")
   tab.click("Erase and start over")
+  tab.click("Reports")
+  tab.click("Add the first one.")
   tab.click("Add a store")
   tab.type("Name", "Corner Shop")
   tab.type("Monday opens", "9 am")
