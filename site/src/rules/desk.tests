@@ -52,6 +52,20 @@ test "a report of a season isn't closed by a change to its first day" {
   expect statuses(desk) == [:explained(id)]
 }
 
+test "a report of a month's early closing isn't held open by the days that the store is shut" {
+  early = Plan { ..early_tuesday, scope: range("2027-01-05", "2027-01-29"), weekdays: workdays }
+  var desk = desk_with([
+    Report {
+      ..report(mill, "2027-01-05", :hours(closes_at(19))),
+      scope: early.scope,
+      weekdays: workdays,
+    },
+  ])
+  _ = desk.publish(Plan { ..early, weekdays: [:wednesday], adjustment: :closed }, none, today)
+  id = desk.publish(early, none, today)
+  expect statuses(desk) == [:explained(id)]
+}
+
 test "a plan that changes nothing, misses the report's day or comes twice is refused" {
   var desk = desk_with([report(mill, "2027-01-06", :hours(closes_at(19)))])
   wednesday = Plan { ..early_tuesday, scope: :once(on("2027-01-06")) }

@@ -56,6 +56,10 @@ test "early nights that came and went last year will end 52 weeks after those di
   expect proposal.plan?.scope == range("2026-11-02", "2027-03-05")
 }
 
+test "hours that have been wrong for over a year aren't taken for a season" {
+  expect proposed(locked_out, [early(:onward(on("2026-01-01")))]).finding == :settled
+}
+
 test "last year's season counts even if it was published then" {
   published = mill_store().with_change(none, early(range("2026-01-02", "2026-03-06")))
   proposal = proposed(locked_out, [early(:onward(on("2026-11-02")))], published: published)

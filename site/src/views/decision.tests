@@ -130,6 +130,14 @@ test "two editors can work at once, and one's undo keeps the other's change" {
     and only_text(bob, ".finding .sign") == "Applied"
 }
 
+test "the next report is the one below, and not the one at the top" {
+  tab = open_tab("/")
+  open_report(tab, "Found shut at 2 pm")
+  tab.click("Apply once")
+  tab.click("Next report")
+  expect only_text(tab, "h1") == "Opens at 7 am · Mon–Fri · From Mar 22"
+}
+
 test "the queue can be worked to its end" {
   tab = open_tab("/")
   for _ in 0..10 {

@@ -30,6 +30,9 @@ test "a band and a pin are drawn at their times" {
   expect tab.attribute(css(".subject .removed"), "style") == "top: 6.7%; bottom: 6.7%;"
   expect tab.attribute(css(".subject .kept"), "style") == "top: 6.7%; bottom: 20%;"
   expect tab.attribute(css(".subject .pin"), "style") == "top: 84.4%;"
+
+  // The other report gives a closing time of 7 pm.
+  expect tab.attribute(css(".day:not(.subject) .pin"), "style") == "top: 80%;"
 }
 
 test "the other tabs show the same weekday, and the same weeks a year ago" {

@@ -1,5 +1,5 @@
 import test_tabs { BrowserTab, css, open_tab }
-import ./steps { door, only_text, trays }
+import ./steps { door, only_text, open_report, trays }
 
 with test_tabs
 
@@ -80,6 +80,26 @@ test "a file with a bad row adds nothing, and one with a strange store says so" 
   tab.click("Forget added sales")
   tab.click("Forget them")
   expect tab.is_visible("No sales yet")
+}
+
+test "a store's sales go when it does" {
+  tab = with_own_store()
+  drop_file(tab, february())
+  expect tab.is_visible("Forget added sales")
+  tab.visit("/?screen=stores&store=Corner Shop")
+  tab.click("Remove Corner Shop")
+  tab.click("Remove it")
+  tab.click("Sales")
+  expect not tab.is_visible("Forget added sales")
+}
+
+test "a file's day takes the place of the sample's, and can overturn a proposal" {
+  tab = open_tab("/?screen=sales")
+  drop_file(tab, "store,time\nNorthgate,2027-02-24 07:05\nNorthgate,2027-02-24 21:50\n")
+  tab.click("Reports")
+  open_report(tab, "Northgate Closed all day")
+  expect only_text(tab, ".reason")
+    == "On Wed, Feb 24, sales ran from 7:05 am to 9:50 pm. That fits the published hours, and not the report."
 }
 
 test "a browser that's full doesn't claim to have kept the sales" {

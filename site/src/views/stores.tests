@@ -48,6 +48,7 @@ test "the signs follow this device's clock" {
   wait(121m)
   expect tab.texts(css(".sign")) == ["Open", "Closed", "Open", "Open", "Closed", "Open"]
   expect tab.texts(css(".now"))[..2] == ["Open until 9 pm", "Opens tomorrow at 8 am"]
+  expect tab.texts(css(".counter h3"))[0] == "Pharmacy Opens tomorrow at 9 am"
 }
 
 test "the hours can be copied and downloaded" {
