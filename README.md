@@ -53,13 +53,14 @@ These are proved, for the code in site/src/rules that works out the hours.
 - **A counter is never shown open while its store is closed.** It's open just when its own hours and
   the store's both say so.
 - **Applying a change closes the other waiting reports at that store that it makes true, and no
-  others.** What it takes for a report of several days to be true is only tested.
+  others.** Judging whether the hours make a report true is only tested.
 - **The tidy hours give the same hours as the full schedule,** on every day of the coming year. Later
   days, and putting them into words, are only tested.
 
-The rest is only tested: the proposals and that they're the smallest, turning a date range into
-days' hours, undoing, reading and writing files, and all that the page draws. The proposals are tried
-on generated stores, whose hidden change has to be found exactly, but not on a real chain's sales.
+The rest is only tested: the proposals and that they're the smallest, which days a change covers and
+what hours it gives them, undoing, reading and writing files, and all that the page draws. The
+proposals are tried on generated stores, whose hidden change has to be found exactly, but not on a
+real chain's sales.
 
 ## Where the brief is silent
 

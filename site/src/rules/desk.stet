@@ -145,11 +145,14 @@ pub fn Desk.publish(edit self, plan: Plan, answering: Int?, today: Day) -> Int {
       @reports.get(id)
         == if id == answering {
           Filed { ..filed, status: :applied(result) }
-        } else if is_closed_by(filed, plan, store, plan.applied_to(store)) {
-          Filed { ..filed, status: :explained(result) }
-        } else {
-          filed
-        }
+        } else if filed.status is :waiting
+            and filed.report.place.store == plan.place.store
+            and not filed.report.is_met_by(store)
+            and filed.report.is_met_by(plan.applied_to(store)) {
+              Filed { ..filed, status: :explained(result) }
+            } else {
+              filed
+            }
     }
   }
 
