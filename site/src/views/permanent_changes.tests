@@ -1,0 +1,115 @@
+// Permanent changes that meet one another, as an editor makes them.
+import test_tabs { BrowserTab, css, open_tab }
+import ../rules/calendar { date_of }
+import ../rules/fixtures { on }
+import ./steps { door, only_text, open_report, trays }
+
+with test_tabs
+
+// Corner Shop is published as 9 am to 9 pm every day.
+fn with_plain_store() -> BrowserTab {
+  tab = open_tab("/?screen=sales")
+  tab.click("Start with no stores")
+  tab.click("Erase and start over")
+  tab.click("Add a store")
+  tab.type("Name", "Corner Shop")
+  tab.type("Monday opens", "9 am")
+  tab.type("Monday closes", "9 pm")
+  tab.click("Add it")
+  tab.click("Edit Corner Shop")
+  tab
+}
+
+// It has closed at 7 pm since January 11, and opened at 8 am since February 8.
+fn corner_shop_sales() -> Text {
+  var text = "store,time\n"
+  for day in on("2026-12-01")..=on("2027-02-28") {
+    first = if day >= on("2027-02-08") { "08:05" } else { "09:05" }
+    last = if day >= on("2027-01-11") { "18:50" } else { "20:50" }
+    text.add("Corner Shop,{date_of(day)} {first}\nCorner Shop,{date_of(day)} {last}\n")
+  }
+
+  text
+}
+
+fn draft_for_good(tab: BrowserTab, field: Str, time: Str, first: Str) {
+  tab.click("Permanently")
+  tab.type(field, time)
+  tab.type("First day", first)
+}
+
+fn apply_for_good(tab: BrowserTab, field: Str, time: Str, first: Str) {
+  draft_for_good(tab, field, time, first)
+  tab.click("Apply permanently")
+}
+
+test "a new opening time and an older closing time are both proposed, and both kept" {
+  tab = with_plain_store()
+  tab.click("Sales")
+  tab.add_file("till.csv", "text/csv", corner_shop_sales().bytes)
+  tab.type(css("input[type=file]"), "till.csv")
+  tab.click("Reports")
+  tab.click("Log a report")
+  tab.type("What they say", "They give its hours")
+  tab.type("Opens", "8 am")
+  tab.type("Day", "2027-02-16")
+  tab.click("Add to the queue")
+  expect only_text(tab, ".finding h2") == "Opens at 8 am · Every day · From Feb 8"
+  tab.click("Apply permanently")
+
+  tab.click("Log a report")
+  tab.type("Date of the visit", each("2027-01-20", "2027-02-24"))
+  tab.type("Time of the visit", "20:00")
+  tab.click("Add to the queue")
+  expect only_text(tab, ".finding .sign") == "New weekly hours"
+  expect only_text(tab, ".finding h2") == "Closes at 7 pm · Every day · From Jan 11"
+  tab.click("Apply permanently")
+  expect door(tab, "Corner Shop") == ["Every day 8 am–7 pm"]
+  expect trays(tab) == ["Waiting (0)", "Closed (2)"]
+}
+
+fn open_riverside_earlier(tab: BrowserTab) {
+  tab.visit("/")
+  open_report(tab, "Opens at 7 am")
+  tab.click("Apply permanently")
+}
+
+test "a closing time outlasts a later opening time, in either order, until it's withdrawn" {
+  (tab, is_opening_first) = (open_tab("/"), each(true, false))
+  if is_opening_first { open_riverside_earlier(tab) }
+  tab.visit("/?screen=stores&store=Riverside")
+  apply_for_good(tab, "Closes", "11 pm", "2027-03-01")
+  if not is_opening_first { open_riverside_earlier(tab) }
+  expect door(tab, "Riverside")
+    == ["Mon–Fri 8 am–11 pm", "Sat 9 am–11 pm", "Sun 10 am–11 pm", "From Mar 22 Mon–Fri 7 am–11 pm"]
+
+  tab.visit("/?screen=stores&store=Riverside")
+  tab.click("Withdraw Closes at 11 pm · Every day · From Mar 1")
+  tab.click("Withdraw it")
+  expect door(tab, "Riverside")
+    == ["Mon–Fri 8 am–9 pm", "Sat 9 am–9 pm", "Sun 10 am–5 pm", "From Mar 22 Mon–Fri 7 am–9 pm"]
+}
+
+test "a later opening time doesn't reopen a day that's been closed for good" {
+  tab = with_plain_store()
+  apply_for_good(tab, "Opens", "8 am", "2027-03-22")
+  tab.click("Closed all day")
+  tab.type("First day", "2027-03-01")
+  for weekday in ["Monday", "Tuesday", "Wednesday", "Thursday", "Friday", "Saturday"] {
+    tab.click(weekday)
+  }
+
+  expect tab.count(css(".consequences li")) == 0
+  tab.click("Apply permanently")
+  expect door(tab, "Corner Shop")
+    == ["Mon–Sat 9 am–9 pm", "Sun Closed", "From Mar 22 Mon–Sat 8 am–9 pm"]
+}
+
+test "a day's exception keeps both of its times when the week changes under it" {
+  tab = with_plain_store()
+  tab.type("Opens", "10 am")
+  tab.type("Day", "2027-03-10")
+  tab.click("Apply once")
+  apply_for_good(tab, "Closes", "7 pm", "2027-03-01")
+  expect door(tab, "Corner Shop") == ["Every day 9 am–7 pm", "Wed, Mar 10 10 am–9 pm"]
+}
