@@ -74,3 +74,12 @@ pub fn Plan.applied_to(self, store: Store) -> Store {
   for change in changes { changed.add(@place.counter, change) }
   changed
 }
+
+// Permanent changes with different first days give the same hours in either order, whether they're
+// for the store or for its counters.
+pub proof fn first_days_decide(store: Store, one: Plan, other: Plan, counter: Text?, day: Day) {
+  require one.scope is :onward(first) and other.scope is :onward(later) and first < later
+  require store.has(one.place.counter) and store.has(other.place.counter) and store.has(counter)
+  claim other.applied_to(one.applied_to(store)).shown(counter, day)
+    == one.applied_to(other.applied_to(store)).shown(counter, day)
+}
