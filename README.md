@@ -39,6 +39,18 @@ the sales better than the published hours do, and takes no more of them than tha
 
 If a counter was shut because its whole store was, the change is proposed for the store.
 
+## How permanent changes combine
+
+A permanent change sets only the times that it names. "Closed all day" names both, and a time that's
+left "As published" isn't named. A day's weekly hours are the place's usual week, with each
+permanent change that has begun by then taken in the order of their first days. Those with the same
+first day go in the order that they were applied. One that makes no sense for the day's hours, such
+as an opening time alone on a closed day, leaves that day alone.
+
+A dated exception keeps both of the times that it came to when it was applied. Work that an earlier
+release saved opens with its weekly hours worked out in this way, and its exceptions as they were.
+Once it's been saved again, that release can't read it.
+
 ## The rules
 
 These are proved, for the code in site/src/rules that works out the hours.
@@ -67,7 +79,7 @@ real chain's sales.
 - Where two rules meet, the counter's wins: even a counter's dated exception is cut to fit its
   store's weekly hours. It's cut to the store's hours of the same day, so in a store that's open
   from midnight to midnight, a counter closes by midnight too.
-- Of two date ranges, the newer wins. Of two weekly schedules, the one that starts later does.
+- Of two date ranges, the newer wins.
 - Outside the published hours, a trading day turns over at 4 am. For a store that's open near then,
   it's halfway through the time that it's shut.
 - A change has to alter a day that its report is about, but needn't agree with the report.

@@ -15,7 +15,7 @@ import ./sample
 
 // The sample's sales aren't saved, since they follow from the Monday of `sample_week`.
 data Saved { desk: Desk, sample_week: Day? = none }
-Saved is Json
+Saved is Json { is_saved = true }
 
 // The sales are kept apart, so that a decision doesn't have to write them all again.
 data Imported { tills: Map<Place, Till> = Map() }

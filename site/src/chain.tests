@@ -1,6 +1,6 @@
 import test_tabs { css, open_tab, role }
-import ./rules/fixtures { change, mill_store, on, open, report, till_of, workdays }
-import ./views/steps { trays }
+import ./rules/fixtures { for_good, mill_store, on, open, report, till_of, workdays }
+import ./views/steps { door, trays }
 
 with test_tabs
 
@@ -8,9 +8,9 @@ test "a chain of 60 stores, with 240 reports and a year of sales, can be worked 
   set_time_limit(120s)
   names = List.filled_by(60, number => "Store {number}")
   var big = Desk(stores: Map.of(names, name => (name, mill_store()))), files = Imported {}
-  early = change(:onward(on("2026-11-02")), open(8, 19), weekdays: workdays)
+  early = for_good(on("2026-11-02"), open(8, 19), weekdays: workdays)
   for store in names {
-    files.tills[Place { store }] = till_of(mill_store().with_change(none, early))
+    files.tills[Place { store }] = till_of(mill_store().with_permanent(none, early))
 
     // The last of these is a Saturday, which the change doesn't explain.
     for date in ["2027-01-04", "2027-01-05", "2026-12-09", "2026-12-12"] {
@@ -32,4 +32,59 @@ test "saved work that can't be read isn't passed off as the sample" {
   tab.store(:local, "chain", "[]")
   tab.reload()
   expect tab.has_text(role(:alert), "couldn't be read") and tab.count(css(".reports li")) == 15
+}
+
+fn saved_week(opens: Int, closes: Int) -> Text {
+  List.filled(7, Text(`{"open":{"opens":` + "{opens * 60}" + `,"closes":` + "{closes * 60}" + `}}`))
+    .join(",")
+}
+
+// Version 1 saved this. Mill's Wednesdays open at 7 from Feb 8 and close at 7 from Jan 11, and it
+// showed them as 7 am to 9 pm. Then Mar 10 was set to open at 10, and the pharmacy to shut on
+// Sundays from Mar 22.
+fn saved_by_version_1() -> Text {
+  [
+    `{"desk":{"stores":{"Mill":{"schedule":{"week":[`,
+    saved_week(8, 21),
+    `],"changes":[`,
+    `{"scope":{"onward":20857},"week":[null,null,{"open":{"opens":420,"closes":1260}},null,null,null,null]},`,
+    `{"scope":{"onward":20829},"week":[null,null,{"open":{"opens":480,"closes":1140}},null,null,null,null]},`,
+    `{"scope":{"once":20887},"week":[null,null,{"open":{"opens":600,"closes":1260}},null,null,null,null]}]},`,
+    `"counters":{"Pharmacy":{"week":[`,
+    saved_week(9, 20),
+    `],"changes":[`,
+    `{"scope":{"onward":20899},"week":[null,null,null,null,null,null,"closed"]}]}}}},`,
+    `"reports":[[1,{"report":{"place":{"store":"Mill"},"scope":{"once":20838},"weekdays":[],"says":{"shut_at":1200},`,
+    `"source":"customer","from":"","note":"","received":20838},"status":{"applied":3}}]],"amendments":[`,
+    `[2,{"plan":{"place":{"store":"Mill"},"scope":{"onward":20857},"weekdays":["wednesday"],"adjustment":{"times":{"opens":420}}},"made":20878}],`,
+    `[3,{"plan":{"place":{"store":"Mill"},"scope":{"onward":20829},"weekdays":["wednesday"],"adjustment":{"times":{"closes":1140}}},"made":20878}],`,
+    `[4,{"plan":{"place":{"store":"Mill"},"scope":{"once":20887},"weekdays":[],"adjustment":{"times":{"opens":600}}},"made":20878}],`,
+    `[5,{"plan":{"place":{"store":"Mill","counter":"Pharmacy"},"scope":{"onward":20899},"weekdays":["sunday"],"adjustment":"closed"},"made":20878}]],`,
+    `"next_id":6}}`,
+  ].join("")
+}
+
+test "work that version 1 saved opens with its weekly hours put right, and its exceptions kept" {
+  tab = open_tab("/?screen=stores&store=Mill")
+  tab.store(:local, "chain", saved_by_version_1())
+  tab.reload()
+  expect tab.count(role(:alert)) == 0
+  expect door(tab, "Mill") == [
+    "Mon–Tue 8 am–9 pm", "Wed 7 am–7 pm", "Thu–Sun 8 am–9 pm", "Wed, Mar 10 10 am–9 pm",
+    "Mon–Tue 9 am–8 pm", "Wed 9 am–7 pm", "Thu–Sun 9 am–8 pm", "Wed, Mar 10 10 am–8 pm",
+    "From Mar 22 Sun Closed",
+  ]
+
+  // What's saved next isn't taken for version 1, which would lose the exceptions.
+  tab.type("Closes", "10 pm")
+  tab.click("Apply once")
+  before = door(tab, "Mill")
+  tab.reload()
+  expect door(tab, "Mill") == before
+    and before[3..5] == ["Mon, Mar 1 8 am–10 pm", "Wed, Mar 10 10 am–9 pm"]
+  expect tab.count(css(".history li")) == 5
+
+  tab.click("Withdraw Closes at 7 pm · Wed · From Jan 11")
+  tab.click("Withdraw it")
+  expect door(tab, "Mill")[1] == "Wed 7 am–9 pm" and tab.is_visible("1 report waiting")
 }

@@ -31,7 +31,7 @@ fn closes_at(time: Int) -> Adjustment { :times(Times { closes: time * hour }) }
 fn range(first: Day, last: Day) -> Scope { :range(Range { first, last }) }
 
 fn week(workday: Hours, saturday: Hours, sunday: Hours) -> Schedule {
-  Schedule { week: [workday, workday, workday, workday, workday, saturday, sunday] }
+  Schedule([workday, workday, workday, workday, workday, saturday, sunday])
 }
 
 fn stores() -> Map<Text, Store> {

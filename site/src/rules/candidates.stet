@@ -85,7 +85,7 @@ pub fn from_sales(evidence: Evidence, report: Report) -> Candidate? {
 
 // A time that the report gives exactly is used as it's given. Otherwise the sales come first.
 pub fn best(evidence: Evidence, report: Report) -> Candidate? {
-  own_hours = evidence.store.schedule_of(report.place.counter).hours_on(report.day())
+  own_hours = evidence.store.own_hours(report.place.counter, report.day())
   plain = if at_face_value(report, own_hours) is some(adjustment) {
     weigh(evidence, report, adjustment)
   } else {

@@ -2,9 +2,10 @@
 import json { Json }
 import unicode
 import ./calendar { Day }
-import ./hours { Hours }
-import ./plan { Plan, after_midnight }
+import ./hours { Hours, after_midnight }
+import ./plan { Plan }
 import ./report { Report }
+import ./store_v1 { StoreV1 }
 import ./schedule { Layer, Schedule }
 import ./store { Place, Store }
 
@@ -34,7 +35,27 @@ pub type Desk {
 }
   claim every id, _ in @reports { id < @next_id }
 
-pub Desk is Json
+pub Desk is Json {
+  version = 2
+  fn upgrade(take old: DeskV1) -> Desk {
+    var stores = Map<Text, Store>()
+    for name, store in old.stores {
+      stores[name] = store.upgraded(name, old.amendments.values().map(made => made.plan))
+    }
+
+    Desk { stores, reports: old.reports, amendments: old.amendments, next_id: old.next_id }
+  }
+}
+
+type DeskV1 {
+  stores: Map<Text, StoreV1> = Map(),
+  reports: Map<Int, Filed> = Map(),
+  amendments: Map<Int, Amendment> = Map(),
+  next_id: Int = 1,
+}
+  claim every id, _ in @reports { id < @next_id }
+
+pub DeskV1 is Json
 
 pub fn Desk.new(take stores: Map<Text, Store> = Map()) -> Desk { Desk { stores } }
 
@@ -240,17 +261,15 @@ pub fn Desk.add_place(edit self, place: Place, week: [Hours; 7]) {
   if (place.counter else place.store).is_blank() { fail Refusal.no_name }
   if @places().any(other => name_key(other) == name_key(place)) { fail Refusal.name_taken }
   name = place.counter else {
-    @stores[place.store] = Store { schedule: Schedule { week } }
+    @stores[place.store] = Store { schedule: Schedule(week) }
     return
   }
 
   edit store = @stores.get(place.store) else fail Refusal.gone
-  var own = Schedule { week }
-  for at in 0..7 {
-    own.week[at] = after_midnight(week[at], store.schedule.week[at])
-  }
+  var own = week
+  for at in 0..7 { own[at] = after_midnight(week[at], store.schedule.week[at]) }
 
-  store.counters[name] = own
+  store.counters[name] = Schedule(own)
 }
 
 // Its reports and amendments go with it, and a store's counters do too.

@@ -102,7 +102,7 @@ const usual_length = 28
 // Starts from the proposal, and from the report itself where there's none.
 pub fn Draft.answering(report: Report, proposal: Proposal, store: Store) -> Draft {
   day = report.day()
-  own_hours = store.schedule_of(report.place.counter).hours_on(day)
+  own_hours = store.own_hours(report.place.counter, day)
   said = if report.says is :hours(adjustment) {
     some(adjustment)
   } else {

@@ -5,7 +5,7 @@ import ./calendar { Day, Weekday, days_through }
 import ./hours { Hours, hour }
 import ./report { Report, Statement }
 import ./sales { Sales, Takings, Till }
-import ./schedule { Change, Range, Schedule, Scope }
+import ./schedule { Change, Permanent, Range, Schedule, Scope }
 import ./store { Place, Store }
 
 pub fn on(date: Str) -> Day {
@@ -15,7 +15,7 @@ pub fn on(date: Str) -> Day {
 // Whole hours, on a 24-hour clock.
 pub fn open(opens: Int, closes: Int) -> Hours { Hours.between(opens * hour, closes * hour) }
 
-pub fn daily(hours: Hours) -> Schedule { Schedule { week: [hours; 7] } }
+pub fn daily(hours: Hours) -> Schedule { Schedule([hours; 7]) }
 
 pub fn range(first: Str, last: Str) -> Scope { :range(Range { first: on(first), last: on(last) }) }
 
@@ -23,6 +23,23 @@ pub fn change(scope: Scope, hours: Hours, weekdays: [Weekday] = Weekday.all) -> 
   var week: [Hours?; 7] = [none; 7]
   for weekday in weekdays { week[Int(weekday)] = hours }
   Change { scope, week }
+}
+
+// A permanent change that names both times.
+pub fn for_good(first: Day, hours: Hours, weekdays: [Weekday] = Weekday.all) -> Permanent {
+  Permanent { first, weekdays, adjustment: Adjustment.between(:closed, hours) else :closed }
+}
+
+// Makes a change of any scope, which gives its days just the hours that it holds.
+pub fn with_hours(store: Store, counter: Text?, made: Change) -> Store {
+  :onward(first) = made.scope else return store.with_change(counter, made)
+  var changed = copy store
+  for at, weekday in Weekday.all {
+    hours = made.week[at] else continue
+    changed = changed.with_permanent(counter, for_good(first, hours, weekdays: [weekday]))
+  }
+
+  changed
 }
 
 pub fn opens_at(time: Int) -> Adjustment { :times(Times { opens: time * hour }) }

@@ -49,6 +49,14 @@ pub fn Hours.within(self, outer: Hours) -> Hours {
   Hours.spanning(max(own.opens, limit.opens), min(own.closes, limit.closes)) else :closed
 }
 
+// In a store that's open until 3 am, a counter's "1 am to 2 am" is at the end of the day.
+pub fn after_midnight(hours: Hours, store_hours: Hours) -> Hours {
+  :open(span) = hours else return hours
+  later = Hours.spanning(span.opens + whole_day, span.closes + whole_day) else return hours
+  is_later = hours.within(store_hours) is :closed and later.within(store_hours) is :open(_)
+  if is_later { later } else { hours }
+}
+
 expect Hours.between(18 * hour, 2 * hour).covers(25 * hour)
 expect not Hours.between(18 * hour, 2 * hour).covers(1 * hour)
 expect Hours.between(0, 0) == :open(Span { opens: 0, closes: whole_day })

@@ -2,40 +2,51 @@
 import ./calendar { Day, Weekday, days_through, week_index }
 import ./hours { Hours }
 import ./runs
-import ./schedule { Change, Schedule }
+import ./schedule { Change }
 import ./store { Store }
 import ./words { hours_text, scope_text, weekdays_text }
 
 const a_year = 366
 
+// Hours as they'd hang on a door, where every change has whole hours. The changes come in rank
+// order, so the last one that covers a day decides it.
+pub data Tidy { week: [Hours; 7], changes: List<Change> = [] }
+
+pub fn Tidy.hours_on(self, day: Day) -> Hours {
+  last = @changes.last_where(change => change.hours_on(day) is not none)
+  last?.hours_on(day) else @week[week_index(day)]
+}
+
 // A schedule that gives what the store finder shows from today on, with nothing to spare. It's
 // built a layer at a time, and each layer has only what the ones below it get wrong.
-pub fn tidy(store: Store, counter: Text?, today: Day) -> Schedule {
+pub fn tidy(store: Store, counter: Text?, today: Day) -> Tidy {
   claim every day in today..=today + a_year { result.hours_on(day) == store.shown(counter, day) }
 
-  var tidied = Schedule { week: [Hours.closed; 7] }
+  var tidied = Tidy { week: [Hours.closed; 7] }
   for day in today..today + 7 {
     tidied.week[week_index(day)] = store.shown(counter, day, top: :weekly)
   }
 
-  scopes = (store.schedule.changes + store.schedule_of(counter).changes).map(change => change.scope)
-  starts =
-    scopes.filter(scope => scope is :onward(first) and first > today).map(scope => scope.first())
-  for start in starts.sorted() {
+  own = store.schedule_of(counter)
+  starts = (store.schedule.permanent + own.permanent).map(change => change.first)
+  for start in starts.filter(first => first > today).sorted() {
     var week: [Hours?; 7] = [none; 7]
     for day in start..start + 7 {
       week[week_index(day)] = correction(tidied, day, store.shown(counter, day, top: :weekly))
     }
 
-    if week.any(hours => hours is not none) { tidied.add(Change { scope: :onward(start), week }) }
+    if week.any(hours => hours is not none) {
+      tidied.changes.push(Change { scope: :onward(start), week })
+    }
   }
 
-  horizon: Day = max(scopes.filter_map(scope => scope.last()).max() else today, today + a_year)
+  ends = (store.schedule.exceptions + own.exceptions).filter_map(change => change.scope.last())
+  horizon: Day = max(ends.max() else today, today + a_year)
   seasons = days_through(today, horizon)
     .map(day => correction(tidied, day, store.shown(counter, day, top: :season)))
   for season in runs.as_ranges(today, seasons) {
     // A range of one day is left to the layer for single days.
-    if season.scope.last() != season.scope.first() { tidied.add(season) }
+    if season.scope.last() != season.scope.first() { tidied.changes.push(season) }
   }
 
   for day in today..=horizon {
@@ -43,13 +54,13 @@ pub fn tidy(store: Store, counter: Text?, today: Day) -> Schedule {
 
     var week: [Hours?; 7] = [none; 7]
     week[week_index(day)] = correction(tidied, day, store.shown(counter, day)) else continue
-    tidied.add(Change { scope: :once(day), week })
+    tidied.changes.push(Change { scope: :once(day), week })
   }
 
   tidied
 }
 
-fn correction(tidied: Schedule, day: Day, hours: Hours) -> Hours? {
+fn correction(tidied: Tidy, day: Day, hours: Hours) -> Hours? {
   if tidied.hours_on(day) == hours { none } else { hours }
 }
 

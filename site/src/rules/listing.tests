@@ -1,4 +1,4 @@
-import ./fixtures { change, mill_store, on, open, range, workdays }
+import ./fixtures { change, for_good, mill_store, on, open, range, with_hours, workdays }
 import ./schedule { Range, Scope }
 
 const today = on("2027-01-09")
@@ -11,7 +11,9 @@ fn written(store: Store, counter: Text? = none) -> List<Text> {
 
 test "changes that are over, or that change nothing, are left out" {
   var store = mill_store()
-  store.add(none, change(:onward(on("2026-10-01")), open(8, 1), weekdays: [:friday, :saturday]))
+  store = store.with_permanent(none, for_good(on("2026-10-01"), open(8, 1), weekdays: [
+    :friday, :saturday,
+  ]))
   store.add(none, change(:once(on("2026-12-25")), :closed))
   store.add(none, change(:once(on("2027-01-12")), open(8, 21)))
   expect written(store) == ["Mon–Thu 8 am–9 pm", "Fri–Sat 8 am–1 am", "Sun 8 am–9 pm"]
@@ -19,7 +21,7 @@ test "changes that are over, or that change nothing, are left out" {
 
 test "a season, a day inside it and a later schedule are listed in order" {
   var store = mill_store()
-  store.add(none, change(:onward(on("2027-04-01")), :closed, weekdays: [:sunday]))
+  store = store.with_permanent(none, for_good(on("2027-04-01"), :closed, weekdays: [:sunday]))
   store.add(none, change(:once(on("2027-01-18")), :closed))
   store.add(none, change(range("2026-11-02", "2027-03-05"), open(8, 19), weekdays: workdays))
   store.add(none, change(range("2027-03-22", "2027-03-24"), open(6, 23)))
@@ -66,7 +68,8 @@ test "the tidy hours are the store finder's on every day, whatever has been chan
     }
 
     hours = if step.times is some((opens, closes)) { open(opens, closes) } else { Hours.closed }
-    store.add(
+    store = with_hours(
+      store,
       if step.is_counter { "Pharmacy" } else { none },
       change(scope, hours, weekdays: step.weekdays),
     )

@@ -2,9 +2,9 @@
 import json { Json }
 import ./adjustment { Adjustment }
 import ./calendar { Day, Weekday, week_index, weekday_of }
-import ./hours { Hours, whole_day }
+import ./hours { Hours, after_midnight }
 import ./runs
-import ./schedule { Change, Layer, Scope }
+import ./schedule { Change, Layer, Permanent, Scope }
 import ./store { Place, Store }
 
 // A one-day plan takes no notice of `weekdays`.
@@ -23,16 +23,8 @@ pub fn adjusted(
   adjustment: Adjustment,
   top: Layer,
 ) -> Hours? {
-  hours = try adjustment.applied_to(store.schedule_of(counter).hours_on(day, top: top))
+  hours = try adjustment.applied_to(store.own_hours(counter, day, top: top))
   if counter is none { hours } else { after_midnight(hours, store.shown(none, day, top: top)) }
-}
-
-// In a store that's open until 3 am, a counter's "1 am to 2 am" is at the end of the day.
-pub fn after_midnight(hours: Hours, store_hours: Hours) -> Hours {
-  :open(span) = hours else return hours
-  later = Hours.spanning(span.opens + whole_day, span.closes + whole_day) else return hours
-  is_later = hours.within(store_hours) is :closed and later.within(store_hours) is :open(_)
-  if is_later { later } else { hours }
 }
 
 fn Plan.hours_on(self, store: Store, day: Day) -> Hours? {
@@ -40,9 +32,9 @@ fn Plan.hours_on(self, store: Store, day: Day) -> Hours? {
   adjusted(store, @place.counter, day, @adjustment, @scope.layer())
 }
 
-// Every change holds whole hours, so that a later weekly schedule can't show through an exception.
-// A date range may therefore take several, if the hours that it adjusts differ along the way.
-pub fn Plan.changes(self, store: Store) -> List<Change> {
+// An exception holds whole hours, so a date range may take several, if the hours that it adjusts
+// differ along the way.
+fn Plan.exceptions(self, store: Store) -> List<Change> {
   claim if @scope is :once(_) { result.size == 1 and result[0].scope == @scope }
 
   if @scope is :range(range) {
@@ -52,6 +44,12 @@ pub fn Plan.changes(self, store: Store) -> List<Change> {
   var week: [Hours?; 7] = [none; 7]
   for day in @scope.days() { week[week_index(day)] = @hours_on(store, day) }
   [Change { scope: @scope, week }]
+}
+
+// Returns none for a dated plan.
+pub fn Plan.permanent(self) -> Permanent? {
+  :onward(first) = @scope else return none
+  Permanent { first, weekdays: @weekdays, adjustment: @adjustment }
 }
 
 // The store as it would be with this plan.
@@ -67,7 +65,9 @@ pub fn Plan.applied_to(self, store: Store) -> Store {
     }
   }
 
-  changes = @changes(store)
+  if @permanent() is some(change) { return store.with_permanent(@place.counter, change) }
+
+  changes = @exceptions(store)
   if changes is [only] { return store.with_change(@place.counter, only) }
 
   var changed = copy store

@@ -40,3 +40,19 @@ test "a counter that opens after midnight does so on the night that its store op
   expect changed.open_for("Pharmacy", friday + 1, 90) == friday
   expect changed.open_for("Pharmacy", friday, 90) is none
 }
+
+test "a counter's small hours follow its store's night, whichever change was made first" {
+  (friday, scope) = (on("2027-01-08"), Scope.onward(on("2027-01-01")))
+  hatch = Plan { place: pharmacy, scope, weekdays: [:friday], adjustment: open_for(1, 2) }
+  late = Plan { ..hatch, place: mill, scope: :onward(friday), adjustment: closes_at(3) }
+  (one, other) = each((hatch, late), (late, hatch))
+  var store = other.applied_to(one.applied_to(mill_store()))
+  expect store.shown("Pharmacy", friday - 7) == :closed
+  expect store.open_for("Pharmacy", friday + 1, 90) == friday
+
+  // A late night that's published by its date keeps the counter when the week goes back.
+  store.add(none, change(:once(friday + 14), open(8, 4)))
+  store = Plan { ..late, scope: :onward(friday + 7), adjustment: closes_at(21) }.applied_to(store)
+  expect store.shown("Pharmacy", friday + 7) == :closed
+  expect store.open_for("Pharmacy", friday + 15, 90) == friday + 14
+}

@@ -89,7 +89,7 @@ fn limits(plan: Plan, store: Store, today: Day) -> List<Text> {
 fn reach_of(plan: Plan, store: Store) -> Scope {
   :onward(first) = plan.scope else return plan.scope
   last =
-    store.schedule_of(plan.place.counter).changes.filter_map(change => change.scope.last()).max()
+    store.schedule_of(plan.place.counter).exceptions.filter_map(change => change.scope.last()).max()
   :range(Range { first, last: max(first, last else first) })
 }
 

@@ -1,6 +1,6 @@
 import ./calendar { date_of }
 import ./draft { Dates, HoursDraft }
-import ./fixtures { change, mill, mill_store, on, open, pharmacy }
+import ./fixtures { change, for_good, mill, mill_store, on, open, pharmacy }
 import ./hours { hour }
 
 const today = on("2027-01-09")
@@ -51,7 +51,7 @@ test "the editor is told of an exception that outranks the change, however far o
 }
 
 test "the editor is told of closed days that a closing time leaves alone" {
-  store = mill_store().with_change(none, change(:onward(today), :closed, weekdays: [:sunday]))
+  store = mill_store().with_permanent(none, for_good(today, :closed, weekdays: [:sunday]))
   expect said(early, store: store)
     == ["It needs both times on Sun, Jan 10 and 2 more days, which would be left alone."]
 }

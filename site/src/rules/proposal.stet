@@ -145,7 +145,7 @@ fn last_year(evidence: Evidence, found: Candidate) -> Range? {
 
 fn why_not(evidence: Evidence, report: Report) -> Proposal {
   (counter, day) = (report.place.counter, report.day())
-  own_hours = evidence.store.schedule_of(counter).hours_on(day)
+  own_hours = evidence.store.own_hours(counter, day)
   face_value = candidates.at_face_value(report, own_hours)
   wanted = if face_value is some(adjustment) {
     adjusted(evidence.store, counter, day, adjustment, :day) else own_hours

@@ -1,8 +1,8 @@
 import ./calendar { Weekday }
 import ./draft { Draft }
 import ./fixtures {
-  change, closes_at, mill, mill_store, on, open, open_for, opens_at, pharmacy, range, report,
-  till_of, workdays,
+  change, closes_at, for_good, mill, mill_store, on, open, open_for, opens_at, pharmacy, range,
+  report, till_of, with_hours, workdays,
 }
 import ./hours { Hours, hour }
 import ./report as reports
@@ -13,7 +13,7 @@ import ./store { Store }
 // What's proposed for a report, at a store that has really kept its hours with these changes.
 fn proposed(filed: Report, truth: [Change], published: Store = mill_store()) -> Proposal {
   var real = published
-  for made in truth { real.add(none, made) }
+  for made in truth { real = with_hours(real, none, made) }
   var desk = Desk(stores: Map.of([published], store => (Text("Mill"), store)))
   _ = desk.file(filed)
   propose(
@@ -99,7 +99,7 @@ test "a day with no sales yet rests on the report, and not on a snow day the wee
 
 test "a closed day that's said to be open needs sales to say for how long" {
   published =
-    mill_store().with_change(none, change(:onward(on("2026-01-01")), :closed, weekdays: [:sunday]))
+    mill_store().with_permanent(none, for_good(on("2026-01-01"), :closed, weekdays: [:sunday]))
   truth = [change(:once(on("2027-01-03")), open(10, 16))]
   expect proposed(
     report(mill, "2027-01-03", :open_at(12 * hour)),
@@ -149,8 +149,8 @@ test "a quiet store's early closing is seen, though its last sale is never near 
 }
 
 test "a counter's new week is proposed whole, though the store cuts one day of it short" {
-  published = mill_store()
-    .with_change(none, change(:onward(on("2026-01-01")), open(10, 17), weekdays: [:sunday]))
+  published =
+    mill_store().with_permanent(none, for_good(on("2026-01-01"), open(10, 17), weekdays: [:sunday]))
   scope = Scope.onward(on("2027-02-01"))
   stated = Report {
     ..report(pharmacy, "2027-01-05", :hours(closes_at(21))),
@@ -224,7 +224,7 @@ test "whatever is proposed can be applied, and opens in the editor as it was pro
   is_counter: Bool,
 ) {
   var published = mill_store()
-  for made in known { published.add(none, made.change()) }
+  for made in known { published = with_hours(published, none, made.change()) }
   first = when.scope().first()
   filed = Report {
     place: if is_counter { pharmacy } else { mill },

@@ -1,7 +1,8 @@
 // The published hours of one store or counter: a week, and the changes that have been made to it.
 import json { Json }
-import ./calendar { Day, days_through, week_index }
-import ./hours { Hours }
+import ./adjustment { Adjustment }
+import ./calendar { Day, Weekday, days_through, week_index, weekday_of }
+import ./hours { Hours, after_midnight }
 
 // A later layer outranks an earlier one. Seasons and single days are the dated exceptions.
 pub type Layer = weekly | season | day
@@ -56,34 +57,58 @@ fn Change.applies(self, day: Day, top: Layer) -> Bool {
   Int(@scope.layer()) <= Int(top) and @hours_on(day) is not none
 }
 
-// Of two weekly schedules, the one that starts later wins, so that correcting the past doesn't undo
-// a change that's planned for next month.
-fn Change.outranks(self, other: Change) -> Bool {
-  if @scope is :onward(first) and other.scope is :onward(other_first) { return first > other_first }
-  Int(@scope.layer()) > Int(other.scope.layer())
+fn Change.outranks(self, other: Change) -> Bool { Int(@scope.layer()) > Int(other.scope.layer()) }
+
+// A dated exception holds whole hours, so that a later change to the week can't show through it.
+pub type Exception = Change where it.scope is not :onward(_)
+
+// A permanent change holds only the times that it names, so that the others follow the week.
+pub data Permanent { first: Day, weekdays: List<Weekday>, adjustment: Adjustment }
+
+pub fn Permanent.covers(self, day: Day) -> Bool { @first <= day and @weekdays.has(weekday_of(day)) }
+
+// It leaves a day alone if it makes no sense for that day's hours.
+fn Permanent.applied_to(self, hours: Hours, day: Day, store_hours: Hours) -> Hours {
+  if not @covers(day) { return hours }
+  after_midnight(@adjustment.applied_to(hours) else return hours, store_hours)
 }
 
-// `changes` is in the order that they were made.
-pub data Schedule { week: [Hours; 7], changes: List<Change> = [] }
+// `week` is the usual week. `permanent` is in the order of first days, and of those with the same
+// day in the order that they were made. `exceptions` is in the order that they were made.
+pub type Schedule {
+  pub readonly week: [Hours; 7],
+  pub readonly permanent: List<Permanent> = [],
+  pub readonly exceptions: List<Exception> = [],
+}
+  claim @permanent.is_sorted_by(change => change.first)
+
 pub Schedule is Json
 
-// The position of the change that decides a day. That's the newest one that nothing outranks.
+pub fn Schedule.new(week: [Hours; 7]) -> Schedule { Schedule { week } }
+
+fn weekly_hours(usual: Hours, changes: [Permanent], day: Day, store_hours: Hours) -> Hours {
+  var hours = usual
+  for change in changes { hours = change.applied_to(hours, day, store_hours) }
+  hours
+}
+
+// The position of the exception that decides a day. That's the newest one that nothing outranks.
 fn Schedule.ruling(self, day: Day, top: Layer) -> Size? {
-  claim is_ruling(@changes, result, day, top)
+  claim is_ruling(@exceptions, result, day, top)
 
   var best: Size? = none
-  for at, change in @changes {
-    invariant is_ruling(@changes[..at], best, day, top)
+  for at, change in @exceptions {
+    invariant is_ruling(@exceptions[..at], best, day, top)
 
     if not change.applies(day, top) { continue }
-    if best is some(found) and @changes[found].outranks(change) { continue }
+    if best is some(found) and @exceptions[found].outranks(change) { continue }
     best = at
   }
 
   best
 }
 
-spec fn is_ruling(changes: [Change], position: Size?, day: Day, top: Layer) -> Bool {
+spec fn is_ruling(changes: [Exception], position: Size?, day: Day, top: Layer) -> Bool {
   best = position else return every change in changes { not change.applies(day, top) }
   best < changes.size and changes[best].applies(day, top) and every at in 0..changes.size {
     if changes[at].applies(day, top) {
@@ -96,34 +121,40 @@ spec fn is_ruling(changes: [Change], position: Size?, day: Day, top: Layer) -> B
   }
 }
 
-// With a lower `top`, this gives what the hours would be without the layers above it.
-pub fn Schedule.hours_on(self, day: Day, top: Layer = :day) -> Hours {
-  at = @ruling(day, top) else return @week[week_index(day)]
-  @changes[at].hours_on(day) else panic("a change decides only the days that it covers")
+// With a lower `top`, this gives what the hours would be without the layers above it. A counter
+// needs its `store_hours` for the day, which say at which end of it the small hours are.
+pub fn Schedule.hours_on(self, day: Day, top: Layer = :day, store_hours: Hours = :closed) -> Hours {
+  at = @ruling(day, top)
+    else return weekly_hours(@week[week_index(day)], @permanent, day, store_hours)
+  @exceptions[at].hours_on(day) else panic("a change decides only the days that it covers")
 }
 
 // The layer that a day's hours come from.
 pub fn Schedule.layer_on(self, day: Day) -> Layer {
   at = @ruling(day, :day) else return :weekly
-  @changes[at].scope.layer()
+  @exceptions[at].scope.layer()
 }
 
 // A dated exception always outranks the weekly schedule, whichever of them was made first.
-pub proof fn exceptions_outrank_the_week(schedule: Schedule, day: Day, exception: Change) {
-  require schedule.changes.has(exception)
-  require exception.scope is not :onward(_) and exception.hours_on(day) is not none
-  claim any change in schedule.changes {
-    change.scope is not :onward(_) and change.hours_on(day) == schedule.hours_on(day)
+pub proof fn exceptions_outrank_the_week(
+  schedule: Schedule,
+  day: Day,
+  exception: Exception,
+  store_hours: Hours,
+) {
+  require schedule.exceptions.has(exception) and exception.hours_on(day) is not none
+  claim any change in schedule.exceptions {
+    change.hours_on(day) == schedule.hours_on(day, store_hours: store_hours)
   }
 }
 
-pub fn Schedule.add(edit self, take change: Change) {
-  claim @week == old @week and @changes == old @changes + [change]
+pub fn Schedule.add(edit self, take change: Exception) {
+  claim identical(self, Schedule { ..old self, exceptions: old @exceptions + [change] })
 
   // A one-day change sets its day, and never alters another.
   claim if change.scope is :once(only) {
     every day: Day {
-      if day != only { @hours_on(day) == (old self).hours_on(day) }
+      if day != only { @agrees_with(old self, day) }
     }
   }
 
@@ -133,14 +164,12 @@ pub fn Schedule.add(edit self, take change: Change) {
 
   // No change reaches past its own dates and weekdays.
   claim every day: Day {
-    if change.hours_on(day) is none { @hours_on(day) == (old self).hours_on(day) }
+    if change.hours_on(day) is none { @agrees_with(old self, day) }
   }
 
-  // A new weekly schedule leaves every dated exception standing, and a season every single day.
+  // A season leaves every single day standing.
   claim every day: Day {
-    if Int((old self).layer_on(day)) > Int(change.scope.layer()) {
-      @hours_on(day) == (old self).hours_on(day)
-    }
+    if Int((old self).layer_on(day)) > Int(change.scope.layer()) { @agrees_with(old self, day) }
   }
 
   // Otherwise a season has its way.
@@ -150,5 +179,21 @@ pub fn Schedule.add(edit self, take change: Change) {
     }
   }
 
-  @changes.push(change)
+  @exceptions.push(change)
+}
+
+pub fn Schedule.add_permanent(edit self, take change: Permanent) {
+  // It leaves every dated exception standing, and doesn't reach past its own dates and weekdays.
+  claim every day: Day {
+    if (old self).layer_on(day) != :weekly or not change.covers(day) { @agrees_with(old self, day) }
+  }
+
+  @permanent.insert(@permanent.partition_point(other => other.first <= change.first), change)
+}
+
+// Whether two schedules give a day the same hours, in any store.
+spec fn Schedule.agrees_with(self, other: Schedule, day: Day) -> Bool {
+  every store_hours: Hours {
+    @hours_on(day, store_hours: store_hours) == other.hours_on(day, store_hours: store_hours)
+  }
 }

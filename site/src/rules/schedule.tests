@@ -1,14 +1,15 @@
-import ./fixtures { change, daily, on, open, range }
+import ./fixtures { change, daily, for_good, on, open, range }
 
 test "a day outranks a season, which outranks the week, in whatever order they're made" {
   order = each([0, 1, 2], [0, 2, 1], [1, 0, 2], [1, 2, 0], [2, 0, 1], [2, 1, 0])
-  changes = [
-    change(:once(on("2026-12-25")), :closed),
-    change(range("2026-12-01", "2026-12-31"), open(7, 23)),
-    change(:onward(on("2026-11-02")), open(9, 20)),
-  ]
   var schedule = daily(open(8, 21))
-  for at in order { schedule.add(changes[at]) }
+  for step in order {
+    match step {
+      0 => schedule.add(change(:once(on("2026-12-25")), :closed))
+      1 => schedule.add(change(range("2026-12-01", "2026-12-31"), open(7, 23)))
+      else => schedule.add_permanent(for_good(on("2026-11-02"), open(9, 20)))
+    }
+  }
 
   expect schedule.hours_on(on("2026-11-01")) == open(8, 21)
   expect schedule.hours_on(on("2026-11-30")) == open(9, 20)
@@ -22,8 +23,8 @@ test "a day outranks a season, which outranks the week, in whatever order they'r
 
 test "correcting the past keeps a weekly schedule that starts later" {
   var schedule = daily(open(8, 21))
-  schedule.add(change(:onward(on("2027-03-01")), open(7, 22)))
-  schedule.add(change(:onward(on("2027-01-01")), open(9, 20)))
+  schedule.add_permanent(for_good(on("2027-03-01"), open(7, 22)))
+  schedule.add_permanent(for_good(on("2027-01-01"), open(9, 20)))
   expect schedule.hours_on(on("2027-02-28")) == open(9, 20)
   expect schedule.hours_on(on("2027-03-01")) == open(7, 22)
 }

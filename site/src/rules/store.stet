@@ -2,7 +2,7 @@
 import json { Json }
 import ./calendar { Day }
 import ./hours { ClockTime, Hours, Minute, hour, whole_day }
-import ./schedule { Change, Layer, Schedule }
+import ./schedule { Exception, Layer, Permanent, Schedule }
 
 // A store, or one of its counters.
 pub data Place { store: Text, counter: Text? = none }
@@ -28,16 +28,25 @@ pub fn Store.schedule_of(self, counter: Text?) -> read Schedule {
   @counters.get(name) else panic("the store has no such counter")
 }
 
+// A place's own hours on a day. For a counter, those aren't yet cut to fit the store's.
+pub fn Store.own_hours(self, counter: Text?, day: Day, top: Layer = :day) -> Hours {
+  store_hours = @schedule.hours_on(day, top: top)
+  if counter is none { return store_hours }
+  @schedule_of(counter).hours_on(day, top: top, store_hours: store_hours)
+}
+
 // The hours that the store finder shows.
 pub fn Store.shown(self, counter: Text?, day: Day, top: Layer = :day) -> Hours {
   // A counter is shown open just when its own schedule and the store's both say so.
   claim every minute: Int {
     result.covers(minute)
-      == (@schedule_of(counter).hours_on(day, top: top).covers(minute)
+      == (@own_hours(counter, day, top: top).covers(minute)
         and @schedule.hours_on(day, top: top).covers(minute))
   }
 
-  @schedule_of(counter).hours_on(day, top: top).within(@schedule.hours_on(day, top: top))
+  store_hours = @schedule.hours_on(day, top: top)
+  if counter is none { return store_hours }
+  @own_hours(counter, day, top: top).within(store_hours)
 }
 
 // The trading day that's under way at a time on the calendar, or none while the place is shut.
@@ -89,7 +98,7 @@ fn turnover(last_night: Hours, today: Hours) -> Int {
   (closed_at + opens_at) / 2
 }
 
-pub fn Store.add(edit self, counter: Text?, take change: Change) {
+pub fn Store.add(edit self, counter: Text?, take change: Exception) {
   // A one-day change never alters another day, for the store or for any of its counters.
   claim if change.scope is :once(only) {
     every day: Day {
@@ -108,16 +117,28 @@ pub fn Store.add(edit self, counter: Text?, take change: Change) {
   own.add(change)
 }
 
-pub fn Store.with_change(self, counter: Text?, change: Change) -> Store {
+pub fn Store.with_change(self, counter: Text?, change: Exception) -> Store {
   var changed = copy self
   changed.add(counter, change)
   changed
 }
 
+pub fn Store.with_permanent(self, counter: Text?, change: Permanent) -> Store {
+  var changed = copy self
+  if counter is some(name) {
+    edit own = changed.counters.get(name) else panic("the store has no such counter")
+    own.add_permanent(change)
+  } else {
+    changed.schedule.add_permanent(change)
+  }
+
+  changed
+}
+
 pub fn Store.without_changes(self) -> Store {
   var plain = copy self
-  plain.schedule.changes.clear()
-  for _, edit own in plain.counters { own.changes.clear() }
+  plain.schedule = Schedule(@schedule.week)
+  for _, edit own in plain.counters { own = Schedule(own.week) }
   plain
 }
 
