@@ -47,6 +47,9 @@ permanent change that has begun by then taken in the order of their first days. 
 first day go in the order that they were applied. One that makes no sense for the day's hours, such
 as an opening time alone on a closed day, leaves that day alone.
 
+So where two set the same time, the one that starts later wins. If that will happen to a change
+that's about to be applied, the page says so beside the button, with the date.
+
 A dated exception keeps both of the times that it came to when it was applied. Work that an earlier
 release saved opens with its weekly hours worked out in this way, and its exceptions as they were.
 Once it's been saved again, that release can't read it.

@@ -1,6 +1,6 @@
 // What's different about a day's hours, such as "closes at 7 pm", whatever time the day opens.
 import json { Json }
-import ./hours { ClockTime, Hours, clock_time, hour, whole_day }
+import ./hours { ClockTime, End, Hours, clock_time, hour, whole_day }
 
 // A time that's none stays as it is.
 pub data Times { opens: ClockTime? = none, closes: ClockTime? = none }
@@ -24,6 +24,14 @@ pub fn Adjustment.between(before: Hours, after: Hours) -> Adjustment? {
 
   Adjustment.times(Times { opens, closes })
 }
+
+pub fn Adjustment.time_of(self, end: End) -> ClockTime? {
+  :times(times) = self else return none
+  if end == :opening { times.opens } else { times.closes }
+}
+
+// Closing for the day sets both times.
+pub fn Adjustment.names(self, end: End) -> Bool { self is :closed or @time_of(end) is not none }
 
 // Returns none where it makes no sense, as a closing time by itself doesn't on a closed day.
 pub fn Adjustment.applied_to(self, hours: Hours) -> Hours? {

@@ -19,6 +19,15 @@ pub Hours is Json
 
 pub fn clock_time(minute: Minute) -> ClockTime { minute % whole_day }
 
+// One of a day's two times.
+pub type End = opening | closing
+
+// A day that's closed has neither.
+pub fn Hours.time_of(self, end: End) -> ClockTime? {
+  :open(span) = self else return none
+  clock_time(if end == :opening { span.opens } else { span.closes })
+}
+
 // The hours on a sign. A closing time that isn't after the opening time is on the next morning.
 pub fn Hours.between(opens: ClockTime, closes: ClockTime) -> Hours {
   claim result is :open(span) and span.opens == opens and clock_time(span.closes) == closes

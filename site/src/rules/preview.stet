@@ -3,14 +3,23 @@ import ./calendar { Day }
 import ./desk { Desk, Refusal, is_closed_by }
 import ./draft { Draft }
 import ./evidence { Tally, tally }
+import ./hours { End }
 import ./plan { Plan, adjusted, days_in }
 import ./sales { Till }
-import ./schedule { Range, Scope }
+import ./schedule { Permanent, Range, Scope }
 import ./store { Place, Store }
-import ./words { day_text }
+import ./words { adjustment_text, date_text, day_text, weekdays_text }
 
 // `closes` has the other reports that it explains, and `notes` whatever might surprise the editor.
-pub data Preview { plan: Plan, changed: Store, tally: Tally, closes: List<Int>, notes: List<Text> }
+// `takeover` is the first day of the first permanent change that overrides it.
+pub data Preview {
+  plan: Plan,
+  changed: Store,
+  tally: Tally,
+  closes: List<Int>,
+  notes: List<Text>,
+  takeover: Day?,
+}
 
 pub type Outlook = ready(Preview) | blocked(Text)
 
@@ -52,7 +61,8 @@ pub fn outlook(
   }
 
   counts = if tills.get(plan.place) is some(till) { tally(plan, store, till) } else { Tally {} }
-  :ready(Preview { plan, changed, tally: counts, closes, notes })
+  takeover = takeovers(plan, store).first()?.first
+  :ready(Preview { plan, changed, tally: counts, closes, notes, takeover })
 }
 
 // Where the plan won't have its way.
@@ -60,7 +70,10 @@ fn limits(plan: Plan, store: Store, today: Day) -> List<Text> {
   (counter, layer) = (plan.place.counter, plan.scope.layer())
   own = store.schedule_of(counter)
   days = days_in(plan.scope, plan.weekdays)
-  var notes = List<Text>()
+  var notes = takeovers(plan, store).map(later => {
+    what = "{adjustment_text(later.adjustment)} · {weekdays_text(later.weekdays)}"
+    "“{what}” overrides this from {date_text(later.first, today)}."
+  })
 
   outranked =
     days_in(reach_of(plan, store), plan.weekdays).filter(day => Int(own.layer_on(day)) > Int(layer))
@@ -83,6 +96,23 @@ fn limits(plan: Plan, store: Store, today: Day) -> List<Text> {
   }
 
   notes
+}
+
+// The permanent changes that start later than this one, and replace a time that it sets.
+fn takeovers(plan: Plan, store: Store) -> List<Permanent> {
+  change = plan.permanent() else return []
+  (counter, changed) = (plan.place.counter, plan.applied_to(store))
+  store.schedule_of(counter).permanent.filter(later => {
+    later.first > change.first and days_in(:onward(later.first), later.weekdays).any(day => {
+      hours = changed.own_hours(counter, day, top: :weekly)
+      change.covers(day) and End.all.any(end => {
+        change.adjustment.names(end)
+          and later.adjustment.names(end)
+          and hours.time_of(end) == later.adjustment.time_of(end)
+          and hours.time_of(end) != change.adjustment.time_of(end)
+      })
+    })
+  })
 }
 
 // A weekly schedule goes on for good, so it may meet any exception that's been published.

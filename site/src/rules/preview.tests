@@ -1,6 +1,7 @@
-import ./calendar { date_of }
+import ./adjustment { Adjustment }
+import ./calendar { Weekday, date_of }
 import ./draft { Dates, HoursDraft }
-import ./fixtures { change, for_good, mill, mill_store, on, open, pharmacy }
+import ./fixtures { change, closes_at, for_good, mill, mill_store, on, open, opens_at, pharmacy }
 import ./hours { hour }
 
 const today = on("2027-01-09")
@@ -61,4 +62,48 @@ test "the editor is told when a store takes its counter with it, or holds it bac
     == ["This also changes what's shown for Pharmacy."]
   expect said(Draft { ..early, place: pharmacy, hours: HoursDraft { closes: 23 * hour } })
     == ["The counter is shown open only while the store is."]
+}
+
+fn from(date: Str, adjustment: Adjustment, weekdays: [Weekday] = Weekday.all) -> Permanent {
+  Permanent { first: on(date), weekdays, adjustment }
+}
+
+// What's said of a permanent change to the pharmacy's weekends from today, once it has these.
+fn said_among(published: [Permanent], hours: HoursDraft) -> List<Text> {
+  var store = mill_store()
+  for made in published { store = store.with_permanent("Pharmacy", made) }
+  dates = Dates { ..early.dates, extent: :onward, weekdays: [:saturday, :sunday] }
+  said(Draft { place: pharmacy, dates, hours }, store: store)
+}
+
+const at_seven = HoursDraft { closes: 19 * hour }
+
+test "the editor is told of each later change that replaces one of its times, however far off" {
+  published = [from("2029-01-01", :closed, weekdays: [:sunday]), from("2027-03-22", closes_at(18))]
+  expect said_among(published, at_seven) == [
+    "“Closes at 6 pm · Every day” overrides this from Mar 22.",
+    "“Closed all day · Sun” overrides this from Jan 1, 2029.",
+  ]
+  expect said_among([for_good(on("2027-03-22"), open(9, 20))], HoursDraft { is_closed: true })
+    == ["“Open 9 am–8 pm · Every day” overrides this from Mar 22."]
+}
+
+test "a change that replaces none of its times isn't said to take over" {
+  other = each(
+    from("2027-03-22", opens_at(10)),
+    from("2027-03-22", closes_at(19)),
+    from("2027-03-22", closes_at(18), weekdays: [:monday]),
+    from("2027-01-09", closes_at(18)),
+    from("2027-01-01", closes_at(18)),
+  )
+  expect said_among([other], at_seven) == []
+  expect said_among([from("2027-03-22", opens_at(10))], HoursDraft { is_closed: true }) == []
+}
+
+test "a change that's overridden before it's ever seen is refused, with the reason" {
+  store = mill_store().with_permanent(none, from("2027-01-10", closes_at(22)))
+  dates = Dates { ..early.dates, extent: :onward, weekdays: [:monday] }
+  expect said(Draft { ..early, dates }, store: store) == [
+    "That wouldn't change what the store finder shows. “Closes at 10 pm · Every day” overrides this from Jan 10.",
+  ]
 }

@@ -90,6 +90,18 @@ test "a closing time outlasts a later opening time, in either order, until it's 
     == ["Mon–Fri 8 am–9 pm", "Sat 9 am–9 pm", "Sun 10 am–5 pm", "From Mar 22 Mon–Fri 7 am–9 pm"]
 }
 
+test "the editor is told when a later change to the same time will take over, and it does" {
+  tab = with_plain_store()
+  apply_for_good(tab, "Closes", "10 pm", "2027-03-22")
+  draft_for_good(tab, "Closes", "7 pm", "2027-03-01")
+  expect only_text(tab, ".summary")
+    == "Corner Shop: Closes at 7 pm · Every day · From Mar 1 Another change takes over on Mar 22."
+  expect tab.texts(css(".consequences li"))
+    == ["“Closes at 10 pm · Every day” overrides this from Mar 22."]
+  tab.click("Apply permanently")
+  expect door(tab, "Corner Shop") == ["Every day 9 am–7 pm", "From Mar 22 9 am–10 pm"]
+}
+
 test "a later opening time doesn't reopen a day that's been closed for good" {
   tab = with_plain_store()
   apply_for_good(tab, "Opens", "8 am", "2027-03-22")

@@ -3,7 +3,7 @@ import ../chain
 import ../now
 import ../rules/draft { Dates, Draft, Extent }
 import ../rules/preview { Outlook, Preview, outlook }
-import ../rules/words { plan_text, report_text, when_text }
+import ../rules/words { date_text, plan_text, report_text, when_text }
 import ./fields { DateFields, HoursFields }
 
 pub fn outlook_for(draft: Draft, answering: Int?) -> Outlook {
@@ -80,6 +80,9 @@ pub view Summary(outlook: Outlook) {
     match outlook {
       :ready(preview) => {
         <strong>"{preview.plan.place.name()}: {plan_text(preview.plan, now.today)}"</strong>
+        if preview.takeover is some(day) {
+          " " <small class="danger">"Another change takes over on {date_text(day, now.today)}."</small>
+        }
         if not preview.closes.is_empty() {
           " "
           <small class="muted">
