@@ -79,6 +79,9 @@ real chain's sales.
 
 ## Where the brief is silent
 
+- A permanent change can decide whether a later one makes sense. "Opens at 11 am" from March leaves
+  none in "Closes at 10 am" from April, so that one is passed over, and April's closing time goes
+  back. That's the only way for a time to move without being named, and the page warns of it first.
 - Where two rules meet, the counter's wins: even a counter's dated exception is cut to fit its
   store's weekly hours. It's cut to the store's hours of the same day, so in a store that's open
   from midnight to midnight, a counter closes by midnight too.

@@ -1,11 +1,13 @@
 // Checks the desk against a plain model of the hours, which shares no code with it.
 import ./adjustment { Adjustment }
-import ./calendar { Day, Weekday, weekday_of }
+import ./calendar { Day, Weekday, date_of, weekday_of }
 import ./desk { Desk }
+import ./draft { Dates, Draft, HoursDraft }
 import ./fixtures { closes_at, mill, mill_store, on, open, open_for, opens_at, pharmacy }
-import ./hours { Hours }
+import ./hours { End, Hours }
 import ./listing { tidy }
 import ./plan { Plan }
+import ./preview { outlook }
 import ./schedule { Range, Scope }
 
 const today = on("2027-03-01")
@@ -144,4 +146,42 @@ test "dated exceptions keep their hours among permanent changes" (
   withdrawn: Position,
 ) {
   expect_as_modeled(wishes, withdrawn)
+}
+
+test "no permanent change loses a time, or moves another, without the editor being told" (
+  earlier: [Wish; 4],
+  drafted: Wish,
+) {
+  var store = mill_store()
+  for wish in earlier {
+    store = Wish { ..wish, term: :onward, is_counter: drafted.is_counter }.plan().applied_to(store)
+  }
+
+  plan = Wish { ..drafted, term: :onward }.plan()
+  (wanted, counter, first) = (plan.adjustment, plan.place.counter, plan.scope.first())
+  draft = Draft {
+    place: plan.place,
+    dates: Dates { extent: :onward, day: none, first: date_of(first), weekdays: plan.weekdays },
+    hours: HoursDraft {
+      is_closed: wanted is :closed,
+      opens: wanted.time_of(:opening),
+      closes: wanted.time_of(:closing),
+    },
+  }
+
+  desk = Desk(stores: Map.of(["Mill"], name => (Text(name), store)))
+  :ready(preview) = outlook(desk, Map(), draft, none, today) else return
+  for day in first..today + 42 {
+    (before, after) = (store.own_hours(counter, day), preview.changed.own_hours(counter, day))
+    if wanted.matches(after) and not wanted.matches(preview.changed.own_hours(counter, day + 7)) {
+      expect weekday_of(day) == drafted.skipped
+        or (preview.takeover is some(date) and date <= day + 7)
+    }
+
+    for end in End.all {
+      if not wanted.names(end) and before.time_of(end) != after.time_of(end) {
+        expect preview.notes.any(note => note.starts_with("The {end.name} time also changes"))
+      }
+    }
+  }
 }

@@ -53,7 +53,9 @@ pub fn outlook(
       and is_closed_by(filed, plan, store, changed)
   })
 
-  var notes = limits(plan, store, today) + counters_affected(plan, store, changed)
+  var notes = limits(plan, store, today)
+    + times_affected(plan, store, changed, today)
+    + counters_affected(plan, store, changed)
   if answering is some(id)
       and desk.reports.get(id) is some(filed)
       and not filed.report.is_met_by(changed) {
@@ -121,6 +123,24 @@ fn reach_of(plan: Plan, store: Store) -> Scope {
   last =
     store.schedule_of(plan.place.counter).exceptions.filter_map(change => change.scope.last()).max()
   :range(Range { first, last: max(first, last else first) })
+}
+
+// Opening at 11 from today would leave no sense in closing at 10 am from next month. That change
+// would then be passed over, and the editor would lose a time without having named it.
+fn times_affected(plan: Plan, store: Store, changed: Store, today: Day) -> List<Text> {
+  if plan.scope is not :onward(_) { return [] }
+  counter = plan.place.counter
+  days = store.schedule_of(counter).permanent
+    .flat_map(other => days_in(:onward(other.first), other.weekdays))
+  End.all.filter(end => not plan.adjustment.names(end)).filter_map(end => {
+    first = try days
+      .filter(day => {
+        store.own_hours(counter, day, top: :weekly).time_of(end)
+          != changed.own_hours(counter, day, top: :weekly).time_of(end)
+      })
+      .min()
+    "The {end.name} time also changes from {day_text(first, today)}, since this affects whether a later change makes sense."
+  })
 }
 
 fn counters_affected(plan: Plan, store: Store, changed: Store) -> List<Text> {

@@ -107,3 +107,11 @@ test "a change that's overridden before it's ever seen is refused, with the reas
     "That wouldn't change what the store finder shows. “Closes at 10 pm · Every day” overrides this from Jan 10.",
   ]
 }
+
+test "the editor is told if a later change would stop making sense, and its time be lost" {
+  published = [from("2027-03-22", closes_at(11))]
+  expect said_among(published, HoursDraft { opens: 10 * hour }) == []
+  expect said_among(published, HoursDraft { opens: 12 * hour }) == [
+    "The closing time also changes from Sat, Mar 27, since this affects whether a later change makes sense.",
+  ]
+}
