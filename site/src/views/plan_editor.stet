@@ -81,7 +81,8 @@ pub view Summary(outlook: Outlook) {
       :ready(preview) => {
         <strong>"{preview.plan.place.name()}: {plan_text(preview.plan, now.today)}"</strong>
         if preview.takeover is some(day) {
-          " " <small class="danger">"Another change takes over on {date_text(day, now.today)}."</small>
+          " "
+          <small class="danger">"Another change takes over on {date_text(day, now.today)}."</small>
         }
         if not preview.closes.is_empty() {
           " "
