@@ -10,6 +10,9 @@ It's written in Stet, whose pages are experimental, and has been tried only in C
     stet prove          # proves the claims
     stet release        # writes the site to site/dist
 
+The site works in any folder of a website, and `stet test --scripts` tries it in two. Copies on the
+same website share what's saved in the browser.
+
 ## Using it
 
 It opens on a made-up chain with 15 reports.

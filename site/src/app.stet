@@ -1,6 +1,7 @@
 // The page's frame. Its screens are told apart by the query string, so any static host can serve
-// it.
+// it. No view has an `at`, since that would tie the site to one folder.
 import icons { Icon }
+import router
 import site
 import widgets/dialog
 import widgets/toasts
@@ -15,7 +16,11 @@ const config = site.Config { base: "./" }
 
 type Screen = reports | stores | sales
 
-view Page(screen: Screen = :reports, report: Int? = none, store: Text = "") at "/" {
+view Page() {
+  live screen = Screen.from_name(router.query("screen") else "") else :reports
+  live report = router.query("report")?.to_int()
+  live store = router.query("store") else ""
+
   <div class="shell">
     <header>
       <a class="brand" href="?"><Icon name={icons.clock}/>"Are These the Right Hours"</a>
@@ -25,13 +30,13 @@ view Page(screen: Screen = :reports, report: Int? = none, store: Text = "") at "
         </a>
       }
       <nav>
-        <a href="?" aria-current={if screen == :reports { "page" }}>
+        <a href="?" aria-current={if @screen == :reports { "page" }}>
           <Icon name={icons.inbox}/>"Reports"
         </a>
-        <a href="?screen=stores" aria-current={if screen == :stores { "page" }}>
+        <a href="?screen=stores" aria-current={if @screen == :stores { "page" }}>
           <Icon name={icons.store}/>"Stores"
         </a>
-        <a href="?screen=sales" aria-current={if screen == :sales { "page" }}>
+        <a href="?screen=sales" aria-current={if @screen == :sales { "page" }}>
           <Icon name={icons.receipt}/>"Sales"
         </a>
       </nav>
@@ -41,11 +46,11 @@ view Page(screen: Screen = :reports, report: Int? = none, store: Text = "") at "
         "Some of what was saved in this browser couldn't be read, so it isn't shown here."
       </p>
     }
-    match screen {
-      :reports => <Queue chosen={report}/>
+    match @screen {
+      :reports => <Queue chosen={@report}/>
       :sales => <SalesData/>
-      :stores => if chain.desk.stores.get(store) is some(found) {
-        <StorePage key={store} name={store} store={found}/>
+      :stores => if chain.desk.stores.get(@store) is some(found) {
+        <StorePage key={@store} name={@store} store={found}/>
       } else {
         <Stores/>
       }
