@@ -63,6 +63,11 @@ These are proved, for the code in site/src/rules that works out the hours.
 
 - **A dated exception always outranks the weekly schedule,** whichever was made first. A single day
   outranks a date range in the same way.
+- **A permanent change never sets a time that it doesn't name.** In a place's own weekly hours, a
+  time that no change names is the usual week's. One that a change has set stands until a change
+  that's taken after it names that same time. Whether a change makes sense for a day is only tested.
+- **Permanent changes with different first days give the same hours in either order,** at a store
+  and its counters.
 - **A one-day change never alters another day,** at the store, its counters or any other store.
 - **Hours after midnight belong to the day the store opened.** A store is open for the end of Friday
   night whatever Saturday's hours are, and a moment within those hours is counted as Friday's.
@@ -76,7 +81,8 @@ These are proved, for the code in site/src/rules that works out the hours.
   days, and putting them into words, are only tested.
 
 The rest is only tested: the proposals and that they're the smallest, which days a change covers and
-what hours it gives them, undoing, reading and writing files, and all that the page draws. The
+what hours a dated one gives them, the warnings, undoing, reading and writing files and saved work,
+and all that the page draws. The hours are checked against a plain model, on generated changes. The
 proposals are tried on generated stores, whose hidden change has to be found exactly, but not on a
 real chain's sales.
 

@@ -37,6 +37,13 @@ pub fn Adjustment.names(self, end: End) -> Bool { self is :closed or @time_of(en
 pub fn Adjustment.applied_to(self, hours: Hours) -> Hours? {
   claim if result is some(adjusted) { @matches(adjusted) }
 
+  // It sets the times that it names, and no other.
+  claim if result is some(adjusted) {
+    every end: End {
+      adjusted.time_of(end) == if @names(end) { @time_of(end) } else { hours.time_of(end) }
+    }
+  }
+
   :times(times) = self else return Hours.closed
   if times.opens is some(opens) and times.closes is some(closes) {
     return Hours.between(opens, closes)

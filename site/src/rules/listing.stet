@@ -17,10 +17,21 @@ pub fn Tidy.hours_on(self, day: Day) -> Hours {
   last?.hours_on(day) else @week[week_index(day)]
 }
 
+// Weekly schedules come by their first days, then seasons, and then single days.
+spec fn is_in_rank_order(changes: [Change]) -> Bool {
+  every later in 0..changes.size {
+    every earlier in 0..later {
+      (one, other) = (changes[earlier].scope, changes[later].scope)
+      Int(one.layer()) <= Int(other.layer()) and if other is :onward(first) { one.first() <= first }
+    }
+  }
+}
+
 // A schedule that gives what the store finder shows from today on, with nothing to spare. It's
 // built a layer at a time, and each layer has only what the ones below it get wrong.
 pub fn tidy(store: Store, counter: Text?, today: Day) -> Tidy {
   claim every day in today..=today + a_year { result.hours_on(day) == store.shown(counter, day) }
+  claim is_in_rank_order(result.changes)
 
   var tidied = Tidy { week: [Hours.closed; 7] }
   for day in today..today + 7 {
@@ -28,8 +39,14 @@ pub fn tidy(store: Store, counter: Text?, today: Day) -> Tidy {
   }
 
   own = store.schedule_of(counter)
-  starts = (store.schedule.permanent + own.permanent).map(change => change.first)
-  for start in starts.filter(first => first > today).sorted() {
+  starts = (store.schedule.permanent + own.permanent).map(change => change.first).sorted()
+  for at, start in starts {
+    invariant is_in_rank_order(tidied.changes)
+    invariant every change in tidied.changes {
+      change.scope is :onward(first) and at > 0 and first <= starts[at - 1]
+    }
+
+    if start <= today { continue }
     var week: [Hours?; 7] = [none; 7]
     for day in start..start + 7 {
       week[week_index(day)] = correction(tidied, day, store.shown(counter, day, top: :weekly))
@@ -45,11 +62,15 @@ pub fn tidy(store: Store, counter: Text?, today: Day) -> Tidy {
   seasons = days_through(today, horizon)
     .map(day => correction(tidied, day, store.shown(counter, day, top: :season)))
   for season in runs.as_ranges(today, seasons) {
+    invariant is_in_rank_order(tidied.changes)
+    invariant every change in tidied.changes { change.scope is not :once(_) }
+
     // A range of one day is left to the layer for single days.
     if season.scope.last() != season.scope.first() { tidied.changes.push(season) }
   }
 
   for day in today..=horizon {
+    invariant is_in_rank_order(tidied.changes)
     invariant every done in today..day { tidied.hours_on(done) == store.shown(counter, done) }
 
     var week: [Hours?; 7] = [none; 7]

@@ -4,7 +4,7 @@ import ./adjustment { Adjustment }
 import ./calendar { Day, Weekday, week_index, weekday_of }
 import ./hours { Hours, after_midnight }
 import ./runs
-import ./schedule { Change, Layer, Permanent, Scope }
+import ./schedule { Change, Layer, Permanent, Scope, either_order }
 import ./store { Place, Store }
 
 // A one-day plan takes no notice of `weekdays`.
@@ -65,6 +65,8 @@ pub fn Plan.applied_to(self, store: Store) -> Store {
     }
   }
 
+  claim if @permanent() is some(change) { result.follows(store, @place.counter, change) }
+
   if @permanent() is some(change) { return store.with_permanent(@place.counter, change) }
 
   changes = @exceptions(store)
@@ -80,6 +82,26 @@ pub fn Plan.applied_to(self, store: Store) -> Store {
 pub proof fn first_days_decide(store: Store, one: Plan, other: Plan, counter: Text?, day: Day) {
   require one.scope is :onward(first) and other.scope is :onward(later) and first < later
   require store.has(one.place.counter) and store.has(other.place.counter) and store.has(counter)
+  require one.applied_to(store) returns _ and other.applied_to(one.applied_to(store)) returns _
+  require other.applied_to(store) returns _ and one.applied_to(other.applied_to(store)) returns _
   claim other.applied_to(one.applied_to(store)).shown(counter, day)
     == one.applied_to(other.applied_to(store)).shown(counter, day)
+
+  (with_one, with_other) = (one.applied_to(store), other.applied_to(store))
+  (both, swapped) = (other.applied_to(with_one), one.applied_to(with_other))
+  place = one.place.counter
+  if place == other.place.counter and one.permanent() is some(a) and other.permanent() is some(b) {
+    either_order(
+      store.schedule_of(place),
+      a,
+      b,
+      with_one.schedule_of(place),
+      with_other.schedule_of(place),
+      both.schedule_of(place),
+      swapped.schedule_of(place),
+    )
+  }
+
+  prove identical(both.schedule_of(none), swapped.schedule_of(none))
+  prove identical(both.schedule_of(counter), swapped.schedule_of(counter))
 }

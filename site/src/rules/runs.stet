@@ -7,6 +7,8 @@ import ./schedule { Change, Range }
 pub fn as_ranges(first: Day, wanted: [Hours?]) -> List<Change> {
   require first + wanted.size <= last_day
 
+  claim every change in result { change.scope is :range(_) }
+
   // A day is in some range if it has hours, and no range gives it any others.
   tested claim every at in 0..wanted.size {
     (wanted[at] is none or any change in result { change.hours_on(first + at) == wanted[at] })

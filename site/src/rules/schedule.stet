@@ -2,7 +2,7 @@
 import json { Json }
 import ./adjustment { Adjustment }
 import ./calendar { Day, Weekday, days_through, week_index, weekday_of }
-import ./hours { Hours, after_midnight }
+import ./hours { End, Hours, after_midnight }
 
 // A later layer outranks an earlier one. Seasons and single days are the dated exceptions.
 pub type Layer = weekly | season | day
@@ -159,7 +159,7 @@ pub fn Schedule.add(edit self, take change: Exception) {
   }
 
   claim if change.scope is :once(only) and change.hours_on(only) is some(hours) {
-    @hours_on(only) == hours
+    every store_hours: Hours { @hours_on(only, store_hours: store_hours) == hours }
   }
 
   // No change reaches past its own dates and weekdays.
@@ -174,8 +174,10 @@ pub fn Schedule.add(edit self, take change: Exception) {
 
   // Otherwise a season has its way.
   claim every day: Day {
-    if change.scope is :range(_) and (old self).layer_on(day) != :day {
-      @hours_on(day) == (change.hours_on(day) else (old self).hours_on(day))
+    if change.scope is :range(_)
+        and (old self).layer_on(day) != :day
+        and change.hours_on(day) is some(hours) {
+      every store_hours: Hours { @hours_on(day, store_hours: store_hours) == hours }
     }
   }
 
@@ -183,12 +185,37 @@ pub fn Schedule.add(edit self, take change: Exception) {
 }
 
 pub fn Schedule.add_permanent(edit self, take change: Permanent) {
+  claim @follows(old self, change)
+
   // It leaves every dated exception standing, and doesn't reach past its own dates and weekdays.
   claim every day: Day {
     if (old self).layer_on(day) != :weekly or not change.covers(day) { @agrees_with(old self, day) }
   }
 
-  @permanent.insert(@permanent.partition_point(other => other.first <= change.first), change)
+  at = @permanent.partition_point(other => other.first <= change.first)
+  @permanent.insert(at, change)
+  prove every day: Day {
+    every store_hours: Hours {
+      @permanent[at].covers(day)
+        or weekly_hours(@week[week_index(day)], @permanent, day, store_hours)
+          == weekly_hours(@week[week_index(day)], old @permanent, day, store_hours)
+    }
+  } by {
+    is_passed_over(@week[week_index(day)], old @permanent, @permanent, at, day, store_hours)
+  }
+}
+
+// Whether this is `before` with the change added, after those that start by its first day and
+// ahead of those that start later.
+pub spec fn Schedule.follows(self, before: Schedule, change: Permanent) -> Bool {
+  @week == before.week
+    and @exceptions == before.exceptions
+    and any at in 0..=before.permanent.size {
+      (sooner, later) = (before.permanent[..at], before.permanent[at..])
+      @permanent == sooner + [change] + later
+        and sooner.all(other => other.first <= change.first)
+        and later.all(other => other.first > change.first)
+    }
 }
 
 // Whether two schedules give a day the same hours, in any store.
@@ -196,4 +223,103 @@ spec fn Schedule.agrees_with(self, other: Schedule, day: Day) -> Bool {
   every store_hours: Hours {
     @hours_on(day, store_hours: store_hours) == other.hours_on(day, store_hours: store_hours)
   }
+}
+
+spec fn Permanent.sets(self, end: End, day: Day) -> Bool { @covers(day) and @adjustment.names(end) }
+
+// A time that no permanent change names is the usual week's, whatever else they've changed.
+pub proof fn an_unnamed_time_stays(schedule: Schedule, day: Day, end: End, store_hours: Hours) {
+  require every change in schedule.permanent { not change.sets(end, day) }
+  claim schedule.hours_on(day, top: :weekly, store_hours: store_hours).time_of(end)
+    == schedule.week[week_index(day)].time_of(end)
+
+  time_is_kept(schedule.week[week_index(day)], schedule.permanent, 0, day, end, store_hours)
+}
+
+// A time that a permanent change has set stands until a later one names that same time.
+pub proof fn a_named_time_stands(
+  schedule: Schedule,
+  at: Size,
+  day: Day,
+  end: End,
+  store_hours: Hours,
+) {
+  require at < schedule.permanent.size and schedule.permanent[at].sets(end, day)
+
+  spec change = schedule.permanent[at]
+  spec before =
+    weekly_hours(schedule.week[week_index(day)], schedule.permanent[..at], day, store_hours)
+
+  require change.adjustment.applied_to(before) is not none
+  require every later in schedule.permanent[at + 1..] { not later.sets(end, day) }
+
+  claim schedule.hours_on(day, top: :weekly, store_hours: store_hours).time_of(end)
+    == change.adjustment.time_of(end)
+
+  time_is_kept(schedule.week[week_index(day)], schedule.permanent, at + 1, day, end, store_hours)
+  last_step(schedule.week[week_index(day)], schedule.permanent[..at + 1], day, store_hours)
+}
+
+proof fn last_step(usual: Hours, changes: [Permanent], day: Day, store_hours: Hours) {
+  require not changes.is_empty()
+
+  spec last = changes.size - 1
+  claim weekly_hours(usual, changes, day, store_hours) == changes[last].applied_to(
+    weekly_hours(usual, changes[..last], day, store_hours),
+    day,
+    store_hours,
+  )
+}
+
+proof fn time_is_kept(
+  usual: Hours,
+  changes: [Permanent],
+  from: Size,
+  day: Day,
+  end: End,
+  store_hours: Hours,
+) {
+  require from <= changes.size and every at in from..changes.size { not changes[at].sets(end, day) }
+  claim weekly_hours(usual, changes, day, store_hours).time_of(end)
+    == weekly_hours(usual, changes[..from], day, store_hours).time_of(end)
+
+  if from < changes.size {
+    last_step(usual, changes, day, store_hours)
+    time_is_kept(usual, changes[..changes.size - 1], from, day, end, store_hours)
+  }
+}
+
+proof fn is_passed_over(
+  usual: Hours,
+  changes: [Permanent],
+  longer: [Permanent],
+  at: Int,
+  day: Day,
+  store_hours: Hours,
+) {
+  require 0 <= at < longer.size and changes == longer[..at] + longer[at + 1..]
+  claim longer[at].covers(day)
+    or weekly_hours(usual, longer, day, store_hours)
+      == weekly_hours(usual, changes, day, store_hours)
+
+  last_step(usual, longer, day, store_hours)
+  if at < changes.size {
+    last_step(usual, changes, day, store_hours)
+    is_passed_over(usual, changes[..changes.size - 1], longer[..changes.size], at, day, store_hours)
+  }
+}
+
+pub proof fn either_order(
+  start: Schedule,
+  one: Permanent,
+  other: Permanent,
+  with_one: Schedule,
+  with_other: Schedule,
+  both: Schedule,
+  swapped: Schedule,
+) {
+  require one.first < other.first
+  require with_one.follows(start, one) and both.follows(with_one, other)
+  require with_other.follows(start, other) and swapped.follows(with_other, one)
+  claim identical(both, swapped)
 }

@@ -124,6 +124,8 @@ pub fn Store.with_change(self, counter: Text?, change: Exception) -> Store {
 }
 
 pub fn Store.with_permanent(self, counter: Text?, change: Permanent) -> Store {
+  claim result.follows(self, counter, change)
+
   var changed = copy self
   if counter is some(name) {
     edit own = changed.counters.get(name) else panic("the store has no such counter")
@@ -133,6 +135,17 @@ pub fn Store.with_permanent(self, counter: Text?, change: Permanent) -> Store {
   }
 
   changed
+}
+
+// Whether this is `before` with the change made at one place, and no other touched.
+pub spec fn Store.follows(self, before: Store, counter: Text?, change: Permanent) -> Bool {
+  every place: Text? {
+    @has(place) == before.has(place)
+      and if @has(place) {
+        (own, was) = (@schedule_of(place), before.schedule_of(place))
+        if place == counter { own.follows(was, change) } else { identical(own, was) }
+      }
+  }
 }
 
 pub fn Store.without_changes(self) -> Store {
