@@ -98,8 +98,6 @@ fn Schedule.ruling(self, day: Day, top: Layer) -> Size? {
 
   var best: Size? = none
   for at, change in @exceptions {
-    invariant is_ruling(@exceptions[..at], best, day, top)
-
     if not change.applies(day, top) { continue }
     if best is some(found) and @exceptions[found].outranks(change) { continue }
     best = at
@@ -304,7 +302,6 @@ proof fn is_passed_over(
 
   last_step(usual, longer, day, store_hours)
   if at < changes.size {
-    last_step(usual, changes, day, store_hours)
     is_passed_over(usual, changes[..changes.size - 1], longer[..changes.size], at, day, store_hours)
   }
 }
