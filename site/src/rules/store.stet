@@ -46,7 +46,7 @@ pub fn Store.shown(self, counter: Text?, day: Day, top: Layer = :day) -> Hours {
 
   store_hours = @schedule.hours_on(day, top: top)
   if counter is none { return store_hours }
-  @own_hours(counter, day, top: top).within(store_hours)
+  @schedule_of(counter).hours_on(day, top: top, store_hours: store_hours).within(store_hours)
 }
 
 // The trading day that's under way at a time on the calendar, or none while the place is shut.
