@@ -66,8 +66,8 @@ These are proved, for the code in site/src/rules that works out the hours.
 - **A permanent change never sets a time that it doesn't name.** In a place's own weekly hours, a
   time that no change names is the usual week's. One that a change has set stands until a change
   that's taken after it names that same time. Whether a change makes sense for a day is only tested.
-- **Permanent changes with different first days give the same hours in either order,** at a store
-  and its counters.
+- **Two permanent changes with different first days give the same hours in either order,** at a
+  store and its counters.
 - **A one-day change never alters another day,** at the store, its counters or any other store.
 - **Hours after midnight belong to the day the store opened.** A store is open for the end of Friday
   night whatever Saturday's hours are, and a moment within those hours is counted as Friday's.
@@ -90,7 +90,8 @@ real chain's sales.
 
 - A permanent change can decide whether a later one makes sense. "Opens at 11 am" from March leaves
   none in "Closes at 10 am" from April, so that one is passed over, and April's closing time goes
-  back. That's the only way for a time to move without being named, and the page warns of it first.
+  back. Only in that way can one move a time of its own place that it doesn't name, and the page
+  warns of it first.
 - Where two rules meet, the counter's wins: even a counter's dated exception is cut to fit its
   store's weekly hours. It's cut to the store's hours of the same day, so in a store that's open
   from midnight to midnight, a counter closes by midnight too.
@@ -99,6 +100,7 @@ real chain's sales.
   it's halfway through the time that it's shut.
 - A change has to alter a day that its report is about, but needn't agree with the report.
 - Undoing a change applies the store's other changes afresh, and reopens the reports that it closed.
+  A dated exception then takes the time that it didn't name from the changes applied before it.
 - A day has one stretch of hours, since a first and last sale can't show a break for lunch. Times
   are chosen by the quarter hour, and dates within five years.
 - Every store is taken to be in this device's time zone.
