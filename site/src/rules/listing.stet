@@ -41,6 +41,8 @@ pub fn tidy(store: Store, counter: Text?, today: Day) -> Tidy {
   own = store.schedule_of(counter)
   starts = (store.schedule.permanent + own.permanent).map(change => change.first).sorted()
   for at, start in starts {
+    // Each loop keeps the order because nothing that's there yet outranks what it adds.
+    invariant is_in_rank_order(tidied.changes)
     invariant every change in tidied.changes {
       change.scope is :onward(first) and at > 0 and first <= starts[at - 1]
     }
@@ -62,12 +64,14 @@ pub fn tidy(store: Store, counter: Text?, today: Day) -> Tidy {
     .map(day => correction(tidied, day, store.shown(counter, day, top: :season)))
   for season in runs.as_ranges(today, seasons) {
     invariant is_in_rank_order(tidied.changes)
+    invariant every change in tidied.changes { change.scope is not :once(_) }
 
     // A range of one day is left to the layer for single days.
     if season.scope.last() != season.scope.first() { tidied.changes.push(season) }
   }
 
   for day in today..=horizon {
+    invariant is_in_rank_order(tidied.changes)
     invariant every done in today..day { tidied.hours_on(done) == store.shown(counter, done) }
 
     var week: [Hours?; 7] = [none; 7]
