@@ -2,7 +2,7 @@
 import json { Json }
 import unicode
 import ./calendar { Day }
-import ./hours { Hours, after_midnight }
+import ./hours { Hours }
 import ./plan { Plan }
 import ./report { Report }
 import ./store_v1 { StoreV1 }
@@ -266,10 +266,7 @@ pub fn Desk.add_place(edit self, place: Place, week: [Hours; 7]) {
   }
 
   edit store = @stores.get(place.store) else fail Refusal.gone
-  var own = week
-  for at in 0..7 { own[at] = after_midnight(week[at], store.schedule.week[at]) }
-
-  store.counters[name] = Schedule(own)
+  store.counters[name] = Schedule(week)
 }
 
 // Its reports and amendments go with it, and a store's counters do too.

@@ -1,7 +1,9 @@
+import ./calendar { Weekday }
 import ./fixtures {
   closes_at, mill, mill_store, on, open, open_for, opens_at, pharmacy, range, report, workdays,
 }
 import ./hours { hour }
+import ./schedule { Scope }
 
 const today = on("2027-01-09")
 
@@ -149,4 +151,15 @@ test "a rejected report stays rejected until it's reopened" {
   expect statuses(desk) == [:rejected("Wrong store")]
   desk.reopen(1)
   expect statuses(desk) == [:waiting]
+}
+
+test "a new counter's small hours go by its store's hours now, and not by those it was added with" {
+  (added_with, now, open_for_day) =
+    each((open(8, 21), open_for(8, 3), today - 1), (open(8, 3), open_for(0, 0), today))
+  var desk = Desk()
+  desk.add_place(mill, [added_with; 7])
+  scope = Scope.onward(today - 30)
+  _ = desk.publish(Plan { place: mill, scope, weekdays: Weekday.all, adjustment: now }, none, today)
+  desk.add_place(pharmacy, [open(1, 2); 7])
+  expect desk.store_at(mill)?.open_for("Pharmacy", today, 90) == open_for_day
 }

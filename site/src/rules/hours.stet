@@ -60,6 +60,21 @@ pub fn Hours.within(self, outer: Hours) -> Hours {
 
 // In a store that's open until 3 am, a counter's "1 am to 2 am" is at the end of the day.
 pub fn after_midnight(hours: Hours, store_hours: Hours) -> Hours {
+  claim every end: End { result.time_of(end) == hours.time_of(end) }
+
+  // Hours that meet the store's stay where they are, and so do a store's own.
+  claim if store_hours is :closed or hours.within(store_hours) is :open(_) { result == hours }
+
+  // Otherwise they're that night's, if the store is open for any of them then.
+  claim if hours.within(store_hours) is :closed
+      and store_hours is :open(span)
+      and span.opens < whole_day {
+    every minute: Minute {
+      result.within(store_hours).covers(minute)
+        == (hours.covers(minute - whole_day) and store_hours.covers(minute))
+    }
+  }
+
   :open(span) = hours else return hours
   later = Hours.spanning(span.opens + whole_day, span.closes + whole_day) else return hours
   is_later = hours.within(store_hours) is :closed and later.within(store_hours) is :open(_)

@@ -3,8 +3,8 @@ import ./adjustment { Adjustment }
 import ./calendar { Day, Weekday, date_of, weekday_of }
 import ./desk { Desk }
 import ./draft { Dates, Draft, HoursDraft }
-import ./fixtures { closes_at, mill, mill_store, on, open, open_for, opens_at, pharmacy }
-import ./hours { End, Hours }
+import ./fixtures { closes_at, mill, on, open, open_for, opens_at, pharmacy }
+import ./hours { End, Hours, Span }
 import ./listing { tidy }
 import ./plan { Plan }
 import ./preview { outlook }
@@ -12,10 +12,9 @@ import ./schedule { Range, Scope }
 
 const today = on("2027-03-01")
 
-// Times are whole hours from the day's start. They overlap, so that some changes make no sense.
-type Opening = Int where 5 <= it <= 14
-type Closing = Int where 10 <= it <= 26
-type Sets = closed | opens(Opening) | closes(Closing) | both(Opening, Closing)
+// Times are whole hours on a clock, as an editor gives them.
+type Hour = Int where 0 <= it < 24
+type Sets = closed | opens(Hour) | closes(Hour) | both(Hour, Hour)
 type Offset = Int where 0 <= it <= 20
 type Term = onward | once | range(Offset)
 
@@ -32,8 +31,8 @@ fn Wish.plan(self) -> Plan {
   adjustment: Adjustment = match @sets {
     :closed => :closed
     :opens(opens) => opens_at(opens)
-    :closes(closes) => closes_at(closes % 24)
-    :both(opens, closes) => open_for(opens, max(closes, opens + 1) % 24)
+    :closes(closes) => closes_at(closes)
+    :both(opens, closes) => open_for(opens, closes)
   }
 
   weekdays = Weekday.all.filter(weekday => weekday != @skipped)
@@ -49,13 +48,48 @@ fn Wish.covers(self, day: Day) -> Bool {
   }
 }
 
-// A day that's closed has no Sign.
+table rank(term: Term) -> Int {
+  :onward   => 0
+  :range(_) => 1
+  :once     => 2
+}
+
+// The hours that a store and its counter are added with, for every day of the week.
+type Shop = daytime | late_night | all_day | dawn_to_dawn | other((Hour, Hour), (Hour, Hour))
+
+table usual(shop: Shop) -> ((Hour, Hour), (Hour, Hour)) {
+  :daytime               => ((8, 21), (9, 20))
+  :late_night            => ((18, 3), (1, 2))
+  :all_day               => ((0, 0), (1, 6))
+  :dawn_to_dawn          => ((6, 6), (22, 2))
+  :other(store, counter) => (store, counter)
+}
+
+fn Shop.desk(self) -> Desk {
+  var desk = Desk()
+  (store, counter) = usual(self)
+  desk.add_place(mill, [open(store.0, store.1); 7])
+  desk.add_place(pharmacy, [open(counter.0, counter.1); 7])
+  desk
+}
+
+// Its hours are counted from the day's start, and go on past 24. A day that's closed has no Sign.
 data Sign { opens: Int, closes: Int }
 
+// The first time after `start` that a clock shows this hour.
+fn next(hour: Int, start: Int) -> Int {
+  var time = hour
+  while time <= start { time += 24 }
+  time
+}
+
+// An opening time alone stays on the date that the place opened. A closing time alone is later on
+// that date, or by 8 am after the day's own midnight.
 fn Sets.makes_sense(self, sign: Sign?) -> Bool {
   match self {
-    :opens(opens) => sign is some(was) and opens < was.closes
-    :closes(closes) => sign is some(was) and was.opens < closes
+    :opens(hour) => sign is some(was) and 0 < was.closes - (was.opens / 24 * 24 + hour) <= 24
+    :closes(hour) => sign is some(was)
+      and next(hour, was.opens) <= if was.opens < 24 { 32 } else { 47 }
     else => true
   }
 }
@@ -64,95 +98,117 @@ fn Sets.over(self, sign: Sign?) -> Sign? {
   if not @makes_sense(sign) { return sign }
   match self {
     :closed => none
-    :opens(opens) => Sign { ..try sign, opens }
-    :closes(closes) => Sign { ..try sign, closes }
-    :both(opens, closes) => Sign { opens, closes: max(closes, opens + 1) }
+    :opens(hour) => Sign { ..try sign, opens: (try sign).opens / 24 * 24 + hour }
+    :closes(hour) => Sign { ..try sign, closes: next(hour, (try sign).opens) }
+    :both(opens, closes) => Sign { opens, closes: next(closes, opens) }
   }
-}
-
-// `applied` has one place's changes, in the order that they were applied.
-fn weekly(usual: Sign, applied: [Wish], day: Day) -> Sign? {
-  var sign: Sign? = usual
-  for wish in applied.filter(wish => wish.term == :onward).sorted_by(wish => wish.start) {
-    if wish.covers(day) { sign = wish.sets.over(sign) }
-  }
-
-  sign
-}
-
-// An exception keeps the hours that it came to when it was applied.
-fn modeled(usual: Sign, applied: [Wish], day: Day) -> Sign? {
-  var sign = weekly(usual, applied, day), is_single_day = false
-  for at, wish in applied {
-    if wish.term == :onward or not wish.covers(day) { continue }
-    if is_single_day and wish.term != :once { continue }
-    then = modeled(usual, applied[..at], day)
-    if not wish.sets.makes_sense(then) { continue }
-    sign = wish.sets.over(then)
-    is_single_day = wish.term == :once
-  }
-
-  sign
-}
-
-fn as_hours(sign: Sign?) -> Hours {
-  Sign { opens, closes } = sign else return :closed
-  if opens < closes { open(opens, closes % 24) } else { :closed }
 }
 
 fn overlap(one: Sign?, other: Sign?) -> Sign? {
   (a, b) = (try one, try other)
-  Sign { opens: max(a.opens, b.opens), closes: min(a.closes, b.closes) }
+  shared = Sign { opens: max(a.opens, b.opens), closes: min(a.closes, b.closes) }
+  if shared.opens < shared.closes { shared } else { none }
 }
 
-fn expect_hours(desk: Desk, applied: [Wish]) {
+// A counter's hours are that night's if they'd miss the store's by day, and meet them by night.
+fn placed(counter: Sign?, store: Sign?) -> Sign? {
+  by_day = try counter
+  by_night = Sign { opens: by_day.opens + 24, closes: by_day.closes + 24 }
+  is_night = overlap(by_day, store) is none and overlap(by_night, store) is not none
+  if is_night { by_night } else { by_day }
+}
+
+// `applied` is in the order that the changes were applied.
+data Model { shop: Shop, applied: List<Wish> = [] }
+
+// As it would be without the changes that outrank this kind.
+fn Model.up_to(self, term: Term) -> Model {
+  Model { ..self, applied: @applied.filter(wish => rank(wish.term) <= rank(term)) }
+}
+
+// A counter's own hours aren't yet cut to fit the store's.
+fn Model.own(self, is_counter: Bool, day: Day) -> Sign? {
+  store = if is_counter { @own(false, day) } else { none }
+  (opens, closes) = if is_counter { usual(@shop).1 } else { usual(@shop).0 }
+  var sign = placed(Sets.both(opens, closes).over(none), store)
+  for wish in @up_to(:onward).applied.sorted_by(wish => wish.start) {
+    if wish.is_counter == is_counter and wish.covers(day) {
+      sign = placed(wish.sets.over(sign), store)
+    }
+  }
+
+  // An exception keeps the hours that it came to when it was applied.
+  var top = 1
+  for at, wish in @applied {
+    if wish.is_counter != is_counter or rank(wish.term) < top or not wish.covers(day) { continue }
+    then = Model { ..self, applied: @applied[..at] }.up_to(wish.term)
+    was = then.own(is_counter, day)
+    store_was = if is_counter { then.own(false, day) } else { none }
+    if not wish.sets.makes_sense(was) { continue }
+    sign = placed(placed(wish.sets.over(was), store_was), store)
+    top = rank(wish.term)
+  }
+
+  sign
+}
+
+fn Model.shown(self, is_counter: Bool, day: Day) -> Sign? {
+  overlap(@own(false, day), @own(is_counter, day))
+}
+
+fn as_hours(sign: Sign?) -> Hours {
+  Sign { opens, closes } = sign else return :closed
+  :open(Span { opens: opens * 60, closes: closes * 60 })
+}
+
+fn expect_hours(desk: Desk, model: Model) {
   store = desk.store_at(mill) else panic("the store is there")
   (whole, counter) = (tidy(store, none, today), tidy(store, "Pharmacy", today))
   for day in today..today + 49 {
-    outer = modeled(Sign { opens: 8, closes: 21 }, applied.filter(it => not it.is_counter), day)
-    inner = modeled(Sign { opens: 9, closes: 20 }, applied.filter(it => it.is_counter), day)
-    expect store.shown(none, day) == whole.hours_on(day) == as_hours(outer)
-    expect store.shown("Pharmacy", day) == counter.hours_on(day) == as_hours(overlap(outer, inner))
+    expect store.shown(none, day) == whole.hours_on(day) == as_hours(model.shown(false, day))
+    expect store.shown("Pharmacy", day) == counter.hours_on(day) == as_hours(model.shown(true, day))
   }
 }
 
 // Publishes those that the desk accepts, and then withdraws one of them.
-fn expect_as_modeled(wishes: [Wish], withdrawn: Int) {
-  var desk = Desk(stores: Map.of(["Mill"], name => (Text(name), mill_store())))
-  var applied = List<Wish>()
+fn expect_as_modeled(shop: Shop, wishes: [Wish], withdrawn: Int) {
+  var desk = shop.desk(), model = Model { shop }
   for wish in wishes {
     if desk.objection(wish.plan(), none) is not none { continue }
     _ = desk.publish(wish.plan(), none, today)
-    applied.push(wish)
+    model.applied.push(wish)
   }
 
-  expect_hours(desk, applied)
+  expect_hours(desk, model)
   desk.withdraw(desk.amendments.keys().get(withdrawn) else return)
-  _ = applied.remove(withdrawn)
-  expect_hours(desk, applied)
+  _ = model.applied.remove(withdrawn)
+  expect_hours(desk, model)
 }
 
 type Position = Int where 0 <= it < 4
 
 test "permanent changes are taken by their first days, and set only the times that they name" (
+  shop: Shop,
   wishes: [Wish; 6],
   withdrawn: Position,
 ) {
-  expect_as_modeled(wishes.map(wish => Wish { ..wish, term: :onward }), withdrawn)
+  expect_as_modeled(shop, wishes.map(wish => Wish { ..wish, term: :onward }), withdrawn)
 }
 
 test "dated exceptions keep their hours among permanent changes" (
+  shop: Shop,
   wishes: [Wish; 8],
   withdrawn: Position,
 ) {
-  expect_as_modeled(wishes, withdrawn)
+  expect_as_modeled(shop, wishes, withdrawn)
 }
 
 test "no permanent change loses a time, or moves another, without the editor being told" (
+  shop: Shop,
   earlier: [Wish; 4],
   drafted: Wish,
 ) {
-  var store = mill_store()
+  var store = copy shop.desk().store_at(mill) else panic("the store is there")
   for wish in earlier {
     store = Wish { ..wish, term: :onward, is_counter: drafted.is_counter }.plan().applied_to(store)
   }

@@ -56,3 +56,14 @@ test "a counter's small hours follow its store's night, whichever change was mad
   expect store.shown("Pharmacy", friday + 7) == :closed
   expect store.open_for("Pharmacy", friday + 15, 90) == friday + 14
 }
+
+test "a counter's dated small hours show once its store has a late night, even if that came second" {
+  friday = on("2027-01-08")
+  scope = each(Scope.once(friday), range("2027-01-04", "2027-01-10"))
+  hatch = Plan { place: pharmacy, scope, weekdays: [:friday], adjustment: open_for(1, 2) }
+  late = Plan { place: mill, scope: :once(friday), adjustment: closes_at(3) }
+  (one, other) = each((hatch, late), (late, hatch))
+  store = other.applied_to(one.applied_to(mill_store()))
+  expect store.open_for("Pharmacy", friday + 1, 90) == friday
+  expect store.open_for("Pharmacy", friday, 90) is none
+}

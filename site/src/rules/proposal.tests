@@ -176,15 +176,22 @@ test "a counter's report isn't put down to a store change that it's no better of
 
 test "a counter's range isn't proposed if the store's own day would hide it" {
   day = Scope.once(on("2026-12-01"))
-  published = mill_store()
-    .with_change(none, change(day, open(1, 1)))
-    .with_change(none, change(:once(on("2026-12-02")), :closed))
+  usual = mill_store().with_change(none, change(:once(on("2026-12-02")), :closed))
   truth = [
     change(range("2026-12-01", "2026-12-03"), :closed, weekdays: [:tuesday, :thursday]),
     change(day, :closed),
   ]
   filed = report(pharmacy, "2026-12-01", :hours(open_for(0, 1)))
-  expect outcome(proposed(filed, truth, published: published)) == (:under_exception, day)
+
+  // A range would put the counter at the end of Tuesday night, and this Tuesday ends at midnight.
+  hiding = usual.with_permanent(none, for_good(day.first(), open(8, 1), weekdays: [:tuesday]))
+    .with_change(none, change(day, open(0, 0)))
+  expect outcome(proposed(filed, truth, published: hiding)) == (:under_exception, day)
+
+  // A day that runs past midnight doesn't hide it.
+  expect outcome(
+    proposed(filed, truth, published: usual.with_change(none, change(day, open(1, 1))))
+  ) == (:ended, range("2026-12-01", "2026-12-03"))
 }
 
 type Hour = Int where 0 <= it < 24

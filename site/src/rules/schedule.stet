@@ -87,7 +87,7 @@ pub Schedule is Json
 pub fn Schedule.new(week: [Hours; 7]) -> Schedule { Schedule { week } }
 
 fn weekly_hours(usual: Hours, changes: [Permanent], day: Day, store_hours: Hours) -> Hours {
-  var hours = usual
+  var hours = after_midnight(usual, store_hours)
   for change in changes { hours = change.applied_to(hours, day, store_hours) }
   hours
 }
@@ -124,7 +124,8 @@ spec fn is_ruling(changes: [Exception], position: Size?, day: Day, top: Layer) -
 pub fn Schedule.hours_on(self, day: Day, top: Layer = :day, store_hours: Hours = :closed) -> Hours {
   at = @ruling(day, top)
     else return weekly_hours(@week[week_index(day)], @permanent, day, store_hours)
-  @exceptions[at].hours_on(day) else panic("a change decides only the days that it covers")
+  hours = @exceptions[at].hours_on(day) else panic("a change decides only the days that it covers")
+  after_midnight(hours, store_hours)
 }
 
 // The layer that a day's hours come from.
@@ -142,7 +143,8 @@ pub proof fn exceptions_outrank_the_week(
 ) {
   require schedule.exceptions.has(exception) and exception.hours_on(day) is not none
   claim any change in schedule.exceptions {
-    change.hours_on(day) == schedule.hours_on(day, store_hours: store_hours)
+    change.hours_on(day) is some(hours)
+      and schedule.hours_on(day, store_hours: store_hours) == after_midnight(hours, store_hours)
   }
 }
 
@@ -157,7 +159,7 @@ pub fn Schedule.add(edit self, take change: Exception) {
   }
 
   claim if change.scope is :once(only) and change.hours_on(only) is some(hours) {
-    every store_hours: Hours { @hours_on(only, store_hours: store_hours) == hours }
+    @gives(hours, only)
   }
 
   // No change reaches past its own dates and weekdays.
@@ -175,7 +177,7 @@ pub fn Schedule.add(edit self, take change: Exception) {
     if change.scope is :range(_)
         and (old self).layer_on(day) != :day
         and change.hours_on(day) is some(hours) {
-      every store_hours: Hours { @hours_on(day, store_hours: store_hours) == hours }
+      @gives(hours, day)
     }
   }
 
@@ -214,6 +216,13 @@ pub spec fn Schedule.follows(self, before: Schedule, change: Permanent) -> Bool 
         and sooner.all(other => other.first <= change.first)
         and later.all(other => other.first > change.first)
     }
+}
+
+// Whether a day has these hours, at whichever end of it the store's put them.
+spec fn Schedule.gives(self, hours: Hours, day: Day) -> Bool {
+  every store_hours: Hours {
+    @hours_on(day, store_hours: store_hours) == after_midnight(hours, store_hours)
+  }
 }
 
 // Whether two schedules give a day the same hours, in any store.
