@@ -101,6 +101,7 @@ real chain's sales.
 - Of two date ranges, the newer wins.
 - Outside the published hours, a trading day turns over at 4 am. For a store that's open near then,
   it's halfway through the time that it's shut.
+- A change is refused if it would never be seen, even without the exceptions that outrank it.
 - A change has to alter a day that its report is about, but needn't agree with the report.
 - Undoing a change applies the store's other changes afresh, and reopens the reports that it closed.
   A dated exception then takes the time that it didn't name from the changes applied before it.

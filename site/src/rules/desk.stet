@@ -6,7 +6,7 @@ import ./hours { Hours }
 import ./plan { Plan }
 import ./report { Report }
 import ./store_v1 { StoreV1 }
-import ./schedule { Layer, Schedule }
+import ./schedule { Layer, Schedule, Scope }
 import ./store { Place, Store }
 
 // A report that was `applied` or `explained` has the id of the amendment that closed it.
@@ -143,9 +143,20 @@ pub fn Desk.objection(self, plan: Plan, answering: Int?) -> Refusal? {
 fn alters(plan: Plan, store: Store, changed: Store) -> Bool {
   counter = plan.place.counter
   [Layer.day, plan.scope.layer()].any(top => {
-    plan.scope.days()
-      .any(day => store.shown(counter, day, top: top) != changed.shown(counter, day, top: top))
+    telling_scopes(plan, store).any(scope => {
+      scope.days()
+        .any(day => store.shown(counter, day, top: top) != changed.shown(counter, day, top: top))
+    })
   })
+}
+
+// A counter's permanent change may not show until some other change makes room for it.
+fn telling_scopes(plan: Plan, store: Store) -> List<Scope> {
+  if plan.scope is not :onward(_) or plan.place.counter is none { return [plan.scope] }
+  permanent = store.schedule.permanent + store.schedule_of(plan.place.counter).permanent
+  [plan.scope]
+    + permanent.map(change => Scope.onward(change.first))
+    + store.schedule.exceptions.map(change => change.scope)
 }
 
 // Returns the amendment's id.

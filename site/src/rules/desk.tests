@@ -3,7 +3,6 @@ import ./fixtures {
   closes_at, mill, mill_store, on, open, open_for, opens_at, pharmacy, range, report, workdays,
 }
 import ./hours { hour }
-import ./schedule { Scope }
 
 const today = on("2027-01-09")
 
@@ -142,6 +141,25 @@ test "a counter's range counts if it shows only on a day that the store has open
     Plan { ..early_tuesday, place: pharmacy, scope, weekdays: [:tuesday] },
     none,
   ) is none
+}
+
+test "a counter's permanent change counts if its store makes room for it only weeks later" {
+  var desk = desk_with([])
+  late = Plan {
+    place: pharmacy,
+    scope: :onward(today),
+    weekdays: workdays,
+    adjustment: closes_at(21),
+  }
+
+  _ = desk.publish(late, none, today)
+  later = Plan { ..late, adjustment: closes_at(22) }
+  expect desk.objection(later, none) == :alters_nothing
+
+  scope = each(Scope.onward(on("2027-03-01")), :once(on("2027-03-01")))
+  _ = desk.publish(Plan { ..later, place: mill, scope }, none, today)
+  _ = desk.publish(later, none, today)
+  expect desk.store_at(mill)?.shown("Pharmacy", on("2027-03-01")) == open(9, 22)
 }
 
 test "a rejected report stays rejected until it's reopened" {

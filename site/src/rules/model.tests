@@ -1,6 +1,6 @@
 // Checks the desk against a plain model of the hours, which shares no code with it.
 import ./adjustment { Adjustment }
-import ./calendar { Day, Weekday, date_of, weekday_of }
+import ./calendar { Day, Weekday, date_of, days_through, weekday_of }
 import ./desk { Desk }
 import ./draft { Dates, Draft, HoursDraft }
 import ./fixtures { closes_at, mill, on, open, open_for, opens_at, pharmacy }
@@ -170,11 +170,26 @@ fn expect_hours(desk: Desk, model: Model) {
   }
 }
 
-// Publishes those that the desk accepts, and then withdraws one of them.
+// Whether the change would ever be seen, or would be but for the exceptions that outrank it.
+fn Model.is_altered_by(self, wish: Wish) -> Bool {
+  after = Model { ..self, applied: @applied + [wish] }
+  [Term.once, wish.term].any(term => {
+    (one, other) = (@up_to(term), after.up_to(term))
+    days_through(today, today + 48)
+      .any(day => one.shown(wish.is_counter, day) != other.shown(wish.is_counter, day))
+  })
+}
+
+// Publishes those that would change something, and then withdraws one of them.
 fn expect_as_modeled(shop: Shop, wishes: [Wish], withdrawn: Int) {
   var desk = shop.desk(), model = Model { shop }
   for wish in wishes {
-    if desk.objection(wish.plan(), none) is not none { continue }
+    if not model.is_altered_by(wish) {
+      expect desk.objection(wish.plan(), none) == :alters_nothing
+      continue
+    }
+
+    expect desk.objection(wish.plan(), none) is none
     _ = desk.publish(wish.plan(), none, today)
     model.applied.push(wish)
   }
