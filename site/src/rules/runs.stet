@@ -10,36 +10,60 @@ pub fn as_ranges(first: Day, wanted: [Hours?]) -> List<Change> {
   claim every change in result { change.scope is :range(_) }
 
   // A day is in some range if it has hours, and no range gives it any others.
-  tested claim every at in 0..wanted.size {
-    (wanted[at] is none or any change in result { change.hours_on(first + at) == wanted[at] })
-      and every change in result {
-        change.hours_on(first + at) is none or change.hours_on(first + at) == wanted[at]
-      }
+  claim every at in 0..wanted.size {
+    wanted[at] is none or any change in result { change.hours_on(first + at) == wanted[at] }
   }
+
+  claim every change in result { gives_only(change, first, wanted) }
 
   var ranges = List<Change>(), start = 0
   while start < wanted.size {
+    invariant 0 <= start <= wanted.size
+    invariant every change in ranges { gives_only(change, first, wanted) }
+    invariant every at in 0..start {
+      wanted[at] is none or any change in ranges { change.hours_on(first + at) == wanted[at] }
+    }
+
     if wanted[start] is none {
       start += 1
       continue
     }
 
     size = run_size(wanted[start..])
-    var week: [Hours?; 7] = [none; 7]
-    for at in start..start + min(size, 7) { week[week_index(first + at)] = wanted[at] }
-    ranges.push(Change {
-      scope: :range(Range { first: first + start, last: first + start + size - 1 }),
-      week,
-    })
-
+    ranges.push(as_range(first + start, wanted[start..start + size]))
     start += size
   }
 
   ranges
 }
 
+// Whether every day that the change covers is a wanted one, and gets the hours that it wants.
+pub spec fn gives_only(change: Change, first: Day, wanted: [Hours?]) -> Bool {
+  every day: Day {
+    change.hours_on(day) is none
+      or (0 <= day - first < wanted.size and change.hours_on(day) == wanted[day - first])
+  }
+}
+
+spec fn repeats_weekly(days: [Hours?]) -> Bool {
+  every at in 7..days.size { days[at] == days[at - 7] }
+}
+
+fn as_range(first: Day, run: [Hours?]) -> Change {
+  proved require not run.is_empty() and first + run.size <= last_day and repeats_weekly(run)
+  claim result.scope == :range(Range { first, last: first + run.size - 1 })
+  claim every at in 0..run.size { result.hours_on(first + at) == run[at] }
+
+  var week: [Hours?; 7] = [none; 7]
+  for at in 0..min(run.size, 7) { week[week_index(first + at)] = run[at] }
+  Change { scope: :range(Range { first, last: first + run.size - 1 }), week }
+}
+
 // How long each day goes on being like the one a week before, up to the last that has hours.
 fn run_size(wanted: [Hours?]) -> Size {
+  proved require not wanted.is_empty()
+  claim 1 <= result <= wanted.size and repeats_weekly(wanted[..result])
+
   var size = 1
   for at in 1..wanted.size {
     if at >= 7 and wanted[at] != wanted[at - 7] { break }
