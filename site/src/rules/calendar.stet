@@ -37,6 +37,8 @@ pub fn next_on(weekday: Weekday, day: Day) -> Day {
 
 // It's empty if `last` is before `first`.
 pub fn days_through(first: Day, last: Day) -> List<Day> {
+  claim result.size == max(last - first + 1, 0) and every at, day in result { day == first + at }
+
   var days = List<Day>()
   for day in first..=last { days.push(day) }
   days

@@ -2,9 +2,9 @@
 import json { Json }
 import ./adjustment { Adjustment }
 import ./calendar { Day, Weekday, week_index, weekday_of }
-import ./hours { Hours, after_midnight }
+import ./hours { End, Hours, after_midnight }
 import ./runs
-import ./schedule { Change, Layer, Permanent, Scope, either_order }
+import ./schedule { Change, Layer, Permanent, Scope, either_order, new_exceptions_decide }
 import ./store { Place, Store }
 
 // A one-day plan takes no notice of `weekdays`.
@@ -13,6 +13,15 @@ pub Plan is Json
 
 pub fn days_in(scope: Scope, weekdays: [Weekday]) -> List<Day> {
   scope.days().filter(day => scope is :once(_) or weekdays.has(weekday_of(day)))
+}
+
+// Whether a change or a report with these dates and weekdays is about a day.
+pub spec fn is_about(scope: Scope, weekdays: [Weekday], day: Day) -> Bool {
+  match scope {
+    :once(only) => day == only
+    :range(range) => range.first <= day <= range.last and weekdays.has(weekday_of(day))
+    :onward(first) => first <= day and weekdays.has(weekday_of(day))
+  }
 }
 
 // A place's own hours on a day, once they've been adjusted.
@@ -28,6 +37,7 @@ pub fn adjusted(
 }
 
 fn Plan.hours_on(self, store: Store, day: Day) -> Hours? {
+  if not @scope.has(day) { return none }
   if @scope is not :once(_) and not @weekdays.has(weekday_of(day)) { return none }
   adjusted(store, @place.counter, day, @adjustment, @scope.layer())
 }
@@ -35,7 +45,15 @@ fn Plan.hours_on(self, store: Store, day: Day) -> Hours? {
 // An exception holds whole hours, so a date range may take several, if the hours that it adjusts
 // differ along the way.
 fn Plan.exceptions(self, store: Store) -> List<Change> {
-  claim if @scope is :once(_) { result.size == 1 and result[0].scope == @scope }
+  proved require @scope is not :onward(_)
+  claim every change in result { change.scope.layer() == @scope.layer() }
+  claim every day: Day {
+    wanted = @hours_on(store, day)
+    (wanted is none or any change in result { change.hours_on(day) == wanted })
+      and every change in result {
+        change.hours_on(day) is none or change.hours_on(day) == wanted
+      }
+  }
 
   if @scope is :range(range) {
     return runs.as_ranges(range.first, @scope.days().map(day => @hours_on(store, day)))
@@ -54,18 +72,21 @@ pub fn Plan.permanent(self) -> Permanent? {
 
 // The store as it would be with this plan.
 pub fn Plan.applied_to(self, store: Store) -> Store {
-  // A one-day plan never alters another day.
-  claim if @scope is :once(only) {
-    every day: Day {
-      every counter: Text? {
-        if day != only and store.has(counter) {
-          result.shown(counter, day) == store.shown(counter, day)
-        }
-      }
+  require store.has(@place.counter)
+
+  spec counter = @place.counter
+  spec layer = @scope.layer()
+  claim result.differs_only_at(store, counter)
+  claim if @permanent() is some(change) { result.follows(store, counter, change) }
+
+  claim every day: Day {
+    (before, after) = (store.schedule_of(counter), result.schedule_of(counter))
+    if not is_about(@scope, @weekdays, day) {
+      after.agrees_with(before, day)
+    } else if layer != :weekly {
+      after.takes(adjusted(store, counter, day, @adjustment, layer), before, layer, day)
     }
   }
-
-  claim if @permanent() is some(change) { result.follows(store, @place.counter, change) }
 
   if @permanent() is some(change) { return store.with_permanent(@place.counter, change) }
 
@@ -73,8 +94,49 @@ pub fn Plan.applied_to(self, store: Store) -> Store {
   if changes is [only] { return store.with_change(@place.counter, only) }
 
   var changed = copy store
-  for change in changes { changed.add(@place.counter, change) }
+  for at, change in changes {
+    invariant changed.extends(store, counter, changes[..at])
+
+    changed.add(@place.counter, change)
+  }
+
+  spec (was, own) = (store.schedule_of(counter), changed.schedule_of(counter))
+  prove every day: Day { own.takes(@hours_on(store, day), was, layer, day) } by {
+    new_exceptions_decide(was, own, changes, layer, day, @hours_on(store, day))
+  }
+
   changed
+}
+
+// No plan alters a day outside its dates and weekdays, at the store or at any of its counters. So a
+// one-day plan never alters another day.
+pub proof fn other_days_stay(store: Store, plan: Plan, counter: Text?, day: Day) {
+  require store.has(plan.place.counter) and store.has(counter)
+  require not is_about(plan.scope, plan.weekdays, day)
+  claim if plan.applied_to(store) returns changed {
+    changed.shown(counter, day) == store.shown(counter, day)
+  }
+}
+
+// On each of its days, a dated plan sets the times that it names and keeps the other. It leaves a
+// day alone if it makes no sense there, or if it's a range and the day has hours of its own.
+pub proof fn a_dated_plan_sets_its_days(store: Store, plan: Plan, day: Day, end: End) {
+  require store.has(plan.place.counter) and plan.scope is not :onward(_)
+  require is_about(plan.scope, plan.weekdays, day)
+
+  spec counter = plan.place.counter
+  spec wanted = plan.adjustment
+  spec is_outranked = plan.scope is :range(_) and store.schedule_of(counter).layer_on(day) == :day
+  spec under = store.own_hours(counter, day, top: plan.scope.layer())
+  claim if plan.applied_to(store) returns changed {
+    if is_outranked or wanted.applied_to(under) is none {
+      changed.own_hours(counter, day) == store.own_hours(counter, day)
+    } else {
+      changed.schedule_of(counter).layer_on(day) == plan.scope.layer()
+        and changed.own_hours(counter, day).time_of(end)
+          == if wanted.names(end) { wanted.time_of(end) } else { under.time_of(end) }
+    }
+  }
 }
 
 // Permanent changes with different first days give the same hours in either order, whether they're

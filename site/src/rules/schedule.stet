@@ -184,6 +184,43 @@ pub fn Schedule.add(edit self, take change: Exception) {
   @exceptions.push(change)
 }
 
+// Whether this is `before` with these exceptions added.
+pub spec fn Schedule.extends(self, before: Schedule, changes: [Change]) -> Bool {
+  @week == before.week
+    and @permanent == before.permanent
+    and @exceptions == before.exceptions + changes
+}
+
+// Whether a day has the `wanted` hours, unless there are none or `before` outranks their layer.
+// Then it has to be as it was.
+pub spec fn Schedule.takes(self, wanted: Hours?, before: Schedule, layer: Layer, day: Day) -> Bool {
+  if wanted is some(hours) and Int(before.layer_on(day)) <= Int(layer) {
+    @gives(hours, day) and @layer_on(day) == layer
+  } else {
+    @agrees_with(before, day)
+  }
+}
+
+// Several new exceptions that agree about a day have the effect of one.
+pub proof fn new_exceptions_decide(
+  before: Schedule,
+  after: Schedule,
+  changes: [Change],
+  layer: Layer,
+  day: Day,
+  wanted: Hours?,
+) {
+  require after.extends(before, changes)
+  require every change in changes {
+    change.scope.layer() == layer
+      and (change.hours_on(day) is none or change.hours_on(day) == wanted)
+  }
+
+  require wanted is none or any change in changes { change.hours_on(day) == wanted }
+
+  claim after.takes(wanted, before, layer, day)
+}
+
 pub fn Schedule.add_permanent(edit self, take change: Permanent) {
   claim @follows(old self, change)
 
@@ -219,14 +256,14 @@ pub spec fn Schedule.follows(self, before: Schedule, change: Permanent) -> Bool 
 }
 
 // Whether a day has these hours, at whichever end of it the store's put them.
-spec fn Schedule.gives(self, hours: Hours, day: Day) -> Bool {
+pub spec fn Schedule.gives(self, hours: Hours, day: Day) -> Bool {
   every store_hours: Hours {
     @hours_on(day, store_hours: store_hours) == after_midnight(hours, store_hours)
   }
 }
 
 // Whether two schedules give a day the same hours, in any store.
-spec fn Schedule.agrees_with(self, other: Schedule, day: Day) -> Bool {
+pub spec fn Schedule.agrees_with(self, other: Schedule, day: Day) -> Bool {
   every store_hours: Hours {
     @hours_on(day, store_hours: store_hours) == other.hours_on(day, store_hours: store_hours)
   }

@@ -2,7 +2,7 @@
 import json { Json }
 import ./calendar { Day }
 import ./hours { ClockTime, Hours, Minute, hour, whole_day }
-import ./schedule { Exception, Layer, Permanent, Schedule }
+import ./schedule { Change, Exception, Layer, Permanent, Schedule }
 
 // A store, or one of its counters.
 pub data Place { store: Text, counter: Text? = none }
@@ -111,10 +111,27 @@ pub fn Store.add(edit self, counter: Text?, take change: Exception) {
   }
 
   claim if counter is not none { @schedule == old @schedule }
+  claim @extends(old self, counter, [change])
 
   name = counter else return @schedule.add(change)
   edit own = @counters.get(name) else panic("the store has no such counter")
   own.add(change)
+}
+
+// Whether this has the same counters as `before`, and every schedule but one is untouched.
+pub spec fn Store.differs_only_at(self, before: Store, counter: Text?) -> Bool {
+  @has(counter) and every place: Text? {
+    @has(place) == before.has(place)
+      and if @has(place) and place != counter {
+        identical(@schedule_of(place), before.schedule_of(place))
+      }
+  }
+}
+
+// Whether this is `before` with these exceptions added at one place.
+pub spec fn Store.extends(self, before: Store, counter: Text?, changes: [Change]) -> Bool {
+  @differs_only_at(before, counter)
+    and @schedule_of(counter).extends(before.schedule_of(counter), changes)
 }
 
 pub fn Store.with_change(self, counter: Text?, change: Exception) -> Store {
@@ -125,6 +142,9 @@ pub fn Store.with_change(self, counter: Text?, change: Exception) -> Store {
 
 pub fn Store.with_permanent(self, counter: Text?, change: Permanent) -> Store {
   claim result.follows(self, counter, change)
+  claim every day: Day {
+    change.covers(day) or result.schedule_of(counter).agrees_with(@schedule_of(counter), day)
+  }
 
   var changed = copy self
   if counter is some(name) {
@@ -139,13 +159,8 @@ pub fn Store.with_permanent(self, counter: Text?, change: Permanent) -> Store {
 
 // Whether this is `before` with the change made at one place, and no other touched.
 pub spec fn Store.follows(self, before: Store, counter: Text?, change: Permanent) -> Bool {
-  every place: Text? {
-    @has(place) == before.has(place)
-      and if @has(place) {
-        (own, was) = (@schedule_of(place), before.schedule_of(place))
-        if place == counter { own.follows(was, change) } else { identical(own, was) }
-      }
-  }
+  @differs_only_at(before, counter)
+    and @schedule_of(counter).follows(before.schedule_of(counter), change)
 }
 
 pub fn Store.without_changes(self) -> Store {
