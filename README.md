@@ -88,6 +88,9 @@ real chain's sales.
 
 ## Where the brief is silent
 
+- One time alone makes sense on a day that's open, if the place would still open before it closes.
+  An opening time stays on its side of midnight. A closing time may be on the next morning, up to
+  8 am. Anything else needs both times.
 - A permanent change can decide whether a later one makes sense. "Opens at 11 am" from March leaves
   none in "Closes at 10 am" from April, so that one is passed over, and April's closing time goes
   back. Only in that way can one move a time of its own place that it doesn't name, and the page

@@ -12,14 +12,21 @@ pub Adjustment is Json
 // "Closes at 2 am" means tomorrow, but "closes at 10 am" on a day that opens at 11 is a mistake.
 const latest_night = 8 * hour
 
-// Returns none if there's nothing to change.
+// It names one time if that's enough. Returns none if there's nothing to change.
 pub fn Adjustment.between(before: Hours, after: Hours) -> Adjustment? {
+  claim (result is none) == (before == after)
+
+  // It can be applied, and gives the times that were wanted.
+  claim if result is some(adjustment) {
+    adjustment.applied_to(before) is some(adjusted)
+      and every end: End { adjusted.time_of(end) == after.time_of(end) }
+  }
+
   if before == after { return none }
   :open(wanted) = after else return Adjustment.closed
   (opens, closes) = (clock_time(wanted.opens), clock_time(wanted.closes))
-  if before is :open(span) {
-    if span.opens == wanted.opens { return Adjustment.times(Times { closes }) }
-    if span.closes == wanted.closes { return Adjustment.times(Times { opens }) }
+  for alone in [Adjustment.times(Times { closes }), :times(Times { opens })] {
+    if alone.applied_to(before) == after { return alone }
   }
 
   Adjustment.times(Times { opens, closes })
@@ -44,6 +51,16 @@ pub fn Adjustment.applied_to(self, hours: Hours) -> Hours? {
     }
   }
 
+  // Both times always make sense. One alone does if the day is open, and would still open before it
+  // closes. A counter that opens after midnight takes either time as that night's.
+  claim (result is not none) == match (@time_of(:opening), @time_of(:closing)) {
+    (some(opens), none) => hours is :open(span)
+      and 0 < span.closes - (span.opens / whole_day * whole_day + opens) <= whole_day
+    (none, some(closes)) => hours is :open(span)
+      and (closes > clock_time(span.opens) or (span.opens < whole_day and closes <= 8 * hour))
+    else => true
+  }
+
   :times(times) = self else return Hours.closed
   if times.opens is some(opens) and times.closes is some(closes) {
     return Hours.between(opens, closes)
@@ -59,6 +76,8 @@ pub fn Adjustment.applied_to(self, hours: Hours) -> Hours? {
 
 // Whether the hours already say this.
 pub fn Adjustment.matches(self, hours: Hours) -> Bool {
+  claim result == every end: End { not @names(end) or hours.time_of(end) == @time_of(end) }
+
   :times(times) = self else return hours is :closed
   :open(span) = hours else return false
   (times.opens is none or times.opens == clock_time(span.opens))

@@ -1,4 +1,5 @@
 import ./fixtures { closes_at, open, open_for, opens_at }
+import ./hours { after_midnight }
 
 expect closes_at(19).applied_to(open(8, 21)) == open(8, 19)
 expect closes_at(1).applied_to(open(8, 21)) == open(8, 1)
@@ -12,3 +13,7 @@ expect Adjustment.between(open(8, 21), open(8, 21)) is none
 expect Adjustment.between(open(8, 21), open(8, 1)) == closes_at(1)
 expect Adjustment.between(open(8, 21), open(7, 21)) == opens_at(7)
 expect Adjustment.between(:closed, open(10, 16)) == open_for(10, 16)
+
+// "Opens at 1 am" or "Closes at 9 am" alone would be taken for that morning.
+expect Adjustment.between(open(22, 3), after_midnight(open(1, 3), open(18, 4))) == open_for(1, 3)
+expect Adjustment.between(open(9, 21), open(9, 9)) == open_for(9, 9)

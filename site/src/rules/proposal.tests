@@ -1,8 +1,8 @@
 import ./calendar { Weekday }
 import ./draft { Draft }
 import ./fixtures {
-  change, closes_at, for_good, mill, mill_store, on, open, open_for, opens_at, pharmacy, range,
-  report, till_of, with_hours, workdays,
+  change, closes_at, daily, for_good, mill, mill_store, on, open, open_for, opens_at, pharmacy,
+  range, report, till_of, with_hours, workdays,
 }
 import ./hours { Hours, hour }
 import ./report as reports
@@ -192,6 +192,20 @@ test "a counter's range isn't proposed if the store's own day would hide it" {
   expect outcome(
     proposed(filed, truth, published: usual.with_change(none, change(day, open(1, 1))))
   ) == (:ended, range("2026-12-01", "2026-12-03"))
+}
+
+test "a counter that has begun to open after midnight gets the times that its sales give" {
+  var published = Store { schedule: daily(open(18, 4)) }
+  published.counters["Pharmacy"] = daily(open(22, 3))
+  since = on("2026-12-01")
+  real = published.with_permanent("Pharmacy", for_good(since, open(1, 3)))
+  proposal = propose(
+    Desk(stores: Map.of([published], store => (Text("Mill"), store))),
+    Map.of([mill, pharmacy], place => (place, till_of(real, counter: place.counter))),
+    report(pharmacy, "2027-01-05", :shut_at(23 * hour)),
+  )
+  expect outcome(proposal) == (:settled, Scope.onward(since))
+  expect proposal.plan?.adjustment == open_for(1, 3)
 }
 
 type Hour = Int where 0 <= it < 24
