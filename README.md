@@ -104,6 +104,9 @@ real chain's sales.
 - Of two date ranges, the newer wins.
 - Outside the published hours, a trading day turns over at 4 am. For a store that's open near then,
   it's halfway through the time that it's shut.
+- A report of a date range is true if what's shown agrees with it, or would but for single days. One
+  of a new schedule is judged by its first week, without the exceptions. Days on which a report makes
+  no sense don't count against it, but it has to be true of one.
 - A change is refused if it would never be seen, even without the exceptions that outrank it.
 - A change has to alter a day that its report is about, but needn't agree with the report.
 - Undoing a change applies the store's other changes afresh, and reopens the reports that it closed.

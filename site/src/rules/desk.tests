@@ -67,6 +67,17 @@ test "a report of a month's early closing isn't held open by the days that the s
   expect statuses(desk) == [:explained(id)]
 }
 
+test "a report of several days is closed once each of them has been put right by itself" {
+  scope = range("2027-01-05", "2027-01-06")
+  var desk = desk_with([
+    Report { ..report(mill, "2027-01-05", :hours(closes_at(19))), scope, weekdays: workdays },
+  ])
+  _ = desk.publish(early_tuesday, none, today)
+  expect statuses(desk) == [:waiting]
+  id = desk.publish(Plan { ..early_tuesday, scope: :once(on("2027-01-06")) }, none, today)
+  expect statuses(desk) == [:explained(id)]
+}
+
 test "a plan that changes nothing, misses the report's day or comes twice is refused" {
   var desk = desk_with([report(mill, "2027-01-06", :hours(closes_at(19)))])
   wednesday = Plan { ..early_tuesday, scope: :once(on("2027-01-06")) }

@@ -11,10 +11,6 @@ import ./store { Place, Store }
 pub data Plan { place: Place, scope: Scope, weekdays: List<Weekday> = [], adjustment: Adjustment }
 pub Plan is Json
 
-pub fn days_in(scope: Scope, weekdays: [Weekday]) -> List<Day> {
-  scope.days().filter(day => scope is :once(_) or weekdays.has(weekday_of(day)))
-}
-
 // Whether a change or a report with these dates and weekdays is about a day.
 pub spec fn is_about(scope: Scope, weekdays: [Weekday], day: Day) -> Bool {
   match scope {
@@ -22,6 +18,22 @@ pub spec fn is_about(scope: Scope, weekdays: [Weekday], day: Day) -> Bool {
     :range(range) => range.first <= day <= range.last and weekdays.has(weekday_of(day))
     :onward(first) => first <= day and weekdays.has(weekday_of(day))
   }
+}
+
+// The days that stand for all that it's about. If that goes on for good, they're its first week's.
+pub spec fn is_listed(scope: Scope, weekdays: [Weekday], day: Day) -> Bool {
+  is_about(scope, weekdays, day) and if scope is :onward(first) { day < first + 7 }
+}
+
+pub fn days_in(scope: Scope, weekdays: [Weekday]) -> List<Day> {
+  claim every day: Day { result.has(day) == is_listed(scope, weekdays, day) }
+
+  days = scope.days()
+  prove every day: Day {
+    if is_listed(scope, weekdays, day) { days[day - scope.first()] == day }
+  }
+
+  days.filter(day => scope is :once(_) or weekdays.has(weekday_of(day)))
 }
 
 // A place's own hours on a day, once they've been adjusted.

@@ -3,8 +3,8 @@ import json { Json }
 import ./adjustment { Adjustment }
 import ./calendar { Day, Weekday }
 import ./hours { Hours, Minute }
-import ./plan { days_in }
-import ./schedule { Scope }
+import ./plan { days_in, is_listed }
+import ./schedule { Layer, Scope }
 import ./store { Place, Store }
 
 pub table Source | label: Str {
@@ -43,14 +43,56 @@ pub fn Report.days(self) -> List<Day> { days_in(@scope, @weekdays) }
 pub fn Report.day(self) -> Day { @days().first() else @scope.first() }
 
 // Whether the published hours agree with all of the report. One about a season isn't met by a
-// change to its first day, and nor is it let down by a holiday in the middle.
+// change to its first day, and nor is it let down by a holiday in the middle. It's met all the same
+// if its days have been put right one at a time.
 pub fn Report.is_met_by(self, store: Store) -> Bool {
-  claim if @scope is :once(day) { result == @says.fits(store.shown(@place.counter, day)) }
+  claim result == match @scope {
+    :once(day) => @says.fits(store.shown(@place.counter, day))
+    :range(_) => @is_true_of(store, :day) or @is_true_of(store, :season)
+    :onward(_) => @is_true_of(store, :weekly)
+  }
 
-  if @scope is :once(day) { return @says.fits(store.shown(@place.counter, day)) }
-  shown = @days().map(day => store.shown(@place.counter, day, top: @scope.layer()))
+  match @scope {
+    :once(day) => @says.fits(store.shown(@place.counter, day))
+    :range(_) => @holds(store, :season) or @holds(store, :day)
+    :onward(_) => @holds(store, :weekly)
+  }
+}
+
+// It's true of one of its days at least, and of each other on which it makes sense.
+spec fn Report.is_true_of(self, store: Store, top: Layer) -> Bool {
+  (any day: Day {
+    is_listed(@scope, @weekdays, day) and @says.fits(store.shown(@place.counter, day, top: top))
+  })
+    and every day: Day {
+      if is_listed(@scope, @weekdays, day) {
+        hours = store.shown(@place.counter, day, top: top)
+        @says.fits(hours) or (@says is :hours(adjustment) and adjustment.applied_to(hours) is none)
+      }
+    }
+}
+
+fn Report.holds(self, store: Store, top: Layer) -> Bool {
+  claim result == @is_true_of(store, top)
+
+  shown = @days().map(day => store.shown(@place.counter, day, top: top))
   shown.any(hours => @says.fits(hours))
     and shown.all(hours => @says.fits(hours) or @passes_over(hours))
+}
+
+// Nobody's report is taken as met while the store finder says otherwise on one of its days, unless
+// that's because of an exception that outranks it.
+pub proof fn a_contradicted_report_is_not_met(report: Report, store: Store, day: Day) {
+  require store.has(report.place.counter) and is_listed(report.scope, report.weekdays, day)
+  require Int(store.schedule.layer_on(day)) <= Int(report.scope.layer())
+  require Int(store.schedule_of(report.place.counter).layer_on(day)) <= Int(report.scope.layer())
+
+  spec shown = store.shown(report.place.counter, day)
+
+  require not report.says.fits(shown)
+  require if report.says is :hours(adjustment) { adjustment.applied_to(shown) is not none }
+
+  claim if report.is_met_by(store) returns is_met { not is_met }
 }
 
 // "We close at 7 all month" says nothing about the days that the store doesn't open.
