@@ -215,7 +215,12 @@ pub fn Desk.publish(edit self, plan: Plan, answering: Int?, today: Day) -> Int {
 
 pub fn Desk.reject(edit self, id: Int, reason: Str) {
   claim identical(@stores, old @stores)
-  claim every other, filed in old @reports { other == id or @reports.get(other) == filed }
+  claim succeeds == ((old @reports).get(id)?.status == :waiting)
+  claim every other, filed in old @reports {
+    is_rejected = other == id and filed.status is :waiting
+    @reports.get(other)
+      == if is_rejected { Filed { ..filed, status: :rejected(reason) } } else { filed }
+  }
 
   edit filed = @reports.get(id) else fail Refusal.gone
   if filed.status is not :waiting { fail Refusal.already_decided }
@@ -224,6 +229,12 @@ pub fn Desk.reject(edit self, id: Int, reason: Str) {
 
 // Puts a rejected report back in the queue.
 pub fn Desk.reopen(edit self, id: Int) {
+  claim identical(@stores, old @stores)
+  claim every other, filed in old @reports {
+    is_reopened = other == id and filed.status is :rejected(_)
+    @reports.get(other) == if is_reopened { Filed { ..filed, status: :waiting } } else { filed }
+  }
+
   edit filed = @reports.get(id) else return
   if filed.status is :rejected(_) { filed.status = :waiting }
 }
@@ -231,6 +242,32 @@ pub fn Desk.reopen(edit self, id: Int) {
 // The store's other plans are applied afresh, since a later one may have taken a time from this
 // one. The reports that it closed go back in the queue, with any others that are no longer met.
 pub fn Desk.withdraw(edit self, amendment: Int) {
+  claim if not (old @amendments).has(amendment) { identical(self, old self) }
+
+  // That amendment goes, and no other store is touched.
+  claim if (old self).store_of(amendment) is some(name) {
+    not @amendments.has(amendment)
+      and every other, store in old @stores { other == name or @stores.get(other) == store }
+  }
+
+  claim every id: Int {
+    id == amendment or @amendments.get(id) == (old @amendments).get(id)
+  }
+
+  // Those reports are reopened, and the rest stay as they were.
+  claim @reports.keys() == (old @reports).keys()
+  claim if (old self).store_of(amendment) is some(name) {
+    (old @stores).get(name) is some(before)
+      and @stores.get(name) is some(after)
+      and every id, filed in old @reports {
+        is_reopened = filed.report.place.store == name
+          and filed.status is :applied(closer) | :explained(closer)
+          and (closer == amendment
+            or (filed.report.is_met_by(before) and not filed.report.is_met_by(after)))
+        @reports.get(id) == if is_reopened { Filed { ..filed, status: :waiting } } else { filed }
+      }
+  }
+
   name = copy (@amendments.get(amendment) else return).plan.place.store
   before = copy @stores.get(name) else return
   @amendments.retain((id, _) => id != amendment)
@@ -247,6 +284,12 @@ pub fn Desk.withdraw(edit self, amendment: Int) {
   }
 
   @stores[name] = after
+}
+
+// The name of an amendment's store, if they're both on the desk.
+spec fn Desk.store_of(self, amendment: Int) -> Text? {
+  name = (try @amendments.get(amendment)).plan.place.store
+  if @stores.has(name) { name } else { none }
 }
 
 // The amendment that closed the report.
