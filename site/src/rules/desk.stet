@@ -9,6 +9,8 @@ import ./store_v1 { StoreV1 }
 import ./schedule { Layer, Schedule, Scope }
 import ./store { Place, Store }
 
+part proofs/desk
+
 // A report that was `applied` or `explained` has the id of the amendment that closed it.
 pub type Status = waiting | applied(Int) | explained(Int) | rejected(Text)
 
@@ -57,7 +59,31 @@ type DeskV1 {
 
 pub DeskV1 is Json
 
-pub fn Desk.new(take stores: Map<Text, Store> = Map()) -> Desk { Desk { stores } }
+// Nothing refers to a place that has gone, and no report stays closed by a change that has. Each
+// method that edits a desk claims to keep this. It isn't a claim on the type, since saved work that
+// failed it would then be thrown out whole.
+spec fn Desk.is_sound(self) -> Bool {
+  opaque
+
+  (every id, made in @amendments { id < @next_id and @has(made.plan.place) })
+    and every _, filed in @reports { @has(filed.report.place) and @accounts_for(filed) }
+}
+
+spec fn Desk.accounts_for(self, filed: Filed) -> Bool {
+  if filed.status is :applied(id) | :explained(id) {
+    @amendments.get(id) is some(made) and made.plan.place.contains(filed.report.place)
+  }
+}
+
+spec fn Desk.has(self, place: Place) -> Bool {
+  @stores.get(place.store) is some(store) and store.has(place.counter)
+}
+
+pub fn Desk.new(take stores: Map<Text, Store> = Map()) -> Desk {
+  claim result.is_sound()
+
+  Desk { stores }
+}
 
 pub fn Desk.store_at(self, place: Place) -> read Store? {
   store = try @stores.get(place.store)
@@ -106,6 +132,8 @@ pub fn Desk.waiting_at(self, place: Place) -> List<Report> {
 }
 
 pub fn Desk.file(edit self, take report: Report) -> Int {
+  claim if (old self).is_sound() { @is_sound() }
+  claim succeeds == (old self).has(report.place)
   claim if succeeds { @reports.get(result) == Filed { report } }
   claim every id, filed in old @reports { @reports.get(id) == filed }
 
@@ -161,6 +189,7 @@ fn telling_scopes(plan: Plan, store: Store) -> List<Scope> {
 
 // Returns the amendment's id.
 pub fn Desk.publish(edit self, plan: Plan, answering: Int?, today: Day) -> Int {
+  claim if (old self).is_sound() { @is_sound() }
   claim succeeds == ((old self).objection(plan, answering) is none)
   claim if fails { identical(self, old self) }
 
@@ -207,13 +236,29 @@ pub fn Desk.publish(edit self, plan: Plan, answering: Int?, today: Day) -> Int {
     }
   }
 
+  // Saying what the loop did to each report, apart from the rest, keeps the proof quick.
+  prove every id, was in old @reports {
+    @reports.get(id) is some(filed)
+      and filed.report == was.report
+      and filed.status
+        == if id == answering {
+          :applied(amendment)
+        } else if is_closed_by(was, plan, store, changed) {
+          :explained(amendment)
+        } else {
+          was.status
+        }
+  }
+
   @stores[plan.place.store] = changed
   @amendments[amendment] = Amendment { plan, made: today }
   @next_id += 1
+  proof publishing_is_sound(old self, self, plan)
   amendment
 }
 
 pub fn Desk.reject(edit self, id: Int, reason: Str) {
+  claim if (old self).is_sound() { @is_sound() }
   claim identical(@stores, old @stores)
   claim succeeds == ((old @reports).get(id)?.status == :waiting)
   claim every other, filed in old @reports {
@@ -229,6 +274,7 @@ pub fn Desk.reject(edit self, id: Int, reason: Str) {
 
 // Puts a rejected report back in the queue.
 pub fn Desk.reopen(edit self, id: Int) {
+  claim if (old self).is_sound() { @is_sound() }
   claim identical(@stores, old @stores)
   claim every other, filed in old @reports {
     is_reopened = other == id and filed.status is :rejected(_)
@@ -242,6 +288,7 @@ pub fn Desk.reopen(edit self, id: Int) {
 // The store's other plans are applied afresh, since a later one may have taken a time from this
 // one. The reports that it closed go back in the queue, with any others that are no longer met.
 pub fn Desk.withdraw(edit self, amendment: Int) {
+  claim if (old self).is_sound() { @is_sound() }
   claim if not (old @amendments).has(amendment) { identical(self, old self) }
 
   // That amendment goes, and no other store is touched.
@@ -260,10 +307,7 @@ pub fn Desk.withdraw(edit self, amendment: Int) {
     (old @stores).get(name) is some(before)
       and @stores.get(name) is some(after)
       and every id, filed in old @reports {
-        is_reopened = filed.report.place.store == name
-          and filed.status is :applied(closer) | :explained(closer)
-          and (closer == amendment
-            or (filed.report.is_met_by(before) and not filed.report.is_met_by(after)))
+        is_reopened = filed.report.place.store == name and filed.is_undone(amendment, before, after)
         @reports.get(id) == if is_reopened { Filed { ..filed, status: :waiting } } else { filed }
       }
   }
@@ -273,6 +317,8 @@ pub fn Desk.withdraw(edit self, amendment: Int) {
   @amendments.retain((id, _) => id != amendment)
   var after = before.without_changes()
   for _, kept in @amendments {
+    invariant every counter: Text? { after.has(counter) == before.has(counter) }
+
     if kept.plan.place.store == name { after = kept.plan.applied_to(after) }
   }
 
@@ -283,7 +329,22 @@ pub fn Desk.withdraw(edit self, amendment: Int) {
     if closer == amendment or is_lost { filed.status = :waiting }
   }
 
+  // As in `publish`, this keeps the proof quick.
+  prove every id, was in old @reports {
+    is_reopened = was.report.place.store == name and was.is_undone(amendment, before, after)
+    @reports.get(id) is some(filed)
+      and filed.report == was.report
+      and filed.status == if is_reopened { :waiting } else { was.status }
+  }
+
   @stores[name] = after
+  proof withdrawing_is_sound(old self, self, amendment)
+}
+
+// Whether this amendment closed it, or else another did, and the hours have stopped agreeing.
+spec fn Filed.is_undone(self, amendment: Int, before: Store, after: Store) -> Bool {
+  @status is :applied(closer) | :explained(closer)
+    and (closer == amendment or (@report.is_met_by(before) and not @report.is_met_by(after)))
 }
 
 // The name of an amendment's store, if they're both on the desk.
@@ -301,6 +362,8 @@ pub fn Filed.amendment(self) -> Int? {
 }
 
 pub fn Desk.places(self) -> List<Place> {
+  claim every name, _ in @stores { result.has(Place { store: name }) }
+
   var places = List<Place>()
   for name, store in @stores { places.append(store.places(name)) }
   places
@@ -312,6 +375,8 @@ pub fn name_key(place: Place) -> (Text, Text) {
 }
 
 pub fn Desk.add_place(edit self, place: Place, week: [Hours; 7]) {
+  claim if (old self).is_sound() { @is_sound() }
+
   if (place.counter else place.store).is_blank() { fail Refusal.no_name }
   if @places().any(other => name_key(other) == name_key(place)) { fail Refusal.name_taken }
   name = place.counter else {
@@ -325,6 +390,17 @@ pub fn Desk.add_place(edit self, place: Place, week: [Hours; 7]) {
 
 // Its reports and amendments go with it, and a store's counters do too.
 pub fn Desk.remove_place(edit self, place: Place) {
+  claim if (old self).is_sound() { @is_sound() }
+
+  // Other places keep their reports.
+  claim every id, filed in old @reports {
+    @reports.get(id) == if place.contains(filed.report.place) { none } else { some(filed) }
+  }
+
+  claim every other: Place {
+    @has(other) == ((old self).has(other) and not place.contains(other))
+  }
+
   @reports.retain((_, filed) => not place.contains(filed.report.place))
   @amendments.retain((_, amendment) => not place.contains(amendment.plan.place))
   if place.counter is none {
@@ -332,4 +408,6 @@ pub fn Desk.remove_place(edit self, place: Place) {
   } else if edit @stores.get(place.store) is some(store) {
     store.counters.retain((name, _) => name != place.counter)
   }
+
+  proof removing_is_sound(old self, self, place)
 }

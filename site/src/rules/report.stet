@@ -61,6 +61,8 @@ pub fn Report.is_met_by(self, store: Store) -> Bool {
 
 // It's true of one of its days at least, and of each other on which it makes sense.
 spec fn Report.is_true_of(self, store: Store, top: Layer) -> Bool {
+  opaque
+
   (any day: Day {
     is_listed(@scope, @weekdays, day) and @says.fits(store.shown(@place.counter, day, top: top))
   })
@@ -102,11 +104,21 @@ fn Report.passes_over(self, hours: Hours) -> Bool {
 
 // Whether a change to the store is what makes the report true.
 pub fn Report.is_explained(self, before: Store, after: Store) -> Bool {
+  claim if result { @is_reached(before, after) }
+
   @is_met_by(after) and not @is_met_by(before)
 }
 
 // Whether a change does anything about the report, even if that isn't all that it asks.
 pub fn Report.is_touched(self, before: Store, after: Store) -> Bool {
+  claim if result { @is_reached(before, after) }
+
   @is_explained(before, after)
     or @days().any(day => before.shown(@place.counter, day) != after.shown(@place.counter, day))
+}
+
+// Whether the schedule of its place has changed, or that of the store that it's in.
+pub spec fn Report.is_reached(self, before: Store, after: Store) -> Bool {
+  not (identical(before.schedule_of(none), after.schedule_of(none))
+    and identical(before.schedule_of(@place.counter), after.schedule_of(@place.counter)))
 }

@@ -164,6 +164,8 @@ pub spec fn Store.follows(self, before: Store, counter: Text?, change: Permanent
 }
 
 pub fn Store.without_changes(self) -> Store {
+  claim every counter: Text? { result.has(counter) == @has(counter) }
+
   var plain = copy self
   plain.schedule = Schedule(@schedule.week)
   for _, edit own in plain.counters { own = Schedule(own.week) }
