@@ -2,7 +2,7 @@
 import ./adjustment { Adjustment }
 import ./calendar { Day, Weekday, date_of, days_through, weekday_of }
 import ./desk { Desk }
-import ./draft { Dates, Draft, HoursDraft }
+import ./draft { Dates, Draft, HoursDraft, extent_of }
 import ./fixtures { closes_at, mill, on, open, open_for, opens_at, pharmacy }
 import ./hours { End, Hours, Span }
 import ./listing { tidy }
@@ -10,17 +10,17 @@ import ./plan { Plan }
 import ./preview { outlook }
 import ./schedule { Range, Scope }
 
-const today = on("2027-03-01")
+pub const today = on("2027-03-01")
 
 // Times are whole hours on a clock, as an editor gives them.
-type Hour = Int where 0 <= it < 24
-type Sets = closed | opens(Hour) | closes(Hour) | both(Hour, Hour)
-type Offset = Int where 0 <= it <= 20
-type Term = onward | once | range(Offset)
+pub type Hour = Int where 0 <= it < 24
+pub type Sets = closed | opens(Hour) | closes(Hour) | both(Hour, Hour)
+pub type Offset = Int where 0 <= it <= 20
+pub type Term = onward | once | range(Offset)
 
-data Wish { is_counter: Bool, start: Offset, term: Term, skipped: Weekday?, sets: Sets }
+pub data Wish { is_counter: Bool, start: Offset, term: Term, skipped: Weekday?, sets: Sets }
 
-fn Wish.plan(self) -> Plan {
+pub fn Wish.plan(self) -> Plan {
   first = today + @start
   scope: Scope = match @term {
     :onward => :onward(first)
@@ -39,7 +39,27 @@ fn Wish.plan(self) -> Plan {
   Plan { place: if @is_counter { pharmacy } else { mill }, scope, weekdays, adjustment }
 }
 
-fn Wish.covers(self, day: Day) -> Bool {
+// The plan as an editor would fill it in.
+pub fn draft_of(plan: Plan) -> Draft {
+  (first, wanted) = (date_of(plan.scope.first()), plan.adjustment)
+  Draft {
+    place: plan.place,
+    dates: Dates {
+      extent: extent_of(plan.scope),
+      day: first,
+      first,
+      last: plan.scope.last().map(date_of),
+      weekdays: plan.weekdays,
+    },
+    hours: HoursDraft {
+      is_closed: wanted is :closed,
+      opens: wanted.time_of(:opening),
+      closes: wanted.time_of(:closing),
+    },
+  }
+}
+
+pub fn Wish.covers(self, day: Day) -> Bool {
   since = day - today - @start
   match @term {
     :once => since == 0
@@ -55,7 +75,7 @@ table rank(term: Term) -> Int {
 }
 
 // The hours that a store and its counter are added with, for every day of the week.
-type Shop = daytime | late_night | all_day | dawn_to_dawn | other((Hour, Hour), (Hour, Hour))
+pub type Shop = daytime | late_night | all_day | dawn_to_dawn | other((Hour, Hour), (Hour, Hour))
 
 table usual(shop: Shop) -> ((Hour, Hour), (Hour, Hour)) {
   :daytime               => ((8, 21), (9, 20))
@@ -65,7 +85,7 @@ table usual(shop: Shop) -> ((Hour, Hour), (Hour, Hour)) {
   :other(store, counter) => (store, counter)
 }
 
-fn Shop.desk(self) -> Desk {
+pub fn Shop.desk(self) -> Desk {
   var desk = Desk()
   (store, counter) = usual(self)
   desk.add_place(mill, [open(store.0, store.1); 7])
@@ -74,7 +94,7 @@ fn Shop.desk(self) -> Desk {
 }
 
 // Its hours are counted from the day's start, and go on past 24. A day that's closed has no Sign.
-data Sign { opens: Int, closes: Int }
+pub data Sign { opens: Int, closes: Int }
 
 // The first time after `start` that a clock shows this hour.
 fn next(hour: Int, start: Int) -> Int {
@@ -85,7 +105,7 @@ fn next(hour: Int, start: Int) -> Int {
 
 // An opening time alone stays on the date that the place opened. A closing time alone is later on
 // that date, or by 8 am after the day's own midnight.
-fn Sets.makes_sense(self, sign: Sign?) -> Bool {
+pub fn Sets.makes_sense(self, sign: Sign?) -> Bool {
   match self {
     :opens(hour) => sign is some(was) and 0 < was.closes - (was.opens / 24 * 24 + hour) <= 24
     :closes(hour) => sign is some(was)
@@ -119,10 +139,10 @@ fn placed(counter: Sign?, store: Sign?) -> Sign? {
 }
 
 // `applied` is in the order that the changes were applied.
-data Model { shop: Shop, applied: List<Wish> = [] }
+pub data Model { shop: Shop, applied: List<Wish> = [] }
 
 // As it would be without the changes that outrank this kind.
-fn Model.up_to(self, term: Term) -> Model {
+pub fn Model.up_to(self, term: Term) -> Model {
   Model { ..self, applied: @applied.filter(wish => rank(wish.term) <= rank(term)) }
 }
 
@@ -152,7 +172,7 @@ fn Model.own(self, is_counter: Bool, day: Day) -> Sign? {
   sign
 }
 
-fn Model.shown(self, is_counter: Bool, day: Day) -> Sign? {
+pub fn Model.shown(self, is_counter: Bool, day: Day) -> Sign? {
   overlap(@own(false, day), @own(is_counter, day))
 }
 
@@ -161,7 +181,7 @@ fn as_hours(sign: Sign?) -> Hours {
   :open(Span { opens: opens * 60, closes: closes * 60 })
 }
 
-fn expect_hours(desk: Desk, model: Model) {
+pub fn expect_hours(desk: Desk, model: Model) {
   store = desk.store_at(mill) else panic("the store is there")
   (whole, counter) = (tidy(store, none, today), tidy(store, "Pharmacy", today))
   for day in today..today + 49 {
@@ -171,7 +191,7 @@ fn expect_hours(desk: Desk, model: Model) {
 }
 
 // Whether the change would ever be seen, or would be but for the exceptions that outrank it.
-fn Model.is_altered_by(self, wish: Wish) -> Bool {
+pub fn Model.is_altered_by(self, wish: Wish) -> Bool {
   after = Model { ..self, applied: @applied + [wish] }
   [Term.once, wish.term].any(term => {
     (one, other) = (@up_to(term), after.up_to(term))
@@ -230,18 +250,8 @@ test "no permanent change loses a time, or moves another, without the editor bei
 
   plan = Wish { ..drafted, term: :onward }.plan()
   (wanted, counter, first) = (plan.adjustment, plan.place.counter, plan.scope.first())
-  draft = Draft {
-    place: plan.place,
-    dates: Dates { extent: :onward, day: none, first: date_of(first), weekdays: plan.weekdays },
-    hours: HoursDraft {
-      is_closed: wanted is :closed,
-      opens: wanted.time_of(:opening),
-      closes: wanted.time_of(:closing),
-    },
-  }
-
   desk = Desk(stores: Map.of(["Mill"], name => (Text(name), store)))
-  :ready(preview) = outlook(desk, Map(), draft, none, today) else return
+  :ready(preview) = outlook(desk, Map(), draft_of(plan), none, today) else return
   for day in first..today + 42 {
     (before, after) = (store.own_hours(counter, day), preview.changed.own_hours(counter, day))
     if wanted.matches(after) and not wanted.matches(preview.changed.own_hours(counter, day + 7)) {

@@ -1,0 +1,205 @@
+// Works through generated queues, and checks every report against a plain model after each step.
+import json
+import ./calendar { Day, days_through }
+import ./desk { Desk, Refusal, Status }
+import ./fixtures { mill, open }
+import ./hours { hour }
+import ./model { Hour, Model, Shop, Sign, Term, Wish, draft_of, expect_hours, today }
+import ./preview { outlook }
+import ./report { Report }
+import ./store { Place }
+
+// A report gives the hours that a Wish would set, or else tells of a visit on the Wish's first day.
+data Told { wish: Wish, visit: Visit? }
+data Visit { at: Hour, was_open: Bool }
+
+// A visit is from 4 am to 3 am the next night.
+fn Visit.time(self) -> Int { @at + 4 }
+
+fn Told.about(self) -> Wish {
+  if @visit is none { @wish } else { Wish { ..@wish, term: :once } }
+}
+
+fn Told.report(self) -> Report {
+  plan = @about().plan()
+  Report {
+    place: plan.place,
+    scope: plan.scope,
+    weekdays: plan.weekdays,
+    says: match @visit {
+      none => :hours(plan.adjustment)
+      some(visit) if visit.was_open => :open_at(visit.time() * hour)
+      some(visit) => :shut_at(visit.time() * hour)
+    },
+    received: today,
+  }
+}
+
+// A new schedule is judged by its first week.
+fn Told.days(self) -> List<Day> {
+  first = today + @wish.start
+  days_through(first, first + if @about().term == :onward { 6 } else { 30 })
+    .filter(day => @about().covers(day))
+}
+
+fn Told.fits(self, sign: Sign?) -> Bool {
+  if @visit is some(visit) {
+    return visit.was_open == (sign is some(open) and open.opens <= visit.time() < open.closes)
+  }
+
+  Sign { opens, closes } = sign else return @wish.sets == :closed
+  @wish.sets == :opens(opens % 24)
+    or @wish.sets == :closes(closes % 24)
+    or @wish.sets == :both(opens % 24, closes % 24)
+}
+
+fn Told.is_true(self, hours: Model) -> Bool {
+  term = @about().term
+  views: List<Model> = if term == :onward {
+    [hours.up_to(term)]
+  } else {
+    [hours, hours.up_to(term)]
+  }
+
+  views.any(view => {
+    signs = @days().map(day => view.shown(@wish.is_counter, day))
+    signs.any(sign => @fits(sign))
+      and signs.all(sign => @fits(sign) or not @wish.sets.makes_sense(sign))
+  })
+}
+
+data Entry { id: Int, told: Told, status: Status = :waiting }
+
+// `amendments` has the id of each change that `hours` has had applied.
+data Queue { hours: Model, amendments: List<Int> = [], entries: List<Entry> = [] }
+
+fn Queue.objection(self, wish: Wish, answered: Entry?) -> Refusal? {
+  if answered is some(entry) and entry.status != :waiting { return :already_decided }
+  if not @hours.is_altered_by(wish) { return :alters_nothing }
+  told = (try answered).told
+  after = Model { ..@hours, applied: @hours.applied + [wish] }
+  is_touched = (told.is_true(after) and not told.is_true(@hours)) or told.days().any(day => {
+    after.shown(told.wish.is_counter, day) != @hours.shown(told.wish.is_counter, day)
+  })
+
+  if is_touched { none } else { :misses_report }
+}
+
+fn Queue.publish(edit self, edit desk: Desk, wish: Wish, answered: Entry?) {
+  (plan, answering) = (wish.plan(), answered?.id)
+  expect desk.objection(plan, answering) == @objection(wish, answered)
+  :ready(preview) = outlook(desk, Map(), draft_of(plan), answering, today) else {
+    expect @objection(wish, answered) is not none
+    return
+  }
+
+  id = desk.publish(plan, answering, today)
+  before = copy @hours
+  @hours.applied.push(wish)
+  @amendments.push(id)
+  for edit entry in @entries {
+    if entry.id == answering {
+      entry.status = :applied(id)
+    } else if entry.status == :waiting and entry.told.is_true(@hours) {
+      if not entry.told.is_true(before) { entry.status = :explained(id) }
+    }
+  }
+
+  // The editor was told beforehand which ones it would close.
+  expect preview.closes
+    == @entries.filter(entry => entry.status == :explained(id)).map(entry => entry.id)
+}
+
+fn Queue.withdraw(edit self, edit desk: Desk, at: Int) {
+  before = copy @hours
+  id = @amendments.remove(at)
+  _ = @hours.applied.remove(at)
+  desk.withdraw(id)
+  for edit entry in @entries {
+    :applied(closer) | :explained(closer) = entry.status else continue
+    is_lost = entry.told.is_true(before) and not entry.told.is_true(@hours)
+    if closer == id or is_lost { entry.status = :waiting }
+  }
+}
+
+const queue_size = 6
+type Pick = Int where 0 <= it < queue_size
+
+// Changes that are made from a report's own words are likelier to explain it, and others like it.
+type Step =
+  | grant(Pick)
+  | grant_as(Pick, Term)
+  | grant_at_store(Pick)
+  | answer(Pick, Wish)
+  | publish(Wish)
+  | reject(Pick)
+  | reopen(Pick)
+  | withdraw(Pick)
+
+fn Queue.take_step(edit self, edit desk: Desk, step: Step) {
+  match step {
+    :grant(at) => @publish(edit desk, copy @entries[at].told.wish, copy @entries[at])
+    :grant_as(at, term) => @publish(edit desk, Wish { ..@entries[at].told.wish, term }, none)
+    :grant_at_store(at) =>
+      @publish(edit desk, Wish { ..@entries[at].told.wish, is_counter: false }, copy @entries[at])
+    :answer(at, wish) => @publish(edit desk, wish, copy @entries[at])
+    :publish(wish) => @publish(edit desk, wish, none)
+    :reject(at) => if @entries[at].status == :waiting {
+      desk.reject(@entries[at].id, "No")
+      @entries[at].status = :rejected("No")
+    } else {
+      expect desk.reject(@entries[at].id, "No") fails Refusal.already_decided
+    }
+    :reopen(at) => {
+      desk.reopen(@entries[at].id)
+      if @entries[at].status is :rejected(_) { @entries[at].status = :waiting }
+    }
+    :withdraw(at) => if not @amendments.is_empty() { @withdraw(edit desk, at % @amendments.size) }
+  }
+}
+
+// Each report has a twin at another store, which has to stay waiting.
+fn expect_queue_as_modeled(shop: Shop, reports: [Told], steps: [Step]) {
+  var desk = shop.desk(), queue = Queue { hours: Model { shop } }
+  quay = Place { store: "Quay" }
+  for place in [quay, Place { ..quay, counter: "Pharmacy" }] {
+    desk.add_place(place, [open(8, 21); 7])
+  }
+
+  for told in reports {
+    filed = told.report()
+    queue.entries.push(Entry { id: desk.file(filed), told })
+    _ = desk.file(Report { ..filed, place: Place { ..filed.place, store: quay.store } })
+  }
+
+  for step in steps {
+    queue.take_step(edit desk, step)
+    expect queue.entries.map(entry => desk.reports.get(entry.id)?.status)
+      == queue.entries.map(entry => some(entry.status))
+    expect desk.waiting_for(mill.store)
+      == queue.entries.filter(entry => entry.status == :waiting).map(entry => entry.id)
+    expect desk.waiting_for(quay.store).size == reports.size
+    expect desk.amendments.keys() == queue.amendments
+  }
+
+  expect_hours(desk, queue.hours)
+  expect json.decode<Desk>(json.encode(desk)) == desk
+}
+
+test "reports are closed and reopened as the model says, whatever the editor does" (
+  shop: Shop,
+  reports: [Told; queue_size],
+  steps: [Step; 10],
+) {
+  expect_queue_as_modeled(shop, reports, steps)
+}
+
+test "so are several reports of the same few days" (
+  shop: Shop,
+  reports: [Told; queue_size],
+  steps: [Step; 10],
+) {
+  crowded =
+    reports.map(told => Told { ..told, wish: Wish { ..told.wish, start: told.wish.start % 2 } })
+  expect_queue_as_modeled(shop, crowded, steps)
+}
