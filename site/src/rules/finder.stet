@@ -16,17 +16,24 @@ pub fn status_text(store: Store, counter: Text?, today: Day, time: ClockTime) ->
     return if stays_open { "Open now" } else { "Open until {time_text(span.closes)}" }
   }
 
-  // A counter may still have to open for last night.
+  (date, opens) =
+    next_opening(store, counter, today, time) else return "Closed until further notice"
+  if date == today { return "Opens at {time_text(opens)}" }
+  if date == today + 1 { return "Opens tomorrow at {time_text(opens)}" }
+  "Opens {day_text(date, today)} at {time_text(opens)}"
+}
+
+// A counter may still have to open for last night, and that may even come after it opens for today.
+fn next_opening(store: Store, counter: Text?, today: Day, time: ClockTime) -> (Day, ClockTime)? {
+  var next: (Day, ClockTime)? = none
   for day in today - 1..today + 366 {
+    if next is some((date, _)) and date < day { break }
     :open(span) = store.shown(counter, day) else continue
-    (date, opens) = (day + span.opens / whole_day, span.opens % whole_day)
-    if (date, opens) <= (today, time) { continue }
-    if date == today { return "Opens at {time_text(opens)}" }
-    if date == today + 1 { return "Opens tomorrow at {time_text(opens)}" }
-    return "Opens {day_text(date, today)} at {time_text(opens)}"
+    opening: (Day, ClockTime) = (day + span.opens / whole_day, span.opens % whole_day)
+    if opening > (today, time) { next = min(opening, next else opening) }
   }
 
-  "Closed until further notice"
+  next
 }
 
 pub fn as_text(stores: Map<Text, Store>, today: Day) -> Text {

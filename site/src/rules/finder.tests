@@ -19,6 +19,13 @@ test "a store that's closed on Saturday is still open for the end of Friday nigh
   expect status(store, 2) == "Opens Mon, Jan 11 at 6 pm"
 }
 
+test "a counter opens next for today, if that comes before it opens for the end of last night" {
+  store = mill_store()
+    .with_change(none, change(:once(saturday - 1), open(20, 10)))
+    .with_change("Pharmacy", change(:once(saturday), open(8, 20)))
+  expect status_text(store, "Pharmacy", saturday, 0) == "Opens at 8 am"
+}
+
 test "the feed dates a late closing on the next morning, and leaves a closed day blank" {
   var store = mill_store()
   store.add(none, change(:once(saturday), open(8, 1)))
