@@ -99,8 +99,9 @@ real chain's sales.
   store's weekly hours. It's cut to the store's hours of the same day, so in a store that's open
   from midnight to midnight, a counter closes by midnight too.
 - A counter's hours that would miss its store's by day, but meet them after midnight, are that
-  night's. That's settled by the store's hours on each day, whichever were published first. Only an
-  exception that was that night's when it was applied stays so.
+  night's. For a permanent change, and for any hours that end by 8 am, that goes by the store's
+  hours on each day, whichever were published first. Other hours are placed once, when they're
+  entered, and an exception that was that night's when it was applied stays so.
 - Of two date ranges, the newer wins.
 - Outside the published hours, a trading day turns over at 4 am. For a store that's open near then,
   it's halfway through the time that it's shut.

@@ -1,6 +1,6 @@
 // What's different about a day's hours, such as "closes at 7 pm", whatever time the day opens.
 import json { Json }
-import ./hours { ClockTime, End, Hours, clock_time, hour, whole_day }
+import ./hours { ClockTime, End, Hours, clock_time, hour, latest_night, whole_day }
 
 // A time that's none stays as it is.
 pub data Times { opens: ClockTime? = none, closes: ClockTime? = none }
@@ -8,9 +8,6 @@ pub data Times { opens: ClockTime? = none, closes: ClockTime? = none }
 
 pub type Adjustment = closed | times(Times)
 pub Adjustment is Json
-
-// "Closes at 2 am" means tomorrow, but "closes at 10 am" on a day that opens at 11 is a mistake.
-const latest_night = 8 * hour
 
 // It names one time if that's enough. Returns none if there's nothing to change.
 pub fn Adjustment.between(before: Hours, after: Hours) -> Adjustment? {
@@ -71,6 +68,8 @@ pub fn Adjustment.applied_to(self, hours: Hours) -> Hours? {
   if times.opens is some(opens) { return Hours.spanning(midnight + opens, span.closes) }
   closes = try times.closes
   if midnight + closes > span.opens { return Hours.spanning(span.opens, midnight + closes) }
+
+  // "Closes at 2 am" means tomorrow, but "closes at 10 am" on a day that opens at 11 is a mistake.
   if closes <= latest_night { Hours.spanning(span.opens, whole_day + closes) } else { none }
 }
 

@@ -2,7 +2,7 @@
 import json { Json }
 import unicode
 import ./calendar { Day }
-import ./hours { Hours }
+import ./hours { Hours, after_midnight }
 import ./plan { Plan }
 import ./report { Report }
 import ./store_v1 { StoreV1 }
@@ -385,7 +385,13 @@ pub fn Desk.add_place(edit self, place: Place, week: [Hours; 7]) {
   }
 
   edit store = @stores.get(place.store) else fail Refusal.gone
-  store.counters[name] = Schedule(week)
+  var own = week
+  for at in 0..7 {
+    // Small hours are placed afresh for each day, so they're kept as they were given.
+    if not week[at].are_small() { own[at] = after_midnight(week[at], store.schedule.week[at]) }
+  }
+
+  store.counters[name] = Schedule(own)
 }
 
 // Its reports and amendments go with it, and a store's counters do too.

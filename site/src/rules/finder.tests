@@ -22,8 +22,11 @@ test "a store that's closed on Saturday is still open for the end of Friday nigh
 test "a counter opens next for today, if that comes before it opens for the end of last night" {
   store = mill_store()
     .with_change(none, change(:once(saturday - 1), open(20, 10)))
-    .with_change("Pharmacy", change(:once(saturday), open(8, 20)))
-  expect status_text(store, "Pharmacy", saturday, 0) == "Opens at 8 am"
+    .with_change("Pharmacy", change(:once(saturday - 1), open(7, 8)))
+    .with_change(none, change(:once(saturday), open(6, 20)))
+    .with_change("Pharmacy", change(:once(saturday), open(6, 20)))
+  expect store.open_for("Pharmacy", saturday, 7 * hour) == saturday - 1
+  expect status_text(store, "Pharmacy", saturday, 0) == "Opens at 6 am"
 }
 
 test "the feed dates a late closing on the next morning, and leaves a closed day blank" {

@@ -6,6 +6,9 @@ import json { Json }
 pub const hour = 60
 pub const whole_day = 24 * hour
 
+// The small hours end at 8 am.
+pub const latest_night = 8 * hour
+
 // What a clock shows, in minutes after midnight.
 pub type ClockTime = Int where 0 <= it < whole_day
 
@@ -79,6 +82,17 @@ pub fn after_midnight(hours: Hours, store_hours: Hours) -> Hours {
   later = Hours.spanning(span.opens + whole_day, span.closes + whole_day) else return hours
   is_later = hours.within(store_hours) is :closed and later.within(store_hours) is :open(_)
   if is_later { later } else { hours }
+}
+
+pub fn Hours.are_small(self) -> Bool { self is :open(span) and span.closes <= latest_night }
+
+// A counter's small hours follow its store's night, even if that was published after them. Its
+// daytime hours don't move to the next day just because the store stays open until then.
+pub fn following(hours: Hours, store_hours: Hours) -> Hours {
+  claim every end: End { result.time_of(end) == hours.time_of(end) }
+  claim if store_hours is :closed or hours.within(store_hours) is :open(_) { result == hours }
+
+  if hours.are_small() { after_midnight(hours, store_hours) } else { hours }
 }
 
 expect Hours.between(18 * hour, 2 * hour).covers(25 * hour)

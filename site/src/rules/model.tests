@@ -138,6 +138,24 @@ fn placed(counter: Sign?, store: Sign?) -> Sign? {
   if is_night { by_night } else { by_day }
 }
 
+// Only hours that end by 8 am are placed again whenever the store's change.
+fn followed(counter: Sign?, store: Sign?) -> Sign? {
+  if (try counter).closes <= 8 { placed(counter, store) } else { counter }
+}
+
+fn Shop.added_with(self, is_counter: Bool) -> Sign? {
+  (outer, inner) = usual(self)
+  store = Sets.both(outer.0, outer.1).over(none)
+  counter = try Sets.both(inner.0, inner.1).over(none)
+  if not is_counter {
+    store
+  } else if counter.closes <= 8 {
+    counter
+  } else {
+    placed(counter, store)
+  }
+}
+
 // `applied` is in the order that the changes were applied.
 pub data Model { shop: Shop, applied: List<Wish> = [] }
 
@@ -149,10 +167,9 @@ pub fn Model.up_to(self, term: Term) -> Model {
 // A counter's own hours aren't yet cut to fit the store's.
 fn Model.own(self, is_counter: Bool, day: Day) -> Sign? {
   store = if is_counter { @own(false, day) } else { none }
-  (opens, closes) = if is_counter { usual(@shop).1 } else { usual(@shop).0 }
-  var sign = placed(Sets.both(opens, closes).over(none), store)
+  var sign = followed(@shop.added_with(is_counter), store)
   for wish in @up_to(:onward).applied.sorted_by(wish => wish.start) {
-    if wish.is_counter == is_counter and wish.covers(day) {
+    if wish.is_counter == is_counter and wish.covers(day) and wish.sets.makes_sense(sign) {
       sign = placed(wish.sets.over(sign), store)
     }
   }
@@ -165,7 +182,7 @@ fn Model.own(self, is_counter: Bool, day: Day) -> Sign? {
     was = then.own(is_counter, day)
     store_was = if is_counter { then.own(false, day) } else { none }
     if not wish.sets.makes_sense(was) { continue }
-    sign = placed(placed(wish.sets.over(was), store_was), store)
+    sign = followed(placed(wish.sets.over(was), store_was), store)
     top = rank(wish.term)
   }
 

@@ -4,7 +4,7 @@ import ./adjustment { Adjustment }
 import ./calendar { Day, Weekday }
 import ./hours { Hours, Minute }
 import ./plan { days_in, is_listed }
-import ./schedule { Layer, Scope }
+import ./schedule { Layer, Scope, higher_layers_are_idle }
 import ./store { Place, Store }
 
 pub table Source | label: Str {
@@ -95,6 +95,12 @@ pub proof fn a_contradicted_report_is_not_met(report: Report, store: Store, day:
   require if report.says is :hours(adjustment) { adjustment.applied_to(shown) is not none }
 
   claim if report.is_met_by(store) returns is_met { not is_met }
+
+  (counter, layer) = (report.place.counter, report.scope.layer())
+  higher_layers_are_idle(store.schedule, day, layer)
+  higher_layers_are_idle(store.schedule_of(counter), day, layer)
+  prove store.shown(counter, day, top: layer) == shown
+  prove not report.is_true_of(store, layer) and not report.is_true_of(store, :day)
 }
 
 // "We close at 7 all month" says nothing about the days that the store doesn't open.

@@ -2,7 +2,7 @@
 import json { Json }
 import ./adjustment { Adjustment }
 import ./calendar { Day, Weekday, days_through, week_index, weekday_of }
-import ./hours { End, Hours, after_midnight }
+import ./hours { End, Hours, after_midnight, following }
 
 // A later layer outranks an earlier one. Seasons and single days are the dated exceptions.
 pub type Layer = weekly | season | day
@@ -87,7 +87,7 @@ pub Schedule is Json
 pub fn Schedule.new(week: [Hours; 7]) -> Schedule { Schedule { week } }
 
 fn weekly_hours(usual: Hours, changes: [Permanent], day: Day, store_hours: Hours) -> Hours {
-  var hours = after_midnight(usual, store_hours)
+  var hours = following(usual, store_hours)
   for change in changes { hours = change.applied_to(hours, day, store_hours) }
   hours
 }
@@ -125,7 +125,7 @@ pub fn Schedule.hours_on(self, day: Day, top: Layer = :day, store_hours: Hours =
   at = @ruling(day, top)
     else return weekly_hours(@week[week_index(day)], @permanent, day, store_hours)
   hours = @exceptions[at].hours_on(day) else panic("a change decides only the days that it covers")
-  after_midnight(hours, store_hours)
+  following(hours, store_hours)
 }
 
 // The layer that a day's hours come from.
@@ -144,8 +144,19 @@ pub proof fn exceptions_outrank_the_week(
   require schedule.exceptions.has(exception) and exception.hours_on(day) is not none
   claim any change in schedule.exceptions {
     change.hours_on(day) is some(hours)
-      and schedule.hours_on(day, store_hours: store_hours) == after_midnight(hours, store_hours)
+      and schedule.hours_on(day, store_hours: store_hours) == following(hours, store_hours)
   }
+}
+
+// Leaving out the layers above a day's own makes no difference to it.
+pub proof fn higher_layers_are_idle(schedule: Schedule, day: Day, top: Layer) {
+  require Int(schedule.layer_on(day)) <= Int(top)
+  claim every store_hours: Hours {
+    schedule.hours_on(day, top: top, store_hours: store_hours)
+      == schedule.hours_on(day, store_hours: store_hours)
+  }
+
+  prove schedule.ruling(day, top) == schedule.ruling(day, :day)
 }
 
 pub fn Schedule.add(edit self, take change: Exception) {
@@ -258,7 +269,7 @@ pub spec fn Schedule.follows(self, before: Schedule, change: Permanent) -> Bool 
 // Whether a day has these hours, at whichever end of it the store's put them.
 pub spec fn Schedule.gives(self, hours: Hours, day: Day) -> Bool {
   every store_hours: Hours {
-    @hours_on(day, store_hours: store_hours) == after_midnight(hours, store_hours)
+    @hours_on(day, store_hours: store_hours) == following(hours, store_hours)
   }
 }
 

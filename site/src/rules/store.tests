@@ -26,6 +26,13 @@ test "closing on Saturday doesn't cut Friday night short" {
   expect store.open_for(none, saturday + 1, 90) is none
 }
 
+test "a store that stays open into the next day doesn't take a counter's daytime hours with it" {
+  thursday = on("2026-11-26")
+  var store = with_pharmacy(open(8, 21), open(9, 17))
+  store.add(none, change(:once(thursday), open(18, 18)))
+  expect store.shown("Pharmacy", thursday) == :closed
+}
+
 test "a sale in the small hours belongs to the night before, even after closing time" {
   saturday = on("2027-01-09")
   store = Store { schedule: daily(open(8, 22)) }
