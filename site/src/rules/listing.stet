@@ -2,8 +2,8 @@
 import ./calendar { Day, Weekday, days_through, week_index }
 import ./hours { Hours }
 import ./runs
-import ./schedule { Change }
-import ./store { Store }
+import ./schedule { Change, higher_layers_are_idle }
+import ./store { Store, weeks_repeat }
 import ./words { hours_text, scope_text, weekdays_text }
 
 const a_year = 366
@@ -30,41 +30,37 @@ spec fn is_in_rank_order(changes: [Change]) -> Bool {
 // A schedule that gives what the store finder shows from today on, with nothing to spare. It's
 // built a layer at a time, and each layer has only what the ones below it get wrong.
 pub fn tidy(store: Store, counter: Text?, today: Day) -> Tidy {
-  claim every day in today..=today + a_year { result.hours_on(day) == store.shown(counter, day) }
+  claim every day: Day {
+    day < today or result.hours_on(day) == store.shown(counter, day)
+  }
+
   claim is_in_rank_order(result.changes)
 
-  var tidied = Tidy { week: [Hours.closed; 7] }
-  for day in today..today + 7 {
-    tidied.week[week_index(day)] = store.shown(counter, day, top: :weekly)
-  }
-
+  var tidied = tidy_weeks(store, counter, today)
   own = store.schedule_of(counter)
-  starts = (store.schedule.permanent + own.permanent).map(change => change.first).sorted()
-  for at, start in starts {
-    // Each loop keeps the order because nothing that's there yet outranks what it adds.
-    invariant is_in_rank_order(tidied.changes)
-    invariant every change in tidied.changes {
-      change.scope is :onward(first) and at > 0 and first <= starts[at - 1]
-    }
-
-    if start <= today { continue }
-    var week: [Hours?; 7] = [none; 7]
-    for day in start..start + 7 {
-      week[week_index(day)] = correction(tidied, day, store.shown(counter, day, top: :weekly))
-    }
-
-    if week.any(hours => hours is not none) {
-      tidied.changes.push(Change { scope: :onward(start), week })
-    }
-  }
-
   ends = (store.schedule.exceptions + own.exceptions).filter_map(change => change.scope.last())
   horizon: Day = max(ends.max() else today, today + a_year)
+  prove every change in store.schedule.exceptions + own.exceptions {
+    change.scope.last() is some(last) and last <= horizon
+  }
+
+  prove every day: Day {
+    day <= horizon or tidied.hours_on(day) == store.shown(counter, day)
+  } by {
+    if day > horizon {
+      higher_layers_are_idle(store.schedule, day, :weekly)
+      higher_layers_are_idle(own, day, :weekly)
+    }
+  }
+
   seasons = days_through(today, horizon)
     .map(day => correction(tidied, day, store.shown(counter, day, top: :season)))
   for season in runs.as_ranges(today, seasons) {
     invariant is_in_rank_order(tidied.changes)
     invariant every change in tidied.changes { change.scope is not :once(_) }
+    invariant every day: Day {
+      day <= horizon or tidied.hours_on(day) == store.shown(counter, day)
+    }
 
     // A range of one day is left to the layer for single days.
     if season.scope.last() != season.scope.first() { tidied.changes.push(season) }
@@ -73,6 +69,9 @@ pub fn tidy(store: Store, counter: Text?, today: Day) -> Tidy {
   for day in today..=horizon {
     invariant is_in_rank_order(tidied.changes)
     invariant every done in today..day { tidied.hours_on(done) == store.shown(counter, done) }
+    invariant every later: Day {
+      later <= horizon or tidied.hours_on(later) == store.shown(counter, later)
+    }
 
     var week: [Hours?; 7] = [none; 7]
     week[week_index(day)] = correction(tidied, day, store.shown(counter, day)) else continue
@@ -80,6 +79,97 @@ pub fn tidy(store: Store, counter: Text?, today: Day) -> Tidy {
   }
 
   tidied
+}
+
+// The week as it stands, and each new one that has yet to begin.
+fn tidy_weeks(store: Store, counter: Text?, today: Day) -> Tidy {
+  claim every day: Day {
+    day < today or result.hours_on(day) == store.shown(counter, day, top: :weekly)
+  }
+
+  claim is_in_rank_order(result.changes)
+  claim every change in result.changes { change.scope is :onward(_) }
+
+  permanent = store.schedule.permanent + store.schedule_of(counter).permanent
+  starts = permanent.map(change => change.first).sorted()
+  prove every change in permanent { starts.has(change.first) }
+
+  var tidied = Tidy { week: [Hours.closed; 7] }
+  for day in today..today + 7 {
+    invariant tidied.changes.is_empty()
+    invariant every done in today..day {
+      tidied.week[week_index(done)] == store.shown(counter, done, top: :weekly)
+    }
+
+    tidied.week[week_index(day)] = store.shown(counter, day, top: :weekly)
+  }
+
+  prove every day: Day {
+    if is_settled(day, today, starts) {
+      tidied.hours_on(day) == store.shown(counter, day, top: :weekly)
+    }
+  } by {
+    weeks_repeat(store, counter, starts, today + (day - today) % 7, day)
+  }
+
+  for at, start in starts {
+    // Each loop keeps the order because nothing that's there yet outranks what it adds.
+    invariant is_in_rank_order(tidied.changes)
+    invariant every change in tidied.changes {
+      change.scope is :onward(first) and at > 0 and first <= starts[at - 1]
+    }
+
+    invariant every day: Day {
+      if is_settled(day, today, starts[at..]) {
+        tidied.hours_on(day) == store.shown(counter, day, top: :weekly)
+      }
+    }
+
+    if start <= today { continue }
+    week = corrected_week(tidied, store, counter, start)
+    spec before = tidied
+    if week.any(hours => hours is not none) {
+      tidied.changes.push(Change { scope: :onward(start), week })
+    }
+
+    prove every day: Day {
+      if is_settled(day, today, starts[at + 1..]) {
+        tidied.hours_on(day) == store.shown(counter, day, top: :weekly)
+      }
+    } by {
+      if day >= start {
+        spec first = start + (day - start) % 7
+        weeks_repeat(store, counter, starts, first, day)
+        prove every change in before.changes { change.hours_on(day) == change.hours_on(first) }
+        prove before.hours_on(day) == before.hours_on(first)
+        prove week[week_index(day)]
+          == correction(before, first, store.shown(counter, first, top: :weekly))
+      } else {
+        prove is_settled(day, today, starts[at..])
+        prove tidied.hours_on(day) == before.hours_on(day)
+      }
+    }
+  }
+
+  tidied
+}
+
+// Whether none of the new weeks that are `pending` begins between today and this day.
+spec fn is_settled(day: Day, today: Day, pending: [Day]) -> Bool {
+  day >= today and every start in pending { start <= today or start > day }
+}
+
+fn corrected_week(tidied: Tidy, store: Store, counter: Text?, start: Day) -> [Hours?; 7] {
+  claim every day in start..start + 7 {
+    result[week_index(day)] == correction(tidied, day, store.shown(counter, day, top: :weekly))
+  }
+
+  var week: [Hours?; 7] = [none; 7]
+  for day in start..start + 7 {
+    week[week_index(day)] = correction(tidied, day, store.shown(counter, day, top: :weekly))
+  }
+
+  week
 }
 
 fn correction(tidied: Tidy, day: Day, hours: Hours) -> Hours? {

@@ -315,6 +315,36 @@ pub proof fn a_named_time_stands(
   last_step(schedule.week[week_index(day)], schedule.permanent[..at + 1], day, store_hours)
 }
 
+// A weekday keeps its weekly hours until another permanent change begins.
+pub proof fn weekly_hours_repeat(schedule: Schedule, day: Day, later: Day) {
+  require day <= later and week_index(day) == week_index(later)
+  require every change in schedule.permanent { change.first <= day or change.first > later }
+  claim every store_hours: Hours {
+    schedule.hours_on(day, top: :weekly, store_hours: store_hours)
+      == schedule.hours_on(later, top: :weekly, store_hours: store_hours)
+  } by {
+    same_changes_cover(schedule.week[week_index(day)], schedule.permanent, day, later, store_hours)
+  }
+}
+
+proof fn same_changes_cover(
+  usual: Hours,
+  changes: [Permanent],
+  day: Day,
+  other: Day,
+  store_hours: Hours,
+) {
+  require every change in changes { change.covers(day) == change.covers(other) }
+  claim weekly_hours(usual, changes, day, store_hours)
+    == weekly_hours(usual, changes, other, store_hours)
+
+  if not changes.is_empty() {
+    last_step(usual, changes, day, store_hours)
+    last_step(usual, changes, other, store_hours)
+    same_changes_cover(usual, changes[..changes.size - 1], day, other, store_hours)
+  }
+}
+
 proof fn last_step(usual: Hours, changes: [Permanent], day: Day, store_hours: Hours) {
   require not changes.is_empty()
 

@@ -2,7 +2,7 @@
 import json { Json }
 import ./calendar { Day }
 import ./hours { ClockTime, Hours, Minute, hour, whole_day }
-import ./schedule { Change, Exception, Layer, Permanent, Schedule }
+import ./schedule { Change, Exception, Layer, Permanent, Schedule, weekly_hours_repeat }
 
 // A store, or one of its counters.
 pub data Place { store: Text, counter: Text? = none }
@@ -70,6 +70,20 @@ pub proof fn no_counter_is_open_in_a_closed_store(
   claim if store.open_for(counter, date, time) is not none {
     store.open_for(none, date, time) is not none
   }
+}
+
+// What's shown for a weekday stays the same until a permanent change begins, on one of `starts`.
+pub proof fn weeks_repeat(store: Store, counter: Text?, starts: [Day], day: Day, later: Day) {
+  require store.has(counter) and day <= later and (later - day) % 7 == 0
+  require every change in store.schedule.permanent + store.schedule_of(counter).permanent {
+    starts.has(change.first)
+  }
+
+  require every start in starts { start <= day or start > later }
+  claim store.shown(counter, day, top: :weekly) == store.shown(counter, later, top: :weekly)
+
+  weekly_hours_repeat(store.schedule, day, later)
+  weekly_hours_repeat(store.schedule_of(counter), day, later)
 }
 
 // Nearly every store is shut at 4 am, so that's where one trading day usually gives way to the
