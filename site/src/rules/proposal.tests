@@ -5,6 +5,7 @@ import ./fixtures {
   range, report, till_of, with_hours, workdays,
 }
 import ./hours { Hours, hour }
+import ./model { Shop }
 import ./report as reports
 import ./sales { Sales }
 import ./schedule { Change }
@@ -14,6 +15,10 @@ import ./store { Store }
 fn proposed(filed: Report, truth: [Change], published: Store = mill_store()) -> Proposal {
   var real = published
   for made in truth { real = with_hours(real, none, made) }
+  proposed_at(filed, published, real)
+}
+
+fn proposed_at(filed: Report, published: Store, real: Store) -> Proposal {
   var desk = Desk(stores: Map.of([published], store => (Text("Mill"), store)))
   _ = desk.file(filed)
   propose(
@@ -199,11 +204,7 @@ test "a counter that has begun to open after midnight gets the times that its sa
   published.counters["Pharmacy"] = daily(open(22, 3))
   since = on("2026-12-01")
   real = published.with_permanent("Pharmacy", for_good(since, open(1, 3)))
-  proposal = propose(
-    Desk(stores: Map.of([published], store => (Text("Mill"), store))),
-    Map.of([mill, pharmacy], place => (place, till_of(real, counter: place.counter))),
-    report(pharmacy, "2027-01-05", :shut_at(23 * hour)),
-  )
+  proposal = proposed_at(report(pharmacy, "2027-01-05", :shut_at(23 * hour)), published, real)
   expect outcome(proposal) == (:settled, Scope.onward(since))
   expect proposal.plan?.adjustment == open_for(1, 3)
 }
@@ -211,7 +212,7 @@ test "a counter that has begun to open after midnight gets the times that its sa
 type Hour = Int where 0 <= it < 24
 type Term = once | range(Offset) | onward
 data When { start: Offset, term: Term, weekdays: List<Weekday> }
-data Made { when: When, times: (Hour, Hour)? }
+data Made { is_counter: Bool, when: When, times: (Hour, Hour)? }
 type Says = closed | opens(Hour) | closes(Hour) | both(Hour, Hour) | shut(Hour) | open(Hour)
 
 fn When.scope(self) -> Scope {
@@ -223,9 +224,11 @@ fn When.scope(self) -> Scope {
   }
 }
 
-fn Made.change(self) -> Change {
+fn Made.at(self, store: Store) -> Store {
   hours = if @times is some((opens, closes)) { open(opens, closes) } else { Hours.closed }
-  change(@when.scope(), hours, weekdays: @when.weekdays + [weekday_of(@when.scope().first())])
+  weekdays = @when.weekdays + [weekday_of(@when.scope().first())]
+  counter: Text? = if @is_counter { "Pharmacy" } else { none }
+  with_hours(store, counter, change(@when.scope(), hours, weekdays: weekdays))
 }
 
 table statement(says: Says) -> reports.Statement {
@@ -238,14 +241,17 @@ table statement(says: Says) -> reports.Statement {
 }
 
 test "whatever is proposed can be applied, and opens in the editor as it was proposed" (
-  known: [Made; 2],
-  unknown: [Made; 2],
+  shop: Shop,
+  known: [Made; 3],
+  unknown: [Made; 3],
   when: When,
   says: Says,
   is_counter: Bool,
 ) {
-  var published = mill_store()
-  for made in known { published = with_hours(published, none, made.change()) }
+  var published = copy shop.desk().store_at(mill) else panic("the store is there")
+  for made in known { published = made.at(published) }
+  var real = published
+  for made in unknown { real = made.at(real) }
   first = when.scope().first()
   filed = Report {
     place: if is_counter { pharmacy } else { mill },
@@ -255,7 +261,7 @@ test "whatever is proposed can be applied, and opens in the editor as it was pro
     received: first,
   }
 
-  proposal = proposed(filed, unknown.map(made => made.change()), published: published)
+  proposal = proposed_at(filed, published, real)
   plan = proposal.plan else return
   var desk = Desk(stores: Map.of(["Mill"], name => (Text(name), published)))
   id = desk.file(filed)
