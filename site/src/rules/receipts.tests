@@ -1,5 +1,7 @@
-import ./fixtures { mill, mill_store, on, pharmacy }
+import ./fixtures { change, daily, mill, mill_store, on, pharmacy }
+import ./hours { Hours }
 import ./sales { Takings }
+import ./store { Store }
 
 fn read_file(text: Str) -> Receipts {
   read_receipts(
@@ -31,6 +33,32 @@ test "sales in any order give each day's first and last, and a late one goes to 
     [("2027-01-04", sold(8, 25)), ("2027-01-05", sold(9, 20))],
     ((date, takings)) => (on(date), takings),
   )
+}
+
+type Quarter = Int where 0 <= it < 96
+type Minutes = Int where 0 <= it < 1440
+
+test "a sale within a day's hours is that day's, at any hours and whatever the next day's are" (
+  opens: Quarter,
+  closes: Quarter,
+  next: (Quarter, Quarter)?,
+  after_opening: [Minutes; 3],
+) {
+  (friday, hours) = (on("2027-01-01"), Hours.between(opens * 15, closes * 15))
+  :open(span) = hours else panic("it's open")
+  next_hours = next.map(((from, to)) => Hours.between(from * 15, to * 15)) else :closed
+  store = Store { schedule: daily(hours) }.with_change(none, change(:once(friday + 1), next_hours))
+  times = after_opening.map(minutes => span.opens + minutes % (span.closes - span.opens))
+  rows = times.map(minute => {
+    date = if minute < 1440 { "2027-01-01" } else { "2027-01-02" }
+    "Mill,{date} {(minute / 60 % 24).zero_pad(2)}:{(minute % 60).zero_pad(2)}\n"
+  })
+
+  desk = Desk(stores: Map.of([store], only => (Text("Mill"), only)))
+  till =
+    copy read_receipts("store,time\n{rows.join("")}", desk, friday + 8).tills.get(mill) else Till()
+  sorted = times.sorted()
+  expect till.size == 1 and till.get(friday) == :sold(Sales { first: sorted[0], last: sorted[2] })
 }
 
 test "a short gap means that nothing was sold, and a long one that nothing is known" {

@@ -3,7 +3,7 @@ import time
 import unicode
 import ./calendar { Day }
 import ./draft { Dates, HoursDraft, Mistake, day_from }
-import ./hours { hour }
+import ./hours { hour, whole_day }
 import ./report { Report, Source, Statement }
 import ./schedule { Scope }
 import ./store { Place, Store }
@@ -47,6 +47,19 @@ pub fn ReportDraft.report(self, store: Store, today: Day) -> Report {
 
 // A visit in the small hours is filed under the day before, on which the store opened.
 fn ReportDraft.visit(self, store: Store, today: Day) -> (Statement, Scope) {
+  // It's the moment that was given, and is the night before's if the store was still open for that.
+  claim if succeeds and @dates.day is some(given) and @visit_time is some(shown) {
+    (date, time) = (given.day_number(), shown.hour * hour + shown.minute)
+    result is (:shut_at(minute) | :open_at(minute), :once(day))
+      and (result.0 is :shut_at(_)) == (@kind == :shut)
+      and day * whole_day + minute == date * whole_day + time
+      and if store.schedule.hours_on(date - 1).covers(time + whole_day) {
+        day == date - 1
+      } else if store.schedule.hours_on(date).covers(time) {
+        day == date
+      }
+  }
+
   date = day_from(@dates.day, today)
   if date > today { fail Mistake.future_visit }
   clock = @visit_time else fail Mistake.no_visit_time
