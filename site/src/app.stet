@@ -14,6 +14,11 @@ import ./views/stores { Stores }
 
 const config = site.Config { base: "./" }
 
+// What can't be undone is done only once the editor has been asked, and has said yes.
+claim before chain.remove_place(_) { dialog.confirm returned true }
+claim before chain.start_over(_) { dialog.confirm returned true }
+claim before chain.forget_sales() { dialog.confirm returned true }
+
 type Screen = reports | stores | sales
 
 view Page() {
