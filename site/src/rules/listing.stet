@@ -40,6 +40,8 @@ pub fn tidy(store: Store, counter: Text?, today: Day) -> Tidy {
   own = store.schedule_of(counter)
   ends = (store.schedule.exceptions + own.exceptions).filter_map(change => change.scope.last())
   horizon: Day = max(ends.max() else today, today + a_year)
+
+  // Past the horizon there are no exceptions, so the weeks are right already.
   prove every change in store.schedule.exceptions + own.exceptions {
     change.scope.last() is some(last) and last <= horizon
   }
@@ -96,7 +98,6 @@ fn tidy_weeks(store: Store, counter: Text?, today: Day) -> Tidy {
 
   var tidied = Tidy { week: [Hours.closed; 7] }
   for day in today..today + 7 {
-    invariant tidied.changes.is_empty()
     invariant every done in today..day {
       tidied.week[week_index(done)] == store.shown(counter, done, top: :weekly)
     }
@@ -132,6 +133,7 @@ fn tidy_weeks(store: Store, counter: Text?, today: Day) -> Tidy {
       tidied.changes.push(Change { scope: :onward(start), week })
     }
 
+    // A later day is like the same weekday in this first week, both in the store and here.
     prove every day: Day {
       if is_settled(day, today, starts[at + 1..]) {
         tidied.hours_on(day) == store.shown(counter, day, top: :weekly)

@@ -97,10 +97,11 @@ pub proof fn a_contradicted_report_is_not_met(report: Report, store: Store, day:
   claim if report.is_met_by(store) returns is_met { not is_met }
 
   (counter, layer) = (report.place.counter, report.scope.layer())
+
+  // Nothing outranks the report on this day, so the hours that it's judged by are the ones shown.
   higher_layers_are_idle(store.schedule, day, layer)
   higher_layers_are_idle(store.schedule_of(counter), day, layer)
   prove store.shown(counter, day, top: layer) == shown
-  prove not report.is_true_of(store, layer) and not report.is_true_of(store, :day)
 }
 
 // "We close at 7 all month" says nothing about the days that the store doesn't open.

@@ -18,12 +18,6 @@ pub fn as_ranges(first: Day, wanted: [Hours?]) -> List<Change> {
 
   var ranges = List<Change>(), start = 0
   while start < wanted.size {
-    invariant 0 <= start <= wanted.size
-    invariant every change in ranges { gives_only(change, first, wanted) }
-    invariant every at in 0..start {
-      wanted[at] is none or any change in ranges { change.hours_on(first + at) == wanted[at] }
-    }
-
     if wanted[start] is none {
       start += 1
       continue

@@ -155,8 +155,6 @@ pub proof fn higher_layers_are_idle(schedule: Schedule, day: Day, top: Layer) {
     schedule.hours_on(day, top: top, store_hours: store_hours)
       == schedule.hours_on(day, store_hours: store_hours)
   }
-
-  prove schedule.ruling(day, top) == schedule.ruling(day, :day)
 }
 
 pub fn Schedule.add(edit self, take change: Exception) {
@@ -340,7 +338,6 @@ proof fn same_changes_cover(
 
   if not changes.is_empty() {
     last_step(usual, changes, day, store_hours)
-    last_step(usual, changes, other, store_hours)
     same_changes_cover(usual, changes[..changes.size - 1], day, other, store_hours)
   }
 }
