@@ -116,6 +116,17 @@ test "withdrawing a change restores the hours and the reports, and keeps a later
   expect desk.store_at(mill)?.shown(none, on("2027-01-06")) == :closed
 }
 
+test "withdrawing a change doesn't bring in another store's, or a removed counter's" {
+  var desk = desk_with([report(pharmacy, "2027-01-05", :hours(:closed))])
+  closed = Plan { ..early_tuesday, adjustment: :closed }
+  _ = desk.publish(Plan { ..closed, place: Place { store: "Quay" } }, none, today)
+  _ = desk.publish(Plan { ..closed, place: pharmacy }, 1, today)
+  desk.remove_place(pharmacy)
+  desk.add_place(pharmacy, [open(9, 20); 7])
+  desk.withdraw(desk.publish(early_tuesday, none, today))
+  expect desk.store_at(mill) == mill_store() and desk.reports.is_empty()
+}
+
 test "a withdrawn time doesn't live on in a later change that was made on top of it" {
   var desk = desk_with([report(mill, "2027-01-05", :open_at(7 * hour))])
   earlier = desk.publish(Plan { ..early_tuesday, adjustment: opens_at(7) }, 1, today)

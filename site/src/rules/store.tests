@@ -47,3 +47,14 @@ test "the day turns over later for a store that's open all night, and earlier fo
   expect Store { schedule: daily(open(4, 14)) }.trading_time(saturday, 3 * hour).0 == saturday
   expect Store { schedule: daily(open(0, 0)) }.trading_time(saturday, 1).0 == saturday
 }
+
+test "next to a closed day, the turnover is halfway through the time that the store is shut" {
+  saturday = on("2027-01-09")
+  bakery =
+    Store { schedule: daily(open(4, 14)) }.with_change(none, change(:once(saturday - 1), :closed))
+  expect [2 * hour - 1, 2 * hour].map(time => bakery.trading_time(saturday, time).0)
+    == [saturday - 1, saturday]
+  club = Store { schedule: daily(open(20, 6)) }.with_change(none, change(:once(saturday), :closed))
+  expect [15 * hour - 1, 15 * hour].map(time => club.trading_time(saturday, time).0)
+    == [saturday - 1, saturday]
+}
