@@ -59,38 +59,65 @@ Once it's been saved again, that release can't read it.
 
 ## The rules
 
-These are proved, for the code in site/src/rules that works out the hours.
+These are proved, for the code in site/src/rules that works out the hours. Each says where it stops.
 
 - **A dated exception always outranks the weekly schedule,** whichever was made first. A single day
   outranks a date range in the same way.
+- **No change alters a day outside its dates and weekdays,** at the store, its counters or any other
+  store. So a one-day change never alters another day.
+- **A dated change sets the times that it names on each of its days, and keeps the other.** It
+  leaves a day alone only if it makes no sense there, or if it's a range and that day has a one-day
+  change. When a change makes sense is proved too, and is set out below.
 - **A permanent change never sets a time that it doesn't name.** In a place's own weekly hours, a
   time that no change names is the usual week's. One that a change has set stands until a change
-  that's taken after it names that same time. Whether a change makes sense for a day is only tested.
+  that's taken after it names that same time.
 - **Two permanent changes with different first days give the same hours in either order,** at a
-  store and its counters.
-- **A one-day change never alters another day,** at the store, its counters or any other store.
+  store and its counters. That's if both are applied, and one that would change nothing yet is
+  refused.
 - **Hours after midnight belong to the day the store opened.** A store is open for the end of Friday
-  night whatever Saturday's hours are, and a moment within those hours is counted as Friday's.
-  Reading a sale's or a visit's time, and placing one that's outside the published hours, are only
-  tested.
+  night whatever Saturday's hours are, and a moment or a visit within those hours is counted as
+  Friday's. Reading a file's sales, placing a time that's outside the published hours, and which end
+  of the day a counter's small hours come out at, are only tested.
 - **A counter is never shown open while its store is closed.** It's open just when its own hours and
   the store's both say so.
 - **Applying a change closes the other waiting reports at that store that it makes true, and no
-  others.** Judging whether the hours make a report true is only tested.
-- **The tidy hours give the same hours as the full schedule,** on every day of the coming year. Later
-  days, and putting them into words, are only tested.
+  others.** When a report of one day, a range or a new schedule is true is proved too, and is set
+  out below. None is taken as true while what's shown contradicts it on a day that it's judged by,
+  unless it makes no sense there or an exception outranks it.
+- **Undoing a change reopens the reports that it closed,** and any that another change closed if the
+  hours stop agreeing with them. No other report, change or store is touched. The store's hours
+  after an undo are only tested.
+- **No report stays closed by a change that has gone,** and no report or change outlives its place.
+  Each edit that the desk has is proved to keep this, so a new one needs the same claim. Saved work
+  isn't checked for it when it's read.
+- **The tidy hours give the same hours as the full schedule,** on every day from today on. Putting
+  them into words is only tested.
 
-The rest is only tested: the proposals and that they're the smallest, which days a change covers and
-what hours a dated one gives them, the warnings, undoing, reading and writing files and saved work,
-and all that the page draws. The hours are checked against a plain model, on generated changes. The
-proposals are tried on generated stores, whose hidden change has to be found exactly, but not on a
-real chain's sales.
+One rule is proved of every handler on the page, by Stet's experimental model of pages: **removing a
+place, starting over and forgetting sales all wait for a yes** in a dialog.
+
+The proofs are about calls that finish, and don't rule out a panic, which would undo that click.
+The limits on times and dates, and that a change's counter exists, are checked as the page runs. The
+proofs take a day's weekday as given, and that's tested against the calendar.
+
+The rest is only tested: the proposals and that they're the smallest, which changes are refused, the
+warnings, reading and writing files and saved work, and all that the page draws. Besides examples,
+these are tried on generated stores, which may be open late or for 24 hours:
+
+| In site/src/rules | What it checks |
+|-|-|
+| model.tests | The hours and the refusals, against a plain model, before and after an undo. |
+| queue_model.tests | Six reports, against that model, as changes are applied and undone. |
+| read_back.tests | The copied words, the CSV and "Open until", read as a customer would read them. |
+| proposal.tests | Every proposal can be applied. In a daytime store, a hidden season is found exactly. |
+
+The proposals haven't been tried on a real chain's sales.
 
 ## Where the brief is silent
 
-- One time alone makes sense on a day that's open, if the place would still open before it closes.
-  An opening time stays on its side of midnight. A closing time may be on the next morning, up to
-  8 am. Anything else needs both times.
+- One time alone makes sense on a day that's open, if the place would still open before it closes,
+  for 24 hours at most. An opening time stays on its side of midnight. A closing time may be on the
+  next morning, up to 8 am. Anything else needs both times.
 - A permanent change can decide whether a later one makes sense. "Opens at 11 am" from March leaves
   none in "Closes at 10 am" from April, so that one is passed over, and April's closing time goes
   back. Only in that way can one move a time of its own place that it doesn't name, and the page
@@ -105,13 +132,14 @@ real chain's sales.
 - Of two date ranges, the newer wins.
 - Outside the published hours, a trading day turns over at 4 am. For a store that's open near then,
   it's halfway through the time that it's shut.
-- A report of a date range is true if what's shown agrees with it, or would but for single days. One
-  of a new schedule is judged by its first week, without the exceptions. Days on which a report makes
-  no sense don't count against it, but it has to be true of one.
+- A report of one day is true if what's shown agrees with it. So is one of a date range, and also if
+  only one-day changes are in its way. One of a new schedule is judged by its first week, without
+  the exceptions. Days on which a report makes no sense don't count against it, but it has to be
+  true of at least one.
 - A change is refused if it would never be seen, even without the exceptions that outrank it.
 - A change has to alter a day that its report is about, but needn't agree with the report.
-- Undoing a change applies the store's other changes afresh, and reopens the reports that it closed.
-  A dated exception then takes the time that it didn't name from the changes applied before it.
+- Undoing a change applies the store's other changes afresh, and a dated exception then takes the
+  time that it didn't name from the changes applied before it.
 - A day has one stretch of hours, since a first and last sale can't show a break for lunch. Times
   are chosen by the quarter hour, and dates within five years.
 - Every store is taken to be in this device's time zone.
@@ -120,8 +148,8 @@ real chain's sales.
 
 ## The code
 
-site/src/rules has the rules, with no vars or views. chain.stet has what's saved, sample.stet the
-made-up chain, and views/ the screens.
+site/src/rules has the rules, with no vars or views, and its proofs/ has the desk's lemmas.
+chain.stet has what's saved, sample.stet the made-up chain, and views/ the screens.
 
 The page uses Stet's look, data table, tabs, dialogs, toasts, tooltips, uploads and icons. It leaves
 these parts:

@@ -192,6 +192,7 @@ pub fn Desk.publish(edit self, plan: Plan, answering: Int?, today: Day) -> Int {
   claim if (old self).is_sound() { @is_sound() }
   claim succeeds == ((old self).objection(plan, answering) is none)
   claim if fails { identical(self, old self) }
+  claim if succeeds { @amendments.get(result) == Amendment { plan, made: today } }
 
   // The plan's store gets the plan, and no other is touched.
   claim if succeeds and (old @stores).get(plan.place.store) is some(store) {

@@ -2,7 +2,7 @@
 import json { Json }
 import ./adjustment { Adjustment }
 import ./calendar { Day, Weekday }
-import ./hours { Hours, Minute }
+import ./hours { End, Hours, Minute }
 import ./plan { days_in, is_listed }
 import ./schedule { Layer, Scope, higher_layers_are_idle }
 import ./store { Place, Store }
@@ -16,6 +16,17 @@ pub table Source | label: Str {
 pub type Statement = hours(Adjustment) | shut_at(Minute) | open_at(Minute)
 
 pub fn Statement.fits(self, hours: Hours) -> Bool {
+  claim if self is :shut_at(minute) | :open_at(minute) {
+    is_open = hours is :open(span) and span.opens <= minute < span.closes
+    result == (is_open == (self is :open_at(_)))
+  }
+
+  claim if self is :hours(said) {
+    result == every end: End {
+      not said.names(end) or hours.time_of(end) == said.time_of(end)
+    }
+  }
+
   match self {
     :hours(adjustment) => adjustment.matches(hours)
     :shut_at(minute) => not hours.covers(minute)
@@ -46,16 +57,22 @@ pub fn Report.day(self) -> Day { @days().first() else @scope.first() }
 // change to its first day, and nor is it let down by a holiday in the middle. It's met all the same
 // if its days have been put right one at a time.
 pub fn Report.is_met_by(self, store: Store) -> Bool {
-  claim result == match @scope {
-    :once(day) => @says.fits(store.shown(@place.counter, day))
-    :range(_) => @is_true_of(store, :day) or @is_true_of(store, :season)
-    :onward(_) => @is_true_of(store, :weekly)
-  }
+  claim result == @is_true(store)
 
   match @scope {
     :once(day) => @says.fits(store.shown(@place.counter, day))
     :range(_) => @holds(store, :season) or @holds(store, :day)
     :onward(_) => @holds(store, :weekly)
+  }
+}
+
+spec fn Report.is_true(self, store: Store) -> Bool {
+  opaque
+
+  match @scope {
+    :once(day) => @says.fits(store.shown(@place.counter, day))
+    :range(_) => @is_true_of(store, :day) or @is_true_of(store, :season)
+    :onward(_) => @is_true_of(store, :weekly)
   }
 }
 
