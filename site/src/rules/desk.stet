@@ -230,25 +230,27 @@ pub fn Desk.publish(edit self, plan: Plan, answering: Int?, today: Day) -> Int {
   amendment = @next_id
   changed = plan.applied_to(store)
   for id, edit filed in @reports {
+    invariant @reports.keys() == (old @reports).keys()
+    invariant every other, was in old @reports {
+      @reports.get(other) is some(now)
+        and now.report == was.report
+        and now.status
+          == if _rest.has(other) {
+            was.status
+          } else if other == answering {
+            :applied(amendment)
+          } else if is_closed_by(was, plan, store, changed) {
+            :explained(amendment)
+          } else {
+            was.status
+          }
+    }
+
     if id == answering {
       filed.status = :applied(amendment)
     } else if is_closed_by(filed, plan, store, changed) {
       filed.status = :explained(amendment)
     }
-  }
-
-  // Saying what the loop did to each report, apart from the rest, keeps the proof quick.
-  prove every id, was in old @reports {
-    @reports.get(id) is some(filed)
-      and filed.report == was.report
-      and filed.status
-        == if id == answering {
-          :applied(amendment)
-        } else if is_closed_by(was, plan, store, changed) {
-          :explained(amendment)
-        } else {
-          was.status
-        }
   }
 
   @stores[plan.place.store] = changed
@@ -324,18 +326,20 @@ pub fn Desk.withdraw(edit self, amendment: Int) {
   }
 
   for _, edit filed in @reports {
+    invariant @reports.keys() == (old @reports).keys()
+    invariant every id, was in old @reports {
+      is_reopened = not _rest.has(id)
+        and was.report.place.store == name
+        and was.is_undone(amendment, before, after)
+      @reports.get(id) is some(now)
+        and now.report == was.report
+        and now.status == if is_reopened { :waiting } else { was.status }
+    }
+
     closer = filed.amendment() else continue
     if filed.report.place.store != name { continue }
     is_lost = filed.report.is_met_by(before) and not filed.report.is_met_by(after)
     if closer == amendment or is_lost { filed.status = :waiting }
-  }
-
-  // As in `publish`, this keeps the proof quick.
-  prove every id, was in old @reports {
-    is_reopened = was.report.place.store == name and was.is_undone(amendment, before, after)
-    @reports.get(id) is some(filed)
-      and filed.report == was.report
-      and filed.status == if is_reopened { :waiting } else { was.status }
   }
 
   @stores[name] = after
