@@ -141,6 +141,16 @@ test "a manager's dates are taken as given, until the sales show otherwise" {
   expect outcome(proposed(Report { ..stated, scope: past }, [early(season)])) == (:ended, season)
 }
 
+fn stated_early(scope: Scope) -> Report {
+  Report { ..report(mill, "2027-01-05", :hours(closes_at(19))), scope, weekdays: workdays }
+}
+
+test "a manager's new schedule that began two weeks late isn't turned down" {
+  scope = Scope.onward(on("2026-12-07"))
+  expect outcome(proposed(stated_early(scope), [early(:onward(on("2026-12-21")))]))
+    == (:as_stated, scope)
+}
+
 test "a quiet store's early closing is seen, though its last sale is never near the end" {
   var till = till_of(mill_store())
   for day in on("2026-12-01")..=on("2027-01-08") {
