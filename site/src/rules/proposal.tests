@@ -309,3 +309,21 @@ test "any change that a store has made and undone is found exactly, from one day
     expect found.shown(none, other) == real.shown(none, other)
   }
 }
+
+test "stated dates are proposed if the latest week of sales in them agrees, and only then" (
+  start: Offset,
+  delay: Offset,
+  is_range: Bool,
+  is_over: Bool,
+) {
+  first = on("2026-08-01") + start
+  last = if is_range { on("2026-12-18") } else { on("2027-01-08") }
+  scope: Scope = if is_range { :range(Range { first, last }) } else { :onward(first) }
+  kept = Range { first: first + delay, last: if is_over { last - 7 } else { last } }
+  proposal = proposed(stated_early(scope), [early(:range(kept))])
+  if is_over {
+    expect proposal.finding != :as_stated
+  } else {
+    expect outcome(proposal) == (:as_stated, scope)
+  }
+}
