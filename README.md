@@ -37,7 +37,7 @@ the sales better than the published hours do, and takes no more of them than tha
 | a run that goes on, and came and went a year ago | a season that ends 52 weeks after that one did |
 | a run that goes on, with 3 days or more that span 2 weeks | a new weekly schedule |
 | a newer run than that | only the dates so far |
-| nothing against dates that the report itself gives | those dates |
+| nothing against dates that the report itself gives, or 3 days for them since | those dates |
 | that the report is wrong | no change |
 
 If a counter was shut because its whole store was, the change is proposed for the store.

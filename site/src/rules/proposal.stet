@@ -80,15 +80,19 @@ fn as_stated(evidence: Evidence, report: Report) -> Proposal? {
   Proposal { finding: :as_stated, plan, run }
 }
 
+// A change that began late isn't outlived, once enough days in a row have borne it out.
 fn is_outlived(evidence: Evidence, report: Report, adjustment: Adjustment) -> Bool {
   run = evidence.best_run(adjustment, report.day(), weekdays: report.weekdays)
-  evidence.till.any((day, _) => {
+  days = evidence.till.keys().sorted().filter(day => {
     day >= run.last
       and report.scope.has(day)
       and report.weekdays.has(weekday_of(day))
       and not evidence.has_own_hours(day)
-      and evidence.lean(adjustment, day) == :disagrees
   })
+
+  leans = days.map(day => evidence.lean(adjustment, day))
+  against = leans.find_last_where(lean => lean == :disagrees) else return false
+  leans[against..].count(lean => lean == :agrees) < days_to_settle
 }
 
 // A candidate is sure to explain the report as a one-day change, which nothing outranks. Anything
