@@ -95,6 +95,16 @@ test "a report that the sales contradict, or that the hours already agree with, 
     == (:already_right, none)
 }
 
+test "a report isn't followed if the tills were ringing long after the time that it gives" {
+  late = change(locked_out.scope, open(8, 23))
+  expect outcome(proposed(report(mill, "2027-01-05", :hours(closes_at(19))), [late]))
+    == (:contradicted, none)
+
+  shut = mill_store().with_change(none, change(locked_out.scope, :closed))
+  brief = report(mill, "2027-01-05", :hours(open_for(11, 12)))
+  expect outcome(proposed(brief, [late], published: shut)) == (:contradicted, none)
+}
+
 test "a day with no sales yet rests on the report, and not on a snow day the week before" {
   tonight = report(mill, "2027-01-09", :shut_at(20 * hour + 10))
   proposal = proposed(tonight, [change(:once(on("2027-01-02")), :closed)])
