@@ -1,10 +1,11 @@
+import ./adjustment { Times }
 import ./calendar { Weekday }
 import ./draft { Draft }
 import ./fixtures {
   change, closes_at, daily, for_good, mill, mill_store, on, open, open_for, opens_at, pharmacy,
   range, report, till_of, with_hours, workdays,
 }
-import ./hours { Hours, hour }
+import ./hours { Hours, Span, hour }
 import ./model { Shop }
 import ./report as reports
 import ./sales { Sales }
@@ -335,5 +336,63 @@ test "stated dates are proposed if the latest week of sales in them agrees, and 
     expect proposal.finding != :as_stated
   } else {
     expect outcome(proposal) == (:as_stated, scope)
+  }
+}
+
+type Quarter = Int where 0 <= it < 16
+type Inside = Int where -10 <= it <= 30
+
+// A day that opens from 6 am to 9:45 am, and closes from 7 pm to 10:45 pm.
+data Daytime { opens: Quarter, closes: Quarter }
+
+fn Daytime.span(self) -> Span {
+  Span { opens: 6 * hour + 15 * @opens, closes: 19 * hour + 15 * @closes }
+}
+
+// Its sales fit these hours, as README.md puts it.
+fn Daytime.sales(self, inside: (Inside, Inside)) -> Sales {
+  Sales { first: @span().opens + inside.0, last: @span().closes - inside.1 }
+}
+
+// The times that a report could give, and the visits that it could tell of, if it had these hours.
+fn Daytime.statements(self, distance: Offset) -> List<reports.Statement> {
+  Span { opens, closes } = @span()
+  [
+    :hours(:times(Times { opens })),
+    :hours(:times(Times { closes })),
+    :hours(:times(Times { opens, closes })),
+    :open_at(opens + distance),
+    :open_at(closes - 1 - distance),
+    :shut_at(opens - 1 - distance),
+    :shut_at(closes + distance),
+  ]
+}
+
+// What's proposed at a store that has only the sales of the report's day.
+fn proposed_from(sales: Sales, says: reports.Statement, published: Store) -> Proposal {
+  var desk = Desk(stores: Map.of([published], store => (Text("Mill"), store))), till = Till()
+  filed = Report { ..locked_out, says }
+  _ = desk.file(filed)
+  till[filed.day()] = :sold(sales)
+  propose(desk, Map.of([mill], place => (place, till)), filed)
+}
+
+fn store_of(published: Daytime?) -> Store {
+  Store { schedule: daily(published.map(day => Hours.open(day.span())) else :closed) }
+}
+
+test "no proposal moves a time so that over half an hour of that day's sales is shut out" (
+  published: Daytime?,
+  kept: Daytime,
+  inside: (Inside, Inside),
+  told: Daytime,
+  distance: Offset,
+) {
+  (store, sales) = (store_of(published), kept.sales(inside))
+  for says in told.statements(distance) {
+    plan = proposed_from(sales, says, store).plan else continue
+    :open(span) = plan.applied_to(store).shown(none, locked_out.day()) else panic("it's shut")
+    expect span.opens == published?.span().opens or span.opens <= sales.first + 30
+    expect span.closes == published?.span().closes or span.closes >= sales.last - 30
   }
 }
