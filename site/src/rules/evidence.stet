@@ -18,11 +18,21 @@ pub table Lean | weight: Int {
   disagrees    | -4
 }
 
-pub fn compare(takings: Takings?, before: Hours, after: Hours) -> Lean {
-  if before == after { return :untouched }
+// A counter's own hours are kept apart, since its store's may be what leaves a sale outside.
+data DayHours { own: Hours, shown: Hours }
+
+fn hours_at(store: Store, counter: Text?, day: Day, top: Layer = :day) -> DayHours {
+  own = store.own_hours(counter, day, top: top)
+  DayHours { own, shown: if counter is none { own } else { store.shown(counter, day, top: top) } }
+}
+
+fn compare(takings: Takings?, before: DayHours, after: DayHours) -> Lean {
+  if before.shown == after.shown { return :untouched }
   known = takings else return :unknown
-  if known.misfit(after) < known.misfit(before) { return :agrees }
-  if known.misfit(after) > known.misfit(before) { :disagrees } else { :unknown }
+  if known.rule_out(before.own, after.own) { return :disagrees }
+  (misfit_before, misfit_after) = (known.misfit(before.shown), known.misfit(after.shown))
+  if misfit_after < misfit_before { return :agrees }
+  if misfit_after > misfit_before { :disagrees } else { :unknown }
 }
 
 // All that's known about one place. `reports` are those that are waiting there.
@@ -38,11 +48,11 @@ pub fn Evidence.has_own_hours(self, day: Day) -> Bool {
 pub fn Evidence.lean(self, adjustment: Adjustment, day: Day, top: Layer = :day) -> Lean {
   own = adjusted(@store, @place.counter, day, adjustment, top) else return :untouched
   after = if @place.counter is none { own } else { own.within(@store.shown(none, day, top: top)) }
-  before = @store.shown(@place.counter, day, top: top)
-  lean = compare(@till.get(day), before, after)
+  before = hours_at(@store, @place.counter, day, top: top)
+  lean = compare(@till.get(day), before, DayHours { own, shown: after })
   if lean != :unknown { return lean }
   is_reported = @reports.any(report => {
-    report.scope == :once(day) and report.says.fits(after) and not report.says.fits(before)
+    report.scope == :once(day) and report.says.fits(after) and not report.says.fits(before.shown)
   })
 
   if is_reported { :reported } else { :unknown }
@@ -154,7 +164,7 @@ pub fn tally(plan: Plan, store: Store, till: Till) -> Tally {
   var counts = Tally {}
   for day, takings in till {
     if not plan.scope.has(day) { continue }
-    match compare(takings, store.shown(counter, day), changed.shown(counter, day)) {
+    match compare(takings, hours_at(store, counter, day), hours_at(changed, counter, day)) {
       :agrees => counts.better += 1
       :disagrees => counts.worse += 1
       else => {}

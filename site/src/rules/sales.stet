@@ -1,7 +1,7 @@
 // What the tills say about when a place was really open.
 import json { Json }
 import ./calendar { Day }
-import ./hours { Hours, Minute }
+import ./hours { End, Hours, Minute }
 
 pub data Sales { first: Minute, last: Minute } where first <= last
 
@@ -34,6 +34,16 @@ pub fn Takings.misfit(self, hours: Hours) -> Int {
 fn edge_misfit(minutes_inside: Int) -> Int {
   if minutes_inside < -grace { return 3 }
   if minutes_inside > long_lull { 2 } else if minutes_inside > lull { 1 } else { 0 }
+}
+
+// Whether a change leaves a sale well outside a time that it moves. That's against it even if the
+// hours that it replaces fit no better.
+pub fn Takings.rule_out(self, before: Hours, after: Hours) -> Bool {
+  (:sold(sales), :open(span)) = (self, after) else return false
+  End.all.any(end => {
+    outside = if end == :opening { span.opens - sales.first } else { sales.last - span.closes }
+    outside > lull and before.time_of(end) != after.time_of(end)
+  })
 }
 
 pub fn half_hour_before(minute: Int) -> Int { minute.floor_div(30) * 30 }
