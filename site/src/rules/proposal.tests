@@ -135,6 +135,21 @@ test "a counter that was shut with its store is explained by a change to the sto
   expect proposal.plan?.place == mill
 }
 
+test "a report that the day's sales fit isn't turned down because they fit other times too" {
+  shut = store_of(none)
+  sales = Sales { first: 10 * hour + 22, last: 15 * hour + 48 }
+  expect proposed_from(sales, :hours(opens_at(10)), shut).plan?.adjustment == open_for(10, 16)
+}
+
+test "a counter's late sales don't count against it because its store's hours are wrong too" {
+  day = locked_out.scope
+  real = mill_store()
+    .with_change(none, change(day, open(8, 23)))
+    .with_change("Pharmacy", change(day, open(9, 23)))
+  filed = report(pharmacy, "2027-01-05", :open_at(20 * hour + 30))
+  expect proposed_at(filed, mill_store(), real).plan?.place == pharmacy
+}
+
 test "a counter can't be open after its store has closed" {
   expect proposed(report(pharmacy, "2027-01-05", :hours(closes_at(22))), []).finding
     == :outside_store
