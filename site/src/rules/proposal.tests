@@ -411,3 +411,16 @@ test "no proposal moves a time so that over half an hour of that day's sales is 
     expect span.closes == published?.span().closes or span.closes >= sales.last - 30
   }
 }
+
+test "a true report is met already or by its proposal, whatever was published" (
+  published: Daytime?,
+  kept: Daytime,
+  inside: (Inside, Inside),
+  distance: Offset,
+) {
+  store = store_of(published)
+  for says in kept.statements(distance) {
+    plan = proposed_from(kept.sales(inside), says, store).plan
+    expect says.fits((plan?.applied_to(store) else store).shown(none, locked_out.day()))
+  }
+}
