@@ -4,8 +4,7 @@ import ./calendar { Day }
 import ./evidence { Evidence, Run }
 import ./hours { Hours }
 import ./plan { Plan }
-import ./report { Report }
-import ./sales { half_hour_before }
+import ./report { Report, Statement }
 import ./schedule { Scope }
 import ./store { Place }
 
@@ -21,28 +20,31 @@ const neighbors = [0, -7, 7, -1, 1, -14, 14]
 // What the report asks for when it's taken by itself. A time at which the door was locked, or open,
 // moves the nearer end of the day just past it.
 pub fn at_face_value(report: Report, own_hours: Hours) -> Adjustment? {
-  wanted = match report.says {
-    :hours(adjustment) => adjustment.applied_to(own_hours)
-    :shut_at(minute) => shut_for(half_hour_before(minute), own_hours)
-    :open_at(minute) => open_for(half_hour_before(minute), own_hours)
-  }
-
-  Adjustment.between(own_hours, try wanted)
+  Adjustment.between(own_hours, try moved_for(report.says, own_hours, 30))
 }
 
-fn shut_for(half_hour: Int, hours: Hours) -> Hours? {
+// A visit's time is rounded to a multiple of `step` minutes.
+fn moved_for(says: Statement, hours: Hours, step: Int) -> Hours? {
+  match says {
+    :hours(adjustment) => adjustment.applied_to(hours)
+    :shut_at(minute) => shut_for(minute / step * step, step, hours)
+    :open_at(minute) => open_for(minute / step * step, step, hours)
+  }
+}
+
+fn shut_for(start: Int, length: Int, hours: Hours) -> Hours? {
   :open(span) = hours else return none
-  is_morning = half_hour - span.opens < span.closes - half_hour
+  is_morning = start - span.opens < span.closes - start
   if is_morning {
-    Hours.spanning(half_hour + 30, span.closes) else :closed
+    Hours.spanning(start + length, span.closes) else :closed
   } else {
-    Hours.spanning(span.opens, half_hour)
+    Hours.spanning(span.opens, start)
   }
 }
 
-fn open_for(half_hour: Int, hours: Hours) -> Hours? {
+fn open_for(start: Int, length: Int, hours: Hours) -> Hours? {
   :open(span) = hours else return none
-  Hours.spanning(min(span.opens, half_hour), max(span.closes, half_hour + 30))
+  Hours.spanning(min(span.opens, start), max(span.closes, start + length))
 }
 
 // Each adjustment that the sales suggest on or near `day`.
@@ -83,6 +85,16 @@ pub fn from_sales(evidence: Evidence, report: Report) -> Candidate? {
     .min_by(found => -found.run.score)
 }
 
+// Sales fit a range of times, and the one that they suggest may not be the report's. So this moves
+// it as far as the report needs, if the day's sales still fit.
+fn reconciled(evidence: Evidence, report: Report) -> Candidate? {
+  (takings, shown) = (try evidence.till.get(report.day()), evidence.shown(report.day()))
+  kept = try takings.suggest(shown)
+  wanted = if report.says.fits(kept) { kept } else { try moved_for(report.says, kept, 15) }
+  if takings.misfit(wanted) > 0 { return none }
+  weigh(evidence, report, try Adjustment.between(shown, wanted))
+}
+
 // A time that the report gives exactly is used as it's given. Otherwise the sales come first.
 pub fn best(evidence: Evidence, report: Report) -> Candidate? {
   own_hours = evidence.store.own_hours(report.place.counter, report.day())
@@ -93,5 +105,6 @@ pub fn best(evidence: Evidence, report: Report) -> Candidate? {
   }
 
   if report.says is :hours(_) and plain is not none { return plain }
-  if from_sales(evidence, report) is some(found) { found } else { plain }
+  if from_sales(evidence, report) is some(found) { return found }
+  if plain is none { reconciled(evidence, report) } else { plain }
 }

@@ -46,9 +46,9 @@ pub fn Takings.rule_out(self, before: Hours, after: Hours) -> Bool {
   })
 }
 
-pub fn half_hour_before(minute: Int) -> Int { minute.floor_div(30) * 30 }
+fn half_hour_before(minute: Int) -> Int { minute.floor_div(30) * 30 }
 
-pub fn half_hour_after(minute: Int) -> Int { minute.ceil_div(30) * 30 }
+fn half_hour_after(minute: Int) -> Int { minute.ceil_div(30) * 30 }
 
 // The hours that the sales point to. A published time is kept if it fits, and any other is rounded
 // to the half hour. Returns none if no day could have such hours.
