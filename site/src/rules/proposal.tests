@@ -62,6 +62,14 @@ test "early nights that came and went last year will end 52 weeks after those di
   expect proposal.plan?.scope == range("2026-11-02", "2027-03-05")
 }
 
+test "last year's season is given its own dates, though it ended sooner or began later" {
+  (first, last, end) =
+    each(("2026-01-19", "2026-04-03", "2027-04-02"), ("2026-01-01", "2026-01-07", "2027-01-08"))
+  proposal = proposed(locked_out, [early(range(first, last)), early(:onward(on("2026-11-02")))])
+  expect outcome(proposal)
+    == (:as_last_year(Range { first: on(first), last: on(last) }), range("2026-11-02", end))
+}
+
 test "hours that have been wrong for over a year aren't taken for a season" {
   expect proposed(locked_out, [early(:onward(on("2026-01-01")))]).finding == :settled
 }
