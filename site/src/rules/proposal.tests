@@ -1,9 +1,9 @@
 import ./adjustment { Times }
-import ./calendar { Weekday }
+import ./calendar { Weekday, days_through }
 import ./draft { Draft }
 import ./fixtures {
   change, closes_at, daily, for_good, mill, mill_store, on, open, open_for, opens_at, pharmacy,
-  range, report, till_of, with_hours, workdays,
+  range, report, takings, till_of, with_hours, workdays,
 }
 import ./hours { Hours, Span, hour }
 import ./model { Shop }
@@ -431,4 +431,26 @@ test "a true report is met already or by its proposal, whatever was published" (
     plan = proposed_from(kept.sales(inside), says, store).plan
     expect says.fits((plan?.applied_to(store) else store).shown(none, locked_out.day()))
   }
+}
+
+type Weeks = Int where 1 <= it <= 12
+type Shift = Int where -4 <= it <= 4
+
+test "a season that came within four weeks of this date last year is found, as it was" (
+  length: Weeks,
+  shift: Shift,
+) {
+  // It ends that many weeks before the week that's a year before the latest sales, or begins after.
+  (today, monday) = (on("2026-07-04"), on("2025-06-30") + 7 * shift)
+  first = if shift < 0 { monday - 7 * (length - 1) } else { monday }
+  then = Range { first, last: first + 7 * length - 3 }
+  real = mill_store()
+    .with_change(none, early(:range(then)))
+    .with_change(none, early(range("2026-05-04", "2026-12-31")))
+  till = Map.of(days_through(today - 500, today - 1), day => (day, takings(real.shown(none, day))))
+  desk = Desk(stores: Map.of(["Mill"], name => (Text(name), mill_store())))
+  filed = report(mill, "2026-06-02", :shut_at(20 * hour))
+  proposal = propose(desk, Map.of([mill], place => (place, till)), filed)
+  expect proposal.finding == :as_last_year(then)
+  expect proposal.plan?.scope.last() == max(then.last + 364, today - 1)
 }
