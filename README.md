@@ -35,7 +35,7 @@ the sales better than the published hours do, and takes no more of them than tha
 |-|-|
 | only the report's day, or can't say | one day |
 | a run that has ended | those dates |
-| a run that goes on, and came and went a year ago | a season that ends 52 weeks after that one did |
+| a run that goes on, and came and went a year ago, give or take 4 weeks | a season that ends 52 weeks after that one did, or the dates so far if that's past |
 | a run that goes on, with 3 days or more that span 2 weeks | a new weekly schedule |
 | a newer run than that | only the dates so far |
 | nothing against dates that the report itself gives, or 3 days for them since | those dates |

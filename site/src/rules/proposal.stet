@@ -123,7 +123,8 @@ fn extent(evidence: Evidence, found: Candidate) -> (Finding, Scope) {
   so_far = Scope.range(Range { first: run.first, last: run.last })
   if run.has_ended { return (:ended, so_far) }
   if last_year(evidence, found) is some(then) {
-    return (:as_last_year(then), :range(Range { first: run.first, last: then.last + year }))
+    last = max(then.last + year, run.last)
+    return (:as_last_year(then), :range(Range { first: run.first, last }))
   }
 
   if has_lasted(run) { (:settled, :onward(run.first)) } else { (:too_early, so_far) }
@@ -134,17 +135,22 @@ fn has_lasted(run: Run) -> Bool {
     and run.agreeing[run.agreeing.size - 1] - run.agreeing[0] >= span_to_settle
 }
 
+// A season doesn't keep to the same week each year, so it's looked for in these, the nearest first.
+const weeks_adrift = [0, 1, -1, 2, -2, 3, -3, 4, -4]
+
 // The same run a year ago, if there was one and it came to an end. It's set against the weekly
 // schedule, since it may have been published at the time.
 fn last_year(evidence: Evidence, found: Candidate) -> Range? {
-  then = evidence.best_run(
-    found.adjustment,
-    found.run.last - year,
-    weekdays: found.run.weekdays,
-    top: :weekly,
-  )
-  if not then.has_ended or then.agreeing.size < days_to_settle { return none }
-  Range { first: then.first, last: then.last }
+  for weeks in weeks_adrift {
+    day = found.run.last - year + 7 * weeks
+    if evidence.lean(found.adjustment, day, top: :weekly) != :agrees { continue }
+    then = evidence.best_run(found.adjustment, day, weekdays: found.run.weekdays, top: :weekly)
+    if then.has_ended and then.agreeing.size >= days_to_settle {
+      return Range { first: then.first, last: then.last }
+    }
+  }
+
+  none
 }
 
 fn why_not(evidence: Evidence, report: Report) -> Proposal {

@@ -7,6 +7,7 @@ import ./fixtures {
 }
 import ./hours { Hours, Span, hour }
 import ./model { Shop }
+import ./reasons { reason_for }
 import ./report as reports
 import ./sales { Sales }
 import ./schedule { Change }
@@ -453,4 +454,6 @@ test "a season that came within four weeks of this date last year is found, as i
   proposal = propose(desk, Map.of([mill], place => (place, till)), filed)
   expect proposal.finding == :as_last_year(then)
   expect proposal.plan?.scope.last() == max(then.last + 364, today - 1)
+  reason = reason_for(proposal, filed, mill_store(), none, today)
+  expect reason.contains("it should end in the same week") == (shift >= 0)
 }

@@ -2,7 +2,7 @@
 import ./calendar { Day }
 import ./evidence { Run }
 import ./hours { Hours }
-import ./proposal { Proposal }
+import ./proposal { Proposal, year }
 import ./report { Report }
 import ./sales { Takings }
 import ./store { Store }
@@ -45,7 +45,13 @@ pub fn reason_for(
     :ended => "{agreeing} Then they stop doing so."
     :as_last_year(then) => {
       (first, last) = (date_text(then.first, today), date_text(then.last, today))
-      "{agreeing} The same happened from {first} to {last}, so it should end in the same week this time."
+      outlook = if proposal.plan?.scope.last() == then.last + year {
+        "it should end in the same week this time"
+      } else {
+        "it's due to end, and only the days so far change"
+      }
+
+      "{agreeing} The same happened from {first} to {last}, so {outlook}."
     }
     :too_early =>
       "{agreeing} That's not long enough to call it the new week, so only those days change."
