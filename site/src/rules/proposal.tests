@@ -47,6 +47,14 @@ test "early nights that have stopped are a season" {
   expect outcome(proposed(locked_out, [early(season)])) == (:ended, season)
 }
 
+test "a season that's over isn't joined to one early night, or to a new schedule, weeks later" {
+  (season, friday) = (early(range("2026-08-03", "2026-12-11")), "2027-01-08")
+  filed = report(mill, friday, :shut_at(20 * hour))
+  expect outcome(proposed(filed, [season, early(filed.scope)])) == (:alone, filed.scope)
+  future = Scope.onward(on("2027-01-11"))
+  expect outcome(proposed(stated_early(future), [season])) == (:as_stated, future)
+}
+
 test "early nights become a weekly schedule in their third week" {
   expect outcome(proposed(locked_out, [early(:onward(on("2026-12-28")))]))
     == (:too_early, range("2026-12-28", "2027-01-08"))
