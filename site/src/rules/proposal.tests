@@ -465,3 +465,27 @@ test "a season that came within four weeks of this date last year is found, as i
   reason = reason_for(proposal, filed, mill_store(), none, today)
   expect reason.contains("it should end in the same week") == (shift >= 0)
 }
+
+type Few = Int where 0 <= it <= 13
+
+test "a short change gets the same proposal with or without a long one that's well apart from it" (
+  length: Few,
+  pick: Few,
+  apart: Offset,
+  is_long_one_first: Bool,
+  weekdays: List<Weekday>,
+) {
+  first = if is_long_one_first { on("2027-01-08") - length } else { on("2026-06-01") }
+  (last, day, gap) = (first + length, first + min(pick, length), 22 + apart)
+  long_one = if is_long_one_first {
+    Range { first: first - gap - 150, last: first - gap }
+  } else {
+    Range { first: last + gap, last: last + gap + 150 }
+  }
+
+  [short, long] = [Range { first, last }, long_one].map(
+    dates => change(:range(dates), open(8, 19), weekdays: weekdays + [weekday_of(day)])
+  ) else panic("there are two")
+  filed = Report { ..locked_out, scope: :once(day) }
+  expect proposed(filed, [short, long]) == proposed(filed, [short])
+}
