@@ -136,24 +136,32 @@ fn weekday_choices(leans: [Lean], day: Day) -> List<List<Weekday>> {
   choices
 }
 
-// Goes as far each way from `day`, which is in the middle of `leans`, as adds the most to the
-// score.
+// Goes as far each way from `day` as adds to the score. What it gains on one side may pay for going
+// further on the other.
 fn stretch(leans: [Lean], day: Day, weekdays: [Weekday]) -> Run {
   var run = Run { first: day, last: day, weekdays, score: leans[reach].weight }
-  for direction in [-1, 1] {
-    var total = 0, best = 0
-    for distance in 1..=reach {
-      other = day + direction * distance
-      if weekdays.has(weekday_of(other)) { total += leans[reach + direction * distance].weight }
-      if total <= best { continue }
-      best = total
-      if direction < 0 { run.first = other } else { run.last = other }
-    }
-
-    run.score += best
+  loop {
+    score = run.score
+    for direction in [-1, 1] { run.extend(leans, day - reach, direction) }
+    if run.score == score { return run }
   }
+}
 
-  run
+// A run can always pass over one day that's against it, and has to pay for any more with the days
+// that it already has. Otherwise one odd night would be joined to a season that ended weeks before.
+fn Run.extend(edit self, leans: [Lean], first_lean: Day, direction: Int) {
+  var day = if direction < 0 { @first } else { @last }
+  var score = @score, credit = max(@score, 0) - Lean.disagrees.weight
+  while credit >= 0 {
+    day += direction
+    lean = leans.get(day - first_lean) else return
+    if not @weekdays.has(weekday_of(day)) { continue }
+    score += lean.weight
+    if lean != :unknown { credit += lean.weight }
+    if score <= @score { continue }
+    @score = score
+    if direction < 0 { @first = day } else { @last = day }
+  }
 }
 
 // How many days' sales a plan fits better than the published hours do, and how many worse.
