@@ -1,5 +1,5 @@
 import ./adjustment { Times }
-import ./calendar { Weekday, days_through }
+import ./calendar { Day, Weekday, days_through }
 import ./draft { Draft }
 import ./fixtures {
   change, closes_at, daily, for_good, mill, mill_store, on, open, open_for, opens_at, pharmacy,
@@ -54,6 +54,17 @@ test "a season that's over isn't joined to one early night, or to a new schedule
   future = Scope.onward(on("2027-01-11"))
   expect outcome(proposed(stated_early(future), [season])) == (:as_stated, future)
 }
+
+test "the latest sales say whether early nights have stopped, even for an old report" {
+  (spring, season) =
+    (report(mill, "2026-04-07", :shut_at(20 * hour)), range("2026-04-01", "2026-10-30"))
+  expect outcome(proposed(spring, [early(season)])) == (:ended, season)
+
+  since = Scope.onward(on("2026-04-01"))
+  expect outcome(proposed(locked_out, [early(since), usual_day(on("2027-01-06"))])).0 == :settled
+}
+
+fn usual_day(day: Day) -> Change { change(:once(day), open(8, 21)) }
 
 test "early nights become a weekly schedule in their third week" {
   expect outcome(proposed(locked_out, [early(:onward(on("2026-12-28")))]))
