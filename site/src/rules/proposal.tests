@@ -500,3 +500,22 @@ test "a short change gets the same proposal with or without a long one that's we
   filed = Report { ..locked_out, scope: :once(day) }
   expect proposed(filed, [short, long]) == proposed(filed, [short])
 }
+
+type Months = Int where 21 <= it <= 300
+
+test "a change of any length is permanent just if the latest sales keep to it, despite an odd day" (
+  length: Months,
+  days_over: Few?,
+  odd: Few,
+) {
+  last = on("2027-01-08") - (days_over.map(days => days + 3) else 0)
+  dates = Range { first: last - length, last }
+  odd_day = last - if days_over is none { 1 + odd } else { 3 + odd }
+  filed = Report { ..locked_out, scope: :once(dates.first + 1) }
+  expect outcome(proposed(filed, [change(:range(dates), open(8, 19)), usual_day(odd_day)]))
+    == if days_over is none {
+      (Finding.settled, Scope.onward(dates.first))
+    } else {
+      (Finding.ended, Scope.range(dates))
+    }
+}
