@@ -27,10 +27,11 @@ It opens on a made-up chain with 15 reports.
 ## How a report is read
 
 A day's sales fit its hours if the first and the last are within 30 minutes inside each end, or 10
-outside. The page looks up to 26 weeks each way for the dates and weekdays on which a change fits
-the sales better than the published hours do, and takes no more of them than that needs. A sale over
-30 minutes outside a time that the change moves always counts against it. A run of days passes over
-one that's against it, and over more only if there are about twice as many for it on each side.
+outside. The page looks 26 weeks back from a report, and on to the latest sales, for the dates and
+weekdays on which a change fits the sales better than the published hours do, and takes no more of
+them than that needs. A sale over 30 minutes outside a time that the change moves always counts
+against it. A run of days passes over one that's against it, and over more only if there are about
+twice as many for it on each side.
 
 | The sales show | It proposes |
 |-|-|

@@ -1,6 +1,6 @@
 // Weighs an adjustment against the sales, and finds the run of days that it fits best.
 import ./adjustment { Adjustment }
-import ./calendar { Day, Weekday, days_through, week_index, weekday_of }
+import ./calendar { Day, Weekday, days_through, last_day, week_index, weekday_of }
 import ./hours { Hours }
 import ./plan { Plan, adjusted }
 import ./report { Report }
@@ -68,20 +68,23 @@ pub data Run {
   has_ended: Bool = false,
 }
 
-// How far to look on each side of a report.
+// How far to look on each side of a report. Any later sales are read too, to see whether it ended.
 const reach = 26 * 7
 
 // The run through `day` with the best score, and of those the one with the fewest days. If it isn't
-// given `weekdays`, it tries every choice of them.
+// given `weekdays`, it tries every choice of them. Sales beyond its reach are read up to `until`.
 pub fn Evidence.best_run(
   self,
   adjustment: Adjustment,
   day: Day,
   weekdays: [Weekday]? = none,
   top: Layer = :day,
+  until: Day = last_day,
 ) -> Run {
+  latest = max(day + reach, min(@till.keys().max() else day, until))
+
   // No range or weekly schedule can change a day that has hours of its own.
-  leans = days_through(day - reach, day + reach).map(other => {
+  leans = days_through(day - reach, latest).map(other => {
     if other != day and @has_own_hours(other) {
       Lean.untouched
     } else {
@@ -100,13 +103,17 @@ pub fn Evidence.best_run(
       .min_by(run => (-run.score, run.weekdays.size, run.last - run.first))
     else panic("there's always a choice")
 
-  for at, lean in leans {
-    other = day - reach + at
-    if other < run.first or not run.weekdays.has(weekday_of(other)) { continue }
-    if other <= run.last and lean == :agrees { run.agreeing.push(other) }
-    if other > run.last and lean == :disagrees { run.has_ended = true }
+  days = days_through(run.first, latest).filter(other => run.weekdays.has(weekday_of(other)))
+  agreeing = days.filter(other => leans[other - day + reach] == :agrees)
+  against = days.filter(other => other > run.last and leans[other - day + reach] == :disagrees)
+
+  // One odd day doesn't end a run that outweighs it, if the sales have agreed again ever since.
+  if against is [odd] and agreeing.last() is some(last) and last > odd {
+    if run.score + Lean.disagrees.weight > 0 { run.last = last }
   }
 
+  run.agreeing = agreeing.filter(other => other <= run.last)
+  run.has_ended = against.any(other => other > run.last)
   run
 }
 

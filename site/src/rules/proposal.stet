@@ -144,7 +144,13 @@ fn last_year(evidence: Evidence, found: Candidate) -> Range? {
   for weeks in weeks_adrift {
     day = found.run.last - year + 7 * weeks
     if evidence.lean(found.adjustment, day, top: :weekly) != :agrees { continue }
-    then = evidence.best_run(found.adjustment, day, weekdays: found.run.weekdays, top: :weekly)
+    then = evidence.best_run(
+      found.adjustment,
+      day,
+      weekdays: found.run.weekdays,
+      top: :weekly,
+      until: found.run.first,
+    )
     if then.has_ended and then.agreeing.size >= days_to_settle {
       return Range { first: then.first, last: then.last }
     }

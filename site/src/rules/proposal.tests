@@ -90,6 +90,21 @@ test "last year's season is given its own dates, though it ended sooner or began
     == (:as_last_year(Range { first: on(first), last: on(last) }), range("2026-11-02", end))
 }
 
+test "a season of nine months is known from last year's, near its start or its end" {
+  today = on(each("2026-03-28", "2026-11-14"))
+  (then, now) = (range("2025-03-03", "2025-11-28"), range("2026-03-02", "2026-11-27"))
+  real = mill_store().with_change(none, early(then)).with_change(none, early(now))
+  filed = Report { ..locked_out, scope: :once(today - 1) }
+  expect proposed_on(today, filed, real).plan?.scope.last() == now.last()
+}
+
+// What's proposed on that day, from two years of sales.
+fn proposed_on(today: Day, filed: Report, real: Store) -> Proposal {
+  till = Map.of(days_through(today - 730, today - 1), day => (day, takings(real.shown(none, day))))
+  desk = Desk(stores: Map.of(["Mill"], name => (Text(name), mill_store())))
+  propose(desk, Map.of([mill], place => (place, till)), filed)
+}
+
 test "hours that have been wrong for over a year aren't taken for a season" {
   expect proposed(locked_out, [early(:onward(on("2026-01-01")))]).finding == :settled
 }
@@ -467,10 +482,8 @@ test "a season that came within four weeks of this date last year is found, as i
   real = mill_store()
     .with_change(none, early(:range(then)))
     .with_change(none, early(range("2026-05-04", "2026-12-31")))
-  till = Map.of(days_through(today - 500, today - 1), day => (day, takings(real.shown(none, day))))
-  desk = Desk(stores: Map.of(["Mill"], name => (Text(name), mill_store())))
   filed = report(mill, "2026-06-02", :shut_at(20 * hour))
-  proposal = propose(desk, Map.of([mill], place => (place, till)), filed)
+  proposal = proposed_on(today, filed, real)
   expect proposal.finding == :as_last_year(then)
   expect proposal.plan?.scope.last() == max(then.last + 364, today - 1)
   reason = reason_for(proposal, filed, mill_store(), none, today)
