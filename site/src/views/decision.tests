@@ -111,6 +111,23 @@ test "a report that the sales contradict is rejected with a reason, and can be r
   expect tab.texts(css(".prospect"))[0] == "Thu, Feb 25 Fits 0 days of sales, goes against 1"
 }
 
+test "a report that a published exception has been called off isn't said to be shown already" {
+  tab = open_tab("/")
+  tab.click("Log a report")
+  tab.type("Store", "Northgate")
+  tab.type("What they say", "They give its hours")
+  tab.type("For how long", "From a date on")
+  tab.type(css("dialog .fields label:nth-child(2) select"), "10 pm")
+  tab.type(css("dialog input[type=date]"), "2027-03-08")
+  tab.click(css(`dialog [aria-label="Sunday"]`))
+  tab.click("Add to the queue")
+  expect only_text(tab, ".finding .sign") == "Needs a look"
+  expect only_text(tab, ".reason")
+    == "This is published, but another change overrides it. The store finder shows “7 am–6 pm” for Tue, Mar 9. If that's wrong, change or withdraw it under Stores."
+  tab.click("Reject…")
+  expect tab.value("Reason") == ""
+}
+
 test "a counter can't be made to stay open after its store" {
   tab = open_tab("/")
   open_report(tab, "Café")
