@@ -6,6 +6,7 @@ import ./fixtures { mill, open }
 import ./hours { hour }
 import ./model { Hour, Model, Shop, Sign, Term, Wish, draft_of, expect_hours, today }
 import ./preview { outlook }
+import ./proposal { propose }
 import ./report { Report }
 import ./store { Place }
 
@@ -52,6 +53,8 @@ fn Told.fits(self, sign: Sign?) -> Bool {
     or @wish.sets == :closes(closes % 24)
     or @wish.sets == :both(opens % 24, closes % 24)
 }
+
+fn Told.fits_on(self, hours: Model, day: Day) -> Bool { @fits(hours.shown(@wish.is_counter, day)) }
 
 fn Told.is_true(self, hours: Model) -> Bool {
   term = @about().term
@@ -202,4 +205,23 @@ test "so are several reports of the same few days" (
   crowded =
     reports.map(told => Told { ..told, wish: Wish { ..told.wish, start: told.wish.start % 2 } })
   expect_queue_as_modeled(shop, crowded, steps)
+}
+
+test "a report is said to be right already just if it's met, and no day that's shown says otherwise" (
+  shop: Shop,
+  told: Told,
+  wishes: [Wish; 3],
+) {
+  var desk = shop.desk(), queue = Queue { hours: Model { shop } }
+  for wish in [told.about()] + wishes[..] { queue.publish(edit desk, wish, none) }
+  (about, under) = (told.about(), queue.hours.up_to(told.about().term))
+  is_denied = days_through(today, today + 48).any(day => {
+    sign = queue.hours.shown(about.is_counter, day)
+    about.covers(day)
+      and not told.fits_on(queue.hours, day)
+      and (about.sets.makes_sense(sign) or told.fits_on(under, day))
+  })
+
+  expect (propose(desk, Map(), told.report()).finding == :already_right)
+    == (told.is_true(queue.hours) and not is_denied)
 }
