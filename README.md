@@ -43,7 +43,9 @@ twice as many for it on each side.
 | nothing against dates that the report itself gives, or 3 days for them since | those dates |
 | that the report is wrong | no change |
 
-If a counter was shut because its whole store was, the change is proposed for the store.
+If a counter was shut because its whole store was, the change is proposed for the store. A report
+that's published already, but is overridden on one of its days, needs a look, and the page names
+that day.
 
 ## How permanent changes combine
 

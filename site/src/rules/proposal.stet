@@ -1,6 +1,6 @@
 // Works out whether a report describes one day, a season or a new weekly schedule.
 import ./adjustment { Adjustment }
-import ./calendar { weekday_of }
+import ./calendar { Day, weekday_of }
 import ./candidates { Candidate }
 import ./desk { Desk }
 import ./evidence { Evidence, Run }
@@ -20,6 +20,7 @@ pub type Finding =
   | settled              // It has lasted, and shows no sign of ending.
   | as_stated            // The report gives its own dates, and the sales don't contradict them.
   | already_right
+  | overridden(Day)  // It's published, but another change decides this day.
   | contradicted
   | outside_store  // A counter is said to be open while its store is closed.
   | needs_times    // Neither the report nor the sales give enough to make a day's hours.
@@ -37,7 +38,10 @@ const span_to_settle = 14
 
 pub fn propose(desk: Desk, tills: Map<Place, Till>, report: Report) -> Proposal {
   store = desk.store_at(report.place) else panic("a report's place is always on the desk")
-  if report.is_met_by(store) { return Proposal { finding: :already_right } }
+  if report.is_met_by(store) {
+    day = report.first_overridden(store) else return Proposal { finding: :already_right }
+    return Proposal { finding: :overridden(day) }
+  }
 
   no_sales = Till()
   at_store = Evidence {

@@ -20,7 +20,7 @@ pub table Verdict | label: Str {
 pub fn verdict_of(proposal: Proposal) -> Verdict {
   match (proposal.finding, proposal.plan?.scope) {
     (:too_early, _) => :so_far
-    (:outside_store | :needs_times, _) => :needs_editor
+    (:overridden(_) | :outside_store | :needs_times, _) => :needs_editor
     (_, some(:once(_))) => :one_day
     (_, some(:range(_))) => :season
     (_, some(:onward(_))) => :weekly
@@ -64,6 +64,10 @@ pub fn reason_for(
       "The store finder shows “{hours_text(shown)}” for {date}, which agrees with the report."
     } else {
       "The store finder already shows this for all of these days."
+    }
+    :overridden(day) => {
+      hours = hours_text(store.shown(report.place.counter, day))
+      "This is published, but another change overrides it. The store finder shows “{hours}” for {day_text(day, today)}. If that's wrong, change or withdraw it under Stores."
     }
     :contradicted => if report.scope is :once(_) and takings is some(known) {
       contradiction_text(date, shown, known)

@@ -86,6 +86,11 @@ pub Schedule is Json
 
 pub fn Schedule.new(week: [Hours; 7]) -> Schedule { Schedule { week } }
 
+// The days on which a permanent change begins or an exception ends. After them, each week repeats.
+pub fn Schedule.turning_days(self) -> List<Day> {
+  @permanent.map(change => change.first) + @exceptions.filter_map(change => change.scope.last())
+}
+
 fn weekly_hours(usual: Hours, changes: [Permanent], day: Day, store_hours: Hours) -> Hours {
   var hours = following(usual, store_hours)
   for change in changes { hours = change.applied_to(hours, day, store_hours) }
