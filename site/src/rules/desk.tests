@@ -36,6 +36,25 @@ test "a change closes the reports that it explains, at the store and its counter
     == [:applied(id), :explained(id), :explained(id), :waiting, :waiting, :waiting, :waiting]
 }
 
+test "a visit in the small hours goes by whether the store is shown open then, for either day" {
+  var desk = Desk()
+  desk.add_place(mill, [open(0, 0); 7])
+  _ = desk.file(report(mill, "2027-01-05", :shut_at(2 * hour)))
+  nights = Plan {
+    place: mill,
+    scope: :onward(today - 30),
+    weekdays: Weekday.all,
+    adjustment: open_for(6, 3),
+  }
+
+  _ = desk.publish(nights, none, today)
+  expect statuses(desk) == [:waiting]
+
+  var other = desk_with([report(mill, "2027-01-04", :open_at(26 * hour))])
+  id = other.publish(Plan { ..nights, adjustment: open_for(0, 0) }, none, today)
+  expect statuses(other) == [:explained(id)]
+}
+
 test "a report of a season isn't closed by a change to its first day" {
   scope = range("2027-01-05", "2027-01-29")
   season = Report { ..report(mill, "2027-01-05", :hours(closes_at(19))), scope, weekdays: workdays }

@@ -128,6 +128,25 @@ test "a report that a published exception has been called off isn't said to be s
   expect tab.value("Reason") == ""
 }
 
+test "a visit that was filed under one day is answered for the day whose hours now cover it" {
+  tab = open_tab("/")
+  tab.click("Log a report")
+  tab.type("Time of the visit", "04:30")
+  tab.click("Add to the queue")
+  tab.visit("/?screen=stores&store=Harbor Street")
+  tab.type("Day", "2027-02-28")
+  tab.type("Closes", "6 am")
+  tab.click("Apply once")
+  tab.click("Reports")
+  open_report(tab, "Found shut at 4:30 am")
+  expect only_text(tab, ".finding .sign") == "No change"
+  expect only_text(tab, ".reason").starts_with("On Sun, Feb 28, sales ran from")
+  tab.click("Change the hours anyway")
+  expect only_text(tab, ".summary") == "Harbor Street: Closes at 4:30 am · Sun, Feb 28"
+  tab.click("Apply once")
+  expect only_text(tab, ".finding .sign") == "Applied"
+}
+
 test "a counter can't be made to stay open after its store" {
   tab = open_tab("/")
   open_report(tab, "Café")
