@@ -43,18 +43,25 @@ fn Told.days(self) -> List<Day> {
     .filter(day => @about().covers(day))
 }
 
-fn Told.fits(self, sign: Sign?) -> Bool {
+// The first day whose hours cover the time of a visit.
+fn Told.open_for(self, visit: Visit, hours: Model, is_counter: Bool) -> Day? {
+  filed = today + @wish.start
+  [filed - 1, filed, filed + 1].first_where(day => {
+    hours.shown(is_counter, day) is some(open)
+      and open.opens <= visit.time() + 24 * (filed - day) < open.closes
+  })
+}
+
+fn Told.fits(self, hours: Model, day: Day) -> Bool {
   if @visit is some(visit) {
-    return visit.was_open == (sign is some(open) and open.opens <= visit.time() < open.closes)
+    return visit.was_open == (@open_for(visit, hours, @wish.is_counter) is not none)
   }
 
-  Sign { opens, closes } = sign else return @wish.sets == :closed
+  Sign { opens, closes } = hours.shown(@wish.is_counter, day) else return @wish.sets == :closed
   @wish.sets == :opens(opens % 24)
     or @wish.sets == :closes(closes % 24)
     or @wish.sets == :both(opens % 24, closes % 24)
 }
-
-fn Told.fits_on(self, hours: Model, day: Day) -> Bool { @fits(hours.shown(@wish.is_counter, day)) }
 
 fn Told.is_true(self, hours: Model) -> Bool {
   term = @about().term
@@ -65,9 +72,9 @@ fn Told.is_true(self, hours: Model) -> Bool {
   }
 
   views.any(view => {
-    signs = @days().map(day => view.shown(@wish.is_counter, day))
-    signs.any(sign => @fits(sign))
-      and signs.all(sign => @fits(sign) or not @wish.sets.makes_sense(sign))
+    @days().any(day => @fits(view, day)) and @days().all(day => {
+      @fits(view, day) or not @wish.sets.makes_sense(view.shown(@wish.is_counter, day))
+    })
   })
 }
 
@@ -81,7 +88,11 @@ fn Queue.objection(self, wish: Wish, answered: Entry?) -> Refusal? {
   if not @hours.is_altered_by(wish) { return :alters_nothing }
   told = (try answered).told
   after = Model { ..@hours, applied: @hours.applied + [wish] }
-  is_touched = (told.is_true(after) and not told.is_true(@hours)) or told.days().any(day => {
+
+  // A visit is about the day that the store is shown open for at that time, if there is one.
+  open_day = if told.visit is some(visit) { told.open_for(visit, @hours, false) } else { none }
+  days: List<Day> = if open_day is some(day) { [day] } else { told.days() }
+  is_touched = (told.is_true(after) and not told.is_true(@hours)) or days.any(day => {
     after.shown(told.wish.is_counter, day) != @hours.shown(told.wish.is_counter, day)
   })
 
@@ -218,8 +229,8 @@ test "a report is said to be right already just if it's met, and no day that's s
   is_denied = days_through(today, today + 48).any(day => {
     sign = queue.hours.shown(about.is_counter, day)
     about.covers(day)
-      and not told.fits_on(queue.hours, day)
-      and (about.sets.makes_sense(sign) or told.fits_on(under, day))
+      and not told.fits(queue.hours, day)
+      and (about.sets.makes_sense(sign) or told.fits(under, day))
   })
 
   expect (propose(desk, Map(), told.report()).finding == :already_right)

@@ -2,7 +2,7 @@
 import json { Json }
 import ./adjustment { Adjustment }
 import ./calendar { Day, Weekday }
-import ./hours { End, Hours, Minute }
+import ./hours { End, Hours, Minute, whole_day }
 import ./plan { days_in, is_listed }
 import ./schedule { Layer, Range, Scope, higher_layers_are_idle }
 import ./store { Place, Store }
@@ -70,10 +70,19 @@ spec fn Report.is_true(self, store: Store) -> Bool {
   opaque
 
   match @scope {
-    :once(day) => @says.fits(store.shown(@place.counter, day))
+    :once(day) => match @says {
+      :hours(_) => @says.fits(store.shown(@place.counter, day))
+      :shut_at(minute) => not is_shown_open(store, @place.counter, day, minute)
+      :open_at(minute) => is_shown_open(store, @place.counter, day, minute)
+    }
     :range(_) => @is_true_of(store, :day) or @is_true_of(store, :season)
     :onward(_) => @is_true_of(store, :weekly)
   }
+}
+
+// Whether the hours of any day at all cover that moment.
+spec fn is_shown_open(store: Store, counter: Text?, day: Day, minute: Minute) -> Bool {
+  any other: Day { store.shown(counter, other).covers((day - other) * whole_day + minute) }
 }
 
 // It's true of one of its days at least, and of each other on which it makes sense.
