@@ -137,6 +137,8 @@ The proposals haven't been tried on a real chain's sales.
 - Of two date ranges, the newer wins.
 - Outside the published hours, a trading day turns over at 4 am. For a store that's open near then,
   it's halfway through the time that it's shut.
+- A visit is true if the place is shown open or shut at that moment, whichever day's hours those
+  are, and it's answered for the day that now covers it.
 - A report of one day is true if what's shown agrees with it. So is one of a date range, and also if
   only one-day changes are in its way. One of a new schedule is judged by its first week, without
   the exceptions. Days on which a report makes no sense don't count against it, but it has to be

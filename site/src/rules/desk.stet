@@ -126,9 +126,10 @@ pub fn Desk.next_after(self, id: Int) -> Int? {
 }
 
 pub fn Desk.waiting_at(self, place: Place) -> List<Report> {
+  store = @store_at(place) else return []
   @reports.values()
     .filter(filed => filed.status is :waiting and filed.report.place == place)
-    .map(filed => filed.report)
+    .map(filed => filed.report.refiled(store))
 }
 
 pub fn Desk.file(edit self, take report: Report) -> Int {

@@ -11,8 +11,7 @@ import ./words { day_text, time_text }
 pub fn status_text(store: Store, counter: Text?, today: Day, time: ClockTime) -> Text {
   if store.open_for(counter, today, time) is some(day)
       and store.shown(counter, day) is :open(span) {
-    stays_open =
-      store.open_for(counter, day + span.closes / whole_day, span.closes % whole_day) is not none
+    stays_open = store.open_at(counter, day, span.closes) is not none
     return if stays_open { "Open now" } else { "Open until {time_text(span.closes)}" }
   }
 

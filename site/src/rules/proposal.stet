@@ -4,6 +4,7 @@ import ./calendar { Day, weekday_of }
 import ./candidates { Candidate }
 import ./desk { Desk }
 import ./evidence { Evidence, Run }
+import ./hours { whole_day }
 import ./plan { Plan, adjusted }
 import ./report { Report }
 import ./sales { Till }
@@ -23,6 +24,7 @@ pub type Finding =
   | overridden(Day)  // It's published, but another change decides this day.
   | contradicted
   | outside_store  // A counter is said to be open while its store is closed.
+  | overlapping    // It was found shut at a time that two days' hours cover.
   | needs_times    // Neither the report nor the sales give enough to make a day's hours.
 
 // The smallest change that explains the report and the sales. It has no plan if there's none to
@@ -36,8 +38,9 @@ pub const year = 52 * 7
 const days_to_settle = 3
 const span_to_settle = 14
 
-pub fn propose(desk: Desk, tills: Map<Place, Till>, report: Report) -> Proposal {
-  store = desk.store_at(report.place) else panic("a report's place is always on the desk")
+pub fn propose(desk: Desk, tills: Map<Place, Till>, filed: Report) -> Proposal {
+  store = desk.store_at(filed.place) else panic("a report's place is always on the desk")
+  report = filed.refiled(store)
   if report.is_met_by(store) {
     day = report.first_overridden(store) else return Proposal { finding: :already_right }
     return Proposal { finding: :overridden(day) }
@@ -104,9 +107,10 @@ fn is_outlived(evidence: Evidence, report: Report, adjustment: Adjustment) -> Bo
 fn classify(evidence: Evidence, report: Report, found: Candidate) -> Proposal {
   (run, day) = (found.run, report.day())
   (finding, scope) = extent(evidence, found)
+  on_its_day = Report { ..report, scope: :once(day) }
   for shorter in [scope, :range(Range { first: run.first, last: run.last }), :once(day)] {
     plan = found.plan(shorter)
-    if report.says.fits(plan.applied_to(evidence.store).shown(report.place.counter, day)) {
+    if on_its_day.is_met_by(plan.applied_to(evidence.store)) {
       return Proposal {
         finding: if shorter == scope { finding } else { :under_exception },
         plan,
@@ -165,6 +169,10 @@ fn last_year(evidence: Evidence, found: Candidate) -> Range? {
 
 fn why_not(evidence: Evidence, report: Report) -> Proposal {
   (counter, day) = (report.place.counter, report.day())
+  if report.says is :shut_at(minute) and evidence.shown(day + 1).covers(minute - whole_day) {
+    return Proposal { finding: :overlapping }
+  }
+
   own_hours = evidence.store.own_hours(counter, day)
   face_value = candidates.at_face_value(report, own_hours)
   wanted = if face_value is some(adjustment) {

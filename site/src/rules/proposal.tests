@@ -193,6 +193,16 @@ test "a counter's late sales don't count against it because its store's hours ar
   expect proposed_at(filed, mill_store(), real).plan?.place == pharmacy
 }
 
+test "a store that's found shut when two days' hours cover it needs a look" {
+  published = Store { schedule: daily(open(8, 2)) }.with_change(
+    none,
+    change(:once(on("2027-01-16")), open(0, 0)),
+  )
+  filed = report(mill, "2027-01-15", :shut_at(25 * hour))
+  desk = Desk(stores: Map.of([published], store => (Text("Mill"), store)))
+  expect outcome(propose(desk, Map(), filed)) == (:overlapping, none)
+}
+
 test "a counter can't be open after its store has closed" {
   expect proposed(report(pharmacy, "2027-01-05", :hours(closes_at(22))), []).finding
     == :outside_store
@@ -345,7 +355,7 @@ test "whatever is proposed can be applied, and opens in the editor as it was pro
   var desk = Desk(stores: Map.of(["Mill"], name => (Text(name), published)))
   id = desk.file(filed)
   expect desk.objection(plan, id) is none
-  drafted = Draft.answering(filed, proposal, published).plan(first)
+  drafted = Draft.answering(filed.refiled(published), proposal, published).plan(first)
   expect drafted.applied_to(published) == plan.applied_to(published)
   if filed.scope is :once(_) { expect filed.is_met_by(plan.applied_to(published)) }
 }

@@ -20,7 +20,7 @@ pub table Verdict | label: Str {
 pub fn verdict_of(proposal: Proposal) -> Verdict {
   match (proposal.finding, proposal.plan?.scope) {
     (:too_early, _) => :so_far
-    (:overridden(_) | :outside_store | :needs_times, _) => :needs_editor
+    (:overridden(_) | :outside_store | :overlapping | :needs_times, _) => :needs_editor
     (_, some(:once(_))) => :one_day
     (_, some(:range(_))) => :season
     (_, some(:onward(_))) => :weekly
@@ -78,6 +78,7 @@ pub fn reason_for(
       store_hours = hours_text(store.shown(none, report.day()))
       "A counter is never shown open while its store is closed, and the store shows “{store_hours}” for {date}. If that's wrong, change the store's hours first."
     }
+    :overlapping => "The store's hours for {date} run into the next day's, so no change to that day alone explains this."
     :needs_times => "The store finder shows “{hours_text(shown)}” for {date}, and no sales say what the hours really were. Fill in both times to apply this."
   }
 

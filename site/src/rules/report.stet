@@ -53,6 +53,16 @@ pub fn Report.days(self) -> List<Day> { days_in(@scope, @weekdays) }
 // The first day that it's about.
 pub fn Report.day(self) -> Day { @days().first() else @scope.first() }
 
+// A visit was filed by the hours at the time. If the store is now shown open for it, as part of
+// another day, then it's about that one.
+pub fn Report.refiled(self, store: Store) -> Report {
+  (:once(filed), :shut_at(minute) | :open_at(minute)) = (@scope, @says) else return self
+  day = store.open_at(none, filed, minute) else return self
+  time: Minute = minute + (filed - day) * whole_day
+  says: Statement = if @says is :shut_at(_) { :shut_at(time) } else { :open_at(time) }
+  Report { ..self, scope: :once(day), says }
+}
+
 // Whether the published hours agree with all of the report. One about a season isn't met by a
 // change to its first day, and nor is it let down by a holiday in the middle. It's met all the same
 // if its days have been put right one at a time.
@@ -60,7 +70,11 @@ pub fn Report.is_met_by(self, store: Store) -> Bool {
   claim result == @is_true(store)
 
   match @scope {
-    :once(day) => @says.fits(store.shown(@place.counter, day))
+    :once(day) => match @says {
+      :hours(adjustment) => adjustment.matches(store.shown(@place.counter, day))
+      :shut_at(minute) => store.open_at(@place.counter, day, minute) is none
+      :open_at(minute) => store.open_at(@place.counter, day, minute) is not none
+    }
     :range(_) => @holds(store, :season) or @holds(store, :day)
     :onward(_) => @holds(store, :weekly)
   }
@@ -82,7 +96,9 @@ spec fn Report.is_true(self, store: Store) -> Bool {
 
 // Whether the hours of any day at all cover that moment.
 spec fn is_shown_open(store: Store, counter: Text?, day: Day, minute: Minute) -> Bool {
-  any other: Day { store.shown(counter, other).covers((day - other) * whole_day + minute) }
+  any other: Day {
+    store.shown(counter, other).covers((day - other) * whole_day + minute)
+  }
 }
 
 // It's true of one of its days at least, and of each other on which it makes sense.
@@ -119,6 +135,9 @@ pub proof fn a_contradicted_report_is_not_met(report: Report, store: Store, day:
 
   require not report.says.fits(shown)
   require if report.says is :hours(adjustment) { adjustment.applied_to(shown) is not none }
+  require if report.says is :open_at(minute) {
+    not is_shown_open(store, report.place.counter, day, minute)
+  }
 
   claim if report.is_met_by(store) returns is_met { not is_met }
 
@@ -161,7 +180,9 @@ pub fn Report.is_touched(self, before: Store, after: Store) -> Bool {
   claim if result { @is_reached(before, after) }
 
   @is_explained(before, after)
-    or @days().any(day => before.shown(@place.counter, day) != after.shown(@place.counter, day))
+    or @refiled(before)
+      .days()
+      .any(day => before.shown(@place.counter, day) != after.shown(@place.counter, day))
 }
 
 // Whether the schedule of its place has changed, or that of the store that it's in.

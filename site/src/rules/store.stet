@@ -60,6 +60,11 @@ pub fn Store.open_for(self, counter: Text?, date: Day, time: ClockTime) -> Day? 
   if @shown(counter, date).covers(time) { date } else { none }
 }
 
+// The same, for a time that's counted from the start of a trading day.
+pub fn Store.open_at(self, counter: Text?, day: Day, minute: Minute) -> Day? {
+  @open_for(counter, day + minute / whole_day, minute % whole_day)
+}
+
 pub proof fn no_counter_is_open_in_a_closed_store(
   store: Store,
   counter: Text,

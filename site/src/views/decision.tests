@@ -139,10 +139,8 @@ test "a visit that was filed under one day is answered for the day whose hours n
   tab.click("Apply once")
   tab.click("Reports")
   open_report(tab, "Found shut at 4:30 am")
-  expect only_text(tab, ".finding .sign") == "No change"
-  expect only_text(tab, ".reason").starts_with("On Sun, Feb 28, sales ran from")
-  tab.click("Change the hours anyway")
-  expect only_text(tab, ".summary") == "Harbor Street: Closes at 4:30 am · Sun, Feb 28"
+  expect only_text(tab, ".reason").starts_with("The sales of Sun, Feb 28 bear this out")
+  expect only_text(tab, ".summary") == "Harbor Street: Closes at 6 pm · Sun, Feb 28"
   tab.click("Apply once")
   expect only_text(tab, ".finding .sign") == "Applied"
 }

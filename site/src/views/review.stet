@@ -15,9 +15,10 @@ pub view Review(id: Int, filed: Filed) {
     store = chain.desk.store_at(filed.report.place) else return
     <Heading report={filed.report}/>
     if filed.status is :waiting {
-      proposal = propose(chain.desk, chain.tills, filed.report)
-      <Finding report={filed.report} store={store} proposal={proposal}/>
-      <Decision id={id} report={filed.report} store={store} proposal={proposal}/>
+      report = filed.report.refiled(store)
+      proposal = propose(chain.desk, chain.tills, report)
+      <Finding report={report} store={store} proposal={proposal}/>
+      <Decision id={id} report={report} store={store} proposal={proposal}/>
     } else {
       <Outcome id={id} filed={filed} store={store}/>
     }
