@@ -1,4 +1,4 @@
-import ./fixtures { change, daily, mill_store, on, open, range }
+import ./fixtures { change, daily, for_good, mill_store, on, open, range }
 
 const saturday = on("2027-01-09")
 
@@ -27,6 +27,21 @@ test "a counter opens next for today, if that comes before it opens for the end 
     .with_change("Pharmacy", change(:once(saturday), open(6, 20)))
   expect store.open_for("Pharmacy", saturday, 7 * hour) == saturday - 1
   expect status_text(store, "Pharmacy", saturday, 0) == "Opens at 6 am"
+}
+
+test "a counter's hours that fall on the next day aren't written as if the store were open sooner" {
+  store = mill_store()
+    .with_permanent("Pharmacy", for_good(saturday, open(9, 17)))
+    .with_change(none, change(:once(saturday + 5), open(18, 18)))
+  expect as_text(Map.of([store], only => (Text("Mill"), only)), saturday).lines() == [
+    "Mill",
+    "Every day 8 am–9 pm",
+    "Thu, Jan 14: 6 pm–6 pm",
+    "",
+    "Mill · Pharmacy",
+    "Every day 9 am–5 pm",
+    "Thu, Jan 14: 9 am–5 pm on the next day",
+  ]
 }
 
 test "the feed dates a late closing on the next morning, and leaves a closed day blank" {
