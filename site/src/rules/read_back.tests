@@ -98,6 +98,11 @@ fn read_time(text: Str) -> Int? {
 fn read_hours(text: Str) -> Stretch? {
   if text == "Closed" { return none }
   if text == "Open 24 hours" { return (0, 1440) }
+  for later in [" that night", " on the next day"] {
+    (opens, closes) = read_hours(text.strip_suffix(later) else continue) else panic("not hours")
+    return (opens + 1440, closes + 1440)
+  }
+
   (from, to) = text.cut_text("–")
   (some(opens), some(closes)) =
     (read_time(from), read_time(to else "")) else panic("not hours: {text}")
@@ -206,15 +211,8 @@ test "the words give each place's hours on every day, up to and past the last ch
     whole = hours_by(store_rules, day)
     expect whole == stretch_of(store.shown(none, day))
 
-    // A counter's time that comes before its store has opened is that night's.
-    counter = hours_by(counter_rules, day).map(((opens, closes)) => {
-      if whole is some(open) and opens < open.0 {
-        (opens + 1440, closes + 1440)
-      } else {
-        (opens, closes)
-      }
-    })
-
+    // A customer reads a counter's lines without looking at its store's.
+    counter = hours_by(counter_rules, day)
     expect counter == stretch_of(store.shown("Pharmacy", day))
     if counter is some((opens, closes)) {
       expect whole is some(open) and open.0 <= opens and closes <= open.1
