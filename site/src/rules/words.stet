@@ -2,7 +2,7 @@
 import time
 import ./adjustment { Adjustment }
 import ./calendar { Day, Weekday, date_of, weekday_of }
-import ./hours { Hours, hour, whole_day }
+import ./hours { Hours, hour, latest_night, whole_day }
 import ./plan { Plan }
 import ./report { Report, Statement }
 import ./schedule { Scope }
@@ -17,10 +17,18 @@ pub fn time_text(minute: Int) -> Text {
   "{on_dial}:{(clock % hour).zero_pad(2)} {half}"
 }
 
+// A counter that opens only after midnight is listed under the day that its store opened, so the
+// words have to say that it's not that morning.
 pub fn hours_text(hours: Hours) -> Text {
   :open(span) = hours else return "Closed"
   if span.opens == 0 and span.closes == whole_day { return "Open 24 hours" }
-  "{time_text(span.opens)}–{time_text(span.closes)}"
+  times = "{time_text(span.opens)}–{time_text(span.closes)}"
+  if span.opens < whole_day { return times }
+  if span.closes <= whole_day + latest_night {
+    "{times} that night"
+  } else {
+    "{times} on the next day"
+  }
 }
 
 pub fn short_date_text(day: Day) -> Text {

@@ -22,7 +22,8 @@ test "a store is added with its week, and then a counter that opens after midnig
   tab.click("Add a counter")
   fill(tab, "Night hatch", "1 am", "4 am")
   tab.click("Add it")
-  expect door(tab, "Bell & Anchor")[3..] == ["Mon–Thu Closed", "Fri–Sat 1 am–3 am", "Sun Closed"]
+  expect door(tab, "Bell & Anchor")[3..]
+    == ["Mon–Thu Closed", "Fri–Sat 1 am–3 am that night", "Sun Closed"]
 }
 
 test "a store needs its times, and a name that's its own" {
