@@ -73,6 +73,16 @@ test "a night that's split between two files is put together, and half of one is
   expect till_from([after]).get(on("2027-01-04")) is none
 }
 
+test "a file that stops at midnight doesn't show a late store closing then" {
+  till = till_from(["2027-01-04 08:00,2027-01-05 02:00,2027-01-05 08:00,2027-01-05 23:55"])
+  expect till.get(on("2027-01-04")) == sold(8, 26) and till.get(on("2027-01-05")) is none
+}
+
+test "a split night is put together when the later file is read first" {
+  (before, after) = ("2027-01-04 08:00,2027-01-04 23:00", "2027-01-05 01:00,2027-01-05 09:00")
+  expect till_from([after, before]).get(on("2027-01-04")) == sold(8, 25)
+}
+
 test "names are matched as a person would, and rows that can't be used are accounted for" {
   receipts = read_file("""
     Time;Total; Store ;Counter
