@@ -1,3 +1,4 @@
+import ./calendar { days_through }
 import ./fixtures { change, daily, mill, mill_store, on, pharmacy }
 import ./hours { Hours }
 import ./sales { Takings }
@@ -106,4 +107,32 @@ test "a file that can't be read says where" {
 
 test "no text makes it panic" (text: Text) {
   _ = read_file("store,time\nMill,{text}") catch _ { Receipts {} }
+}
+
+type Closing = Int where 21 <= it <= 27
+type Date = Int where 1 <= it <= 8
+data Export { from: Date, through: Date }
+
+// A sale every 20 minutes from 8 am, on each day from Dec 31 to Jan 8. These are one date's.
+fn sales_dated(date: Int, closings: [Closing]) -> List<Text> {
+  (last_night, today) = (closings[date - 1] * hour - whole_day, closings[date] * hour)
+  List
+    .filled_by(72, at => 20 * at)
+    .filter(minute => minute <= last_night or 8 * hour <= minute <= today)
+    .map(minute => "2027-01-0{date} {(minute / 60).zero_pad(2)}:{(minute % 60).zero_pad(2)}")
+}
+
+test "files of any dates, in any order, give a day's whole sales or none of them" (
+  closings: [Closing; 9],
+  exports: [Export; 4],
+) {
+  dates = exports.map(file => days_through(file.from, file.through)).filter(all => all.size > 0)
+  files = dates.map(all => all.flat_map(date => sales_dated(date, closings)).join(","))
+  till = till_from(files.map(file => file[..]))
+  for date, closing in closings {
+    takings = till.get(on("2026-12-31") + date)
+    has_day = dates.any(all => all.has(date))
+    has_night = closing < 24 or dates.any(all => all.has(date + 1))
+    expect takings == if has_day and has_night { some(sold(8, closing)) } else { none }
+  }
 }
