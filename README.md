@@ -152,6 +152,9 @@ The proposals haven't been tried on a real chain's sales.
 - Every store is taken to be in this device's time zone.
 - In a file of sales, a gap of up to 14 days counts as closed, and a longer one as unknown. Today's
   sales are left out, and a counter's aren't counted as its store's.
+- A file is taken to run from midnight to midnight. A day that it cuts in two is unknown until
+  another file brings the rest. That's one with only sales after midnight, or a last one that was
+  still selling at 11:30 pm.
 
 ## The code
 

@@ -7,7 +7,7 @@ import ./rules/calendar { Day, monday_of }
 import ./rules/desk { Desk }
 import ./rules/hours { Hours }
 import ./rules/plan { Plan }
-import ./rules/receipts { Receipts }
+import ./rules/receipts { Receipts, whole_days }
 import ./rules/report { Report }
 import ./rules/sales { Takings, Till }
 import ./rules/store { Place }
@@ -34,9 +34,9 @@ pub live tills = all_tills(@sample_week, @imported.value, now.today)
 
 // Where a file and the sample have the same day, the file wins.
 fn all_tills(sample_monday: Day?, files: Imported, today: Day) -> Map<Place, Till> {
-  var all = sample.tills(sample_monday else return files.tills, today)
+  var all = sample_monday.map(monday => sample.tills(monday, today)) else Map<Place, Till>()
   for place, till in files.tills {
-    for day, sold in till { all.get_or_insert(place, Till())[day] = sold }
+    for day, sold in whole_days(till) { all.get_or_insert(place, Till())[day] = sold }
   }
 
   all

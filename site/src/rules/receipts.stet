@@ -5,7 +5,7 @@ import ./calendar { Day }
 import ./desk { Desk, name_key }
 import ./draft { farthest }
 import ./hours { ClockTime, hour, whole_day }
-import ./sales { Sales, Till }
+import ./sales { Sales, Takings, Till, lull }
 import ./store { Place }
 
 pub data Unreadable { why: Text }
@@ -95,12 +95,8 @@ pub fn Receipts.add_to(self, edit tills: Map<Place, Till>) {
   for place, found in @tills {
     edit till = tills.get_or_insert(place, Till())
     days = found.keys().sorted()
-    for at, day in days {
-      some(:sold(sales)) = found.get(day) else continue
-
-      // A file that starts at midnight has only the end of the night before.
-      if at == 0 and sales.first >= whole_day and not till.has(day) { continue }
-      record(edit till, day, sales)
+    for day in days {
+      if found.get(day) is some(:sold(sales)) { record(edit till, day, sales) }
     }
 
     for at in 1..days.size {
@@ -109,3 +105,27 @@ pub fn Receipts.add_to(self, edit tills: Map<Place, Till>) {
     }
   }
 }
+
+// Files start and stop at midnight, which may be partway through a day's trading. Half a day would
+// look like short hours, so it's left out until a file brings the rest.
+pub fn whole_days(till: Till) -> Till {
+  var whole = Till()
+  for day, takings in till {
+    is_still_selling = takings is :sold(sales) and whole_day - lull <= sales.last < whole_day
+    if has_daytime(till, day) and (not is_still_selling or has_daytime(till, day + 1)) {
+      whole[day] = takings
+    }
+  }
+
+  whole
+}
+
+// Whether a file covered this date. Sales that all come after midnight don't show that it did,
+// unless the place sold nothing by day on the one before either.
+fn has_daytime(till: Till, day: Day) -> Bool {
+  takings = till.get(day) else return false
+  if takings is not :sold(_) or sold_by_day(takings) { return true }
+  till.get(day - 1) is some(before) and not sold_by_day(before)
+}
+
+fn sold_by_day(takings: Takings) -> Bool { takings is :sold(sales) and sales.first < whole_day }

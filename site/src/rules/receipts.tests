@@ -19,7 +19,7 @@ fn till_from(files: [Str]) -> Till {
       .add_to(edit tills)
   }
 
-  tills.get(mill) else Till()
+  whole_days(tills.get(mill) else Till())
 }
 
 fn sold(first: Int, last: Int) -> Takings {
@@ -82,6 +82,11 @@ test "a file that stops at midnight doesn't show a late store closing then" {
 test "a split night is put together when the later file is read first" {
   (before, after) = ("2027-01-04 08:00,2027-01-04 23:00", "2027-01-05 01:00,2027-01-05 09:00")
   expect till_from([after, before]).get(on("2027-01-04")) == sold(8, 25)
+}
+
+test "a place that sells only after midnight is known from its second night" {
+  till = till_from(["2027-01-04 01:00,2027-01-04 02:00", "2027-01-05 01:00,2027-01-05 03:00"])
+  expect till.keys() == [on("2027-01-04")] and till.get(on("2027-01-04")) == sold(25, 27)
 }
 
 test "names are matched as a person would, and rows that can't be used are accounted for" {

@@ -68,6 +68,14 @@ test "a shop's own sales turn one late visit into a new weekly schedule" {
   expect door(tab, "Corner Shop") == ["Mon–Thu 9 am–10 pm", "Fri 9 am–1 am", "Sat–Sun 9 am–10 pm"]
 }
 
+test "the last Friday isn't counted until a file has the rest of its night" {
+  tab = with_own_store()
+  drop_file(tab, february().cut_text("Corner Shop,2027-02-27").0 + "Corner Shop,2027-02-26 23:50\n")
+  expect tab.texts(css(".coverage td")) == ["Corner Shop", "Feb 1 – Feb 25", "25"]
+  drop_file(tab, "store,time\nCorner Shop,2027-02-27 00:52\n")
+  expect tab.texts(css(".coverage td")) == ["Corner Shop", "Feb 1 – Feb 26", "26"]
+}
+
 test "a file with a bad row adds nothing, and one with a strange store says so" {
   tab = with_own_store()
   drop_file(tab, february() + "Corner Shop,yesterday\n")
