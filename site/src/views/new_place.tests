@@ -40,6 +40,17 @@ test "a store needs its times, and a name that's its own" {
   expect tab.count(css(".door")) == 6
 }
 
+test "a store that takes the name of a removed sample store doesn't get its made-up sales" {
+  tab = open_tab("/?screen=stores&store=Riverside")
+  tab.click("Remove Riverside")
+  tab.click("Remove it")
+  tab.click("Add a store")
+  fill(tab, "Riverside", "9 am", "5 pm")
+  tab.click("Add it")
+  tab.click("Sales")
+  expect tab.texts(css(".coverage tbody tr")).last() == "Riverside No sales yet 0"
+}
+
 test "removing a counter or a store takes its reports too, even from another tab" {
   (tab, other) = (open_tab("/?screen=stores&store=Station Square"), open_tab("/?report=15"))
   tab.type("Counter", "Café")
