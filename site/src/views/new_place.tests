@@ -63,3 +63,27 @@ test "removing a counter or a store takes its reports too, even from another tab
   tab.click("Remove it")
   expect tab.count(css(".door")) == 5 and trays(other) == ["Waiting (12)", "Closed (0)"]
 }
+
+test "a place that's removed and added again starts with nothing, and the others keep their sales" {
+  (store, counter) = each(("Northgate", ""), ("Northgate", "Deli"), ("Harbor Street", "Pharmacy"))
+  tab = open_tab("/?screen=sales")
+  before = tab.texts(css(".coverage tbody tr"))
+  tab.visit("/?screen=stores&store={store}")
+  tab.click("Remove {if counter.is_empty() { store } else { counter }}")
+  tab.click("Remove it")
+  if counter.is_empty() {
+    tab.click("Add a store")
+    fill(tab, store, "9 am", "5 pm")
+    tab.click("Add it")
+  }
+
+  tab.click("Add a counter")
+  fill(tab, if counter.is_empty() { "Pharmacy" } else { counter }, "9 am", "5 pm")
+  tab.click("Add it")
+  tab.visit("/?screen=sales")
+  gone = if counter.is_empty() { Text(store) } else { "{store} · {counter}" }
+  after = tab.texts(css(".coverage tbody tr"))
+  expect after.any(row => row.starts_with(gone))
+  expect after.all(row => row.starts_with(gone) == row.ends_with("No sales yet 0"))
+  expect before.all(row => row.starts_with(gone) or after.has(row))
+}
