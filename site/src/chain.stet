@@ -13,8 +13,9 @@ import ./rules/sales { Takings, Till }
 import ./rules/store { Place }
 import ./sample
 
-// The sample's sales aren't saved, since they follow from the Monday of `sample_week`.
-data Saved { desk: Desk, sample_week: Day? = none }
+// The sample's sales aren't saved, since they follow from the Monday of `sample_week`. A place
+// that's been `removed` has none of them, even if its name is used again.
+data Saved { desk: Desk, sample_week: Day? = none, removed: List<Place> = [] }
 Saved is Json { is_saved = true }
 
 // The sales are kept apart, so that a decision doesn't have to write them all again.
@@ -27,14 +28,16 @@ live imported = storage.slot("sales", Imported {})
 pub live desk = @slot.value.desk
 pub live waiting = @desk.waiting()
 live sample_week = @slot.value.sample_week
+live removed = @slot.value.removed
 pub live is_sample = @sample_week is not none
 pub live is_unreadable = @slot.is_unreadable or @imported.is_unreadable
 pub live has_imports = not @imported.value.tills.is_empty()
-pub live tills = all_tills(@sample_week, @imported.value, now.today)
+pub live tills = all_tills(@sample_week, @removed, @imported.value, now.today)
 
 // Where a file and the sample have the same day, the file wins.
-fn all_tills(sample_monday: Day?, files: Imported, today: Day) -> Map<Place, Till> {
+fn all_tills(sample_monday: Day?, gone: [Place], files: Imported, today: Day) -> Map<Place, Till> {
   var all = sample_monday.map(monday => sample.tills(monday, today)) else Map<Place, Till>()
+  all.retain((place, _) => not gone.any(other => other.contains(place)))
   for place, till in files.tills {
     for day, sold in whole_days(till) { all.get_or_insert(place, Till())[day] = sold }
   }
@@ -67,7 +70,11 @@ pub fn add_place(place: Place, week: [Hours; 7]) {
 }
 
 pub fn remove_place(place: Place) {
-  @slot.change(saved => saved.desk.remove_place(place))
+  @slot.change(saved => {
+    saved.desk.remove_place(place)
+    if saved.sample_week is not none { saved.removed.push(place) }
+  })
+
   @imported.change(files => files.tills.retain((other, _) => not place.contains(other)))
 }
 
