@@ -61,3 +61,10 @@ test "the hours can be copied and downloaded" {
   [file] = tab.downloads() else panic("one download")
   expect file.name == "hours-2027-03-01.csv" and file.text().lines().size == 1 + 11 * 91
 }
+
+test "the download is marked as UTF-8, so that a spreadsheet reads “Café”" {
+  tab = open_tab("/?screen=stores")
+  tab.click("Download CSV")
+  [file] = tab.downloads() else panic("one download")
+  expect file.body.starts_with("\u{feff}store,counter,") and file.text().contains(",Café,")
+}
