@@ -20,9 +20,9 @@ action copy_text() {
 }
 
 fn download_csv() {
-  Files.download(
-    File([finder.as_csv(chain.desk.stores, now.today)], "hours-{date_of(now.today)}.csv")
-  )
+  // Excel needs the byte-order mark to read the file as UTF-8.
+  text = "\u{feff}{finder.as_csv(chain.desk.stores, now.today)}"
+  Files.download(File([text], "hours-{date_of(now.today)}.csv"))
 }
 
 pub view Stores() {
