@@ -43,3 +43,14 @@ test "the other tabs show the same weekday, and the same weeks a year ago" {
   expect tab.count(css(".day .sales")) == 98 and tab.count(css(".day .removed")) == 0
   expect tab.count(css(`.day[data-tip^="Mon, Jan 12, 2026: 8 am–9 pm."]`)) == 1
 }
+
+fn list_the_days(tab: BrowserTab) {
+  tab.focus("List these days")
+  tab.press("enter")
+}
+
+test "another weekday's sales can be read with the keyboard alone" {
+  tab = open_tab("/")
+  list_the_days(tab)
+  expect tab.screen().contains("Wed, Feb 24: 8 am–9 pm → 8 am–7 pm. Sales 8:")
+}
