@@ -54,3 +54,12 @@ test "another weekday's sales can be read with the keyboard alone" {
   list_the_days(tab)
   expect tab.screen().contains("Wed, Feb 24: 8 am–9 pm → 8 am–7 pm. Sales 8:")
 }
+
+test "whatever a tooltip on the chart says can be read with the keyboard, on every tab" {
+  tab = open_tab("/")
+  list_the_days(tab)
+  tab.click(each("Every day", "Tuesdays", "A year ago"))
+  (screen, days) = (tab.screen(), tab.count(css(".evidence [data-tip]")))
+  expect days >= 20
+  for nth in 1..=days { expect screen.contains(tip(tab, ".day:nth-of-type({nth})")) }
+}
