@@ -92,6 +92,11 @@ header {
 
 .no-sales { text-align: center }
 
+details { margin: 0; padding: 0; border: 0; font-size: 0.8rem }
+summary { color: var(--muted-foreground); font-weight: normal }
+.figures { columns: 26rem; margin: 0.5rem 0; padding: 0; list-style: none }
+.figures li { margin: 0 }
+
 @media (max-width: 36rem) {
   .evidence { padding-inline: 0.6rem; overflow: hidden }
   .plot { font-size: 0.62rem; padding-left: 2.7rem }

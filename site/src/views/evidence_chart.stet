@@ -55,6 +55,12 @@ pub view EvidenceChart(report: Report, place: Place, scope: Scope, store: Store,
       if @drawn.columns.all(column => column.takings is none) {
         <p class="no-sales muted">"There are no sales for these days."</p>
       }
+      <details>
+        <summary>"List these days"</summary>
+        <ul class="figures">
+          for column in @drawn.columns { <li>{column.text(now.today)}</li> }
+        </ul>
+      </details>
     </tabs.Panel>
   </section>
 }

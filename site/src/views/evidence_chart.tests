@@ -52,7 +52,7 @@ fn list_the_days(tab: BrowserTab) {
 test "another weekday's sales can be read with the keyboard alone" {
   tab = open_tab("/")
   list_the_days(tab)
-  expect tab.screen().contains("Wed, Feb 24: 8 am–9 pm → 8 am–7 pm. Sales 8:")
+  expect tab.screen().contains("Wed, Feb 24: 8 am–9 pm → 8 am–7 pm. Sales 8 am–6:54 pm.")
 }
 
 test "whatever a tooltip on the chart says can be read with the keyboard, on every tab" {
