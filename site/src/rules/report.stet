@@ -56,6 +56,8 @@ pub fn Report.day(self) -> Day { @days().first() else @scope.first() }
 // A visit was filed by the hours at the time. If the store is now shown open for it, as part of
 // another day, then it's about that one.
 pub fn Report.refiled(self, store: Store) -> Report {
+  // It's still the same moment, so it's no truer and no less true.
+  claim result.place == @place and result.is_true(store) == @is_true(store)
   (:once(filed), :shut_at(minute) | :open_at(minute)) = (@scope, @says) else return self
   day = store.open_at(none, filed, minute) else return self
   time: Minute = minute + (filed - day) * whole_day
