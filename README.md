@@ -13,12 +13,34 @@ It's written in Stet, whose pages are experimental, and has been tried only in C
 The site works in any folder of a website, and `stet test --scripts` tries it in two. Copies on the
 same website share what's saved in the browser.
 
+## Open questions
+
+The brief doesn't settle these, and each can give a wrong answer today.
+
+1. **Should a date range warn before it replaces another?** "8 am to 8 pm" for February erases a
+   published "Closed, Feb 10 to 12", with no warning. The page could warn, or the shorter could win.
+2. **Should a counter's sales count as its store's?** If only the pharmacy sold anything on a day,
+   the page may propose closing the whole store. They could show that the store was open.
+3. **Can a counter run past midnight in a 24-hour store?** Its "8 am to 2 am" is shown as closing at
+   midnight. Allowing it means that closing the store on Saturday alters the counter's Friday.
+4. **Should a report be closed while an exception hides it?** "Closes at 7 pm from Feb 1" is closed
+   by that permanent change, even if a season shows 8 pm all February. It could stay waiting.
+5. **Should a counter's daytime hours ever move to the next day?** If a permanent change gave it
+   9 am to 5 pm, and its store opens from 6 pm on Thursday to 6 pm on Friday, it's shown open on
+   Friday as part of Thursday, even if its Friday is closed. Keeping them put would stop a permanent
+   "7 am to 9 am" from working in a store that's open overnight.
+6. **Should sales be filed again when the hours change?** Only each day's first and last are kept,
+   by the hours when the file was read. If a store's night moves past 4 am, or it starts or stops
+   opening for 24 hours, its sales have to be forgotten and added again. Keeping every sale would
+   take more room than the browser gives.
+
 ## Using it
 
 It opens on a made-up chain with 15 reports.
 
-- **Reports.** Read the proposal and its chart. Apply it once, for a date range or permanently, with
-  any edits, or reject it. Other reports that it explains are closed. A decision can be undone.
+- **Reports.** Read the proposal and its chart, whose days are also listed under it. Apply it once,
+  for a date range or permanently, with any edits, or reject it. Other reports that it explains are
+  closed. A decision can be undone.
 - **Stores.** Every store's tidy hours, to read, copy or download. Add stores and counters here, or
   change hours without a report.
 - **Sales.** Add a CSV file with the columns `store`, `time` and, if needed, `counter`. Start over
@@ -84,11 +106,12 @@ These are proved, for the code in site/src/rules that works out the hours. Each 
   Friday's. Reading a file's sales, placing a time that's outside the published hours, and which end
   of the day a counter's small hours come out at, are only tested.
 - **A counter is never shown open while its store is closed.** It's open just when its own hours and
-  the store's both say so.
+  the store's for the same day both say so.
 - **Applying a change closes the other waiting reports at that store that it makes true, and no
   others.** When a report of one day, a range or a new schedule is true is proved too, and is set
   out below. None is taken as true while what's shown contradicts it on a day that it's judged by,
-  unless it makes no sense there or an exception outranks it.
+  unless it makes no sense there or an exception outranks it. Telling the editor of such an
+  exception is only tested.
 - **Undoing a change reopens the reports that it closed,** and any that another change closed if the
   hours stop agreeing with them. No other report, change or store is touched. The store's hours
   after an undo are only tested.
@@ -106,15 +129,16 @@ The limits on times and dates, and that a change's counter exists, are checked a
 proofs take a day's weekday as given, and that's tested against the calendar.
 
 The rest is only tested: the proposals and that they're the smallest, which changes are refused, the
-warnings, reading and writing files and saved work, and all that the page draws. Besides examples,
-these are tried on generated stores, which may be open late or for 24 hours:
+warnings, adding a place, reading and writing files and saved work, and all that the page draws.
+Besides examples, these are tried on generated stores, which may be open late or for 24 hours:
 
 | In site/src/rules | What it checks |
 |-|-|
 | model.tests | The hours and the refusals, against a plain model, before and after an undo. |
 | queue_model.tests | Six reports, against that model, as changes are applied and undone. |
 | read_back.tests | The copied words, the CSV and "Open until", read as a customer would read them. |
-| proposal.tests | Every proposal can be applied. In a daytime store, a hidden season is found exactly. |
+| proposal.tests | Every proposal can be applied. In a daytime store, a hidden season is found exactly, a true report of a day isn't turned down, and no proposal shuts out that day's sales. |
+| receipts.tests | Files of any dates, in any order, give a day's whole sales or none. |
 
 The proposals haven't been tried on a real chain's sales.
 
@@ -134,6 +158,8 @@ The proposals haven't been tried on a real chain's sales.
   night's. For a permanent change, and for any hours that end by 8 am, that goes by the store's
   hours on each day, whichever were published first. Other hours are placed once, when they're
   entered, and an exception that was that night's when it was applied stays so.
+- Hours that begin after midnight are written with "that night", or "on the next day" if they end
+  after 8 am.
 - Of two date ranges, the newer wins.
 - Outside the published hours, a trading day turns over at 4 am. For a store that's open near then,
   it's halfway through the time that it's shut.
@@ -154,7 +180,7 @@ The proposals haven't been tried on a real chain's sales.
   sales are left out, and a counter's aren't counted as its store's.
 - A file is taken to run from midnight to midnight. A day that it cuts in two is unknown until
   another file brings the rest. That's one with only sales after midnight, or a last one that was
-  still selling at 11:30 pm.
+  still selling at 11:30 pm. A file that stops at any other time looks like an early closing.
 
 ## The code
 

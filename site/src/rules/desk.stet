@@ -219,7 +219,7 @@ pub fn Desk.publish(edit self, plan: Plan, answering: Int?, today: Day) -> Int {
     }
   }
 
-  // Nobody's report is closed unread while the hours still disagree with it.
+  // Nobody's report is closed unread unless it's met, though an exception may still outrank it.
   claim every id, filed in old @reports {
     if id != answering and @reports.get(id) != filed {
       @stores.get(filed.report.place.store) is some(store) and filed.report.is_met_by(store)

@@ -58,6 +58,7 @@ pub fn Report.day(self) -> Day { @days().first() else @scope.first() }
 pub fn Report.refiled(self, store: Store) -> Report {
   // It's still the same moment, so it's no truer and no less true.
   claim result.place == @place and result.is_true(store) == @is_true(store)
+
   (:once(filed), :shut_at(minute) | :open_at(minute)) = (@scope, @says) else return self
   day = store.open_at(none, filed, minute) else return self
   time: Minute = minute + (filed - day) * whole_day
