@@ -1,5 +1,5 @@
 import ./fixtures { change, for_good, mill_store, on, open, range, with_hours, workdays }
-import ./schedule { Range, Scope }
+import ./schedule { Change, Range, Scope }
 
 const today = on("2027-01-09")
 
@@ -40,6 +40,41 @@ test "a season, a day inside it and a later schedule are listed in order" {
     "Mon, Jan 18: Closed",
     "From Apr 1: Sun Closed",
   ]
+}
+
+const march = change(range("2027-03-01", "2027-03-31"), open(8, 20))
+
+fn notices_with(changes: [Change], counter: Text? = none) -> List<Text> {
+  var store = mill_store()
+  for made in changes { store = with_hours(store, none, made) }
+  listing(store, counter, today).notices.map(notice => "{notice.dates}: {notice.hours}")
+}
+
+test "a closure inside a season has its own line, with its own dates" {
+  expect notices_with([march, change(range("2027-03-10", "2027-03-12"), :closed)])
+    == ["Mar 1 – Mar 9: 8 am–8 pm", "Mar 10 – Mar 12: Closed", "Mar 13 – Mar 31: 8 am–8 pm"]
+}
+
+test "two closures that are a week apart have a line each, at a counter too" {
+  closures = [range("2027-03-04", "2027-03-05"), range("2027-03-11", "2027-03-12")]
+  expect notices_with(
+    closures.map(dates => change(dates, :closed)),
+    counter: each(none, some(Text("Pharmacy"))),
+  ) == ["Mar 4 – Mar 5: Closed", "Mar 11 – Mar 12: Closed"]
+}
+
+test "a closure runs on through a day that's closed every week, whether or not it names that day" {
+  sundays = change(:onward(today), :closed, weekdays: [:sunday])
+  weekdays = each(workdays + [:saturday], workdays + [:saturday, :sunday])
+  expect notices_with([
+    sundays,
+    change(range("2027-03-05", "2027-03-16"), :closed, weekdays: weekdays),
+  ]) == ["Mar 5 – Mar 16: Closed"]
+}
+
+test "a season of closed weekends is one line" {
+  weekends = change(range("2027-03-01", "2027-06-30"), :closed, weekdays: [:saturday, :sunday])
+  expect notices_with([weekends]) == ["Mar 6 – Jun 27: Sat–Sun Closed"]
 }
 
 type Offset = Int where -10 <= it <= 40
