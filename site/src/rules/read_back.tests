@@ -220,6 +220,42 @@ test "the words give each place's hours on every day, up to and past the last ch
   }
 }
 
+type Length = Int where 1 <= it <= 20
+
+test "a closure's days are on one line that says only “Closed”, whatever it's among" (
+  sample: Sample,
+  closed_at_counter: Bool,
+  start: Few,
+  length: Length,
+) {
+  (today, term) = (sample.today(), Term.range(:near(length)))
+  closure = Made {
+    is_counter: closed_at_counter,
+    start: :near(start),
+    term,
+    skipped: [],
+    sets: :closed,
+  }.plan(today)
+
+  var stores = sample.stores()
+  for _, edit store in stores { store = closure.applied_to(store) }
+  store = stores.get("Mill") else panic("the store is there")
+  days = closure.scope.days().filter(day => day >= today)
+  doors = as_text(stores, today).split_text("\n\n").list()
+  for at, place in store.places("Mill") {
+    is_felt = days.any(day => store.shown(place.counter, day, top: :weekly) != :closed)
+    if not closure.place.contains(place) or days.size < 2 or not is_felt { continue }
+    ranges = read_door(doors[at].lines()[1..], today).filter(rule => {
+      rule.rank == 2 and days.any(day => rule.first <= day <= (rule.last else day))
+    })
+
+    expect ranges is [line]
+      and line.hours is none
+      and line.weekdays == (0, 6)
+      and days.all(day => line.covers(day))
+  }
+}
+
 // Minutes from the start of `day` to a time such as "2027-01-10 01:00".
 fn read_stamp(text: Str, day: Day) -> Int? {
   (date, some(clock)) = text.cut(' ') else return none
