@@ -160,6 +160,9 @@ The proposals haven't been tried on a real chain's sales.
   entered, and an exception that was that night's when it was applied stays so.
 - Hours that begin after midnight are written with "that night", or "on the next day" if they end
   after 8 am.
+- In the tidy hours, a closure of several days in a row has its own line, with its own dates, at a
+  store and its counters. One that comes round by the week, such as a summer's weekends, is written
+  as a season.
 - Of two date ranges, the newer wins.
 - Outside the published hours, a trading day turns over at 4 am. For a store that's open near then,
   it's halfway through the time that it's shut.

@@ -57,7 +57,7 @@ pub fn tidy(store: Store, counter: Text?, today: Day) -> Tidy {
 
   seasons = days_through(today, horizon)
     .map(day => correction(tidied, day, store.shown(counter, day, top: :season)))
-  for season in runs.as_ranges(today, seasons) {
+  for season in season_lines(today, seasons, closure_days(store, counter, today)) {
     invariant is_in_rank_order(tidied.changes)
     invariant every change in tidied.changes { change.scope is not :once(_) }
     invariant every day: Day {
@@ -81,6 +81,49 @@ pub fn tidy(store: Store, counter: Text?, today: Day) -> Tidy {
   }
 
   tidied
+}
+
+// The days of the closures that keep a place shut from one day to the next. One that comes round by
+// the week, such as a summer's weekends, reads better as a season.
+fn closure_days(store: Store, counter: Text?, today: Day) -> Set<Day> {
+  var found = Set<Day>()
+  for change in store.schedule.exceptions + store.schedule_of(counter).exceptions {
+    :range(range) = change.scope else continue
+    if range.last < today or not change.week.has(Hours.closed) { continue }
+    closed = change.scope.days().filter(day => change.hours_on(day) == :closed)
+    days = days_through(closed.first() else continue, closed[closed.size - 1])
+    is_by_the_week = days.size > 7 and days.any(day => {
+      change.hours_on(day) is none and store.shown(counter, day, top: :weekly) is :open(_)
+    })
+
+    if is_by_the_week { continue }
+    for day in days {
+      if store.shown(counter, day, top: :season) is :closed { found.add(day) }
+    }
+  }
+
+  found
+}
+
+// The corrections from `first` on, as ranges. A closure has one to itself, which takes in any of
+// its days that would be closed anyway.
+fn season_lines(first: Day, wanted: [Hours?], closures: Set<Day>) -> List<Change> {
+  claim every change in result {
+    change.scope is :range(_)
+      and every day: Day { change.hours_on(day) is none or day < first + wanted.size }
+  }
+
+  var lines = List<Change>(), start = 0
+  for end in 1..=wanted.size {
+    is_closure = closures.has(first + start)
+    if end < wanted.size and closures.has(first + end) == is_closure { continue }
+    var stretch: List<Hours?> = wanted[start..end]
+    if is_closure and stretch.any(hours => hours is not none) { stretch.fill(Hours.closed) }
+    lines.append(runs.as_ranges(first + start, stretch))
+    start = end
+  }
+
+  lines
 }
 
 // The week as it stands, and each new one that has yet to begin.
