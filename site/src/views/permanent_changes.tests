@@ -2,23 +2,9 @@
 import test_tabs { BrowserTab, css, open_tab }
 import ../rules/calendar { date_of }
 import ../rules/fixtures { on }
-import ./steps { door, only_text, open_report, trays }
+import ./steps { door, only_text, open_report, trays, with_plain_store }
 
 with test_tabs
-
-// Corner Shop is published as 9 am to 9 pm every day.
-fn with_plain_store() -> BrowserTab {
-  tab = open_tab("/?screen=sales")
-  tab.click("Start with no stores")
-  tab.click("Erase and start over")
-  tab.click("Add a store")
-  tab.type("Name", "Corner Shop")
-  tab.type("Monday opens", "9 am")
-  tab.type("Monday closes", "9 pm")
-  tab.click("Add it")
-  tab.click("Edit Corner Shop")
-  tab
-}
 
 // It has closed at 7 pm since January 11, and opened at 8 am since February 8.
 fn corner_shop_sales() -> Text {

@@ -1,5 +1,5 @@
 // Steps that several page tests take. In a test, today is Monday, March 1, 2027.
-import test_tabs { BrowserTab, css }
+import test_tabs { BrowserTab, css, open_tab }
 
 // `words` and `date` are parts of the report's row in the queue.
 pub fn open_report(tab: BrowserTab, words: Str, date: Str = "") {
@@ -17,4 +17,18 @@ pub fn only_text(tab: BrowserTab, selector: Str) -> Text {
 // The lines on a store's door, with its counters' after its own.
 pub fn door(tab: BrowserTab, store: Str) -> List<Text> {
   tab.texts(css(`.door[aria-label="` + store + `"] dl > div`))
+}
+
+// Corner Shop is published as 9 am to 9 pm every day.
+pub fn with_plain_store() -> BrowserTab {
+  tab = open_tab("/?screen=sales")
+  tab.click("Start with no stores")
+  tab.click("Erase and start over")
+  tab.click("Add a store")
+  tab.type("Name", "Corner Shop")
+  tab.type("Monday opens", "9 am")
+  tab.type("Monday closes", "9 pm")
+  tab.click("Add it")
+  tab.click("Edit Corner Shop")
+  tab
 }

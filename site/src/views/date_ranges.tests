@@ -1,0 +1,73 @@
+// Date ranges that meet one another, as an editor makes them.
+import test_tabs { BrowserTab, css }
+import ./steps { door, only_text, trays, with_plain_store }
+
+with test_tabs
+
+fn draft_dates(tab: BrowserTab, first: Str, last: Str) {
+  tab.click("For a date range")
+  tab.type("First day", "2027-03-{first}")
+  tab.type("Last day", "2027-03-{last}")
+}
+
+fn apply_closure(tab: BrowserTab, first: Str, last: Str) {
+  draft_dates(tab, first, last)
+  tab.click("Closed all day")
+  tab.click("Apply for these dates")
+}
+
+fn draft_hours(tab: BrowserTab, opens: Str, closes: Str, first: Str, last: Str) {
+  draft_dates(tab, first, last)
+  tab.type("Opens", opens)
+  tab.type("Closes", closes)
+}
+
+fn apply_march(tab: BrowserTab) {
+  draft_hours(tab, "8 am", "8 pm", "01", "31")
+  tab.click("Apply for these dates")
+}
+
+fn notices(tab: BrowserTab) -> List<Text> { door(tab, "Corner Shop")[1..] }
+
+const march_with_closure: List<Text> = [
+  "Mar 1 – Mar 9 8 am–8 pm",
+  "Mar 10 – Mar 12 Closed",
+  "Mar 13 – Mar 31 8 am–8 pm",
+]
+
+test "a closure stands inside a season, in either order, until it's withdrawn" {
+  (tab, is_season_first) = (with_plain_store(), each(false, true))
+  if is_season_first { apply_march(tab) }
+  apply_closure(tab, "10", "12")
+  if not is_season_first { apply_march(tab) }
+  expect notices(tab) == march_with_closure
+
+  tab.click("Withdraw Closed all day · Every day · Mar 10 – Mar 12")
+  tab.click("Withdraw it")
+  expect notices(tab) == ["Mar 1 – Mar 31 8 am–8 pm"]
+}
+
+fn log_march(tab: BrowserTab) {
+  tab.click("Reports")
+  tab.click("Log a report")
+  tab.type("Reported by", "Manager")
+  tab.type("What they say", "They give its hours")
+  tab.type("For how long", "A date range")
+  tab.type("Opens", "8 am")
+  tab.type("Closes", "8 pm")
+  tab.type("Last day", "2027-03-31")
+  tab.click("Add to the queue")
+}
+
+test "a season explains a report of it, and leaves the closure inside it" {
+  tab = with_plain_store()
+  apply_closure(tab, "10", "12")
+  log_march(tab)
+  tab.visit("/?screen=stores&store=Corner Shop")
+  apply_march(tab)
+  expect notices(tab) == march_with_closure
+  tab.click("Reports")
+  tab.click("Closed (1)")
+  expect trays(tab) == ["Waiting (0)", "Closed (1)"]
+    and only_text(tab, ".reports .badge") == "Explained"
+}
