@@ -68,6 +68,12 @@ pub fn Wish.covers(self, day: Day) -> Bool {
   }
 }
 
+// Whether both are ranges, and this one is shorter and lies wholly within the other's dates.
+fn Wish.is_inside(self, other: Wish) -> Bool {
+  (:range(length), :range(longer)) = (@term, other.term) else return false
+  length < longer and other.start <= @start and @start + length <= other.start + longer
+}
+
 table rank(term: Term) -> Int {
   :onward   => 0
   :range(_) => 1
@@ -164,6 +170,24 @@ pub fn Model.up_to(self, term: Term) -> Model {
   Model { ..self, applied: @applied.filter(wish => rank(wish.term) <= rank(term)) }
 }
 
+// Whether a place has a closure of that day inside the range, which no other range has reopened.
+pub fn Model.has_closure_inside(self, range: Wish, is_counter: Bool, day: Day) -> Bool {
+  var closures = List<Wish>()
+  for wish in @applied {
+    if wish.is_counter != is_counter or wish.term is not :range(_) or not wish.covers(day) {
+      continue
+    }
+
+    if wish.sets == :closed {
+      closures.push(wish)
+    } else if wish.sets.makes_sense(none) and not closures.any(closure => closure.is_inside(wish)) {
+      closures.clear()
+    }
+  }
+
+  closures.any(closure => closure.is_inside(range))
+}
+
 // A counter's own hours aren't yet cut to fit the store's.
 fn Model.own(self, is_counter: Bool, day: Day) -> Sign? {
   store = if is_counter { @own(false, day) } else { none }
@@ -179,6 +203,7 @@ fn Model.own(self, is_counter: Bool, day: Day) -> Sign? {
   for at, wish in @applied {
     if wish.is_counter != is_counter or rank(wish.term) < top or not wish.covers(day) { continue }
     then = Model { ..self, applied: @applied[..at] }.up_to(wish.term)
+    if then.has_closure_inside(wish, is_counter, day) { continue }
     was = then.own(is_counter, day)
     store_was = if is_counter { then.own(false, day) } else { none }
     if not wish.sets.makes_sense(was) { continue }
@@ -253,6 +278,28 @@ test "dated exceptions keep their hours among permanent changes" (
   withdrawn: Position,
 ) {
   expect_as_modeled(shop, wishes, withdrawn)
+}
+
+// Every other one is a closure, so that they often lie inside one another.
+pub fn as_ranges(wishes: [Wish]) -> List<Wish> {
+  List.filled_by(wishes.size, at => {
+    wish = wishes[at]
+    length = if wish.term is :range(given) { given } else { 3 * at }
+    Wish {
+      ..wish,
+      start: wish.start % 6,
+      term: :range(length),
+      sets: if at % 2 == 0 { :closed } else { wish.sets },
+    }
+  })
+}
+
+test "a closure stands inside a longer range, and otherwise the newer range wins" (
+  shop: Shop,
+  wishes: [Wish; 6],
+  withdrawn: Position,
+) {
+  expect_as_modeled(shop, as_ranges(wishes), withdrawn)
 }
 
 test "no permanent change loses a time, or moves another, without the editor being told" (

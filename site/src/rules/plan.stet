@@ -151,6 +151,30 @@ pub proof fn a_dated_plan_sets_its_days(store: Store, plan: Plan, day: Day, end:
   }
 }
 
+// A closure stands inside a longer range, whichever was applied first. Only a one-day change can
+// open one of its days.
+pub proof fn a_closure_stands(store: Store, closure: Plan, longer: Plan, day: Day) {
+  require store.has(closure.place.counter) and longer.place == closure.place
+  require closure.adjustment is :closed and is_about(closure.scope, closure.weekdays, day)
+  require closure.scope is :range(inner)
+    and longer.scope is :range(outer)
+    and outer.first <= inner.first
+    and inner.last <= outer.last
+    and inner.last - inner.first < outer.last - outer.first
+
+  spec counter = closure.place.counter
+
+  require store.schedule_of(counter).layer_on(day) != :day
+
+  claim if closure.applied_to(store) returns closed and longer.applied_to(closed) returns both {
+    both.shown(counter, day) is :closed
+  }
+
+  claim if longer.applied_to(store) returns season and closure.applied_to(season) returns both {
+    both.shown(counter, day) is :closed
+  }
+}
+
 // Permanent changes with different first days give the same hours in either order, whether they're
 // for the store or for its counters.
 pub proof fn first_days_decide(store: Store, one: Plan, other: Plan, counter: Text?, day: Day) {
