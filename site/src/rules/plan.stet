@@ -51,7 +51,18 @@ pub fn adjusted(
 fn Plan.hours_on(self, store: Store, day: Day) -> Hours? {
   if not @scope.has(day) { return none }
   if @scope is not :once(_) and not @weekdays.has(weekday_of(day)) { return none }
+  if @adjustment is :closed { return Hours.closed }
+  if store.schedule_of(@place.counter).is_closed_inside(@scope, day) { return none }
   adjusted(store, @place.counter, day, @adjustment, @scope.layer())
+}
+
+// A range that closes its days is kept whole, since its dates say which ranges it stands inside.
+// Returns none for any other plan.
+pub fn Plan.closure(self) -> Change? {
+  if @scope is not :range(_) or @adjustment is not :closed { return none }
+  var week: [Hours?; 7] = [none; 7]
+  for weekday in @weekdays { week[Int(weekday)] = Hours.closed }
+  Change { scope: @scope, week }
 }
 
 // An exception holds whole hours, so a date range may take several, if the hours that it adjusts
@@ -67,6 +78,7 @@ fn Plan.exceptions(self, store: Store) -> List<Change> {
       }
   }
 
+  if @closure() is some(change) { return [change] }
   if @scope is :range(range) {
     return runs.as_ranges(range.first, @scope.days().map(day => @hours_on(store, day)))
   }
@@ -90,10 +102,11 @@ pub fn Plan.applied_to(self, store: Store) -> Store {
   spec layer = @scope.layer()
   claim result.differs_only_at(store, counter)
   claim if @permanent() is some(change) { result.follows(store, counter, change) }
+  claim if @closure() is some(change) { result.extends(store, counter, [change]) }
 
   claim every day: Day {
     (before, after) = (store.schedule_of(counter), result.schedule_of(counter))
-    if not is_about(@scope, @weekdays, day) {
+    if not is_about(@scope, @weekdays, day) or before.is_closed_inside(@scope, day) {
       after.agrees_with(before, day)
     } else if layer != :weekly {
       after.takes(adjusted(store, counter, day, @adjustment, layer), before, layer, day)
@@ -131,14 +144,17 @@ pub proof fn other_days_stay(store: Store, plan: Plan, counter: Text?, day: Day)
 }
 
 // On each of its days, a dated plan sets the times that it names and keeps the other. It leaves a
-// day alone if it makes no sense there, or if it's a range and the day has hours of its own.
+// day alone if it makes no sense there, or if it's a range and the day has hours of its own or is
+// closed by a shorter range inside it.
 pub proof fn a_dated_plan_sets_its_days(store: Store, plan: Plan, day: Day, end: End) {
   require store.has(plan.place.counter) and plan.scope is not :onward(_)
   require is_about(plan.scope, plan.weekdays, day)
 
   spec counter = plan.place.counter
   spec wanted = plan.adjustment
-  spec is_outranked = plan.scope is :range(_) and store.schedule_of(counter).layer_on(day) == :day
+  spec own = store.schedule_of(counter)
+  spec is_outranked =
+    plan.scope is :range(_) and (own.layer_on(day) == :day or own.is_closed_inside(plan.scope, day))
   spec under = store.own_hours(counter, day, top: plan.scope.layer())
   claim if plan.applied_to(store) returns changed {
     if is_outranked or wanted.applied_to(under) is none {

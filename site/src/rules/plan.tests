@@ -18,6 +18,42 @@ test "a range changes only its weekdays, and only the time that it names" {
   expect changed.shown(none, on("2027-01-29")) == open(8, 21)
 }
 
+fn for_march(
+  first: Int,
+  last: Int,
+  adjustment: Adjustment,
+  weekdays: [Weekday] = Weekday.all,
+) -> Plan {
+  scope = range("2027-03-{first.zero_pad(2)}", "2027-03-{last.zero_pad(2)}")
+  Plan { place: mill, scope, weekdays, adjustment }
+}
+
+// The dates in March that are closed once these have been applied.
+fn closed_after(plans: [Plan]) -> List<Int> {
+  var store = mill_store()
+  for plan in plans { store = plan.applied_to(store) }
+  List
+    .filled_by(31, at => at + 1)
+    .filter(date => store.shown(none, on("2027-02-28") + date) == :closed)
+}
+
+test "a closure is judged by the dates that it was given, and not by its first and last closed days" {
+  sundays = for_march(1, 30, :closed, weekdays: [:sunday])
+  expect closed_after([sundays, for_march(1, 30, open_for(8, 20))]) == []
+  expect closed_after([sundays, for_march(2, 31, open_for(8, 20))]) == []
+  expect closed_after([sundays, for_march(1, 31, open_for(8, 20))]) == [7, 14, 21, 28]
+}
+
+test "a closure still stands once a longer one has been laid over it, and the longer one doesn't" {
+  (short, long) = (for_march(10, 12, :closed), for_march(8, 17, :closed))
+  expect closed_after([short, long, for_march(1, 14, open_for(8, 20))]) == [10, 11, 12, 15, 16, 17]
+}
+
+test "a closure doesn't come back on the days that another range has reopened" {
+  (closure, reopening) = (for_march(10, 12, :closed), for_march(12, 14, open_for(10, 16)))
+  expect closed_after([closure, reopening, for_march(1, 31, open_for(8, 20))]) == [10, 11]
+}
+
 test "a new weekly schedule doesn't take its opening time from a holiday in its first week" {
   var store = mill_store()
   store.add(none, change(:once(on("2027-01-04")), open(12, 16)))

@@ -43,6 +43,12 @@ pub fn Scope.has(self, day: Day) -> Bool {
   }
 }
 
+// Whether both are ranges, and this one is shorter and lies wholly within the other's dates.
+fn Scope.is_inside(self, other: Scope) -> Bool {
+  (:range(inner), :range(outer)) = (self, other) else return false
+  outer.first <= inner.first and inner.last <= outer.last and inner != outer
+}
+
 // A schedule that goes on for good is known by its first week.
 pub fn Scope.days(self) -> List<Day> { days_through(@first(), @last() else (@first() + 6)) }
 
@@ -137,6 +143,27 @@ pub fn Schedule.hours_on(self, day: Day, top: Layer = :day, store_hours: Hours =
 pub fn Schedule.layer_on(self, day: Day) -> Layer {
   at = @ruling(day, :day) else return :weekly
   @exceptions[at].scope.layer()
+}
+
+// Whether a day is closed by a shorter range that lies wholly within these dates. A newer closure of
+// that day doesn't take its place, but a range that reopens the day does.
+pub fn Schedule.is_closed_inside(self, dates: Scope, day: Day) -> Bool {
+  claim result == any at in 0..@exceptions.size {
+    @exceptions[at].scope.is_inside(dates)
+      and @exceptions[at].hours_on(day) == :closed
+      and every later in at..@exceptions.size { not @exceptions[later].opens_for_season(day) }
+  }
+
+  for change in reverse @exceptions {
+    if change.opens_for_season(day) { return false }
+    if change.scope.is_inside(dates) and change.hours_on(day) == :closed { return true }
+  }
+
+  false
+}
+
+fn Change.opens_for_season(self, day: Day) -> Bool {
+  @scope is :range(_) and @hours_on(day) is some(:open(_))
 }
 
 // A dated exception always outranks the weekly schedule, whichever of them was made first.
