@@ -86,6 +86,32 @@ test "a report of a month's early closing isn't held open by the days that the s
   expect statuses(desk) == [:explained(id)]
 }
 
+test "a closure doesn't hold open a report of a longer range, at the store or its counter" {
+  (place, scope) = (each(mill, pharmacy), range("2027-03-01", "2027-03-31"))
+  march = Plan { place, scope, weekdays: Weekday.all, adjustment: open_for(10, 16) }
+  told = Report {
+    ..report(place, "2027-01-05", :hours(march.adjustment)),
+    scope,
+    weekdays: Weekday.all,
+  }
+
+  var desk = desk_with([told])
+  closure = Plan {
+    ..march,
+    place: mill,
+    scope: range("2027-03-10", "2027-03-12"),
+    adjustment: :closed,
+  }
+
+  _ = desk.publish(closure, none, today)
+  id = desk.publish(march, none, today)
+  expect statuses(desk) == [:explained(id)]
+
+  // One that runs past the report's dates isn't inside them.
+  overrun = Plan { ..closure, scope: range("2027-03-31", "2027-04-01") }
+  expect desk.store_at(mill) is some(store) and not told.is_met_by(overrun.applied_to(store))
+}
+
 test "a report of several days is closed once each of them has been put right by itself" {
   scope = range("2027-01-05", "2027-01-06")
   var desk = desk_with([

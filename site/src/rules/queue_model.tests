@@ -4,7 +4,7 @@ import ./calendar { Day, days_through }
 import ./desk { Desk, Refusal, Status }
 import ./fixtures { mill, open }
 import ./hours { hour }
-import ./model { Hour, Model, Shop, Sign, Term, Wish, draft_of, expect_hours, today }
+import ./model { Hour, Model, Shop, Sign, Term, Wish, as_ranges, draft_of, expect_hours, today }
 import ./preview { outlook }
 import ./proposal { propose }
 import ./report { Report }
@@ -63,6 +63,17 @@ fn Told.fits(self, hours: Model, day: Day) -> Bool {
     or @wish.sets == :both(opens % 24, closes % 24)
 }
 
+// A report says nothing of a day on which it makes no sense, or that's shut for a closure inside
+// it.
+fn Told.is_silent_on(self, hours: Model, day: Day) -> Bool {
+  sign = hours.shown(@wish.is_counter, day)
+  not @wish.sets.makes_sense(sign)
+    or (sign is none
+      and [false, @wish.is_counter].any(
+        is_counter => hours.has_closure_inside(@about(), is_counter, day)
+      ))
+}
+
 fn Told.is_true(self, hours: Model) -> Bool {
   term = @about().term
   views: List<Model> = if term == :onward {
@@ -72,9 +83,8 @@ fn Told.is_true(self, hours: Model) -> Bool {
   }
 
   views.any(view => {
-    @days().any(day => @fits(view, day)) and @days().all(day => {
-      @fits(view, day) or not @wish.sets.makes_sense(view.shown(@wish.is_counter, day))
-    })
+    @days().any(day => @fits(view, day))
+      and @days().all(day => @fits(view, day) or @is_silent_on(view, day))
   })
 }
 
@@ -218,6 +228,16 @@ test "so are several reports of the same few days" (
   expect_queue_as_modeled(shop, crowded, steps)
 }
 
+test "so are reports of ranges, with closures among them" (
+  shop: Shop,
+  wishes: [Wish; queue_size],
+  picks: [Pick; 6],
+  steps: [Step; 4],
+) {
+  reports = as_ranges(wishes).map(wish => Told { wish, visit: none })
+  expect_queue_as_modeled(shop, reports, picks.map(at => Step.grant(at)) + steps[..])
+}
+
 test "a report is said to be right already just if it's met, and no day that's shown says otherwise" (
   shop: Shop,
   told: Told,
@@ -227,10 +247,9 @@ test "a report is said to be right already just if it's met, and no day that's s
   for wish in [told.about()] + wishes[..] { queue.publish(edit desk, wish, none) }
   (about, under) = (told.about(), queue.hours.up_to(told.about().term))
   is_denied = days_through(today, today + 48).any(day => {
-    sign = queue.hours.shown(about.is_counter, day)
     about.covers(day)
       and not told.fits(queue.hours, day)
-      and (about.sets.makes_sense(sign) or told.fits(under, day))
+      and (not told.is_silent_on(queue.hours, day) or told.fits(under, day))
   })
 
   expect (propose(desk, Map(), told.report()).finding == :already_right)

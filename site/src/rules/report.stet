@@ -67,7 +67,7 @@ pub fn Report.refiled(self, store: Store) -> Report {
 }
 
 // Whether the published hours agree with all of the report. One about a season isn't met by a
-// change to its first day, and nor is it let down by a holiday in the middle. It's met all the same
+// change to its first day, and nor is it let down by a holiday or a closure in the middle. It's met all the same
 // if its days have been put right one at a time.
 pub fn Report.is_met_by(self, store: Store) -> Bool {
   claim result == @is_true(store)
@@ -104,7 +104,8 @@ spec fn is_shown_open(store: Store, counter: Text?, day: Day, minute: Minute) ->
   }
 }
 
-// It's true of one of its days at least, and of each other on which it makes sense.
+// It's true of one of its days at least, and of each other on which it makes sense and that isn't
+// closed by a shorter range inside it.
 spec fn Report.is_true_of(self, store: Store, top: Layer) -> Bool {
   opaque
 
@@ -115,6 +116,7 @@ spec fn Report.is_true_of(self, store: Store, top: Layer) -> Bool {
       if is_listed(@scope, @weekdays, day) {
         hours = store.shown(@place.counter, day, top: top)
         @says.fits(hours) or (@says is :hours(adjustment) and adjustment.applied_to(hours) is none)
+          or (hours is :closed and store.is_closed_inside(@place.counter, @scope, day))
       }
     }
 }
@@ -122,13 +124,15 @@ spec fn Report.is_true_of(self, store: Store, top: Layer) -> Bool {
 fn Report.holds(self, store: Store, top: Layer) -> Bool {
   claim result == @is_true_of(store, top)
 
-  shown = @days().map(day => store.shown(@place.counter, day, top: top))
-  shown.any(hours => @says.fits(hours))
-    and shown.all(hours => @says.fits(hours) or @passes_over(hours))
+  days = @days()
+  days.any(day => @says.fits(store.shown(@place.counter, day, top: top))) and days.all(day => {
+    hours = store.shown(@place.counter, day, top: top)
+    @says.fits(hours) or @passes_over(store, day, hours)
+  })
 }
 
 // Nobody's report is taken as met while the store finder says otherwise on one of its days, unless
-// that's because of an exception that outranks it.
+// that's because of an exception that outranks it, or a closure inside its dates.
 pub proof fn a_contradicted_report_is_not_met(report: Report, store: Store, day: Day) {
   require store.has(report.place.counter) and is_listed(report.scope, report.weekdays, day)
   require Int(store.schedule.layer_on(day)) <= Int(report.scope.layer())
@@ -137,6 +141,7 @@ pub proof fn a_contradicted_report_is_not_met(report: Report, store: Store, day:
   spec shown = store.shown(report.place.counter, day)
 
   require not report.says.fits(shown)
+  require not (shown is :closed and store.is_closed_inside(report.place.counter, report.scope, day))
   require if report.says is :hours(adjustment) { adjustment.applied_to(shown) is not none }
   require if report.says is :open_at(minute) {
     not is_shown_open(store, report.place.counter, day, minute)
@@ -162,13 +167,15 @@ pub fn Report.first_overridden(self, store: Store) -> Day? {
   days_in(:range(Range { first, last }), @weekdays).first_where(day => {
     shown = store.shown(counter, day)
     is_hidden = @says.fits(store.shown(counter, day, top: @scope.layer()))
-    not @says.fits(shown) and (is_hidden or not @passes_over(shown))
+    not @says.fits(shown) and (is_hidden or not @passes_over(store, day, shown))
   })
 }
 
-// "We close at 7 all month" says nothing about the days that the store doesn't open.
-fn Report.passes_over(self, hours: Hours) -> Bool {
-  @says is :hours(adjustment) and adjustment.applied_to(hours) is none
+// "We close at 7 all month" says nothing about the days that the store doesn't open. Nor
+// do a season's hours about a closure inside it.
+fn Report.passes_over(self, store: Store, day: Day, hours: Hours) -> Bool {
+  (@says is :hours(adjustment) and adjustment.applied_to(hours) is none)
+    or (hours is :closed and store.is_closed_inside(@place.counter, @scope, day))
 }
 
 // Whether a change to the store is what makes the report true.

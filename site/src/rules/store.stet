@@ -2,7 +2,7 @@
 import json { Json }
 import ./calendar { Day }
 import ./hours { ClockTime, Hours, Minute, hour, whole_day }
-import ./schedule { Change, Exception, Layer, Permanent, Schedule, weekly_hours_repeat }
+import ./schedule { Change, Exception, Layer, Permanent, Schedule, Scope, weekly_hours_repeat }
 
 // A store, or one of its counters.
 pub data Place { store: Text, counter: Text? = none }
@@ -47,6 +47,11 @@ pub fn Store.shown(self, counter: Text?, day: Day, top: Layer = :day) -> Hours {
   store_hours = @schedule.hours_on(day, top: top)
   if counter is none { return store_hours }
   @schedule_of(counter).hours_on(day, top: top, store_hours: store_hours).within(store_hours)
+}
+
+// Whether a shorter range inside these dates closes a place on a day. A store's closes its counters.
+pub fn Store.is_closed_inside(self, counter: Text?, dates: Scope, day: Day) -> Bool {
+  @schedule.is_closed_inside(dates, day) or @schedule_of(counter).is_closed_inside(dates, day)
 }
 
 // The trading day that's under way at a time on the calendar, or none while the place is shut.
