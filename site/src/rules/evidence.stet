@@ -5,7 +5,7 @@ import ./hours { Hours }
 import ./plan { Plan, adjusted }
 import ./report { Report }
 import ./sales { Takings, Till }
-import ./schedule { Layer }
+import ./schedule { Layer, Scope }
 import ./store { Place, Store }
 
 // What one day says about an adjustment. The weights make a run pay for each day that it would
@@ -44,6 +44,11 @@ pub fn Evidence.has_own_hours(self, day: Day) -> Bool {
   @store.schedule_of(@place.counter).layer_on(day) == :day
 }
 
+// Whether a change with these dates would leave a day alone, because of a closure inside them.
+pub fn Evidence.is_closed_inside(self, dates: Scope, day: Day) -> Bool {
+  @store.schedule_of(@place.counter).is_closed_inside(dates, day)
+}
+
 // Where the sales can't tell, a report of that day counts in their place.
 pub fn Evidence.lean(self, adjustment: Adjustment, day: Day, top: Layer = :day) -> Lean {
   own = adjusted(@store, @place.counter, day, adjustment, top) else return :untouched
@@ -73,6 +78,7 @@ const reach = 26 * 7
 
 // The run through `day` with the best score, and of those the one with the fewest days. If it isn't
 // given `weekdays`, it tries every choice of them. Sales beyond its reach are read up to `until`.
+// It passes over any closure inside the `stated` dates.
 pub fn Evidence.best_run(
   self,
   adjustment: Adjustment,
@@ -80,12 +86,14 @@ pub fn Evidence.best_run(
   weekdays: [Weekday]? = none,
   top: Layer = :day,
   until: Day = last_day,
+  stated: Scope? = none,
 ) -> Run {
   latest = max(day + reach, min(@till.keys().max() else day, until))
 
   // No range or weekly schedule can change a day that has hours of its own.
   leans = days_through(day - reach, latest).map(other => {
-    if other != day and @has_own_hours(other) {
+    is_in_closure = stated is some(dates) and @is_closed_inside(dates, other)
+    if is_in_closure or (other != day and @has_own_hours(other)) {
       Lean.untouched
     } else {
       @lean(adjustment, other, top: top)

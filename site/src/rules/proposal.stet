@@ -78,23 +78,37 @@ fn as_stated(evidence: Evidence, report: Report) -> Proposal? {
   if report.scope is :once(_) { return none }
   if is_outlived(evidence, report, adjustment) { return none }
 
-  run = evidence.best_run(adjustment, report.day(), weekdays: report.weekdays)
-  last = report.scope.last()
-  first = min(run.first, report.scope.first())
-  scope: Scope = if last is some(end) { :range(Range { first, last: end }) } else { :onward(first) }
+  run = stated_run(evidence, report, adjustment)
+  scope = starting_sooner(evidence, report, min(run.first, report.scope.first()))
   plan = Plan { place: report.place, scope, weekdays: report.weekdays, adjustment }
   if not report.is_touched(evidence.store, plan.applied_to(evidence.store)) { return none }
   Proposal { finding: :as_stated, plan, run }
 }
 
+fn stated_run(evidence: Evidence, report: Report, adjustment: Adjustment) -> Run {
+  evidence.best_run(adjustment, report.day(), weekdays: report.weekdays, stated: report.scope)
+}
+
+// A report keeps its own dates if longer ones would take in a closure that it's meant to replace.
+fn starting_sooner(evidence: Evidence, report: Report, first: Day) -> Scope {
+  last = report.scope.last() else return :onward(first)
+  longer = Scope.range(Range { first, last })
+  takes_in_closure = report.days().any(day => {
+    evidence.is_closed_inside(longer, day) and not evidence.is_closed_inside(report.scope, day)
+  })
+
+  if takes_in_closure { report.scope } else { longer }
+}
+
 // A change that began late isn't outlived, once enough days in a row have borne it out.
 fn is_outlived(evidence: Evidence, report: Report, adjustment: Adjustment) -> Bool {
-  run = evidence.best_run(adjustment, report.day(), weekdays: report.weekdays)
+  run = stated_run(evidence, report, adjustment)
   days = evidence.till.keys().sorted().filter(day => {
     day >= run.last
       and report.scope.has(day)
       and report.weekdays.has(weekday_of(day))
       and not evidence.has_own_hours(day)
+      and not evidence.is_closed_inside(report.scope, day)
   })
 
   leans = days.map(day => evidence.lean(adjustment, day))

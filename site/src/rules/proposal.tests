@@ -230,6 +230,38 @@ test "a manager's new schedule that began two weeks late isn't turned down" {
     == (:as_stated, scope)
 }
 
+test "the sales of a closure don't count against a report of a longer range, wherever it falls" (
+  start: Offset,
+  length: Few,
+) {
+  season = Range { first: on("2026-10-01"), last: on("2026-12-14") }
+  first = season.first + start
+  closure = change(:range(Range { first, last: first + length }), :closed)
+  stated = Report {
+    ..report(mill, "2027-01-05", :hours(open_for(7, 19))),
+    scope: :range(season),
+    weekdays: Weekday.all,
+  }
+
+  published = mill_store().with_change(none, closure)
+  proposal = proposed(stated, [change(stated.scope, open(7, 19)), closure], published: published)
+  expect outcome(proposal) == (:as_stated, stated.scope)
+  expect proposal.run?.agreeing.size == 75 - (length + 1)
+}
+
+test "a report that a closure was called off isn't given earlier dates that would leave it standing" {
+  dates = range("2026-12-10", "2026-12-20")
+  stated = Report {
+    ..report(mill, "2027-01-05", :hours(open_for(7, 19))),
+    scope: dates,
+    weekdays: Weekday.all,
+  }
+
+  published = mill_store().with_change(none, change(dates, :closed))
+  truth = [change(range("2026-12-01", "2026-12-20"), open(7, 19))]
+  expect outcome(proposed(stated, truth, published: published)) == (:as_stated, dates)
+}
+
 test "a quiet store's early closing is seen, though its last sale is never near the end" {
   var till = till_of(mill_store())
   for day in on("2026-12-01")..=on("2027-01-08") {
