@@ -9,6 +9,7 @@ import ./listing { tidy }
 import ./plan { Plan }
 import ./preview { outlook }
 import ./schedule { Range, Scope }
+import ./words { dates_text }
 
 pub const today = on("2027-03-01")
 
@@ -171,7 +172,7 @@ pub fn Model.up_to(self, term: Term) -> Model {
 }
 
 // Whether a place has a closure of that day inside the range, which no other range has reopened.
-pub fn Model.has_closure_inside(self, range: Wish, is_counter: Bool, day: Day) -> Bool {
+fn Model.has_closure_inside(self, range: Wish, is_counter: Bool, day: Day) -> Bool {
   var closures = List<Wish>()
   for wish in @applied {
     if wish.is_counter != is_counter or wish.term is not :range(_) or not wish.covers(day) {
@@ -216,6 +217,12 @@ fn Model.own(self, is_counter: Bool, day: Day) -> Sign? {
 
 pub fn Model.shown(self, is_counter: Bool, day: Day) -> Sign? {
   overlap(@own(false, day), @own(is_counter, day))
+}
+
+// Whether a range's place is shown closed because of a closure inside it, its own or its store's.
+pub fn Model.is_shut_inside(self, range: Wish, day: Day) -> Bool {
+  @shown(range.is_counter, day) is none
+    and [false, range.is_counter].any(is_counter => @has_closure_inside(range, is_counter, day))
 }
 
 fn as_hours(sign: Sign?) -> Hours {
@@ -300,6 +307,47 @@ test "a closure stands inside a longer range, and otherwise the newer range wins
   withdrawn: Position,
 ) {
   expect_as_modeled(shop, as_ranges(wishes), withdrawn)
+}
+
+test "no range alters another's hours, or leaves a closure standing, without the editor being told" (
+  shop: Shop,
+  earlier: [Wish; 5],
+  drafted: Wish,
+  length: Offset,
+) {
+  var desk = shop.desk(), model = Model { shop }
+  for wish in as_ranges(earlier[1..]) + [earlier[0]] {
+    if not model.is_altered_by(wish) { continue }
+    _ = desk.publish(wish.plan(), none, today)
+    model.applied.push(wish)
+  }
+
+  wish = Wish { ..drafted, start: drafted.start % 6, term: :range(length) }
+  :ready(preview) = outlook(desk, Map(), draft_of(wish.plan()), none, today) else return
+  (after, is_counter) = (Model { ..model, applied: model.applied + [wish] }, wish.is_counter)
+  days = days_through(today, today + 48).filter(day => wish.covers(day))
+  expect preview.replaces == days.first_where(day => {
+    model.own(is_counter, day) != after.own(is_counter, day)
+      and model.is_set_by_range(is_counter, day)
+  })
+
+  closed = days.filter(day => model.is_shut_inside(wish, day))
+  expect preview.notes.filter_map(note => note.strip_suffix(" closed.")?.cut_last(' ').0)
+    == if closed.is_empty() { [] } else { [dates_text(closed, today)] }
+}
+
+// Whether any range of that place made sense on a day, when it was applied.
+fn Model.is_set_by_range(self, is_counter: Bool, day: Day) -> Bool {
+  for at, wish in @applied {
+    if wish.is_counter != is_counter or wish.term is not :range(_) or not wish.covers(day) {
+      continue
+    }
+
+    then = Model { ..self, applied: @applied[..at] }.up_to(wish.term)
+    if wish.sets.makes_sense(then.own(is_counter, day)) { return true }
+  }
+
+  false
 }
 
 test "no permanent change loses a time, or moves another, without the editor being told" (

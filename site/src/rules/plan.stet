@@ -36,6 +36,13 @@ pub fn days_in(scope: Scope, weekdays: [Weekday]) -> List<Day> {
   days.filter(day => scope is :once(_) or weekdays.has(weekday_of(day)))
 }
 
+// Those of a range's days on which a place is shown closed because of a shorter range inside it.
+pub fn closed_days_in(store: Store, counter: Text?, scope: Scope, weekdays: [Weekday]) -> List<Day> {
+  days_in(scope, weekdays).filter(day => {
+    store.is_closed_inside(counter, scope, day) and store.shown(counter, day) is :closed
+  })
+}
+
 // A place's own hours on a day, once they've been adjusted.
 pub fn adjusted(
   store: Store,

@@ -4,14 +4,15 @@ import ./desk { Desk, Refusal, is_closed_by }
 import ./draft { Draft }
 import ./evidence { Tally, tally }
 import ./hours { End }
-import ./plan { Plan, adjusted, days_in }
+import ./plan { Plan, adjusted, closed_days_in, days_in }
 import ./sales { Till }
 import ./schedule { Permanent, Range, Scope }
 import ./store { Place, Store }
-import ./words { adjustment_text, date_text, day_text, weekdays_text }
+import ./words { adjustment_text, date_text, dates_text, day_text, weekdays_text }
 
 // `closes` has the other reports that it explains, and `notes` whatever might surprise the editor.
-// `takeover` is the first day of the first permanent change that overrides it.
+// `takeover` is the first day of the first permanent change that overrides it, and `replaces` the
+// first on which it alters the hours of another range.
 pub data Preview {
   plan: Plan,
   changed: Store,
@@ -19,6 +20,7 @@ pub data Preview {
   closes: List<Int>,
   notes: List<Text>,
   takeover: Day?,
+  replaces: Day?,
 }
 
 pub type Outlook = ready(Preview) | blocked(Text)
@@ -64,7 +66,18 @@ pub fn outlook(
 
   counts = if tills.get(plan.place) is some(till) { tally(plan, store, till) } else { Tally {} }
   takeover = takeovers(plan, store).first()?.first
-  :ready(Preview { plan, changed, tally: counts, closes, notes, takeover })
+  replaces = first_replaced(plan, store, changed)
+  :ready(Preview { plan, changed, tally: counts, closes, notes, takeover, replaces })
+}
+
+// The first day on which a range alters the hours that another range gives its place.
+fn first_replaced(plan: Plan, store: Store, changed: Store) -> Day? {
+  if plan.scope is not :range(_) { return none }
+  counter = plan.place.counter
+  days_in(plan.scope, plan.weekdays).first_where(day => {
+    store.schedule_of(counter).layer_on(day) == :season
+      and store.own_hours(counter, day) != changed.own_hours(counter, day)
+  })
 }
 
 // Where the plan won't have its way.
@@ -72,10 +85,18 @@ fn limits(plan: Plan, store: Store, today: Day) -> List<Text> {
   (counter, layer) = (plan.place.counter, plan.scope.layer())
   own = store.schedule_of(counter)
   days = days_in(plan.scope, plan.weekdays)
+    .filter(day => not store.is_closed_inside(counter, plan.scope, day))
   var notes = takeovers(plan, store).map(later => {
     what = "{adjustment_text(later.adjustment)} · {weekdays_text(later.weekdays)}"
     "“{what}” overrides this from {date_text(later.first, today)}."
   })
+
+  closed = closed_days_in(store, counter, plan.scope, plan.weekdays)
+  if not closed.is_empty() {
+    notes.push(
+      "{dates_text(closed, today)} {if closed.size == 1 { "stays" } else { "stay" }} closed."
+    )
+  }
 
   outranked =
     days_in(reach_of(plan, store), plan.weekdays).filter(day => Int(own.layer_on(day)) > Int(layer))

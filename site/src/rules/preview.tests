@@ -1,7 +1,9 @@
 import ./adjustment { Adjustment }
 import ./calendar { Weekday, date_of }
 import ./draft { Dates, HoursDraft }
-import ./fixtures { change, closes_at, for_good, mill, mill_store, on, open, opens_at, pharmacy }
+import ./fixtures {
+  change, closes_at, for_good, mill, mill_store, on, open, opens_at, pharmacy, range,
+}
 import ./hours { hour }
 
 const today = on("2027-01-09")
@@ -62,6 +64,19 @@ test "the editor is told when a store takes its counter with it, or holds it bac
     == ["This also changes what's shown for Pharmacy."]
   expect said(Draft { ..early, place: pharmacy, hours: HoursDraft { closes: 23 * hour } })
     == ["The counter is shown open only while the store is."]
+}
+
+test "the editor is told of every day that stays closed, but not of one that's been opened by itself" {
+  store = mill_store()
+    .with_change(none, change(range("2027-01-11", "2027-01-14"), :closed))
+    .with_change(none, change(range("2027-01-20", "2027-01-22"), :closed))
+    .with_change(none, change(:once(on("2027-01-13")), open(10, 20)))
+  closed = "Jan 11 – Jan 12, Jan 14 and Jan 20 – Jan 22 stay closed."
+  expect said(early, store: store) == [closed, "A dated exception outranks this on Wed, Jan 13."]
+  expect said(
+    Draft { ..early, place: pharmacy, hours: HoursDraft { closes: 19 * hour } },
+    store: store,
+  ) == [closed]
 }
 
 fn from(date: Str, adjustment: Adjustment, weekdays: [Weekday] = Weekday.all) -> Permanent {

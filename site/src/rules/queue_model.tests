@@ -66,12 +66,8 @@ fn Told.fits(self, hours: Model, day: Day) -> Bool {
 // A report says nothing of a day on which it makes no sense, or that's shut for a closure inside
 // it.
 fn Told.is_silent_on(self, hours: Model, day: Day) -> Bool {
-  sign = hours.shown(@wish.is_counter, day)
-  not @wish.sets.makes_sense(sign)
-    or (sign is none
-      and [false, @wish.is_counter].any(
-        is_counter => hours.has_closure_inside(@about(), is_counter, day)
-      ))
+  not @wish.sets.makes_sense(hours.shown(@wish.is_counter, day))
+    or hours.is_shut_inside(@about(), day)
 }
 
 fn Told.is_true(self, hours: Model) -> Bool {

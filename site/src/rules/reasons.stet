@@ -2,11 +2,12 @@
 import ./calendar { Day }
 import ./evidence { Run }
 import ./hours { Hours }
+import ./plan { closed_days_in }
 import ./proposal { Proposal, year }
 import ./report { Report }
 import ./sales { Takings }
 import ./store { Store }
-import ./words { date_text, day_text, hours_text, time_text }
+import ./words { date_text, dates_text, day_text, hours_text, time_text }
 
 pub table Verdict | label: Str {
   one_day         | "One day"
@@ -63,7 +64,7 @@ pub fn reason_for(
     :already_right => if report.scope is :once(_) {
       "The store finder shows “{hours_text(shown)}” for {date}, which agrees with the report."
     } else {
-      "The store finder already shows this for all of these days."
+      already_shown_text(report, store, today)
     }
     :overridden(day) => {
       hours = hours_text(store.shown(report.place.counter, day))
@@ -87,6 +88,15 @@ pub fn reason_for(
   }
 
   reason
+}
+
+fn already_shown_text(report: Report, store: Store, today: Day) -> Text {
+  closed = closed_days_in(store, report.place.counter, report.scope, report.weekdays)
+  if closed.is_empty() or report.says.fits(:closed) {
+    return "The store finder already shows this for all of these days."
+  }
+
+  "The store finder already shows this, except that it's closed on {dates_text(closed, today)}."
 }
 
 fn agreeing_text(run: Run?, today: Day) -> Text {

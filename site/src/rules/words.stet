@@ -5,7 +5,7 @@ import ./calendar { Day, Weekday, date_of, weekday_of }
 import ./hours { Hours, hour, latest_night, whole_day }
 import ./plan { Plan }
 import ./report { Report, Statement }
-import ./schedule { Scope }
+import ./schedule { Range, Scope }
 
 pub fn time_text(minute: Int) -> Text {
   clock = minute.floor_mod(whole_day)
@@ -50,6 +50,27 @@ pub fn scope_text(scope: Scope, today: Day) -> Text {
     :range(range) => "{date_text(range.first, today)} – {date_text(range.last, today)}"
     :onward(first) => "From {date_text(first, today)}"
   }
+}
+
+// Such as "Mar 10 – Mar 12 and Mar 21". The days have to be in order.
+pub fn dates_text(days: [Day], today: Day) -> Text {
+  var stretches = List<(Day, Day)>()
+  for day in days {
+    if stretches.last() is some((first, last)) and last + 1 == day {
+      stretches[stretches.size - 1] = (first, day)
+    } else {
+      stretches.push((day, day))
+    }
+  }
+
+  var parts = stretches.map(((first, last)) => if first == last {
+    date_text(first, today)
+  } else {
+    scope_text(:range(Range { first, last }), today)
+  })
+
+  last_part = parts.pop() else return ""
+  if parts.is_empty() { last_part } else { "{parts.join(", ")} and {last_part}" }
 }
 
 // Such as "Mon–Wed, Fri".

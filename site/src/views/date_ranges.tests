@@ -47,6 +47,34 @@ test "a closure stands inside a season, in either order, until it's withdrawn" {
   expect notices(tab) == ["Mar 1 – Mar 31 8 am–8 pm"]
 }
 
+test "the editor is told which days stay closed, before the season is applied" {
+  tab = with_plain_store()
+  apply_closure(tab, "10", "12")
+  draft_hours(tab, each("8 am", "As published"), "8 pm", "01", "31")
+  expect tab.texts(css(".consequences li")) == ["Mar 10 – Mar 12 stay closed."]
+  expect only_text(tab, ".summary").ends_with("8 pm · Every day · Mar 1 – Mar 31")
+}
+
+test "a range that overlaps a closure replaces it, and says from when beside the button" {
+  tab = with_plain_store()
+  apply_closure(tab, "10", "20")
+  draft_hours(tab, "10 am", "4 pm", "18", "31")
+  expect only_text(tab, "footer .summary")
+    == "Corner Shop: Open 10 am–4 pm · Every day · Mar 18 – Mar 31 This replaces another range from Mar 18."
+  tab.click("Apply for these dates")
+  expect notices(tab) == ["Mar 10 – Mar 17 Closed", "Mar 18 – Mar 31 10 am–4 pm"]
+}
+
+test "so does a range with the closure's own dates" {
+  tab = with_plain_store()
+  apply_closure(tab, "10", "20")
+  draft_hours(tab, "10 am", "4 pm", "10", "20")
+  expect only_text(tab, "footer .summary .danger") == "This replaces another range from Mar 10."
+  expect tab.count(css(".consequences li")) == 0
+  tab.click("Apply for these dates")
+  expect notices(tab) == ["Mar 10 – Mar 20 10 am–4 pm"]
+}
+
 fn log_march(tab: BrowserTab) {
   tab.click("Reports")
   tab.click("Log a report")
@@ -70,4 +98,14 @@ test "a season explains a report of it, and leaves the closure inside it" {
   tab.click("Closed (1)")
   expect trays(tab) == ["Waiting (0)", "Closed (1)"]
     and only_text(tab, ".reports .badge") == "Explained"
+}
+
+test "a report of a season that's published needs no change, and the page names its closure" {
+  tab = with_plain_store()
+  apply_closure(tab, "10", "12")
+  apply_march(tab)
+  log_march(tab)
+  expect only_text(tab, ".finding .sign") == "No change"
+  expect only_text(tab, ".reason")
+    == "The store finder already shows this, except that it's closed on Mar 10 – Mar 12."
 }

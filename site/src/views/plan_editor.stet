@@ -84,6 +84,10 @@ pub view Summary(outlook: Outlook) {
           " "
           <small class="danger">"Another change takes over on {date_text(day, now.today)}."</small>
         }
+        if preview.replaces is some(day) {
+          " "
+          <small class="danger">"This replaces another range from {date_text(day, now.today)}."</small>
+        }
         if not preview.closes.is_empty() {
           " "
           <small class="muted">
