@@ -88,3 +88,47 @@ test "work that version 1 saved opens with its weekly hours put right, and its e
   tab.click("Withdraw it")
   expect door(tab, "Mill")[1] == "Wed 7 am–9 pm" and tab.is_visible("1 report waiting")
 }
+
+// Version 2 saved this. Mill was closed for Mar 10 to 12, until 8 am to 8 pm for March replaced
+// that. Then it was closed on Sundays for Apr 1 to 30.
+fn saved_by_version_2() -> Text {
+  every_day = `["monday","tuesday","wednesday","thursday","friday","saturday","sunday"]`
+  [
+    `{"desk":{"stet_version":2,"stores":{"Mill":{"schedule":{"week":[`,
+    saved_week(9, 21),
+    `],"permanent":[],"exceptions":[`,
+    `{"scope":{"range":{"first":20887,"last":20889}},"week":[null,null,"closed","closed","closed",null,null]},`,
+    `{"scope":{"range":{"first":20878,"last":20908}},"week":[`,
+    saved_week(8, 20),
+    `]},{"scope":{"range":{"first":20912,"last":20933}},"week":[null,null,null,null,null,null,"closed"]}]},`,
+    `"counters":{}}},"reports":[],"amendments":[`,
+    `[1,{"plan":{"place":{"store":"Mill"},"scope":{"range":{"first":20887,"last":20889}},"weekdays":`,
+    every_day,
+    `,"adjustment":"closed"},"made":20878}],`,
+    `[2,{"plan":{"place":{"store":"Mill"},"scope":{"range":{"first":20878,"last":20908}},"weekdays":`,
+    every_day,
+    `,"adjustment":{"times":{"opens":480,"closes":1200}}},"made":20878}],`,
+    `[3,{"plan":{"place":{"store":"Mill"},"scope":{"range":{"first":20909,"last":20938}},"weekdays":["sunday"],`,
+    `"adjustment":"closed"},"made":20878}]],"next_id":4},"removed":[]}`,
+  ].join("")
+}
+
+test "work that version 2 saved opens as it was, and its closures go by the dates they were given" {
+  tab = open_tab("/?screen=stores&store=Mill")
+  tab.store(:local, "chain", saved_by_version_2())
+  tab.reload()
+  expect door(tab, "Mill")
+    == ["Every day 9 am–9 pm", "Mar 1 – Mar 31 8 am–8 pm", "Apr 4 – Apr 25 Sun Closed"]
+
+  tab.click("For a date range")
+  tab.type("Opens", "10 am")
+  tab.type("Closes", "4 pm")
+  tab.type("First day", "2027-04-01")
+  tab.type("Last day", "2027-05-01")
+  expect tab.texts(css(".consequences li")) == ["Apr 4, Apr 11, Apr 18 and Apr 25 stay closed."]
+  tab.type("Last day", "2027-04-30")
+  expect tab.texts(css(".summary .danger")) == ["This replaces another range from Apr 4."]
+  tab.click("Apply for these dates")
+  tab.reload()
+  expect door(tab, "Mill")[1..] == ["Mar 1 – Mar 31 8 am–8 pm", "Apr 1 – Apr 30 10 am–4 pm"]
+}

@@ -6,6 +6,7 @@ import ./hours { Hours, after_midnight }
 import ./plan { Plan }
 import ./report { Report }
 import ./store_v1 { StoreV1 }
+import ./store_v2 { with_closure_dates }
 import ./schedule { Layer, Schedule, Scope }
 import ./store { Place, Store }
 
@@ -38,14 +39,34 @@ pub type Desk {
   claim every id, _ in @reports { id < @next_id }
 
 pub Desk is Json {
+  version = 3
+  fn upgrade(take old: DeskV2) -> Desk {
+    var stores = Map<Text, Store>()
+    for name, store in old.stores {
+      stores[name] = with_closure_dates(store, name, old.amendments.values().map(made => made.plan))
+    }
+
+    Desk { stores, reports: old.reports, amendments: old.amendments, next_id: old.next_id }
+  }
+}
+
+type DeskV2 {
+  stores: Map<Text, Store> = Map(),
+  reports: Map<Int, Filed> = Map(),
+  amendments: Map<Int, Amendment> = Map(),
+  next_id: Int = 1,
+}
+  claim every id, _ in @reports { id < @next_id }
+
+pub DeskV2 is Json {
   version = 2
-  fn upgrade(take old: DeskV1) -> Desk {
+  fn upgrade(take old: DeskV1) -> DeskV2 {
     var stores = Map<Text, Store>()
     for name, store in old.stores {
       stores[name] = store.upgraded(name, old.amendments.values().map(made => made.plan))
     }
 
-    Desk { stores, reports: old.reports, amendments: old.amendments, next_id: old.next_id }
+    DeskV2 { stores, reports: old.reports, amendments: old.amendments, next_id: old.next_id }
   }
 }
 

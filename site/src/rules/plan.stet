@@ -37,7 +37,12 @@ pub fn days_in(scope: Scope, weekdays: [Weekday]) -> List<Day> {
 }
 
 // Those of a range's days on which a place is shown closed because of a shorter range inside it.
-pub fn closed_days_in(store: Store, counter: Text?, scope: Scope, weekdays: [Weekday]) -> List<Day> {
+pub fn closed_days_in(
+  store: Store,
+  counter: Text?,
+  scope: Scope,
+  weekdays: [Weekday],
+) -> List<Day> {
   days_in(scope, weekdays).filter(day => {
     store.is_closed_inside(counter, scope, day) and store.shown(counter, day) is :closed
   })

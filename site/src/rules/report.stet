@@ -67,8 +67,8 @@ pub fn Report.refiled(self, store: Store) -> Report {
 }
 
 // Whether the published hours agree with all of the report. One about a season isn't met by a
-// change to its first day, and nor is it let down by a holiday or a closure in the middle. It's met all the same
-// if its days have been put right one at a time.
+// change to its first day, and nor is it let down by a holiday or a closure in the middle. It's met
+// all the same if its days have been put right one at a time.
 pub fn Report.is_met_by(self, store: Store) -> Bool {
   claim result == @is_true(store)
 
@@ -115,7 +115,8 @@ spec fn Report.is_true_of(self, store: Store, top: Layer) -> Bool {
     and every day: Day {
       if is_listed(@scope, @weekdays, day) {
         hours = store.shown(@place.counter, day, top: top)
-        @says.fits(hours) or (@says is :hours(adjustment) and adjustment.applied_to(hours) is none)
+        @says.fits(hours)
+          or (@says is :hours(adjustment) and adjustment.applied_to(hours) is none)
           or (hours is :closed and store.is_closed_inside(@place.counter, @scope, day))
       }
     }

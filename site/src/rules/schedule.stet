@@ -145,8 +145,8 @@ pub fn Schedule.layer_on(self, day: Day) -> Layer {
   @exceptions[at].scope.layer()
 }
 
-// Whether a day is closed by a shorter range that lies wholly within these dates. A newer closure of
-// that day doesn't take its place, but a range that reopens the day does.
+// Whether a day is closed by a shorter range that lies wholly within these dates. A newer closure
+// of that day doesn't take its place, but a range that reopens the day does.
 pub fn Schedule.is_closed_inside(self, dates: Scope, day: Day) -> Bool {
   claim result == any at in 0..@exceptions.size {
     @exceptions[at].scope.is_inside(dates)

@@ -49,7 +49,8 @@ pub fn Store.shown(self, counter: Text?, day: Day, top: Layer = :day) -> Hours {
   @schedule_of(counter).hours_on(day, top: top, store_hours: store_hours).within(store_hours)
 }
 
-// Whether a shorter range inside these dates closes a place on a day. A store's closes its counters.
+// Whether a shorter range inside these dates closes a place on a day. A store's closes its
+// counters.
 pub fn Store.is_closed_inside(self, counter: Text?, dates: Scope, day: Day) -> Bool {
   @schedule.is_closed_inside(dates, day) or @schedule_of(counter).is_closed_inside(dates, day)
 }

@@ -86,7 +86,9 @@ pub view Summary(outlook: Outlook) {
         }
         if preview.replaces is some(day) {
           " "
-          <small class="danger">"This replaces another range from {date_text(day, now.today)}."</small>
+          <small class="danger">
+            "This replaces another range from {date_text(day, now.today)}."
+          </small>
         }
         if not preview.closes.is_empty() {
           " "
