@@ -32,3 +32,14 @@ pub fn with_plain_store() -> BrowserTab {
   tab.click("Edit Corner Shop")
   tab
 }
+
+// Its Pharmacy is published as 10 am to 6 pm.
+pub fn with_plain_pharmacy() -> BrowserTab {
+  tab = with_plain_store()
+  tab.click("Add a counter")
+  tab.type("Name", "Pharmacy")
+  tab.type("Monday opens", "10 am")
+  tab.type("Monday closes", "6 pm")
+  tab.click("Add it")
+  tab
+}
