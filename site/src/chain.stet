@@ -7,7 +7,7 @@ import ./rules/calendar { Day, monday_of }
 import ./rules/desk { Desk }
 import ./rules/hours { Hours }
 import ./rules/plan { Plan }
-import ./rules/receipts { Receipts, whole_days }
+import ./rules/receipts { Receipts, known_sales }
 import ./rules/report { Report }
 import ./rules/sales { Takings, Till }
 import ./rules/store { Place }
@@ -34,15 +34,10 @@ pub live is_unreadable = @slot.is_unreadable or @imported.is_unreadable
 pub live has_imports = not @imported.value.tills.is_empty()
 pub live tills = all_tills(@sample_week, @removed, @imported.value, now.today)
 
-// Where a file and the sample have the same day, the file wins.
 fn all_tills(sample_monday: Day?, gone: [Place], files: Imported, today: Day) -> Map<Place, Till> {
   var all = sample_monday.map(monday => sample.tills(monday, today)) else Map<Place, Till>()
   all.retain((place, _) => not gone.any(other => other.contains(place)))
-  for place, till in files.tills {
-    for day, sold in whole_days(till) { all.get_or_insert(place, Till())[day] = sold }
-  }
-
-  all
+  known_sales(all, files.tills)
 }
 
 fn sample_for(today: Day) -> Saved {

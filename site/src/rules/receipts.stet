@@ -106,9 +106,19 @@ pub fn Receipts.add_to(self, edit tills: Map<Place, Till>) {
   }
 }
 
+// The sales that the page goes by. Where a file and the sample have the same day, the file wins.
+pub fn known_sales(take sample: Map<Place, Till>, files: Map<Place, Till>) -> Map<Place, Till> {
+  var known = sample
+  for place, till in files {
+    for day, sold in whole_days(till) { known.get_or_insert(place, Till())[day] = sold }
+  }
+
+  known
+}
+
 // Files start and stop at midnight, which may be partway through a day's trading. Half a day would
 // look like short hours, so it's left out until a file brings the rest.
-pub fn whole_days(till: Till) -> Till {
+fn whole_days(till: Till) -> Till {
   var whole = Till()
   for day, takings in till {
     is_still_selling = takings is :sold(sales) and whole_day - lull <= sales.last < whole_day

@@ -141,3 +141,67 @@ test "files of any dates, in any order, give a day's whole sales or none of them
     expect takings == if has_day and has_night { some(sold(8, closing)) } else { none }
   }
 }
+
+const quay = Place { store: "Quay" }
+
+const places: List<Place> = [
+  mill,
+  pharmacy,
+  Place { ..mill, counter: "Deli" },
+  quay,
+  Place { ..quay, counter: "Deli" },
+]
+
+// A day's first and last sale, in half hours. Some are cut off by midnight, or all come after it.
+type Half = Int where 0 <= it <= 56
+type Sold = unknown | nothing | between(Half, Half)
+
+// Three days at each of the places.
+fn tills_of(sold: [[Sold; 3]]) -> Map<Place, Till> {
+  var tills = Map<Place, Till>()
+  for at, days in sold {
+    for day, made in days {
+      takings: Takings = match made {
+        :unknown => continue
+        :nothing => :nothing
+        :between(one, other) =>
+          :sold(Sales { first: 30 * min(one, other), last: 30 * max(one, other) })
+      }
+
+      tills.get_or_insert(places[at], Till())[100 + day] = takings
+    }
+  }
+
+  tills
+}
+
+fn times_of(takings: Takings?) -> List<Int> {
+  if takings is some(:sold(sales)) { [sales.first, sales.last] } else { [] }
+}
+
+test "a store's known day runs from the first sale anywhere in it to the last, and no other changes" (
+  made_up: [[Sold; 3]; 5],
+  read: [[Sold; 3]; 5],
+) {
+  (sample, files) = (tills_of(made_up), tills_of(read))
+  own = Map.of(places, place => {
+    var till = sample.get(place) else Till()
+    for day, takings in whole_days(files.get(place) else Till()) { till[day] = takings }
+    (place, till)
+  })
+
+  known = known_sales(sample, files)
+  for place in places {
+    counters = places.filter(other => other != place and other.whole_store() == place)
+    for day in 99..=103 {
+      (found, by_itself) = (known.get(place)?.get(day), own.get(place)?.get(day))
+      expect (found is none) == (by_itself is none)
+      if found is none { continue }
+      times = times_of(by_itself) + counters.flat_map(counter => {
+        times_of(own.get(counter)?.get(day)) + times_of(files.get(counter)?.get(day))
+      })
+
+      expect times_of(found) == [times.min(), times.max()].filter_map(time => time)
+    }
+  }
+}
