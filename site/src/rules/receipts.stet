@@ -108,12 +108,82 @@ pub fn Receipts.add_to(self, edit tills: Map<Place, Till>) {
 
 // The sales that the page goes by. Where a file and the sample have the same day, the file wins.
 pub fn known_sales(take sample: Map<Place, Till>, files: Map<Place, Till>) -> Map<Place, Till> {
-  var known = sample
+  // Where a store's own sales are known, a sale at its counter shows that the store was open.
+  claim counts_for_stores(result, files) and counts_for_stores(result, result)
+
+  var own = sample
   for place, till in files {
-    for day, sold in whole_days(till) { known.get_or_insert(place, Till())[day] = sold }
+    for day, sold in whole_days(till) { own.get_or_insert(place, Till())[day] = sold }
   }
 
-  known
+  // That's so even on a day that the counter has only half of.
+  with_counters(with_counters(own, own), files)
+}
+
+// Adds the counters' sales in `sold` to their stores', on the days that those have.
+fn with_counters(tills: Map<Place, Till>, sold: Map<Place, Till>) -> Map<Place, Till> {
+  claim counts_for_stores(result, sold) and only_widens_stores(result, tills)
+
+  var widened = copy tills
+  for place, till in sold {
+    invariant only_widens_stores(widened, tills)
+    invariant every done, _ in sold { _rest.has(done) or counts_for_store(widened, sold, done) }
+
+    if place.counter is none { continue }
+    edit whole = widened.get(place.whole_store()) else continue
+    add_to_known_days(edit whole, till)
+  }
+
+  widened
+}
+
+fn add_to_known_days(edit whole: Till, part: Till) {
+  claim every day: Day {
+    whole.has(day) == (old whole).has(day)
+      and spans(whole.get(day), (old whole).get(day))
+      and spans(whole.get(day), part.get(day))
+  }
+
+  for day, takings in part {
+    invariant every other: Day {
+      whole.has(other) == (old whole).has(other)
+        and spans(whole.get(other), (old whole).get(other))
+        and (_rest.has(other) or spans(whole.get(other), part.get(other)))
+    }
+
+    if takings is :sold(sales) and whole.has(day) { record(edit whole, day, sales) }
+  }
+}
+
+// Whether every sale in `part` is between the first and the last of `whole`, if that's known.
+spec fn spans(whole: Takings?, part: Takings?) -> Bool {
+  if whole is some(known) and part is some(:sold(some_sales)) {
+    known is :sold(all) and all.first <= some_sales.first and some_sales.last <= all.last
+  }
+}
+
+spec fn sold_on(tills: Map<Place, Till>, place: Place, day: Day) -> Takings? {
+  (try tills.get(place)).get(day)
+}
+
+spec fn counts_for_store(tills: Map<Place, Till>, sold: Map<Place, Till>, place: Place) -> Bool {
+  place.counter is none or every day: Day {
+    spans(sold_on(tills, place.whole_store(), day), sold_on(sold, place, day))
+  }
+}
+
+spec fn counts_for_stores(tills: Map<Place, Till>, sold: Map<Place, Till>) -> Bool {
+  every place: Place { counts_for_store(tills, sold, place) }
+}
+
+// No unknown day becomes known, no sale is lost, and a counter's sales stay its own.
+spec fn only_widens_stores(after: Map<Place, Till>, before: Map<Place, Till>) -> Bool {
+  every place: Place {
+    every day: Day {
+      (now, was) = (sold_on(after, place, day), sold_on(before, place, day))
+      (now is none) == (was is none) and spans(now, was) and (place.counter is none or now == was)
+    }
+  }
 }
 
 // Files start and stop at midnight, which may be partway through a day's trading. Half a day would
