@@ -1,6 +1,7 @@
 import ./fixtures {
-  change, closes_at, mill, mill_store, on, open, open_for, pharmacy, range, workdays,
+  change, closes_at, daily, mill, mill_store, on, open, open_for, pharmacy, range, workdays,
 }
+import ./words { hours_text }
 
 test "a range changes only its weekdays, and only the time that it names" {
   var store = mill_store()
@@ -102,4 +103,31 @@ test "a counter's dated small hours show once its store has a late night, even i
   store = other.applied_to(one.applied_to(mill_store()))
   expect store.open_for("Pharmacy", friday + 1, 90) == friday
   expect store.open_for("Pharmacy", friday, 90) is none
+}
+
+fn for_pharmacy(adjustment: Adjustment) -> Plan {
+  Plan { place: pharmacy, scope: :onward(on("2027-03-01")), weekdays: Weekday.all, adjustment }
+}
+
+fn store_with(store_hours: Hours, counter_hours: Hours) -> Store {
+  var store = Store { schedule: daily(store_hours) }
+  store.counters["Pharmacy"] = daily(counter_hours)
+  store
+}
+
+test "a counter's permanent morning stays at the end of its store's night, and is cut to fit a day" {
+  thursday = on("2027-03-11")
+  var store = for_pharmacy(open_for(7, 9)).applied_to(store_with(open(22, 10), open(22, 0)))
+  store.add(none, change(:once(thursday + 1), open(6, 22)))
+  store.add(none, change(:once(thursday + 2), open(22, 8)))
+  expect [0, 1, 2].map(later => hours_text(store.shown("Pharmacy", thursday + later)))
+    == ["7 am–9 am on the next day", "Closed", "7 am–8 am that night"]
+}
+
+test "small hours that a permanent change has lengthened into the day no longer follow the night" {
+  thursday = on("2027-03-11")
+  store =
+    store_with(open(5, 21), open(5, 7)).with_change(none, change(:once(thursday), open(18, 18)))
+  expect hours_text(store.shown("Pharmacy", thursday)) == "5 am–7 am that night"
+  expect for_pharmacy(closes_at(17)).applied_to(store).shown("Pharmacy", thursday) == :closed
 }

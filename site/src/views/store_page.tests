@@ -1,5 +1,5 @@
 import test_tabs { css, open_tab }
-import ./steps { door, trays }
+import ./steps { door, trays, with_plain_pharmacy }
 
 with test_tabs
 
@@ -43,4 +43,27 @@ test "a change that's made here closes reports too, and withdrawing it brings th
   tab.click("Withdraw Closed all day · Wed, Feb 24")
   tab.click("Withdraw it")
   expect tab.count(css(".history li")) == 1 and tab.is_visible("2 reports waiting")
+}
+
+test "a store's one long night doesn't open its pharmacy on the next day, when that's closed" {
+  tab = with_plain_pharmacy()
+  tab.type("Counter", "Pharmacy")
+  tab.click("Permanently")
+  tab.type("Opens", "9 am")
+  tab.type("Closes", "5 pm")
+  tab.click("Apply permanently")
+  tab.click("Once")
+  tab.type("Day", "2027-03-12")
+  tab.click("Closed all day")
+  tab.click("Apply once")
+
+  tab.type("Counter", "The whole store")
+  tab.type("Day", "2027-03-11")
+  tab.type("Opens", "6 pm")
+  tab.type("Closes", "6 pm")
+  tab.click("Apply once")
+  expect door(tab, "Corner Shop") == [
+    "Every day 9 am–9 pm", "Thu, Mar 11 6 pm–6 pm",
+    "Every day 9 am–5 pm", "Thu, Mar 11 Closed", "Fri, Mar 12 Closed",
+  ]
 }
