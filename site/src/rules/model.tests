@@ -189,14 +189,26 @@ fn Model.has_closure_inside(self, range: Wish, is_counter: Bool, day: Day) -> Bo
   closures.any(closure => closure.is_inside(range))
 }
 
-// A counter's own hours aren't yet cut to fit the store's.
-fn Model.own(self, is_counter: Bool, day: Day) -> Sign? {
-  store = if is_counter { @own(false, day) } else { none }
+// A place's weekly hours, in a store that has these hours.
+fn Model.weekly(self, is_counter: Bool, day: Day, store: Sign?) -> Sign? {
   var sign = followed(@shop.added_with(is_counter), store)
   for wish in @up_to(:onward).applied.sorted_by(wish => wish.start) {
     if wish.is_counter == is_counter and wish.covers(day) and wish.sets.makes_sense(sign) {
       sign = placed(wish.sets.over(sign), store)
     }
+  }
+
+  sign
+}
+
+// A counter's own hours aren't yet cut to fit the store's.
+fn Model.own(self, is_counter: Bool, day: Day) -> Sign? {
+  store = if is_counter { @own(false, day) } else { none }
+
+  // Weekly hours are placed by the store's weekly hours, unless they end by 8 am.
+  var sign = @weekly(is_counter, day, if is_counter { @weekly(false, day, none) } else { none })
+  if sign is some(hours) and (hours.closes <= 8 or (24 <= hours.opens and hours.closes <= 32)) {
+    sign = @weekly(is_counter, day, store)
   }
 
   // An exception keeps the hours that it came to when it was applied.
@@ -285,6 +297,20 @@ test "dated exceptions keep their hours among permanent changes" (
   withdrawn: Position,
 ) {
   expect_as_modeled(shop, wishes, withdrawn)
+}
+
+test "a counter's permanent hours meet any exceptions of its store" (
+  shop: Shop,
+  permanent: [Wish; 3],
+  dated: [(Wish, Hour, Hour); 3],
+  withdrawn: Position,
+) {
+  counters = permanent.map(wish => Wish { ..wish, is_counter: true, term: :onward })
+  stores = dated.map(((wish, opens, closes)) => {
+    Wish { ..wish, is_counter: false, term: :range(wish.start), sets: :both(opens, closes) }
+  })
+
+  expect_as_modeled(shop, counters[..] + stores[..], withdrawn)
 }
 
 // Every other one is a closure, so that they often lie inside one another.

@@ -83,6 +83,18 @@ pub proof fn no_counter_is_open_in_a_closed_store(
   }
 }
 
+// Whatever exceptions its store has, a counter's weekly hours that end after 8 am stay at the end of
+// the day that the store's weekly hours put them, and are only cut to fit.
+pub proof fn daytime_hours_stay_put(store: Store, counter: Text, day: Day, top: Layer) {
+  require store.has(counter) and store.schedule_of(counter).layer_on(day) == :weekly
+
+  spec weekly = store.own_hours(counter, day, top: :weekly)
+
+  require if weekly is :open(span) { span.closes - span.opens / whole_day * whole_day > 8 * hour }
+
+  claim store.shown(counter, day, top: top) == weekly.within(store.shown(none, day, top: top))
+}
+
 // What's shown for a weekday stays the same until a permanent change begins, on one of `starts`.
 pub proof fn weeks_repeat(store: Store, counter: Text?, starts: [Day], day: Day, later: Day) {
   require store.has(counter) and day <= later and (later - day) % 7 == 0
