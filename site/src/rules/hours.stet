@@ -86,6 +86,11 @@ pub fn after_midnight(hours: Hours, store_hours: Hours) -> Hours {
 
 pub fn Hours.are_small(self) -> Bool { self is :open(span) and span.closes <= latest_night }
 
+// Whether they're small hours at either end of the day.
+pub fn Hours.end_by_morning(self) -> Bool {
+  self is :open(span) and span.closes <= latest_night + if span.opens >= whole_day { whole_day } else { 0 }
+}
+
 // A counter's small hours follow its store's night, even if that was published after them. Its
 // daytime hours don't move to the next day just because the store stays open until then.
 pub fn following(hours: Hours, store_hours: Hours) -> Hours {

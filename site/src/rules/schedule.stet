@@ -130,13 +130,27 @@ spec fn is_ruling(changes: [Exception], position: Size?, day: Day, top: Layer) -
   }
 }
 
+fn Schedule.weekly_on(self, day: Day, store_hours: Hours) -> Hours {
+  weekly_hours(@week[week_index(day)], @permanent, day, store_hours)
+}
+
 // With a lower `top`, this gives what the hours would be without the layers above it. A counter
 // needs its `store_hours` for the day, which say at which end of it the small hours are.
 pub fn Schedule.hours_on(self, day: Day, top: Layer = :day, store_hours: Hours = :closed) -> Hours {
-  at = @ruling(day, top)
-    else return weekly_hours(@week[week_index(day)], @permanent, day, store_hours)
+  at = @ruling(day, top) else return @weekly_on(day, store_hours)
   hours = @exceptions[at].hours_on(day) else panic("a change decides only the days that it covers")
   following(hours, store_hours)
+}
+
+// A counter's hours in a store that has this schedule, and `store_hours` for the day. Its weekly
+// hours are placed by the store's weekly hours, unless they end by 8 am and so follow its night.
+pub fn Schedule.hours_inside(self, store: Schedule, store_hours: Hours, day: Day, top: Layer) -> Hours {
+  if @ruling(day, top) is none {
+    weekly = @weekly_on(day, store.weekly_on(day, :closed))
+    if not weekly.end_by_morning() { return weekly }
+  }
+
+  @hours_on(day, top: top, store_hours: store_hours)
 }
 
 // The layer that a day's hours come from.

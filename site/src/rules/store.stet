@@ -32,7 +32,7 @@ pub fn Store.schedule_of(self, counter: Text?) -> read Schedule {
 pub fn Store.own_hours(self, counter: Text?, day: Day, top: Layer = :day) -> Hours {
   store_hours = @schedule.hours_on(day, top: top)
   if counter is none { return store_hours }
-  @schedule_of(counter).hours_on(day, top: top, store_hours: store_hours)
+  @schedule_of(counter).hours_inside(@schedule, store_hours, day, top)
 }
 
 // The hours that the store finder shows.
@@ -46,7 +46,7 @@ pub fn Store.shown(self, counter: Text?, day: Day, top: Layer = :day) -> Hours {
 
   store_hours = @schedule.hours_on(day, top: top)
   if counter is none { return store_hours }
-  @schedule_of(counter).hours_on(day, top: top, store_hours: store_hours).within(store_hours)
+  @schedule_of(counter).hours_inside(@schedule, store_hours, day, top).within(store_hours)
 }
 
 // Whether a shorter range inside these dates closes a place on a day. A store's closes its
