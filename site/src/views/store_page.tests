@@ -1,5 +1,5 @@
 import test_tabs { css, open_tab }
-import ./steps { door, trays, with_plain_pharmacy }
+import ./steps { door, trays, with_plain_pharmacy, with_plain_store }
 
 with test_tabs
 
@@ -66,4 +66,20 @@ test "a store's one long night doesn't open its pharmacy on the next day, when t
     "Every day 9 am–9 pm", "Thu, Mar 11 6 pm–6 pm",
     "Every day 9 am–5 pm", "Thu, Mar 11 Closed", "Fri, Mar 12 Closed",
   ]
+}
+
+const unsaved = "Your changes couldn't be saved on this device."
+
+test "a change isn't said to be published until the browser has kept it" {
+  tab = with_plain_store()
+  tab.set_storage_full(true)
+  tab.type("Closes", "7 pm")
+  tab.type("Day", "2027-03-10")
+  tab.click("Apply once")
+  expect tab.screen().contains(unsaved) and not tab.screen().contains("The change was published")
+
+  tab.set_storage_full(false)
+  tab.type("Closes", "6 pm")
+  tab.click("Apply once")
+  expect tab.screen().contains("The change was published") and not tab.screen().contains(unsaved)
 }
