@@ -88,7 +88,8 @@ pub fn Hours.are_small(self) -> Bool { self is :open(span) and span.closes <= la
 
 // Whether they're small hours at either end of the day.
 pub fn Hours.end_by_morning(self) -> Bool {
-  self is :open(span) and span.closes <= latest_night + if span.opens >= whole_day { whole_day } else { 0 }
+  self is :open(span)
+    and span.closes <= latest_night + if span.opens >= whole_day { whole_day } else { 0 }
 }
 
 // A counter's small hours follow its store's night, even if that was published after them. Its

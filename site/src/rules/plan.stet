@@ -71,6 +71,14 @@ fn Plan.hours_on(self, store: Store, day: Day) -> Hours? {
 // A range that closes its days is kept whole, since its dates say which ranges it stands inside.
 // Returns none for any other plan.
 pub fn Plan.closure(self) -> Change? {
+  claim (result is not none) == (@scope is :range(_) and @adjustment is :closed)
+  claim if result is some(change) {
+    change.scope == @scope and every day: Day {
+      change.hours_on(day)
+        == if is_about(@scope, @weekdays, day) { some(Hours.closed) } else { none }
+    }
+  }
+
   if @scope is not :range(_) or @adjustment is not :closed { return none }
   var week: [Hours?; 7] = [none; 7]
   for weekday in @weekdays { week[Int(weekday)] = Hours.closed }
@@ -123,6 +131,11 @@ pub fn Plan.applied_to(self, store: Store) -> Store {
     } else if layer != :weekly {
       after.takes(adjusted(store, counter, day, @adjustment, layer), before, layer, day)
     }
+  }
+
+  claim every day: Day {
+    is_about(@scope, @weekdays, day)
+      or result.schedule_of(counter).agrees_weekly_with(store.schedule_of(counter), day)
   }
 
   if @permanent() is some(change) { return store.with_permanent(@place.counter, change) }
@@ -200,6 +213,21 @@ pub proof fn a_closure_stands(store: Store, closure: Plan, longer: Plan, day: Da
 
   claim if longer.applied_to(store) returns season and closure.applied_to(season) returns both {
     both.shown(counter, day) is :closed
+  }
+
+  spec before = store.schedule_of(counter)
+  if closure.applied_to(store) returns closed and closure.closure() is some(change) {
+    spec own = closed.schedule_of(counter)
+    prove change.hours_on(day) == :closed and change.scope == closure.scope
+    prove own.exceptions.size == before.exceptions.size + 1
+      and own.exceptions[before.exceptions.size] == change
+    prove own.is_closed_inside(longer.scope, day)
+  }
+
+  if longer.applied_to(store) returns season and closure.applied_to(season) returns both {
+    prove season.schedule_of(counter).layer_on(day) != :day
+    prove both.schedule_of(counter).layer_on(day) == :season
+      and both.schedule_of(counter).gives(:closed, day)
   }
 }
 

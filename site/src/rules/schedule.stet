@@ -144,7 +144,13 @@ pub fn Schedule.hours_on(self, day: Day, top: Layer = :day, store_hours: Hours =
 
 // A counter's hours in a store that has this schedule, and `store_hours` for the day. Its weekly
 // hours are placed by the store's weekly hours, unless they end by 8 am and so follow its night.
-pub fn Schedule.hours_inside(self, store: Schedule, store_hours: Hours, day: Day, top: Layer) -> Hours {
+pub fn Schedule.hours_inside(
+  self,
+  store: Schedule,
+  store_hours: Hours,
+  day: Day,
+  top: Layer,
+) -> Hours {
   if @ruling(day, top) is none {
     weekly = @weekly_on(day, store.weekly_on(day, :closed))
     if not weekly.end_by_morning() { return weekly }
@@ -167,6 +173,9 @@ pub fn Schedule.is_closed_inside(self, dates: Scope, day: Day) -> Bool {
       and @exceptions[at].hours_on(day) == :closed
       and every later in at..@exceptions.size { not @exceptions[later].opens_for_season(day) }
   }
+
+  // So only a one-day change can be showing it open.
+  claim if result and @layer_on(day) != :day { @layer_on(day) == :season and @gives(:closed, day) }
 
   for change in reverse @exceptions {
     if change.opens_for_season(day) { return false }
@@ -284,6 +293,8 @@ pub fn Schedule.add_permanent(edit self, take change: Permanent) {
     if (old self).layer_on(day) != :weekly or not change.covers(day) { @agrees_with(old self, day) }
   }
 
+  claim every day: Day { change.covers(day) or @agrees_weekly_with(old self, day) }
+
   at = @permanent.partition_point(other => other.first <= change.first)
   @permanent.insert(at, change)
   prove every day: Day {
@@ -317,10 +328,17 @@ pub spec fn Schedule.gives(self, hours: Hours, day: Day) -> Bool {
   }
 }
 
-// Whether two schedules give a day the same hours, in any store.
+// Whether two schedules give a day the same hours from the same layer, in any store.
 pub spec fn Schedule.agrees_with(self, other: Schedule, day: Day) -> Bool {
-  every store_hours: Hours {
+  @layer_on(day) == other.layer_on(day) and every store_hours: Hours {
     @hours_on(day, store_hours: store_hours) == other.hours_on(day, store_hours: store_hours)
+  }
+}
+
+// Whether they'd give it the same hours without their exceptions.
+pub spec fn Schedule.agrees_weekly_with(self, other: Schedule, day: Day) -> Bool {
+  every store_hours: Hours {
+    @weekly_on(day, store_hours) == other.weekly_on(day, store_hours)
   }
 }
 

@@ -83,8 +83,8 @@ pub proof fn no_counter_is_open_in_a_closed_store(
   }
 }
 
-// Whatever exceptions its store has, a counter's weekly hours that end after 8 am stay at the end of
-// the day that the store's weekly hours put them, and are only cut to fit.
+// Whatever exceptions its store has, a counter's weekly hours that end after 8 am stay at the end
+// of the day that the store's weekly hours put them, and are only cut to fit.
 pub proof fn daytime_hours_stay_put(store: Store, counter: Text, day: Day, top: Layer) {
   require store.has(counter) and store.schedule_of(counter).layer_on(day) == :weekly
 
@@ -180,7 +180,8 @@ pub fn Store.with_change(self, counter: Text?, change: Exception) -> Store {
 pub fn Store.with_permanent(self, counter: Text?, change: Permanent) -> Store {
   claim result.follows(self, counter, change)
   claim every day: Day {
-    change.covers(day) or result.schedule_of(counter).agrees_with(@schedule_of(counter), day)
+    (before, after) = (@schedule_of(counter), result.schedule_of(counter))
+    change.covers(day) or (after.agrees_with(before, day) and after.agrees_weekly_with(before, day))
   }
 
   var changed = copy self
