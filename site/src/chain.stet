@@ -49,9 +49,11 @@ pub fn takings(place: Place, day: Day) -> Takings? { (try @tills.get(place)).get
 // Returns the report's id.
 pub fn file(report: Report) -> Int { @slot.change(saved => saved.desk.file(report)) }
 
-pub fn publish(plan: Plan, answering: Int?) {
+// Returns false if the browser had no room for it. The page then shows a notice by itself.
+pub fn publish(plan: Plan, answering: Int?) -> Bool {
   today = now.today
   _ = @slot.change(saved => saved.desk.publish(plan, answering, today))
+  not @slot.has_failed
 }
 
 pub fn withdraw(amendment: Int) { @slot.change(saved => saved.desk.withdraw(amendment)) }

@@ -23,7 +23,7 @@ pub view Decision(id: Int, report: Report, store: Store, proposal: Proposal) {
   fn apply() {
     :ready(preview) = @outlook else return
     router.replace("?report={id}")
-    chain.publish(preview.plan, id) catch refusal {
+    _ = chain.publish(preview.plan, id) catch refusal {
       toasts.show(refusal_text(refusal), kind: :error)
     }
   }

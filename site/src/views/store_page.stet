@@ -64,7 +64,7 @@ view ChangeHours(store: Str) {
 
   fn publish() {
     :ready(preview) = @outlook else return
-    chain.publish(preview.plan, none) catch refusal {
+    _ = chain.publish(preview.plan, none) catch refusal {
       return toasts.show(refusal_text(refusal), kind: :error)
     }
 
