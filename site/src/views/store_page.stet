@@ -64,12 +64,12 @@ view ChangeHours(store: Str) {
 
   fn publish() {
     :ready(preview) = @outlook else return
-    _ = chain.publish(preview.plan, none) catch refusal {
+    is_saved = chain.publish(preview.plan, none) catch refusal {
       return toasts.show(refusal_text(refusal), kind: :error)
     }
 
     @draft.hours = HoursDraft {}
-    toasts.show("The change was published.", kind: :success)
+    if is_saved { toasts.show("The change was published.", kind: :success) }
   }
 
   <section class="panel">
