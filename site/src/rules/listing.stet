@@ -87,19 +87,25 @@ pub fn tidy(store: Store, counter: Text?, today: Day) -> Tidy {
 // the week, such as a summer's weekends, reads better as a season.
 fn closure_days(store: Store, counter: Text?, today: Day) -> Set<Day> {
   var found = Set<Day>()
-  for change in store.schedule.exceptions + store.schedule_of(counter).exceptions {
+  own = store.schedule_of(counter)
+  for change in store.schedule.exceptions + own.exceptions {
     :range(range) = change.scope else continue
     if range.last < today or not change.week.has(Hours.closed) { continue }
     closed = change.scope.days().filter(day => change.hours_on(day) == :closed)
-    days = days_through(closed.first() else continue, closed[closed.size - 1])
-    is_by_the_week = days.size > 7 and days.any(day => {
+    dates = days_through(closed.first() else continue, closed[closed.size - 1])
+    is_by_the_week = dates.size > 7 and dates.any(day => {
       change.hours_on(day) is none and store.shown(counter, day, top: :weekly) is :open(_)
     })
 
     if is_by_the_week { continue }
-    for day in days {
-      if store.shown(counter, day, top: :season) is :closed { found.add(day) }
-    }
+    days = dates.filter(day => day >= today and store.shown(counter, day, top: :season) is :closed)
+    is_felt = days.any(day => {
+      store.shown(counter, day, top: :weekly) is :open(_)
+        or own.exceptions.any(season => season.opens_for_season(day))
+    })
+
+    if not is_felt { continue }
+    for day in days { found.add(day) }
   }
 
   found
@@ -118,7 +124,7 @@ fn season_lines(first: Day, wanted: [Hours?], closures: Set<Day>) -> List<Change
     is_closure = closures.has(first + start)
     if end < wanted.size and closures.has(first + end) == is_closure { continue }
     var stretch: List<Hours?> = wanted[start..end]
-    if is_closure and stretch.any(hours => hours is not none) { stretch.fill(Hours.closed) }
+    if is_closure { stretch.fill(Hours.closed) }
     lines.append(runs.as_ranges(first + start, stretch))
     start = end
   }

@@ -72,6 +72,14 @@ test "a closure runs on through a day that's closed every week, whether or not i
   ]) == ["Mar 5 – Mar 16: Closed"]
 }
 
+test "a closure of days that are usually closed is listed only if a season would have opened them" {
+  weekends = change(:onward(today), :closed, weekdays: [:saturday, :sunday])
+  closure = change(range("2027-03-13", "2027-03-14"), :closed)
+  expect notices_with([weekends, closure]) == []
+  expect notices_with([weekends, march, closure])
+    == ["Mar 1 – Mar 12: 8 am–8 pm", "Mar 13 – Mar 14: Closed", "Mar 15 – Mar 31: 8 am–8 pm"]
+}
+
 test "a season of closed weekends is one line" {
   weekends = change(range("2027-03-01", "2027-06-30"), :closed, weekdays: [:saturday, :sunday])
   expect notices_with([weekends]) == ["Mar 6 – Jun 27: Sat–Sun Closed"]

@@ -185,7 +185,7 @@ pub fn Schedule.is_closed_inside(self, dates: Scope, day: Day) -> Bool {
   false
 }
 
-fn Change.opens_for_season(self, day: Day) -> Bool {
+pub fn Change.opens_for_season(self, day: Day) -> Bool {
   @scope is :range(_) and @hours_on(day) is some(:open(_))
 }
 
