@@ -13,27 +13,6 @@ It's written in Stet, whose pages are experimental, and has been tried only in C
 The site works in any folder of a website, and `stet test --scripts` tries it in two. Copies on the
 same website share what's saved in the browser.
 
-## Open questions
-
-The brief doesn't settle these, and each can give a wrong answer today.
-
-1. **Should a date range warn before it replaces another?** "8 am to 8 pm" for February erases a
-   published "Closed, Feb 10 to 12", with no warning. The page could warn, or the shorter could win.
-2. **Should a counter's sales count as its store's?** If only the pharmacy sold anything on a day,
-   the page may propose closing the whole store. They could show that the store was open.
-3. **Can a counter run past midnight in a 24-hour store?** Its "8 am to 2 am" is shown as closing at
-   midnight. Allowing it means that closing the store on Saturday alters the counter's Friday.
-4. **Should a report be closed while an exception hides it?** "Closes at 7 pm from Feb 1" is closed
-   by that permanent change, even if a season shows 8 pm all February. It could stay waiting.
-5. **Should a counter's daytime hours ever move to the next day?** If a permanent change gave it
-   9 am to 5 pm, and its store opens from 6 pm on Thursday to 6 pm on Friday, it's shown open on
-   Friday as part of Thursday, even if its Friday is closed. Keeping them put would stop a permanent
-   "7 am to 9 am" from working in a store that's open overnight.
-6. **Should sales be filed again when the hours change?** Only each day's first and last are kept,
-   by the hours when the file was read. If a store's night moves past 4 am, or it starts or stops
-   opening for 24 hours, its sales have to be forgotten and added again. Keeping every sale would
-   take more room than the browser gives.
-
 ## Using it
 
 It opens on a made-up chain with 15 reports.
@@ -45,6 +24,9 @@ It opens on a made-up chain with 15 reports.
   change hours without a report.
 - **Sales.** Add a CSV file with the columns `store`, `time` and, if needed, `counter`. Start over
   here to use your own stores.
+
+If the browser's storage is full, a notice says that a change couldn't be saved. The change shows in
+that tab until it's reloaded, and is kept only if a later save succeeds.
 
 ## How a report is read
 
@@ -65,9 +47,29 @@ twice as many for it on each side.
 | nothing against dates that the report itself gives, or 3 days for them since | those dates |
 | that the report is wrong | no change |
 
+On a day for which a store's own sales are known, even if there were none, its counters' sales count
+as the store's too, in proposals, the chart and the comparable days. A day that's unknown for the
+store stays unknown, and a store's sales never count as a counter's.
+
 If a counter was shut because its whole store was, the change is proposed for the store. A report
 that's published already, but is overridden on one of its days, needs a look, and the page names
 that day.
+
+## How date ranges combine
+
+A date range leaves alone each day on which its place is closed by a shorter range that lies wholly
+within its dates, and the page names those days before it's applied. So to reopen a closure, withdraw
+it, or give hours for its own dates or for part of them. A closure goes by the dates that it was
+given, even if it's for only some weekdays. It stands under another closure, but not on a day that
+another range has reopened.
+
+Those days don't count against a report of the longer range, and nor do their sales. If the rest of
+the report is published, it needs no change, and the page names the closed days. A store's closure
+counts in this way for its counters too. A counter's range is kept underneath it, and shows if the
+store reopens.
+
+Otherwise the newer range wins. If it will alter hours that another range set at that place, the page
+says so beside the button, with the first day affected.
 
 ## How permanent changes combine
 
@@ -82,7 +84,8 @@ that's about to be applied, the page says so beside the button, with the date.
 
 A dated exception keeps both of the times that it came to when it was applied. Work that an earlier
 release saved opens with its weekly hours worked out in this way, and its exceptions as they were.
-Once it's been saved again, that release can't read it.
+So a closure that a longer range replaced there stays replaced, until an undo at that store applies
+its changes afresh. Once the work has been saved again, that release can't read it.
 
 ## The rules
 
@@ -94,7 +97,11 @@ These are proved, for the code in site/src/rules that works out the hours. Each 
   store. So a one-day change never alters another day.
 - **A dated change sets the times that it names on each of its days, and keeps the other.** It
   leaves a day alone only if it makes no sense there, or if it's a range and that day has a one-day
-  change. When a change makes sense is proved too, and is set out below.
+  change or is closed by a shorter range inside it. When a change makes sense is proved too, and is
+  set out below.
+- **A closure stands inside a longer date range at its place, whichever was applied first,** on each
+  of its days that has no one-day change. Naming those days, and the warning that a range replaces
+  another, are only tested.
 - **A permanent change never sets a time that it doesn't name.** In a place's own weekly hours, a
   time that no change names is the usual week's. One that a change has set stands until a change
   that's taken after it names that same time.
@@ -107,11 +114,16 @@ These are proved, for the code in site/src/rules that works out the hours. Each 
   of the day a counter's small hours come out at, are only tested.
 - **A counter is never shown open while its store is closed.** It's open just when its own hours and
   the store's for the same day both say so.
+- **A store's dated exception never moves a counter's weekly hours that end after 8 am.** It only
+  cuts them to fit the day.
+- **Where a store's own sales are known, a sale at its counter shows that the store was open.** The
+  store's first and last sale that day take it in. That an unknown day stays unknown, that a counter
+  keeps only its own sales, and what's proposed from them, are only tested.
 - **Applying a change closes the other waiting reports at that store that it makes true, and no
   others.** When a report of one day, a range or a new schedule is true is proved too, and is set
   out below. None is taken as true while what's shown contradicts it on a day that it's judged by,
-  unless it makes no sense there or an exception outranks it. Telling the editor of such an
-  exception is only tested.
+  unless it makes no sense there, an exception outranks it or a closure inside its dates has that
+  day. Telling the editor of such an exception is only tested.
 - **Undoing a change reopens the reports that it closed,** and any that another change closed if the
   hours stop agreeing with them. No other report, change or store is touched. The store's hours
   after an undo are only tested.
@@ -121,8 +133,10 @@ These are proved, for the code in site/src/rules that works out the hours. Each 
 - **The tidy hours give the same hours as the full schedule,** on every day from today on. Putting
   them into words is only tested.
 
-One rule is proved of every handler on the page, by Stet's experimental model of pages: **removing a
-place, starting over and forgetting sales all wait for a yes** in a dialog.
+Two rules are proved of every handler on the page, by Stet's experimental model of pages. **Removing
+a place, starting over and forgetting sales all wait for a yes** in a dialog. And **a message of
+success pops up only after a save or a copy that's reported as done.** That a failed save is reported
+is only tested.
 
 The proofs are about calls that finish, and don't rule out a panic, which would undo that click.
 The limits on times and dates, and that a change's counter exists, are checked as the page runs. The
@@ -134,11 +148,12 @@ Besides examples, these are tried on generated stores, which may be open late or
 
 | In site/src/rules | What it checks |
 |-|-|
-| model.tests | The hours and the refusals, against a plain model, before and after an undo. |
+| model.tests | The hours, the refusals and the warnings, against a plain model, before and after an undo. |
 | queue_model.tests | Six reports, against that model, as changes are applied and undone. |
-| read_back.tests | The copied words, the CSV and "Open until", read as a customer would read them. |
+| read_back.tests | The copied words, the CSV and "Open until", read as a customer would read them. A closure has one line. |
 | proposal.tests | Every proposal can be applied. In a daytime store, a hidden season is found exactly, a true report of a day isn't turned down, and no proposal shuts out that day's sales. |
-| receipts.tests | Files of any dates, in any order, give a day's whole sales or none. |
+| receipts.tests | Files of any dates, in any order, give a day's whole sales or none. A store's day runs from the first sale anywhere in it to the last. |
+| store_v2.tests | Saved closures get back the dates that they were given, and nothing else changes. |
 
 The proposals haven't been tried on a real chain's sales.
 
@@ -153,25 +168,27 @@ The proposals haven't been tried on a real chain's sales.
   warns of it first.
 - Where two rules meet, the counter's wins: even a counter's dated exception is cut to fit its
   store's weekly hours. It's cut to the store's hours of the same day, so in a store that's open
-  from midnight to midnight, a counter closes by midnight too.
+  from midnight to midnight, a counter closes by midnight too. Publishing the store as 4 am–4 am
+  gets around that.
 - A counter's hours that would miss its store's by day, but meet them after midnight, are that
-  night's. For a permanent change, and for any hours that end by 8 am, that goes by the store's
-  hours on each day, whichever were published first. Other hours are placed once, when they're
-  entered, and an exception that was that night's when it was applied stays so.
+  night's. For hours that end by 8 am, that goes by the store's hours on each day, whichever were
+  published first. For a permanent change that ends later, it goes by the store's weekly hours, and
+  they're then cut to fit the day. Other hours are placed once, when they're entered, and an
+  exception that was that night's when it was applied stays so.
 - Hours that begin after midnight are written with "that night", or "on the next day" if they end
   after 8 am.
 - In the tidy hours, a closure of several days in a row has its own line, with its own dates, at a
   store and its counters. One that comes round by the week, such as a summer's weekends, is written
   as a season.
-- Of two date ranges, the newer wins.
 - Outside the published hours, a trading day turns over at 4 am. For a store that's open near then,
   it's halfway through the time that it's shut.
 - A visit is true if the place is shown open or shut at that moment, whichever day's hours those
   are, and it's answered for the day that now covers it.
 - A report of one day is true if what's shown agrees with it. So is one of a date range, and also if
-  only one-day changes are in its way. One of a new schedule is judged by its first week, without
-  the exceptions. Days on which a report makes no sense don't count against it, but it has to be
-  true of at least one.
+  only one-day changes or closures inside it are in its way. Days on which a report makes no sense
+  don't count against it, but it has to be true of at least one.
+- A report of a new schedule is judged by its first week, without the exceptions. So a permanent
+  change closes the report that it explains, even while an exception hides it.
 - A change is refused if it would never be seen, even without the exceptions that outrank it.
 - A change has to alter a day that its report is about, but needn't agree with the report.
 - Undoing a change applies the store's other changes afresh, and a dated exception then takes the
@@ -180,10 +197,14 @@ The proposals haven't been tried on a real chain's sales.
   are chosen by the quarter hour, and dates within five years.
 - Every store is taken to be in this device's time zone.
 - In a file of sales, a gap of up to 14 days counts as closed, and a longer one as unknown. Today's
-  sales are left out, and a counter's aren't counted as its store's.
+  sales are left out.
+- Sales aren't filed again when the hours change, since only each day's first and last are kept. If
+  a store's night moves past 4 am, or it starts or stops opening for 24 hours, forget its sales and
+  add them again.
 - A file is taken to run from midnight to midnight. A day that it cuts in two is unknown until
   another file brings the rest. That's one with only sales after midnight, or a last one that was
-  still selling at 11:30 pm. A file that stops at any other time looks like an early closing.
+  still selling at 11:30 pm. A file that stops partway through a day at any other time looks like
+  an early closing. A counter's half day still counts toward its store's.
 
 ## The code
 
