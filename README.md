@@ -58,18 +58,18 @@ that day.
 ## How date ranges combine
 
 A date range leaves alone each day on which its place is closed by a shorter range that lies wholly
-within its dates, and the page names those days before it's applied. So to reopen a closure, withdraw
-it, or give hours for its own dates or for part of them. A closure goes by the dates that it was
-given, even if it's for only some weekdays. It stands under another closure, but not on a day that
-another range has reopened.
+within its dates, and the page names those days before it's applied. So to reopen a closure,
+withdraw it, or give hours for its own dates or for part of them. A closure goes by the dates that
+it was given, even if it's for only some weekdays. It stands under another closure, but not on a day
+that another range has reopened.
 
 Those days don't count against a report of the longer range, and nor do their sales. If the rest of
 the report is published, it needs no change, and the page names the closed days. A store's closure
 counts in this way for its counters too. A counter's range is kept underneath it, and shows if the
 store reopens.
 
-Otherwise the newer range wins. If it will alter hours that another range set at that place, the page
-says so beside the button, with the first day affected.
+Otherwise the newer range wins. If it will alter hours that another range set at that place, the
+page says so beside the button, with the first day affected.
 
 ## How permanent changes combine
 
@@ -135,8 +135,8 @@ These are proved, for the code in site/src/rules that works out the hours. Each 
 
 Two rules are proved of every handler on the page, by Stet's experimental model of pages. **Removing
 a place, starting over and forgetting sales all wait for a yes** in a dialog. And **a message of
-success pops up only after a save or a copy that's reported as done.** That a failed save is reported
-is only tested.
+success pops up only after a save or a copy that's reported as done.** That a failed save is
+reported is only tested.
 
 The proofs are about calls that finish, and don't rule out a panic, which would undo that click.
 The limits on times and dates, and that a change's counter exists, are checked as the page runs. The

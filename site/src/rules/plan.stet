@@ -215,13 +215,8 @@ pub proof fn a_closure_stands(store: Store, closure: Plan, longer: Plan, day: Da
     both.shown(counter, day) is :closed
   }
 
-  spec before = store.schedule_of(counter)
-  if closure.applied_to(store) returns closed and closure.closure() is some(change) {
-    spec own = closed.schedule_of(counter)
-    prove change.hours_on(day) == :closed and change.scope == closure.scope
-    prove own.exceptions.size == before.exceptions.size + 1
-      and own.exceptions[before.exceptions.size] == change
-    prove own.is_closed_inside(longer.scope, day)
+  if closure.applied_to(store) returns closed and closure.closure() is not none {
+    prove closed.schedule_of(counter).is_closed_inside(longer.scope, day)
   }
 
   if longer.applied_to(store) returns season and closure.applied_to(season) returns both {
