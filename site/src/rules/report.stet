@@ -172,8 +172,8 @@ pub fn Report.first_overridden(self, store: Store) -> Day? {
   })
 }
 
-// "We close at 7 all month" says nothing about the days that the store doesn't open. Nor
-// do a season's hours about a closure inside it.
+// "We close at 7 all month" says nothing about the days that the store doesn't open. Nor do a
+// season's hours say anything about a closure inside it.
 fn Report.passes_over(self, store: Store, day: Day, hours: Hours) -> Bool {
   (@says is :hours(adjustment) and adjustment.applied_to(hours) is none)
     or (hours is :closed and store.is_closed_inside(@place.counter, @scope, day))
