@@ -1,4 +1,5 @@
 import ./fixtures { change, daily, for_good, mill_store, on, open, range }
+import ./hours { after_midnight }
 
 const saturday = on("2027-01-09")
 
@@ -33,6 +34,7 @@ test "a counter's hours that fall on the next day aren't written as if the store
   store = mill_store()
     .with_permanent("Pharmacy", for_good(saturday, open(9, 17)))
     .with_change(none, change(:once(saturday + 5), open(18, 18)))
+    .with_change("Pharmacy", change(:once(saturday + 5), after_midnight(open(9, 17), open(18, 18))))
   expect as_text(Map.of([store], only => (Text("Mill"), only)), saturday).lines() == [
     "Mill",
     "Every day 8 am–9 pm",
