@@ -21,12 +21,67 @@ It opens on a made-up chain with 15 reports.
   for a date range or permanently, with any edits, or reject it. Other reports that it explains are
   closed. A decision can be undone.
 - **Stores.** Every store's tidy hours, to read, copy or download. Add stores and counters here, or
-  change hours without a report.
+  change hours without a report. Load a whole chain's hours from a spreadsheet, or download them for
+  editing.
 - **Sales.** Add a CSV file with the columns `store`, `time` and, if needed, `counter`. Start over
   here to use your own stores.
 
 If the browser's storage is full, a notice says that a change couldn't be saved. The change shows in
-that tab until it's reloaded, and is kept only if a later save succeeds.
+that tab until it's reloaded, and is kept only if a later save succeeds. A file of hours that there's
+no room for isn't loaded at all, even in that tab.
+
+## Hours from a spreadsheet
+
+"Load hours" takes a CSV file with these eight columns, in any order. Any others are ignored, and so
+are blank rows. Names match as they do for sales.
+
+    store,counter,kind,days,first,last,opens,closes
+    Elm,,usual,Mon-Sat,,,9:00,21:00
+    Elm,Pharmacy,usual,Mon Wed Fri,,,9 am,6 pm
+    *,,once,,3/28/2027,,closed,
+    *,Pharmacy,range,,2027-07-01,2027-08-31,,17:00
+    Elm,,permanent,Sun,2027-09-05,,10:00,16:00
+
+- `kind` is `usual`, `once`, `range` or `permanent`. Only `range` has a last day, and `usual` has no
+  dates.
+- `days` is blank for every day, and always for `once`. A stretch such as `Fri-Mon` goes on through
+  the weekend.
+- A date has all four digits of its year, and is month first if it has slashes. A time is on the
+  quarter hour, and has its minutes, or am or pm. Midnight is 0:00 or 12 am. Hours may run past it.
+- `closed` under opens closes all day, and leaves closes blank. In a change, a blank time is "As
+  published".
+- `usual` rows are taken first, and add a place, which is closed on the days that they don't name. A
+  place that's there already is skipped if its usual week is the same, and is a mistake otherwise.
+- In a change, the store `*` is every store, including the file's new ones. With a counter, it's
+  that counter wherever there's one. It's a mistake if that's nowhere. A store whose name really is
+  `*` is written `'*`.
+
+A mistake stops the whole file, and the first 20 lines that have one are each given a reason.
+Otherwise there's a preview. It has the counts, the reports that will close, and an entry for each
+line of changes, with the warnings that it would get by hand after the lines above it.
+
+Changes are applied in the order of their rows, and each place gets an ordinary published change.
+They differ from those made by hand in three ways:
+
+- One that alters nothing yet is still kept.
+- One that its place had before this load is skipped. That's a change of the same kind, dates and
+  times, on the same days. The preview says where something newer overrides it. One that has been
+  withdrawn is published again, and so is one that a file gives twice.
+- Reports are judged once the whole file is in. A waiting one that's then true, and wasn't before,
+  is closed as explained by the last row that made it true.
+
+A load is listed under Stores for as long as any of its changes is published. Withdrawing it takes
+those away at once, so its reports are judged only by the hours before and after. Its places stay.
+
+"Download for editing" has every usual week, and every published change in the order that they were
+applied. Loading it into a page with no stores gives every place the same hours on every day.
+
+- So that an old change can't stop that, a page with no stores takes dates that are over five years
+  ago, back to the start of 2022, and the preview warns of them. Elsewhere such a date is a mistake,
+  unless its change is skipped.
+- Work that an earlier release saved may come back differently, since a load applies its changes
+  afresh under today's rules, as an undo does. A closure that a longer range replaced there is
+  closed again, and an exception may take another time where it named only one.
 
 ## How a report is read
 
@@ -189,7 +244,8 @@ The proposals haven't been tried on a real chain's sales.
   don't count against it, but it has to be true of at least one.
 - A report of a new schedule is judged by its first week, without the exceptions. So a permanent
   change closes the report that it explains, even while an exception hides it.
-- A change is refused if it would never be seen, even without the exceptions that outrank it.
+- A change that's made by hand is refused if it would never be seen, even without the exceptions
+  that outrank it.
 - A change has to alter a day that its report is about, but needn't agree with the report.
 - Undoing a change applies the store's other changes afresh, and a dated exception then takes the
   time that it didn't name from the changes applied before it.
