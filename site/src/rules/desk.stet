@@ -10,6 +10,7 @@ import ./store_v2 { with_closure_dates }
 import ./schedule { Layer, Schedule, Scope }
 import ./store { Place, Store }
 
+part desk_loads
 part proofs/desk
 
 // A report that was `applied` or `explained` has the id of the amendment that closed it.
@@ -17,8 +18,11 @@ pub type Status = waiting | applied(Int) | explained(Int) | rejected(Text)
 
 pub data Filed { report: Report, status: Status = :waiting }
 
-// A plan that an editor has published.
-pub data Amendment { plan: Plan, made: Day }
+// One loading of a file of hours. It has the id of the first amendment that it made.
+pub data Load { id: Int, file: Text }
+
+// A plan that an editor has published, by hand or as part of a `load`.
+pub data Amendment { plan: Plan, made: Day, load: Load? = none }
 
 pub type Refusal =
   | gone

@@ -248,3 +248,44 @@ test "a new counter's small hours go by its store's hours now, and not by those 
   desk.add_place(pharmacy, [open(1, 2); 7])
   expect desk.store_at(mill)?.open_for("Pharmacy", today, 90) == open_for_day
 }
+
+fn tuesday_until(closes: Int) -> Plan { Plan { ..early_tuesday, adjustment: closes_at(closes) } }
+
+test "a load keeps a change that alters nothing, and one that it has twice" {
+  var desk = desk_with([])
+  plans = [tuesday_until(21), tuesday_until(19), tuesday_until(20), tuesday_until(19)]
+  desk.publish_all(plans, "hours.csv", today)
+  expect desk.amendments.values().map(made => made.plan) == plans
+  expect desk.store_at(mill)?.shown(none, on("2027-01-05")) == open(8, 19)
+}
+
+test "a load skips a change that its place had, however its weekdays were given" {
+  var desk = desk_with([])
+  midweek = Plan {
+    place: mill,
+    scope: range("2027-01-12", "2027-01-14"),
+    weekdays: Weekday.all,
+    adjustment: :closed,
+  }
+
+  _ = desk.publish(Plan { ..early_tuesday, weekdays: [:tuesday] }, none, today)
+  _ = desk.publish(midweek, none, today)
+  fresh = [Plan { ..midweek, weekdays: [:tuesday] }, Plan { ..midweek, place: pharmacy }]
+  known = [early_tuesday, Plan { ..midweek, weekdays: workdays.reversed() }]
+  desk.publish_all(known[..] + fresh[..], "hours.csv", today)
+  expect desk.amendments.values()[2..].map(made => made.plan) == fresh
+}
+
+test "a load closes what's true at its end, by the last change that made it true" {
+  var desk = desk_with([
+    report(mill, "2027-01-05", :shut_at(20 * hour)),
+    report(mill, "2027-01-05", :shut_at(18 * hour)),
+    // This one is true before and after, though not all the way through.
+    report(mill, "2027-01-05", :open_at(17 * hour)),
+    report(mill, "2027-01-05", :shut_at(20 * hour)),
+  ])
+  desk.reject(4, "No")
+  desk.publish_all([17, 22, 20, 19].map(tuesday_until), "hours.csv", today)
+  expect statuses(desk)
+    == [:explained(desk.amendments.keys()[2]), :waiting, :waiting, :rejected("No")]
+}

@@ -1,7 +1,7 @@
 // A change as an editor thinks of it, such as "weekdays close at 7 pm, until March 5".
 import json { Json }
 import ./adjustment { Adjustment }
-import ./calendar { Day, Weekday, week_index, weekday_of }
+import ./calendar { Day, Weekday, next_on, week_index, weekday_of }
 import ./hours { End, Hours, after_midnight }
 import ./runs
 import ./schedule { Change, Layer, Permanent, Scope, either_order, new_exceptions_decide }
@@ -10,6 +10,17 @@ import ./store { Place, Store }
 // A one-day plan takes no notice of `weekdays`.
 pub data Plan { place: Place, scope: Scope, weekdays: List<Weekday> = [], adjustment: Adjustment }
 pub Plan is Json
+
+// The plan with just the weekdays that matter, in order. Two plans are the same change if they're
+// equal like this.
+pub fn Plan.plain(self) -> Plan {
+  if @scope is :once(_) { return Plan { ..self, weekdays: [] } }
+  weekdays = Weekday.all.filter(weekday => {
+    @weekdays.has(weekday) and @scope.has(next_on(weekday, @scope.first()))
+  })
+
+  Plan { ..self, weekdays }
+}
 
 // Whether a change or a report with these dates and weekdays is about a day.
 pub spec fn is_about(scope: Scope, weekdays: [Weekday], day: Day) -> Bool {
