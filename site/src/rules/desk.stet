@@ -341,35 +341,35 @@ pub fn Desk.withdraw(edit self, amendment: Int) {
       }
   }
 
-  name = copy (@amendments.get(amendment) else return).plan.place.store
-  before = copy @stores.get(name) else return
-  @amendments.retain((id, _) => id != amendment)
-  var after = before.without_changes()
-  for _, kept in @amendments {
-    invariant every counter: Text? { after.has(counter) == before.has(counter) }
+  if @amendments.has(amendment) { @withdraw_all(Set.of([amendment])) }
+}
 
-    if kept.plan.place.store == name { after = kept.plan.applied_to(after) }
+// They go at once, so a report is judged only by the hours before and after.
+fn Desk.withdraw_all(edit self, gone: Set<Int>) {
+  var after = Map<Text, Store>()
+  for id, made in @amendments {
+    name = made.plan.place.store
+    if gone.has(id) and not after.has(name) and @stores.get(name) is some(store) {
+      after[name] = store.without_changes()
+    }
+  }
+
+  @amendments.retain((id, _) => not gone.has(id))
+  for _, kept in @amendments {
+    edit store = after.get(kept.plan.place.store) else continue
+    store = kept.plan.applied_to(store)
   }
 
   for _, edit filed in @reports {
-    invariant @reports.keys() == (old @reports).keys()
-    invariant every id, was in old @reports {
-      is_reopened = not _rest.has(id)
-        and was.report.place.store == name
-        and was.is_undone(amendment, before, after)
-      @reports.get(id) is some(now)
-        and now.report == was.report
-        and now.status == if is_reopened { :waiting } else { was.status }
-    }
-
     closer = filed.amendment() else continue
-    if filed.report.place.store != name { continue }
-    is_lost = filed.report.is_met_by(before) and not filed.report.is_met_by(after)
-    if closer == amendment or is_lost { filed.status = :waiting }
+    before = @stores.get(filed.report.place.store) else continue
+    now = after.get(filed.report.place.store) else continue
+    is_lost = filed.report.is_met_by(before) and not filed.report.is_met_by(now)
+    if gone.has(closer) or is_lost { filed.status = :waiting }
   }
 
-  @stores[name] = after
-  proof withdrawing_is_sound(old self, self, amendment)
+  for name, store in after { @stores[name] = store }
+  proof withdrawing_is_sound(old self, self, gone)
 }
 
 // Whether this amendment closed it, or else another did, and the hours have stopped agreeing.

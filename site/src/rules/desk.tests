@@ -289,3 +289,32 @@ test "a load closes what's true at its end, by the last change that made it true
   expect statuses(desk)
     == [:explained(desk.amendments.keys()[2]), :waiting, :waiting, :rejected("No")]
 }
+
+test "a load is withdrawn at once, and leaves other changes and the reports that stay true" {
+  var desk = desk_with([
+    report(mill, "2027-01-05", :shut_at(20 * hour)),
+    report(mill, "2027-01-05", :shut_at(18 * hour)),
+  ])
+  by_hand = desk.publish(early_tuesday, 1, today)
+  before = copy desk
+
+  // Without just the last of these, the first report would be false.
+  quay = Plan { ..tuesday_until(18), place: Place { store: "Quay" } }
+  desk.publish_all([quay, tuesday_until(22), tuesday_until(17)], "hours.csv", today)
+  expect statuses(desk) == [:applied(by_hand), :explained(by_hand + 3)]
+  desk.withdraw_load(desk.loads()[0].load)
+  expect desk == Desk { ..before, next_id: desk.next_id }
+}
+
+test "a load is listed, newest first, for as long as any of its changes is published" {
+  var desk = desk_with([])
+  desk.publish_all([tuesday_until(17), tuesday_until(18)], "hours.csv", today)
+  desk.publish_all([Plan { ..early_tuesday, place: pharmacy }], "hours.csv", today + 1)
+  desk.publish_all([tuesday_until(17)], "again.csv", today + 2)
+  expect desk.loads().map(it => (it.made, it.changes)) == [(today + 1, 1), (today, 2)]
+  desk.withdraw(desk.amendments.keys()[0])
+  desk.remove_place(pharmacy)
+  expect desk.loads().map(it => (it.load.file, it.made, it.changes)) == [("hours.csv", today, 1)]
+  desk.withdraw_load(desk.loads()[0].load)
+  expect desk.loads().is_empty() and desk.amendments.is_empty()
+}

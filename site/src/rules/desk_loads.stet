@@ -54,3 +54,22 @@ fn Desk.add_loaded(edit self, made: Amendment, unmet: Set<Int>) {
   @amendments[@next_id] = made
   @next_id += 1
 }
+
+// A load, and how many of its changes are still published.
+pub data Standing { load: Load, made: Day, changes: Int = 0 }
+
+// The newest comes first.
+pub fn Desk.loads(self) -> List<Standing> {
+  var found = Map<Int, Standing>()
+  for _, amendment in @amendments {
+    load = amendment.load else continue
+    found.get_or_insert(load.id, Standing { load, made: amendment.made }).changes += 1
+  }
+
+  found.values().reversed()
+}
+
+// Its places stay.
+pub fn Desk.withdraw_load(edit self, load: Load) {
+  @withdraw_all(Set.of(@amendments.keys().filter(id => @amendments.get(id)?.load == load)))
+}

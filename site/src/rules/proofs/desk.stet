@@ -20,11 +20,11 @@ proof fn publishing_is_sound(before: Desk, after: Desk, plan: Plan) {
   claim if before.is_sound() { after.is_sound() }
 }
 
-proof fn withdrawing_is_sound(before: Desk, after: Desk, amendment: Int) {
+proof fn withdrawing_is_sound(before: Desk, after: Desk, gone: Set<Int>) {
   require after.next_id == before.next_id
     and every place: Place { after.has(place) == before.has(place) }
   require every id: Int {
-    after.amendments.get(id) == if id == amendment { none } else { before.amendments.get(id) }
+    after.amendments.get(id) == if gone.has(id) { none } else { before.amendments.get(id) }
   }
 
   require every id, filed in after.reports {
@@ -32,11 +32,11 @@ proof fn withdrawing_is_sound(before: Desk, after: Desk, amendment: Int) {
       and filed.report.place == was.report.place
       and (filed.status is :waiting
         or (filed.status == was.status
-          and (was.amendment() != amendment
-            or was.report.place.store != before.store_of(amendment))))
+          and if was.amendment() is some(closer) and gone.has(closer) {
+            was.report.place.store != before.store_of(closer)
+          }))
   }
 
-  require before.store_of(amendment) is not none
   claim if before.is_sound() { after.is_sound() }
 }
 
