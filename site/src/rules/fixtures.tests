@@ -76,3 +76,8 @@ pub fn till_of(truth: Store, counter: Text? = none) -> Till {
   days = days_through(on("2026-01-01"), on("2027-01-08"))
   Map.of(days, day => (day, takings(truth.shown(counter, day))))
 }
+
+// A spreadsheet of hours, whose first row is line 2.
+pub fn sheet_of(rows: [Text]) -> Text {
+  "store,counter,kind,days,first,last,opens,closes\n{rows.join("\n")}\n"
+}
