@@ -81,3 +81,12 @@ pub fn till_of(truth: Store, counter: Text? = none) -> Till {
 pub fn sheet_of(rows: [Text]) -> Text {
   "store,counter,kind,days,first,last,opens,closes\n{rows.join("\n")}\n"
 }
+
+// The usual rows of three stores and two counters.
+pub const elm_oak_and_ash: List<Text> = [
+  "Elm,Pharmacy,usual,Mon-Fri,,,8:00,18:00",
+  "Elm,,usual,Mon-Sat,,,9:00,21:00",
+  "Oak,,usual,,,,6 pm,2:00:00 AM",
+  "Ash,,usual,,,,9 am,9 pm",
+  "Ash,Pharmacy,usual,,,,10:00,18:00",
+]

@@ -7,6 +7,7 @@ import ./calendar { Day, Weekday }
 import ./cells { every_store, parse_date, parse_days, parse_name, parse_store, parse_time }
 import ./draft { Dates, Extent, HoursDraft, Mistake, farthest }
 import ./hours { ClockTime, Hours, hour }
+import ./plan { Plan }
 import ./schedule { Scope }
 import ./store { Place }
 
@@ -32,6 +33,10 @@ pub data ChangeRow {
   scope: Scope,
   weekdays: List<Weekday>,
   adjustment: Adjustment,
+}
+
+pub fn ChangeRow.plan_for(self, place: Place) -> Plan {
+  Plan { place, scope: @scope, weekdays: @weekdays, adjustment: @adjustment }
 }
 
 pub data Sheet {
