@@ -40,6 +40,11 @@ pub fn Wish.plan(self) -> Plan {
   Plan { place: if @is_counter { pharmacy } else { mill }, scope, weekdays, adjustment }
 }
 
+// The form refuses a range that has none of its weekdays, so such a one is given them all.
+pub fn Wish.accepted(self) -> Wish {
+  if @term == :range(0) and not @covers(today + @start) { Wish { ..self, skipped: none } } else { self }
+}
+
 // The plan as an editor would fill it in.
 pub fn draft_of(plan: Plan) -> Draft {
   (first, wanted) = (date_of(plan.scope.first()), plan.adjustment)
