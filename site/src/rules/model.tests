@@ -45,6 +45,31 @@ pub fn Wish.accepted(self) -> Wish {
   if @term == :range(0) and not @covers(today + @start) { Wish { ..self, skipped: none } } else { self }
 }
 
+// The wish as a row of a spreadsheet.
+pub fn Wish.row(self) -> Text {
+  first = date_of(today + @start)
+  days = Weekday.all.filter(weekday => weekday != @skipped).map(weekday => weekday.short).join(" ")
+  when = match @term {
+    :once => "once,,{first},"
+    :range(length) => "range,{days},{first},{date_of(today + @start + length)}"
+    :onward => "permanent,{days},{first.month}/{first.day}/{first.year},"
+  }
+
+  times = match @sets {
+    :closed => "closed,"
+    :opens(opens) => "{opens}:00,"
+    :closes(closes) => ",{closes}:00"
+    :both(opens, closes) => "{opens}:00,{closes}:00"
+  }
+
+  "Mill,{if @is_counter { "Pharmacy" } else { "" }},{when},{times}"
+}
+
+pub fn Wish.is_same_as(self, other: Wish) -> Bool {
+  self == Wish { ..other, skipped: @skipped }
+    and days_through(today, today + 48).all(day => @covers(day) == other.covers(day))
+}
+
 // The plan as an editor would fill it in.
 pub fn draft_of(plan: Plan) -> Draft {
   (first, wanted) = (date_of(plan.scope.first()), plan.adjustment)

@@ -2,8 +2,9 @@
 import json
 import ./calendar { Day, days_through }
 import ./desk { Desk, Refusal, Status }
-import ./fixtures { mill, open }
+import ./fixtures { mill, open, sheet_of }
 import ./hours { hour }
+import ./loading { loaded }
 import ./model { Hour, Model, Shop, Sign, Term, Wish, as_ranges, draft_of, expect_hours, today }
 import ./preview { outlook }
 import ./proposal { propose }
@@ -86,8 +87,14 @@ fn Told.is_true(self, hours: Model) -> Bool {
 
 data Entry { id: Int, told: Told, status: Status = :waiting }
 
-// `amendments` has the id of each change that `hours` has had applied.
-data Queue { hours: Model, amendments: List<Int> = [], entries: List<Entry> = [] }
+// `amendments` has the id of each change that `hours` has had applied, and `loads` has them by
+// load.
+data Queue {
+  hours: Model,
+  amendments: List<Int> = [],
+  entries: List<Entry> = [],
+  loads: List<List<Int>> = [],
+}
 
 fn Queue.objection(self, wish: Wish, answered: Entry?) -> Refusal? {
   if answered is some(entry) and entry.status != :waiting { return :already_decided }
@@ -130,15 +137,44 @@ fn Queue.publish(edit self, edit desk: Desk, wish: Wish, answered: Entry?) {
     == @entries.filter(entry => entry.status == :explained(id)).map(entry => entry.id)
 }
 
-fn Queue.withdraw(edit self, edit desk: Desk, at: Int) {
+fn Queue.load(edit self, edit desk: Desk, wishes: [Wish]) {
+  file = sheet_of(wishes.map(wish => wish.row()))
+  desk = loaded(desk, file, "hours.csv", today)
+  expect loaded(desk, file, "hours.csv", today) == desk
+
+  fresh = wishes.filter(wish => not @hours.applied.any(had => had.is_same_as(wish)))
+  ids: List<Int> = desk.amendments.keys()[@amendments.size..]
+  expect ids.size == fresh.size
+  stages = List.filled_by(fresh.size + 1, count => {
+    Model { ..@hours, applied: @hours.applied + fresh[..count] }
+  })
+
+  for edit entry in @entries {
+    truths = stages.map(stage => entry.told.is_true(stage))
+    if entry.status != :waiting or truths[0] or not truths[fresh.size] { continue }
+    entry.status =
+      :explained(ids[truths.find_last_where(truth => not truth) else panic("the first is false")])
+  }
+
+  @hours.applied.extend(fresh)
+  @amendments.extend(ids)
+  if not ids.is_empty() { @loads.push(ids) }
+}
+
+fn Queue.withdraw(edit self, ids: [Int]) {
   before = copy @hours
-  id = @amendments.remove(at)
-  _ = @hours.applied.remove(at)
-  desk.withdraw(id)
+  for id in ids {
+    at = @amendments.find(id) else panic("it's published")
+    _ = @amendments.remove(at)
+    _ = @hours.applied.remove(at)
+  }
+
+  for edit load in @loads { load.retain(id => not ids.has(id)) }
+  @loads.retain(load => not load.is_empty())
   for edit entry in @entries {
     :applied(closer) | :explained(closer) = entry.status else continue
     is_lost = entry.told.is_true(before) and not entry.told.is_true(@hours)
-    if closer == id or is_lost { entry.status = :waiting }
+    if ids.has(closer) or is_lost { entry.status = :waiting }
   }
 }
 
@@ -155,6 +191,8 @@ type Step =
   | reject(Pick)
   | reopen(Pick)
   | withdraw(Pick)
+  | load([Pick; 3], Wish)
+  | withdraw_load(Pick)
 
 fn Queue.take_step(edit self, edit desk: Desk, step: Step) {
   match step {
@@ -174,7 +212,20 @@ fn Queue.take_step(edit self, edit desk: Desk, step: Step) {
       desk.reopen(@entries[at].id)
       if @entries[at].status is :rejected(_) { @entries[at].status = :waiting }
     }
-    :withdraw(at) => if not @amendments.is_empty() { @withdraw(edit desk, at % @amendments.size) }
+    :withdraw(at) => if not @amendments.is_empty() {
+      id = @amendments[at % @amendments.size]
+      desk.withdraw(id)
+      @withdraw([id])
+    }
+    :load(picks, other) => {
+      var wishes: List<Wish> = picks[..].map(at => @entries[at].told.wish)
+      wishes.insert(2, other)
+      @load(edit desk, wishes.map(wish => wish.accepted()))
+    }
+    :withdraw_load(at) => if not @loads.is_empty() {
+      desk.withdraw_load(copy desk.loads().reversed()[at % @loads.size].load)
+      @withdraw(copy @loads[at % @loads.size])
+    }
   }
 }
 
@@ -200,6 +251,8 @@ fn expect_queue_as_modeled(shop: Shop, reports: [Told], steps: [Step]) {
       == queue.entries.filter(entry => entry.status == :waiting).map(entry => entry.id)
     expect desk.waiting_for(quay.store).size == reports.size
     expect desk.amendments.keys() == queue.amendments
+    expect desk.loads().reversed().map(load => load.changes)
+      == queue.loads.map(ids => Int(ids.size))
   }
 
   expect_hours(desk, queue.hours)
@@ -222,6 +275,17 @@ test "so are several reports of the same few days" (
   crowded =
     reports.map(told => Told { ..told, wish: Wish { ..told.wish, start: told.wish.start % 2 } })
   expect_queue_as_modeled(shop, crowded, steps)
+}
+
+test "so are reports that a file's rows make true and false again" (
+  shop: Shop,
+  reports: [Told; queue_size],
+  files: [([Pick; 3], Wish); 3],
+  steps: [Step; 3],
+) {
+  crowded = reports.map(told => Told { ..told, wish: Wish { ..told.wish, start: 0 } })
+  loads = files[..].map(((picks, wish)) => Step.load(picks, Wish { ..wish, start: 0 }))
+  expect_queue_as_modeled(shop, crowded, steps[..1] + loads + steps[1..] + [Step.withdraw_load(0)])
 }
 
 test "so are reports of ranges, with closures among them" (
