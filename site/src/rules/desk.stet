@@ -194,7 +194,7 @@ pub fn Desk.objection(self, plan: Plan, answering: Int?) -> Refusal? {
 }
 
 // It counts if it's seen at once, or only after the exceptions that hide it have passed.
-fn alters(plan: Plan, store: Store, changed: Store) -> Bool {
+pub fn alters(plan: Plan, store: Store, changed: Store) -> Bool {
   counter = plan.place.counter
   [Layer.day, plan.scope.layer()].any(top => {
     telling_scopes(plan, store).any(scope => {

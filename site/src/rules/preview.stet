@@ -55,9 +55,7 @@ pub fn outlook(
       and is_closed_by(filed, plan, store, changed)
   })
 
-  var notes = limits(plan, store, today)
-    + times_affected(plan, store, changed, today)
-    + counters_affected(plan, store, changed)
+  var notes = notes_on(plan, store, changed, today)
   if answering is some(id)
       and desk.reports.get(id) is some(filed)
       and not filed.report.is_met_by(changed) {
@@ -70,8 +68,18 @@ pub fn outlook(
   :ready(Preview { plan, changed, tally: counts, closes, notes, takeover, replaces })
 }
 
+pub fn notes_on(plan: Plan, store: Store, changed: Store, today: Day) -> List<Text> {
+  limits(plan, store, today)
+    + times_affected(plan, store, changed, today)
+    + counters_affected(plan, store, changed)
+}
+
+pub fn replacing_text(day: Day, today: Day) -> Text {
+  "This replaces another range from {date_text(day, today)}."
+}
+
 // The first day on which a range alters the hours that another range gives its place.
-fn first_replaced(plan: Plan, store: Store, changed: Store) -> Day? {
+pub fn first_replaced(plan: Plan, store: Store, changed: Store) -> Day? {
   if plan.scope is not :range(_) { return none }
   counter = plan.place.counter
   days_in(plan.scope, plan.weekdays).first_where(day => {

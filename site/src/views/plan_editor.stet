@@ -2,7 +2,7 @@
 import ../chain
 import ../now
 import ../rules/draft { Dates, Draft, Extent }
-import ../rules/preview { Outlook, Preview, outlook }
+import ../rules/preview { Outlook, Preview, outlook, replacing_text }
 import ../rules/words { date_text, plan_text, report_text, when_text }
 import ./fields { DateFields, HoursFields }
 
@@ -86,9 +86,7 @@ pub view Summary(outlook: Outlook) {
         }
         if preview.replaces is some(day) {
           " "
-          <small class="danger">
-            "This replaces another range from {date_text(day, now.today)}."
-          </small>
+          <small class="danger">{replacing_text(day, now.today)}</small>
         }
         if not preview.closes.is_empty() {
           " "
