@@ -22,7 +22,7 @@ claim before chain.forget_sales() { dialog.confirm returned true }
 // A message of success is shown only for a change that the browser has kept, or text that it
 // copied.
 claim before toasts.show(_, kind, _) {
-  kind != :success or chain.publish returned true or Clipboard.write returned true
+  kind != :success or chain.publish returned true or chain.load_hours returned true or Clipboard.write returned true
 }
 
 type Screen = reports | stores | sales

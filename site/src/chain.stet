@@ -6,6 +6,7 @@ import ./now
 import ./rules/calendar { Day, monday_of }
 import ./rules/desk { Desk }
 import ./rules/hours { Hours }
+import ./rules/loading { loaded }
 import ./rules/plan { Plan }
 import ./rules/receipts { Receipts, known_sales }
 import ./rules/report { Report }
@@ -57,6 +58,16 @@ pub fn publish(plan: Plan, answering: Int?) -> Bool {
 }
 
 pub fn withdraw(amendment: Int) { @slot.change(saved => saved.desk.withdraw(amendment)) }
+
+// Returns false if the browser had no room for it. A slot goes on showing what it couldn't save, so
+// this one is then put back as it was.
+pub fn load_hours(text: Str, name: Str) -> Bool {
+  today = now.today
+  before = @slot.change(saved => replace(edit saved.desk, loaded(saved.desk, text, name, today)))
+  if not @slot.has_failed { return true }
+  @slot.set(Saved { ..@slot.value, desk: before })
+  false
+}
 
 pub fn reject(id: Int, reason: Str) { @slot.change(saved => saved.desk.reject(id, reason)) }
 

@@ -21,9 +21,7 @@ pub fn door(tab: BrowserTab, store: Str) -> List<Text> {
 
 // Corner Shop is published as 9 am to 9 pm every day.
 pub fn with_plain_store() -> BrowserTab {
-  tab = open_tab("/?screen=sales")
-  tab.click("Start with no stores")
-  tab.click("Erase and start over")
+  tab = with_no_stores()
   tab.click("Add a store")
   tab.type("Name", "Corner Shop")
   tab.type("Monday opens", "9 am")
@@ -42,4 +40,17 @@ pub fn with_plain_pharmacy() -> BrowserTab {
   tab.type("Monday closes", "6 pm")
   tab.click("Add it")
   tab
+}
+
+pub fn with_no_stores() -> BrowserTab {
+  tab = open_tab("/?screen=sales")
+  tab.click("Start with no stores")
+  tab.click("Erase and start over")
+  tab
+}
+
+// Under Stores, this opens a file's preview.
+pub fn choose_hours(tab: BrowserTab, text: Str, name: Str = "hours.csv") {
+  tab.add_file(name, "text/csv", text.bytes)
+  tab.type(css(".spreadsheet input[type=file]"), name)
 }

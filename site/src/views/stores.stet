@@ -8,6 +8,7 @@ import ../rules/calendar { date_of }
 import ../rules/finder
 import ./door { Door }
 import ./new_place { NewPlace }
+import ./spreadsheet { Spreadsheet }
 
 action copy_text() {
   skip if running
@@ -40,6 +41,7 @@ pub view Stores() {
         <Icon name={icons.download}/>"Download CSV"
       </button>
     </header>
+    <Spreadsheet/>
     <div class="doors">
       for name, store in chain.desk.stores {
         <Door name={name} store={store}>

@@ -1,0 +1,163 @@
+import test_tabs { BrowserTab, css, open_tab, role }
+import ../rules/fixtures { elm_oak_and_ash, sheet_of }
+import ./steps { choose_hours, door, only_text, with_no_stores }
+
+with test_tabs
+
+fn load(tab: BrowserTab, rows: [Text], name: Str = "hours.csv") {
+  choose_hours(tab, sheet_of(rows), name: name)
+  tab.click("Load it")
+}
+
+fn with_three_stores() -> BrowserTab {
+  tab = with_no_stores()
+  load(tab, elm_oak_and_ash)
+  tab
+}
+
+// The new stores, counters and changes, each followed by those that are skipped.
+fn counts(tab: BrowserTab) -> Text { tab.texts(css(".stats dd")).join(", ") }
+
+fn doors(tab: BrowserTab) -> List<List<Text>> {
+  ["Elm", "Oak", "Ash"][..].map(name => door(tab, name))
+}
+
+const usual_doors: List<List<Text>> = [
+  ["Mon–Sat 9 am–9 pm", "Sun Closed", "Mon–Fri 9 am–6 pm", "Sat–Sun Closed"],
+  ["Every day 6 pm–2 am"],
+  ["Every day 9 am–9 pm", "Every day 10 am–6 pm"],
+]
+
+const holiday: List<Text> = ["*,,once,,3/28/2027,,closed,"]
+
+test "usual rows add their places once the preview is accepted, and only once" {
+  tab = with_no_stores()
+  choose_hours(tab, sheet_of(elm_oak_and_ash))
+  expect counts(tab) == "3, 0 skipped, 2, 0 skipped, 0, 0 skipped"
+  tab.click("Cancel")
+  expect tab.count(css(".door")) == 0
+
+  load(tab, elm_oak_and_ash)
+  expect tab.is_visible("hours.csv was loaded.")
+  tab.reload()
+  expect doors(tab) == usual_doors
+
+  choose_hours(tab, sheet_of(elm_oak_and_ash))
+  expect counts(tab) == "0, 3 skipped, 0, 2 skipped, 0, 0 skipped"
+  expect tab.is_visible("There's nothing new in this file.") and not tab.is_visible("Load it")
+}
+
+test "the example on the page loads" {
+  tab = with_no_stores()
+  expect only_text(tab, ".spreadsheet pre").starts_with("store,counter,kind,days,first,last,")
+  choose_hours(tab, example)
+  expect counts(tab) == "1, 0 skipped, 1, 0 skipped, 3, 0 skipped"
+}
+
+test "a holiday stands at a store that opens that weekday later, and a reload leaves a later fix" {
+  tab = with_three_stores()
+  choose_hours(tab, sheet_of(holiday))
+  expect counts(tab) == "0, 0 skipped, 0, 0 skipped, 3, 0 skipped"
+  expect only_text(tab, ".what") == "Every store: Closed all day · Sun, Mar 28 3 new, 0 skipped"
+  expect tab.texts(css(".note")) == [
+    "Elm: This wouldn't change what the store finder shows yet, but it's kept.",
+    "Ash: This also changes what's shown for Pharmacy.",
+  ]
+  tab.click("Load it")
+  tab.click("Download CSV")
+  feed = tab.downloads()[0].text().lines()
+  expect feed.count(row => row.ends_with(",2027-03-28,,")) == 5
+  expect feed.has("Oak,,2027-03-27,2027-03-27 18:00,2027-03-28 02:00")
+
+  tab.click("Edit Elm")
+  tab.click("Permanently")
+  for day in ["Monday", "Tuesday", "Wednesday", "Thursday", "Friday", "Saturday"] { tab.click(day) }
+  tab.type("Opens", "10 am")
+  tab.type("Closes", "4 pm")
+  tab.click("Apply permanently")
+  expect door(tab, "Elm")[..3] == ["Mon–Sat 9 am–9 pm", "Sun 10 am–4 pm", "Sun, Mar 28 Closed"]
+
+  tab.visit("/?screen=stores&store=Ash")
+  tab.type("Day", "2027-03-28")
+  tab.type("Opens", "10 am")
+  tab.type("Closes", "4 pm")
+  tab.click("Apply once")
+  tab.click("Stores")
+  choose_hours(tab, sheet_of(holiday))
+  expect counts(tab) == "0, 0 skipped, 0, 0 skipped, 0, 3 skipped"
+  expect only_text(tab, ".note")
+    == "Ash: This is skipped, and something newer overrides it on Sun, Mar 28."
+  tab.click("Cancel")
+  expect door(tab, "Ash")[1] == "Sun, Mar 28 10 am–4 pm"
+}
+
+test "a mistake stops the whole file, and each is given its line and reason" {
+  tab = with_three_stores()
+  choose_hours(tab, sheet_of([
+    "*,,once,,2027-03-28,,closed,",
+    "Pine,,once,,2027-03-05,,closed,",
+    "Ash,,range,,2027-03-12,2027-03-10,closed,",
+    "Ash,,once,,2027-03-05,,9:10,",
+    "Elm,,usual,,,,9:00,21:00",
+  ]))
+  expect tab.texts(css(".problems li")) == [
+    "Line 3 Pine isn't under Stores, and no usual row adds it.",
+    "Line 4 The last day comes before the first.",
+    "Line 5 “9:10” under opens isn't on the quarter hour.",
+    "Line 6 Elm already has a different usual week. To change its hours, use a permanent row.",
+  ]
+  expect not tab.is_visible("Load it")
+  tab.click("Cancel")
+  expect doors(tab) == usual_doors
+}
+
+test "only the first 20 mistakes are named, and a file that isn't text is refused" {
+  tab = with_no_stores()
+  choose_hours(tab, sheet_of(List.filled(21, Text("Pine,,once,,2027-03-05,,closed,"))))
+  expect only_text(tab, ".preview .alert")
+    == "It has 21 mistakes, so nothing can be loaded. These are the first 20."
+  expect tab.count(css(".problems li")) == 20
+  tab.click("Cancel")
+  tab.add_file("old.csv", "text/csv", [0x43, 0x61, 0x66, 0xe9])
+  tab.type(css(".spreadsheet input[type=file]"), "old.csv")
+  expect only_text(tab, ".preview").starts_with("It isn't UTF-8 text.")
+}
+
+test "a browser that's full says so, and even this tab is left as it was" {
+  tab = with_three_stores()
+  tab.set_storage_full(true)
+  load(tab, holiday)
+  expect only_text(tab, ".load [role=alert]")
+    == "This browser has no room for these hours, so nothing was loaded."
+  tab.click("Cancel")
+  expect doors(tab) == usual_doors and tab.count(css(".loads li")) == 0
+  if each(false, true) {
+    // Nor does it get in with the next change that's saved.
+    tab.set_storage_full(false)
+    load(tab, ["Yew,,usual,,,,9:00,17:00"])
+  }
+
+  tab.reload()
+  expect doors(tab) == usual_doors and tab.count(css(".loads li")) == 0
+}
+
+test "a load that there's no room for leaves a change that the tab hadn't been able to save" {
+  tab = with_three_stores()
+  tab.set_storage_full(true)
+  tab.click("Edit Oak")
+  tab.click("Closed all day")
+  tab.click("Apply once")
+  tab.click("Stores")
+  load(tab, holiday)
+  tab.click("Cancel")
+  expect door(tab, "Oak") == ["Every day 6 pm–2 am", "Mon, Mar 1 Closed"]
+}
+
+test "the preview follows another tab, and the load keeps that tab's work" {
+  (tab, other) = (with_three_stores(), open_tab("/?screen=stores"))
+  choose_hours(tab, sheet_of(holiday))
+  load(other, ["Yew,,usual,,,,9:00,17:00", "Oak,,once,,2027-03-28,,closed,"])
+  expect counts(tab) == "0, 0 skipped, 0, 0 skipped, 3, 1 skipped"
+  tab.click("Load it")
+  expect door(other, "Yew") == ["Every day 9 am–5 pm", "Sun, Mar 28 Closed"]
+}
