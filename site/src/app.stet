@@ -18,6 +18,7 @@ const config = site.Config { base: "./" }
 claim before chain.remove_place(_) { dialog.confirm returned true }
 claim before chain.start_over(_) { dialog.confirm returned true }
 claim before chain.forget_sales() { dialog.confirm returned true }
+claim before chain.withdraw_load(_) { dialog.confirm returned true }
 
 // A message of success is shown only for a change that the browser has kept, or text that it
 // copied.

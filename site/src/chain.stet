@@ -4,7 +4,7 @@ import json { Json }
 import storage
 import ./now
 import ./rules/calendar { Day, monday_of }
-import ./rules/desk { Desk }
+import ./rules/desk { Desk, Load }
 import ./rules/hours { Hours }
 import ./rules/loading { loaded }
 import ./rules/plan { Plan }
@@ -68,6 +68,8 @@ pub fn load_hours(text: Str, name: Str) -> Bool {
   @slot.set(Saved { ..@slot.value, desk: before })
   false
 }
+
+pub fn withdraw_load(load: Load) { @slot.change(saved => saved.desk.withdraw_load(load)) }
 
 pub fn reject(id: Int, reason: Str) { @slot.change(saved => saved.desk.reject(id, reason)) }
 

@@ -10,5 +10,6 @@
 .spreadsheet > * { min-width: 0 }
 h2 { font-size: 1.25rem }
 pre { margin: 0; overflow-x: auto; font-size: 0.8rem }
-details { grid-column: 1 / -1; margin: 0 }
+details, .loads { grid-column: 1 / -1; margin: 0 }
+.loads { overflow-wrap: anywhere }
 details li { margin-block: 0.25rem }

@@ -1,6 +1,14 @@
-// Where the whole chain's hours are loaded from a spreadsheet.
+// Where the whole chain's hours are loaded from a spreadsheet, and downloaded as one.
+import browser
 import icons { Icon }
 import uploads
+import widgets/dialog
+import ../chain
+import ../now
+import ../rules/calendar { date_of }
+import ../rules/desk { Standing }
+import ../rules/download { for_editing }
+import ../rules/words { date_text }
 import ./load_dialog { Chosen, LoadDialog }
 
 const example = """
@@ -11,6 +19,12 @@ const example = """
   *,Pharmacy,range,,2027-07-01,2027-08-31,,17:00
   Elm,,permanent,Sun,2027-09-05,,10:00,16:00
   """
+
+fn download() {
+  // Excel needs the byte-order mark to read the file as UTF-8.
+  text = "\u{feff}{for_editing(chain.desk)}"
+  Files.download(File([text], "hours-for-editing-{date_of(now.today)}.csv"))
+}
 
 pub view Spreadsheet() {
   var chosen: Chosen? = none
@@ -33,10 +47,12 @@ pub view Spreadsheet() {
         <uploads.FileButton accept=".csv,.tsv,.txt" multiple={false} on.files={read_file(value)}>
           <Icon name={icons.upload}/>"Load hours"
         </uploads.FileButton>
+        <button on.click={download()}><Icon name={icons.download}/>"Download for editing"</button>
       </div>
     </div>
     <pre>{example}</pre>
     <Format/>
+    <Loads/>
   </section>
   if @chosen is some(file) { <LoadDialog file={file} on.close={@chosen = none}/> }
 }
@@ -74,4 +90,44 @@ view Format() {
       </li>
     </ul>
   </details>
+}
+
+action withdraw(standing: Standing) {
+  skip if running
+
+  changes = standing.changes.with_noun("change", "changes")
+  if await dialog.confirm(
+    "Withdraw {standing.load.file}?",
+    detail: "That takes away {changes}. Any reports that they closed go back in the queue, and the places stay.",
+    accept: "Withdraw it",
+  ) {
+    chain.withdraw_load(standing.load)
+  }
+}
+
+view Loads() {
+  live loads = chain.desk.loads()
+
+  if not @loads.is_empty() {
+    <ul class="list loads" aria-label="Files that were loaded">
+      for standing in @loads key standing.load.id {
+        (file, date) = (standing.load.file, date_text(standing.made, now.today))
+        <li>
+          <div>
+            {file} " "
+            <small>
+              "Loaded {date}, with {standing.changes.with_noun("change", "changes")} still published"
+            </small>
+          </div>
+          <button
+            class="ghost small"
+            aria-label="Withdraw {file}, loaded {date}"
+            on.click={withdraw(standing)}
+          >
+            "Withdraw"
+          </button>
+        </li>
+      }
+    </ul>
+  }
 }

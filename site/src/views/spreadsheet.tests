@@ -1,6 +1,6 @@
 import test_tabs { BrowserTab, css, open_tab, role }
 import ../rules/fixtures { elm_oak_and_ash, sheet_of }
-import ./steps { choose_hours, door, only_text, with_no_stores }
+import ./steps { choose_hours, door, only_text, trays, with_no_stores }
 
 with test_tabs
 
@@ -160,4 +160,131 @@ test "the preview follows another tab, and the load keeps that tab's work" {
   expect counts(tab) == "0, 0 skipped, 0, 0 skipped, 3, 1 skipped"
   tab.click("Load it")
   expect door(other, "Yew") == ["Every day 9 am–5 pm", "Sun, Mar 28 Closed"]
+}
+
+fn withdraw_load(tab: BrowserTab) {
+  tab.click("Withdraw hours.csv, loaded Mar 1")
+  tab.click("Withdraw it")
+}
+
+test "rows are applied in order, and are withdrawn one at a time or together" {
+  tab = with_three_stores()
+  choose_hours(tab, sheet_of([
+    "Ash,,range,,2027-03-10,2027-03-12,closed,",
+    "*,,range,,2027-03-01,2027-03-31,,20:00",
+    "*,pharmacy,range,,2027-03-01,2027-03-05,,21:00",
+  ]))
+  expect counts(tab) == "0, 0 skipped, 0, 0 skipped, 6, 0 skipped"
+  expect only_text(tab, ".changes > li:nth-child(2)")
+    .starts_with("Line 3 Every store: Closes at 8 pm")
+  expect tab.texts(css(".changes > li:nth-child(2) .note")).has("Ash: Mar 10 – Mar 12 stay closed.")
+  tab.click("Load it")
+  elm = usual_doors[0][..2]
+    + ["Mar 1 – Mar 31 Mon–Sat 9 am–8 pm"]
+    + usual_doors[0][2..]
+    + ["Mar 1 – Mar 5 9 am–8 pm"]
+  ash: List<Text> = [
+    "Every day 9 am–9 pm",
+    "Mar 1 – Mar 9 9 am–8 pm",
+    "Mar 10 – Mar 12 Closed",
+    "Mar 13 – Mar 31 9 am–8 pm",
+    "Every day 10 am–6 pm",
+    "Mar 1 – Mar 5 10 am–8 pm",
+    "Mar 10 – Mar 12 Closed",
+  ]
+  expect doors(tab) == [elm, ["Every day 6 pm–2 am", "Mar 1 – Mar 31 6 pm–8 pm"], ash]
+
+  tab.click("Edit Oak")
+  tab.click("Withdraw Closes at 8 pm · Every day · Mar 1 – Mar 31")
+  tab.click("Withdraw it")
+  tab.click("Stores")
+  tab.reload()
+  tab.click("Withdraw hours.csv, loaded Mar 1")
+  tab.click("Cancel")
+  expect doors(tab) == [elm, usual_doors[1], ash]
+  expect only_text(tab, ".loads li div") == "hours.csv Loaded Mar 1, with 5 changes still published"
+
+  withdraw_load(tab)
+  expect doors(tab) == usual_doors and tab.count(css(".loads li")) == 0
+}
+
+test "reports are judged once the whole file is in, and reopen when it's withdrawn" {
+  tab = with_three_stores()
+  for store in ["Elm", "Ash"] {
+    tab.click("Reports")
+    tab.click("Log a report")
+    tab.type("Store", store)
+    tab.type("What they say", "They found it shut")
+    tab.type("Date of the visit", "2027-02-24")
+    tab.type("Time of the visit", "20:00")
+    tab.click("Add to the queue")
+  }
+
+  tab.click("Stores")
+  choose_hours(tab, sheet_of(["*,,once,,2027-02-24,,,19:00", "Ash,,once,,2027-02-24,,,20:30"]))
+  expect only_text(tab, ".closes li") == "Elm: Found shut at 8 pm · Wed, Feb 24"
+  tab.click("Load it")
+  expect only_text(tab, ".door[aria-label=Ash] .doubts") == "1 report waiting"
+  tab.visit("/?report=1")
+  expect trays(tab) == ["Waiting (1)", "Closed (1)"]
+  expect only_text(tab, ".finding")
+    == "Explained Closes at 7 pm · Wed, Feb 24 Published for Elm on Mar 1."
+
+  tab.click("Stores")
+  withdraw_load(tab)
+  tab.click("Reports")
+  expect trays(tab) == ["Waiting (2)", "Closed (0)"]
+}
+
+// What "Copy as text" and "Download CSV" give.
+fn exports(tab: BrowserTab) -> (Text?, Text?) {
+  tab.click("Copy as text")
+  tab.click("Download CSV")
+  (tab.copied(), tab.downloads().last()?.text())
+}
+
+test "the download brings the sample chain back, with a change that was made twice" {
+  tab = open_tab("/")
+  tab.click("Apply for these dates")
+  tab.visit("/?screen=stores&store=Riverside")
+  tab.click("For a date range")
+  first_days = ("10 am", "4 pm", "01", "10")
+  for (opens, closes, first, last) in [first_days, ("11 am", "5 pm", "05", "15"), first_days] {
+    tab.type("Opens", opens)
+    tab.type("Closes", closes)
+    tab.type("First day", "2027-04-{first}")
+    tab.type("Last day", "2027-04-{last}")
+    tab.click("Apply for these dates")
+  }
+
+  tab.click("Stores")
+  tab.click("Download for editing")
+  [file] = tab.downloads() else panic("one download")
+  expect file.name == "hours-for-editing-2027-03-01.csv" and file.body.starts_with("\u{feff}store,")
+  before = exports(tab)
+
+  tab.click("Sales")
+  tab.click("Start with no stores")
+  tab.click("Erase and start over")
+  choose_hours(tab, file.body.utf8() else panic("it's text"))
+  tab.click("Load it")
+  expect exports(tab) == before
+  expect before.1?.contains("Riverside,,2027-04-06,2027-04-06 10:00,2027-04-06 16:00") == true
+}
+
+test "100 stores with ten holidays have ten entries in the preview, and can be withdrawn" {
+  set_time_limit(120s)
+  stores = List.filled_by(100, at => "Store {at},,usual,,,,9:00,21:00")
+  counters = List.filled_by(100, at => "Store {at},Pharmacy,usual,,,,10:00,18:00")
+  holidays = List.filled_by(10, at => "*,,once,,{at + 3}/15/2027,,closed,")
+  tab = with_no_stores()
+  choose_hours(tab, sheet_of(stores + counters + holidays))
+  expect counts(tab) == "100, 0 skipped, 100, 0 skipped, 1,000, 0 skipped"
+  expect tab.count(css(".changes > li")) == 10
+  expect tab.texts(css(".note"))
+    == List.filled(10, Text("Store 0 and 99 more: This also changes what's shown for Pharmacy."))
+  tab.click("Load it")
+  expect tab.count(css(".door .notice")) == 2_000
+  withdraw_load(tab)
+  expect tab.count(css(".door")) == 100 and tab.count(css(".door .notice")) == 0
 }
