@@ -65,7 +65,7 @@ pub fn load_hours(text: Str, name: Str) -> Bool {
   today = now.today
   before = @slot.change(saved => replace(edit saved.desk, loaded(saved.desk, text, name, today)))
   if not @slot.has_failed { return true }
-  @slot.set(Saved { ..@slot.value, desk: before })
+  @slot.change(saved => saved.desk = before)
   false
 }
 

@@ -141,16 +141,44 @@ test "a browser that's full says so, and even this tab is left as it was" {
   expect doors(tab) == usual_doors and tab.count(css(".loads li")) == 0
 }
 
-test "a load that there's no room for leaves a change that the tab hadn't been able to save" {
-  tab = with_three_stores()
-  tab.set_storage_full(true)
+fn close_oak_today(tab: BrowserTab) {
   tab.click("Edit Oak")
   tab.click("Closed all day")
   tab.click("Apply once")
   tab.click("Stores")
+}
+
+test "a load that there's no room for leaves a change that the tab hadn't been able to save" {
+  tab = with_three_stores()
+  tab.set_storage_full(true)
+  close_oak_today(tab)
   load(tab, holiday)
   tab.click("Cancel")
   expect door(tab, "Oak") == ["Every day 6 pm–2 am", "Mon, Mar 1 Closed"]
+}
+
+test "after a load that there was no room for, the tab still follows the others" {
+  (tab, other) = (with_three_stores(), open_tab("/?screen=stores"))
+  tab.set_storage_full(true)
+  load(tab, holiday)
+  tab.click("Cancel")
+  tab.set_storage_full(false)
+  load(other, ["Yew,,usual,,,,9:00,17:00"])
+  expect door(tab, "Yew") == ["Every day 9 am–5 pm"]
+  load(tab, holiday)
+  expect door(other, "Yew") == ["Every day 9 am–5 pm", "Sun, Mar 28 Closed"]
+}
+
+test "a load that fails in a tab that's behind doesn't erase another tab's work" {
+  (tab, other) = (with_three_stores(), open_tab("/?screen=stores"))
+  tab.set_storage_full(true)
+  close_oak_today(tab)
+  tab.set_storage_full(false)
+  load(other, ["Yew,,usual,,,,9:00,17:00"])
+  load(tab, holiday)
+  expect tab.count(css(".load [role=alert]")) == 1
+  tab.reload()
+  expect door(tab, "Yew") == ["Every day 9 am–5 pm"] and doors(tab) == usual_doors
 }
 
 test "the preview follows another tab, and the load keeps that tab's work" {
