@@ -13,6 +13,7 @@ pub data Chosen { name: Text, text: Text? }
 
 const problems_to_name = 20
 const places_to_name = 3
+const notes_to_show = 8
 
 // The preview follows the desk, so it stays true if another tab changes that.
 pub view LoadDialog(file: Chosen, on.close) {
@@ -45,7 +46,7 @@ pub view LoadDialog(file: Chosen, on.close) {
       </div>
       if not @failure.is_empty() { <p class="alert warning" role="alert">{@failure}</p> }
       <footer>
-        <button on.click={on.close()}>"Cancel"</button>
+        <button autofocus on.click={on.close()}>"Cancel"</button>
         if @outlook is some(:ready(preview)) and preview.has_news() {
           <button class="primary" on.click={load()}>"Load it"</button>
         }
@@ -96,6 +97,9 @@ view Counted(label: Str, count: Count) {
 }
 
 view ChangeLine(line: Line) {
+  live notes = line.notes.map((text, places) => (Text(text), places))
+  live shown = min(@notes.size, notes_to_show)
+
   <li>
     <span class="muted">"Line {line.number}"</span> " "
     <div>
@@ -103,7 +107,13 @@ view ChangeLine(line: Line) {
         <strong>{line.text}</strong> " "
         <small class="muted">"{line.changes.added} new, {line.changes.skipped} skipped"</small>
       </p>
-      for note, places in line.notes { <Note text={note} places={places}/> }
+      for (text, places) in @notes[..@shown] key text { <Note text={text} places={places}/> }
+      if @shown < @notes.size {
+        <details class="more">
+          <summary>{(@notes.size - @shown).with_noun("more warning", "more warnings")}</summary>
+          for (text, places) in @notes[@shown..] key text { <Note text={text} places={places}/> }
+        </details>
+      }
     </div>
   </li>
 }

@@ -316,3 +316,14 @@ test "100 stores with ten holidays have ten entries in the preview, and can be w
   withdraw_load(tab)
   expect tab.count(css(".door")) == 100 and tab.count(css(".door .notice")) == 0
 }
+
+test "a row's warnings are folded away if many stores have their own" {
+  stores = List.filled_by(11, at => "Store {at},,usual,,,,9:00,21:00")
+  closures = List.filled_by(11, at => "Store {at},,once,,4/{at + 1}/2027,,closed,")
+  tab = with_no_stores()
+  choose_hours(tab, sheet_of(stores + closures + ["*,,range,,4/1/2027,4/30/2027,,20:00"]))
+  expect tab.texts(css(".note")).size == 8
+  tab.click("3 more warnings")
+  expect tab.texts(css(".note")).last()
+    == "Store 10: A dated exception outranks this on Sun, Apr 11."
+}
