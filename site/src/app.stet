@@ -23,7 +23,10 @@ claim before chain.withdraw_load(_) { dialog.confirm returned true }
 // A message of success is shown only for a change that the browser has kept, or text that it
 // copied.
 claim before toasts.show(_, kind, _) {
-  kind != :success or chain.publish returned true or chain.load_hours returned true or Clipboard.write returned true
+  kind != :success
+    or chain.publish returned true
+    or chain.load_hours returned true
+    or Clipboard.write returned true
 }
 
 type Screen = reports | stores | sales

@@ -346,21 +346,45 @@ pub fn Desk.withdraw(edit self, amendment: Int) {
 
 // They go at once, so a report is judged only by the hours before and after.
 fn Desk.withdraw_all(edit self, gone: Set<Int>) {
-  var after = Map<Text, Store>()
-  for id, made in @amendments {
-    name = made.plan.place.store
-    if gone.has(id) and not after.has(name) and @stores.get(name) is some(store) {
-      after[name] = store.without_changes()
-    }
+  claim if (old self).is_sound() { @is_sound() }
+  claim every place: Place { @has(place) == (old self).has(place) }
+  claim every id: Int {
+    @amendments.get(id) == if gone.has(id) { none } else { (old @amendments).get(id) }
   }
 
+  claim every name: Text {
+    @stores.has(name) == (old @stores).has(name)
+      and ((old self).has_any_at(gone, name)
+        or identical(@stores.get(name), (old @stores).get(name)))
+  }
+
+  claim @reports.keys() == (old @reports).keys()
+  claim every id, filed in old @reports {
+    name = filed.report.place.store
+    is_reopened = (old self).has_any_at(gone, name)
+      and (old @stores).get(name) is some(before)
+      and @stores.get(name) is some(after)
+      and filed.amendment() is some(closer)
+      and (gone.has(closer)
+        or (filed.report.is_met_by(before) and not filed.report.is_met_by(after)))
+    @reports.get(id) == if is_reopened { Filed { ..filed, status: :waiting } } else { filed }
+  }
+
+  after = @stores_without(gone)
   @amendments.retain((id, _) => not gone.has(id))
-  for _, kept in @amendments {
-    edit store = after.get(kept.plan.place.store) else continue
-    store = kept.plan.applied_to(store)
-  }
-
   for _, edit filed in @reports {
+    invariant @reports.keys() == (old @reports).keys()
+    invariant every id, was in old @reports {
+      is_reopened = not _rest.has(id)
+        and @stores.get(was.report.place.store) is some(earlier)
+        and after.get(was.report.place.store) is some(later)
+        and was.amendment() is some(by)
+        and (gone.has(by) or (was.report.is_met_by(earlier) and not was.report.is_met_by(later)))
+      @reports.get(id) is some(judged)
+        and judged.report == was.report
+        and judged.status == if is_reopened { :waiting } else { was.status }
+    }
+
     closer = filed.amendment() else continue
     before = @stores.get(filed.report.place.store) else continue
     now = after.get(filed.report.place.store) else continue
@@ -368,8 +392,63 @@ fn Desk.withdraw_all(edit self, gone: Set<Int>) {
     if gone.has(closer) or is_lost { filed.status = :waiting }
   }
 
-  for name, store in after { @stores[name] = store }
+  for name, store in after {
+    invariant every other: Text {
+      is_done = after.has(other) and not _rest.has(other)
+      identical(
+        @stores.get(other),
+        if is_done { after.get(other) } else { (old @stores).get(other) },
+      )
+    }
+
+    @stores[name] = store
+  }
+
   proof withdrawing_is_sound(old self, self, gone)
+}
+
+// Just the stores that have any of these amendments, with their others applied afresh.
+fn Desk.stores_without(self, gone: Set<Int>) -> Map<Text, Store> {
+  claim every name: Text { result.has(name) == @has_any_at(gone, name) }
+  claim @has_places_of(result)
+
+  var stores = Map<Text, Store>()
+  for id, made in @amendments {
+    invariant @has_places_of(stores)
+    invariant every name: Text {
+      stores.has(name) == any done, _ in @amendments {
+        not _rest.has(done) and gone.has(done) and @store_of(done) == name
+      }
+    }
+
+    name = made.plan.place.store
+    if gone.has(id) and not stores.has(name) and @stores.get(name) is some(store) {
+      stores[name] = store.without_changes()
+    }
+  }
+
+  for id, kept in @amendments {
+    invariant @has_places_of(stores)
+    invariant every name: Text { stores.has(name) == @has_any_at(gone, name) }
+
+    if gone.has(id) { continue }
+    edit store = stores.get(kept.plan.place.store) else continue
+    store = kept.plan.applied_to(store)
+  }
+
+  stores
+}
+
+spec fn Desk.has_any_at(self, amendments: Set<Int>, store: Text) -> Bool {
+  any id, _ in @amendments { amendments.has(id) and @store_of(id) == store }
+}
+
+// Whether each of these stores has just the counters that it has on the desk.
+spec fn Desk.has_places_of(self, stores: Map<Text, Store>) -> Bool {
+  every name, store in stores {
+    @stores.get(name) is some(own)
+      and every counter: Text? { store.has(counter) == own.has(counter) }
+  }
 }
 
 // Whether this amendment closed it, or else another did, and the hours have stopped agreeing.

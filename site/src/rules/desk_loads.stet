@@ -3,13 +3,20 @@ part of desk
 
 // Each change that's published, in its plain form, with the id of its newest amendment.
 pub fn Desk.published(self) -> Map<Plan, Int> {
-  claim every plan: Plan {
-    result.has(plan) == any _, made in @amendments { made.plan.plain() == plan }
-  }
+  claim every plain: Plan { result.has(plain) == @has_change(plain) }
 
   var found = Map<Plan, Int>()
   for id, made in @amendments { found[made.plan.plain()] = id }
   found
+}
+
+spec fn Desk.has_change(self, plain: Plan) -> Bool {
+  any _, made in @amendments { made.plan.plain() == plain }
+}
+
+// Whether a report's store is on the desk, with hours that agree with it.
+spec fn Desk.meets(self, report: Report) -> Bool {
+  @stores.get(report.place.store) is some(store) and report.is_met_by(store)
 }
 
 // Publishes the plans in order, even those that alter nothing yet. It skips those that the desk had
@@ -17,19 +24,89 @@ pub fn Desk.published(self) -> Map<Plan, Int> {
 pub fn Desk.publish_all(edit self, plans: [Plan], file: Str, today: Day) {
   require every plan in plans { @store_at(plan.place) is not none }
 
+  claim if (old self).is_sound() { @is_sound() }
+
+  // Every plan ends up published, and doing it again changes nothing.
+  claim if (old self).is_sound() {
+    every plan in plans { @has_change(plan.plain()) }
+  }
+
+  claim if every plan in plans { (old self).has_change(plan.plain()) } { identical(self, old self) }
+
+  // No earlier change is lost, and a store that had all of its plans is left as it was.
+  claim if (old self).is_sound() {
+    every id, made in old @amendments { @amendments.get(id) == made }
+  }
+
+  claim every name, store in old @stores {
+    identical(@stores.get(name), some(store)) or any plan in plans {
+      plan.place.store == name and not (old self).has_change(plan.plain())
+    }
+  }
+
+  // The waiting reports that have become true are closed, and the rest stay as they were.
+  claim every id, filed in old @reports {
+    @reports.get(id) is some(now)
+      and now.report == filed.report
+      and if filed.status is :waiting
+          and not (old self).meets(filed.report)
+          and @meets(filed.report) {
+            now.status is :explained(closer) and closer >= old @next_id
+          } else {
+            now.status == filed.status
+          }
+  }
+
   (known, unmet) = (@published(), @unmet())
   load = Load { id: @next_id, file }
-  for plan in plans {
+  for at, plan in plans {
+    invariant every place: Place { @has(place) == (old self).has(place) }
+    invariant @next_id >= old @next_id
+    invariant if (old self).is_sound() {
+      every plain: Plan {
+        if known.has(plain) { @has_change(plain) }
+      }
+    }
+
+    invariant if (old self).is_sound() { @is_sound() }
+    invariant if (old self).is_sound() {
+      every id, made in old @amendments { @amendments.get(id) == made }
+    }
+
+    invariant if (old self).is_sound() {
+      every done in plans[..at] { @has_change(done.plain()) }
+    }
+
+    invariant if every done in plans[..at] { known.has(done.plain()) } { identical(self, old self) }
+    invariant every name, store in old @stores {
+      identical(@stores.get(name), some(store))
+        or any done in plans { done.place.store == name and not known.has(done.plain()) }
+    }
+
+    invariant every id, filed in old @reports {
+      @reports.get(id) is some(now)
+        and now.report == filed.report
+        and if unmet.has(id) and @meets(filed.report) {
+          now.status is :explained(closer) and closer >= old @next_id
+        } else {
+          now.status == filed.status
+        }
+    }
+
     if not known.has(plan.plain()) { @add_loaded(Amendment { plan, made: today, load }, unmet) }
   }
 }
 
 // The waiting reports that the hours don't yet agree with.
 fn Desk.unmet(self) -> Set<Int> {
+  claim every id, filed in @reports {
+    result.has(id) == (filed.status is :waiting and not @meets(filed.report))
+  }
+
   var ids = Set<Int>()
   for id, filed in @reports {
-    store = @stores.get(filed.report.place.store) else continue
-    if filed.status is :waiting and not filed.report.is_met_by(store) { ids.add(id) }
+    is_met = @stores.get(filed.report.place.store) is some(store) and filed.report.is_met_by(store)
+    if filed.status is :waiting and not is_met { ids.add(id) }
   }
 
   ids
@@ -38,10 +115,60 @@ fn Desk.unmet(self) -> Set<Int> {
 // The reports that were `unmet` when the load began are judged again after each of its changes. So
 // one ends up closed only if it's true at the end, and by the last change that made it so.
 fn Desk.add_loaded(edit self, made: Amendment, unmet: Set<Int>) {
+  claim if (old self).is_sound() { @is_sound() }
+  claim @has_change(made.plan.plain())
+  claim if (old self).is_sound() {
+    every plain: Plan {
+      if (old self).has_change(plain) { @has_change(plain) }
+    }
+  }
+
+  claim every place: Place { @has(place) == (old self).has(place) }
+  claim @next_id == old @next_id + 1 and every id: Int {
+    @amendments.get(id) == if id == old @next_id { some(made) } else { (old @amendments).get(id) }
+  }
+
+  claim every name: Text {
+    name == made.plan.place.store or identical(@stores.get(name), (old @stores).get(name))
+  }
+
+  claim every id, was in old @reports {
+    @reports.get(id) is some(now)
+      and now.report == was.report
+      and now.status
+        == if was.report.place.store != made.plan.place.store or not unmet.has(id) {
+          was.status
+        } else if not @meets(was.report) {
+          :waiting
+        } else if was.status is :waiting and not (old self).meets(was.report) {
+          :explained(old @next_id)
+        } else {
+          was.status
+        }
+  }
+
   plan = made.plan
   store = copy @store_at(plan.place) else panic("a load has only the desk's places")
   changed = plan.applied_to(store)
   for id, edit filed in @reports {
+    invariant @reports.keys() == (old @reports).keys()
+    invariant every other, was in old @reports {
+      @reports.get(other) is some(now)
+        and now.report == was.report
+        and now.status
+          == if _rest.has(other)
+              or was.report.place.store != plan.place.store
+              or not unmet.has(other) {
+                was.status
+              } else if is_closed_by(was, plan, store, changed) {
+                :explained(@next_id)
+              } else if not was.report.is_met_by(changed) {
+                :waiting
+              } else {
+                was.status
+              }
+    }
+
     if filed.report.place.store != plan.place.store or not unmet.has(id) { continue }
     if is_closed_by(filed, plan, store, changed) {
       filed.status = :explained(@next_id)
@@ -53,6 +180,7 @@ fn Desk.add_loaded(edit self, made: Amendment, unmet: Set<Int>) {
   @stores[plan.place.store] = changed
   @amendments[@next_id] = made
   @next_id += 1
+  proof publishing_is_sound(old self, self, plan)
 }
 
 // A load, and how many of its changes are still published.
@@ -71,5 +199,24 @@ pub fn Desk.loads(self) -> List<Standing> {
 
 // Its places stay.
 pub fn Desk.withdraw_load(edit self, load: Load) {
+  claim if (old self).is_sound() { @is_sound() }
+  claim every place: Place { @has(place) == (old self).has(place) }
+
+  // Its changes go, and no others.
+  claim every id: Int {
+    made = (old @amendments).get(id)
+    @amendments.get(id) == if made?.load == load { none } else { made }
+  }
+
+  // Reports reopen as they do when one change is withdrawn.
+  claim if (old self).is_sound() {
+    every id, filed in old @reports {
+      is_reopened = filed.amendment() is some(closer)
+        and (not @amendments.has(closer)
+          or ((old self).meets(filed.report) and not @meets(filed.report)))
+      @reports.get(id) == if is_reopened { Filed { ..filed, status: :waiting } } else { filed }
+    }
+  }
+
   @withdraw_all(Set.of(@amendments.keys().filter(id => @amendments.get(id)?.load == load)))
 }

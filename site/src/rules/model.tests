@@ -42,7 +42,11 @@ pub fn Wish.plan(self) -> Plan {
 
 // The form refuses a range that has none of its weekdays, so such a one is given them all.
 pub fn Wish.accepted(self) -> Wish {
-  if @term == :range(0) and not @covers(today + @start) { Wish { ..self, skipped: none } } else { self }
+  if @term == :range(0) and not @covers(today + @start) {
+    Wish { ..self, skipped: none }
+  } else {
+    self
+  }
 }
 
 // The wish as a row of a spreadsheet.

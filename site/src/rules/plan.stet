@@ -14,6 +14,11 @@ pub Plan is Json
 // The plan with just the weekdays that matter, in order. Two plans are the same change if they're
 // equal like this.
 pub fn Plan.plain(self) -> Plan {
+  claim result == Plan { ..self, weekdays: result.weekdays }
+  claim every day: Day {
+    is_about(@scope, result.weekdays, day) == is_about(@scope, @weekdays, day)
+  }
+
   if @scope is :once(_) { return Plan { ..self, weekdays: [] } }
   weekdays = Weekday.all.filter(weekday => {
     @weekdays.has(weekday) and @scope.has(next_on(weekday, @scope.first()))

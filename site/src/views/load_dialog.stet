@@ -84,7 +84,9 @@ view Preview(preview: LoadPreview) {
   }
   if not preview.lines.is_empty() {
     <h3>"Changes"</h3>
-    <ul class="lines changes">for line in preview.lines { <ChangeLine line={line}/> }</ul>
+    <ul class="lines changes">
+      for line in preview.lines { <ChangeLine line={line}/> }
+    </ul>
   }
 }
 

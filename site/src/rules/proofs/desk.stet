@@ -13,6 +13,7 @@ proof fn publishing_is_sound(before: Desk, after: Desk, plan: Plan) {
     before.reports.get(id) is some(was)
       and filed.report.place == was.report.place
       and (filed.status == was.status
+        or filed.status is :waiting
         or (filed.amendment() == before.next_id
           and if before.has(was.report.place) { plan.place.contains(was.report.place) }))
   }
