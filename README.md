@@ -11,7 +11,8 @@ It's written in Stet, whose pages are experimental, and has been tried only in C
     stet release        # writes the site to site/dist
 
 The site works in any folder of a website, and `stet test --scripts` tries it in two. Copies on the
-same website share what's saved in the browser.
+same website share what's saved in the browser. Another script times a load of 100 stores and 1,000
+changes, which takes under a second. The browser has room for about ten times as many.
 
 ## Using it
 
@@ -27,8 +28,8 @@ It opens on a made-up chain with 15 reports.
   here to use your own stores.
 
 If the browser's storage is full, a notice says that a change couldn't be saved. The change shows in
-that tab until it's reloaded, and is kept only if a later save succeeds. A file of hours that there's
-no room for isn't loaded at all, even in that tab.
+that tab until it's reloaded, and is kept only if a later save succeeds. A file of hours that can't
+be saved isn't loaded at all, even in that tab.
 
 ## Hours from a spreadsheet
 
@@ -54,19 +55,22 @@ are blank rows. Names match as they do for sales.
   place that's there already is skipped if its usual week is the same, and is a mistake otherwise.
 - In a change, the store `*` is every store, including the file's new ones. With a counter, it's
   that counter wherever there's one. It's a mistake if that's nowhere. A store whose name really is
-  `*` is written `'*`.
+  `*` is written `'*`. The download also puts a `'` before a name that a spreadsheet would take for
+  a formula or a number, and a load takes it off again.
 
 A mistake stops the whole file, and the first 20 lines that have one are each given a reason.
 Otherwise there's a preview. It has the counts, the reports that will close, and an entry for each
-line of changes, with the warnings that it would get by hand after the lines above it.
+line of changes, with the warnings that it would get by hand after the lines above it. A warning is
+given once, with the places that it's true of.
 
 Changes are applied in the order of their rows, and each place gets an ordinary published change.
 They differ from those made by hand in three ways:
 
 - One that alters nothing yet is still kept.
 - One that its place had before this load is skipped. That's a change of the same kind, dates and
-  times, on the same days. The preview says where something newer overrides it. One that has been
-  withdrawn is published again, and so is one that a file gives twice.
+  times, on the same days. The preview says where something newer overrides it, even for a day. One
+  that has been withdrawn is published again, and a new one that a file gives twice is published
+  twice.
 - Reports are judged once the whole file is in. A waiting one that's then true, and wasn't before,
   is closed as explained by the last row that made it true.
 
@@ -81,7 +85,8 @@ applied. Loading it into a page with no stores gives every place the same hours 
   unless its change is skipped.
 - Work that an earlier release saved may come back differently, since a load applies its changes
   afresh under today's rules, as an undo does. A closure that a longer range replaced there is
-  closed again, and an exception may take another time where it named only one.
+  closed again, an exception may take another time where it named only one, and a counter's small
+  hours may come out at the other end of the day.
 
 ## How a report is read
 
@@ -162,7 +167,7 @@ These are proved, for the code in site/src/rules that works out the hours. Each 
   that's taken after it names that same time.
 - **Two permanent changes with different first days give the same hours in either order,** at a
   store and its counters. That's if both are applied, and one that would change nothing yet is
-  refused.
+  refused by hand.
 - **Hours after midnight belong to the day the store opened.** A store is open for the end of Friday
   night whatever Saturday's hours are, and a moment or a visit within those hours is counted as
   Friday's. Reading a file's sales, placing a time that's outside the published hours, and which end
@@ -182,6 +187,15 @@ These are proved, for the code in site/src/rules that works out the hours. Each 
 - **Undoing a change reopens the reports that it closed,** and any that another change closed if the
   hours stop agreeing with them. No other report, change or store is touched. The store's hours
   after an undo are only tested.
+- **A load publishes each of its changes that the desk didn't have, and loses no earlier one.** A
+  store that had all of its changes is left as it was, so publishing them a second time changes
+  nothing. Reading the file into those changes, adding its places, and the hours that come of it are
+  only tested.
+- **A load closes the waiting reports that are true after it and weren't before, and no others.**
+  Which of its rows closes each one is only tested.
+- **Withdrawing a load takes away its changes and no others, and keeps every place.** It reopens the
+  reports that they closed, and any that another change closed if the hours stop agreeing with them.
+  The hours afterward are only tested.
 - **No report stays closed by a change that has gone,** and no report or change outlives its place.
   Each edit that the desk has is proved to keep this, so a new one needs the same claim. Saved work
   isn't checked for it when it's read.
@@ -189,9 +203,9 @@ These are proved, for the code in site/src/rules that works out the hours. Each 
   them into words is only tested.
 
 Two rules are proved of every handler on the page, by Stet's experimental model of pages. **Removing
-a place, starting over and forgetting sales all wait for a yes** in a dialog. And **a message of
-success pops up only after a save or a copy that's reported as done.** That a failed save is
-reported is only tested.
+a place, withdrawing a load, starting over and forgetting sales all wait for a yes** in a dialog.
+And **a message of success pops up only after a save or a copy that's reported as done.** That a
+failed save is reported is only tested.
 
 The proofs are about calls that finish, and don't rule out a panic, which would undo that click.
 The limits on times and dates, and that a change's counter exists, are checked as the page runs. The
@@ -199,12 +213,15 @@ proofs take a day's weekday as given, and that's tested against the calendar.
 
 The rest is only tested: the proposals and that they're the smallest, which changes are refused, the
 warnings, adding a place, reading and writing files and saved work, and all that the page draws.
+That takes in a file being loaded whole or not at all, and the download giving the same hours back.
 Besides examples, these are tried on generated stores, which may be open late or for 24 hours:
 
 | In site/src/rules | What it checks |
 |-|-|
 | model.tests | The hours, the refusals and the warnings, against a plain model, before and after an undo. |
-| queue_model.tests | Six reports, against that model, as changes are applied and undone. |
+| queue_model.tests | Six reports, against that model, as changes are applied, loaded and undone. Each file is loaded twice. |
+| download.tests | After any mix of changes, loads and undos, the download loads back to equal schedules. Any name comes back. |
+| load_preview.tests | Each row gets the warnings that the form gives it. |
 | read_back.tests | The copied words, the CSV and "Open until", read as a customer would read them. A closure has one line. |
 | proposal.tests | Every proposal can be applied. In a daytime store, a hidden season is found exactly, a true report of a day isn't turned down, and no proposal shuts out that day's sales. |
 | receipts.tests | Files of any dates, in any order, give a day's whole sales or none. A store's day runs from the first sale anywhere in it to the last. |
@@ -275,4 +292,6 @@ these parts:
 - widgets/range_slider can't leave one end as it's published, so the times are two selects.
 - extra/diff_view compares text, and a change of hours reads better on the chart, which is drawn by
   hand because there's no part for charts.
+- extra/data_table is left out of a load's preview, which is a list in the file's order, with
+  warnings folded under each line and nothing to sort.
 - extra/panes and widgets/combobox aren't needed for one fixed list and a short choice of stores.
