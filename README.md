@@ -22,14 +22,35 @@ It opens on a made-up chain with 15 reports.
   for a date range or permanently, with any edits, or reject it. Other reports that it explains are
   closed. A decision can be undone.
 - **Stores.** Every store's tidy hours, to read, copy or download. Add stores and counters here, or
-  change hours without a report. Load a whole chain's hours from a spreadsheet, or download them for
-  editing.
+  change hours without a report, or close a place now. Load a whole chain's hours from a
+  spreadsheet, or download them for editing.
 - **Sales.** Add a CSV file with the columns `store`, `time` and, if needed, `counter`. Start over
   here to use your own stores.
 
 If the browser's storage is full, a notice says that a change couldn't be saved. The change shows in
 that tab until it's reloaded, and is kept only if a later save succeeds. A file of hours that can't
 be saved isn't loaded at all, even in that tab.
+
+## Closing now
+
+A store's page has "Close now", and a button for each counter, while that place is shown open. It
+asks first, and then publishes an ordinary one-day change. The place closes at the time of the
+press, rounded down to the quarter hour, and its opening time stays. If that leaves it no time shown
+open, it's closed all day.
+
+- After midnight, the change is for the day that the store opened, and the next day's hours stand.
+  "Download CSV" begins with today, so it has no row for that day.
+- The change names both times if it closes after 8 am on the next day, since one alone can't.
+- If one day's hours run on into the next's, a press ends only the earlier day's. The question says
+  that the place will still be shown open, and a second press closes it.
+- The change is worked out again at the yes, from the newest hours and the time of the press. If the
+  place wasn't open then, or has gone, nothing is published, and the page says why.
+- It never adds open time. Ending a store's night early can, in rare cases, move a counter's small
+  hours to the morning, and so make sense of a permanent change that had been passed over. If that
+  would show the counter open for longer, the store is closed all day instead, as the question says.
+- While it's the store's newest change, withdrawing it brings back exactly the hours from before.
+  Unlike any other undo, that doesn't apply the store's other changes afresh, which could alter work
+  that an earlier release saved.
 
 ## Hours from a spreadsheet
 
