@@ -1,0 +1,154 @@
+import ./calendar { Weekday }
+import ./fixtures { change, closes_at, daily, mill, mill_store, open, pharmacy }
+import ./hours { Hours, hour }
+import ./model { Shop, Wish, today }
+import ./schedule { Permanent }
+import ./words { hours_text, plan_text }
+
+const tomorrow = today + 1
+
+fn shop(store: Hours, counter: Hours = :closed) -> Store {
+  Store { schedule: daily(store), counters: Map.of([counter], it => (Text("Pharmacy"), daily(it))) }
+}
+
+// The change, the hours that are then shown on its day, and the question.
+fn press(store: Store, place: Place, date: Day, hours: Int, minutes: Int) -> List<Text> {
+  time: ClockTime = hours * hour + minutes
+  plan = closing_plan(store, place, date, time) else return []
+  [
+    plan_text(plan, date),
+    hours_text(plan.applied_to(store).shown(place.counter, plan.scope.first())),
+    closing_text(plan, store, date, time),
+  ]
+}
+
+test "a place closes at the last quarter hour, and can be closed only while it's open" {
+  expect press(mill_store(), mill, today, 14, each(15, 29)) == [
+    "Closes at 2:15 pm · Mon, Mar 1",
+    "8 am–2:15 pm",
+    "It will close at 2:15 pm. Opens tomorrow at 8 am.",
+  ]
+  expect press(mill_store(), mill, today, 20, 59)[1] == "8 am–8:45 pm"
+  expect press(mill_store(), mill, today, 21, 0) == []
+  expect press(mill_store(), pharmacy, today, 8, 59) == []
+}
+
+test "a place is closed all day in its first quarter hour, and isn't opened for 24 hours" {
+  expect press(mill_store(), mill, today, 8, each(0, 14)) == [
+    "Closed all day · Mon, Mar 1",
+    "Closed",
+    "It will be closed all day on Mon, Mar 1. Opens tomorrow at 8 am.",
+  ]
+  expect press(shop(open(0, 0)), mill, today, 0, 5)[..2]
+    == ["Closed all day · Mon, Mar 1", "Closed"]
+}
+
+test "a counter that would open before its store goes by what's shown, and keeps its own opening" {
+  store = shop(open(9, 21), counter: open(8, 18))
+  expect press(store, pharmacy, today, 9, 10)[0] == "Closed all day · Mon, Mar 1"
+  plan = closing_plan(store, pharmacy, today, 12 * hour) else panic("it's open")
+  expect plan.applied_to(store).own_hours("Pharmacy", today) == open(8, 12)
+}
+
+test "after midnight, it's the day that the store opened that's cut short" {
+  store = shop(open(18, 3), counter: open(1, 2))
+  expect press(store, mill, tomorrow, 0, 5) == [
+    "Closes at midnight · Mon, Mar 1",
+    "6 pm–midnight",
+    "It will close at midnight. Opens at 6 pm.",
+  ]
+  expect press(store, pharmacy, tomorrow, 1, 40) == [
+    "Closes at 1:30 am · Mon, Mar 1",
+    "1 am–1:30 am that night",
+    "It will close at 1:30 am. Opens tomorrow at 1 am.",
+  ]
+  expect press(store, pharmacy, tomorrow, 1, 10)[0] == "Closed all day · Mon, Mar 1"
+}
+
+test "a closing after 8 am on the next day names both times" {
+  store = shop(open(12, 12))
+  expect press(store, mill, tomorrow, 8, 10)[..2] == ["Closes at 8 am · Mon, Mar 1", "noon–8 am"]
+  expect press(store, mill, tomorrow, 8, 20) == [
+    "Open noon–8:15 am · Mon, Mar 1",
+    "noon–8:15 am",
+    "It will close at 8:15 am. Opens at noon.",
+  ]
+}
+
+test "the question gives the next opening, however far off, or says that there's none" {
+  store = mill_store().with_change(none, change(:once(tomorrow), :closed))
+  expect press(store, mill, today, 12, 0)[2] == "It will close at noon. Opens Wed, Mar 3 at 8 am."
+  last_day = shop(:closed).with_change(none, change(:once(today), open(8, 21)))
+  expect press(last_day, mill, today, 12, 0)[2]
+    == "It will close at noon. Closed until further notice."
+}
+
+test "where last night's hours run into today's, the question says that it takes a second press" {
+  store = mill_store().with_change(none, change(:once(today), open(20, 10)))
+  expect press(store, mill, tomorrow, 9, 20) == [
+    "Open 8 pm–9:15 am · Mon, Mar 1",
+    "8 pm–9:15 am",
+    "It will close at 9:15 am. But its hours for Tue, Mar 2 began at 8 am, so it will still be shown open. Close it again to end those too.",
+  ]
+  first = closing_plan(store, mill, tomorrow, 9 * hour + 20) else panic("it's open")
+  expect press(first.applied_to(store), mill, tomorrow, 9, 21)[1..]
+    == ["8 am–9:15 am", "It will close at 9:15 am. Opens tomorrow at 8 am."]
+}
+
+test "a store is closed all day if closing it early would show a counter open for longer" {
+  // This makes no sense for 2 am to 3 am that night, but in the morning it's 2 am to 1 am.
+  passed_over = Permanent { first: today, weekdays: Weekday.all, adjustment: closes_at(1) }
+  store = shop(open(18, 4), counter: open(2, 3)).with_permanent("Pharmacy", passed_over)
+  expect hours_text(store.shown("Pharmacy", today)) == "2 am–3 am that night"
+  by_hand = Plan { place: mill, scope: :once(today), adjustment: closes_at(22) }
+  expect by_hand.applied_to(store).shown("Pharmacy", today) == open(18, 22)
+
+  expect press(store, mill, today, 22, 0)[..2] == ["Closed all day · Mon, Mar 1", "Closed"]
+  expect press(store, mill, tomorrow, 2, 30)[1] == "6 pm–2:30 am"
+}
+
+// The quarter hours in which a day's hours are open, counted from the start of that day.
+fn quarters(hours: Hours) -> List<Int> {
+  List.filled_by(2 * 96, at => at * 15).filter(minute => hours.covers(minute))
+}
+
+type Past = Int where 0 <= it < 60
+
+test "in any store, a press takes away the rest of one day, and adds nothing anywhere" (
+  kind: Shop,
+  wishes: [Wish; 5],
+  is_counter: Bool,
+  past: Past,
+) {
+  var store = copy kind.desk().store_at(mill) else panic("the store is there")
+  for wish in wishes {
+    store = Wish { ..wish, start: wish.start % 2 }.plan().applied_to(store)
+  }
+
+  place = if is_counter { pharmacy } else { mill }
+  for hours in 0..24 {
+    time: ClockTime = hours * hour + past
+    is_last_night = store.shown(place.counter, today).covers(time + whole_day)
+    found = closing_plan(store, place, tomorrow, time)
+    expect (found is not none)
+      == (is_last_night or store.shown(place.counter, tomorrow).covers(time))
+    changed = (found else continue).applied_to(store)
+    (day, pressed) = if is_last_night { (today, time + whole_day) } else { (tomorrow, time) }
+    for counter in [mill.counter, pharmacy.counter] {
+      for other in today - 1..=today + 2 {
+        (before, after) =
+          (quarters(store.shown(counter, other)), quarters(changed.shown(counter, other)))
+        if other != day or (is_counter and counter is none) {
+          expect after == before
+        } else if after != before.filter(start => start + 15 <= pressed) {
+          // Only a counter's permanent change with one time can call for closing all day instead.
+          expect not is_counter
+            and after == []
+            and store.schedule_of("Pharmacy").permanent.any(made => {
+              made.adjustment.names(:opening) != made.adjustment.names(:closing)
+            })
+        }
+      }
+    }
+  }
+}
