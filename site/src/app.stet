@@ -20,11 +20,15 @@ claim before chain.start_over(_) { dialog.confirm returned true }
 claim before chain.forget_sales() { dialog.confirm returned true }
 claim before chain.withdraw_load(_) { dialog.confirm returned true }
 
+// Nor is a place closed now without a yes.
+claim before chain.close_now(_, _, _) { dialog.confirm returned true }
+
 // A message of success is shown only for a change that the browser has kept, or text that it
 // copied.
 claim before toasts.show(_, kind, _) {
   kind != :success
     or chain.publish returned true
+    or chain.close_now returned true
     or chain.load_hours returned true
     or Clipboard.write returned true
 }

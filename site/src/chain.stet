@@ -5,7 +5,7 @@ import storage
 import ./now
 import ./rules/calendar { Day, monday_of }
 import ./rules/desk { Desk, Load }
-import ./rules/hours { Hours }
+import ./rules/hours { ClockTime, Hours }
 import ./rules/loading { loaded }
 import ./rules/plan { Plan }
 import ./rules/receipts { Receipts, known_sales }
@@ -54,6 +54,14 @@ pub fn file(report: Report) -> Int { @slot.change(saved => saved.desk.file(repor
 pub fn publish(plan: Plan, answering: Int?) -> Bool {
   today = now.today
   _ = @slot.change(saved => saved.desk.publish(plan, answering, today))
+  not @slot.has_failed
+}
+
+// It goes by the newest saved hours, which another tab may have changed since the press at this date
+// and time. Returns false if the browser had no room for it, as `publish` does.
+pub fn close_now(place: Place, date: Day, time: ClockTime) -> Bool {
+  today = now.today
+  _ = @slot.change(saved => saved.desk.close_now(place, date, time, today))
   not @slot.has_failed
 }
 

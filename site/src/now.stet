@@ -14,6 +14,12 @@ fn read_clock() -> (Day, ClockTime) {
   (time.date(local).day_number(), of_day.hour * hour + of_day.minute)
 }
 
+// The reading may be 20 seconds old, or far more if the device has slept. This takes a new one.
+pub fn refresh() -> (Day, ClockTime) {
+  @reading = read_clock()
+  @reading
+}
+
 task keep_time {
   loop {
     await sleep(20s)

@@ -36,6 +36,12 @@ fn opens_a_counter(store: Store, changed: Store, day: Day) -> Bool {
   })
 }
 
+// Whether a place's hours for the trading day that's under way have still to begin.
+pub fn is_yet_to_open(store: Store, counter: Text?, date: Day, time: ClockTime) -> Bool {
+  (day, minute) = store.trading_time(date, time)
+  store.shown(counter, day) is :open(span) and minute < span.opens
+}
+
 // What the editor is told before saying yes to a `closing_plan`.
 pub fn closing_text(plan: Plan, store: Store, date: Day, time: ClockTime) -> Text {
   (counter, day, changed) = (plan.place.counter, plan.scope.first(), plan.applied_to(store))

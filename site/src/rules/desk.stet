@@ -2,7 +2,8 @@
 import json { Json }
 import unicode
 import ./calendar { Day }
-import ./hours { Hours, after_midnight }
+import ./closing { closing_plan, is_yet_to_open }
+import ./hours { ClockTime, Hours, after_midnight }
 import ./plan { Plan }
 import ./report { Report }
 import ./store_v1 { StoreV1 }
@@ -32,6 +33,8 @@ pub type Refusal =
   | misses_report
   | no_name
   | name_taken
+  | closed_already
+  | not_open_yet
 
 // Stores are known by their names, and reports and amendments by ids that are never used again.
 pub type Desk {
@@ -284,6 +287,19 @@ pub fn Desk.publish(edit self, plan: Plan, answering: Int?, today: Day) -> Int {
   @next_id += 1
   proof publishing_is_sound(old self, self, plan)
   amendment
+}
+
+// Says why a place can't be closed, or else gives the change for a press at this date and time.
+pub fn Desk.closing_at(self, place: Place, date: Day, time: ClockTime) -> Plan {
+  store = @store_at(place) else fail Refusal.gone
+  if closing_plan(store, place, date, time) is some(plan) { return plan }
+  if is_yet_to_open(store, place.counter, date, time) { fail Refusal.not_open_yet }
+  fail Refusal.closed_already
+}
+
+// Returns the amendment's id.
+pub fn Desk.close_now(edit self, place: Place, date: Day, time: ClockTime, today: Day) -> Int {
+  @publish(@closing_at(place, date, time), none, today)
 }
 
 pub fn Desk.reject(edit self, id: Int, reason: Str) {

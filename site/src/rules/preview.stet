@@ -33,6 +33,8 @@ pub table refusal_text(refusal: Refusal) -> Str {
   :misses_report   => "That wouldn't change the day that the report is about."
   :no_name         => "Give it a name."
   :name_taken      => "That name is already in use."
+  :closed_already  => "It had closed already."
+  :not_open_yet    => "It hadn't opened yet."
 }
 
 pub fn outlook(

@@ -8,6 +8,7 @@ import ../rules/draft { Dates, Draft, HoursDraft }
 import ../rules/preview { refusal_text }
 import ../rules/store { Place, Store }
 import ../rules/words { date_text, plan_text }
+import ./close_now { CloseNow }
 import ./door { Door }
 import ./fields { CounterField }
 import ./new_place { NewPlace }
@@ -39,7 +40,8 @@ pub view StorePage(name: Str, store: Store) {
       <button on.click={@is_adding = true}><Icon name={icons.plus}/>"Add a counter"</button>
     </header>
     <div class="sides">
-      <div class="work">
+      <div class="work" tabindex="-1">
+        <CloseNow name={name} store={store}/>
         <Door name={name} store={store}></Door>
         <div class="removals">
           for place in store.places(name) key place.name() {
