@@ -57,8 +57,8 @@ pub fn publish(plan: Plan, answering: Int?) -> Bool {
   not @slot.has_failed
 }
 
-// It goes by the newest saved hours, which another tab may have changed since the press at this date
-// and time. Returns false if the browser had no room for it, as `publish` does.
+// It goes by the newest saved hours, which another tab may have changed since the press at this
+// date and time. Returns false if the browser had no room for it, as `publish` does.
 pub fn close_now(place: Place, date: Day, time: ClockTime) -> Bool {
   today = now.today
   _ = @slot.change(saved => saved.desk.close_now(place, date, time, today))

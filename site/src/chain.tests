@@ -132,3 +132,23 @@ test "work that version 2 saved opens as it was, and its closures go by the date
   tab.reload()
   expect door(tab, "Mill")[1..] == ["Mar 1 – Mar 31 8 am–8 pm", "Apr 1 – Apr 30 10 am–4 pm"]
 }
+
+test "withdrawing Close now straight away leaves the work of an earlier release just as it was" {
+  tab = open_tab("/?screen=stores&store=Mill")
+  tab.store(:local, "chain", saved_by_version_2())
+  tab.reload()
+  before = door(tab, "Mill")
+  tab.click("Close now")
+  tab.click("Close it")
+  tab.reload()
+  tab.click("Withdraw Closes at 9 am · Mon, Mar 1")
+  tab.click("Withdraw it")
+  expect door(tab, "Mill") == before
+
+  // The same change made by hand is undone as it always was, which brings the closure back.
+  tab.type("Closes", "9 am")
+  tab.click("Apply once")
+  tab.click("Withdraw Closes at 9 am · Mon, Mar 1")
+  tab.click("Withdraw it")
+  expect door(tab, "Mill").has("Mar 10 – Mar 12 Closed")
+}

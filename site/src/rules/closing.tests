@@ -126,6 +126,12 @@ test "in any store, a press takes away the rest of one day, and adds nothing any
   }
 
   place = if is_counter { pharmacy } else { mill }
+
+  // Only a counter's permanent change of one time can call for closing the store all day instead.
+  may_close_all_day = not is_counter and store.schedule_of("Pharmacy").permanent.any(made => {
+    made.adjustment.names(:opening) != made.adjustment.names(:closing)
+  })
+
   for hours in 0..24 {
     time: ClockTime = hours * hour + past
     is_last_night = store.shown(place.counter, today).covers(time + whole_day)
@@ -140,13 +146,9 @@ test "in any store, a press takes away the rest of one day, and adds nothing any
           (quarters(store.shown(counter, other)), quarters(changed.shown(counter, other)))
         if other != day or (is_counter and counter is none) {
           expect after == before
-        } else if after != before.filter(start => start + 15 <= pressed) {
-          // Only a counter's permanent change with one time can call for closing all day instead.
-          expect not is_counter
-            and after == []
-            and store.schedule_of("Pharmacy").permanent.any(made => {
-              made.adjustment.names(:opening) != made.adjustment.names(:closing)
-            })
+        } else {
+          expect after == before.filter(start => start + 15 <= pressed)
+            or (may_close_all_day and after == [])
         }
       }
     }

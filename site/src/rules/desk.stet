@@ -22,8 +22,9 @@ pub data Filed { report: Report, status: Status = :waiting }
 // One loading of a file of hours. It has the id of the first amendment that it made.
 pub data Load { id: Int, file: Text }
 
-// A plan that an editor has published, by hand or as part of a `load`.
-pub data Amendment { plan: Plan, made: Day, load: Load? = none }
+// A plan that an editor has published: by hand, as part of a `load`, or with "Close now", which was
+// `pressed` at that time.
+pub data Amendment { plan: Plan, made: Day, load: Load? = none, pressed: ClockTime? = none }
 
 pub type Refusal =
   | gone
@@ -299,7 +300,10 @@ pub fn Desk.closing_at(self, place: Place, date: Day, time: ClockTime) -> Plan {
 
 // Returns the amendment's id.
 pub fn Desk.close_now(edit self, place: Place, date: Day, time: ClockTime, today: Day) -> Int {
-  @publish(@closing_at(place, date, time), none, today)
+  plan = @closing_at(place, date, time)
+  id = @publish(plan, none, today)
+  @amendments[id] = Amendment { plan, made: today, pressed: time }
+  id
 }
 
 pub fn Desk.reject(edit self, id: Int, reason: Str) {
@@ -357,11 +361,30 @@ pub fn Desk.withdraw(edit self, amendment: Int) {
       }
   }
 
-  if @amendments.has(amendment) { @withdraw_all(Set.of([amendment])) }
+  if not @amendments.has(amendment) { return }
+  gone = Set.of([amendment])
+  @withdraw_all(gone, @stores_before_closing(amendment) else @stores_without(gone))
 }
 
-// They go at once, so a report is judged only by the hours before and after.
-fn Desk.withdraw_all(edit self, gone: Set<Int>) {
+// The store as it was before "Close now", if that made this amendment and it's still the store's
+// newest. Applying the others afresh could alter the hours that an earlier release gave them.
+fn Desk.stores_before_closing(self, amendment: Int) -> Map<Text, Store>? {
+  made = try @amendments.get(amendment)
+  place = made.plan.place
+  is_newest =
+    @amendments.all((id, other) => id <= amendment or other.plan.place.store != place.store)
+  if made.pressed is none or not is_newest { return none }
+  var stores = Map<Text, Store>()
+  stores[place.store] = (try @store_at(place)).without_last_exception(place.counter)
+  stores
+}
+
+// They go at once, so a report is judged only by the hours before and after. `undone` has just
+// the stores that lose any, as they're to be.
+fn Desk.withdraw_all(edit self, gone: Set<Int>, undone: Map<Text, Store>) {
+  proved require @has_places_of(undone)
+  proved require every name: Text { undone.has(name) == @has_any_at(gone, name) }
+
   claim if (old self).is_sound() { @is_sound() }
   claim every place: Place { @has(place) == (old self).has(place) }
   claim every id: Int {
@@ -386,14 +409,13 @@ fn Desk.withdraw_all(edit self, gone: Set<Int>) {
     @reports.get(id) == if is_reopened { Filed { ..filed, status: :waiting } } else { filed }
   }
 
-  after = @stores_without(gone)
   @amendments.retain((id, _) => not gone.has(id))
   for _, edit filed in @reports {
     invariant @reports.keys() == (old @reports).keys()
     invariant every id, was in old @reports {
       is_reopened = not _rest.has(id)
         and @stores.get(was.report.place.store) is some(earlier)
-        and after.get(was.report.place.store) is some(later)
+        and undone.get(was.report.place.store) is some(later)
         and was.amendment() is some(by)
         and (gone.has(by) or (was.report.is_met_by(earlier) and not was.report.is_met_by(later)))
       @reports.get(id) is some(judged)
@@ -403,17 +425,17 @@ fn Desk.withdraw_all(edit self, gone: Set<Int>) {
 
     closer = filed.amendment() else continue
     before = @stores.get(filed.report.place.store) else continue
-    now = after.get(filed.report.place.store) else continue
+    now = undone.get(filed.report.place.store) else continue
     is_lost = filed.report.is_met_by(before) and not filed.report.is_met_by(now)
     if gone.has(closer) or is_lost { filed.status = :waiting }
   }
 
-  for name, store in after {
+  for name, store in undone {
     invariant every other: Text {
-      is_done = after.has(other) and not _rest.has(other)
+      is_done = undone.has(other) and not _rest.has(other)
       identical(
         @stores.get(other),
-        if is_done { after.get(other) } else { (old @stores).get(other) },
+        if is_done { undone.get(other) } else { (old @stores).get(other) },
       )
     }
 

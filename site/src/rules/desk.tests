@@ -318,3 +318,23 @@ test "a load is listed, newest first, for as long as any of its changes is publi
   desk.withdraw_load(desk.loads()[0].load)
   expect desk.loads().is_empty() and desk.amendments.is_empty()
 }
+
+test "closings are withdrawn in any order, and each leaves the others standing" {
+  var desk = desk_with([])
+  counter = desk.close_now(pharmacy, today, 12 * hour, today)
+  whole = desk.close_now(mill, today, 14 * hour, today)
+  later = desk.publish(Plan { ..early_tuesday, scope: :once(today + 3) }, none, today)
+  _ = desk.close_now(Place { store: "Quay" }, today, 10 * hour, today)
+  for id in each([later, whole, counter], [counter, later, whole], [whole, counter, later]) {
+    desk.withdraw(id)
+    store = desk.store_at(mill) else panic("the store is there")
+    closes = if desk.amendments.has(whole) { 14 } else { 21 }
+    expect store.shown(none, today) == open(8, closes)
+    expect store.shown("Pharmacy", today)
+      == open(9, if desk.amendments.has(counter) { 12 } else { min(closes, 20) })
+    expect store.shown(none, today + 3) == open(8, if desk.amendments.has(later) { 19 } else { 21 })
+  }
+
+  expect desk.stores.get("Mill") == mill_store()
+  expect desk.stores.get("Quay")?.shown(none, today) == open(8, 10)
+}

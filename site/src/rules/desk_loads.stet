@@ -218,5 +218,6 @@ pub fn Desk.withdraw_load(edit self, load: Load) {
     }
   }
 
-  @withdraw_all(Set.of(@amendments.keys().filter(id => @amendments.get(id)?.load == load)))
+  gone = Set.of(@amendments.keys().filter(id => @amendments.get(id)?.load == load))
+  @withdraw_all(gone, @stores_without(gone))
 }

@@ -2,7 +2,7 @@ import unicode
 import ./calendar { Day }
 import ./draft { farthest }
 import ./fixtures { closes_at, elm_oak_and_ash, mill, open, pharmacy, sheet_of }
-import ./hours { Hours }
+import ./hours { ClockTime, Hours }
 import ./loading { loaded }
 import ./model { Hour, Wish, as_ranges, today }
 import ./schedule { Range, Scope }
@@ -47,6 +47,7 @@ type Step =
   | from_file(Pick, Pick)
   | withdraw(Pick)
   | withdraw_load
+  | close_now(Bool, ClockTime)
   | new_counter(Week)
 
 fn hours_of(week: Week) -> [Hours; 7] {
@@ -79,6 +80,12 @@ test "the download brings back the same hours, whatever the editor has done" (
       :from_file(one, other) => desk.publish_all([plans[one], plans[other]], "hours.csv", today)
       :withdraw(at) => desk.withdraw(desk.amendments.keys().get(at) else continue)
       :withdraw_load => desk.withdraw_load((desk.loads().first() else continue).load)
+      :close_now(is_counter, time) => {
+        place = if is_counter { pharmacy } else { mill }
+        _ = desk.close_now(place, today + 1, time, today) catch :closed_already | :not_open_yet {
+          continue
+        }
+      }
       :new_counter(week) => {
         desk.remove_place(pharmacy)
         desk.add_place(pharmacy, hours_of(week))

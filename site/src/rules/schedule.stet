@@ -248,6 +248,12 @@ pub fn Schedule.add(edit self, take change: Exception) {
   @exceptions.push(change)
 }
 
+pub fn Schedule.without_last_exception(self) -> Schedule {
+  var earlier = copy self
+  _ = earlier.exceptions.pop()
+  earlier
+}
+
 // Whether this is `before` with these exceptions added.
 pub spec fn Schedule.extends(self, before: Schedule, changes: [Change]) -> Bool {
   @week == before.week

@@ -201,6 +201,18 @@ pub spec fn Store.follows(self, before: Store, counter: Text?, change: Permanent
     and @schedule_of(counter).follows(before.schedule_of(counter), change)
 }
 
+pub fn Store.without_last_exception(self, counter: Text?) -> Store {
+  var earlier = copy self
+  schedule = @schedule_of(counter).without_last_exception()
+  if counter is some(name) {
+    earlier.counters[name] = schedule
+  } else {
+    earlier.schedule = schedule
+  }
+
+  earlier
+}
+
 pub fn Store.without_changes(self) -> Store {
   claim every counter: Text? { result.has(counter) == @has(counter) }
 
