@@ -2,35 +2,97 @@
 import ./adjustment { Adjustment }
 import ./calendar { Day }
 import ./finder { status_text }
-import ./hours { ClockTime, Span, whole_day }
-import ./plan { Plan }
+import ./hours { ClockTime, Hours, Minute, Span, following, whole_day }
+import ./plan { Plan, adjusted, other_days_stay }
+import ./schedule { Scope }
 import ./store { Place, Store }
 import ./words { day_text, time_text }
+
+part proofs/closing
 
 const quarter_hour = 15
 
 // The one-day change for a press at this time on the calendar. Returns none if the place is shut.
 pub fn closing_plan(store: Store, place: Place, date: Day, time: ClockTime) -> Plan? {
+  claim result?.scope == store.open_for(place.counter, date, time).map(day => Scope.once(day))
+  claim if result is some(plan) { plan.place == place }
+
+  // The place keeps that day's hours up to the last quarter hour before the press, and no others.
+  // Only a store can lose those too, and only if one of its counters has a permanent change.
+  claim if result is some(plan) and plan.applied_to(store) returns changed {
+    day = plan.scope.first()
+    (before, after) = (store.shown(place.counter, day), changed.shown(place.counter, day))
+    is_cut_at((date - day) * whole_day + time - time % 15, before, after)
+      or (after is :closed and place.counter is none and has_permanent_counter_change(store))
+  }
+
+  // It never adds open time, on any day, at the store or at any of its counters.
+  claim if result is some(plan) and plan.applied_to(store) returns changed {
+    adds_no_open_time(store, changed)
+  }
+
   day = try store.open_for(place.counter, date, time)
-  closes = (date - day) * whole_day + time / quarter_hour * quarter_hour
-  all_day = Plan { place, scope: :once(day), adjustment: :closed }
+  closes: Minute = (date - day) * whole_day + time / quarter_hour * quarter_hour
+  early = Plan {
+    place,
+    scope: :once(day),
+    adjustment: ending_at(closes, store, place.counter, day),
+  }
 
-  // A counter keeps its own opening time, even if its store opens later.
-  own = store.own_hours(place.counter, day)
+  cut = early.applied_to(store)
+  proof ending_cuts_the_day(store, early, cut, day, closes)
+  if not opens_a_counter(store, cut, day) {
+    proof cutting_adds_nothing(store, early, cut, day, closes)
+    return early
+  }
+
+  proof only_permanent_changes_open_counters(store, early, cut, day, closes)
+  all_day = Plan { ..early, adjustment: :closed }
+  proof closing_all_day_adds_nothing(store, all_day, day)
+  all_day
+}
+
+spec fn is_cut_at(closes: Int, before: Hours, after: Hours) -> Bool {
+  every minute: Int {
+    after.covers(minute) == (before.covers(minute) and minute < closes)
+  }
+}
+
+spec fn has_permanent_counter_change(store: Store) -> Bool {
+  any _, own in store.counters { not own.permanent.is_empty() }
+}
+
+spec fn adds_no_open_time(before: Store, after: Store) -> Bool {
+  every counter: Text? {
+    every day: Day {
+      every minute: Int {
+        if before.has(counter) and after.shown(counter, day).covers(minute) {
+          before.shown(counter, day).covers(minute)
+        }
+      }
+    }
+  }
+}
+
+// Whether any time is left goes by what's shown. But a counter keeps its own opening time, even if
+// its store opens later.
+fn ending_at(closes: Minute, store: Store, counter: Text?, day: Day) -> Adjustment {
+  require store.shown(counter, day) is :open(span) and closes < span.closes
+  claim ends_at(closes, result, store.own_hours(counter, day), store.shown(counter, day))
+
+  own = store.own_hours(counter, day)
   (:open(shown), :open(span)) =
-    (store.shown(place.counter, day), own) else panic("a place that's open has hours")
-  if closes <= shown.opens { return all_day }
-
-  adjustment = Adjustment.between(own, :open(Span { ..span, closes }))
-    else panic("it closes sooner than it did")
-  early = Plan { ..all_day, adjustment }
-  if opens_a_counter(store, early.applied_to(store), day) { all_day } else { early }
+    (store.shown(counter, day), own) else panic("a place that's open has hours")
+  if closes <= shown.opens { return :closed }
+  Adjustment.between(own, :open(Span { ..span, closes })) else panic("it closes sooner than it did")
 }
 
 // A counter's small hours follow its store's night. Without that night they're the morning's, where
 // a permanent change that had been passed over may make sense, and stretch them across the day.
 fn opens_a_counter(store: Store, changed: Store, day: Day) -> Bool {
-  store.counters.keys().any(name => {
+  claim result == any name, _ in store.counters { gains(store, changed, name, day) }
+
+  store.counters.any((name, _) => {
     hours = changed.shown(name, day)
     hours.within(store.shown(name, day)) != hours
   })

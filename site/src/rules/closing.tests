@@ -1,6 +1,6 @@
 import ./calendar { Weekday }
 import ./fixtures { change, closes_at, daily, mill, mill_store, open, pharmacy }
-import ./hours { Hours, hour }
+import ./hours { hour }
 import ./model { Shop, Wish, today }
 import ./schedule { Permanent }
 import ./words { hours_text, plan_text }

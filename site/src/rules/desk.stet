@@ -223,10 +223,18 @@ pub fn Desk.publish(edit self, plan: Plan, answering: Int?, today: Day) -> Int {
   claim succeeds == ((old self).objection(plan, answering) is none)
   claim if fails { identical(self, old self) }
   claim if succeeds { @amendments.get(result) == Amendment { plan, made: today } }
+  claim if succeeds { result == @next_id - 1 }
 
   // The plan's store gets the plan, and no other is touched.
   claim if succeeds and (old @stores).get(plan.place.store) is some(store) {
     @stores.get(plan.place.store) == plan.applied_to(store)
+  }
+
+  claim if succeeds
+      and plan.scope is :once(_)
+      and (old @stores).get(plan.place.store) is some(store) {
+    @stores.get(plan.place.store) is some(changed)
+      and changed.extends_by_one(store, plan.place.counter)
   }
 
   claim every name, store in old @stores { name == plan.place.store or @stores.get(name) == store }
@@ -300,7 +308,31 @@ pub fn Desk.closing_at(self, place: Place, date: Day, time: ClockTime) -> Plan {
 
 // Returns the amendment's id.
 pub fn Desk.close_now(edit self, place: Place, date: Day, time: ClockTime, today: Day) -> Int {
+  claim if (old self).is_sound() { @is_sound() }
+  claim if fails { identical(self, old self) }
+
+  // It's published just if the place was open at the press, by the hours that it has now.
+  claim succeeds
+    == ((old self).store_at(place) is some(store)
+      and store.open_for(place.counter, date, time) is not none)
+
+  // The store gets that one change, and no other store is touched.
+  claim if succeeds {
+    (old @stores).get(place.store) is some(store)
+      and closing_plan(store, place, date, time) is some(change)
+      and @stores.get(place.store) == change.applied_to(store)
+      and @amendments.get(result) == Amendment { plan: change, made: today, pressed: time }
+  }
+
+  // So `withdraw` can take it back exactly.
+  claim if succeeds and (old self).is_sound() and (old @stores).get(place.store) is some(store) {
+    @has_just_closed(store, result)
+  }
+
+  claim every name, store in old @stores { name == place.store or @stores.get(name) == store }
+
   plan = @closing_at(place, date, time)
+  proof a_closing_has_no_objection(self, place, date, time, plan)
   id = @publish(plan, none, today)
   @amendments[id] = Amendment { plan, made: today, pressed: time }
   id
@@ -361,6 +393,15 @@ pub fn Desk.withdraw(edit self, amendment: Int) {
       }
   }
 
+  // Straight after "Close now", the store gets back just the schedules that it had.
+  claim every earlier: Store {
+    if (old self).has_just_closed(earlier, amendment) {
+      (old self).store_of(amendment) is some(name)
+        and @stores.get(name) is some(store)
+        and store.has_schedules_of(earlier)
+    }
+  }
+
   if not @amendments.has(amendment) { return }
   gone = Set.of([amendment])
   @withdraw_all(gone, @stores_before_closing(amendment) else @stores_without(gone))
@@ -369,6 +410,15 @@ pub fn Desk.withdraw(edit self, amendment: Int) {
 // The store as it was before "Close now", if that made this amendment and it's still the store's
 // newest. Applying the others afresh could alter the hours that an earlier release gave them.
 fn Desk.stores_before_closing(self, amendment: Int) -> Map<Text, Store>? {
+  claim every earlier: Store {
+    if @has_just_closed(earlier, amendment) {
+      @store_of(amendment) is some(name)
+        and result is some(stores)
+        and stores.get(name) is some(store)
+        and store.has_schedules_of(earlier)
+    }
+  }
+
   made = try @amendments.get(amendment)
   place = made.plan.place
   is_newest =
@@ -387,6 +437,7 @@ fn Desk.withdraw_all(edit self, gone: Set<Int>, undone: Map<Text, Store>) {
 
   claim if (old self).is_sound() { @is_sound() }
   claim every place: Place { @has(place) == (old self).has(place) }
+  claim every name, store in undone { identical(@stores.get(name), some(store)) }
   claim every id: Int {
     @amendments.get(id) == if gone.has(id) { none } else { (old @amendments).get(id) }
   }

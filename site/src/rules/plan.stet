@@ -139,6 +139,7 @@ pub fn Plan.applied_to(self, store: Store) -> Store {
   claim result.differs_only_at(store, counter)
   claim if @permanent() is some(change) { result.follows(store, counter, change) }
   claim if @closure() is some(change) { result.extends(store, counter, [change]) }
+  claim if @scope is :once(_) { result.extends_by_one(store, counter) }
 
   claim every day: Day {
     (before, after) = (store.schedule_of(counter), result.schedule_of(counter))

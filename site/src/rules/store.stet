@@ -171,6 +171,12 @@ pub spec fn Store.extends(self, before: Store, counter: Text?, changes: [Change]
     and @schedule_of(counter).extends(before.schedule_of(counter), changes)
 }
 
+pub spec fn Store.extends_by_one(self, before: Store, counter: Text?) -> Bool {
+  @has(counter)
+    and @schedule_of(counter).exceptions.last() is some(change)
+    and @extends(before, counter, [change])
+}
+
 pub fn Store.with_change(self, counter: Text?, change: Exception) -> Store {
   var changed = copy self
   changed.add(counter, change)
@@ -202,6 +208,10 @@ pub spec fn Store.follows(self, before: Store, counter: Text?, change: Permanent
 }
 
 pub fn Store.without_last_exception(self, counter: Text?) -> Store {
+  claim every before: Store {
+    if @extends_by_one(before, counter) { result.has_schedules_of(before) }
+  }
+
   var earlier = copy self
   schedule = @schedule_of(counter).without_last_exception()
   if counter is some(name) {
@@ -211,6 +221,13 @@ pub fn Store.without_last_exception(self, counter: Text?) -> Store {
   }
 
   earlier
+}
+
+pub spec fn Store.has_schedules_of(self, other: Store) -> Bool {
+  every place: Text? {
+    @has(place) == other.has(place)
+      and if @has(place) { identical(@schedule_of(place), other.schedule_of(place)) }
+  }
 }
 
 pub fn Store.without_changes(self) -> Store {

@@ -61,3 +61,33 @@ proof fn removing_is_sound(before: Desk, after: Desk, place: Place) {
 
   claim if before.is_sound() { after.is_sound() }
 }
+
+// The place was open at the press, and that day's hours no longer cover it, so they've been
+// altered.
+proof fn a_closing_has_no_objection(
+  desk: Desk,
+  place: Place,
+  date: Day,
+  time: ClockTime,
+  plan: Plan,
+) {
+  require desk.store_at(place) is some(store) and closing_plan(store, place, date, time) == plan
+  claim if desk.objection(plan, none) returns refusal { refusal is none }
+
+  if desk.store_at(place) is some(store) and plan.applied_to(store) returns changed {
+    day = plan.scope.first()
+    prove store.shown(place.counter, day).covers((date - day) * 1440 + time)
+    prove not changed.shown(place.counter, day).covers((date - day) * 1440 + time)
+    prove plan.scope.days()[0] == day
+  }
+}
+
+// Whether this is the newest amendment, and "Close now" made it by giving the `earlier` store one
+// more exception.
+spec fn Desk.has_just_closed(self, earlier: Store, amendment: Int) -> Bool {
+  @amendments.get(amendment) is some(made)
+    and made.pressed is not none
+    and (every id, _ in @amendments { id <= amendment })
+    and @stores.get(made.plan.place.store) is some(store)
+    and store.extends_by_one(earlier, made.plan.place.counter)
+}
