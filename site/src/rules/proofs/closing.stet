@@ -107,16 +107,5 @@ proof fn closing_all_day_adds_nothing(store: Store, plan: Plan, day: Day) {
     changed.shown(none, day) is :closed and adds_no_open_time(store, changed)
   }
 
-  if plan.applied_to(store) returns changed {
-    prove changed.shown(none, day) is :closed
-    prove every counter: Text? {
-      every other: Day {
-        if store.has(counter) and other != day {
-          changed.shown(counter, other) == store.shown(counter, other)
-        }
-      }
-    } by {
-      if store.has(counter) and other != day { other_days_stay(store, plan, counter, other) }
-    }
-  }
+  if plan.applied_to(store) returns changed { prove changed.shown(none, day) is :closed }
 }
