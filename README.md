@@ -217,6 +217,15 @@ These are proved, for the code in site/src/rules that works out the hours. Each 
 - **Withdrawing a load takes away its changes and no others, and keeps every place.** It reopens the
   reports that they closed, and any that another change closed if the hours stop agreeing with them.
   The hours afterward are only tested.
+- **"Close now" publishes just if its place was open at the press,** by the desk's hours at the yes.
+  The place keeps that day's hours up to the last quarter hour, and no others, so only another day's
+  hours can show it open afterward. A store may be closed all day instead, but only if one of its
+  counters has a permanent change. That it's only where the counter would gain time is only tested,
+  as are reading the clock, hearing other tabs, and the question's words.
+- **"Close now" never adds open time,** on any day, at any place.
+- **Withdrawing it straight away gives the store and its counters back the schedules that they had,**
+  even if an earlier release saved them. Once any other change has been published, the hours after
+  withdrawing it are only tested.
 - **No report stays closed by a change that has gone,** and no report or change outlives its place.
   Each edit that the desk has is proved to keep this, so a new one needs the same claim. Saved work
   isn't checked for it when it's read.
@@ -224,9 +233,9 @@ These are proved, for the code in site/src/rules that works out the hours. Each 
   them into words is only tested.
 
 Two rules are proved of every handler on the page, by Stet's experimental model of pages. **Removing
-a place, withdrawing a load, starting over and forgetting sales all wait for a yes** in a dialog.
-And **a message of success pops up only after a save or a copy that's reported as done.** That a
-failed save is reported is only tested.
+a place, closing one now, withdrawing a load, starting over and forgetting sales all wait for a
+yes** in a dialog. And **a message of success pops up only after a save or a copy that's reported as
+done.** That a failed save is reported is only tested.
 
 The proofs are about calls that finish, and don't rule out a panic, which would undo that click.
 The limits on times and dates, and that a change's counter exists, are checked as the page runs. The
@@ -241,7 +250,8 @@ Besides examples, these are tried on generated stores, which may be open late or
 |-|-|
 | model.tests | The hours, the refusals and the warnings, against a plain model, before and after an undo. |
 | queue_model.tests | Six reports, against that model, as changes are applied, loaded and undone. Each file is loaded twice. |
-| download.tests | After any mix of changes, loads and undos, the download loads back to equal schedules. Any name comes back. |
+| closing.tests | A press in each hour of the day, against the quarter hours that were open before it. |
+| download.tests | After any mix of changes, closings, loads and undos, the download loads back to equal schedules. Any name comes back. |
 | load_preview.tests | Each row gets the warnings that the form gives it. |
 | read_back.tests | The copied words, the CSV and "Open until", read as a customer would read them. A closure has one line. |
 | proposal.tests | Every proposal can be applied. In a daytime store, a hidden season is found exactly, a true report of a day isn't turned down, and no proposal shuts out that day's sales. |
@@ -286,7 +296,8 @@ The proposals haven't been tried on a real chain's sales.
   that outrank it.
 - A change has to alter a day that its report is about, but needn't agree with the report.
 - Undoing a change applies the store's other changes afresh, and a dated exception then takes the
-  time that it didn't name from the changes applied before it.
+  time that it didn't name from the changes applied before it. "Closing now", above, has the one
+  exception.
 - A day has one stretch of hours, since a first and last sale can't show a break for lunch. Times
   are chosen by the quarter hour, and dates within five years.
 - Every store is taken to be in this device's time zone.
