@@ -170,25 +170,32 @@ its changes afresh. Once the work has been saved again, that release can't read 
 
 ## The rules
 
-These are proved, for the code in site/src/rules that works out the hours. Each says where it stops.
+These are proved, for the code in site/src/rules that works out the hours. Each says where it stops,
+and two limits apply to them all:
 
-- **A dated exception always outranks the weekly schedule,** whichever was made first. A single day
-  outranks a date range in the same way.
+- What a change does to the hours is proved for when it's applied. Withdrawing a change or a load
+  applies the store's other changes afresh, and the hours that come of that are only tested.
+- A rule about the times that a change sets is about its place's own hours. A counter's are then cut
+  to fit its store's, even if they're a dated exception.
+
+**Hours**
+
+- **A dated exception always outranks its place's weekly schedule,** whichever was made first. A
+  single day outranks a date range in the same way.
 - **No change alters a day outside its dates and weekdays,** at the store, its counters or any other
   store. So a one-day change never alters another day.
-- **A dated change sets the times that it names on each of its days, and keeps the other.** It
-  leaves a day alone only if it makes no sense there, or if it's a range and that day has a one-day
-  change or is closed by a shorter range inside it. When a change makes sense is proved too, and is
-  set out below.
+- **A dated change sets the times that it names on each of its days, and keeps any other.** It skips
+  a day on which it makes no sense. A range also skips a day that has a one-day change, or is closed
+  by a shorter range inside it. When a change makes sense is proved too, and is given under "Where
+  the brief is silent".
 - **A closure stands inside a longer date range at its place, whichever was applied first,** on each
   of its days that has no one-day change. Naming those days, and the warning that a range replaces
   another, are only tested.
-- **A permanent change never sets a time that it doesn't name.** In a place's own weekly hours, a
-  time that no change names is the usual week's. One that a change has set stands until a change
-  that's taken after it names that same time.
+- **A permanent change never sets a time that it doesn't name.** A time that no change names is the
+  usual week's. One that a change sets stands until a later change names that time, as long as the
+  change that set it still makes sense.
 - **Two permanent changes with different first days give the same hours in either order,** at a
-  store and its counters. That's if both are applied, and one that would change nothing yet is
-  refused by hand.
+  store and its counters. But the form may refuse one of them, if it would change nothing yet.
 - **Hours after midnight belong to the day the store opened.** A store is open for the end of Friday
   night whatever Saturday's hours are, and a moment or a visit within those hours is counted as
   Friday's. Reading a file's sales, placing a time that's outside the published hours, and which end
@@ -197,45 +204,53 @@ These are proved, for the code in site/src/rules that works out the hours. Each 
   the store's for the same day both say so.
 - **A store's dated exception never moves a counter's weekly hours that end after 8 am.** It only
   cuts them to fit the day.
-- **Where a store's own sales are known, a sale at its counter shows that the store was open.** The
-  store's first and last sale that day take it in. That an unknown day stays unknown, that a counter
-  keeps only its own sales, and what's proposed from them, are only tested.
-- **Applying a change closes the other waiting reports at that store that it makes true, and no
-  others.** When a report of one day, a range or a new schedule is true is proved too, and is set
-  out below. None is taken as true while what's shown contradicts it on a day that it's judged by,
-  unless it makes no sense there, an exception outranks it or a closure inside its dates has that
-  day. Telling the editor of such an exception is only tested.
-- **Undoing a change reopens the reports that it closed,** and any that another change closed if the
-  hours stop agreeing with them. No other report, change or store is touched. The store's hours
-  after an undo are only tested.
-- **A load publishes each of its changes that the desk didn't have, and loses no earlier one.** A
-  store that had all of its changes is left as it was, so publishing them a second time changes
-  nothing. Reading the file into those changes, adding its places, and the hours that come of it are
-  only tested.
-- **A load closes the waiting reports that are true after it and weren't before, and no others.**
-  Which of its rows closes each one is only tested.
-- **Withdrawing a load takes away its changes and no others, and keeps every place.** It reopens the
-  reports that they closed, and any that another change closed if the hours stop agreeing with them.
-  The hours afterward are only tested.
-- **"Close now" publishes just if its place was open at the press,** by the desk's hours at the yes.
-  The place keeps that day's hours up to the last quarter hour, and no others, so only another day's
-  hours can show it open afterward. A store may be closed all day instead, but only if one of its
-  counters has a permanent change. That it's only where the counter would gain time is only tested,
-  as are reading the clock, hearing other tabs, and the question's words.
-- **"Close now" never adds open time,** on any day, at any place.
-- **Withdrawing it straight away gives the store and its counters back the schedules that they had,**
-  even if an earlier release saved them. Once any other change has been published, the hours after
-  withdrawing it are only tested.
-- **No report stays closed by a change that has gone,** and no report or change outlives its place.
-  Each edit that the desk has is proved to keep this, so a new one needs the same claim. Saved work
-  isn't checked for it when it's read.
 - **The tidy hours give the same hours as the full schedule,** on every day from today on. Putting
   them into words is only tested.
+
+**Reports and sales**
+
+- **Where a store's own sales are known, a sale at its counter shows that the store was open.** The
+  store's first and last sale that day take it in. Which days are known, that a counter keeps only
+  its own sales, and what's proposed from them, are only tested.
+- **Applying a change closes the other waiting reports at that store that it makes true, and no
+  others.** When a report is true is proved too, and is given under "Where the brief is silent". So a
+  report can be closed while an exception still hides it. Telling the editor of that is only tested.
+- **Undoing a change reopens the reports that it closed,** and any that another change closed if the
+  hours stop agreeing with them. No other report is reopened, no other change is withdrawn, and no
+  other store is touched.
+- **No report stays closed by a change that has gone,** and no report or change outlives its place.
+  This is proved of each kind of edit, so a new kind needs the same claim. Saved work isn't checked
+  for it when it's read.
+
+**Loads**
+
+- **A load publishes each of its changes that wasn't published already, and loses no earlier one.**
+  Publishing the same changes a second time alters nothing. Reading the file into those changes,
+  adding its places, and the hours that come of it are only tested.
+- **A load closes the waiting reports that are true after it and weren't before, and no others.**
+  Which of its rows closes each one is only tested.
+- **Withdrawing a load takes away its changes and no others, and keeps every place.** Reports reopen
+  as they do for an undo.
+
+**"Close now"**
+
+- **It publishes a change if the place was open at the press, and not otherwise.** That goes by the
+  hours as they stand at the yes. Reading the clock, hearing other tabs and the question's words are
+  only tested.
+- **The place keeps that day's hours up to the last quarter hour, and no others,** so only another
+  day's hours can still show it open. A store may be closed all day instead, if one of its counters
+  has a permanent change. That this happens only where the counter would gain time is only tested.
+- **It never adds open time,** on any day, at any place. That's proved for when it's published. It
+  can fail later, if an earlier change to that day is withdrawn (REVIEWS.md, bug 1).
+- **Withdrawing it straight away brings back exactly the hours from before,** at the store and its
+  counters, even if an earlier release saved them. This is the one withdrawal whose hours are
+  proved, and only until any other change is published.
 
 Two rules are proved of every handler on the page, by Stet's experimental model of pages. **Removing
 a place, closing one now, withdrawing a load, starting over and forgetting sales all wait for a
 yes** in a dialog. And **a message of success pops up only after a save or a copy that's reported as
-done.** That a failed save is reported is only tested.
+done.** That covers just the pop-ups: a report's page says "Published" even of a change that couldn't
+be saved. The notice that a save has failed is only tested.
 
 The proofs are about calls that finish, and don't rule out a panic, which would undo that click.
 The limits on times and dates, and that a change's counter exists, are checked as the page runs. The
