@@ -83,3 +83,98 @@ I saw each of these. They follow README.md's rules or its stated gaps, but could
 7. **Is there enough room for sales?** With 100 stores that each have a counter, and 1,000 changes,
    17 months of sales fit and 20 don't. Old sales can only be forgotten along with all the others.
    README.md's "about ten times as many" changes leaves sales out.
+
+## January 9, 2027, a second review, at 5b405c7
+
+I looked where the review above didn't, in Chromium with its clock set, and mostly at proposals from
+sales in which more than one thing has changed. The numbers go on from that review's.
+
+I found nothing wrong with these:
+
+- Work saved by three earlier releases (b7060be, 11b13b0 and a6bef84). It gave the same "Download
+  CSV" when opened, after an undo, and when its download was loaded into an empty page.
+- Names with `&`, `#`, `%`, quotes or a line break, in links, reports and the download.
+- 24 odd files of sales, and one of 4.2 million rows, which took five seconds.
+- Double clicks on a decision's buttons, bad addresses, and a screen 360 pixels wide.
+
+Below, today is Monday, March 1, 2027, and Shop is published as 9 am to 9 pm every day. Unless it
+says otherwise, Shop has sales at 9:05 am and 8:50 pm on each day from Nov 1 to yesterday.
+
+### Bugs, worst first
+
+**5. Late hours that ended two months ago are proposed for good, if the store now closes early.**
+
+- Input: the last sale is at 10:50 pm from Dec 1 to Dec 23, and at 6:50 pm on every day since. Log
+  "Found open" at 10:30 pm on Dec 18.
+- Right answer: "Closes at 11 pm" for Dec 1 – Dec 23. README.md gives "those dates" for a run that
+  has ended, and that's what it proposes if the last sales since then are at 8:50 pm.
+- What it did: it proposed "Closes at 11 pm · Every day · From Dec 1" as new weekly hours, and said
+  "It hasn't let up since". None of the 67 days since is counted against it. Once that's applied, a
+  store that shuts at 7 pm is "Open until 11 pm" for good.
+
+**6. A report that's hours out is proposed for good, and the sales are said to fit it.**
+
+- Input: the last sale is at 9:15 pm on each day of February. Log "Closes at midnight" for Feb 24,
+  as one day.
+- Right answer: no change, since the sales don't bear it out, or at most one day. By README.md,
+  sales fit only if the last is within 30 minutes of closing. These are 15 minutes from the
+  published time, and nearly three hours from the report's.
+- What it did: it proposed "Closes at midnight · Every day · From Feb 1", and said "The sales of 28
+  days from Feb 1 to Feb 28 fit these hours". Further down the same page, each comparable day in
+  February fits "Neither". "Found open" at 1 am gets "Closes at 1:30 am" for good in the same way.
+- A store that's published as closed on Sundays has sold from 11:05 am to 3:50 pm on the last nine.
+  One report of "Open 9 am–9 pm" gets those hours for good, and "9 Sundays" are said to fit them.
+
+**7. A report of a closure next week gets a proposal that shuts the store from today.**
+
+- Input: there are no sales from Feb 15 to Feb 27, and Shop reopened yesterday with its usual sales.
+  Log "Closed all day" for the date range Mar 8 – Mar 10.
+- Right answer: Mar 8 – Mar 10. README.md gives "those dates" where nothing is against a report's
+  own. No sale or report suggests that Shop is closed from Mar 1 to Mar 7.
+- What it did: it proposed "Closed all day · Every day · Feb 15 – Mar 10", and said "The report
+  gives its own dates". The only warning is "goes against 1". Once that's applied, the sign is
+  "Closed", with "Opens Thu, Mar 11 at 9 am". It's like bug 2, but needs only one report.
+
+**8. Three early nights last year make five months of them a season that's over.**
+
+- Input: sales go back to Jan 1, 2026. The last is at 6:50 pm on Feb 13, 14 and 15, 2026, as in a
+  storm, and on every day since Oct 1, 2026. Log "Found shut" at 8 pm on Feb 24, 2027.
+- Right answer: "Closes at 7 pm" from Oct 1 on, which it proposes without those three nights. This
+  run didn't come and go a year ago, since three days in February aren't October to February.
+- What it did: it proposed a season, Oct 1 – Feb 28, and said "The same happened from Feb 13, 2026
+  to Feb 15, 2026, so it's due to end". Applying it changes only days that are past, so the report
+  is closed and Shop is still "Open until 9 pm" tonight.
+
+**9. A counter's report of a date range isn't put down to its store.**
+
+- Input: Shop has a Pharmacy, open 10 am–6 pm, with sales of its own. Neither sold anything from
+  Feb 10 to Feb 14. Log "Closed all day" at the Pharmacy for that date range.
+- Right answer: the change is proposed for Shop. README.md says so of a counter that was shut
+  because its whole store was, and the page does it if the report is of Feb 10 alone.
+- What it did: it proposed closing just the Pharmacy, and said nothing of the store.
+
+### For the owner to decide
+
+I saw each of these. README.md allows them or doesn't say, but they could hurt a user.
+
+8. **Should editing a row of "Download for editing" replace that change?** Move a closed day from
+   Apr 5 to Apr 6 in the file and load it. Both days are closed, with no warning. Shorten a closure
+   from Mar 10 – Mar 20 to end on Mar 12, and it still runs to Mar 20, though the preview does say
+   that this row changes nothing yet.
+9. **Should the tidy hours say which of two lines wins?** Close Shop for Mar 5 – Apr 30, and apply
+   "Opens at 8 am" permanently from Mar 15. The door and the copied text have "Mar 5 – Apr 30:
+   Closed" and then "From Mar 15: 8 am–9 pm", which reads as if it reopens on Mar 15.
+10. **Should a season that began early become permanent?** "Closes at 7 pm" is published for
+    Feb 1 – Mar 31, and the sales show that it began on Jan 4. "Found shut" at 8 pm on Jan 20 gets
+    that change for good, so April closes at 7 pm too. Jan 4 – Jan 31 would explain every sale.
+11. **Should a report that names a closed weekday need a look?** With Shop closed on Sundays, log
+    "Opens at 9 am" for Saturdays and Sundays from Mar 6. It gets "No change", and "The store finder
+    already shows this for all of these days", so news of a Sunday opening would be rejected.
+12. **Should a day with no late sale count against a late visit?** Let Feb 24's last sale be at
+    4:50 pm, or have none that day. "Found open" at 10 pm gets "Closes at 10:30 pm" for that day,
+    with "No sales can confirm this or rule it out".
+13. **Should there be a way back to work that couldn't be read?** The page warns, and shows the
+    sample. After one more change the warning has gone, and only the sample is left. The work is
+    still in the browser's storage, under `chain.unread`, but nothing on the page or in README.md
+    says so. I saw this with a save cut short, and with a copy of 11b13b0 on the same website. A
+    change made in a copy of a6bef84 keeps the changes, but empties the list of loads.
