@@ -1,0 +1,116 @@
+// What's proposed from a file of sales, as the editor sees it.
+import test_tabs { BrowserTab, css }
+import ../rules/calendar { Day, date_of, weekday_of }
+import ../rules/fixtures { on, sheet_of }
+import ./steps { choose_hours, only_text, with_no_stores }
+
+with test_tabs
+
+const usual: List<Text> = ["09:05", "20:50"]
+
+// Shop is published as 9 am to 9 pm on these `days`, and has sales from Nov 1 to Feb 28.
+fn with_sales(times_on: fn(Day) -> List<Text>, days: Str = "") -> BrowserTab {
+  tab = with_no_stores()
+  tab.click("Stores")
+  choose_hours(tab, sheet_of(["Shop,,usual,{days},,,9:00,21:00"]))
+  tab.click("Load it")
+
+  var text = "store,time\n"
+  for day in on("2026-11-01")..=on("2027-02-28") {
+    for time in times_on(day) { text.add("Shop,{date_of(day)} {time}\n") }
+  }
+
+  tab.click("Sales")
+  tab.add_file("sales.csv", "text/csv", text.bytes)
+  tab.type(css("input[type=file]"), "sales.csv")
+  tab.click("Reports")
+  tab
+}
+
+fn log_visit(tab: BrowserTab, found: Str, date: Str, time: Str) {
+  tab.click("Log a report")
+  tab.type("What they say", "They found it {found}")
+  tab.type("Date of the visit", date)
+  tab.type("Time of the visit", time)
+  tab.click("Add to the queue")
+}
+
+// A blank time isn't given, and a report with neither says that the store is closed.
+fn begin_report(tab: BrowserTab, opens: Str, closes: Str) {
+  tab.click("Log a report")
+  tab.type("What they say", "They give its hours")
+  if opens != "" {
+    tab.type(css("dialog .fields > label:nth-child(1) select"), opens)
+  }
+
+  if closes != "" {
+    tab.type(css("dialog .fields > label:nth-child(2) select"), closes)
+  }
+
+  if opens == "" and closes == "" { tab.click(css("dialog .closed input")) }
+}
+
+fn log_day(tab: BrowserTab, opens: Str, closes: Str, date: Str) {
+  begin_report(tab, opens, closes)
+  tab.type(css("dialog input[type=date]"), date)
+  tab.click("Add to the queue")
+}
+
+fn proposal(tab: BrowserTab) -> Text {
+  "{only_text(tab, ".finding .sign")}: {only_text(tab, ".finding h2")}"
+}
+
+fn with_late_february() -> BrowserTab {
+  with_sales(day => if day >= on("2027-02-01") { ["09:05", "21:15"] } else { usual })
+}
+
+test "a closing time that's hours after the last sales gets no change" {
+  tab = with_late_february()
+  match each(0..3) {
+    0 => log_day(tab, "", "midnight", "2027-02-24")
+    1 => log_day(tab, "", "11 pm", "2027-02-24")
+    else => log_visit(tab, "open", "2027-02-25", "01:00")
+  }
+
+  expect proposal(tab) == "No change: Published: 9 am–9 pm"
+}
+
+test "a visit that the late sales bear out gets the time that they give" {
+  tab = with_late_february()
+  log_visit(tab, "open", "2027-02-24", "21:10")
+  expect proposal(tab) == "New weekly hours: Closes at 9:30 pm · Every day · From Feb 1"
+}
+
+test "a closed day isn't opened for hours longer than its sales" {
+  tab = with_sales(
+    day => if weekday_of(day) != :sunday {
+      usual
+    } else if day >= on("2027-01-03") {
+      ["11:05", "15:50"]
+    } else {
+      []
+    },
+    days: "Mon-Sat",
+  )
+
+  log_day(tab, "9 am", "9 pm", "2027-02-21")
+  expect proposal(tab) == "No change: Published: Closed"
+  expect only_text(tab, ".reason").ends_with("it doesn't fit the published hours either.")
+  log_day(tab, "11 am", "4 pm", "2027-02-21")
+  expect proposal(tab) == "New weekly hours: Open 11 am–4 pm · Sun · From Jan 3"
+}
+
+test "late hours have ended if the store has closed early ever since" {
+  tab = with_sales(day => if day >= on("2026-12-24") {
+    ["09:05", "18:50"]
+  } else if day >= on("2026-12-01") {
+    ["09:05", "22:50"]
+  } else {
+    usual
+  })
+
+  log_visit(tab, "open", "2026-12-18", "22:30")
+  expect proposal(tab) == "A season: Closes at 11 pm · Every day · Dec 1 – Dec 23"
+  log_visit(tab, "shut", "2027-02-24", "20:00")
+  expect proposal(tab) == "New weekly hours: Closes at 7 pm · Every day · From Dec 24"
+}
