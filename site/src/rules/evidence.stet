@@ -27,6 +27,27 @@ fn hours_at(store: Store, counter: Text?, day: Day, top: Layer = :day) -> DayHou
 }
 
 fn compare(takings: Takings?, before: DayHours, after: DayHours) -> Lean {
+  // Sales count against a later closing or an earlier opening that's over 90 minutes beyond them.
+  claim if takings is some(:sold(sales)) and after.shown is :open(now) {
+    (is_earlier, is_later) = match before.shown {
+      :open(was) => (now.opens < was.opens, now.closes > was.closes)
+      :closed => (true, true)
+    }
+
+    if (is_earlier and sales.first > now.opens + 90) or (is_later and sales.last < now.closes - 90) {
+      result == :disagrees
+    }
+  }
+
+  // They never speak for lengthening a day by a time when nothing was sold for so long.
+  claim if result == :agrees and before.shown.within(after.shown) == before.shown {
+    takings is some(:sold(sales)) and every minute: Int {
+      if after.shown.covers(minute) and not before.shown.covers(minute) {
+        sales.first - 90 <= minute < sales.last + 90
+      }
+    }
+  }
+
   if before.shown == after.shown { return :untouched }
   known = takings else return :unknown
   if known.rule_out(before.own, after.own) { return :disagrees }

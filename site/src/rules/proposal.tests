@@ -361,6 +361,17 @@ table statement(says: Says) -> reports.Statement {
   :open(time)          => :open_at((time + 4) * hour)
 }
 
+fn When.report(self, says: Says, is_counter: Bool) -> Report {
+  first = @scope().first()
+  Report {
+    place: if is_counter { pharmacy } else { mill },
+    scope: if says is :shut(_) | :open(_) { :once(first) } else { @scope() },
+    weekdays: @weekdays + [weekday_of(first)],
+    says: statement(says),
+    received: first,
+  }
+}
+
 test "whatever is proposed can be applied, and opens in the editor as it was proposed" (
   shop: Shop,
   known: [Made; 3],
@@ -373,15 +384,7 @@ test "whatever is proposed can be applied, and opens in the editor as it was pro
   for made in known { published = made.at(published) }
   var real = published
   for made in unknown { real = made.at(real) }
-  first = when.scope().first()
-  filed = Report {
-    place: if is_counter { pharmacy } else { mill },
-    scope: if says is :shut(_) | :open(_) { :once(first) } else { when.scope() },
-    weekdays: when.weekdays + [weekday_of(first)],
-    says: statement(says),
-    received: first,
-  }
-
+  (filed, first) = (when.report(says, is_counter), when.scope().first())
   proposal = proposed_at(filed, published, real)
   plan = proposal.plan else return
   var desk = Desk(stores: Map.of(["Mill"], name => (Text(name), published)))
@@ -390,6 +393,30 @@ test "whatever is proposed can be applied, and opens in the editor as it was pro
   drafted = Draft.answering(filed.refiled(published), proposal, published).plan(first)
   expect drafted.applied_to(published) == plan.applied_to(published)
   if filed.scope is :once(_) { expect filed.is_met_by(plan.applied_to(published)) }
+}
+
+test "no day's sales are said to fit a time that's been moved out over 90 minutes beyond them" (
+  shop: Shop,
+  known: Made,
+  unknown: [Made; 3],
+  when: When,
+  says: [Says; 3],
+  is_counter: Bool,
+) {
+  published = known.at(shop.desk().store_at(mill) else panic("the store is there"))
+  var real = published
+  for made in unknown { real = made.at(real) }
+  for said in says {
+    proposal = proposed_at(when.report(said, is_counter), published, real)
+    (some(plan), some(run)) = (proposal.plan, proposal.run) else continue
+    (counter, changed) = (plan.place.counter, plan.applied_to(published))
+    for day in run.agreeing {
+      (before, after) = (published.shown(counter, day), changed.shown(counter, day))
+      (:open(now), :sold(sales)) = (after, takings(real.shown(counter, day))) else continue
+      expect sales.first <= now.opens + 90 or (before is :open(was) and was.opens <= now.opens)
+      expect sales.last >= now.closes - 90 or (before is :open(was) and was.closes >= now.closes)
+    }
+  }
 }
 
 type Offset = Int where 0 <= it <= 60
