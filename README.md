@@ -118,6 +118,12 @@ them than that needs. A sale over 30 minutes outside a time that the change move
 against it. A run of days passes over one that's against it, and over more only if there are about
 twice as many for it on each side.
 
+A day's sales also count against a later closing if the last is over 90 minutes before it, and
+against an earlier opening if the first is over 90 minutes after it. Opening a closed day moves both
+times, and a counter goes by the hours that it would be shown with. So a proposed time can still be
+up to 90 minutes out. A time that the change doesn't move out isn't judged in this way, and nor is a
+day with no sales.
+
 | The sales show | It proposes |
 |-|-|
 | only the report's day, or can't say | one day |

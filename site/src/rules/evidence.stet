@@ -34,23 +34,16 @@ fn compare(takings: Takings?, before: DayHours, after: DayHours) -> Lean {
       :closed => (true, true)
     }
 
-    if (is_earlier and sales.first > now.opens + 90) or (is_later and sales.last < now.closes - 90) {
+    if (is_earlier and sales.first > now.opens + 90)
+        or (is_later and sales.last < now.closes - 90) {
       result == :disagrees
-    }
-  }
-
-  // They never speak for lengthening a day by a time when nothing was sold for so long.
-  claim if result == :agrees and before.shown.within(after.shown) == before.shown {
-    takings is some(:sold(sales)) and every minute: Int {
-      if after.shown.covers(minute) and not before.shown.covers(minute) {
-        sales.first - 90 <= minute < sales.last + 90
-      }
     }
   }
 
   if before.shown == after.shown { return :untouched }
   known = takings else return :unknown
   if known.rule_out(before.own, after.own) { return :disagrees }
+  if known.fall_short(before.shown, after.shown) { return :disagrees }
   (misfit_before, misfit_after) = (known.misfit(before.shown), known.misfit(after.shown))
   if misfit_after < misfit_before { return :agrees }
   if misfit_after > misfit_before { :disagrees } else { :unknown }

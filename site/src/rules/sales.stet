@@ -46,6 +46,16 @@ pub fn Takings.rule_out(self, before: Hours, after: Hours) -> Bool {
   })
 }
 
+// Whether a change lengthens a day to well beyond its sales, at either end. That's against it too,
+// even if the hours that it replaces shut a sale out.
+pub fn Takings.fall_short(self, before: Hours, after: Hours) -> Bool {
+  (:sold(sales), :open(span)) = (self, after) else return false
+  (starts_late, ends_early) =
+    (sales.first - span.opens > long_lull, span.closes - sales.last > long_lull)
+  :open(was) = before else return starts_late or ends_early
+  (starts_late and span.opens < was.opens) or (ends_early and span.closes > was.closes)
+}
+
 fn half_hour_before(minute: Int) -> Int { minute.floor_div(30) * 30 }
 
 fn half_hour_after(minute: Int) -> Int { minute.ceil_div(30) * 30 }

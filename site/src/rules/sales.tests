@@ -12,3 +12,9 @@ expect sold(8 * hour + 25, 18 * hour + 48).suggest(open(8, 21)) == open(8, 19)
 expect sold(8 * hour, 25 * hour + 4).suggest(open(8, 21)) == open(8, 1)
 expect sold(9 * hour + 55, 15 * hour + 41).suggest(:closed) == open(10, 16)
 expect Takings.nothing.suggest(open(8, 21)) == :closed
+expect not sold(8 * hour + 30, 21 * hour + 30).fall_short(open(8, 21), open(7, 23))
+expect sold(8 * hour + 31, 21 * hour + 30).fall_short(open(8, 21), open(7, 23))
+expect sold(8 * hour + 30, 21 * hour + 29).fall_short(open(8, 21), open(7, 23))
+expect not sold(12 * hour, 23 * hour).fall_short(open(8, 21), open(8, 23))
+expect not sold(8 * hour, 12 * hour).fall_short(open(8, 21), open(8, 19))
+expect not Takings.nothing.fall_short(open(8, 21), open(7, 23))
