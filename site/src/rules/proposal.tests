@@ -395,7 +395,7 @@ test "whatever is proposed can be applied, and opens in the editor as it was pro
   if filed.scope is :once(_) { expect filed.is_met_by(plan.applied_to(published)) }
 }
 
-test "no day's sales are said to fit a time that's been moved out over 90 minutes beyond them" (
+test "no day's sales are said to fit a longer day that they fall over 90 minutes short of" (
   shop: Shop,
   known: Made,
   unknown: [Made; 3],
@@ -407,7 +407,9 @@ test "no day's sales are said to fit a time that's been moved out over 90 minute
   var real = published
   for made in unknown { real = made.at(real) }
   for said in says {
-    proposal = proposed_at(when.report(said, is_counter), published, real)
+    filed = when.report(said, is_counter)
+    proposal = proposed_at(filed, published, real)
+    reason = reason_for(proposal, filed, published, none, filed.received)
     (some(plan), some(run)) = (proposal.plan, proposal.run) else continue
     (counter, changed) = (plan.place.counter, plan.applied_to(published))
     for day in run.agreeing {
@@ -415,6 +417,9 @@ test "no day's sales are said to fit a time that's been moved out over 90 minute
       (:open(now), :sold(sales)) = (after, takings(real.shown(counter, day))) else continue
       expect sales.first <= now.opens + 90 or (before is :open(was) and was.opens <= now.opens)
       expect sales.last >= now.closes - 90 or (before is :open(was) and was.closes >= now.closes)
+      if after.within(before) != after and reason.contains(" fit ") {
+        expect sales.first <= now.opens + 90 and sales.last >= now.closes - 90
+      }
     }
   }
 }

@@ -114,3 +114,12 @@ test "late hours have ended if the store has closed early ever since" {
   log_visit(tab, "shut", "2027-02-24", "20:00")
   expect proposal(tab) == "New weekly hours: Closes at 7 pm · Every day · From Dec 24"
 }
+
+test "sales that bear out a later closing aren't said to fit, if they begin hours after the opening" {
+  tab = with_sales(day => if day >= on("2027-02-01") { ["11:05", "22:50"] } else { usual })
+  log_day(tab, "", "11 pm", "2027-02-24")
+  expect proposal(tab) == "New weekly hours: Closes at 11 pm · Every day · From Feb 1"
+  expect only_text(tab, ".reason").starts_with(
+    "The sales of 28 days from Feb 1 to Feb 28 point to this, though the other end of the day may be wrong too."
+  )
+}
