@@ -121,8 +121,8 @@ twice as many for it on each side.
 A day's sales also count against a later closing if the last is over 90 minutes before it, and
 against an earlier opening if the first is over 90 minutes after it. Opening a closed day moves both
 times, and a counter goes by the hours that it would be shown with. So a proposed time can still be
-up to 90 minutes out. A time that the change doesn't move out isn't judged in this way, and nor is a
-day with no sales.
+up to 90 minutes out. A day with no sales isn't judged in this way. Nor is the day's other time, but
+if the sales fall that far short of it, the reason doesn't say that they fit the longer day.
 
 | The sales show | It proposes |
 |-|-|

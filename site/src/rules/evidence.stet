@@ -63,15 +63,29 @@ pub fn Evidence.is_closed_inside(self, dates: Scope, day: Day) -> Bool {
   @store.schedule_of(@place.counter).is_closed_inside(dates, day)
 }
 
+fn Evidence.hours_with(self, adjustment: Adjustment, day: Day, top: Layer) -> DayHours? {
+  own = try adjusted(@store, @place.counter, day, adjustment, top)
+  shown = if @place.counter is none { own } else { own.within(@store.shown(none, day, top: top)) }
+  DayHours { own, shown }
+}
+
+// Whether it adds time to a day whose sales would still fall well short of one end or the other.
+pub fn Evidence.leaves_short(self, adjustment: Adjustment, day: Day) -> Bool {
+  (some(after), some(takings)) =
+    (@hours_with(adjustment, day, :day), @till.get(day)) else return false
+  after.shown.within(@shown(day)) != after.shown and takings.fall_short(:closed, after.shown)
+}
+
 // Where the sales can't tell, a report of that day counts in their place.
 pub fn Evidence.lean(self, adjustment: Adjustment, day: Day, top: Layer = :day) -> Lean {
-  own = adjusted(@store, @place.counter, day, adjustment, top) else return :untouched
-  after = if @place.counter is none { own } else { own.within(@store.shown(none, day, top: top)) }
+  after = @hours_with(adjustment, day, top) else return :untouched
   before = hours_at(@store, @place.counter, day, top: top)
-  lean = compare(@till.get(day), before, DayHours { own, shown: after })
+  lean = compare(@till.get(day), before, after)
   if lean != :unknown { return lean }
   is_reported = @reports.any(report => {
-    report.scope == :once(day) and report.says.fits(after) and not report.says.fits(before.shown)
+    report.scope == :once(day)
+      and report.says.fits(after.shown)
+      and not report.says.fits(before.shown)
   })
 
   if is_reported { :reported } else { :unknown }

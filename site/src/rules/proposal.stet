@@ -28,8 +28,18 @@ pub type Finding =
   | needs_times    // Neither the report nor the sales give enough to make a day's hours.
 
 // The smallest change that explains the report and the sales. It has no plan if there's none to
-// make.
-pub data Proposal { finding: Finding, plan: Plan? = none, run: Run? = none }
+// make. It `is_partial` if it lengthens days whose sales fall well short of their other end.
+pub data Proposal {
+  finding: Finding,
+  plan: Plan? = none,
+  run: Run? = none,
+  is_partial: Bool = false,
+}
+
+fn proposing(evidence: Evidence, finding: Finding, plan: Plan, run: Run) -> Proposal {
+  is_partial = run.agreeing.any(day => evidence.leaves_short(plan.adjustment, day))
+  Proposal { finding, plan, run, is_partial }
+}
 
 // Fifty-two weeks, so that a year ago was the same weekday.
 pub const year = 52 * 7
@@ -82,7 +92,7 @@ fn as_stated(evidence: Evidence, report: Report) -> Proposal? {
   scope = starting_sooner(evidence, report, min(run.first, report.scope.first()))
   plan = Plan { place: report.place, scope, weekdays: report.weekdays, adjustment }
   if not report.is_touched(evidence.store, plan.applied_to(evidence.store)) { return none }
-  Proposal { finding: :as_stated, plan, run }
+  proposing(evidence, :as_stated, plan, run)
 }
 
 fn stated_run(evidence: Evidence, report: Report, adjustment: Adjustment) -> Run {
@@ -125,11 +135,12 @@ fn classify(evidence: Evidence, report: Report, found: Candidate) -> Proposal {
   for shorter in [scope, :range(Range { first: run.first, last: run.last }), :once(day)] {
     plan = found.plan(shorter)
     if on_its_day.is_met_by(plan.applied_to(evidence.store)) {
-      return Proposal {
-        finding: if shorter == scope { finding } else { :under_exception },
+      return proposing(
+        evidence,
+        if shorter == scope { finding } else { :under_exception },
         plan,
         run,
-      }
+      )
     }
   }
 

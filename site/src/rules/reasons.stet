@@ -1,6 +1,5 @@
 // Why a proposal is what it is, in words for the editor.
 import ./calendar { Day }
-import ./evidence { Run }
 import ./hours { Hours }
 import ./plan { closed_days_in }
 import ./proposal { Proposal, year }
@@ -39,7 +38,7 @@ pub fn reason_for(
 ) -> Text {
   date = day_text(report.day(), today)
   shown = store.shown(report.place.counter, report.day())
-  agreeing = agreeing_text(proposal.run, today)
+  agreeing = agreeing_text(proposal, today)
   reason: Text = match proposal.finding {
     :alone => "The sales of {date} bear this out, and no run of comparable days does."
     :unchecked => "No sales can confirm this or rule it out, so it rests on the report alone."
@@ -99,16 +98,20 @@ fn already_shown_text(report: Report, store: Store, today: Day) -> Text {
   "The store finder already shows this, except that it's closed on {dates_text(closed, today)}."
 }
 
-fn agreeing_text(run: Run?, today: Day) -> Text {
-  found = run else return ""
+fn agreeing_text(proposal: Proposal, today: Day) -> Text {
+  found = proposal.run else return ""
   first = found.agreeing.first() else return "No sales can confirm it yet."
   last = found.agreeing[found.agreeing.size - 1]
-  if first == last {
-    return "The sales of {day_text(first, today)} fit these hours."
+  verdict = if proposal.is_partial {
+    "point to this, though the other end of the day may be wrong too"
+  } else {
+    "fit these hours"
   }
 
+  if first == last { return "The sales of {day_text(first, today)} {verdict}." }
+
   noun = if found.weekdays is [only] { only.long } else { "day" }
-  "The sales of {found.agreeing.size} {noun}s from {date_text(first, today)} to {date_text(last, today)} fit these hours."
+  "The sales of {found.agreeing.size} {noun}s from {date_text(first, today)} to {date_text(last, today)} {verdict}."
 }
 
 fn contradiction_text(date: Str, shown: Hours, known: Takings) -> Text {
