@@ -56,6 +56,14 @@ fn log_day(tab: BrowserTab, opens: Str, closes: Str, date: Str) {
   tab.click("Add to the queue")
 }
 
+fn log_range(tab: BrowserTab, closes: Str, first: Str, last: Str) {
+  begin_report(tab, "", closes)
+  tab.type("For how long", "A date range")
+  tab.type(css("dialog .fields > label:nth-child(1) input[type=date]"), first)
+  tab.type(css("dialog .fields > label:nth-child(2) input[type=date]"), last)
+  tab.click("Add to the queue")
+}
+
 fn proposal(tab: BrowserTab) -> Text {
   "{only_text(tab, ".finding .sign")}: {only_text(tab, ".finding h2")}"
 }
@@ -122,4 +130,30 @@ test "sales that bear out a later closing aren't said to fit, if they begin hour
   expect only_text(tab, ".reason").starts_with(
     "The sales of 28 days from Feb 1 to Feb 28 point to this, though the other end of the day may be wrong too."
   )
+}
+
+fn with_february_closure() -> BrowserTab {
+  with_sales(day => if on("2027-02-15") <= day <= on("2027-02-27") { [] } else { usual })
+}
+
+test "next week's closure isn't joined to one that has ended" {
+  tab = with_february_closure()
+  log_range(tab, "", "2027-03-08", "2027-03-10")
+  expect proposal(tab) == "A season: Closed all day · Every day · Mar 8 – Mar 10"
+  expect only_text(tab, ".reason") == "The report gives its own dates. No sales can confirm it yet."
+  tab.click("Apply for these dates")
+  expect only_text(tab, ".now") == "Open until 9 pm"
+}
+
+test "a closure starts sooner than its report says, if nothing was sold the day before" {
+  tab = with_february_closure()
+  log_range(tab, "", "2027-02-20", "2027-02-27")
+  expect proposal(tab) == "A season: Closed all day · Every day · Feb 15 – Feb 27"
+}
+
+test "a report starts sooner only if the sales of the day before it are known" {
+  (first, proposed) = each(("2027-03-01", "Feb 15"), ("2027-03-08", "Mar 8"))
+  tab = with_sales(day => if day >= on("2027-02-15") { ["09:05", "18:50"] } else { usual })
+  log_range(tab, "7 pm", first, "2027-03-10")
+  expect proposal(tab) == "A season: Closes at 7 pm · Every day · {proposed} – Mar 10"
 }
