@@ -471,6 +471,74 @@ test "stated dates are proposed if the latest week of sales in them agrees, and 
   }
 }
 
+// The sales end on Jan 8, and the report begins from Dec 1 to Jan 30. So it may be still to come,
+// under way, or outlived by a change that has ended.
+test "a report's dates are moved sooner only from a day whose sales bear it out" (
+  when: When,
+  is_closure: Bool,
+  is_counter: Bool,
+  lasted: Offset,
+  kept_on: List<Weekday>?,
+  odd: Few,
+  known: Made?,
+) {
+  if when.term == :once { return }
+  filed = when.report(if is_closure { :closed } else { :closes(19) }, is_counter)
+  first = filed.scope.first()
+  published = known?.at(mill_store()) else mill_store()
+  kept = change(
+    :range(Range { first: on("2026-11-16"), last: on("2026-12-01") + lasted }),
+    if is_closure { :closed } else { open(8, 19) },
+    weekdays: kept_on else Weekday.all,
+  )
+
+  real = published.with_change(none, kept).with_change(none, usual_day(first - 1 - odd))
+  Proposal { plan: some(plan), run: some(run), .. } =
+    proposed_at(filed, published, real) else return
+  if plan.scope.first() >= first {
+    expect run.agreeing.all(day => day >= first)
+    return
+  }
+
+  (counter, changed) = (plan.place.counter, plan.applied_to(published))
+  day = days_through(plan.scope.first(), first - 1)
+      .last_where(day => changed.shown(counter, day) != published.shown(counter, day))
+    else panic("it starts sooner for nothing")
+  sales = till_of(real, counter: counter).get(day) else panic("that day's sales are unknown")
+  expect sales.misfit(changed.shown(counter, day)) < sales.misfit(published.shown(counter, day))
+}
+
+test "a report starts when the sales did, if they've kept to it up to its dates" (
+  ahead: Few,
+  is_range: Bool,
+) {
+  // Jan 8, the last day with sales, is a Friday. Monday is the next day that the change alters.
+  (since, first) = (on("2026-12-14"), on("2027-01-04") + ahead)
+  scope: Scope = if is_range { :range(Range { first, last: first + 7 }) } else { :onward(first) }
+  expect proposed(stated_early(scope), [early(:onward(since))]).plan?.scope.first()
+    == if first <= on("2027-01-11") { since } else { first }
+}
+
+test "a day that the change would leave alone doesn't stop it from starting sooner" {
+  (since, first) = (on("2026-12-14"), on("2027-01-18"))
+  week = range("2027-01-11", "2027-01-15")
+  (scope, other) = each(
+    (Scope.onward(first), change(week, open(8, 23))),
+    (range("2027-01-18", "2027-01-29"), change(week, :closed)),
+  )
+  stated = Report { ..stated_early(scope), says: :hours(open_for(8, 19)) }
+  published = mill_store().with_change(none, other)
+  expect proposed(stated, [early(:onward(since)), other], published: published).plan?.scope.first()
+    == since
+}
+
+test "a report that the sales have outlived isn't started sooner across a usual day" {
+  truth = [early(range("2026-11-02", "2026-12-11")), usual_day(on("2026-12-04"))]
+  proposal = proposed(stated_early(:onward(on("2026-12-07"))), truth)
+  expect outcome(proposal) == (:ended, range("2026-12-07", "2026-12-11"))
+  expect proposal.run?.agreeing.size == 5
+}
+
 type Quarter = Int where 0 <= it < 16
 type Inside = Int where -10 <= it <= 30
 
