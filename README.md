@@ -134,6 +134,10 @@ if the sales fall that far short of it, the reason doesn't say that they fit the
 | nothing against dates that the report itself gives, or 3 days for them since | those dates |
 | that the report is wrong | no change |
 
+A report of a date range, or from a date on, starts sooner only if the sales bear it out on the last
+day before its dates that the change would alter. Otherwise, even if that day's sales are unknown,
+it keeps its first day, and its reason counts no earlier days' sales.
+
 On a day for which a store's own sales are known, even if there were none, its counters' sales count
 as the store's too, in proposals, the chart and the comparable days. A day that's unknown for the
 store stays unknown, and a store's sales never count as a counter's.

@@ -101,6 +101,11 @@ pub data Run {
   has_ended: Bool = false,
 }
 
+// The run without its days before `first`.
+pub fn Run.since(self, first: Day) -> Run {
+  Run { ..self, first: max(@first, first), agreeing: @agreeing.filter(day => day >= first) }
+}
+
 // How far to look on each side of a report. Any later sales are read too, to see whether it ended.
 const reach = 26 * 7
 

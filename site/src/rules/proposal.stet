@@ -1,6 +1,6 @@
 // Works out whether a report describes one day, a season or a new weekly schedule.
 import ./adjustment { Adjustment }
-import ./calendar { Day, weekday_of }
+import ./calendar { Day, days_through, weekday_of }
 import ./candidates { Candidate }
 import ./desk { Desk }
 import ./evidence { Evidence, Run }
@@ -75,10 +75,10 @@ pub fn propose(desk: Desk, tills: Map<Place, Till>, filed: Report) -> Proposal {
 
   // A counter that was shut because its whole store was needs no change of its own.
   if report.place.counter is not none and candidates.from_sales(at_store, report) is some(found) {
-    return classify(at_store, report, found)
+    return as_found(at_store, report, found)
   }
 
-  classify(here, report, candidates.best(here, report) else return why_not(here, report))
+  as_found(here, report, candidates.best(here, report) else return why_not(here, report))
 }
 
 // Takes a report's word for its dates, unless the latest sales in them say otherwise. The sales may
@@ -89,10 +89,24 @@ fn as_stated(evidence: Evidence, report: Report) -> Proposal? {
   if is_outlived(evidence, report, adjustment) { return none }
 
   run = stated_run(evidence, report, adjustment)
-  scope = starting_sooner(evidence, report, min(run.first, report.scope.first()))
-  plan = Plan { place: report.place, scope, weekdays: report.weekdays, adjustment }
+  stated = Plan { place: report.place, scope: report.scope, weekdays: report.weekdays, adjustment }
+  sooner = Plan {
+    ..stated,
+    scope: starting_sooner(evidence, report, min(run.first, report.scope.first())),
+  }
+
+  plan = if leads_up_to(evidence, sooner, report.scope.first()) { sooner } else { stated }
   if not report.is_touched(evidence.store, plan.applied_to(evidence.store)) { return none }
-  proposing(evidence, :as_stated, plan, run)
+  proposing(evidence, :as_stated, plan, run.since(plan.scope.first()))
+}
+
+// Whether the sales bear a plan out on the last day before `first` that it alters. Only then may it
+// start sooner than a report that gives its own dates.
+fn leads_up_to(evidence: Evidence, plan: Plan, first: Day) -> Bool {
+  changed = plan.applied_to(evidence.store)
+  eve = days_through(plan.scope.first(), first - 1)
+    .last_where(day => changed.shown(plan.place.counter, day) != evidence.shown(day))
+  eve is some(day) and evidence.lean(plan.adjustment, day) == :agrees
 }
 
 fn stated_run(evidence: Evidence, report: Report, adjustment: Adjustment) -> Run {
@@ -124,6 +138,15 @@ fn is_outlived(evidence: Evidence, report: Report, adjustment: Adjustment) -> Bo
   leans = days.map(day => evidence.lean(adjustment, day))
   against = leans.find_last_where(lean => lean == :disagrees) else return false
   leans[against..].count(lean => lean == :agrees) < days_to_settle
+}
+
+// Takes a candidate's word for the dates. Of those before a report's own, it takes only a run that
+// leads up to them.
+fn as_found(evidence: Evidence, report: Report, found: Candidate) -> Proposal {
+  (proposal, first) = (classify(evidence, report, found), report.scope.first())
+  if report.scope is :once(_) { return proposal }
+  if proposal.plan is some(plan) and leads_up_to(evidence, plan, first) { return proposal }
+  classify(evidence, report, Candidate { ..found, run: found.run.since(first) })
 }
 
 // A candidate is sure to explain the report as a one-day change, which nothing outranks. Anything
