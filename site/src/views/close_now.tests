@@ -1,5 +1,6 @@
 import test_tabs { BrowserTab, css, open_tab, role, wait }
-import ./steps { door, only_text, trays, with_plain_pharmacy }
+import ../rules/fixtures { sheet_of }
+import ./steps { choose_hours, door, only_text, trays, with_plain_pharmacy }
 
 with test_tabs
 
@@ -228,5 +229,107 @@ test "with the storage full, the closing shows in its tab and isn't said to be p
   expect tab.screen().contains("Your changes couldn't be saved on this device.")
   expect not tab.is_visible("The change was published.") and only_text(tab, ".sign") == "Closed"
   tab.reload()
+  expect lines(tab) == usual
+}
+
+// Tuesday opens at 6 am, and the store is closed now at that hour and 20 minutes.
+fn closed_after_early_opening(hours: Int, is_loaded: Bool = false) -> BrowserTab {
+  before = with_plain_pharmacy()
+  if is_loaded {
+    before.click("Stores")
+    choose_hours(before, sheet_of(["*,,once,,2027-03-02,,6:00,"]))
+    before.click("Load it")
+  } else {
+    before.type("Day", "2027-03-02")
+    apply_once(before, "6 am", "")
+  }
+
+  tab = reopened_at(before, 24 + hours, 20)
+  close_now(tab)
+  tab
+}
+
+fn withdraw_newest(tab: BrowserTab) {
+  tab.click(css(".history li:first-child button"))
+  tab.click("Withdraw it")
+}
+
+const early_opening = "Opens at 6 am · Tue, Mar 2"
+
+test "a store stays shut if the early opening is withdrawn in which it was closed" {
+  is_loaded = each(false, true)
+  tab = closed_after_early_opening(each(7, 8), is_loaded: is_loaded)
+  if is_loaded {
+    tab.click("Stores")
+    withdraw(tab, "hours.csv, loaded Mar 1")
+    tab.visit(store_page)
+  } else {
+    withdraw(tab, early_opening)
+  }
+
+  for _ in 0..2 {
+    expect lines(tab) == [usual[0], "Tue, Mar 2 Closed", usual[1], "Tue, Mar 2 Closed"]
+    expect only_text(tab, ".now") == "Opens tomorrow at 9 am"
+    expect changes(tab) == ["Closed all day · Tue, Mar 2 Corner Shop, published Mar 2"]
+    tab.reload()
+  }
+
+  withdraw_newest(tab)
+  expect lines(tab) == usual
+}
+
+test "the download has the closed day too, and adds nothing where it came from" {
+  tab = closed_after_early_opening(7)
+  withdraw(tab, early_opening)
+  tab.click("Stores")
+  tab.click("Download for editing")
+  file = tab.downloads()[0].text()
+  choose_hours(tab, file)
+  expect tab.screen().contains("nothing new")
+  tab.click("Cancel")
+
+  tab.click("Sales")
+  tab.click("Start with no stores")
+  tab.click("Erase and start over")
+  tab.click("Stores")
+  choose_hours(tab, file)
+  tab.click("Load it")
+  expect lines(tab)[1] == "Tue, Mar 2 Closed"
+}
+
+test "a closing in the afternoon keeps its time when the early opening is withdrawn" {
+  tab = closed_after_early_opening(14)
+  withdraw(tab, early_opening)
+  expect lines(tab)[1] == "Tue, Mar 2 9 am–2:15 pm"
+}
+
+test "a day that was reopened by hand stays open when the early opening is withdrawn" {
+  tab = closed_after_early_opening(each(7, 8))
+  apply_once(tab, each("", "9 am"), "8 pm")
+  withdraw(tab, early_opening)
+  expect lines(tab)[1] == "Tue, Mar 2 9 am–8 pm"
+  withdraw_newest(tab)
+  expect lines(tab)[1] == "Tue, Mar 2 Closed"
+}
+
+test "a store's usual hours stand if the late closing is withdrawn in which it was closed" {
+  morning = with_plain_pharmacy()
+  morning.click("For a date range")
+  morning.type("Last day", "2027-03-07")
+  morning.type("Closes", "11 pm")
+  morning.click("Apply for these dates")
+  tab = reopened_at(morning, 22, 5)
+  close_now(tab)
+  withdraw(tab, "Closes at 11 pm · Every day · Mar 1 – Mar 7")
+  expect lines(tab) == usual
+}
+
+test "so do a counter's" {
+  morning = with_plain_pharmacy()
+  morning.type("Counter", "Pharmacy")
+  apply_once(morning, "", "8 pm")
+  tab = reopened_at(morning, 19, 5)
+  close_now(tab, button: "Close Pharmacy now")
+  withdraw(tab, "Closes at 8 pm · Mon, Mar 1")
   expect lines(tab) == usual
 }
