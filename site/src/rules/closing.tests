@@ -1,4 +1,5 @@
 import ./calendar { Weekday }
+import ./desk { Desk }
 import ./fixtures { change, closes_at, daily, mill, mill_store, open, pharmacy }
 import ./hours { hour }
 import ./model { Shop, Wish, today }
@@ -112,6 +113,13 @@ fn quarters(hours: Hours) -> List<Int> {
   List.filled_by(2 * 96, at => at * 15).filter(minute => hours.covers(minute))
 }
 
+// Only a counter's permanent change of one time can call for closing the store all day instead.
+fn may_close_all_day(store: Store, place: Place) -> Bool {
+  place == mill and store.schedule_of("Pharmacy").permanent.any(made => {
+    made.adjustment.names(:opening) != made.adjustment.names(:closing)
+  })
+}
+
 type Past = Int where 0 <= it < 60
 
 test "in any store, a press takes away the rest of one day, and adds nothing anywhere" (
@@ -126,12 +134,6 @@ test "in any store, a press takes away the rest of one day, and adds nothing any
   }
 
   place = if is_counter { pharmacy } else { mill }
-
-  // Only a counter's permanent change of one time can call for closing the store all day instead.
-  may_close_all_day = not is_counter and store.schedule_of("Pharmacy").permanent.any(made => {
-    made.adjustment.names(:opening) != made.adjustment.names(:closing)
-  })
-
   for hours in 0..24 {
     time: ClockTime = hours * hour + past
     is_last_night = store.shown(place.counter, today).covers(time + whole_day)
@@ -148,8 +150,58 @@ test "in any store, a press takes away the rest of one day, and adds nothing any
           expect after == before
         } else {
           expect after == before.filter(start => start + 15 <= pressed)
-            or (may_close_all_day and after == [])
+            or (may_close_all_day(store, place) and after == [])
         }
+      }
+    }
+  }
+}
+
+fn mill_of(desk: Desk) -> read Store { desk.store_at(mill) else panic("the store is there") }
+
+// Each plan is a load of its own, so it's kept even if it alters nothing.
+fn desk_with(kind: Shop, plans: [Plan]) -> Desk {
+  var desk = kind.desk()
+  for plan in plans { desk.publish_all([plan], "hours.csv", today) }
+  desk
+}
+
+type Pick = Int where 0 <= it < 4
+
+test "whichever earlier changes are withdrawn, a closing cuts what's left at the same moment" (
+  kind: Shop,
+  earlier: [Wish; 4],
+  newer: Wish?,
+  is_counter: Bool,
+  past: Past,
+  withdrawals: [(Pick, Bool); 3],
+) {
+  place = if is_counter { pharmacy } else { mill }
+  start = desk_with(kind, earlier.map(wish => Wish { ..wish, start: wish.start % 2 }.plan()))
+  for hours in 0..24 {
+    time: ClockTime = hours * hour + past
+    day = mill_of(start).open_for(place.counter, tomorrow, time) else continue
+    pressed = (tomorrow - day) * whole_day + time
+    var desk = copy start, remaining = start.amendments.keys()
+    _ = desk.close_now(place, tomorrow, time, tomorrow)
+
+    // Only a one-day change can reopen the day.
+    if newer is some(wish) and wish.term != :once {
+      desk.publish_all([Wish { ..wish, is_counter, start: 0 }.plan()], "newer.csv", today)
+    }
+
+    for (pick, is_by_load) in withdrawals {
+      if remaining.is_empty() { break }
+      id = remaining.remove(pick % remaining.size)
+      load = desk.amendments.get(id)?.load else panic("it came in a load")
+      if is_by_load { desk.withdraw_load(load) } else { desk.withdraw(id) }
+
+      plans = remaining.filter_map(other => start.amendments.get(other)?.plan)
+      uncut = copy mill_of(desk_with(kind, plans))
+      for counter in [place.counter, if newer is none { pharmacy.counter } else { place.counter }] {
+        after = quarters(mill_of(desk).shown(counter, day))
+        expect after == quarters(uncut.shown(counter, day)).filter(from => from + 15 <= pressed)
+          or (may_close_all_day(uncut, place) and after == [])
       }
     }
   }
