@@ -1,8 +1,8 @@
 // Closing a place for the rest of the day, at the press of a button.
-import ./adjustment { Adjustment }
+import ./adjustment { Adjustment, Times }
 import ./calendar { Day }
 import ./finder { status_text }
-import ./hours { ClockTime, Hours, Minute, Span, following, whole_day }
+import ./hours { ClockTime, Hours, Span, clock_time, following, whole_day }
 import ./plan { Plan, adjusted, other_days_stay }
 import ./schedule { Scope }
 import ./store { Place, Store }
@@ -11,6 +11,14 @@ import ./words { day_text, time_text }
 part proofs/closing
 
 const quarter_hour = 15
+
+// The moment at which a closing ends a day, counted from the start of that day.
+pub type Cutoff = Int where 0 <= it < 2 * whole_day
+
+// For a press at this time on the calendar, in the hours of `day`.
+pub fn cutoff_for(day: Day, date: Day, time: ClockTime) -> Cutoff {
+  (date - day) * whole_day + time / quarter_hour * quarter_hour
+}
 
 // The one-day change for a press at this time on the calendar. Returns none if the place is shut.
 pub fn closing_plan(store: Store, place: Place, date: Day, time: ClockTime) -> Plan? {
@@ -32,7 +40,24 @@ pub fn closing_plan(store: Store, place: Place, date: Day, time: ClockTime) -> P
   }
 
   day = try store.open_for(place.counter, date, time)
-  closes: Minute = (date - day) * whole_day + time / quarter_hour * quarter_hour
+  cutting_plan(store, place, day, cutoff_for(day, date, time))
+}
+
+// The one-day change that takes away whatever hours a place has on `day` from `closes` on. If they
+// end sooner it holds them as they are, so that no range or schedule can lengthen them.
+pub fn cutting_plan(store: Store, place: Place, day: Day, closes: Cutoff) -> Plan {
+  require store.has(place.counter)
+  claim result.place == place and result.scope == :once(day)
+
+  // Whatever the day's hours are, it keeps just those before that moment, and adds no open time.
+  claim if result.applied_to(store) returns changed {
+    (before, after) = (store.shown(place.counter, day), changed.shown(place.counter, day))
+    is_cut_at(closes, before, after)
+      or (after is :closed and place.counter is none and has_permanent_counter_change(store))
+  }
+
+  claim if result.applied_to(store) returns changed { adds_no_open_time(store, changed) }
+
   early = Plan {
     place,
     scope: :once(day),
@@ -76,15 +101,16 @@ spec fn adds_no_open_time(before: Store, after: Store) -> Bool {
 
 // Whether any time is left goes by what's shown. But a counter keeps its own opening time, even if
 // its store opens later.
-fn ending_at(closes: Minute, store: Store, counter: Text?, day: Day) -> Adjustment {
-  require store.shown(counter, day) is :open(span) and closes < span.closes
+fn ending_at(closes: Cutoff, store: Store, counter: Text?, day: Day) -> Adjustment {
   claim ends_at(closes, result, store.own_hours(counter, day), store.shown(counter, day))
 
   own = store.own_hours(counter, day)
-  (:open(shown), :open(span)) =
-    (store.shown(counter, day), own) else panic("a place that's open has hours")
+  (:open(shown), :open(span)) = (store.shown(counter, day), own) else return :closed
   if closes <= shown.opens { return :closed }
-  Adjustment.between(own, :open(Span { ..span, closes })) else panic("it closes sooner than it did")
+  left = Span { ..span, closes: min(closes, span.closes) }
+  alone = Times { closes: clock_time(left.closes) }
+  if Adjustment.times(alone).applied_to(own) == :open(left) { return :times(alone) }
+  :times(Times { ..alone, opens: clock_time(left.opens) })
 }
 
 // A counter's small hours follow its store's night. Without that night they're the morning's, where

@@ -108,6 +108,19 @@ test "a store is closed all day if closing it early would show a counter open fo
   expect press(store, mill, tomorrow, 2, 30)[1] == "6 pm–2:30 am"
 }
 
+test "hours can be cut at any moment, even one that's outside them" {
+  (hours, closes, change) = each(
+    (Hours.closed, 12, "Closed all day"),
+    (open(9, 21), 7, "Closed all day"),
+    (open(9, 21), 22, "Closes at 9 pm"),
+    (open(9, 21), 31, "Closes at 9 pm"),
+    (open(0, 0), 25, "Closes at midnight"),
+    (open(12, 9), 34, "Open noon–9 am"),
+  )
+  expect plan_text(cutting_plan(shop(hours), mill, today, closes * hour), today)
+    == "{change} · Mon, Mar 1"
+}
+
 // The quarter hours in which a day's hours are open, counted from the start of that day.
 fn quarters(hours: Hours) -> List<Int> {
   List.filled_by(2 * 96, at => at * 15).filter(minute => hours.covers(minute))

@@ -1,15 +1,14 @@
 // Why a press takes away the rest of one day, and adds nothing.
 part of closing
 
-// Whether the adjustment ends a place's `own` hours at `closes`, or closes it if none would be
+// Whether the adjustment ends a place's `own` hours by `closes`, or closes it if none would be
 // shown.
 spec fn ends_at(closes: Int, adjustment: Adjustment, own: Hours, shown: Hours) -> Bool {
-  (:open(span), :open(seen)) = (own, shown) else return false
+  (:open(span), :open(seen)) = (own, shown) else return adjustment is :closed
   if closes <= seen.opens { return adjustment is :closed }
-  closes < seen.closes
-    and adjustment.applied_to(own) is some(:open(left))
+  adjustment.applied_to(own) is some(:open(left))
     and left.opens == span.opens
-    and left.closes == closes
+    and left.closes == min(closes, span.closes)
 }
 
 spec fn gains(before: Store, after: Store, counter: Text?, day: Day) -> Bool {
