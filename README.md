@@ -52,6 +52,16 @@ open, it's closed all day.
   Unlike any other undo, that doesn't apply the store's other changes afresh, which could alter work
   that an earlier release saved.
 
+When an earlier change or a load is withdrawn, a closing cuts the hours that remain at the same
+moment as before. If that leaves no time, the place is closed all day. If they end sooner, they
+stand. This goes for counters, and for closings that an earlier release saved.
+
+- The closing is then listed and downloaded as what it has come to, such as "Closed all day". One
+  that was for all day gives back any time that now lies before the press.
+- A newer one-day change can still reopen the day. If it did so with a closing time alone, it still
+  does, and takes its opening time from the hours that remain.
+- A closing that's loaded from a download is an ordinary change, with no moment of its own.
+
 ## Hours from a spreadsheet
 
 "Load hours" takes a CSV file with these eight columns, in any order. Any others are ignored, and so
@@ -250,8 +260,9 @@ and two limits apply to them all:
 - **The place keeps that day's hours up to the last quarter hour, and no others,** so only another
   day's hours can still show it open. A store may be closed all day instead, if one of its counters
   has a permanent change. That this happens only where the counter would gain time is only tested.
-- **It never adds open time,** on any day, at any place. That's proved for when it's published. It
-  can fail later, if an earlier change to that day is withdrawn (REVIEWS.md, bug 1).
+- **It never adds open time,** on any day, at any place. That's proved for when it's published, and
+  for whatever hours it's cut from afresh. That a withdrawal gives it the hours that remain, and
+  that the day still ends by the press, are only tested.
 - **Withdrawing it straight away brings back exactly the hours from before,** at the store and its
   counters, even if an earlier release saved them. This is the one withdrawal whose hours are
   proved, and only until any other change is published.
@@ -275,7 +286,7 @@ Besides examples, these are tried on generated stores, which may be open late or
 |-|-|
 | model.tests | The hours, the refusals and the warnings, against a plain model, before and after an undo. |
 | queue_model.tests | Six reports, against that model, as changes are applied, loaded and undone. Each file is loaded twice. |
-| closing.tests | A press in each hour of the day, against the quarter hours that were open before it. |
+| closing.tests | A press in each hour of the day, against the quarter hours that were open before it, and again after earlier changes are withdrawn. |
 | download.tests | After any mix of changes, closings, loads and undos, the download loads back to equal schedules. Any name comes back. |
 | load_preview.tests | Each row gets the warnings that the form gives it. |
 | read_back.tests | The copied words, the CSV and "Open until", read as a customer would read them. A closure has one line. |
@@ -321,8 +332,8 @@ The proposals haven't been tried on a real chain's sales.
   that outrank it.
 - A change has to alter a day that its report is about, but needn't agree with the report.
 - Undoing a change applies the store's other changes afresh, and a dated exception then takes the
-  time that it didn't name from the changes applied before it. "Closing now", above, has the one
-  exception.
+  time that it didn't name from the changes applied before it. "Closing now", above, has the
+  exceptions.
 - A day has one stretch of hours, since a first and last sale can't show a break for lunch. Times
   are chosen by the quarter hour, and dates within five years.
 - Every store is taken to be in this device's time zone.

@@ -152,3 +152,36 @@ test "withdrawing Close now straight away leaves the work of an earlier release 
   tab.click("Withdraw it")
   expect door(tab, "Mill").has("Mar 10 – Mar 12 Closed")
 }
+
+// This was saved before a closing had a cutoff. Mill was opened at 6 am on Mar 1, and closed now at
+// 7:20 am. `made` is the date of the yes, and `ruling` the day's hours.
+fn saved_without_cutoff(made: Int, ruling: Str) -> Text {
+  mill_on_monday = `"place":{"store":"Mill"},"scope":{"once":20878},"weekdays":[]`
+  [
+    `{"desk":{"stet_version":3,"stores":{"Mill":{"schedule":{"week":[`,
+    saved_week(9, 21),
+    `],"permanent":[],"exceptions":[`,
+    `{"scope":{"once":20878},"week":[{"open":{"opens":360,"closes":1260}},null,null,null,null,null,null]},`,
+    `{"scope":{"once":20878},"week":[{"open":` + ruling + `},null,null,null,null,null,null]}]},`,
+    `"counters":{}}},"reports":[],"amendments":[`,
+    `[1,{"plan":{` + mill_on_monday + `,"adjustment":{"times":{"opens":360}}},"made":20878}],`,
+    `[2,{"plan":{` + mill_on_monday + `,"adjustment":{"times":{"closes":435}}},"pressed":440,`,
+    `"made":` + "{made}" + `}]],"next_id":3},"removed":[]}`,
+  ].join("")
+}
+
+test "a closing that an earlier release saved holds when the early opening is withdrawn" {
+  (made, ruling) = each(
+    (20_878, `{"opens":360,"closes":435}`),
+    // The question was left open until the next day.
+    (20_879, `{"opens":360,"closes":435}`),
+    // That release had already moved the closing to the next morning.
+    (20_878, `{"opens":540,"closes":1875}`),
+  )
+  tab = open_tab("/?screen=stores&store=Mill")
+  tab.store(:local, "chain", saved_without_cutoff(made, ruling))
+  tab.reload()
+  tab.click("Withdraw Opens at 6 am · Mon, Mar 1")
+  tab.click("Withdraw it")
+  expect door(tab, "Mill") == ["Every day 9 am–9 pm", "Mon, Mar 1 Closed"]
+}

@@ -87,7 +87,7 @@ spec fn has_permanent_counter_change(store: Store) -> Bool {
   any _, own in store.counters { not own.permanent.is_empty() }
 }
 
-spec fn adds_no_open_time(before: Store, after: Store) -> Bool {
+pub spec fn adds_no_open_time(before: Store, after: Store) -> Bool {
   every counter: Text? {
     every day: Day {
       every minute: Int {

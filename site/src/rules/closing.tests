@@ -1,6 +1,7 @@
+import json
 import ./calendar { Weekday }
 import ./desk { Desk }
-import ./fixtures { change, closes_at, daily, mill, mill_store, open, pharmacy }
+import ./fixtures { change, closes_at, daily, mill, mill_store, open, open_for, opens_at, pharmacy }
 import ./hours { hour }
 import ./model { Shop, Wish, today }
 import ./schedule { Permanent }
@@ -179,6 +180,60 @@ fn desk_with(kind: Shop, plans: [Plan]) -> Desk {
   desk
 }
 
+// As a release that kept no cutoff would have saved it.
+fn without_cutoffs(desk: Desk) -> Desk {
+  json.decode<Desk>(json.encode(desk).replace(`"cutoff"`, `"unknown"`)) catch _ {
+    panic("it's a desk")
+  }
+}
+
+fn once(adjustment: Adjustment) -> Plan { Plan { place: mill, scope: :once(today), adjustment } }
+
+fn shown_today(desk: Desk) -> Text { hours_text(mill_of(desk).shown(none, today)) }
+
+fn withdraw_oldest(edit desk: Desk) { desk.withdraw(desk.amendments.keys()[0]) }
+
+test "a closing keeps its side of midnight, whenever the yes came and whichever release saved it" {
+  (kind, hours, date, time, left) = each(
+    (Shop.late_night, open_for(16, 5), today, 23 * hour + 58, "6 pm–11:45 pm"),
+    (Shop.late_night, open_for(16, 5), tomorrow, 1 * hour + 10, "6 pm–1 am"),
+    (Shop.all_day, open_for(18, 3), tomorrow, 1 * hour + 10, "Open 24 hours"),
+    (Shop.dawn_to_dawn, open_for(12, 12), tomorrow, 9 * hour + 20, "6 am–6 am"),
+    (Shop.daytime, open_for(23, 3), today, 23 * hour + 5, "8 am–9 pm"),
+  )
+  var desk = desk_with(kind, [once(hours)])
+  _ = desk.close_now(mill, date, time, tomorrow)
+  if each(false, true) { desk = without_cutoffs(desk) }
+  withdraw_oldest(edit desk)
+  expect shown_today(desk) == left
+}
+
+test "so does a counter's closing of its whole day, late on the next morning" {
+  late = Plan { ..once(opens_at(9)), place: pharmacy }
+  var desk = desk_with(:other((10, 10), (7, 10)), [late])
+  _ = desk.close_now(pharmacy, tomorrow, 9 * hour, tomorrow)
+  desk = without_cutoffs(desk)
+  withdraw_oldest(edit desk)
+  expect hours_text(mill_of(desk).shown("Pharmacy", today)) == "7 am–9 am on the next day"
+}
+
+test "a closing of the whole day gives back the time before the press, if hours are left then" {
+  var desk = desk_with(:daytime, [once(opens_at(11))])
+  _ = desk.close_now(mill, today, 11 * hour + 5, today)
+  expect shown_today(desk) == "Closed"
+  withdraw_oldest(edit desk)
+  expect shown_today(desk) == "8 am–11 am"
+}
+
+test "a newer closing time holds if it reopened the day, and doesn't reopen it otherwise" {
+  (closes, left) = each((20, "8 am–8 pm"), (2, "8 am–2 am"), (6, "Closed"), (8, "Closed"))
+  var desk = desk_with(:daytime, [once(opens_at(5))])
+  _ = desk.close_now(mill, today, 7 * hour + 20, today)
+  _ = desk.publish(once(closes_at(closes)), none, today)
+  withdraw_oldest(edit desk)
+  expect shown_today(desk) == left
+}
+
 type Pick = Int where 0 <= it < 4
 
 test "whichever earlier changes are withdrawn, a closing cuts what's left at the same moment" (
@@ -187,6 +242,7 @@ test "whichever earlier changes are withdrawn, a closing cuts what's left at the
   newer: Wish?,
   is_counter: Bool,
   past: Past,
+  was_saved_earlier: Bool,
   withdrawals: [(Pick, Bool); 3],
 ) {
   place = if is_counter { pharmacy } else { mill }
@@ -197,6 +253,7 @@ test "whichever earlier changes are withdrawn, a closing cuts what's left at the
     pressed = (tomorrow - day) * whole_day + time
     var desk = copy start, remaining = start.amendments.keys()
     _ = desk.close_now(place, tomorrow, time, tomorrow)
+    if was_saved_earlier { desk = without_cutoffs(desk) }
 
     // Only a one-day change can reopen the day.
     if newer is some(wish) and wish.term != :once {

@@ -2,8 +2,10 @@
 import json { Json }
 import unicode
 import ./calendar { Day }
-import ./closing { closing_plan, is_yet_to_open }
-import ./hours { ClockTime, Hours, after_midnight }
+import ./closing {
+  Cutoff, adds_no_open_time, closing_plan, cutoff_for, cutting_plan, is_yet_to_open,
+}
+import ./hours { ClockTime, Hours, after_midnight, hour, whole_day }
 import ./plan { Plan }
 import ./report { Report }
 import ./store_v1 { StoreV1 }
@@ -11,6 +13,7 @@ import ./store_v2 { with_closure_dates }
 import ./schedule { Layer, Schedule, Scope }
 import ./store { Place, Store }
 
+part desk_closings
 part desk_loads
 part proofs/desk
 
@@ -23,8 +26,15 @@ pub data Filed { report: Report, status: Status = :waiting }
 pub data Load { id: Int, file: Text }
 
 // A plan that an editor has published: by hand, as part of a `load`, or with "Close now", which was
-// `pressed` at that time.
-pub data Amendment { plan: Plan, made: Day, load: Load? = none, pressed: ClockTime? = none }
+// `pressed` at that time. Such a closing's plan is worked out again from its `cutoff` whenever the
+// hours beneath it change. One that an earlier release saved has no cutoff until then.
+pub data Amendment {
+  plan: Plan,
+  made: Day,
+  load: Load? = none,
+  pressed: ClockTime? = none,
+  cutoff: Cutoff? = none,
+}
 
 pub type Refusal =
   | gone
@@ -321,7 +331,12 @@ pub fn Desk.close_now(edit self, place: Place, date: Day, time: ClockTime, today
     (old @stores).get(place.store) is some(store)
       and closing_plan(store, place, date, time) is some(change)
       and @stores.get(place.store) == change.applied_to(store)
-      and @amendments.get(result) == Amendment { plan: change, made: today, pressed: time }
+      and @amendments.get(result) == Amendment {
+        plan: change,
+        made: today,
+        pressed: time,
+        cutoff: cutoff_for(change.scope.first(), date, time),
+      }
   }
 
   // So `withdraw` can take it back exactly.
@@ -334,7 +349,8 @@ pub fn Desk.close_now(edit self, place: Place, date: Day, time: ClockTime, today
   plan = @closing_at(place, date, time)
   proof a_closing_has_no_objection(self, place, date, time, plan)
   id = @publish(plan, none, today)
-  @amendments[id] = Amendment { plan, made: today, pressed: time }
+  cutoff = cutoff_for(plan.scope.first(), date, time)
+  @amendments[id] = Amendment { plan, made: today, pressed: time, cutoff }
   id
 }
 
@@ -378,8 +394,12 @@ pub fn Desk.withdraw(edit self, amendment: Int) {
       and every other, store in old @stores { other == name or @stores.get(other) == store }
   }
 
+  // The others stay, though a closing at that store may be cut afresh.
   claim every id: Int {
-    id == amendment or @amendments.get(id) == (old @amendments).get(id)
+    id == amendment
+      or @amendments.get(id) == (old @amendments).get(id)
+      or ((old self).store_of(id) == (old self).store_of(amendment)
+        and is_recut((old @amendments).get(id), @amendments.get(id)))
   }
 
   // Those reports are reopened, and the rest stay as they were.
@@ -404,7 +424,8 @@ pub fn Desk.withdraw(edit self, amendment: Int) {
 
   if not @amendments.has(amendment) { return }
   gone = Set.of([amendment])
-  @withdraw_all(gone, @stores_before_closing(amendment) else @stores_without(gone))
+  undone = @stores_before_closing(amendment) else @apply_afresh(gone)
+  @withdraw_all(gone, undone)
 }
 
 // The store as it was before "Close now", if that made this amendment and it's still the store's
@@ -496,10 +517,20 @@ fn Desk.withdraw_all(edit self, gone: Set<Int>, undone: Map<Text, Store>) {
   proof withdrawing_is_sound(old self, self, gone)
 }
 
-// Just the stores that have any of these amendments, with their others applied afresh.
-fn Desk.stores_without(self, gone: Set<Int>) -> Map<Text, Store> {
+// Returns just the stores that have any of these amendments, with their others applied afresh. The
+// closings among those get new plans, so that the amendments still say what the hours are.
+fn Desk.apply_afresh(edit self, gone: Set<Int>) -> Map<Text, Store> {
   claim every name: Text { result.has(name) == @has_any_at(gone, name) }
   claim @has_places_of(result)
+  claim identical(self, Desk { ..old self, amendments: @amendments })
+  claim every id: Int {
+    @amendments.get(id) == (old @amendments).get(id)
+      or ((old self).store_of(id) is some(name)
+        and result.has(name)
+        and is_recut((old @amendments).get(id), @amendments.get(id)))
+  }
+
+  claim if (old self).is_sound() { @is_sound() }
 
   var stores = Map<Text, Store>()
   for id, made in @amendments {
@@ -516,13 +547,13 @@ fn Desk.stores_without(self, gone: Set<Int>) -> Map<Text, Store> {
     }
   }
 
-  for id, kept in @amendments {
-    invariant @has_places_of(stores)
-    invariant every name: Text { stores.has(name) == @has_any_at(gone, name) }
-
+  for id in @amendments.keys() {
     if gone.has(id) { continue }
-    edit store = stores.get(kept.plan.place.store) else continue
+    made = @amendments.get(id) else panic("the id came from the desk")
+    edit store = stores.get(made.plan.place.store) else continue
+    kept = @cut_afresh(id, made, store, gone)
     store = kept.plan.applied_to(store)
+    @amendments[id] = kept
   }
 
   stores

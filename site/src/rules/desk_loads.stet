@@ -202,10 +202,11 @@ pub fn Desk.withdraw_load(edit self, load: Load) {
   claim if (old self).is_sound() { @is_sound() }
   claim every place: Place { @has(place) == (old self).has(place) }
 
-  // Its changes go, and no others.
+  // Its changes go. The others stay, though a closing may be cut afresh.
   claim every id: Int {
     made = (old @amendments).get(id)
-    @amendments.get(id) == if made?.load == load { none } else { made }
+    now = @amendments.get(id)
+    if made?.load == load { now is none } else { now == made or is_recut(made, now) }
   }
 
   // Reports reopen as they do when one change is withdrawn.
@@ -219,5 +220,6 @@ pub fn Desk.withdraw_load(edit self, load: Load) {
   }
 
   gone = Set.of(@amendments.keys().filter(id => @amendments.get(id)?.load == load))
-  @withdraw_all(gone, @stores_without(gone))
+  undone = @apply_afresh(gone)
+  @withdraw_all(gone, undone)
 }

@@ -1,0 +1,72 @@
+// What becomes of a closing that "Close now" made, when another change is withdrawn.
+part of desk
+
+// The amendment as it's to be applied to `store`, which has the changes before it that remain. Only
+// a closing is altered. The desk still has the hours from before the withdrawal.
+fn Desk.cut_afresh(self, id: Int, made: Amendment, store: Store, gone: Set<Int>) -> Amendment {
+  claim if made.pressed is none { result == made } else { is_recut(made, result) }
+
+  // Whatever remains, a closing adds no open time to it.
+  claim if made.pressed is not none and result.plan.applied_to(store) returns changed {
+    adds_no_open_time(store, changed)
+  }
+
+  time = made.pressed else return made
+  (place, day) = (made.plan.place, made.plan.scope.first())
+  cutoff = made.cutoff else @saved_cutoff(id, made, time, store)
+  was = (@store_at(place) else panic("no change outlives its place")).own_hours(place.counter, day)
+
+  // A newer closing time makes no sense on a day that's closed. So if one has reopened the day,
+  // this leaves the hours that remain for it.
+  closes: Cutoff = if (store.shown(place.counter, day), was) is (:open(left), :open(reopened))
+      and cutoff <= left.opens < reopened.closes
+      and @is_retimed(id, made.plan, gone) {
+    left.closes
+  } else {
+    cutoff
+  }
+
+  Amendment { ..made, plan: cutting_plan(store, place, day, closes), cutoff }
+}
+
+// Whether a closing's time is next replaced by a change that stays, and that names no opening time.
+fn Desk.is_retimed(self, id: Int, closing: Plan, gone: Set<Int>) -> Bool {
+  if closing.adjustment is :closed { return false }
+  for other, newer in @amendments {
+    plan = newer.plan
+    if other <= id or gone.has(other) or plan.place != closing.place { continue }
+    if plan.scope == closing.scope and plan.adjustment.names(:closing) {
+      return newer.pressed is none and not plan.adjustment.names(:opening)
+    }
+  }
+
+  false
+}
+
+// An earlier release saved the `time` of a press without its date, and the yes may have come on the
+// day after. So this looks for when the place was open, by the changes that came before. If those
+// have been withdrawn since, a press in the morning is taken to be the next day's.
+fn Desk.saved_cutoff(self, id: Int, made: Amendment, time: ClockTime, store: Store) -> Cutoff {
+  (place, day) = (made.plan.place, made.plan.scope.first())
+  if made.made <= day { return cutoff_for(day, day, time) }
+  var then = store.without_changes()
+  for other, earlier in @amendments {
+    if other < id and earlier.plan.place.store == place.store {
+      then = earlier.plan.applied_to(then)
+    }
+  }
+
+  hours = then.shown(place.counter, day)
+  is_next_day = hours.covers(time + whole_day) or (not hours.covers(time) and time < 12 * hour)
+  cutoff_for(day, if is_next_day { day + 1 } else { day }, time)
+}
+
+// Whether both are the same closing, of the same place and day at the same moment.
+spec fn is_recut(before: Amendment?, after: Amendment?) -> Bool {
+  (some(was), some(now)) = (before, after) else return false
+  was.pressed is not none
+    and (now.made, now.load, now.pressed) == (was.made, was.load, was.pressed)
+    and now.plan.place == was.plan.place
+    and now.plan.scope == :once(was.plan.scope.first())
+    and (was.cutoff is none or now.cutoff == was.cutoff)
+}
