@@ -1,6 +1,6 @@
 import test_tabs { BrowserTab, css, open_tab, role, wait }
 import ../rules/fixtures { sheet_of }
-import ./steps { choose_hours, door, only_text, trays, with_plain_pharmacy }
+import ./steps { choose_hours, door, only_text, trays, with_no_stores, with_plain_pharmacy }
 
 with test_tabs
 
@@ -332,4 +332,29 @@ test "so do a counter's" {
   close_now(tab, button: "Close Pharmacy now")
   withdraw(tab, "Closes at 8 pm · Mon, Mar 1")
   expect lines(tab) == usual
+}
+
+test "after midnight, the CSV has last night's hours, and then their closing" {
+  day = with_no_stores()
+  day.click("Stores")
+  choose_hours(day, sheet_of(["Corner Shop,,usual,,,,18:00,3:00"]))
+  day.click("Load it")
+  tab = reopened_at(day, 25, 10)
+  before = feed_rows(tab)
+  expect before[0] == "Corner Shop,,2027-03-01,2027-03-01 18:00,2027-03-02 03:00"
+  expect before.size == 92 and before[91].starts_with("Corner Shop,,2027-05-31,")
+
+  tab.visit(store_page)
+  close_now(tab)
+  after = feed_rows(tab)
+  expect after[0] == "Corner Shop,,2027-03-01,2027-03-01 18:00,2027-03-02 01:00"
+  expect after[1..] == before[1..]
+}
+
+fn feed_rows(tab: BrowserTab) -> List<Text> {
+  tab.click("Stores")
+  tab.click("Download CSV")
+  (tab.downloads().last() else panic("there's no download")).text()
+    .lines()[1..]
+    .map(row => Text(row))
 }
