@@ -281,6 +281,25 @@ test "the feed has each place's hours for 13 weeks, a row to a day" (sample: Sam
   }
 }
 
+test "the feed says that a place is open just when its sign does, at any time today" (
+  sample: Sample,
+  past: Past,
+) {
+  (today, stores) = (sample.today(), sample.stores())
+  store = stores.get("Mill") else panic("the store is there")
+  rows = csv.rows(as_csv(stores, today), ',')
+  for place in store.places("Mill") {
+    stretches = rows[1..]
+      .filter(row => row[1] == (place.counter else ""))
+      .filter_map(row => (try read_stamp(row[3], today), try read_stamp(row[4], today)))
+    for hour in 0..24 {
+      now: ClockTime = hour * 60 + past
+      expect stretches.any(((opens, closes)) => opens <= now < closes)
+        == status_text(store, place.counter, today, now).starts_with("Open ")
+    }
+  }
+}
+
 test "a name stays in its own cell of the feed, and never runs as a formula" {
   name = each(`Bell, Book & "Candle"`, "Café; Bar", "=1+1", "@Home")
   var store = Store { schedule: daily(:closed) }
