@@ -23,7 +23,8 @@ It opens on a made-up chain with 15 reports.
   closed. A decision can be undone.
 - **Stores.** Every store's tidy hours, to read, copy or download. Add stores and counters here, or
   change hours without a report, or close a place now. Load a whole chain's hours from a
-  spreadsheet, or download them for editing.
+  spreadsheet, or download them for editing. "Download CSV" has a row for each place and day, for
+  yesterday and the 13 weeks from today.
 - **Sales.** Add a CSV file with the columns `store`, `time` and, if needed, `counter`. Start over
   here to use your own stores.
 
@@ -39,7 +40,7 @@ press, rounded down to the quarter hour, and its opening time stays. If that lea
 open, it's closed all day.
 
 - After midnight, the change is for the day that the store opened, and the next day's hours stand.
-  "Download CSV" begins with today, so it has no row for that day.
+  "Download CSV" has that day too, since it begins with yesterday.
 - The change names both times if it closes after 8 am on the next day, since one alone can't.
 - If one day's hours run on into the next's, a press ends only the earlier day's. The question says
   that the place will still be shown open, and a second press closes it.
@@ -289,7 +290,7 @@ Besides examples, these are tried on generated stores, which may be open late or
 | closing.tests | A press in each hour of the day, against the quarter hours that were open before it, and again after earlier changes are withdrawn. |
 | download.tests | After any mix of changes, closings, loads and undos, the download loads back to equal schedules. Any name comes back. |
 | load_preview.tests | Each row gets the warnings that the form gives it. |
-| read_back.tests | The copied words, the CSV and "Open until", read as a customer would read them. A closure has one line. |
+| read_back.tests | The copied words, the CSV and "Open until", read as a customer would read them. The CSV agrees with the sign at any hour. A closure has one line. |
 | proposal.tests | Every proposal can be applied. In a daytime store, a hidden season is found exactly, a true report of a day isn't turned down, and no proposal shuts out that day's sales. |
 | receipts.tests | Files of any dates, in any order, give a day's whole sales or none. A store's day runs from the first sale anywhere in it to the last. |
 | store_v2.tests | Saved closures get back the dates that they were given, and nothing else changes. |

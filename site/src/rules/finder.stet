@@ -52,13 +52,13 @@ pub fn as_text(stores: Map<Text, Store>, today: Day) -> Text {
 pub const weeks_in_feed = 13
 
 // A row for each place and day. Both times have their dates, so no reader has to guess about
-// midnight.
+// midnight. It begins with yesterday, whose hours may still be running.
 pub fn as_csv(stores: Map<Text, Store>, today: Day) -> Text {
   var sheet = csv.Writer.for_people(',')
   sheet.write_row(["store", "counter", "day", "opens", "closes"])
   for name, store in stores {
     for place in store.places(name) {
-      for day in today..today + 7 * weeks_in_feed {
+      for day in today - 1..today + 7 * weeks_in_feed {
         (opens, closes) = stamps(day, store.shown(place.counter, day))
         sheet.write_row([name, place.counter else "", "{date_of(day)}", opens, closes])
       }

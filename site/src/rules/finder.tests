@@ -51,8 +51,9 @@ test "the feed dates a late closing on the next morning, and leaves a closed day
   store.add(none, change(:once(saturday), open(8, 1)))
   store.add(none, change(:once(saturday + 1), :closed))
   rows = csv.rows(as_csv(Map.of([store], only => (Text("Mill"), only)), saturday), ',')
-  expect rows.size == 1 + 2 * 91
-  expect rows[1] == ["Mill", "", "2027-01-09", "2027-01-09 08:00", "2027-01-10 01:00"]
-  expect rows[92] == ["Mill", "Pharmacy", "2027-01-09", "2027-01-09 09:00", "2027-01-09 20:00"]
-  expect rows[93] == ["Mill", "Pharmacy", "2027-01-10", "", ""]
+  expect rows.size == 1 + 2 * 92
+  expect rows[1] == ["Mill", "", "2027-01-08", "2027-01-08 08:00", "2027-01-08 21:00"]
+  expect rows[2] == ["Mill", "", "2027-01-09", "2027-01-09 08:00", "2027-01-10 01:00"]
+  expect rows[94] == ["Mill", "Pharmacy", "2027-01-09", "2027-01-09 09:00", "2027-01-09 20:00"]
+  expect rows[95] == ["Mill", "Pharmacy", "2027-01-10", "", ""]
 }

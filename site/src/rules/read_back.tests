@@ -263,17 +263,17 @@ fn read_stamp(text: Str, day: Day) -> Int? {
   ((try time.Date.parse(date)).day_number() - day) * 1440 + of_day.hour * 60 + of_day.minute
 }
 
-test "the feed has each place's hours for 13 weeks, a row to a day" (sample: Sample) {
+test "the feed has each place's hours for yesterday and 13 weeks, a row to a day" (sample: Sample) {
   (today, stores) = (sample.today(), sample.stores())
   store = stores.get("Mill") else panic("the store is there")
   rows = csv.rows(as_csv(stores, today), ',')
-  expect rows[0] == ["store", "counter", "day", "opens", "closes"] and rows.size == 1 + 2 * 91
+  expect rows[0] == ["store", "counter", "day", "opens", "closes"] and rows.size == 1 + 2 * 92
   for at, row in rows[1..] {
     [name, counter, date, opens, closes] = row else panic("not five cells")
-    day = today + at % 91
-    expect name == "Mill" and counter == if at < 91 { "" } else { "Pharmacy" }
+    day = today - 1 + at % 92
+    expect name == "Mill" and counter == if at < 92 { "" } else { "Pharmacy" }
     expect on(date) == day
-    if stretch_of(store.shown(if at < 91 { none } else { "Pharmacy" }, day)) is some((from, to)) {
+    if stretch_of(store.shown(if at < 92 { none } else { "Pharmacy" }, day)) is some((from, to)) {
       expect read_stamp(opens, day) == from and read_stamp(closes, day) == to
     } else {
       expect opens == "" and closes == ""
@@ -305,8 +305,8 @@ test "a name stays in its own cell of the feed, and never runs as a formula" {
   var store = Store { schedule: daily(:closed) }
   store.counters[name] = daily(:closed)
   rows = csv.rows(as_csv(Map.of([store], only => (Text(name), only)), on("2027-01-09")), ',')
-  expect rows[92].map(cell => csv.unescape_formula(cell)) == [name, name, "2027-01-09", "", ""]
-  expect rows[92].all(cell => not cell.starts_with("=") and not cell.starts_with("@"))
+  expect rows[94].map(cell => csv.unescape_formula(cell)) == [name, name, "2027-01-09", "", ""]
+  expect rows[94].all(cell => not cell.starts_with("=") and not cell.starts_with("@"))
 }
 
 test "the line under a place's name says whether it's open, and when that changes" (

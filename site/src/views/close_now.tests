@@ -140,7 +140,7 @@ test "the closing time goes by the press and not the yes, and is in both downloa
   [for_editing, feed] = tab.downloads().map(file => file.text().lines().map(row => Text(row)))
     else panic("two downloads")
   expect for_editing.last() == "Corner Shop,,once,,2027-03-01,,,14:15"
-  expect feed[1..3] == [
+  expect feed[2..4] == [
     "Corner Shop,,2027-03-01,2027-03-01 09:00,2027-03-01 14:15",
     "Corner Shop,,2027-03-02,2027-03-02 09:00,2027-03-02 21:00",
   ]

@@ -37,7 +37,10 @@ pub view Stores() {
       </hgroup>
       <button on.click={@is_adding = true}><Icon name={icons.plus}/>"Add a store"</button>
       <button on.click={copy_text()}><Icon name={icons.clipboard}/>"Copy as text"</button>
-      <button data-tip="Day by day, for {finder.weeks_in_feed} weeks" on.click={download_csv()}>
+      <button
+        data-tip="Day by day, for yesterday and the next {finder.weeks_in_feed} weeks"
+        on.click={download_csv()}
+      >
         <Icon name={icons.download}/>"Download CSV"
       </button>
     </header>

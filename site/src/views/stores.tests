@@ -59,7 +59,7 @@ test "the hours can be copied and downloaded" {
   )
   tab.click("Download CSV")
   [file] = tab.downloads() else panic("one download")
-  expect file.name == "hours-2027-03-01.csv" and file.text().lines().size == 1 + 11 * 91
+  expect file.name == "hours-2027-03-01.csv" and file.text().lines().size == 1 + 11 * 92
 }
 
 test "the download is marked as UTF-8, so that a spreadsheet reads “Café”" {
