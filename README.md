@@ -55,7 +55,8 @@ open, it's closed all day.
 
 When an earlier change or a load is withdrawn, a closing cuts the hours that remain at the same
 moment as before. If that leaves no time, the place is closed all day. If they end sooner, they
-stand. This goes for counters, and for closings that an earlier release saved.
+stand. This goes for counters, and for closings that an earlier release saved. One that such a
+release has already stretched is put right by the next withdrawal at its store.
 
 - The closing is then listed and downloaded as what it has come to, such as "Closed all day". One
   that was for all day gives back any time that now lies before the press.
@@ -153,9 +154,9 @@ On a day for which a store's own sales are known, even if there were none, its c
 as the store's too, in proposals, the chart and the comparable days. A day that's unknown for the
 store stays unknown, and a store's sales never count as a counter's.
 
-If a counter was shut because its whole store was, the change is proposed for the store. A report
-that's published already, but is overridden on one of its days, needs a look, and the page names
-that day.
+If a counter was shut on a report's one day because its whole store was, the change is proposed for
+the store. A report that's published already, but is overridden on one of its days, needs a look,
+and the page names that day.
 
 ## How date ranges combine
 
@@ -233,12 +234,15 @@ and two limits apply to them all:
 - **Where a store's own sales are known, a sale at its counter shows that the store was open.** The
   store's first and last sale that day take it in. Which days are known, that a counter keeps only
   its own sales, and what's proposed from them, are only tested.
+- **A day's sales count against a time that's moved out over 90 minutes beyond them,** in the
+  function that weighs one day. That it's given the right hours, and what a proposal makes of its
+  answers, are only tested.
 - **Applying a change closes the other waiting reports at that store that it makes true, and no
   others.** When a report is true is proved too, and is given under "Where the brief is silent". So a
   report can be closed while an exception still hides it. Telling the editor of that is only tested.
 - **Undoing a change reopens the reports that it closed,** and any that another change closed if the
   hours stop agreeing with them. No other report is reopened, no other change is withdrawn, and no
-  other store is touched.
+  other store is touched. Of the other changes, only one from "Close now" can get new times.
 - **No report stays closed by a change that has gone,** and no report or change outlives its place.
   This is proved of each kind of edit, so a new kind needs the same claim. Saved work isn't checked
   for it when it's read.
@@ -291,7 +295,7 @@ Besides examples, these are tried on generated stores, which may be open late or
 | download.tests | After any mix of changes, closings, loads and undos, the download loads back to equal schedules. Any name comes back. |
 | load_preview.tests | Each row gets the warnings that the form gives it. |
 | read_back.tests | The copied words, the CSV and "Open until", read as a customer would read them. The CSV agrees with the sign at any hour. A closure has one line. |
-| proposal.tests | Every proposal can be applied. In a daytime store, a hidden season is found exactly, a true report of a day isn't turned down, and no proposal shuts out that day's sales. |
+| proposal.tests | Every proposal can be applied, says that no sales fit a day that's far longer, and starts sooner than a report's dates only from sales that lead up to them. In a daytime store, a hidden season is found exactly, a true report of a day isn't turned down, and no proposal shuts out that day's sales. |
 | receipts.tests | Files of any dates, in any order, give a day's whole sales or none. A store's day runs from the first sale anywhere in it to the last. |
 | store_v2.tests | Saved closures get back the dates that they were given, and nothing else changes. |
 
@@ -347,6 +351,43 @@ The proposals haven't been tried on a real chain's sales.
   another file brings the rest. That's one with only sales after midnight, or a last one that was
   still selling at 11:30 pm. A file that stops partway through a day at any other time looks like
   an early closing. A counter's half day still counts toward its store's.
+
+## Known limits
+
+REVIEWS.md has the steps for most of these. Check a proposal's dates and chart before applying it:
+
+- A report of one day may be joined, across days with no sales yet, to another such report or to an
+  earlier run. The proposal then changes the days between too, so a closure next week can shut a
+  store from today. A report of a date range doesn't do this.
+- A few odd days a year ago can make a long run pass for a season that's over. A published season
+  that began early can be proposed for good.
+- A counter's report of a date range, or from a date on, isn't put down to its store.
+- A short gap in a file of sales is read as a closure, so a file of only Saturdays closes the other
+  days. A day with no sales doesn't count against a late visit. A night that starts to run past 4 am
+  is read as an early opening.
+- A report that names a closed weekday, with one time alone, gets "No change" if its other days
+  agree.
+- If another tab changes a proposal while it's open, the form keeps the old one, even under
+  "Proposed". Open the report again.
+
+Elsewhere:
+
+- A load can reopen a place that was closed now, with no warning. A row that's edited in "Download
+  for editing" is added beside the old change, which has to be withdrawn.
+- A name in a file of hours that's only an invisible character gives "Something went wrong", with no
+  line number.
+- A place that's closed now in the hour before the clocks go back is shown open again as that hour
+  repeats.
+- The tidy hours don't say that a dated line outranks a "From" line that begins within its dates.
+- Once a save has failed in one tab and another has saved, the first saves nothing more until it's
+  reloaded, which loses its unsaved changes.
+- Sales share the browser's room. With 100 stores that each have a counter, and 1,000 changes, about
+  17 months of them fit. They can only be forgotten all at once.
+- If saved work can't be read, the page warns of it and shows the sample. The next change saves over
+  it, but keeps a copy in the browser's local storage, under `chain.unread`, or `sales.unread` for
+  sales. The page has no way back to that, but the browser's developer tools can copy it out.
+- An earlier release on the same website drops what it doesn't know when it saves, such as the list
+  of loads.
 
 ## The code
 

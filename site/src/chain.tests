@@ -34,6 +34,14 @@ test "saved work that can't be read isn't passed off as the sample" {
   expect tab.has_text(role(:alert), "couldn't be read") and tab.count(css(".reports li")) == 15
 }
 
+test "work that can't be read is kept where README.md says, once a change has saved over it" {
+  tab = open_tab("/")
+  tab.store(:local, "chain", "[1]")
+  tab.reload()
+  tab.click("Apply for these dates")
+  expect tab.stored(:local, "chain.unread") == "[1]"
+}
+
 fn saved_week(opens: Int, closes: Int) -> Text {
   List.filled(7, Text(`{"open":{"opens":` + "{opens * 60}" + `,"closes":` + "{closes * 60}" + `}}`))
     .join(",")
