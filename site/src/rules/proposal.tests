@@ -424,6 +424,21 @@ test "no day's sales are said to fit a longer day that they fall over 90 minutes
   }
 }
 
+test "nor are they where a counter's range comes out at the other end of a day than one day would" {
+  wednesday = Scope.once(on("2026-12-02"))
+  var published =
+    Store { schedule: daily(open(2, 1)) }.with_change(none, change(wednesday, open(1, 1)))
+  published.counters["Pharmacy"] = daily(open(0, 0))
+  kept = change(range("2026-12-01", "2026-12-05"), open(0, 2), weekdays: [
+    :tuesday, :wednesday, :saturday,
+  ])
+  filed = report(pharmacy, "2026-12-02", :shut_at(4 * hour))
+  proposal = proposed_at(filed, published, published.with_change("Pharmacy", kept))
+  changed = (proposal.plan else panic("there's no plan")).applied_to(published)
+  expect changed.shown("Pharmacy", wednesday.first()) == Hours.spanning(24 * hour, 25 * hour)
+  expect proposal.run?.agreeing.has(wednesday.first()) == false
+}
+
 type Offset = Int where 0 <= it <= 60
 type Closing = Int where 10 <= it <= 26 and it != 21
 

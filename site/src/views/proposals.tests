@@ -130,6 +130,7 @@ test "sales that bear out a later closing aren't said to fit, if they begin hour
   expect only_text(tab, ".reason").starts_with(
     "The sales of 28 days from Feb 1 to Feb 28 point to this, though the other end of the day may be wrong too."
   )
+  expect tab.texts(css(".prospect"))[2] == "Every day · From Feb 1 Partly fits 28 days of sales"
 }
 
 fn with_february_closure() -> BrowserTab {
