@@ -134,7 +134,7 @@ A day's sales also count against a later closing if the last is over 90 minutes 
 against an earlier opening if the first is over 90 minutes after it. Opening a closed day moves both
 times, and a counter goes by the hours that it would be shown with. So a proposed time can still be
 up to 90 minutes out. A day with no sales isn't judged in this way. Nor is the day's other time, but
-if the sales fall that far short of it, the reason doesn't say that they fit the longer day.
+if the sales fall that far short of it, the page says that they only partly fit the longer day.
 
 | The sales show | It proposes |
 |-|-|

@@ -63,29 +63,15 @@ pub fn Evidence.is_closed_inside(self, dates: Scope, day: Day) -> Bool {
   @store.schedule_of(@place.counter).is_closed_inside(dates, day)
 }
 
-fn Evidence.hours_with(self, adjustment: Adjustment, day: Day, top: Layer) -> DayHours? {
-  own = try adjusted(@store, @place.counter, day, adjustment, top)
-  shown = if @place.counter is none { own } else { own.within(@store.shown(none, day, top: top)) }
-  DayHours { own, shown }
-}
-
-// Whether it adds time to a day whose sales would still fall well short of one end or the other.
-pub fn Evidence.leaves_short(self, adjustment: Adjustment, day: Day) -> Bool {
-  (some(after), some(takings)) =
-    (@hours_with(adjustment, day, :day), @till.get(day)) else return false
-  after.shown.within(@shown(day)) != after.shown and takings.fall_short(:closed, after.shown)
-}
-
 // Where the sales can't tell, a report of that day counts in their place.
 pub fn Evidence.lean(self, adjustment: Adjustment, day: Day, top: Layer = :day) -> Lean {
-  after = @hours_with(adjustment, day, top) else return :untouched
+  own = adjusted(@store, @place.counter, day, adjustment, top) else return :untouched
+  after = if @place.counter is none { own } else { own.within(@store.shown(none, day, top: top)) }
   before = hours_at(@store, @place.counter, day, top: top)
-  lean = compare(@till.get(day), before, after)
+  lean = compare(@till.get(day), before, DayHours { own, shown: after })
   if lean != :unknown { return lean }
   is_reported = @reports.any(report => {
-    report.scope == :once(day)
-      and report.says.fits(after.shown)
-      and not report.says.fits(before.shown)
+    report.scope == :once(day) and report.says.fits(after) and not report.says.fits(before.shown)
   })
 
   if is_reported { :reported } else { :unknown }
@@ -212,16 +198,21 @@ fn Run.extend(edit self, leans: [Lean], first_lean: Day, direction: Int) {
   }
 }
 
-// How many days' sales a plan fits better than the published hours do, and how many worse.
-pub data Tally { better: Int = 0, worse: Int = 0 }
+// How many days' sales a plan fits better than the published hours do, and how many worse. It
+// `is_partial` if it lengthens one of the better days, whose sales miss its other end.
+pub data Tally { better: Int = 0, worse: Int = 0, is_partial: Bool = false }
 
 pub fn tally(plan: Plan, store: Store, till: Till) -> Tally {
   (counter, changed) = (plan.place.counter, plan.applied_to(store))
   var counts = Tally {}
   for day, takings in till {
     if not plan.scope.has(day) { continue }
-    match compare(takings, hours_at(store, counter, day), hours_at(changed, counter, day)) {
-      :agrees => counts.better += 1
+    (before, after) = (hours_at(store, counter, day), hours_at(changed, counter, day))
+    match compare(takings, before, after) {
+      :agrees => {
+        counts.better += 1
+        if takings.miss_an_end(before.shown, after.shown) { counts.is_partial = true }
+      }
       :disagrees => counts.worse += 1
       else => {}
     }

@@ -28,17 +28,12 @@ pub type Finding =
   | needs_times    // Neither the report nor the sales give enough to make a day's hours.
 
 // The smallest change that explains the report and the sales. It has no plan if there's none to
-// make. It `is_partial` if it lengthens days whose sales fall well short of their other end.
+// make. It `is_partial` if it lengthens days whose sales miss their other end.
 pub data Proposal {
   finding: Finding,
   plan: Plan? = none,
   run: Run? = none,
   is_partial: Bool = false,
-}
-
-fn proposing(evidence: Evidence, finding: Finding, plan: Plan, run: Run) -> Proposal {
-  is_partial = run.agreeing.any(day => evidence.leaves_short(plan.adjustment, day))
-  Proposal { finding, plan, run, is_partial }
 }
 
 // Fifty-two weeks, so that a year ago was the same weekday.
@@ -79,6 +74,22 @@ pub fn propose(desk: Desk, tills: Map<Place, Till>, filed: Report) -> Proposal {
   }
 
   as_found(here, report, candidates.best(here, report) else return why_not(here, report))
+}
+
+// A run is weighed as single days, and a longer plan can put a counter at the other end of one. So
+// what's said of its sales goes by the hours that the plan really gives.
+fn proposing(evidence: Evidence, finding: Finding, plan: Plan, run: Run) -> Proposal {
+  changed = plan.applied_to(evidence.store)
+  var agreeing = List<Day>(), is_partial = false
+  for day in run.agreeing {
+    takings = evidence.till.get(day) else panic("a day agrees only by its sales")
+    (before, after) = (evidence.shown(day), changed.shown(plan.place.counter, day))
+    if takings.fall_short(before, after) { continue }
+    agreeing.push(day)
+    if takings.miss_an_end(before, after) { is_partial = true }
+  }
+
+  Proposal { finding, plan, run: Run { ..run, agreeing }, is_partial }
 }
 
 // Takes a report's word for its dates, unless the latest sales in them say otherwise. The sales may

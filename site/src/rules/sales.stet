@@ -56,6 +56,11 @@ pub fn Takings.fall_short(self, before: Hours, after: Hours) -> Bool {
   (starts_late and span.opens < was.opens) or (ends_early and span.closes > was.closes)
 }
 
+// Whether a change adds time to a day whose sales fall well short of either end, moved or not.
+pub fn Takings.miss_an_end(self, before: Hours, after: Hours) -> Bool {
+  after.within(before) != after and @fall_short(:closed, after)
+}
+
 fn half_hour_before(minute: Int) -> Int { minute.floor_div(30) * 30 }
 
 fn half_hour_after(minute: Int) -> Int { minute.ceil_div(30) * 30 }

@@ -52,7 +52,7 @@ view Prospect(hint: Str, outlook: Outlook) {
         if better + worse == 0 {
           "No sales to go by"
         } else {
-          "Fits {better.with_noun("day", "days")} of sales"
+          "{if preview.tally.is_partial { "Partly fits" } else { "Fits" }} {better.with_noun("day", "days")} of sales"
         }
         if worse > 0 { ", " <b class="danger">"goes against {worse}"</b> }
       </span>
