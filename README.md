@@ -134,7 +134,7 @@ A day's sales also count against a later closing if the last is over 90 minutes 
 against an earlier opening if the first is over 90 minutes after it. Opening a closed day moves both
 times, and a counter goes by the hours that it would be shown with. So a proposed time can still be
 up to 90 minutes out. A day with no sales isn't judged in this way. Nor is the day's other time, but
-if the sales fall that far short of it, the page says that they only partly fit the longer day.
+if the sales fall that far short of it, the page says so, and not that they fit the longer day.
 
 | The sales show | It proposes |
 |-|-|
@@ -242,7 +242,7 @@ and two limits apply to them all:
   report can be closed while an exception still hides it. Telling the editor of that is only tested.
 - **Undoing a change reopens the reports that it closed,** and any that another change closed if the
   hours stop agreeing with them. No other report is reopened, no other change is withdrawn, and no
-  other store is touched. Of the other changes, only one from "Close now" can get new times.
+  other store is touched. No other change is reworded, except one that "Close now" made.
 - **No report stays closed by a change that has gone,** and no report or change outlives its place.
   This is proved of each kind of edit, so a new kind needs the same claim. Saved work isn't checked
   for it when it's read.
@@ -295,7 +295,7 @@ Besides examples, these are tried on generated stores, which may be open late or
 | download.tests | After any mix of changes, closings, loads and undos, the download loads back to equal schedules. Any name comes back. |
 | load_preview.tests | Each row gets the warnings that the form gives it. |
 | read_back.tests | The copied words, the CSV and "Open until", read as a customer would read them. The CSV agrees with the sign at any hour. A closure has one line. |
-| proposal.tests | Every proposal can be applied, says that no sales fit a day that's far longer, and starts sooner than a report's dates only from sales that lead up to them. In a daytime store, a hidden season is found exactly, a true report of a day isn't turned down, and no proposal shuts out that day's sales. |
+| proposal.tests | Every proposal can be applied. None says that sales fit a day that's far longer, or starts before a report's dates unless the sales lead up to them. In a daytime store, a hidden season is found exactly, a true report of a day isn't turned down, and no proposal shuts out that day's sales. |
 | receipts.tests | Files of any dates, in any order, give a day's whole sales or none. A store's day runs from the first sale anywhere in it to the last. |
 | store_v2.tests | Saved closures get back the dates that they were given, and nothing else changes. |
 
@@ -361,7 +361,8 @@ REVIEWS.md has the steps for most of these. Check a proposal's dates and chart b
   store from today. A report of a date range doesn't do this.
 - A few odd days a year ago can make a long run pass for a season that's over. A published season
   that began early can be proposed for good.
-- A counter's report of a date range, or from a date on, isn't put down to its store.
+- A counter's report of a date range, or from a date on, isn't put down to its store if it's taken
+  as stated.
 - A short gap in a file of sales is read as a closure, so a file of only Saturdays closes the other
   days. A day with no sales doesn't count against a late visit. A night that starts to run past 4 am
   is read as an early opening.
