@@ -1,6 +1,7 @@
 import test_tabs { BrowserTab, css, open_tab, role, wait }
-import ../rules/fixtures { sheet_of }
-import ./steps { choose_hours, door, only_text, trays, with_no_stores, with_plain_pharmacy }
+import ./steps {
+  choose_hours, door, load_hours, log_visit, only_text, trays, with_no_stores, with_plain_pharmacy,
+}
 
 with test_tabs
 
@@ -108,14 +109,7 @@ test "closing keeps the opening time of that day's own change, which comes back 
 
 test "closing explains a visit from the closing time on, until it's withdrawn" {
   tab = at(14, 20)
-  tab.click("Reports")
-  for time in ["13:00", "14:15"] {
-    tab.click("Log a report")
-    tab.type("Date of the visit", "2027-03-01")
-    tab.type("Time of the visit", time)
-    tab.click("Add to the queue")
-  }
-
+  for time in ["13:00", "14:15"] { log_visit(tab, "shut", "2027-03-01", time) }
   tab.visit(store_page)
   close_now(tab)
   tab.click("1 report waiting")
@@ -237,8 +231,7 @@ fn closed_after_early_opening(hours: Int, is_loaded: Bool = false) -> BrowserTab
   before = with_plain_pharmacy()
   if is_loaded {
     before.click("Stores")
-    choose_hours(before, sheet_of(["*,,once,,2027-03-02,,6:00,"]))
-    before.click("Load it")
+    load_hours(before, ["*,,once,,2027-03-02,,6:00,"])
   } else {
     before.type("Day", "2027-03-02")
     apply_once(before, "6 am", "")
@@ -337,8 +330,7 @@ test "so do a counter's" {
 test "after midnight, the CSV has last night's hours, and then their closing" {
   day = with_no_stores()
   day.click("Stores")
-  choose_hours(day, sheet_of(["Corner Shop,,usual,,,,18:00,3:00"]))
-  day.click("Load it")
+  load_hours(day, ["Corner Shop,,usual,,,,18:00,3:00"])
   tab = reopened_at(day, 25, 10)
   before = feed_rows(tab)
   expect before[0] == "Corner Shop,,2027-03-01,2027-03-01 18:00,2027-03-02 03:00"

@@ -1,6 +1,6 @@
 // Date ranges that meet one another, as an editor makes them.
 import test_tabs { BrowserTab, css }
-import ./steps { door, only_text, trays, with_plain_store }
+import ./steps { door, log_hours, only_text, trays, with_plain_store }
 
 with test_tabs
 
@@ -75,22 +75,10 @@ test "so does a range with the closure's own dates" {
   expect notices(tab) == ["Mar 10 – Mar 20 10 am–4 pm"]
 }
 
-fn log_march(tab: BrowserTab) {
-  tab.click("Reports")
-  tab.click("Log a report")
-  tab.type("Reported by", "Manager")
-  tab.type("What they say", "They give its hours")
-  tab.type("For how long", "A date range")
-  tab.type("Opens", "8 am")
-  tab.type("Closes", "8 pm")
-  tab.type("Last day", "2027-03-31")
-  tab.click("Add to the queue")
-}
-
 test "a season explains a report of it, and leaves the closure inside it" {
   tab = with_plain_store()
   apply_closure(tab, "10", "12")
-  log_march(tab)
+  log_hours(tab, "8 am", "8 pm", "2027-03-01", last: "2027-03-31", source: "Manager")
   tab.visit("/?screen=stores&store=Corner Shop")
   apply_march(tab)
   expect notices(tab) == march_with_closure
@@ -104,7 +92,7 @@ test "a report of a season that's published needs no change, and the page names 
   tab = with_plain_store()
   apply_closure(tab, "10", "12")
   apply_march(tab)
-  log_march(tab)
+  log_hours(tab, "8 am", "8 pm", "2027-03-01", last: "2027-03-31", source: "Manager")
   expect only_text(tab, ".finding .sign") == "No change"
   expect only_text(tab, ".reason")
     == "The store finder already shows this, except that it's closed on Mar 10 – Mar 12."

@@ -1,22 +1,12 @@
 // Permanent changes that meet one another, as an editor makes them.
 import test_tabs { BrowserTab, css, open_tab }
-import ../rules/calendar { date_of }
 import ../rules/fixtures { on }
-import ./steps { door, only_text, open_report, trays, with_plain_store }
+import ./steps {
+  add_sales, door, log_hours, log_visit, only_text, open_report, proposal, sales_rows, trays,
+  with_plain_store,
+}
 
 with test_tabs
-
-// It has closed at 7 pm since January 11, and opened at 8 am since February 8.
-fn corner_shop_sales() -> Text {
-  var text = "store,time\n"
-  for day in on("2026-12-01")..=on("2027-02-28") {
-    first = if day >= on("2027-02-08") { "08:05" } else { "09:05" }
-    last = if day >= on("2027-01-11") { "18:50" } else { "20:50" }
-    text.add("Corner Shop,{date_of(day)} {first}\nCorner Shop,{date_of(day)} {last}\n")
-  }
-
-  text
-}
 
 fn draft_for_good(tab: BrowserTab, field: Str, time: Str, first: Str) {
   tab.click("Permanently")
@@ -31,24 +21,18 @@ fn apply_for_good(tab: BrowserTab, field: Str, time: Str, first: Str) {
 
 test "a new opening time and an older closing time are both proposed, and both kept" {
   tab = with_plain_store()
-  tab.click("Sales")
-  tab.add_file("till.csv", "text/csv", corner_shop_sales().bytes)
-  tab.type(css("input[type=file]"), "till.csv")
-  tab.click("Reports")
-  tab.click("Log a report")
-  tab.type("What they say", "They give its hours")
-  tab.type("Opens", "8 am")
-  tab.type("Day", "2027-02-16")
-  tab.click("Add to the queue")
+
+  // It has closed at 7 pm since January 11, and opened at 8 am since February 8.
+  add_sales(tab, sales_rows("Corner Shop", "", "2026-12-01", day => [
+    if day >= on("2027-02-08") { "08:05" } else { "09:05" },
+    if day >= on("2027-01-11") { "18:50" } else { "20:50" },
+  ]))
+  log_hours(tab, "8 am", "", "2027-02-16")
   expect only_text(tab, ".finding h2") == "Opens at 8 am · Every day · From Feb 8"
   tab.click("Apply permanently")
 
-  tab.click("Log a report")
-  tab.type("Date of the visit", each("2027-01-20", "2027-02-24"))
-  tab.type("Time of the visit", "20:00")
-  tab.click("Add to the queue")
-  expect only_text(tab, ".finding .sign") == "New weekly hours"
-  expect only_text(tab, ".finding h2") == "Closes at 7 pm · Every day · From Jan 11"
+  log_visit(tab, "shut", each("2027-01-20", "2027-02-24"), "20:00")
+  expect proposal(tab) == "New weekly hours: Closes at 7 pm · Every day · From Jan 11"
   tab.click("Apply permanently")
   expect door(tab, "Corner Shop") == ["Every day 8 am–7 pm"]
   expect trays(tab) == ["Waiting (0)", "Closed (2)"]

@@ -1,82 +1,32 @@
 // What's proposed from a file of sales, as the editor sees it.
 import test_tabs { BrowserTab, css }
-import ../rules/calendar { Day, date_of, weekday_of }
-import ../rules/fixtures { on, sheet_of }
-import ./steps { choose_hours, only_text, with_no_stores }
+import ../rules/calendar { Day, weekday_of }
+import ../rules/fixtures { on }
+import ./steps {
+  add_sales, load_hours, log_hours, log_visit, only_text, proposal, sales_rows, with_no_stores,
+}
 
 with test_tabs
 
 const usual: List<Text> = ["09:05", "20:50"]
 
 // Shop is published as 9 am to 9 pm on these `days`, and has sales from Nov 1 to Feb 28.
-fn with_sales(times_on: fn(Day) -> List<Text>, days: Str = "") -> BrowserTab {
+fn with_shop(times_on: fn(Day) -> List<Text>, days: Str = "") -> BrowserTab {
   tab = with_no_stores()
-  tab.click("Stores")
-  choose_hours(tab, sheet_of(["Shop,,usual,{days},,,9:00,21:00"]))
-  tab.click("Load it")
-
-  var text = "store,time\n"
-  for day in on("2026-11-01")..=on("2027-02-28") {
-    for time in times_on(day) { text.add("Shop,{date_of(day)} {time}\n") }
-  }
-
-  tab.click("Sales")
-  tab.add_file("sales.csv", "text/csv", text.bytes)
-  tab.type(css("input[type=file]"), "sales.csv")
-  tab.click("Reports")
+  load_hours(tab, ["Shop,,usual,{days},,,9:00,21:00"])
+  add_sales(tab, sales_rows("Shop", "", "2026-11-01", times_on))
   tab
 }
 
-fn log_visit(tab: BrowserTab, found: Str, date: Str, time: Str) {
-  tab.click("Log a report")
-  tab.type("What they say", "They found it {found}")
-  tab.type("Date of the visit", date)
-  tab.type("Time of the visit", time)
-  tab.click("Add to the queue")
-}
-
-// A blank time isn't given, and a report with neither says that the store is closed.
-fn begin_report(tab: BrowserTab, opens: Str, closes: Str) {
-  tab.click("Log a report")
-  tab.type("What they say", "They give its hours")
-  if opens != "" {
-    tab.type(css("dialog .fields > label:nth-child(1) select"), opens)
-  }
-
-  if closes != "" {
-    tab.type(css("dialog .fields > label:nth-child(2) select"), closes)
-  }
-
-  if opens == "" and closes == "" { tab.click(css("dialog .closed input")) }
-}
-
-fn log_day(tab: BrowserTab, opens: Str, closes: Str, date: Str) {
-  begin_report(tab, opens, closes)
-  tab.type(css("dialog input[type=date]"), date)
-  tab.click("Add to the queue")
-}
-
-fn log_range(tab: BrowserTab, closes: Str, first: Str, last: Str) {
-  begin_report(tab, "", closes)
-  tab.type("For how long", "A date range")
-  tab.type(css("dialog .fields > label:nth-child(1) input[type=date]"), first)
-  tab.type(css("dialog .fields > label:nth-child(2) input[type=date]"), last)
-  tab.click("Add to the queue")
-}
-
-fn proposal(tab: BrowserTab) -> Text {
-  "{only_text(tab, ".finding .sign")}: {only_text(tab, ".finding h2")}"
-}
-
 fn with_late_february() -> BrowserTab {
-  with_sales(day => if day >= on("2027-02-01") { ["09:05", "21:15"] } else { usual })
+  with_shop(day => if day >= on("2027-02-01") { ["09:05", "21:15"] } else { usual })
 }
 
 test "a closing time that's hours after the last sales gets no change" {
   tab = with_late_february()
   match each(0..3) {
-    0 => log_day(tab, "", "midnight", "2027-02-24")
-    1 => log_day(tab, "", "11 pm", "2027-02-24")
+    0 => log_hours(tab, "", "midnight", "2027-02-24")
+    1 => log_hours(tab, "", "11 pm", "2027-02-24")
     else => log_visit(tab, "open", "2027-02-25", "01:00")
   }
 
@@ -90,7 +40,7 @@ test "a visit that the late sales bear out gets the time that they give" {
 }
 
 test "a closed day isn't opened for hours longer than its sales" {
-  tab = with_sales(
+  tab = with_shop(
     day => if weekday_of(day) != :sunday {
       usual
     } else if day >= on("2027-01-03") {
@@ -101,15 +51,15 @@ test "a closed day isn't opened for hours longer than its sales" {
     days: "Mon-Sat",
   )
 
-  log_day(tab, "9 am", "9 pm", "2027-02-21")
+  log_hours(tab, "9 am", "9 pm", "2027-02-21")
   expect proposal(tab) == "No change: Published: Closed"
   expect only_text(tab, ".reason").ends_with("it doesn't fit the published hours either.")
-  log_day(tab, "11 am", "4 pm", "2027-02-21")
+  log_hours(tab, "11 am", "4 pm", "2027-02-21")
   expect proposal(tab) == "New weekly hours: Open 11 am–4 pm · Sun · From Jan 3"
 }
 
 test "late hours have ended if the store has closed early ever since" {
-  tab = with_sales(day => if day >= on("2026-12-24") {
+  tab = with_shop(day => if day >= on("2026-12-24") {
     ["09:05", "18:50"]
   } else if day >= on("2026-12-01") {
     ["09:05", "22:50"]
@@ -124,8 +74,8 @@ test "late hours have ended if the store has closed early ever since" {
 }
 
 test "sales that bear out a later closing aren't said to fit, if they begin hours after the opening" {
-  tab = with_sales(day => if day >= on("2027-02-01") { ["11:05", "22:50"] } else { usual })
-  log_day(tab, "", "11 pm", "2027-02-24")
+  tab = with_shop(day => if day >= on("2027-02-01") { ["11:05", "22:50"] } else { usual })
+  log_hours(tab, "", "11 pm", "2027-02-24")
   expect proposal(tab) == "New weekly hours: Closes at 11 pm · Every day · From Feb 1"
   expect only_text(tab, ".reason").starts_with(
     "The sales of 28 days from Feb 1 to Feb 28 point to this, though the other end of the day may be wrong too."
@@ -134,12 +84,12 @@ test "sales that bear out a later closing aren't said to fit, if they begin hour
 }
 
 fn with_february_closure() -> BrowserTab {
-  with_sales(day => if on("2027-02-15") <= day <= on("2027-02-27") { [] } else { usual })
+  with_shop(day => if on("2027-02-15") <= day <= on("2027-02-27") { [] } else { usual })
 }
 
 test "next week's closure isn't joined to one that has ended" {
   tab = with_february_closure()
-  log_range(tab, "", "2027-03-08", "2027-03-10")
+  log_hours(tab, "", "", "2027-03-08", last: "2027-03-10")
   expect proposal(tab) == "A season: Closed all day · Every day · Mar 8 – Mar 10"
   expect only_text(tab, ".reason") == "The report gives its own dates. No sales can confirm it yet."
   tab.click("Apply for these dates")
@@ -148,13 +98,13 @@ test "next week's closure isn't joined to one that has ended" {
 
 test "a closure starts sooner than its report says, if nothing was sold the day before" {
   tab = with_february_closure()
-  log_range(tab, "", "2027-02-20", "2027-02-27")
+  log_hours(tab, "", "", "2027-02-20", last: "2027-02-27")
   expect proposal(tab) == "A season: Closed all day · Every day · Feb 15 – Feb 27"
 }
 
 test "a report starts sooner only if the sales of the day before it are known" {
   (first, proposed) = each(("2027-03-01", "Feb 15"), ("2027-03-08", "Mar 8"))
-  tab = with_sales(day => if day >= on("2027-02-15") { ["09:05", "18:50"] } else { usual })
-  log_range(tab, "7 pm", first, "2027-03-10")
+  tab = with_shop(day => if day >= on("2027-02-15") { ["09:05", "18:50"] } else { usual })
+  log_hours(tab, "", "7 pm", first, last: "2027-03-10")
   expect proposal(tab) == "A season: Closes at 7 pm · Every day · {proposed} – Mar 10"
 }

@@ -1,5 +1,5 @@
 import test_tabs { BrowserTab, css, open_tab }
-import ./steps { door, only_text, open_report, trays }
+import ./steps { door, log_visit, only_text, open_report, trays }
 
 with test_tabs
 
@@ -46,12 +46,7 @@ test "a shop's own sales turn one late visit into a new weekly schedule" {
   tab.reload()
   expect tab.texts(css(".coverage td")) == ["Corner Shop", "Feb 1 – Feb 27", "27"]
 
-  tab.click("Reports")
-  tab.click("Log a report")
-  tab.type("What they say", "They found it open")
-  tab.type("Date of the visit", "2027-02-20")
-  tab.type("Time of the visit", "00:15")
-  tab.click("Add to the queue")
+  log_visit(tab, "open", "2027-02-20", "00:15")
   expect only_text(tab, ".reason")
     .starts_with("The sales of 3 Fridays from Feb 12 to Feb 26 fit these hours.")
   expect tab.texts(css(".comparable tbody tr")) == [

@@ -1,17 +1,12 @@
 import test_tabs { BrowserTab, css, open_tab, role }
 import ../rules/fixtures { elm_oak_and_ash, sheet_of }
-import ./steps { choose_hours, door, only_text, trays, with_no_stores }
+import ./steps { choose_hours, door, load_hours, log_visit, only_text, trays, with_no_stores }
 
 with test_tabs
 
-fn load(tab: BrowserTab, rows: [Text], name: Str = "hours.csv") {
-  choose_hours(tab, sheet_of(rows), name: name)
-  tab.click("Load it")
-}
-
 fn with_three_stores() -> BrowserTab {
   tab = with_no_stores()
-  load(tab, elm_oak_and_ash)
+  load_hours(tab, elm_oak_and_ash)
   tab
 }
 
@@ -37,7 +32,7 @@ test "usual rows add their places once the preview is accepted, and only once" {
   tab.click("Cancel")
   expect tab.count(css(".door")) == 0
 
-  load(tab, elm_oak_and_ash)
+  load_hours(tab, elm_oak_and_ash)
   expect tab.is_visible("hours.csv was loaded.")
   tab.reload()
   expect doors(tab) == usual_doors
@@ -126,7 +121,7 @@ test "only the first 20 mistakes are named, and a file that isn't text is refuse
 test "a browser that's full says so, and even this tab is left as it was" {
   tab = with_three_stores()
   tab.set_storage_full(true)
-  load(tab, holiday)
+  load_hours(tab, holiday)
   expect only_text(tab, ".load [role=alert]")
     == "This browser has no room for these hours, so nothing was loaded."
   tab.click("Cancel")
@@ -134,7 +129,7 @@ test "a browser that's full says so, and even this tab is left as it was" {
   if each(false, true) {
     // Nor does it get in with the next change that's saved.
     tab.set_storage_full(false)
-    load(tab, ["Yew,,usual,,,,9:00,17:00"])
+    load_hours(tab, ["Yew,,usual,,,,9:00,17:00"])
   }
 
   tab.reload()
@@ -152,7 +147,7 @@ test "a load that there's no room for leaves a change that the tab hadn't been a
   tab = with_three_stores()
   tab.set_storage_full(true)
   close_oak_today(tab)
-  load(tab, holiday)
+  load_hours(tab, holiday)
   tab.click("Cancel")
   expect door(tab, "Oak") == ["Every day 6 pm–2 am", "Mon, Mar 1 Closed"]
 }
@@ -160,12 +155,12 @@ test "a load that there's no room for leaves a change that the tab hadn't been a
 test "after a load that there was no room for, the tab still follows the others" {
   (tab, other) = (with_three_stores(), open_tab("/?screen=stores"))
   tab.set_storage_full(true)
-  load(tab, holiday)
+  load_hours(tab, holiday)
   tab.click("Cancel")
   tab.set_storage_full(false)
-  load(other, ["Yew,,usual,,,,9:00,17:00"])
+  load_hours(other, ["Yew,,usual,,,,9:00,17:00"])
   expect door(tab, "Yew") == ["Every day 9 am–5 pm"]
-  load(tab, holiday)
+  load_hours(tab, holiday)
   expect door(other, "Yew") == ["Every day 9 am–5 pm", "Sun, Mar 28 Closed"]
 }
 
@@ -174,8 +169,8 @@ test "a load that fails in a tab that's behind doesn't erase another tab's work"
   tab.set_storage_full(true)
   close_oak_today(tab)
   tab.set_storage_full(false)
-  load(other, ["Yew,,usual,,,,9:00,17:00"])
-  load(tab, holiday)
+  load_hours(other, ["Yew,,usual,,,,9:00,17:00"])
+  load_hours(tab, holiday)
   expect tab.count(css(".load [role=alert]")) == 1
   tab.reload()
   expect door(tab, "Yew") == ["Every day 9 am–5 pm"] and doors(tab) == usual_doors
@@ -184,7 +179,7 @@ test "a load that fails in a tab that's behind doesn't erase another tab's work"
 test "the preview follows another tab, and the load keeps that tab's work" {
   (tab, other) = (with_three_stores(), open_tab("/?screen=stores"))
   choose_hours(tab, sheet_of(holiday))
-  load(other, ["Yew,,usual,,,,9:00,17:00", "Oak,,once,,2027-03-28,,closed,"])
+  load_hours(other, ["Yew,,usual,,,,9:00,17:00", "Oak,,once,,2027-03-28,,closed,"])
   expect counts(tab) == "0, 0 skipped, 0, 0 skipped, 3, 1 skipped"
   tab.click("Load it")
   expect door(other, "Yew") == ["Every day 9 am–5 pm", "Sun, Mar 28 Closed"]
@@ -238,16 +233,7 @@ test "rows are applied in order, and are withdrawn one at a time or together" {
 
 test "reports are judged once the whole file is in, and reopen when it's withdrawn" {
   tab = with_three_stores()
-  for store in ["Elm", "Ash"] {
-    tab.click("Reports")
-    tab.click("Log a report")
-    tab.type("Store", store)
-    tab.type("What they say", "They found it shut")
-    tab.type("Date of the visit", "2027-02-24")
-    tab.type("Time of the visit", "20:00")
-    tab.click("Add to the queue")
-  }
-
+  for store in ["Elm", "Ash"] { log_visit(tab, "shut", "2027-02-24", "20:00", store: store) }
   tab.click("Stores")
   choose_hours(tab, sheet_of(["*,,once,,2027-02-24,,,19:00", "Ash,,once,,2027-02-24,,,20:30"]))
   expect only_text(tab, ".closes li") == "Elm: Found shut at 8 pm · Wed, Feb 24"

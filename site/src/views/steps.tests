@@ -1,5 +1,7 @@
 // Steps that several page tests take. In a test, today is Monday, March 1, 2027.
 import test_tabs { BrowserTab, css, open_tab }
+import ../rules/calendar { Day, date_of }
+import ../rules/fixtures { on, sheet_of }
 
 // `words` and `date` are parts of the report's row in the queue.
 pub fn open_report(tab: BrowserTab, words: Str, date: Str = "") {
@@ -12,6 +14,11 @@ pub fn trays(tab: BrowserTab) -> List<Text> { tab.texts(css(".reports [role=tab]
 pub fn only_text(tab: BrowserTab, selector: Str) -> Text {
   [text] = tab.texts(css(selector)) else panic("there isn't just one {selector}")
   text
+}
+
+// The verdict on the report that's open, and the change or the hours that it's given with.
+pub fn proposal(tab: BrowserTab) -> Text {
+  "{only_text(tab, ".finding .sign")}: {only_text(tab, ".finding h2")}"
 }
 
 // The lines on a store's door, with its counters' after its own.
@@ -53,4 +60,79 @@ pub fn with_no_stores() -> BrowserTab {
 pub fn choose_hours(tab: BrowserTab, text: Str, name: Str = "hours.csv") {
   tab.add_file(name, "text/csv", text.bytes)
   tab.type(css(".spreadsheet input[type=file]"), name)
+}
+
+pub fn load_hours(tab: BrowserTab, rows: [Text]) {
+  choose_hours(tab, sheet_of(rows))
+  tab.click("Load it")
+}
+
+// A place's rows in a file of sales, from the `first` date to yesterday.
+pub fn sales_rows(store: Str, counter: Str, first: Str, times_on: fn(Day) -> List<Text>) -> Text {
+  var rows = ""
+  for day in on(first)..=on("2027-02-28") {
+    for time in times_on(day) { rows.add("{store},{counter},{date_of(day)} {time}\n") }
+  }
+
+  rows
+}
+
+pub fn add_sales(tab: BrowserTab, rows: Str, name: Str = "sales.csv") {
+  tab.click("Sales")
+  tab.add_file(name, "text/csv", "store,counter,time\n{rows}".bytes)
+  tab.type(css("input[type=file]"), name)
+}
+
+// The form starts on the first store, and not on any of its counters.
+fn begin_report(tab: BrowserTab, says: Str, store: Str? = none, counter: Str? = none) {
+  tab.click("Reports")
+  tab.click("Log a report")
+  if store is some(name) { tab.type("Store", name) }
+  if counter is some(name) { tab.type("Counter", name) }
+  tab.type("What they say", says)
+}
+
+// The place was `found` "open" or "shut".
+pub fn log_visit(
+  tab: BrowserTab,
+  found: Str,
+  date: Str,
+  time: Str,
+  store: Str? = none,
+  counter: Str? = none,
+) {
+  begin_report(tab, "They found it {found}", store: store, counter: counter)
+  tab.type("Date of the visit", date)
+  tab.type("Time of the visit", time)
+  tab.click("Add to the queue")
+}
+
+// A report of one day, or of a date range if it has a `last`. A blank time isn't given, and a
+// report with neither says that the store is closed.
+pub fn log_hours(
+  tab: BrowserTab,
+  opens: Str,
+  closes: Str,
+  first: Str,
+  last: Str? = none,
+  source: Str = "Customer",
+) {
+  begin_report(tab, "They give its hours")
+  tab.type("Reported by", source)
+  if opens != "" {
+    tab.type(css("dialog .fields > label:nth-child(1) select"), opens)
+  }
+
+  if closes != "" {
+    tab.type(css("dialog .fields > label:nth-child(2) select"), closes)
+  }
+
+  if opens == "" and closes == "" { tab.click(css("dialog .closed input")) }
+  if last is some(date) {
+    tab.type("For how long", "A date range")
+    tab.type(css("dialog .fields > label:nth-child(2) input[type=date]"), date)
+  }
+
+  tab.type(css("dialog .fields > label:nth-child(1) input[type=date]"), first)
+  tab.click("Add to the queue")
 }
