@@ -271,6 +271,20 @@ test "a store stays shut if the early opening is withdrawn in which it was close
   expect lines(tab) == usual
 }
 
+test "a closing is cut afresh at each withdrawal, until no time is left" {
+  before = with_plain_pharmacy()
+  before.click("Stores")
+  load_hours(before, ["*,,range,,2027-03-01,2027-03-07,7:00,", "*,,once,,2027-03-02,,6:00,"])
+  tab = reopened_at(before, 24 + 7, 50)
+  close_now(tab)
+  expect lines(tab).has("Tue, Mar 2 6 am–7:45 am")
+  withdraw(tab, early_opening)
+  expect lines(tab).has("Tue, Mar 2 7 am–7:45 am")
+  withdraw(tab, "Opens at 7 am · Every day · Mar 1 – Mar 7")
+  expect lines(tab)[..2] == [usual[0], "Tue, Mar 2 Closed"]
+  expect changes(tab) == ["Closed all day · Tue, Mar 2 Corner Shop, published Mar 2"]
+}
+
 test "the download has the closed day too, and adds nothing where it came from" {
   tab = closed_after_early_opening(7)
   withdraw(tab, early_opening)

@@ -85,6 +85,14 @@ test "a file with a bad row adds nothing, and one with a strange store says so" 
   expect tab.is_visible("No sales yet")
 }
 
+test "a file of sales without a store column adds nothing, and says which columns it needs" {
+  tab = with_own_store()
+  tab.add_file("s.csv", "text/csv", "shop,time\nCorner Shop,2027-02-01 09:00\n".bytes)
+  tab.drop_files(css(".drop-zone"), ["s.csv"])
+  expect only_text(tab, ".alert")
+    == "Nothing was added from s.csv. Its first row has to name the columns “store” and “time”."
+}
+
 test "a store's sales go when it does" {
   tab = with_own_store()
   drop_file(tab, february())

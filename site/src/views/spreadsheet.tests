@@ -313,3 +313,33 @@ test "a row's warnings are folded away if many stores have their own" {
   expect tab.texts(css(".note")).last()
     == "Store 10: A dated exception outranks this on Sun, Apr 11."
 }
+
+test "a counter's range gets the same four warnings, in the same order, by hand and in a file" {
+  tab = with_no_stores()
+  load_hours(tab, [
+    "Shop,,usual,,,,9:00,21:00",
+    "Shop,Pharmacy,usual,Mon-Sat,,,10:00,18:00",
+    "Shop,Pharmacy,range,,2027-03-10,2027-03-12,closed,",
+    "Shop,Pharmacy,once,,2027-03-09,,,16:00",
+  ])
+  warnings: List<Text> = [
+    "Mar 10 – Mar 12 stay closed.",
+    "A dated exception outranks this on Tue, Mar 9.",
+    "It needs both times on Sun, Mar 14, which would be left alone.",
+    "The counter is shown open only while the store is.",
+  ]
+
+  tab.click("Edit Shop")
+  tab.type("Counter", "Pharmacy")
+  tab.click("For a date range")
+  tab.type("Closes", "10 pm")
+  tab.type("First day", "2027-03-08")
+  tab.type("Last day", "2027-03-14")
+  expect tab.texts(css(".consequences li")) == warnings
+
+  tab.click("Stores")
+  choose_hours(tab, sheet_of(["*,Pharmacy,range,,2027-03-08,2027-03-14,,22:00"]))
+  expect only_text(tab, ".what")
+    == "Every Pharmacy: Closes at 10 pm · Every day · Mar 8 – Mar 14 1 new, 0 skipped"
+  expect tab.texts(css(".note")) == warnings.map(warning => "Shop · Pharmacy: {warning}")
+}
