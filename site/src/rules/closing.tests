@@ -1,17 +1,15 @@
 import json
 import ./calendar { Weekday }
 import ./desk { Desk }
-import ./fixtures { change, closes_at, daily, mill, mill_store, open, open_for, opens_at, pharmacy }
+import ./fixtures {
+  change, closes_at, mill, mill_store, open, open_for, opens_at, pharmacy, store_with, today,
+}
 import ./hours { hour }
-import ./model { Shop, Wish, today }
+import ./model { Shop, Wish }
 import ./schedule { Permanent }
 import ./words { hours_text, plan_text }
 
 const tomorrow = today + 1
-
-fn shop(store: Hours, counter: Hours = :closed) -> Store {
-  Store { schedule: daily(store), counters: Map.of([counter], it => (Text("Pharmacy"), daily(it))) }
-}
 
 // The change, the hours that are then shown on its day, and the question.
 fn press(store: Store, place: Place, date: Day, hours: Int, minutes: Int) -> List<Text> {
@@ -41,19 +39,19 @@ test "a place is closed all day in its first quarter hour, and isn't opened for 
     "Closed",
     "It will be closed all day on Mon, Mar 1. Opens tomorrow at 8 am.",
   ]
-  expect press(shop(open(0, 0)), mill, today, 0, 5)[..2]
+  expect press(store_with(open(0, 0)), mill, today, 0, 5)[..2]
     == ["Closed all day · Mon, Mar 1", "Closed"]
 }
 
 test "a counter that would open before its store goes by what's shown, and keeps its own opening" {
-  store = shop(open(9, 21), counter: open(8, 18))
+  store = store_with(open(9, 21), counter: open(8, 18))
   expect press(store, pharmacy, today, 9, 10)[0] == "Closed all day · Mon, Mar 1"
   plan = closing_plan(store, pharmacy, today, 12 * hour) else panic("it's open")
   expect plan.applied_to(store).own_hours("Pharmacy", today) == open(8, 12)
 }
 
 test "after midnight, it's the day that the store opened that's cut short" {
-  store = shop(open(18, 3), counter: open(1, 2))
+  store = store_with(open(18, 3), counter: open(1, 2))
   expect press(store, mill, tomorrow, 0, 5) == [
     "Closes at midnight · Mon, Mar 1",
     "6 pm–midnight",
@@ -68,7 +66,7 @@ test "after midnight, it's the day that the store opened that's cut short" {
 }
 
 test "a closing after 8 am on the next day names both times" {
-  store = shop(open(12, 12))
+  store = store_with(open(12, 12))
   expect press(store, mill, tomorrow, 8, 10)[..2] == ["Closes at 8 am · Mon, Mar 1", "noon–8 am"]
   expect press(store, mill, tomorrow, 8, 20) == [
     "Open noon–8:15 am · Mon, Mar 1",
@@ -80,7 +78,7 @@ test "a closing after 8 am on the next day names both times" {
 test "the question gives the next opening, however far off, or says that there's none" {
   store = mill_store().with_change(none, change(:once(tomorrow), :closed))
   expect press(store, mill, today, 12, 0)[2] == "It will close at noon. Opens Wed, Mar 3 at 8 am."
-  last_day = shop(:closed).with_change(none, change(:once(today), open(8, 21)))
+  last_day = store_with(:closed).with_change(none, change(:once(today), open(8, 21)))
   expect press(last_day, mill, today, 12, 0)[2]
     == "It will close at noon. Closed until further notice."
 }
@@ -100,7 +98,7 @@ test "where last night's hours run into today's, the question says that it takes
 test "a store is closed all day if closing it early would show a counter open for longer" {
   // This makes no sense for 2 am to 3 am that night, but in the morning it's 2 am to 1 am.
   passed_over = Permanent { first: today, weekdays: Weekday.all, adjustment: closes_at(1) }
-  store = shop(open(18, 4), counter: open(2, 3)).with_permanent("Pharmacy", passed_over)
+  store = store_with(open(18, 4), counter: open(2, 3)).with_permanent("Pharmacy", passed_over)
   expect hours_text(store.shown("Pharmacy", today)) == "2 am–3 am that night"
   by_hand = Plan { place: mill, scope: :once(today), adjustment: closes_at(22) }
   expect by_hand.applied_to(store).shown("Pharmacy", today) == open(18, 22)
@@ -118,7 +116,7 @@ test "hours can be cut at any moment, even one that's outside them" {
     (open(0, 0), 25, "Closes at midnight"),
     (open(12, 9), 34, "Open noon–9 am"),
   )
-  expect plan_text(cutting_plan(shop(hours), mill, today, closes * hour), today)
+  expect plan_text(cutting_plan(store_with(hours), mill, today, closes * hour), today)
     == "{change} · Mon, Mar 1"
 }
 

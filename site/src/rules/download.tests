@@ -1,10 +1,10 @@
 import unicode
 import ./calendar { Day }
 import ./draft { farthest }
-import ./fixtures { closes_at, elm_oak_and_ash, mill, open, pharmacy, sheet_of }
+import ./fixtures { closes_at, elm_oak_and_ash, mill, open, pharmacy, sheet_of, today }
 import ./hours { ClockTime, Hours }
 import ./loading { loaded }
-import ./model { Hour, Wish, as_ranges, today }
+import ./model { Hour, Wish, as_ranges }
 import ./schedule { Range, Scope }
 
 // Equal schedules give the same hours on every day.

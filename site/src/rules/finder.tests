@@ -1,7 +1,5 @@
-import ./fixtures { change, daily, for_good, mill_store, on, open, range }
+import ./fixtures { change, daily, for_good, mill_store, open, range, saturday }
 import ./hours { after_midnight }
-
-const saturday = on("2027-01-09")
 
 fn status(store: Store, time: Int) -> Text { status_text(store, none, saturday, time * hour) }
 

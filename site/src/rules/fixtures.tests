@@ -2,7 +2,9 @@
 import time
 import ./adjustment { Adjustment, Times }
 import ./calendar { Day, Weekday, days_through }
+import ./desk { Desk }
 import ./hours { Hours, hour }
+import ./loading { loaded }
 import ./report { Report, Statement }
 import ./sales { Sales, Takings, Till }
 import ./schedule { Change, Permanent, Range, Schedule, Scope }
@@ -11,6 +13,12 @@ import ./store { Place, Store }
 pub fn on(date: Str) -> Day {
   (time.Date.parse(date) else panic("not a date")).day_number()
 }
+
+// It's a Monday, and the day on which a page test begins.
+pub const today = on("2027-03-01")
+
+// The day after the last that `till_of` has sales for.
+pub const saturday = on("2027-01-09")
 
 // Whole hours, on a 24-hour clock.
 pub fn open(opens: Int, closes: Int) -> Hours { Hours.between(opens * hour, closes * hour) }
@@ -54,12 +62,17 @@ pub const workdays: List<Weekday> = [:monday, :tuesday, :wednesday, :thursday, :
 pub const mill = Place { store: "Mill" }
 pub const pharmacy = Place { store: "Mill", counter: "Pharmacy" }
 
-// It's open from 8 to 21 every day, and its pharmacy from 9 to 20.
-pub fn mill_store() -> Store {
-  var store = Store { schedule: daily(open(8, 21)) }
-  store.counters["Pharmacy"] = daily(open(9, 20))
+// A store and its pharmacy, which each have the same hours on every day.
+pub fn store_with(hours: Hours, counter: Hours = :closed) -> Store {
+  var store = Store { schedule: daily(hours) }
+  store.counters["Pharmacy"] = daily(counter)
   store
 }
+
+pub fn mill_store() -> Store { store_with(open(8, 21), counter: open(9, 20)) }
+
+// A desk that has this store as Mill, and nothing else.
+pub fn desk_of(store: Store) -> Desk { Desk(stores: Map.of([store], only => (Text("Mill"), only))) }
 
 pub fn report(place: Place, date: Str, says: Statement) -> Report {
   Report { place, scope: :once(on(date)), says, received: on(date) }
@@ -73,13 +86,17 @@ pub fn takings(kept: Hours) -> Takings {
 
 // A till for each day of 2026 and the first eight of 2027, at a store that really kept `truth`.
 pub fn till_of(truth: Store, counter: Text? = none) -> Till {
-  days = days_through(on("2026-01-01"), on("2027-01-08"))
+  days = days_through(on("2026-01-01"), saturday - 1)
   Map.of(days, day => (day, takings(truth.shown(counter, day))))
 }
 
 // A spreadsheet of hours, whose first row is line 2.
 pub fn sheet_of(rows: [Text]) -> Text {
   "store,counter,kind,days,first,last,opens,closes\n{rows.join("\n")}\n"
+}
+
+pub fn with_rows(desk: Desk, rows: [Text]) -> Desk {
+  loaded(desk, sheet_of(rows), "hours.csv", today)
 }
 
 // The usual rows of three stores and two counters.

@@ -1,10 +1,8 @@
-import ./fixtures { change, for_good, mill_store, on, open, range, with_hours, workdays }
+import ./fixtures { change, for_good, mill_store, on, open, range, saturday, with_hours, workdays }
 import ./schedule { Change, Range, Scope }
 
-const today = on("2027-01-09")
-
 fn written(store: Store, counter: Text? = none) -> List<Text> {
-  found = listing(store, counter, today)
+  found = listing(store, counter, saturday)
   found.week.map(line => line.text())
     + found.notices.map(notice => "{notice.dates}: {notice.hours}")
 }
@@ -47,7 +45,7 @@ const march = change(range("2027-03-01", "2027-03-31"), open(8, 20))
 fn notices_with(changes: [Change], counter: Text? = none) -> List<Text> {
   var store = mill_store()
   for made in changes { store = with_hours(store, none, made) }
-  listing(store, counter, today).notices.map(notice => "{notice.dates}: {notice.hours}")
+  listing(store, counter, saturday).notices.map(notice => "{notice.dates}: {notice.hours}")
 }
 
 test "a closure inside a season has its own line, with its own dates" {
@@ -64,7 +62,7 @@ test "two closures that are a week apart have a line each, at a counter too" {
 }
 
 test "a closure runs on through a day that's closed every week, whether or not it names that day" {
-  sundays = change(:onward(today), :closed, weekdays: [:sunday])
+  sundays = change(:onward(saturday), :closed, weekdays: [:sunday])
   weekdays = each(workdays + [:saturday], workdays + [:saturday, :sunday])
   expect notices_with([
     sundays,
@@ -73,7 +71,7 @@ test "a closure runs on through a day that's closed every week, whether or not i
 }
 
 test "a closure of days that are usually closed is listed only if a season would have opened them" {
-  weekends = change(:onward(today), :closed, weekdays: [:saturday, :sunday])
+  weekends = change(:onward(saturday), :closed, weekdays: [:saturday, :sunday])
   closure = change(range("2027-03-13", "2027-03-14"), :closed)
   expect notices_with([weekends, closure]) == []
   expect notices_with([weekends, march, closure])
@@ -103,7 +101,7 @@ test "the tidy hours are the store finder's on every day, whatever has been chan
 ) {
   var store = mill_store()
   for step in steps {
-    first = today + step.start
+    first = saturday + step.start
     scope: Scope = match step.extent {
       :once => :once(first)
       :range(length) => :range(Range { first, last: first + length })
@@ -118,8 +116,8 @@ test "the tidy hours are the store finder's on every day, whatever has been chan
     )
   }
 
-  (whole, counter) = (tidy(store, none, today), tidy(store, "Pharmacy", today))
-  for day in today..today + 90 {
+  (whole, counter) = (tidy(store, none, saturday), tidy(store, "Pharmacy", saturday))
+  for day in saturday..saturday + 90 {
     expect whole.hours_on(day) == store.shown(none, day)
     expect counter.hours_on(day) == store.shown("Pharmacy", day)
   }

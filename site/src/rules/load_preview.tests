@@ -1,9 +1,8 @@
-import ./fixtures { elm_oak_and_ash, mill, mill_store, on, sheet_of, till_of }
-import ./loading { loaded }
-import ./model { Shop, Wish, as_ranges, draft_of, today }
+import ./fixtures {
+  desk_of, elm_oak_and_ash, mill, mill_store, on, sheet_of, till_of, today, with_rows,
+}
+import ./model { Shop, Wish, as_ranges, draft_of }
 import ./preview { outlook }
-
-fn with_rows(desk: Desk, rows: [Text]) -> Desk { loaded(desk, sheet_of(rows), "hours.csv", today) }
 
 fn preview_of(desk: Desk, rows: [Text], tills: Map<Place, Till> = Map()) -> LoadPreview {
   :ready(preview) = load_outlook(desk, tills, sheet_of(rows), today) else panic("it's refused")
@@ -69,7 +68,7 @@ test "a row gets the warnings that it would by hand, after the rows above it" (
 }
 
 test "a change that the sales go against, or that's too old for the form, is warned of" {
-  desk = Desk(stores: Map.of(["Mill"], name => (Text(name), mill_store())))
+  desk = desk_of(mill_store())
   tills = Map.of([mill], place => (place, till_of(mill_store())))
   rows: List<Text> = ["Mill,,once,,2027-01-05,,,20:00", "Mill,,once,,2027-02-05,,,20:00"]
   expect notes(preview_of(desk, rows, tills: tills))

@@ -1,8 +1,4 @@
-import ./fixtures { elm_oak_and_ash, on, open, sheet_of }
-
-const today = on("2027-03-01")
-
-fn with_rows(desk: Desk, rows: [Text]) -> Desk { loaded(desk, sheet_of(rows), "hours.csv", today) }
+import ./fixtures { elm_oak_and_ash, open, sheet_of, today, with_rows }
 
 fn chain() -> Desk { with_rows(Desk(), elm_oak_and_ash) }
 

@@ -3,15 +3,13 @@ import ./adjustment { Adjustment }
 import ./calendar { Day, Weekday, date_of, days_through, weekday_of }
 import ./desk { Desk }
 import ./draft { Dates, Draft, HoursDraft, extent_of }
-import ./fixtures { closes_at, mill, on, open, open_for, opens_at, pharmacy }
+import ./fixtures { closes_at, desk_of, mill, open, open_for, opens_at, pharmacy, today }
 import ./hours { End, Hours, Span }
 import ./listing { tidy }
 import ./plan { Plan }
 import ./preview { outlook }
 import ./schedule { Range, Scope }
 import ./words { dates_text }
-
-pub const today = on("2027-03-01")
 
 // Times are whole hours on a clock, as an editor gives them.
 pub type Hour = Int where 0 <= it < 24
@@ -422,7 +420,7 @@ test "no permanent change loses a time, or moves another, without the editor bei
 
   plan = Wish { ..drafted, term: :onward }.plan()
   (wanted, counter, first) = (plan.adjustment, plan.place.counter, plan.scope.first())
-  desk = Desk(stores: Map.of(["Mill"], name => (Text(name), store)))
+  desk = desk_of(store)
   :ready(preview) = outlook(desk, Map(), draft_of(plan), none, today) else return
   for day in first..today + 42 {
     (before, after) = (store.own_hours(counter, day), preview.changed.own_hours(counter, day))

@@ -1,5 +1,5 @@
 import ./fixtures {
-  change, closes_at, daily, mill, mill_store, on, open, open_for, pharmacy, range, workdays,
+  change, closes_at, mill, mill_store, on, open, open_for, pharmacy, range, store_with, workdays,
 }
 import ./words { hours_text }
 
@@ -109,15 +109,10 @@ fn for_pharmacy(adjustment: Adjustment) -> Plan {
   Plan { place: pharmacy, scope: :onward(on("2027-03-01")), weekdays: Weekday.all, adjustment }
 }
 
-fn store_with(store_hours: Hours, counter_hours: Hours) -> Store {
-  var store = Store { schedule: daily(store_hours) }
-  store.counters["Pharmacy"] = daily(counter_hours)
-  store
-}
-
 test "a counter's permanent morning stays at the end of its store's night, and is cut to fit a day" {
   thursday = on("2027-03-11")
-  var store = for_pharmacy(open_for(7, 9)).applied_to(store_with(open(22, 10), open(22, 0)))
+  var store =
+    for_pharmacy(open_for(7, 9)).applied_to(store_with(open(22, 10), counter: open(22, 0)))
   store.add(none, change(:once(thursday + 1), open(6, 22)))
   store.add(none, change(:once(thursday + 2), open(22, 8)))
   expect [0, 1, 2].map(later => hours_text(store.shown("Pharmacy", thursday + later)))
@@ -126,8 +121,8 @@ test "a counter's permanent morning stays at the end of its store's night, and i
 
 test "small hours that a permanent change has lengthened into the day no longer follow the night" {
   thursday = on("2027-03-11")
-  store =
-    store_with(open(5, 21), open(5, 7)).with_change(none, change(:once(thursday), open(18, 18)))
+  store = store_with(open(5, 21), counter: open(5, 7))
+    .with_change(none, change(:once(thursday), open(18, 18)))
   expect hours_text(store.shown("Pharmacy", thursday)) == "5 am–7 am that night"
   expect for_pharmacy(closes_at(17)).applied_to(store).shown("Pharmacy", thursday) == :closed
 }

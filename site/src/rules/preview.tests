@@ -2,27 +2,20 @@ import ./adjustment { Adjustment }
 import ./calendar { Weekday, date_of }
 import ./draft { Dates, HoursDraft }
 import ./fixtures {
-  change, closes_at, for_good, mill, mill_store, on, open, opens_at, pharmacy, range,
+  change, closes_at, desk_of, for_good, mill, mill_store, on, open, opens_at, pharmacy, range,
+  saturday,
 }
 import ./hours { hour }
 
-const today = on("2027-01-09")
-
 const early = Draft {
   place: mill,
-  dates: Dates { ..Dates.starting(today), extent: :range, last: date_of(today + 20) },
+  dates: Dates { ..Dates.starting(saturday), extent: :range, last: date_of(saturday + 20) },
   hours: HoursDraft { closes: 20 * hour },
 }
 
 // The notes, or else why it can't be published.
 fn said(draft: Draft, store: Store = mill_store()) -> List<Text> {
-  match outlook(
-    Desk(stores: Map.of([store], only => (Text("Mill"), only))),
-    Map(),
-    draft,
-    none,
-    today,
-  ) {
+  match outlook(desk_of(store), Map(), draft, none, saturday) {
     :ready(preview) => preview.notes
     :blocked(why) => [why]
   }
@@ -37,13 +30,13 @@ expect said(Draft { ..early, hours: HoursDraft {} })
 
 expect with_dates(Dates { ..early.dates, last: none }) == ["Fill in the date."]
 
-expect with_dates(Dates { ..early.dates, last: date_of(today - 1) })
+expect with_dates(Dates { ..early.dates, last: date_of(saturday - 1) })
   == ["The last day comes before the first."]
 
 expect with_dates(Dates { ..early.dates, first: date_of(on("0027-01-09")) })
   == ["Dates have to be within five years of today."]
 
-expect with_dates(Dates { ..early.dates, last: date_of(today), weekdays: [:monday] })
+expect with_dates(Dates { ..early.dates, last: date_of(saturday), weekdays: [:monday] })
   == ["Choose a day of the week that falls within these dates."]
 
 test "the editor is told of an exception that outranks the change, however far off" {
@@ -54,7 +47,7 @@ test "the editor is told of an exception that outranks the change, however far o
 }
 
 test "the editor is told of closed days that a closing time leaves alone" {
-  store = mill_store().with_permanent(none, for_good(today, :closed, weekdays: [:sunday]))
+  store = mill_store().with_permanent(none, for_good(saturday, :closed, weekdays: [:sunday]))
   expect said(early, store: store)
     == ["It needs both times on Sun, Jan 10 and 2 more days, which would be left alone."]
 }
@@ -83,7 +76,7 @@ fn from(date: Str, adjustment: Adjustment, weekdays: [Weekday] = Weekday.all) ->
   Permanent { first: on(date), weekdays, adjustment }
 }
 
-// What's said of a permanent change to the pharmacy's weekends from today, once it has these.
+// What's said of a permanent change to the pharmacy's weekends from Jan 9, once it has these.
 fn said_among(published: [Permanent], hours: HoursDraft) -> List<Text> {
   var store = mill_store()
   for made in published { store = store.with_permanent("Pharmacy", made) }

@@ -2,8 +2,8 @@ import ./adjustment { Times }
 import ./calendar { Day, Weekday, days_through }
 import ./draft { Draft }
 import ./fixtures {
-  change, closes_at, daily, for_good, mill, mill_store, on, open, open_for, opens_at, pharmacy,
-  range, report, takings, till_of, with_hours, workdays,
+  change, closes_at, daily, desk_of, for_good, mill, mill_store, on, open, open_for, opens_at,
+  pharmacy, range, report, store_with, takings, till_of, with_hours, workdays,
 }
 import ./hours { Hours, Span, hour }
 import ./model { Shop }
@@ -21,7 +21,7 @@ fn proposed(filed: Report, truth: [Change], published: Store = mill_store()) -> 
 }
 
 fn proposed_at(filed: Report, published: Store, real: Store) -> Proposal {
-  var desk = Desk(stores: Map.of([published], store => (Text("Mill"), store)))
+  var desk = desk_of(published)
   _ = desk.file(filed)
   propose(
     desk,
@@ -101,7 +101,7 @@ test "a season of nine months is known from last year's, near its start or its e
 // What's proposed on that day, from two years of sales.
 fn proposed_on(today: Day, filed: Report, real: Store) -> Proposal {
   till = Map.of(days_through(today - 730, today - 1), day => (day, takings(real.shown(none, day))))
-  desk = Desk(stores: Map.of(["Mill"], name => (Text(name), mill_store())))
+  desk = desk_of(mill_store())
   propose(desk, Map.of([mill], place => (place, till)), filed)
 }
 
@@ -199,7 +199,7 @@ test "a store that's found shut when two days' hours cover it needs a look" {
     change(:once(on("2027-01-16")), open(0, 0)),
   )
   filed = report(mill, "2027-01-15", :shut_at(25 * hour))
-  desk = Desk(stores: Map.of([published], store => (Text("Mill"), store)))
+  desk = desk_of(published)
   expect outcome(propose(desk, Map(), filed)) == (:overlapping, none)
 }
 
@@ -268,7 +268,7 @@ test "a quiet store's early closing is seen, though its last sale is never near 
     till[day] = :sold(Sales { first: 8 * hour, last: 18 * hour + 15 })
   }
 
-  desk = Desk(stores: Map.of(["Mill"], name => (Text(name), mill_store())))
+  desk = desk_of(mill_store())
   filed = report(mill, "2027-01-05", :hours(closes_at(19)))
   expect outcome(propose(desk, Map.of([mill], place => (place, till)), filed))
     == (:settled, Scope.onward(on("2026-12-01")))
@@ -321,8 +321,7 @@ test "a counter's range isn't proposed if the store's own day would hide it" {
 }
 
 test "a counter that has begun to open after midnight gets the times that its sales give" {
-  var published = Store { schedule: daily(open(18, 4)) }
-  published.counters["Pharmacy"] = daily(open(22, 3))
+  published = store_with(open(18, 4), counter: open(22, 3))
   since = on("2026-12-01")
   real = published.with_permanent("Pharmacy", for_good(since, open(1, 3)))
   proposal = proposed_at(report(pharmacy, "2027-01-05", :shut_at(23 * hour)), published, real)
@@ -387,7 +386,7 @@ test "whatever is proposed can be applied, and opens in the editor as it was pro
   (filed, first) = (when.report(says, is_counter), when.scope().first())
   proposal = proposed_at(filed, published, real)
   plan = proposal.plan else return
-  var desk = Desk(stores: Map.of(["Mill"], name => (Text(name), published)))
+  var desk = desk_of(published)
   id = desk.file(filed)
   expect desk.objection(plan, id) is none
   drafted = Draft.answering(filed.refiled(published), proposal, published).plan(first)
@@ -426,9 +425,8 @@ test "no day's sales are said to fit a longer day that they fall over 90 minutes
 
 test "nor are they where a counter's range comes out at the other end of a day than one day would" {
   wednesday = Scope.once(on("2026-12-02"))
-  var published =
-    Store { schedule: daily(open(2, 1)) }.with_change(none, change(wednesday, open(1, 1)))
-  published.counters["Pharmacy"] = daily(open(0, 0))
+  published =
+    store_with(open(2, 1), counter: open(0, 0)).with_change(none, change(wednesday, open(1, 1)))
   kept = change(range("2026-12-01", "2026-12-05"), open(0, 2), weekdays: [
     :tuesday, :wednesday, :saturday,
   ])
@@ -585,7 +583,7 @@ fn Daytime.statements(self, distance: Offset) -> List<reports.Statement> {
 
 // What's proposed at a store that has only the sales of the report's day.
 fn proposed_from(sales: Sales, says: reports.Statement, published: Store) -> Proposal {
-  var desk = Desk(stores: Map.of([published], store => (Text("Mill"), store))), till = Till()
+  var desk = desk_of(published), till = Till()
   filed = Report { ..locked_out, says }
   _ = desk.file(filed)
   till[filed.day()] = :sold(sales)

@@ -2,10 +2,10 @@
 import json
 import ./calendar { Day, days_through }
 import ./desk { Desk, Refusal, Status }
-import ./fixtures { mill, open, sheet_of }
+import ./fixtures { mill, open, sheet_of, today }
 import ./hours { hour }
 import ./loading { loaded }
-import ./model { Hour, Model, Shop, Sign, Term, Wish, as_ranges, draft_of, expect_hours, today }
+import ./model { Hour, Model, Shop, Sign, Term, Wish, as_ranges, draft_of, expect_hours }
 import ./preview { outlook }
 import ./proposal { propose }
 import ./report { Report }

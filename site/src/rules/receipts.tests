@@ -1,16 +1,10 @@
 import ./calendar { days_through }
-import ./fixtures { change, daily, mill, mill_store, on, pharmacy }
+import ./fixtures { change, daily, desk_of, mill, mill_store, on, pharmacy }
 import ./hours { Hours }
 import ./sales { Takings }
 import ./store { Store }
 
-fn read_file(text: Str) -> Receipts {
-  read_receipts(
-    text,
-    Desk(stores: Map.of(["Mill"], name => (Text(name), mill_store()))),
-    on("2027-01-09"),
-  )
-}
+fn read_file(text: Str) -> Receipts { read_receipts(text, desk_of(mill_store()), on("2027-01-09")) }
 
 fn till_from(files: [Str]) -> Till {
   var tills = Map<Place, Till>()
@@ -55,7 +49,7 @@ test "a sale within a day's hours is that day's, at any hours and whatever the n
     "Mill,{date} {(minute / 60 % 24).zero_pad(2)}:{(minute % 60).zero_pad(2)}\n"
   })
 
-  desk = Desk(stores: Map.of([store], only => (Text("Mill"), only)))
+  desk = desk_of(store)
   till =
     copy read_receipts("store,time\n{rows.join("")}", desk, friday + 8).tills.get(mill) else Till()
   sorted = times.sorted()

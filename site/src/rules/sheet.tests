@@ -1,6 +1,4 @@
-import ./fixtures { closes_at, on, open, pharmacy, range, sheet_of, workdays }
-
-const today = on("2027-03-01")
+import ./fixtures { closes_at, on, open, pharmacy, range, sheet_of, today, workdays }
 
 fn problems_in(text: Str) -> List<Text> {
   read_sheet(text, today).problems.map(problem => "{problem.line}: {problem.why}")

@@ -1,13 +1,7 @@
-import ./fixtures { change, daily, on, open }
-
-fn with_pharmacy(store_hours: Hours, pharmacy_hours: Hours) -> Store {
-  var store = Store { schedule: daily(store_hours) }
-  store.counters["Pharmacy"] = daily(pharmacy_hours)
-  store
-}
+import ./fixtures { change, daily, on, open, saturday, store_with }
 
 test "a counter closes with its store, and gets its own hours back afterward" {
-  var store = with_pharmacy(open(8, 22), open(9, 21))
+  var store = store_with(open(8, 22), counter: open(9, 21))
   store.add(none, change(:once(on("2026-12-24")), open(8, 16)))
   store.add(none, change(:once(on("2026-12-25")), :closed))
   store.add("Pharmacy", change(:once(on("2026-12-25")), open(10, 14)))
@@ -17,8 +11,8 @@ test "a counter closes with its store, and gets its own hours back afterward" {
 }
 
 test "closing on Saturday doesn't cut Friday night short" {
-  (friday, saturday) = (on("2027-01-08"), on("2027-01-09"))
-  var store = with_pharmacy(open(18, 2), open(18, 1))
+  friday = saturday - 1
+  var store = store_with(open(18, 2), counter: open(18, 1))
   store.add(none, change(:once(saturday), :closed))
   expect store.open_for(none, saturday, 90) == friday
   expect store.open_for("Pharmacy", saturday, 90) is none
@@ -28,20 +22,18 @@ test "closing on Saturday doesn't cut Friday night short" {
 
 test "a store that stays open into the next day doesn't take a counter's daytime hours with it" {
   thursday = on("2026-11-26")
-  var store = with_pharmacy(open(8, 21), open(9, 17))
+  var store = store_with(open(8, 21), counter: open(9, 17))
   store.add(none, change(:once(thursday), open(18, 18)))
   expect store.shown("Pharmacy", thursday) == :closed
 }
 
 test "a sale in the small hours belongs to the night before, even after closing time" {
-  saturday = on("2027-01-09")
   store = Store { schedule: daily(open(8, 22)) }
   expect store.trading_time(saturday, 3 * hour + 59) == (saturday - 1, 27 * hour + 59)
   expect store.trading_time(saturday, 4 * hour) == (saturday, 4 * hour)
 }
 
 test "the day turns over later for a store that's open all night, and earlier for a bakery" {
-  saturday = on("2027-01-09")
   expect Store { schedule: daily(open(20, 6)) }.trading_time(saturday, 7 * hour).0 == saturday - 1
   expect Store { schedule: daily(open(20, 6)) }.trading_time(saturday, 19 * hour).0 == saturday
   expect Store { schedule: daily(open(4, 14)) }.trading_time(saturday, 3 * hour).0 == saturday
@@ -49,7 +41,6 @@ test "the day turns over later for a store that's open all night, and earlier fo
 }
 
 test "next to a closed day, the turnover is halfway through the time that the store is shut" {
-  saturday = on("2027-01-09")
   bakery =
     Store { schedule: daily(open(4, 14)) }.with_change(none, change(:once(saturday - 1), :closed))
   expect [2 * hour - 1, 2 * hour].map(time => bakery.trading_time(saturday, time).0)
