@@ -206,7 +206,7 @@ test "a closing keeps its side of midnight, whenever the yes came and whichever 
   expect shown_today(desk) == left
 }
 
-test "so does a counter's closing of its whole day, late on the next morning" {
+test "a counter's saved closing of its whole day, late on the next morning, stays on that morning" {
   late = Plan { ..once(opens_at(9)), place: pharmacy }
   var desk = desk_with(:other((10, 10), (7, 10)), [late])
   _ = desk.close_now(pharmacy, tomorrow, 9 * hour, tomorrow)

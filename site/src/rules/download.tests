@@ -113,9 +113,9 @@ fn expect_name_kept(typed: Str) {
   expect_round_trip(desk)
 }
 
-test "any name comes back" (name: Text) { expect_name_kept(name) }
+test "any name comes back from the download" (name: Text) { expect_name_kept(name) }
 
-test "so does one that means something in a spreadsheet, or here" {
+test "a name that means something in a spreadsheet, or here, comes back from the download" {
   expect_name_kept(each("*", "'*", "=A1", "'=A1", "+1", "007", "3-4", "a;b;c", "a,\"b\"", "Café"))
 }
 

@@ -423,7 +423,7 @@ test "no day's sales are said to fit a longer day that they fall over 90 minutes
   }
 }
 
-test "nor are they where a counter's range comes out at the other end of a day than one day would" {
+test "a day's sales aren't said to fit a counter's range that comes out at the other end of it" {
   wednesday = Scope.once(on("2026-12-02"))
   published =
     store_with(open(2, 1), counter: open(0, 0)).with_change(none, change(wednesday, open(1, 1)))

@@ -267,7 +267,7 @@ test "reports are closed and reopened as the model says, whatever the editor doe
   expect_queue_as_modeled(shop, reports, steps)
 }
 
-test "so are several reports of the same few days" (
+test "several reports of the same few days are closed and reopened as the model says" (
   shop: Shop,
   reports: [Told; queue_size],
   steps: [Step; 10],
@@ -277,7 +277,7 @@ test "so are several reports of the same few days" (
   expect_queue_as_modeled(shop, crowded, steps)
 }
 
-test "so are reports that a file's rows make true and false again" (
+test "reports that a file's rows make true and false again are closed as the model says" (
   shop: Shop,
   reports: [Told; queue_size],
   files: [([Pick; 3], Wish); 3],
@@ -288,7 +288,7 @@ test "so are reports that a file's rows make true and false again" (
   expect_queue_as_modeled(shop, crowded, steps[..1] + loads + steps[1..] + [Step.withdraw_load(0)])
 }
 
-test "so are reports of ranges, with closures among them" (
+test "reports of ranges, with closures among them, are closed and reopened as the model says" (
   shop: Shop,
   wishes: [Wish; queue_size],
   picks: [Pick; 6],

@@ -104,7 +104,7 @@ test "a file that can't be read says where" {
   expect read_file("store,time\nMill\n") fails Unreadable { why: "It isn't valid CSV, at line 2." }
 }
 
-test "no text makes it panic" (text: Text) {
+test "no text in a file of sales causes a panic" (text: Text) {
   _ = read_file("store,time\nMill,{text}") catch _ { Receipts {} }
 }
 

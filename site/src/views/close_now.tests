@@ -331,7 +331,7 @@ test "a store's usual hours stand if the late closing is withdrawn in which it w
   expect lines(tab) == usual
 }
 
-test "so do a counter's" {
+test "a counter's usual hours stand if the late closing is withdrawn in which it was closed" {
   morning = with_plain_pharmacy()
   morning.type("Counter", "Pharmacy")
   apply_once(morning, "", "8 pm")

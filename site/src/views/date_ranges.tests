@@ -65,7 +65,7 @@ test "a range that overlaps a closure replaces it, and says from when beside the
   expect notices(tab) == ["Mar 10 – Mar 17 Closed", "Mar 18 – Mar 31 10 am–4 pm"]
 }
 
-test "so does a range with the closure's own dates" {
+test "a range with a closure's own dates replaces it, and says so beside the button" {
   tab = with_plain_store()
   apply_closure(tab, "10", "20")
   draft_hours(tab, "10 am", "4 pm", "10", "20")
