@@ -1,5 +1,74 @@
-// What becomes of a closing that "Close now" made, when another change is withdrawn.
+// "Close now": publishing a closing, taking it back, and cutting it afresh when another change is
+// withdrawn. Which hours it takes away is in closing.stet.
 part of desk
+
+// Says why a place can't be closed, or else gives the change for a press at this date and time.
+pub fn Desk.closing_at(self, place: Place, date: Day, time: ClockTime) -> Plan {
+  store = @store_at(place) else fail Refusal.gone
+  if closing_plan(store, place, date, time) is some(plan) { return plan }
+  if is_yet_to_open(store, place.counter, date, time) { fail Refusal.not_open_yet }
+  fail Refusal.closed_already
+}
+
+// Returns the amendment's id.
+pub fn Desk.close_now(edit self, place: Place, date: Day, time: ClockTime, today: Day) -> Int {
+  claim if (old self).is_sound() { @is_sound() }
+  claim if fails { identical(self, old self) }
+
+  // It's published just if the place was open at the press, by the hours that it has now.
+  claim succeeds
+    == ((old self).store_at(place) is some(store)
+      and store.open_for(place.counter, date, time) is not none)
+
+  // The store gets that one change, and no other store is touched.
+  claim if succeeds {
+    (old @stores).get(place.store) is some(store)
+      and closing_plan(store, place, date, time) is some(change)
+      and @stores.get(place.store) == change.applied_to(store)
+      and @amendments.get(result) == Amendment {
+        plan: change,
+        made: today,
+        pressed: time,
+        cutoff: cutoff_for(change.scope.first(), date, time),
+      }
+  }
+
+  // So `withdraw` can take it back exactly.
+  claim if succeeds and (old self).is_sound() and (old @stores).get(place.store) is some(store) {
+    @has_just_closed(store, result)
+  }
+
+  claim every name, store in old @stores { name == place.store or @stores.get(name) == store }
+
+  plan = @closing_at(place, date, time)
+  proof a_closing_has_no_objection(self, place, date, time, plan)
+  id = @publish(plan, none, today)
+  cutoff = cutoff_for(plan.scope.first(), date, time)
+  @amendments[id] = Amendment { plan, made: today, pressed: time, cutoff }
+  id
+}
+
+// The store as it was before "Close now", if that made this amendment and it's still the store's
+// newest. Applying the others afresh could alter the hours that an earlier release gave them.
+fn Desk.stores_before_closing(self, amendment: Int) -> Map<Text, Store>? {
+  claim every earlier: Store {
+    if @has_just_closed(earlier, amendment) {
+      @store_of(amendment) is some(name)
+        and result is some(stores)
+        and stores.get(name) is some(store)
+        and store.has_schedules_of(earlier)
+    }
+  }
+
+  made = try @amendments.get(amendment)
+  place = made.plan.place
+  is_newest =
+    @amendments.all((id, other) => id <= amendment or other.plan.place.store != place.store)
+  if made.pressed is none or not is_newest { return none }
+  var stores = Map<Text, Store>()
+  stores[place.store] = (try @store_at(place)).without_last_exception(place.counter)
+  stores
+}
 
 // The amendment as it's to be applied to `store`, which has the changes before it that remain. Only
 // a closing is altered. The desk still has the hours from before the withdrawal.
