@@ -82,6 +82,15 @@ spec fn Desk.has(self, place: Place) -> Bool {
   @stores.get(place.store) is some(store) and store.has(place.counter)
 }
 
+spec fn Desk.has_change(self, plain: Plan) -> Bool {
+  any _, made in @amendments { made.plan.plain() == plain }
+}
+
+// Whether a report's store is on the desk, with hours that agree with it.
+spec fn Desk.meets(self, report: Report) -> Bool {
+  @stores.get(report.place.store) is some(store) and report.is_met_by(store)
+}
+
 pub fn Desk.new(take stores: Map<Text, Store> = Map()) -> Desk {
   claim result.is_sound()
 

@@ -4,8 +4,15 @@ part of desk
 
 // Says why a place can't be closed, or else gives the change for a press at this date and time.
 pub fn Desk.closing_at(self, place: Place, date: Day, time: ClockTime) -> Plan {
+  // It could be published by hand, so "Close now" needn't ask for objections.
+  claim if succeeds and @objection(result, none) returns refusal { refusal is none }
+
   store = @store_at(place) else fail Refusal.gone
-  if closing_plan(store, place, date, time) is some(plan) { return plan }
+  if closing_plan(store, place, date, time) is some(plan) {
+    proof a_closing_has_no_objection(self, place, date, time, plan)
+    return plan
+  }
+
   if is_yet_to_open(store, place.counter, date, time) { fail Refusal.not_open_yet }
   fail Refusal.closed_already
 }
@@ -40,12 +47,20 @@ pub fn Desk.close_now(edit self, place: Place, date: Day, time: ClockTime, today
 
   claim every name, store in old @stores { name == place.store or @stores.get(name) == store }
 
+  // It closes the store's waiting reports that it makes true, as any other change does.
+  claim every id, filed in old @reports {
+    is_explained = succeeds
+      and filed.status is :waiting
+      and filed.report.place.store == place.store
+      and not (old self).meets(filed.report)
+      and @meets(filed.report)
+    @reports.get(id)
+      == if is_explained { Filed { ..filed, status: :explained(old @next_id) } } else { filed }
+  }
+
   plan = @closing_at(place, date, time)
-  proof a_closing_has_no_objection(self, place, date, time, plan)
-  id = @publish(plan, none, today)
   cutoff = cutoff_for(plan.scope.first(), date, time)
-  @amendments[id] = Amendment { plan, made: today, pressed: time, cutoff }
-  id
+  @add(Amendment { plan, made: today, pressed: time, cutoff }, Set.of(@waiting_for(place.store)))
 }
 
 // The store as it was before "Close now", if that made this amendment and it's still the store's

@@ -10,15 +10,6 @@ pub fn Desk.published(self) -> Map<Plan, Int> {
   found
 }
 
-spec fn Desk.has_change(self, plain: Plan) -> Bool {
-  any _, made in @amendments { made.plan.plain() == plain }
-}
-
-// Whether a report's store is on the desk, with hours that agree with it.
-spec fn Desk.meets(self, report: Report) -> Bool {
-  @stores.get(report.place.store) is some(store) and report.is_met_by(store)
-}
-
 // Publishes the plans in order, even those that alter nothing yet. It skips those that the desk had
 // before it began.
 pub fn Desk.publish_all(edit self, plans: [Plan], file: Str, today: Day) {
@@ -57,6 +48,8 @@ pub fn Desk.publish_all(edit self, plans: [Plan], file: Str, today: Day) {
           }
   }
 
+  // The reports that are `unmet` now are judged again after each change. So one ends up closed only
+  // if it's true at the end, and by the last change that made it so.
   (known, unmet) = (@published(), @unmet())
   load = Load { id: @next_id, file }
   for at, plan in plans {
@@ -93,7 +86,7 @@ pub fn Desk.publish_all(edit self, plans: [Plan], file: Str, today: Day) {
         }
     }
 
-    if not known.has(plan.plain()) { @add_loaded(Amendment { plan, made: today, load }, unmet) }
+    if not known.has(plan.plain()) { _ = @add(Amendment { plan, made: today, load }, unmet) }
   }
 }
 
@@ -110,77 +103,6 @@ fn Desk.unmet(self) -> Set<Int> {
   }
 
   ids
-}
-
-// The reports that were `unmet` when the load began are judged again after each of its changes. So
-// one ends up closed only if it's true at the end, and by the last change that made it so.
-fn Desk.add_loaded(edit self, made: Amendment, unmet: Set<Int>) {
-  claim if (old self).is_sound() { @is_sound() }
-  claim @has_change(made.plan.plain())
-  claim if (old self).is_sound() {
-    every plain: Plan {
-      if (old self).has_change(plain) { @has_change(plain) }
-    }
-  }
-
-  claim every place: Place { @has(place) == (old self).has(place) }
-  claim @next_id == old @next_id + 1 and every id: Int {
-    @amendments.get(id) == if id == old @next_id { some(made) } else { (old @amendments).get(id) }
-  }
-
-  claim every name: Text {
-    name == made.plan.place.store or identical(@stores.get(name), (old @stores).get(name))
-  }
-
-  claim every id, was in old @reports {
-    @reports.get(id) is some(now)
-      and now.report == was.report
-      and now.status
-        == if was.report.place.store != made.plan.place.store or not unmet.has(id) {
-          was.status
-        } else if not @meets(was.report) {
-          :waiting
-        } else if was.status is :waiting and not (old self).meets(was.report) {
-          :explained(old @next_id)
-        } else {
-          was.status
-        }
-  }
-
-  plan = made.plan
-  store = copy @store_at(plan.place) else panic("a load has only the desk's places")
-  changed = plan.applied_to(store)
-  for id, edit filed in @reports {
-    invariant @reports.keys() == (old @reports).keys()
-    invariant every other, was in old @reports {
-      @reports.get(other) is some(now)
-        and now.report == was.report
-        and now.status
-          == if _rest.has(other)
-              or was.report.place.store != plan.place.store
-              or not unmet.has(other) {
-                was.status
-              } else if is_closed_by(was, plan, store, changed) {
-                :explained(@next_id)
-              } else if not was.report.is_met_by(changed) {
-                :waiting
-              } else {
-                was.status
-              }
-    }
-
-    if filed.report.place.store != plan.place.store or not unmet.has(id) { continue }
-    if is_closed_by(filed, plan, store, changed) {
-      filed.status = :explained(@next_id)
-    } else if not filed.report.is_met_by(changed) {
-      filed.status = :waiting
-    }
-  }
-
-  @stores[plan.place.store] = changed
-  @amendments[@next_id] = made
-  @next_id += 1
-  proof publishing_is_sound(old self, self, plan)
 }
 
 // A load, and how many of its changes are still published.

@@ -92,8 +92,66 @@ pub fn Desk.publish(edit self, plan: Plan, answering: Int?, today: Day) -> Int {
   }
 
   if @objection(plan, answering) is some(refusal) { fail refusal }
-  store = copy @stores.get(plan.place.store) else panic("a missing store is an objection")
-  amendment = @next_id
+  waiting = Set.of(@waiting_for(plan.place.store))
+  @add(Amendment { plan, made: today }, waiting, answering: answering)
+}
+
+// Every change comes onto the desk here, whether it's made by hand, by "Close now" or in a load. It
+// closes the report that it's `answering`. Of its store's other reports it looks only at those to
+// be `judged`, closing any that it makes true, and reopening any that it leaves false. Returns its
+// id.
+fn Desk.add(edit self, made: Amendment, judged: Set<Int>, answering: Int? = none) -> Int {
+  proved require if answering is some(id)
+      and @reports.get(id) is some(filed)
+      and @has(filed.report.place) {
+    made.plan.place.contains(filed.report.place)
+  }
+
+  spec at = made.plan.place
+  claim if (old self).is_sound() { @is_sound() }
+  claim @has_change(made.plan.plain())
+  claim if (old self).is_sound() {
+    every plain: Plan {
+      if (old self).has_change(plain) { @has_change(plain) }
+    }
+  }
+
+  claim every place: Place { @has(place) == (old self).has(place) }
+  claim result == old @next_id and @next_id == result + 1 and every id: Int {
+    @amendments.get(id) == if id == result { some(made) } else { (old @amendments).get(id) }
+  }
+
+  claim (old @stores).get(at.store) is some(before)
+    and identical(@stores.get(at.store), some(made.plan.applied_to(before)))
+  claim if made.plan.scope is :once(_) and (old @stores).get(at.store) is some(before) {
+    @stores.get(at.store) is some(after) and after.extends_by_one(before, at.counter)
+  }
+
+  claim every name: Text {
+    name == at.store or identical(@stores.get(name), (old @stores).get(name))
+  }
+
+  claim every id, was in old @reports {
+    @reports.get(id) is some(now)
+      and now.report == was.report
+      and now.status
+        == if id == answering {
+          :applied(result)
+        } else if was.report.place.store != at.store or not judged.has(id) {
+          was.status
+        } else if was.status is :waiting
+            and not (old self).meets(was.report)
+            and @meets(was.report) {
+              :explained(result)
+            } else if not @meets(was.report) {
+              :waiting
+            } else {
+              was.status
+            }
+  }
+
+  (plan, amendment) = (made.plan, @next_id)
+  store = copy @store_at(plan.place) else panic("a change is only made to one of the desk's places")
   changed = plan.applied_to(store)
   for id, edit filed in @reports {
     invariant @reports.keys() == (old @reports).keys()
@@ -105,8 +163,12 @@ pub fn Desk.publish(edit self, plan: Plan, answering: Int?, today: Day) -> Int {
             was.status
           } else if other == answering {
             :applied(amendment)
+          } else if was.report.place.store != plan.place.store or not judged.has(other) {
+            was.status
           } else if is_closed_by(was, plan, store, changed) {
             :explained(amendment)
+          } else if not was.report.is_met_by(changed) {
+            :waiting
           } else {
             was.status
           }
@@ -114,13 +176,19 @@ pub fn Desk.publish(edit self, plan: Plan, answering: Int?, today: Day) -> Int {
 
     if id == answering {
       filed.status = :applied(amendment)
-    } else if is_closed_by(filed, plan, store, changed) {
+      continue
+    }
+
+    if filed.report.place.store != plan.place.store or not judged.has(id) { continue }
+    if is_closed_by(filed, plan, store, changed) {
       filed.status = :explained(amendment)
+    } else if filed.status is not :waiting and not filed.report.is_met_by(changed) {
+      filed.status = :waiting
     }
   }
 
   @stores[plan.place.store] = changed
-  @amendments[amendment] = Amendment { plan, made: today }
+  @amendments[amendment] = made
   @next_id += 1
   proof publishing_is_sound(old self, self, plan)
   amendment
