@@ -32,8 +32,9 @@ pub data Filed { report: Report, status: Status = :waiting }
 pub data Load { id: Int, file: Text }
 
 // A plan that an editor has published: by hand, as part of a `load`, or with "Close now", which was
-// `pressed` at that time. Such a closing's plan is worked out again from its `cutoff` whenever the
-// hours beneath it change. One that an earlier release saved has no cutoff until then.
+// `pressed` at that time. Such a closing's plan is worked out again from its `cutoff` when a
+// withdrawal applies its store's changes afresh, and at no other time. One that an earlier release
+// saved has no cutoff until then.
 pub data Amendment {
   plan: Plan,
   made: Day,

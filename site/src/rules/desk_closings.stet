@@ -65,12 +65,12 @@ pub fn Desk.close_now(edit self, place: Place, date: Day, time: ClockTime, today
 
 // The store as it was before "Close now", if that made this amendment and it's still the store's
 // newest. Applying the others afresh could alter the hours that an earlier release gave them.
-fn Desk.stores_before_closing(self, amendment: Int) -> Map<Text, Store>? {
+fn Desk.before_closing(self, amendment: Int) -> Remains? {
   claim every earlier: Store {
     if @has_just_closed(earlier, amendment) {
       @store_of(amendment) is some(name)
-        and result is some(stores)
-        and stores.get(name) is some(store)
+        and result is some(remains)
+        and remains.stores.get(name) is some(store)
         and store.has_schedules_of(earlier)
     }
   }
@@ -82,12 +82,20 @@ fn Desk.stores_before_closing(self, amendment: Int) -> Map<Text, Store>? {
   if made.pressed is none or not is_newest { return none }
   var stores = Map<Text, Store>()
   stores[place.store] = (try @store_at(place)).without_last_exception(place.counter)
-  stores
+  Remains { stores }
 }
 
 // The amendment as it's to be applied to `store`, which has the changes before it that remain. Only
-// a closing is altered. The desk still has the hours from before the withdrawal.
-fn Desk.cut_afresh(self, id: Int, made: Amendment, store: Store, gone: Set<Int>) -> Amendment {
+// a closing is altered. The desk still has the hours from before the withdrawal, and `recut` has
+// the closings before this one.
+fn Desk.cut_afresh(
+  self,
+  id: Int,
+  made: Amendment,
+  store: Store,
+  gone: Set<Int>,
+  recut: Map<Int, Amendment>,
+) -> Amendment {
   claim if made.pressed is none { result == made } else { is_recut(made, result) }
 
   // Whatever remains, a closing adds no open time to it.
@@ -97,7 +105,7 @@ fn Desk.cut_afresh(self, id: Int, made: Amendment, store: Store, gone: Set<Int>)
 
   time = made.pressed else return made
   (place, day) = (made.plan.place, made.plan.scope.first())
-  cutoff = made.cutoff else @saved_cutoff(id, made, time, store)
+  cutoff = made.cutoff else @saved_cutoff(id, made, time, store, recut)
   was = (@store_at(place) else panic("no change outlives its place")).own_hours(place.counter, day)
 
   // A newer closing time makes no sense on a day that's closed. So if one has reopened the day,
@@ -130,13 +138,20 @@ fn Desk.is_retimed(self, id: Int, closing: Plan, gone: Set<Int>) -> Bool {
 // An earlier release saved the `time` of a press without its date, and the yes may have come on the
 // day after. So this looks for when the place was open, by the changes that came before. If those
 // have been withdrawn since, a press in the morning is taken to be the next day's.
-fn Desk.saved_cutoff(self, id: Int, made: Amendment, time: ClockTime, store: Store) -> Cutoff {
+fn Desk.saved_cutoff(
+  self,
+  id: Int,
+  made: Amendment,
+  time: ClockTime,
+  store: Store,
+  recut: Map<Int, Amendment>,
+) -> Cutoff {
   (place, day) = (made.plan.place, made.plan.scope.first())
   if made.made <= day { return cutoff_for(day, day, time) }
   var then = store.without_changes()
   for other, earlier in @amendments {
     if other < id and earlier.plan.place.store == place.store {
-      then = earlier.plan.applied_to(then)
+      then = (recut.get(other) else earlier).plan.applied_to(then)
     }
   }
 

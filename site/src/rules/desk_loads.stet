@@ -142,6 +142,6 @@ pub fn Desk.withdraw_load(edit self, load: Load) {
   }
 
   gone = Set.of(@amendments.keys().filter(id => @amendments.get(id)?.load == load))
-  undone = @apply_afresh(gone)
-  @withdraw_all(gone, undone)
+  remains = @applied_afresh(gone)
+  @withdraw_all(gone, remains)
 }

@@ -1,6 +1,10 @@
 // Withdrawing changes, which reopens the reports that they closed.
 part of desk
 
+// What a withdrawal leaves. It has just the `stores` that lose a change, as they're to be, and
+// those of their `closings` that have been cut afresh, by id.
+data Remains { stores: Map<Text, Store> = Map(), closings: Map<Int, Amendment> = Map() }
+
 // The store's other plans are applied afresh, since a later one may have taken a time from this
 // one. The reports that it closed go back in the queue, with any others that are no longer met.
 pub fn Desk.withdraw(edit self, amendment: Int) {
@@ -43,21 +47,28 @@ pub fn Desk.withdraw(edit self, amendment: Int) {
 
   if not @amendments.has(amendment) { return }
   gone = Set.of([amendment])
-  undone = @stores_before_closing(amendment) else @apply_afresh(gone)
-  @withdraw_all(gone, undone)
+  remains = @before_closing(amendment) else @applied_afresh(gone)
+  @withdraw_all(gone, remains)
 }
 
-// They go at once, so a report is judged only by the hours before and after. `undone` has just
-// the stores that lose any, as they're to be.
-fn Desk.withdraw_all(edit self, gone: Set<Int>, undone: Map<Text, Store>) {
-  proved require @has_places_of(undone)
-  proved require every name: Text { undone.has(name) == @has_any_at(gone, name) }
+// They go at once, so a report is judged only by the hours before and after.
+fn Desk.withdraw_all(edit self, gone: Set<Int>, remains: Remains) {
+  proved require @has_places_of(remains.stores)
+  proved require every name: Text { remains.stores.has(name) == @has_any_at(gone, name) }
+  proved require @is_recut_in(remains, gone)
 
   claim if (old self).is_sound() { @is_sound() }
   claim every place: Place { @has(place) == (old self).has(place) }
-  claim every name, store in undone { identical(@stores.get(name), some(store)) }
+  claim every name, store in remains.stores { identical(@stores.get(name), some(store)) }
   claim every id: Int {
-    @amendments.get(id) == if gone.has(id) { none } else { (old @amendments).get(id) }
+    @amendments.get(id)
+      == if gone.has(id) {
+        none
+      } else if remains.closings.has(id) {
+        remains.closings.get(id)
+      } else {
+        (old @amendments).get(id)
+      }
   }
 
   claim every name: Text {
@@ -79,12 +90,13 @@ fn Desk.withdraw_all(edit self, gone: Set<Int>, undone: Map<Text, Store>) {
   }
 
   @amendments.retain((id, _) => not gone.has(id))
+  for id, closing in remains.closings { @amendments[id] = closing }
   for _, edit filed in @reports {
     invariant @reports.keys() == (old @reports).keys()
     invariant every id, was in old @reports {
       is_reopened = not _rest.has(id)
         and @stores.get(was.report.place.store) is some(earlier)
-        and undone.get(was.report.place.store) is some(later)
+        and remains.stores.get(was.report.place.store) is some(later)
         and was.amendment() is some(by)
         and (gone.has(by) or (was.report.is_met_by(earlier) and not was.report.is_met_by(later)))
       @reports.get(id) is some(judged)
@@ -94,17 +106,17 @@ fn Desk.withdraw_all(edit self, gone: Set<Int>, undone: Map<Text, Store>) {
 
     closer = filed.amendment() else continue
     before = @stores.get(filed.report.place.store) else continue
-    now = undone.get(filed.report.place.store) else continue
+    now = remains.stores.get(filed.report.place.store) else continue
     is_lost = filed.report.is_met_by(before) and not filed.report.is_met_by(now)
     if gone.has(closer) or is_lost { filed.status = :waiting }
   }
 
-  for name, store in undone {
+  for name, store in remains.stores {
     invariant every other: Text {
-      is_done = undone.has(other) and not _rest.has(other)
+      is_done = remains.stores.has(other) and not _rest.has(other)
       identical(
         @stores.get(other),
-        if is_done { undone.get(other) } else { (old @stores).get(other) },
+        if is_done { remains.stores.get(other) } else { (old @stores).get(other) },
       )
     }
 
@@ -114,20 +126,11 @@ fn Desk.withdraw_all(edit self, gone: Set<Int>, undone: Map<Text, Store>) {
   proof withdrawing_is_sound(old self, self, gone)
 }
 
-// Returns just the stores that have any of these amendments, with their others applied afresh. The
-// closings among those get new plans, so that the amendments still say what the hours are.
-fn Desk.apply_afresh(edit self, gone: Set<Int>) -> Map<Text, Store> {
-  claim every name: Text { result.has(name) == @has_any_at(gone, name) }
-  claim @has_places_of(result)
-  claim identical(self, Desk { ..old self, amendments: @amendments })
-  claim every id: Int {
-    @amendments.get(id) == (old @amendments).get(id)
-      or ((old self).store_of(id) is some(name)
-        and result.has(name)
-        and is_recut((old @amendments).get(id), @amendments.get(id)))
-  }
-
-  claim if (old self).is_sound() { @is_sound() }
+// Works out what's left without these amendments, by applying the others at their stores afresh.
+fn Desk.applied_afresh(self, gone: Set<Int>) -> Remains {
+  claim every name: Text { result.stores.has(name) == @has_any_at(gone, name) }
+  claim @has_places_of(result.stores)
+  claim @is_recut_in(result, gone)
 
   var stores = Map<Text, Store>()
   for id, made in @amendments {
@@ -144,16 +147,26 @@ fn Desk.apply_afresh(edit self, gone: Set<Int>) -> Map<Text, Store> {
     }
   }
 
-  for id in @amendments.keys() {
+  var closings = Map<Int, Amendment>()
+  for id, made in @amendments {
     if gone.has(id) { continue }
-    made = @amendments.get(id) else panic("the id came from the desk")
     edit store = stores.get(made.plan.place.store) else continue
-    kept = @cut_afresh(id, made, store, gone)
+    kept = @cut_afresh(id, made, store, gone, closings)
     store = kept.plan.applied_to(store)
-    @amendments[id] = kept
+    if made.pressed is not none { closings[id] = kept }
   }
 
-  stores
+  Remains { stores, closings }
+}
+
+// Whether each of these closings stays, at a store that loses a change, and has only been recut.
+spec fn Desk.is_recut_in(self, remains: Remains, gone: Set<Int>) -> Bool {
+  every id, closing in remains.closings {
+    not gone.has(id)
+      and @store_of(id) is some(name)
+      and remains.stores.has(name)
+      and is_recut(@amendments.get(id), closing)
+  }
 }
 
 spec fn Desk.has_any_at(self, amendments: Set<Int>, store: Text) -> Bool {

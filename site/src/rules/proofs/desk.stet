@@ -25,7 +25,8 @@ proof fn withdrawing_is_sound(before: Desk, after: Desk, gone: Set<Int>) {
   require after.next_id == before.next_id
     and every place: Place { after.has(place) == before.has(place) }
   require every id: Int {
-    after.amendments.get(id) == if gone.has(id) { none } else { before.amendments.get(id) }
+    after.amendments.get(id)?.plan.place
+      == if gone.has(id) { none } else { before.amendments.get(id)?.plan.place }
   }
 
   require every id, filed in after.reports {
