@@ -14,6 +14,14 @@ pub fn Candidate.plan(self, scope: Scope) -> Plan {
   Plan { place: @place, scope, weekdays: @run.weekdays, adjustment: @adjustment }
 }
 
+// The report's own hours and weekdays. Returns none unless it gives hours for more than one day.
+pub fn stated(evidence: Evidence, report: Report) -> Candidate? {
+  :hours(adjustment) = report.says else return none
+  if report.scope is :once(_) { return none }
+  run = evidence.best_run(adjustment, report.day(), weekdays: report.weekdays, stated: report.scope)
+  Candidate { place: report.place, adjustment, run }
+}
+
 // The days whose sales may suggest an adjustment, as distances from the report's.
 const neighbors = [0, -7, 7, -1, 1, -14, 14]
 

@@ -198,25 +198,47 @@ fn Run.extend(edit self, leans: [Lean], first_lean: Day, direction: Int) {
   }
 }
 
-// How many days' sales a plan fits better than the published hours do, and how many worse. It
-// `is_partial` if it lengthens one of the better days, whose sales miss its other end.
+// The days whose sales are for a plan. It `is_partial` if the plan lengthens one of them, whose
+// sales miss its other end.
+pub data Support { days: List<Day> = [], is_partial: Bool = false }
+
+fn Support.add(edit self, day: Day, takings: Takings, before: Hours, after: Hours) {
+  @days.push(day)
+  if takings.miss_an_end(before, after) { @is_partial = true }
+}
+
+// A run is weighed as single days, before it has a plan, and a longer plan can put a counter at the
+// other end of one. So this keeps those of its agreeing days that the plan doesn't move far beyond
+// their sales.
+pub fn Evidence.support_for(self, plan: Plan, run: Run) -> Support {
+  changed = plan.applied_to(@store)
+  var support = Support {}
+  for day in run.agreeing {
+    takings = @till.get(day) else panic("a day agrees only by its sales")
+    (before, after) = (@shown(day), changed.shown(plan.place.counter, day))
+    if not takings.fall_short(before, after) { support.add(day, takings, before, after) }
+  }
+
+  support
+}
+
+// How many days' sales a plan fits better than the published hours do, and how many worse.
+// `is_partial` is that of the better days' Support.
 pub data Tally { better: Int = 0, worse: Int = 0, is_partial: Bool = false }
 
+// Any plan can be tallied, such as an editor's own, so this weighs every day in its dates.
 pub fn tally(plan: Plan, store: Store, till: Till) -> Tally {
   (counter, changed) = (plan.place.counter, plan.applied_to(store))
-  var counts = Tally {}
+  var support = Support {}, worse = 0
   for day, takings in till {
     if not plan.scope.has(day) { continue }
     (before, after) = (hours_at(store, counter, day), hours_at(changed, counter, day))
     match compare(takings, before, after) {
-      :agrees => {
-        counts.better += 1
-        if takings.miss_an_end(before.shown, after.shown) { counts.is_partial = true }
-      }
-      :disagrees => counts.worse += 1
+      :agrees => support.add(day, takings, before.shown, after.shown)
+      :disagrees => worse += 1
       else => {}
     }
   }
 
-  counts
+  Tally { better: support.days.size, worse, is_partial: support.is_partial }
 }

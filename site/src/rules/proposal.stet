@@ -1,5 +1,8 @@
 // Works out whether a report describes one day, a season or a new weekly schedule.
-import ./adjustment { Adjustment }
+//
+// That takes three steps. A candidate says what's different about the hours, and on which run of
+// days. It's given dates, by the report or by the sales. Then `proposal_for` makes sure that those
+// don't start too soon, and asks which days' sales are for the finished plan.
 import ./calendar { Day, days_through, weekday_of }
 import ./candidates { Candidate }
 import ./desk { Desk }
@@ -66,49 +69,51 @@ pub fn propose(desk: Desk, tills: Map<Place, Till>, filed: Report) -> Proposal {
     reports: desk.waiting_at(report.place),
   }
 
-  if as_stated(here, report) is some(proposal) { return proposal }
+  if at_its_word(here, report) is some(proposal) { return proposal }
 
   // A counter that was shut because its whole store was needs no change of its own.
   if report.place.counter is not none and candidates.from_sales(at_store, report) is some(found) {
-    return as_found(at_store, report, found)
+    return proposal_for(at_store, report, found, dated_by_sales)
   }
 
-  as_found(here, report, candidates.best(here, report) else return why_not(here, report))
+  best = candidates.best(here, report) else return why_not(here, report)
+  proposal_for(here, report, best, dated_by_sales)
 }
 
-// A run is weighed as single days, and a longer plan can put a counter at the other end of one. So
-// what's said of its sales goes by the hours that the plan really gives.
-fn proposing(evidence: Evidence, finding: Finding, plan: Plan, run: Run) -> Proposal {
-  changed = plan.applied_to(evidence.store)
-  var agreeing = List<Day>(), is_partial = false
-  for day in run.agreeing {
-    takings = evidence.till.get(day) else panic("a day agrees only by its sales")
-    (before, after) = (evidence.shown(day), changed.shown(plan.place.counter, day))
-    if takings.fall_short(before, after) { continue }
-    agreeing.push(day)
-    if takings.miss_an_end(before, after) { is_partial = true }
-  }
-
-  Proposal { finding, plan, run: Run { ..run, agreeing }, is_partial }
+// Takes a report's word for its hours and dates. Returns none if it gives no dates, if the latest
+// sales in them say otherwise, or if that would do nothing about it.
+fn at_its_word(evidence: Evidence, report: Report) -> Proposal? {
+  stated = try candidates.stated(evidence, report)
+  if is_outlived(evidence, report, stated) { return none }
+  proposal = proposal_for(evidence, report, stated, dated_by_report)
+  changed = (try proposal.plan).applied_to(evidence.store)
+  if report.is_touched(evidence.store, changed) { proposal } else { none }
 }
 
-// Takes a report's word for its dates, unless the latest sales in them say otherwise. The sales may
-// show that it began sooner.
-fn as_stated(evidence: Evidence, report: Report) -> Proposal? {
-  :hours(adjustment) = report.says else return none
-  if report.scope is :once(_) { return none }
-  if is_outlived(evidence, report, adjustment) { return none }
+// A candidate that has been given its dates, and the reason for them.
+data Dated { finding: Finding, plan: Plan, run: Run }
 
-  run = stated_run(evidence, report, adjustment)
-  stated = Plan { place: report.place, scope: report.scope, weekdays: report.weekdays, adjustment }
-  sooner = Plan {
-    ..stated,
-    scope: starting_sooner(evidence, report, min(run.first, report.scope.first())),
+// Every proposal that has a plan is made here. If a report gives its own dates and the sales don't
+// lead up to them, the candidate is dated again without the days before.
+fn proposal_for(
+  evidence: Evidence,
+  report: Report,
+  candidate: Candidate,
+  give_dates: fn(Evidence, Report, Candidate) -> Dated,
+) -> Proposal {
+  first = report.scope.first()
+  var dated = give_dates(evidence, report, candidate)
+  if report.scope is not :once(_) and not leads_up_to(evidence, dated.plan, first) {
+    dated = give_dates(evidence, report, Candidate { ..candidate, run: candidate.run.since(first) })
   }
 
-  plan = if leads_up_to(evidence, sooner, report.scope.first()) { sooner } else { stated }
-  if not report.is_touched(evidence.store, plan.applied_to(evidence.store)) { return none }
-  proposing(evidence, :as_stated, plan, run.since(plan.scope.first()))
+  support = evidence.support_for(dated.plan, dated.run)
+  Proposal {
+    finding: dated.finding,
+    plan: dated.plan,
+    run: Run { ..dated.run, agreeing: support.days },
+    is_partial: support.is_partial,
+  }
 }
 
 // Whether the sales bear a plan out on the last day before `first` that it alters. Only then may it
@@ -120,12 +125,15 @@ fn leads_up_to(evidence: Evidence, plan: Plan, first: Day) -> Bool {
   eve is some(day) and evidence.lean(plan.adjustment, day) == :agrees
 }
 
-fn stated_run(evidence: Evidence, report: Report, adjustment: Adjustment) -> Run {
-  evidence.best_run(adjustment, report.day(), weekdays: report.weekdays, stated: report.scope)
+// The report's own dates, moved back to where the run began if that's sooner.
+fn dated_by_report(evidence: Evidence, report: Report, stated: Candidate) -> Dated {
+  scope = starting_sooner(evidence, report, stated.run.first)
+  Dated { finding: :as_stated, plan: stated.plan(scope), run: stated.run }
 }
 
 // A report keeps its own dates if longer ones would take in a closure that it's meant to replace.
 fn starting_sooner(evidence: Evidence, report: Report, first: Day) -> Scope {
+  if first >= report.scope.first() { return report.scope }
   last = report.scope.last() else return :onward(first)
   longer = Scope.range(Range { first, last })
   takes_in_closure = report.days().any(day => {
@@ -135,52 +143,40 @@ fn starting_sooner(evidence: Evidence, report: Report, first: Day) -> Scope {
   if takes_in_closure { report.scope } else { longer }
 }
 
-// A change that began late isn't outlived, once enough days in a row have borne it out.
-fn is_outlived(evidence: Evidence, report: Report, adjustment: Adjustment) -> Bool {
-  run = stated_run(evidence, report, adjustment)
+// Whether the latest sales in a report's dates are against it. A change that began late isn't
+// outlived, once enough days in a row have borne it out.
+fn is_outlived(evidence: Evidence, report: Report, stated: Candidate) -> Bool {
   days = evidence.till.keys().sorted().filter(day => {
-    day >= run.last
+    day >= stated.run.last
       and report.scope.has(day)
       and report.weekdays.has(weekday_of(day))
       and not evidence.has_own_hours(day)
       and not evidence.is_closed_inside(report.scope, day)
   })
 
-  leans = days.map(day => evidence.lean(adjustment, day))
+  leans = days.map(day => evidence.lean(stated.adjustment, day))
   against = leans.find_last_where(lean => lean == :disagrees) else return false
   leans[against..].count(lean => lean == :agrees) < days_to_settle
 }
 
-// Takes a candidate's word for the dates. Of those before a report's own, it takes only a run that
-// leads up to them.
-fn as_found(evidence: Evidence, report: Report, found: Candidate) -> Proposal {
-  (proposal, first) = (classify(evidence, report, found), report.scope.first())
-  if report.scope is :once(_) { return proposal }
-  if proposal.plan is some(plan) and leads_up_to(evidence, plan, first) { return proposal }
-  classify(evidence, report, Candidate { ..found, run: found.run.since(first) })
-}
-
-// A candidate is sure to explain the report as a one-day change, which nothing outranks. Anything
-// longer has to be checked.
-fn classify(evidence: Evidence, report: Report, found: Candidate) -> Proposal {
+// The dates that the run's sales point to, or fewer if an exception would hide those on the
+// report's day. A candidate is sure to explain the report as a one-day change, which nothing
+// outranks.
+fn dated_by_sales(evidence: Evidence, report: Report, found: Candidate) -> Dated {
   (run, day) = (found.run, report.day())
   (finding, scope) = extent(evidence, found)
   on_its_day = Report { ..report, scope: :once(day) }
   for shorter in [scope, :range(Range { first: run.first, last: run.last }), :once(day)] {
     plan = found.plan(shorter)
     if on_its_day.is_met_by(plan.applied_to(evidence.store)) {
-      return proposing(
-        evidence,
-        if shorter == scope { finding } else { :under_exception },
-        plan,
-        run,
-      )
+      return Dated { finding: if shorter == scope { finding } else { :under_exception }, plan, run }
     }
   }
 
   panic("the candidate doesn't explain the report")
 }
 
+// Whether a run is one day, a season or a new week, going by the sales alone.
 fn extent(evidence: Evidence, found: Candidate) -> (Finding, Scope) {
   run = found.run
   if run.first == run.last {
@@ -247,8 +243,8 @@ fn why_not(evidence: Evidence, report: Report) -> Proposal {
     return Proposal { finding: :outside_store }
   }
 
-  is_contradicted = if report.scope is not :once(_) and report.says is :hours(adjustment) {
-    is_outlived(evidence, report, adjustment)
+  is_contradicted = if candidates.stated(evidence, report) is some(stated) {
+    is_outlived(evidence, report, stated)
   } else {
     evidence.till.has(day)
   }
