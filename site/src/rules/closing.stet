@@ -118,10 +118,7 @@ fn ending_at(closes: Cutoff, store: Store, counter: Text?, day: Day) -> Adjustme
 fn opens_a_counter(store: Store, changed: Store, day: Day) -> Bool {
   claim result == any name, _ in store.counters { gains(store, changed, name, day) }
 
-  store.counters.any((name, _) => {
-    hours = changed.shown(name, day)
-    hours.within(store.shown(name, day)) != hours
-  })
+  store.counters.any((name, _) => changed.shown(name, day).go_outside(store.shown(name, day)))
 }
 
 // Whether a place's hours for the trading day that's under way have still to begin.

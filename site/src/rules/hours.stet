@@ -61,6 +61,9 @@ pub fn Hours.within(self, outer: Hours) -> Hours {
   Hours.spanning(max(own.opens, limit.opens), min(own.closes, limit.closes)) else :closed
 }
 
+// Whether these hours have any time that the other's haven't.
+pub fn Hours.go_outside(self, outer: Hours) -> Bool { @within(outer) != self }
+
 // In a store that's open until 3 am, a counter's "1 am to 2 am" is at the end of the day.
 pub fn after_midnight(hours: Hours, store_hours: Hours) -> Hours {
   claim every end: End { result.time_of(end) == hours.time_of(end) }

@@ -121,7 +121,7 @@ fn limits(plan: Plan, store: Store, today: Day) -> List<Text> {
 
   is_cut = counter is not none and days.any(day => {
     adjusted(store, counter, day, plan.adjustment, layer) is some(hours)
-      and hours.within(store.shown(none, day, top: layer)) != hours
+      and hours.go_outside(store.shown(none, day, top: layer))
   })
 
   if is_cut {

@@ -1,7 +1,7 @@
 // What the tills say about when a place was really open.
 import json { Json }
 import ./calendar { Day }
-import ./hours { End, Hours, Minute }
+import ./hours { End, Hours, Minute, Span }
 
 pub data Sales { first: Minute, last: Minute } where first <= last
 
@@ -18,7 +18,14 @@ pub const grace = 10
 pub const lull = 30
 
 // A quiet store never quite fits its hours, but still fits the right ones better than the wrong.
+// A longer lull than this is no longer put down to quiet. That's README.md's 90-minute rule: it
+// counts against a time that a change moves out (`fall_short`), and at the day's other end it stops
+// the page from saying that the sales fit (`miss_an_end`).
 const long_lull = 90
+
+fn Sales.start_late(self, span: Span) -> Bool { @first - span.opens > long_lull }
+
+fn Sales.end_early(self, span: Span) -> Bool { span.closes - @last > long_lull }
 
 // How badly the hours fit the sales, where 0 is a fit. A sale behind a locked door counts for more
 // than a quiet evening, since only the second can really happen.
@@ -50,15 +57,15 @@ pub fn Takings.rule_out(self, before: Hours, after: Hours) -> Bool {
 // even if the hours that it replaces shut a sale out.
 pub fn Takings.fall_short(self, before: Hours, after: Hours) -> Bool {
   (:sold(sales), :open(span)) = (self, after) else return false
-  (starts_late, ends_early) =
-    (sales.first - span.opens > long_lull, span.closes - sales.last > long_lull)
+  (starts_late, ends_early) = (sales.start_late(span), sales.end_early(span))
   :open(was) = before else return starts_late or ends_early
   (starts_late and span.opens < was.opens) or (ends_early and span.closes > was.closes)
 }
 
 // Whether a change adds time to a day whose sales fall well short of either end, moved or not.
 pub fn Takings.miss_an_end(self, before: Hours, after: Hours) -> Bool {
-  after.within(before) != after and @fall_short(:closed, after)
+  (:sold(sales), :open(span)) = (self, after) else return false
+  after.go_outside(before) and (sales.start_late(span) or sales.end_early(span))
 }
 
 fn half_hour_before(minute: Int) -> Int { minute.floor_div(30) * 30 }

@@ -18,3 +18,7 @@ expect sold(8 * hour + 30, 21 * hour + 29).fall_short(open(8, 21), open(7, 23))
 expect not sold(12 * hour, 23 * hour).fall_short(open(8, 21), open(8, 23))
 expect not sold(8 * hour, 12 * hour).fall_short(open(8, 21), open(8, 19))
 expect not Takings.nothing.fall_short(open(8, 21), open(7, 23))
+expect sold(9 * hour + 31, 23 * hour).miss_an_end(open(8, 21), open(8, 23))
+expect not sold(9 * hour + 30, 23 * hour).miss_an_end(open(8, 21), open(8, 23))
+expect sold(7 * hour, 19 * hour + 29).miss_an_end(open(8, 21), open(7, 21))
+expect not sold(12 * hour, 19 * hour).miss_an_end(open(8, 21), open(8, 19))
