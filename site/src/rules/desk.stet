@@ -54,6 +54,18 @@ pub type Refusal =
   | closed_already
   | not_open_yet
 
+pub table refusal_text(refusal: Refusal) -> Str {
+  :gone            => "That has been removed, perhaps in another tab."
+  :already_decided => "This report has already been decided."
+  :other_store     => "This change is for another store."
+  :alters_nothing  => "That wouldn't change what the store finder shows."
+  :misses_report   => "That wouldn't change the day that the report is about."
+  :no_name         => "Give it a name."
+  :name_taken      => "That name is already in use."
+  :closed_already  => "It had closed already."
+  :not_open_yet    => "It hadn't opened yet."
+}
+
 // Stores are known by their names, and reports and amendments by ids that are never used again.
 pub type Desk {
   pub readonly stores: Map<Text, Store> = Map(),

@@ -1,16 +1,14 @@
 // What loading a spreadsheet would do, worked out before the editor commits to it.
 import ./calendar { Day }
-import ./desk { Desk, alters }
-import ./draft { farthest }
-import ./evidence { tally }
+import ./desk { Desk }
 import ./loading { Entry, batch_for }
 import ./plan { Plan, days_in }
-import ./preview { first_replaced, notes_on, replacing_text }
 import ./report { Report }
 import ./sales { Till }
 import ./schedule { Range, Scope }
 import ./sheet { Problem }
 import ./store { Place, Store }
+import ./warnings { row_notes }
 import ./words { day_text, plan_text }
 
 pub data Count { added: Int = 0, skipped: Int = 0 }
@@ -54,7 +52,7 @@ pub fn load_outlook(desk: Desk, tills: Map<Place, Till>, text: Str, today: Day) 
 
       edit store = stores.get(plan.place.store) else panic("a batch has its plans' places")
       changed = plan.applied_to(store)
-      for note in warnings(plan, store, changed, tills, today) { line.add_note(note, plan.place) }
+      for note in row_notes(plan, store, changed, tills, today) { line.add_note(note, plan.place) }
       line.changes.added += 1
       store = changed
     }
@@ -89,28 +87,6 @@ fn entry_text(entry: Entry, today: Day) -> Text {
   }
 
   "{places}: {plan_text(plan, today)}"
-}
-
-// What the form would say of the plan.
-fn warnings(
-  plan: Plan,
-  store: Store,
-  changed: Store,
-  tills: Map<Place, Till>,
-  today: Day,
-) -> List<Text> {
-  var notes = notes_on(plan, store, changed, today)
-  if not alters(plan, store, changed) {
-    notes.insert(0, "This wouldn't change what the store finder shows yet, but it's kept.")
-  }
-
-  if first_replaced(plan, store, changed) is some(day) { notes.push(replacing_text(day, today)) }
-  if tills.get(plan.place) is some(till) and tally(plan, store, till).worse > 0 {
-    notes.push("This goes against the sales of some of its days.")
-  }
-
-  if plan.scope.first() < today - farthest { notes.push("This began over five years ago.") }
-  notes
 }
 
 // A note for each of these amendments that a newer one overrides. The desk's changes are applied

@@ -3,6 +3,7 @@ import ./fixtures {
 }
 import ./model { Shop, Wish, as_ranges, draft_of }
 import ./preview { outlook }
+import ./warnings { replacing_text }
 
 fn preview_of(desk: Desk, rows: [Text], tills: Map<Place, Till> = Map()) -> LoadPreview {
   :ready(preview) = load_outlook(desk, tills, sheet_of(rows), today) else panic("it's refused")
@@ -48,13 +49,13 @@ test "a row gets the warnings that it would by hand, after the rows above it" (
     said = line.notes.keys()
     match outlook(desk, Map(), draft_of(wishes[at].plan()), none, today) {
       :ready(by_hand) => {
-        replaces: List<Text> = if by_hand.replaces is some(day) {
+        replaces: List<Text> = if by_hand.warnings.replaces is some(day) {
           [replacing_text(day, today)]
         } else {
           []
         }
 
-        expect said == Set.of(by_hand.notes + replaces).keys()
+        expect said == Set.of(by_hand.warnings.notes + replaces).keys()
       }
       :blocked(why) => {
         expect said[0].starts_with("This wouldn't change what the store finder shows")

@@ -384,13 +384,13 @@ test "no range alters another's hours, or leaves a closure standing, without the
   :ready(preview) = outlook(desk, Map(), draft_of(wish.plan()), none, today) else return
   (after, is_counter) = (Model { ..model, applied: model.applied + [wish] }, wish.is_counter)
   days = days_through(today, today + 48).filter(day => wish.covers(day))
-  expect preview.replaces == days.first_where(day => {
+  expect preview.warnings.replaces == days.first_where(day => {
     model.own(is_counter, day) != after.own(is_counter, day)
       and model.is_set_by_range(is_counter, day)
   })
 
   closed = days.filter(day => model.is_shut_inside(wish, day))
-  expect preview.notes.filter_map(note => note.strip_suffix(" closed.")?.cut_last(' ').0)
+  expect preview.warnings.notes.filter_map(note => note.strip_suffix(" closed.")?.cut_last(' ').0)
     == if closed.is_empty() { [] } else { [dates_text(closed, today)] }
 }
 
@@ -426,12 +426,14 @@ test "no permanent change loses a time, or moves another, without the editor bei
     (before, after) = (store.own_hours(counter, day), preview.changed.own_hours(counter, day))
     if wanted.matches(after) and not wanted.matches(preview.changed.own_hours(counter, day + 7)) {
       expect weekday_of(day) == drafted.skipped
-        or (preview.takeover is some(date) and date <= day + 7)
+        or (preview.warnings.takeover is some(date) and date <= day + 7)
     }
 
     for end in End.all {
       if not wanted.names(end) and before.time_of(end) != after.time_of(end) {
-        expect preview.notes.any(note => note.starts_with("The {end.name} time also changes"))
+        expect preview.warnings.notes.any(
+          note => note.starts_with("The {end.name} time also changes")
+        )
       }
     }
   }

@@ -6,6 +6,7 @@ import ./fixtures {
   saturday,
 }
 import ./hours { hour }
+import ./schedule { Permanent }
 
 const early = Draft {
   place: mill,
@@ -16,7 +17,7 @@ const early = Draft {
 // The notes, or else why it can't be published.
 fn said(draft: Draft, store: Store = mill_store()) -> List<Text> {
   match outlook(desk_of(store), Map(), draft, none, saturday) {
-    :ready(preview) => preview.notes
+    :ready(preview) => preview.warnings.notes
     :blocked(why) => [why]
   }
 }

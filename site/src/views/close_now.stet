@@ -5,8 +5,7 @@ import widgets/toasts
 import ../chain
 import ../now
 import ../rules/closing { closing_text }
-import ../rules/desk { Refusal }
-import ../rules/preview { refusal_text }
+import ../rules/desk { Refusal, refusal_text }
 import ../rules/store { Place, Store }
 
 action close(place: Place, store: Store) {

@@ -3,8 +3,8 @@ import router
 import widgets/dialog
 import widgets/toasts
 import ../chain
+import ../rules/desk { refusal_text }
 import ../rules/draft { Draft, extent_of }
-import ../rules/preview { refusal_text }
 import ../rules/proposal { Finding, Proposal }
 import ../rules/report { Report }
 import ../rules/store { Store }

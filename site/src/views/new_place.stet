@@ -3,8 +3,8 @@ import unicode
 import widgets/dialog
 import ../chain
 import ../rules/calendar { Weekday }
+import ../rules/desk { refusal_text }
 import ../rules/draft { HoursDraft }
-import ../rules/preview { refusal_text }
 import ../rules/store { Place }
 import ../rules/week_draft { week_from }
 import ./fields { TimeSelect }

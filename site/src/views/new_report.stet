@@ -3,8 +3,8 @@ import router
 import widgets/dialog
 import ../chain
 import ../now
+import ../rules/desk { refusal_text }
 import ../rules/draft { Dates, Extent }
-import ../rules/preview { refusal_text }
 import ../rules/report { Source }
 import ../rules/report_draft { Kind, ReportDraft }
 import ../rules/store { Place }

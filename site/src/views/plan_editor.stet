@@ -2,7 +2,8 @@
 import ../chain
 import ../now
 import ../rules/draft { Dates, Draft, Extent }
-import ../rules/preview { Outlook, Preview, outlook, replacing_text }
+import ../rules/preview { Outlook, Preview, outlook }
+import ../rules/warnings { replacing_text }
 import ../rules/words { date_text, plan_text, report_text, when_text }
 import ./fields { DateFields, HoursFields }
 
@@ -63,13 +64,13 @@ view Prospect(hint: Str, outlook: Outlook) {
 }
 
 view Consequences(preview: Preview) {
-  if not preview.notes.is_empty() or not preview.closes.is_empty() {
+  if not preview.warnings.notes.is_empty() or not preview.closes.is_empty() {
     <ul class="consequences">
       for id in preview.closes {
         report = (chain.desk.reports.get(id) else continue).report
         <li>"Closes the report “{report_text(report, now.today)}” at {report.place.name()}."</li>
       }
-      for note in preview.notes { <li>{note}</li> }
+      for note in preview.warnings.notes { <li>{note}</li> }
     </ul>
   }
 }
@@ -80,11 +81,11 @@ pub view Summary(outlook: Outlook) {
     match outlook {
       :ready(preview) => {
         <strong>"{preview.plan.place.name()}: {plan_text(preview.plan, now.today)}"</strong>
-        if preview.takeover is some(day) {
+        if preview.warnings.takeover is some(day) {
           " "
           <small class="danger">"Another change takes over on {date_text(day, now.today)}."</small>
         }
-        if preview.replaces is some(day) {
+        if preview.warnings.replaces is some(day) {
           " "
           <small class="danger">{replacing_text(day, now.today)}</small>
         }

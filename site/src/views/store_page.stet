@@ -4,8 +4,8 @@ import widgets/dialog
 import widgets/toasts
 import ../chain
 import ../now
+import ../rules/desk { refusal_text }
 import ../rules/draft { Dates, Draft, HoursDraft }
-import ../rules/preview { refusal_text }
 import ../rules/store { Place, Store }
 import ../rules/words { date_text, plan_text }
 import ./close_now { CloseNow }
