@@ -5,7 +5,6 @@ import ./loading { Entry, batch_for }
 import ./plan { Plan, days_in }
 import ./report { Report }
 import ./sales { Till }
-import ./schedule { Range, Scope }
 import ./sheet { Problem }
 import ./store { Place, Store }
 import ./warnings { row_notes }
@@ -112,13 +111,10 @@ fn overrides_in(desk: Desk, ids: Set<Int>, today: Day) -> Map<Int, Text> {
 // The days on which a plan had its way `then`, and hasn't `now`. A counter's may have lost it to
 // another change of its own, or to its store's.
 fn overridden_days(plan: Plan, then: Store, now: Store) -> List<Day> {
-  (counter, first, wanted) = (plan.place.counter, plan.scope.first(), plan.adjustment)
-  dates = now.schedule.turning_days() + now.schedule_of(counter).turning_days()
+  (counter, wanted) = (plan.place.counter, plan.adjustment)
 
-  // After those dates each week repeats, so two more show whether an override goes on.
-  last = plan.scope.last() else (max(dates.max() else first, first) + 14)
-  scope: Scope = if plan.scope is :onward(_) { :range(Range { first, last }) } else { plan.scope }
-  days_in(scope, plan.weekdays).filter(day => {
+  // One repeating week would find an override, and the second shows whether it goes on.
+  days_in(now.until_repeating(counter, plan.scope, 2), plan.weekdays).filter(day => {
     (not wanted.matches(now.own_hours(counter, day))
         and wanted.matches(then.own_hours(counter, day)))
       or (not wanted.matches(now.shown(counter, day)) and wanted.matches(then.shown(counter, day)))

@@ -4,7 +4,7 @@ import ./adjustment { Adjustment }
 import ./calendar { Day, Weekday }
 import ./hours { End, Hours, Minute, whole_day }
 import ./plan { days_in, is_listed }
-import ./schedule { Layer, Range, Scope, higher_layers_are_idle }
+import ./schedule { Layer, Scope, higher_layers_are_idle }
 import ./store { Place, Store }
 
 pub table Source | label: Str {
@@ -162,10 +162,8 @@ pub proof fn a_contradicted_report_is_not_met(report: Report, store: Store, day:
 // is the first day on which the store finder then says otherwise.
 pub fn Report.first_overridden(self, store: Store) -> Day? {
   if @scope is :once(_) { return none }
-  (counter, first) = (@place.counter, @scope.first())
-  dates = store.schedule.turning_days() + store.schedule_of(counter).turning_days()
-  last = @scope.last() else (max(dates.max() else first, first) + 7)
-  days_in(:range(Range { first, last }), @weekdays).first_where(day => {
+  counter = @place.counter
+  days_in(store.until_repeating(counter, @scope, 1), @weekdays).first_where(day => {
     shown = store.shown(counter, day)
     is_hidden = @says.fits(store.shown(counter, day, top: @scope.layer()))
     not @says.fits(shown) and (is_hidden or not @passes_over(store, day, shown))

@@ -2,7 +2,9 @@
 import json { Json }
 import ./calendar { Day }
 import ./hours { ClockTime, Hours, Minute, hour, whole_day }
-import ./schedule { Change, Exception, Layer, Permanent, Schedule, Scope, weekly_hours_repeat }
+import ./schedule {
+  Change, Exception, Layer, Permanent, Range, Schedule, Scope, weekly_hours_repeat,
+}
 
 // A store, or one of its counters.
 pub data Place { store: Text, counter: Text? = none }
@@ -53,6 +55,14 @@ pub fn Store.shown(self, counter: Text?, day: Day, top: Layer = :day) -> Hours {
 // counters.
 pub fn Store.is_closed_inside(self, counter: Text?, dates: Scope, day: Day) -> Bool {
   @schedule.is_closed_inside(dates, day) or @schedule_of(counter).is_closed_inside(dates, day)
+}
+
+// Gives an end to dates that go on for good. Once the last permanent change has begun and the last
+// exception has ended, a place's weeks repeat, so this ends after that many `weeks` of them.
+pub fn Store.until_repeating(self, counter: Text?, dates: Scope, weeks: Size) -> Scope {
+  :onward(first) = dates else return dates
+  turns = @schedule.turning_days() + @schedule_of(counter).turning_days()
+  :range(Range { first, last: max(turns.max() else first, first) + 7 * weeks })
 }
 
 // The trading day that's under way at a time on the calendar, or none while the place is shut.
