@@ -35,12 +35,12 @@ pub fn at_face_value(report: Report, own_hours: Hours) -> Adjustment? {
 fn moved_for(says: Statement, hours: Hours, step: Int) -> Hours? {
   match says {
     :hours(adjustment) => adjustment.applied_to(hours)
-    :shut_at(minute) => shut_for(minute / step * step, step, hours)
-    :open_at(minute) => open_for(minute / step * step, step, hours)
+    :shut_at(minute) => moved_to_miss(minute / step * step, step, hours)
+    :open_at(minute) => moved_to_cover(minute / step * step, step, hours)
   }
 }
 
-fn shut_for(start: Int, length: Int, hours: Hours) -> Hours? {
+fn moved_to_miss(start: Int, length: Int, hours: Hours) -> Hours? {
   :open(span) = hours else return none
   is_morning = start - span.opens < span.closes - start
   if is_morning {
@@ -50,7 +50,7 @@ fn shut_for(start: Int, length: Int, hours: Hours) -> Hours? {
   }
 }
 
-fn open_for(start: Int, length: Int, hours: Hours) -> Hours? {
+fn moved_to_cover(start: Int, length: Int, hours: Hours) -> Hours? {
   :open(span) = hours else return none
   Hours.spanning(min(span.opens, start), max(span.closes, start + length))
 }

@@ -2,7 +2,7 @@
 import ./adjustment { Adjustment, Times }
 import ./calendar { Day }
 import ./finder { status_text }
-import ./hours { ClockTime, Hours, Span, clock_time, following, whole_day }
+import ./hours { ClockTime, Hours, Span, clock_time, placed_if_small, whole_day }
 import ./plan { Plan, adjusted, other_days_stay }
 import ./schedule { Scope }
 import ./store { Place, Store }
@@ -22,7 +22,7 @@ pub fn cutoff_for(day: Day, date: Day, time: ClockTime) -> Cutoff {
 
 // The one-day change for a press at this time on the calendar. Returns none if the place is shut.
 pub fn closing_plan(store: Store, place: Place, date: Day, time: ClockTime) -> Plan? {
-  claim result?.scope == store.open_for(place.counter, date, time).map(day => Scope.once(day))
+  claim result?.scope == store.open_day(place.counter, date, time).map(day => Scope.once(day))
   claim if result is some(plan) { plan.place == place }
 
   // The place keeps that day's hours up to the last quarter hour before the press, and no others.
@@ -39,7 +39,7 @@ pub fn closing_plan(store: Store, place: Place, date: Day, time: ClockTime) -> P
     adds_no_open_time(store, changed)
   }
 
-  day = try store.open_for(place.counter, date, time)
+  day = try store.open_day(place.counter, date, time)
   cutting_plan(store, place, day, cutoff_for(day, date, time))
 }
 
@@ -136,7 +136,7 @@ pub fn closing_text(plan: Plan, store: Store, date: Day, time: ClockTime) -> Tex
     "It will be closed all day on {day_text(day, date)}."
   }
 
-  if changed.open_for(counter, date, time) is some(next)
+  if changed.open_day(counter, date, time) is some(next)
       and changed.shown(counter, next) is :open(span) {
     return "{what} But its hours for {day_text(next, date)} began at {time_text(span.opens)}, so it will still be shown open. Close it again to end those too."
   }

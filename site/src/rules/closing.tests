@@ -2,7 +2,7 @@ import json
 import ./calendar { Weekday }
 import ./desk { Desk }
 import ./fixtures {
-  change, closes_at, mill, mill_store, open, open_for, opens_at, pharmacy, store_with, today,
+  change, closes_at, mill, mill_store, open, open_between, opens_at, pharmacy, store_with, today,
 }
 import ./hours { hour }
 import ./model { Shop, Wish }
@@ -193,11 +193,11 @@ fn withdraw_oldest(edit desk: Desk) { desk.withdraw(desk.amendments.keys()[0]) }
 
 test "a closing keeps its side of midnight, whenever the yes came and whichever release saved it" {
   (kind, hours, date, time, left) = each(
-    (Shop.late_night, open_for(16, 5), today, 23 * hour + 58, "6 pm–11:45 pm"),
-    (Shop.late_night, open_for(16, 5), tomorrow, 1 * hour + 10, "6 pm–1 am"),
-    (Shop.all_day, open_for(18, 3), tomorrow, 1 * hour + 10, "Open 24 hours"),
-    (Shop.dawn_to_dawn, open_for(12, 12), tomorrow, 9 * hour + 20, "6 am–6 am"),
-    (Shop.daytime, open_for(23, 3), today, 23 * hour + 5, "8 am–9 pm"),
+    (Shop.late_night, open_between(16, 5), today, 23 * hour + 58, "6 pm–11:45 pm"),
+    (Shop.late_night, open_between(16, 5), tomorrow, 1 * hour + 10, "6 pm–1 am"),
+    (Shop.all_day, open_between(18, 3), tomorrow, 1 * hour + 10, "Open 24 hours"),
+    (Shop.dawn_to_dawn, open_between(12, 12), tomorrow, 9 * hour + 20, "6 am–6 am"),
+    (Shop.daytime, open_between(23, 3), today, 23 * hour + 5, "8 am–9 pm"),
   )
   var desk = desk_with(kind, [once(hours)])
   _ = desk.close_now(mill, date, time, tomorrow)
@@ -247,7 +247,7 @@ test "whichever earlier changes are withdrawn, a closing cuts what's left at the
   start = desk_with(kind, earlier.map(wish => Wish { ..wish, start: wish.start % 2 }.plan()))
   for hours in 0..24 {
     time: ClockTime = hours * hour + past
-    day = mill_of(start).open_for(place.counter, tomorrow, time) else continue
+    day = mill_of(start).open_day(place.counter, tomorrow, time) else continue
     pressed = (tomorrow - day) * whole_day + time
     var desk = copy start, remaining = start.amendments.keys()
     _ = desk.close_now(place, tomorrow, time, tomorrow)

@@ -1,6 +1,6 @@
 import ./calendar { Weekday }
 import ./fixtures {
-  closes_at, mill, mill_store, on, open, open_for, opens_at, pharmacy, range, report, saturday,
+  closes_at, mill, mill_store, on, open, open_between, opens_at, pharmacy, range, report, saturday,
   workdays,
 }
 import ./hours { hour }
@@ -43,14 +43,14 @@ test "a visit in the small hours goes by whether the store is shown open then, f
     place: mill,
     scope: :onward(saturday - 30),
     weekdays: Weekday.all,
-    adjustment: open_for(6, 3),
+    adjustment: open_between(6, 3),
   }
 
   _ = desk.publish(nights, none, saturday)
   expect statuses(desk) == [:waiting]
 
   var other = desk_with([report(mill, "2027-01-04", :open_at(26 * hour))])
-  id = other.publish(Plan { ..nights, adjustment: open_for(0, 0) }, none, saturday)
+  id = other.publish(Plan { ..nights, adjustment: open_between(0, 0) }, none, saturday)
   expect statuses(other) == [:explained(id)]
 }
 
@@ -87,7 +87,7 @@ test "a report of a month's early closing isn't held open by the days that the s
 
 test "a closure doesn't hold open a report of a longer range, at the store or its counter" {
   (place, scope) = (each(mill, pharmacy), range("2027-03-01", "2027-03-31"))
-  march = Plan { place, scope, weekdays: Weekday.all, adjustment: open_for(10, 16) }
+  march = Plan { place, scope, weekdays: Weekday.all, adjustment: open_between(10, 16) }
   told = Report {
     ..report(place, "2027-01-05", :hours(march.adjustment)),
     scope,
@@ -201,7 +201,7 @@ test "a counter's range counts if it shows only on a day that the store has open
     none,
     saturday,
   )
-  _ = desk.publish(Plan { ..early_tuesday, adjustment: open_for(8, 21) }, none, saturday)
+  _ = desk.publish(Plan { ..early_tuesday, adjustment: open_between(8, 21) }, none, saturday)
   scope = range("2027-01-05", "2027-01-12")
   expect desk.objection(
     Plan { ..early_tuesday, place: pharmacy, scope, weekdays: [:tuesday] },
@@ -238,8 +238,10 @@ test "a rejected report stays rejected until it's reopened" {
 }
 
 test "a new counter's small hours go by its store's hours now, and not by those it was added with" {
-  (added_with, now, open_for_day) =
-    each((open(8, 21), open_for(8, 3), saturday - 1), (open(8, 3), open_for(0, 0), saturday))
+  (added_with, now, trading_day) = each(
+    (open(8, 21), open_between(8, 3), saturday - 1),
+    (open(8, 3), open_between(0, 0), saturday),
+  )
   var desk = Desk()
   desk.add_place(mill, [added_with; 7])
   scope = Scope.onward(saturday - 30)
@@ -249,7 +251,7 @@ test "a new counter's small hours go by its store's hours now, and not by those 
     saturday,
   )
   desk.add_place(pharmacy, [open(1, 2); 7])
-  expect desk.store_at(mill)?.open_for("Pharmacy", saturday, 90) == open_for_day
+  expect desk.store_at(mill)?.open_day("Pharmacy", saturday, 90) == trading_day
 }
 
 fn tuesday_until(closes: Int) -> Plan { Plan { ..early_tuesday, adjustment: closes_at(closes) } }

@@ -25,7 +25,7 @@ pub fn Desk.close_now(edit self, place: Place, date: Day, time: ClockTime, today
   // It's published just if the place was open at the press, by the hours that it has now.
   claim succeeds
     == ((old self).store_at(place) is some(store)
-      and store.open_for(place.counter, date, time) is not none)
+      and store.open_day(place.counter, date, time) is not none)
 
   // The store gets that one change, and no other store is touched.
   claim if succeeds {

@@ -28,7 +28,7 @@ pub fn Desk.add_place(edit self, place: Place, week: [Hours; 7]) {
   var own = week
   for at in 0..7 {
     // Small hours are placed afresh for each day, so they're kept as they were given.
-    if not week[at].are_small() { own[at] = after_midnight(week[at], store.schedule.week[at]) }
+    if not week[at].are_small_hours() { own[at] = placed_in_day(week[at], store.schedule.week[at]) }
   }
 
   store.counters[name] = Schedule(own)

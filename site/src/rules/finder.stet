@@ -9,7 +9,7 @@ import ./words { day_text, time_text }
 
 // Such as "Open until 9 pm" or "Opens tomorrow at 8 am".
 pub fn status_text(store: Store, counter: Text?, today: Day, time: ClockTime) -> Text {
-  if store.open_for(counter, today, time) is some(day)
+  if store.open_day(counter, today, time) is some(day)
       and store.shown(counter, day) is :open(span) {
     stays_open = store.open_at(counter, day, span.closes) is not none
     return if stays_open { "Open now" } else { "Open until {time_text(span.closes)}" }

@@ -1,5 +1,5 @@
 import ./fixtures { change, daily, for_good, mill_store, open, range, saturday }
-import ./hours { after_midnight }
+import ./hours { placed_in_day }
 
 fn status(store: Store, time: Int) -> Text { status_text(store, none, saturday, time * hour) }
 
@@ -24,7 +24,7 @@ test "a counter opens next for today, if that comes before it opens for the end 
     .with_change("Pharmacy", change(:once(saturday - 1), open(7, 8)))
     .with_change(none, change(:once(saturday), open(6, 20)))
     .with_change("Pharmacy", change(:once(saturday), open(6, 20)))
-  expect store.open_for("Pharmacy", saturday, 7 * hour) == saturday - 1
+  expect store.open_day("Pharmacy", saturday, 7 * hour) == saturday - 1
   expect status_text(store, "Pharmacy", saturday, 0) == "Opens at 6 am"
 }
 
@@ -32,7 +32,7 @@ test "a counter's hours that fall on the next day aren't written as if the store
   store = mill_store()
     .with_permanent("Pharmacy", for_good(saturday, open(9, 17)))
     .with_change(none, change(:once(saturday + 5), open(18, 18)))
-    .with_change("Pharmacy", change(:once(saturday + 5), after_midnight(open(9, 17), open(18, 18))))
+    .with_change("Pharmacy", change(:once(saturday + 5), placed_in_day(open(9, 17), open(18, 18))))
   expect as_text(Map.of([store], only => (Text("Mill"), only)), saturday).lines() == [
     "Mill",
     "Every day 8 am–9 pm",

@@ -54,7 +54,7 @@ pub fn opens_at(time: Int) -> Adjustment { :times(Times { opens: time * hour }) 
 
 pub fn closes_at(time: Int) -> Adjustment { :times(Times { closes: time * hour }) }
 
-pub fn open_for(opens: Int, closes: Int) -> Adjustment {
+pub fn open_between(opens: Int, closes: Int) -> Adjustment {
   :times(Times { opens: opens * hour, closes: closes * hour })
 }
 

@@ -64,8 +64,9 @@ pub fn Hours.within(self, outer: Hours) -> Hours {
 // Whether these hours have any time that the other's haven't.
 pub fn Hours.go_outside(self, outer: Hours) -> Bool { @within(outer) != self }
 
-// In a store that's open until 3 am, a counter's "1 am to 2 am" is at the end of the day.
-pub fn after_midnight(hours: Hours, store_hours: Hours) -> Hours {
+// Puts a counter's hours at the start of its store's day or at the end, whichever meets the
+// store's. In a store that's open until 3 am, a counter's "1 am to 2 am" is at the end of the day.
+pub fn placed_in_day(hours: Hours, store_hours: Hours) -> Hours {
   claim every end: End { result.time_of(end) == hours.time_of(end) }
 
   // Hours that meet the store's stay where they are, and so do a store's own.
@@ -87,21 +88,22 @@ pub fn after_midnight(hours: Hours, store_hours: Hours) -> Hours {
   if is_later { later } else { hours }
 }
 
-pub fn Hours.are_small(self) -> Bool { self is :open(span) and span.closes <= latest_night }
+// Whether they end by 8 am, as they do before they've been placed.
+pub fn Hours.are_small_hours(self) -> Bool { self is :open(span) and span.closes <= latest_night }
 
-// Whether they're small hours at either end of the day.
-pub fn Hours.end_by_morning(self) -> Bool {
+// Whether they're small hours, even if they've been placed after midnight.
+pub fn Hours.are_small_at_either_end(self) -> Bool {
   self is :open(span)
     and span.closes <= latest_night + if span.opens >= whole_day { whole_day } else { 0 }
 }
 
 // A counter's small hours follow its store's night, even if that was published after them. Its
 // daytime hours don't move to the next day just because the store stays open until then.
-pub fn following(hours: Hours, store_hours: Hours) -> Hours {
+pub fn placed_if_small(hours: Hours, store_hours: Hours) -> Hours {
   claim every end: End { result.time_of(end) == hours.time_of(end) }
   claim if store_hours is :closed or hours.within(store_hours) is :open(_) { result == hours }
 
-  if hours.are_small() { after_midnight(hours, store_hours) } else { hours }
+  if hours.are_small_hours() { placed_in_day(hours, store_hours) } else { hours }
 }
 
 expect Hours.between(18 * hour, 2 * hour).covers(25 * hour)

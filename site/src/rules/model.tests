@@ -3,7 +3,7 @@ import ./adjustment { Adjustment }
 import ./calendar { Day, Weekday, date_of, days_through, weekday_of }
 import ./desk { Desk }
 import ./draft { Dates, Draft, HoursDraft, extent_of }
-import ./fixtures { closes_at, desk_of, mill, open, open_for, opens_at, pharmacy, today }
+import ./fixtures { closes_at, desk_of, mill, open, open_between, opens_at, pharmacy, today }
 import ./hours { End, Hours, Span }
 import ./listing { tidy }
 import ./plan { Plan }
@@ -31,7 +31,7 @@ pub fn Wish.plan(self) -> Plan {
     :closed => :closed
     :opens(opens) => opens_at(opens)
     :closes(closes) => closes_at(closes)
-    :both(opens, closes) => open_for(opens, closes)
+    :both(opens, closes) => open_between(opens, closes)
   }
 
   weekdays = Weekday.all.filter(weekday => weekday != @skipped)

@@ -2,7 +2,7 @@
 import json { Json }
 import ./adjustment { Adjustment }
 import ./calendar { Day, Weekday, next_on, week_index, weekday_of }
-import ./hours { End, Hours, after_midnight }
+import ./hours { End, Hours, placed_in_day }
 import ./runs
 import ./schedule { Change, Layer, Permanent, Scope, either_order, new_exceptions_decide }
 import ./store { Place, Store }
@@ -73,7 +73,7 @@ pub fn adjusted(
   top: Layer,
 ) -> Hours? {
   hours = try adjustment.applied_to(store.own_hours(counter, day, top: top))
-  if counter is none { hours } else { after_midnight(hours, store.shown(none, day, top: top)) }
+  if counter is none { hours } else { placed_in_day(hours, store.shown(none, day, top: top)) }
 }
 
 fn Plan.hours_on(self, store: Store, day: Day) -> Hours? {
@@ -137,7 +137,7 @@ pub fn Plan.applied_to(self, store: Store) -> Store {
   spec counter = @place.counter
   spec layer = @scope.layer()
   claim result.differs_only_at(store, counter)
-  claim if @permanent() is some(change) { result.follows(store, counter, change) }
+  claim if @permanent() is some(change) { result.extends_by_permanent(store, counter, change) }
   claim if @closure() is some(change) { result.extends(store, counter, [change]) }
   claim if @scope is :once(_) { result.extends_by_one(store, counter) }
 

@@ -1,5 +1,6 @@
 import ./fixtures {
-  change, closes_at, mill, mill_store, on, open, open_for, pharmacy, range, store_with, workdays,
+  change, closes_at, mill, mill_store, on, open, open_between, pharmacy, range, store_with,
+  workdays,
 }
 import ./words { hours_text }
 
@@ -40,19 +41,20 @@ fn closed_after(plans: [Plan]) -> List<Int> {
 
 test "a closure is judged by the dates that it was given, and not by its first and last closed days" {
   sundays = for_march(1, 30, :closed, weekdays: [:sunday])
-  expect closed_after([sundays, for_march(1, 30, open_for(8, 20))]) == []
-  expect closed_after([sundays, for_march(2, 31, open_for(8, 20))]) == []
-  expect closed_after([sundays, for_march(1, 31, open_for(8, 20))]) == [7, 14, 21, 28]
+  expect closed_after([sundays, for_march(1, 30, open_between(8, 20))]) == []
+  expect closed_after([sundays, for_march(2, 31, open_between(8, 20))]) == []
+  expect closed_after([sundays, for_march(1, 31, open_between(8, 20))]) == [7, 14, 21, 28]
 }
 
 test "a closure still stands once a longer one has been laid over it, and the longer one doesn't" {
   (short, long) = (for_march(10, 12, :closed), for_march(8, 17, :closed))
-  expect closed_after([short, long, for_march(1, 14, open_for(8, 20))]) == [10, 11, 12, 15, 16, 17]
+  expect closed_after([short, long, for_march(1, 14, open_between(8, 20))])
+    == [10, 11, 12, 15, 16, 17]
 }
 
 test "a closure doesn't come back on the days that another range has reopened" {
-  (closure, reopening) = (for_march(10, 12, :closed), for_march(12, 14, open_for(10, 16)))
-  expect closed_after([closure, reopening, for_march(1, 31, open_for(8, 20))]) == [10, 11]
+  (closure, reopening) = (for_march(10, 12, :closed), for_march(12, 14, open_between(10, 16)))
+  expect closed_after([closure, reopening, for_march(1, 31, open_between(8, 20))]) == [10, 11]
 }
 
 test "a new weekly schedule doesn't take its opening time from a holiday in its first week" {
@@ -73,36 +75,36 @@ test "a counter that opens after midnight does so on the night that its store op
   friday = on("2027-01-08")
   store = mill_store().with_change(none, change(:once(friday), open(18, 3)))
   changed =
-    Plan { place: pharmacy, scope: :once(friday), adjustment: open_for(1, 2) }.applied_to(store)
-  expect changed.open_for("Pharmacy", friday + 1, 90) == friday
-  expect changed.open_for("Pharmacy", friday, 90) is none
+    Plan { place: pharmacy, scope: :once(friday), adjustment: open_between(1, 2) }.applied_to(store)
+  expect changed.open_day("Pharmacy", friday + 1, 90) == friday
+  expect changed.open_day("Pharmacy", friday, 90) is none
 }
 
 test "a counter's small hours follow its store's night, whichever change was made first" {
   (friday, scope) = (on("2027-01-08"), Scope.onward(on("2027-01-01")))
-  hatch = Plan { place: pharmacy, scope, weekdays: [:friday], adjustment: open_for(1, 2) }
+  hatch = Plan { place: pharmacy, scope, weekdays: [:friday], adjustment: open_between(1, 2) }
   late = Plan { ..hatch, place: mill, scope: :onward(friday), adjustment: closes_at(3) }
   (one, other) = each((hatch, late), (late, hatch))
   var store = other.applied_to(one.applied_to(mill_store()))
   expect store.shown("Pharmacy", friday - 7) == :closed
-  expect store.open_for("Pharmacy", friday + 1, 90) == friday
+  expect store.open_day("Pharmacy", friday + 1, 90) == friday
 
   // A late night that's published by its date keeps the counter when the week goes back.
   store.add(none, change(:once(friday + 14), open(8, 4)))
   store = Plan { ..late, scope: :onward(friday + 7), adjustment: closes_at(21) }.applied_to(store)
   expect store.shown("Pharmacy", friday + 7) == :closed
-  expect store.open_for("Pharmacy", friday + 15, 90) == friday + 14
+  expect store.open_day("Pharmacy", friday + 15, 90) == friday + 14
 }
 
 test "a counter's dated small hours show once its store has a late night, even if that came second" {
   friday = on("2027-01-08")
   scope = each(Scope.once(friday), range("2027-01-04", "2027-01-10"))
-  hatch = Plan { place: pharmacy, scope, weekdays: [:friday], adjustment: open_for(1, 2) }
+  hatch = Plan { place: pharmacy, scope, weekdays: [:friday], adjustment: open_between(1, 2) }
   late = Plan { place: mill, scope: :once(friday), adjustment: closes_at(3) }
   (one, other) = each((hatch, late), (late, hatch))
   store = other.applied_to(one.applied_to(mill_store()))
-  expect store.open_for("Pharmacy", friday + 1, 90) == friday
-  expect store.open_for("Pharmacy", friday, 90) is none
+  expect store.open_day("Pharmacy", friday + 1, 90) == friday
+  expect store.open_day("Pharmacy", friday, 90) is none
 }
 
 fn for_pharmacy(adjustment: Adjustment) -> Plan {
@@ -112,7 +114,7 @@ fn for_pharmacy(adjustment: Adjustment) -> Plan {
 test "a counter's permanent morning stays at the end of its store's night, and is cut to fit a day" {
   thursday = on("2027-03-11")
   var store =
-    for_pharmacy(open_for(7, 9)).applied_to(store_with(open(22, 10), counter: open(22, 0)))
+    for_pharmacy(open_between(7, 9)).applied_to(store_with(open(22, 10), counter: open(22, 0)))
   store.add(none, change(:once(thursday + 1), open(6, 22)))
   store.add(none, change(:once(thursday + 2), open(22, 8)))
   expect [0, 1, 2].map(later => hours_text(store.shown("Pharmacy", thursday + later)))

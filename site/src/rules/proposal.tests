@@ -2,7 +2,7 @@ import ./adjustment { Times }
 import ./calendar { Day, Weekday, days_through }
 import ./draft { Draft }
 import ./fixtures {
-  change, closes_at, daily, desk_of, for_good, mill, mill_store, on, open, open_for, opens_at,
+  change, closes_at, daily, desk_of, for_good, mill, mill_store, on, open, open_between, opens_at,
   pharmacy, range, report, store_with, takings, till_of, with_hours, workdays,
 }
 import ./hours { Hours, Span, hour }
@@ -145,7 +145,7 @@ test "a report isn't followed if the tills were ringing long after the time that
     == (:contradicted, none)
 
   shut = mill_store().with_change(none, change(locked_out.scope, :closed))
-  brief = report(mill, "2027-01-05", :hours(open_for(11, 12)))
+  brief = report(mill, "2027-01-05", :hours(open_between(11, 12)))
   expect outcome(proposed(brief, [late], published: shut)) == (:contradicted, none)
 }
 
@@ -164,7 +164,7 @@ test "a closed day that's said to be open needs sales to say for how long" {
     report(mill, "2027-01-03", :open_at(12 * hour)),
     truth,
     published: published,
-  ).plan?.adjustment == open_for(10, 16)
+  ).plan?.adjustment == open_between(10, 16)
   expect proposed(
     report(mill, "2027-01-17", :open_at(12 * hour)),
     truth,
@@ -181,7 +181,7 @@ test "a counter that was shut with its store is explained by a change to the sto
 test "a report that the day's sales fit isn't turned down because they fit other times too" {
   shut = store_of(none)
   sales = Sales { first: 10 * hour + 22, last: 15 * hour + 48 }
-  expect proposed_from(sales, :hours(opens_at(10)), shut).plan?.adjustment == open_for(10, 16)
+  expect proposed_from(sales, :hours(opens_at(10)), shut).plan?.adjustment == open_between(10, 16)
 }
 
 test "a counter's late sales don't count against it because its store's hours are wrong too" {
@@ -238,7 +238,7 @@ test "the sales of a closure don't count against a report of a longer range, whe
   first = season.first + start
   closure = change(:range(Range { first, last: first + length }), :closed)
   stated = Report {
-    ..report(mill, "2027-01-05", :hours(open_for(7, 19))),
+    ..report(mill, "2027-01-05", :hours(open_between(7, 19))),
     scope: :range(season),
     weekdays: Weekday.all,
   }
@@ -252,7 +252,7 @@ test "the sales of a closure don't count against a report of a longer range, whe
 test "a report that a closure was called off isn't given earlier dates that would leave it standing" {
   dates = range("2026-12-10", "2026-12-20")
   stated = Report {
-    ..report(mill, "2027-01-05", :hours(open_for(7, 19))),
+    ..report(mill, "2027-01-05", :hours(open_between(7, 19))),
     scope: dates,
     weekdays: Weekday.all,
   }
@@ -307,7 +307,7 @@ test "a counter's range isn't proposed if the store's own day would hide it" {
     change(range("2026-12-01", "2026-12-03"), :closed, weekdays: [:tuesday, :thursday]),
     change(day, :closed),
   ]
-  filed = report(pharmacy, "2026-12-01", :hours(open_for(0, 1)))
+  filed = report(pharmacy, "2026-12-01", :hours(open_between(0, 1)))
 
   // A range would put the counter at the end of Tuesday night, and this Tuesday ends at midnight.
   hiding = usual.with_permanent(none, for_good(day.first(), open(8, 1), weekdays: [:tuesday]))
@@ -326,7 +326,7 @@ test "a counter that has begun to open after midnight gets the times that its sa
   real = published.with_permanent("Pharmacy", for_good(since, open(1, 3)))
   proposal = proposed_at(report(pharmacy, "2027-01-05", :shut_at(23 * hour)), published, real)
   expect outcome(proposal) == (:settled, Scope.onward(since))
-  expect proposal.plan?.adjustment == open_for(1, 3)
+  expect proposal.plan?.adjustment == open_between(1, 3)
 }
 
 type Hour = Int where 0 <= it < 24
@@ -355,7 +355,7 @@ table statement(says: Says) -> reports.Statement {
   :closed              => :hours(:closed)
   :opens(time)         => :hours(opens_at(time))
   :closes(time)        => :hours(closes_at(time))
-  :both(opens, closes) => :hours(open_for(opens, closes))
+  :both(opens, closes) => :hours(open_between(opens, closes))
   :shut(time)          => :shut_at((time + 4) * hour)
   :open(time)          => :open_at((time + 4) * hour)
 }
@@ -438,13 +438,13 @@ test "a day's sales aren't said to fit a counter's range that comes out at the o
 }
 
 type Offset = Int where 0 <= it <= 60
-type Closing = Int where 10 <= it <= 26 and it != 21
+type ClosingHour = Int where 10 <= it <= 26 and it != 21
 
 test "any change that a store has made and undone is found exactly, from one day of it" (
   start: Offset,
   length: Offset,
   pick: Offset,
-  closing: Closing,
+  closing: ClosingHour,
   weekdays: List<Weekday>,
 ) {
   (first, day) = (on("2026-08-01") + start, on("2026-08-01") + start + min(pick, length))
@@ -539,7 +539,7 @@ test "a day that the change would leave alone doesn't stop it from starting soon
     (Scope.onward(first), change(week, open(8, 23))),
     (range("2027-01-18", "2027-01-29"), change(week, :closed)),
   )
-  stated = Report { ..stated_early(scope), says: :hours(open_for(8, 19)) }
+  stated = Report { ..stated_early(scope), says: :hours(open_between(8, 19)) }
   published = mill_store().with_change(none, other)
   expect proposed(stated, [early(:onward(since)), other], published: published).plan?.scope.first()
     == since

@@ -45,7 +45,7 @@ fn Told.days(self) -> List<Day> {
 }
 
 // The first day whose hours cover the time of a visit.
-fn Told.open_for(self, visit: Visit, hours: Model, is_counter: Bool) -> Day? {
+fn Told.covering_day(self, visit: Visit, hours: Model, is_counter: Bool) -> Day? {
   filed = today + @wish.start
   [filed - 1, filed, filed + 1].first_where(day => {
     hours.shown(is_counter, day) is some(open)
@@ -55,7 +55,7 @@ fn Told.open_for(self, visit: Visit, hours: Model, is_counter: Bool) -> Day? {
 
 fn Told.fits(self, hours: Model, day: Day) -> Bool {
   if @visit is some(visit) {
-    return visit.was_open == (@open_for(visit, hours, @wish.is_counter) is not none)
+    return visit.was_open == (@covering_day(visit, hours, @wish.is_counter) is not none)
   }
 
   Sign { opens, closes } = hours.shown(@wish.is_counter, day) else return @wish.sets == :closed
@@ -103,7 +103,7 @@ fn Queue.objection(self, wish: Wish, answered: Entry?) -> Refusal? {
   after = Model { ..@hours, applied: @hours.applied + [wish] }
 
   // A visit is about the day that the store is shown open for at that time, if there is one.
-  open_day = if told.visit is some(visit) { told.open_for(visit, @hours, false) } else { none }
+  open_day = if told.visit is some(visit) { told.covering_day(visit, @hours, false) } else { none }
   days: List<Day> = if open_day is some(day) { [day] } else { told.days() }
   is_touched = (told.is_true(after) and not told.is_true(@hours)) or days.any(day => {
     after.shown(told.wish.is_counter, day) != @hours.shown(told.wish.is_counter, day)

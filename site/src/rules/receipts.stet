@@ -88,7 +88,7 @@ fn record(edit till: Till, day: Day, sales: Sales) {
 }
 
 // A longer gap in a file is more likely to be missing data than a closed store.
-pub const longest_closure = 14
+pub const longest_closed_gap = 14
 
 // Adds to what's known, so a file may be read twice, or go on from where another left off.
 pub fn Receipts.add_to(self, edit tills: Map<Place, Till>) {
@@ -100,7 +100,7 @@ pub fn Receipts.add_to(self, edit tills: Map<Place, Till>) {
     }
 
     for at in 1..days.size {
-      if days[at] - days[at - 1] - 1 > longest_closure { continue }
+      if days[at] - days[at - 1] - 1 > longest_closed_gap { continue }
       for day in days[at - 1] + 1..days[at] { _ = till.get_or_insert(day, :nothing) }
     }
   }

@@ -108,12 +108,12 @@ test "no text in a file of sales causes a panic" (text: Text) {
   _ = read_file("store,time\nMill,{text}") catch _ { Receipts {} }
 }
 
-type Closing = Int where 21 <= it <= 27
+type ClosingHour = Int where 21 <= it <= 27
 type Date = Int where 1 <= it <= 8
 data Export { from: Date, through: Date }
 
 // A sale every 20 minutes from 8 am, on each day from Dec 31 to Jan 8. These are one date's.
-fn sales_dated(date: Int, closings: [Closing]) -> List<Text> {
+fn sales_dated(date: Int, closings: [ClosingHour]) -> List<Text> {
   (last_night, today) = (closings[date - 1] * hour - whole_day, closings[date] * hour)
   List
     .filled_by(72, at => 20 * at)
@@ -122,7 +122,7 @@ fn sales_dated(date: Int, closings: [Closing]) -> List<Text> {
 }
 
 test "files of any dates, in any order, give a day's whole sales or none of them" (
-  closings: [Closing; 9],
+  closings: [ClosingHour; 9],
   exports: [Export; 4],
 ) {
   dates = exports.map(file => days_through(file.from, file.through)).filter(all => all.size > 0)

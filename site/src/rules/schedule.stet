@@ -2,7 +2,7 @@
 import json { Json }
 import ./adjustment { Adjustment }
 import ./calendar { Day, Weekday, days_through, week_index, weekday_of }
-import ./hours { End, Hours, after_midnight, following }
+import ./hours { End, Hours, placed_in_day, placed_if_small }
 
 // A later layer outranks an earlier one. Seasons and single days are the dated exceptions.
 pub type Layer = weekly | season | day
@@ -76,7 +76,7 @@ pub fn Permanent.covers(self, day: Day) -> Bool { @first <= day and @weekdays.ha
 // It leaves a day alone if it makes no sense for that day's hours.
 fn Permanent.applied_to(self, hours: Hours, day: Day, store_hours: Hours) -> Hours {
   if not @covers(day) { return hours }
-  after_midnight(@adjustment.applied_to(hours) else return hours, store_hours)
+  placed_in_day(@adjustment.applied_to(hours) else return hours, store_hours)
 }
 
 // `week` is the usual week. `permanent` is in the order of first days, and of those with the same
@@ -98,7 +98,7 @@ pub fn Schedule.turning_days(self) -> List<Day> {
 }
 
 fn weekly_hours(usual: Hours, changes: [Permanent], day: Day, store_hours: Hours) -> Hours {
-  var hours = following(usual, store_hours)
+  var hours = placed_if_small(usual, store_hours)
   for change in changes { hours = change.applied_to(hours, day, store_hours) }
   hours
 }
@@ -139,7 +139,7 @@ fn Schedule.weekly_on(self, day: Day, store_hours: Hours) -> Hours {
 pub fn Schedule.hours_on(self, day: Day, top: Layer = :day, store_hours: Hours = :closed) -> Hours {
   at = @ruling(day, top) else return @weekly_on(day, store_hours)
   hours = @exceptions[at].hours_on(day) else panic("a change decides only the days that it covers")
-  following(hours, store_hours)
+  placed_if_small(hours, store_hours)
 }
 
 // A counter's hours in a store that has this schedule, and `store_hours` for the day. Its weekly
@@ -153,7 +153,7 @@ pub fn Schedule.hours_inside(
 ) -> Hours {
   if @ruling(day, top) is none {
     weekly = @weekly_on(day, store.weekly_on(day, :closed))
-    if not weekly.end_by_morning() { return weekly }
+    if not weekly.are_small_at_either_end() { return weekly }
   }
 
   @hours_on(day, top: top, store_hours: store_hours)
@@ -199,7 +199,7 @@ pub proof fn exceptions_outrank_the_week(
   require schedule.exceptions.has(exception) and exception.hours_on(day) is not none
   claim any change in schedule.exceptions {
     change.hours_on(day) is some(hours)
-      and schedule.hours_on(day, store_hours: store_hours) == following(hours, store_hours)
+      and schedule.hours_on(day, store_hours: store_hours) == placed_if_small(hours, store_hours)
   }
 }
 
@@ -292,7 +292,7 @@ pub proof fn new_exceptions_decide(
 }
 
 pub fn Schedule.add_permanent(edit self, take change: Permanent) {
-  claim @follows(old self, change)
+  claim @extends_by_permanent(old self, change)
 
   // It leaves every dated exception standing, and doesn't reach past its own dates and weekdays.
   claim every day: Day {
@@ -316,7 +316,7 @@ pub fn Schedule.add_permanent(edit self, take change: Permanent) {
 
 // Whether this is `before` with the change added, after those that start by its first day and
 // ahead of those that start later.
-pub spec fn Schedule.follows(self, before: Schedule, change: Permanent) -> Bool {
+pub spec fn Schedule.extends_by_permanent(self, before: Schedule, change: Permanent) -> Bool {
   @week == before.week
     and @exceptions == before.exceptions
     and any at in 0..=before.permanent.size {
@@ -330,7 +330,7 @@ pub spec fn Schedule.follows(self, before: Schedule, change: Permanent) -> Bool 
 // Whether a day has these hours, at whichever end of it the store's put them.
 pub spec fn Schedule.gives(self, hours: Hours, day: Day) -> Bool {
   every store_hours: Hours {
-    @hours_on(day, store_hours: store_hours) == following(hours, store_hours)
+    @hours_on(day, store_hours: store_hours) == placed_if_small(hours, store_hours)
   }
 }
 
@@ -470,7 +470,8 @@ pub proof fn either_order(
   swapped: Schedule,
 ) {
   require one.first < other.first
-  require with_one.follows(start, one) and both.follows(with_one, other)
-  require with_other.follows(start, other) and swapped.follows(with_other, one)
+  require with_one.extends_by_permanent(start, one) and both.extends_by_permanent(with_one, other)
+  require with_other.extends_by_permanent(start, other)
+    and swapped.extends_by_permanent(with_other, one)
   claim identical(both, swapped)
 }

@@ -66,7 +66,7 @@ pub fn Store.until_repeating(self, counter: Text?, dates: Scope, weeks: Size) ->
 }
 
 // The trading day that's under way at a time on the calendar, or none while the place is shut.
-pub fn Store.open_for(self, counter: Text?, date: Day, time: ClockTime) -> Day? {
+pub fn Store.open_day(self, counter: Text?, date: Day, time: ClockTime) -> Day? {
   // Hours after midnight belong to the day that the store opened, whatever the next day's are.
   claim if @shown(counter, date - 1).covers(time + whole_day) { result == date - 1 }
   claim (result is not none)
@@ -78,7 +78,7 @@ pub fn Store.open_for(self, counter: Text?, date: Day, time: ClockTime) -> Day? 
 
 // The same, for a time that's counted from the start of a trading day.
 pub fn Store.open_at(self, counter: Text?, day: Day, minute: Minute) -> Day? {
-  @open_for(counter, day + minute / whole_day, minute % whole_day)
+  @open_day(counter, day + minute / whole_day, minute % whole_day)
 }
 
 pub proof fn no_counter_is_open_in_a_closed_store(
@@ -88,8 +88,8 @@ pub proof fn no_counter_is_open_in_a_closed_store(
   time: ClockTime,
 ) {
   require store.counters.has(counter) and date > 0
-  claim if store.open_for(counter, date, time) is not none {
-    store.open_for(none, date, time) is not none
+  claim if store.open_day(counter, date, time) is not none {
+    store.open_day(none, date, time) is not none
   }
 }
 
@@ -194,7 +194,7 @@ pub fn Store.with_change(self, counter: Text?, change: Exception) -> Store {
 }
 
 pub fn Store.with_permanent(self, counter: Text?, change: Permanent) -> Store {
-  claim result.follows(self, counter, change)
+  claim result.extends_by_permanent(self, counter, change)
   claim every day: Day {
     (before, after) = (@schedule_of(counter), result.schedule_of(counter))
     change.covers(day) or (after.agrees_with(before, day) and after.agrees_weekly_with(before, day))
@@ -212,9 +212,14 @@ pub fn Store.with_permanent(self, counter: Text?, change: Permanent) -> Store {
 }
 
 // Whether this is `before` with the change made at one place, and no other touched.
-pub spec fn Store.follows(self, before: Store, counter: Text?, change: Permanent) -> Bool {
+pub spec fn Store.extends_by_permanent(
+  self,
+  before: Store,
+  counter: Text?,
+  change: Permanent,
+) -> Bool {
   @differs_only_at(before, counter)
-    and @schedule_of(counter).follows(before.schedule_of(counter), change)
+    and @schedule_of(counter).extends_by_permanent(before.schedule_of(counter), change)
 }
 
 pub fn Store.without_last_exception(self, counter: Text?) -> Store {

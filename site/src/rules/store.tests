@@ -14,10 +14,10 @@ test "closing on Saturday doesn't cut Friday night short" {
   friday = saturday - 1
   var store = store_with(open(18, 2), counter: open(18, 1))
   store.add(none, change(:once(saturday), :closed))
-  expect store.open_for(none, saturday, 90) == friday
-  expect store.open_for("Pharmacy", saturday, 90) is none
-  expect store.open_for(none, saturday, 120) is none
-  expect store.open_for(none, saturday + 1, 90) is none
+  expect store.open_day(none, saturday, 90) == friday
+  expect store.open_day("Pharmacy", saturday, 90) is none
+  expect store.open_day(none, saturday, 120) is none
+  expect store.open_day(none, saturday + 1, 90) is none
 }
 
 test "a store that stays open into the next day doesn't take a counter's daytime hours with it" {

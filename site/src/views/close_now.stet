@@ -31,7 +31,7 @@ fn refuse(place: Place, refusal: Refusal) {
 pub view CloseNow(name: Str, store: Store) {
   <div class="row closings">
     for place in store.places(name) key place.name() {
-      if store.open_for(place.counter, now.today, now.clock) is none { continue }
+      if store.open_day(place.counter, now.today, now.clock) is none { continue }
       <button on.click={close(place, store)}>
         <Icon name={icons.door_closed}/>
         if place.counter is some(counter) { "Close {counter} now" } else { "Close now" }

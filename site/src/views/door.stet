@@ -7,7 +7,7 @@ import ../rules/store { Store }
 import ../rules/words { hours_text, weekdays_text }
 
 pub view Door(name: Str, store: Store, children: view()) {
-  live is_open = store.open_for(none, now.today, now.clock) is not none
+  live is_open = store.open_day(none, now.today, now.clock) is not none
   live doubts = chain.desk.waiting_for(name)
 
   <section class="door panel" aria-label={name}>

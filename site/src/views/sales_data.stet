@@ -7,7 +7,7 @@ import extra/data_table { DataTable, column }
 import widgets/dialog
 import ../chain
 import ../now
-import ../rules/receipts { Receipts, longest_closure, read_receipts }
+import ../rules/receipts { Receipts, longest_closed_gap, read_receipts }
 import ../rules/store { Place }
 import ../rules/words { date_text }
 
@@ -52,7 +52,7 @@ view Importer() {
       "store,counter,time\nNorthgate,,2027-01-08 07:04\nNorthgate,Pharmacy,2027-01-08 20:51"
     </pre>
     <p class="muted">
-      "A sale after midnight counts for the day that the store opened. A gap of up to {longest_closure} days counts as closed, and a longer one as unknown."
+      "A sale after midnight counts for the day that the store opened. A gap of up to {longest_closed_gap} days counts as closed, and a longer one as unknown."
     </p>
     <uploads.DropZone class="empty" on.files={read_files(value)}>
       <uploads.FileButton class="primary" accept=".csv,.tsv,.txt" on.files={read_files(value)}>

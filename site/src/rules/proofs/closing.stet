@@ -86,7 +86,8 @@ proof fn only_permanent_changes_open_counters(
       prove changed.schedule.agrees_weekly_with(store.schedule, day)
       prove identical(changed.schedule_of(name), own)
       prove every store_hours: Hours {
-        own.hours_on(day, store_hours: store_hours) == following(own.hours_on(day), store_hours)
+        own.hours_on(day, store_hours: store_hours)
+          == placed_if_small(own.hours_on(day), store_hours)
       }
 
       prove now is :closed
@@ -94,8 +95,8 @@ proof fn only_permanent_changes_open_counters(
           and was is :open(span)
           and left.opens == span.opens
           and left.closes <= span.closes)
-      prove following(own.hours_on(day), now).within(now) is :closed
-        or following(own.hours_on(day), now) == following(own.hours_on(day), was)
+      prove placed_if_small(own.hours_on(day), now).within(now) is :closed
+        or placed_if_small(own.hours_on(day), now) == placed_if_small(own.hours_on(day), was)
     }
   }
 }
