@@ -2,11 +2,11 @@ import json
 import ./calendar { Weekday }
 import ./desk { Desk }
 import ./fixtures {
-  change, closes_at, mill, mill_store, open, open_between, opens_at, pharmacy, store_with, today,
+  closes_at, mill, mill_store, open, open_between, opens_at, pharmacy, store_with, timetable, today,
 }
 import ./hours { hour }
 import ./model { Shop, Wish }
-import ./schedule { Permanent }
+import ./schedule { PermanentChange }
 import ./words { hours_text, plan_text }
 
 const tomorrow = today + 1
@@ -76,15 +76,15 @@ test "a closing after 8 am on the next day names both times" {
 }
 
 test "the question gives the next opening, however far off, or says that there's none" {
-  store = mill_store().with_change(none, change(:once(tomorrow), :closed))
+  store = mill_store().with_exception(none, timetable(:once(tomorrow), :closed))
   expect press(store, mill, today, 12, 0)[2] == "It will close at noon. Opens Wed, Mar 3 at 8 am."
-  last_day = store_with(:closed).with_change(none, change(:once(today), open(8, 21)))
+  last_day = store_with(:closed).with_exception(none, timetable(:once(today), open(8, 21)))
   expect press(last_day, mill, today, 12, 0)[2]
     == "It will close at noon. Closed until further notice."
 }
 
 test "where last night's hours run into today's, the question says that it takes a second press" {
-  store = mill_store().with_change(none, change(:once(today), open(20, 10)))
+  store = mill_store().with_exception(none, timetable(:once(today), open(20, 10)))
   expect press(store, mill, tomorrow, 9, 20) == [
     "Open 8 pm–9:15 am · Mon, Mar 1",
     "8 pm–9:15 am",
@@ -97,7 +97,7 @@ test "where last night's hours run into today's, the question says that it takes
 
 test "a store is closed all day if closing it early would show a counter open for longer" {
   // This makes no sense for 2 am to 3 am that night, but in the morning it's 2 am to 1 am.
-  passed_over = Permanent { first: today, weekdays: Weekday.all, adjustment: closes_at(1) }
+  passed_over = PermanentChange { first: today, weekdays: Weekday.all, adjustment: closes_at(1) }
   store = store_with(open(18, 4), counter: open(2, 3)).with_permanent("Pharmacy", passed_over)
   expect hours_text(store.shown("Pharmacy", today)) == "2 am–3 am that night"
   by_hand = Plan { place: mill, scope: :once(today), adjustment: closes_at(22) }

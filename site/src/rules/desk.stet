@@ -6,7 +6,7 @@ import ./calendar { Day }
 import ./closing {
   Cutoff, adds_no_open_time, closing_plan, cutoff_for, cutting_plan, is_yet_to_open,
 }
-import ./hours { ClockTime, Hours, placed_in_day, hour, whole_day }
+import ./hours { ClockTime, Hours, hour, placed_in_day, whole_day }
 import ./plan { Plan }
 import ./report { Report }
 import ./store_v1 { StoreV1 }

@@ -42,7 +42,7 @@ fn telling_scopes(plan: Plan, store: Store) -> List<Scope> {
   permanent = store.schedule.permanent + store.schedule_of(plan.place.counter).permanent
   [plan.scope]
     + permanent.map(change => Scope.onward(change.first))
-    + store.schedule.exceptions.map(change => change.scope)
+    + store.schedule.exceptions.map(exception => exception.scope)
 }
 
 // Returns the amendment's id.

@@ -1,12 +1,14 @@
 import ./fixtures {
-  change, closes_at, mill, mill_store, on, open, range, takings, till_of, workdays,
+  closes_at, mill, mill_store, on, open, range, takings, till_of, timetable, workdays,
 }
 import ./hours { hour }
 
 fn early_weekdays() -> Till {
   till_of(
-    mill_store()
-      .with_change(none, change(range("2026-11-04", "2026-12-01"), open(8, 19), weekdays: workdays))
+    mill_store().with_exception(
+      none,
+      timetable(range("2026-11-04", "2026-12-01"), open(8, 19), weekdays: workdays),
+    )
   )
 }
 
@@ -27,7 +29,7 @@ test "a run goes on past one late night, a missing day and a published holiday" 
   till[on("2026-11-26")] = :nothing
   run = run_in(
     till,
-    store: mill_store().with_change(none, change(:once(on("2026-11-26")), :closed)),
+    store: mill_store().with_exception(none, timetable(:once(on("2026-11-26")), :closed)),
   )
   expect (run.first, run.last, run.weekdays) == (on("2026-11-04"), on("2026-12-01"), workdays)
   expect run.agreeing.size == 17

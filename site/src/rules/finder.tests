@@ -1,4 +1,4 @@
-import ./fixtures { change, daily, for_good, mill_store, open, range, saturday }
+import ./fixtures { daily, for_good, mill_store, open, range, saturday, timetable }
 import ./hours { placed_in_day }
 
 fn status(store: Store, time: Int) -> Text { status_text(store, none, saturday, time * hour) }
@@ -10,9 +10,9 @@ expect status(Store { schedule: daily(open(0, 0)) }, 23) == "Open now"
 expect status(Store { schedule: daily(:closed) }, 12) == "Closed until further notice"
 
 test "a store that's closed on Saturday is still open for the end of Friday night" {
-  store = Store { schedule: daily(open(18, 2)) }.with_change(
+  store = Store { schedule: daily(open(18, 2)) }.with_exception(
     none,
-    change(range("2027-01-09", "2027-01-10"), :closed),
+    timetable(range("2027-01-09", "2027-01-10"), :closed),
   )
   expect status(store, 1) == "Open until 2 am"
   expect status(store, 2) == "Opens Mon, Jan 11 at 6 pm"
@@ -20,10 +20,10 @@ test "a store that's closed on Saturday is still open for the end of Friday nigh
 
 test "a counter opens next for today, if that comes before it opens for the end of last night" {
   store = mill_store()
-    .with_change(none, change(:once(saturday - 1), open(20, 10)))
-    .with_change("Pharmacy", change(:once(saturday - 1), open(7, 8)))
-    .with_change(none, change(:once(saturday), open(6, 20)))
-    .with_change("Pharmacy", change(:once(saturday), open(6, 20)))
+    .with_exception(none, timetable(:once(saturday - 1), open(20, 10)))
+    .with_exception("Pharmacy", timetable(:once(saturday - 1), open(7, 8)))
+    .with_exception(none, timetable(:once(saturday), open(6, 20)))
+    .with_exception("Pharmacy", timetable(:once(saturday), open(6, 20)))
   expect store.open_day("Pharmacy", saturday, 7 * hour) == saturday - 1
   expect status_text(store, "Pharmacy", saturday, 0) == "Opens at 6 am"
 }
@@ -31,8 +31,11 @@ test "a counter opens next for today, if that comes before it opens for the end 
 test "a counter's hours that fall on the next day aren't written as if the store were open sooner" {
   store = mill_store()
     .with_permanent("Pharmacy", for_good(saturday, open(9, 17)))
-    .with_change(none, change(:once(saturday + 5), open(18, 18)))
-    .with_change("Pharmacy", change(:once(saturday + 5), placed_in_day(open(9, 17), open(18, 18))))
+    .with_exception(none, timetable(:once(saturday + 5), open(18, 18)))
+    .with_exception(
+      "Pharmacy",
+      timetable(:once(saturday + 5), placed_in_day(open(9, 17), open(18, 18))),
+    )
   expect as_text(Map.of([store], only => (Text("Mill"), only)), saturday).lines() == [
     "Mill",
     "Every day 8 am–9 pm",
@@ -46,8 +49,8 @@ test "a counter's hours that fall on the next day aren't written as if the store
 
 test "the feed dates a late closing on the next morning, and leaves a closed day blank" {
   var store = mill_store()
-  store.add(none, change(:once(saturday), open(8, 1)))
-  store.add(none, change(:once(saturday + 1), :closed))
+  store.add(none, timetable(:once(saturday), open(8, 1)))
+  store.add(none, timetable(:once(saturday + 1), :closed))
   rows = csv.rows(as_csv(Map.of([store], only => (Text("Mill"), only)), saturday), ',')
   expect rows.size == 1 + 2 * 92
   expect rows[1] == ["Mill", "", "2027-01-08", "2027-01-08 08:00", "2027-01-08 21:00"]

@@ -7,7 +7,7 @@ import ./hours { Hours, hour }
 import ./loading { loaded }
 import ./report { Report, Statement }
 import ./sales { Sales, Takings, Till }
-import ./schedule { Change, Permanent, Range, Schedule, Scope }
+import ./schedule { PermanentChange, Range, Schedule, Scope, Timetable }
 import ./store { Place, Store }
 
 pub fn on(date: Str) -> Day {
@@ -27,20 +27,20 @@ pub fn daily(hours: Hours) -> Schedule { Schedule([hours; 7]) }
 
 pub fn range(first: Str, last: Str) -> Scope { :range(Range { first: on(first), last: on(last) }) }
 
-pub fn change(scope: Scope, hours: Hours, weekdays: [Weekday] = Weekday.all) -> Change {
+pub fn timetable(scope: Scope, hours: Hours, weekdays: [Weekday] = Weekday.all) -> Timetable {
   var week: [Hours?; 7] = [none; 7]
   for weekday in weekdays { week[Int(weekday)] = hours }
-  Change { scope, week }
+  Timetable { scope, week }
 }
 
 // A permanent change that names both times.
-pub fn for_good(first: Day, hours: Hours, weekdays: [Weekday] = Weekday.all) -> Permanent {
-  Permanent { first, weekdays, adjustment: Adjustment.between(:closed, hours) else :closed }
+pub fn for_good(first: Day, hours: Hours, weekdays: [Weekday] = Weekday.all) -> PermanentChange {
+  PermanentChange { first, weekdays, adjustment: Adjustment.between(:closed, hours) else :closed }
 }
 
-// Makes a change of any scope, which gives its days just the hours that it holds.
-pub fn with_hours(store: Store, counter: Text?, made: Change) -> Store {
-  :onward(first) = made.scope else return store.with_change(counter, made)
+// Gives a place just the hours that a timetable of any scope holds.
+pub fn with_hours(store: Store, counter: Text?, made: Timetable) -> Store {
+  :onward(first) = made.scope else return store.with_exception(counter, made)
   var changed = copy store
   for at, weekday in Weekday.all {
     hours = made.week[at] else continue

@@ -2,26 +2,26 @@
 import ./calendar { Day, Weekday, days_through, week_index }
 import ./hours { Hours }
 import ./runs
-import ./schedule { Change, higher_layers_are_idle }
+import ./schedule { Timetable, higher_layers_are_idle }
 import ./store { Store, weeks_repeat }
 import ./words { hours_text, scope_text, weekdays_text }
 
 const a_year = 366
 
-// Hours as they'd hang on a door, where every change has whole hours. The changes come in rank
+// Hours as they'd hang on a door, where every line has whole hours. The timetables come in rank
 // order, so the last one that covers a day decides it.
-pub data Tidy { week: [Hours; 7], changes: List<Change> = [] }
+pub data Tidy { week: [Hours; 7], timetables: List<Timetable> = [] }
 
 pub fn Tidy.hours_on(self, day: Day) -> Hours {
-  last = @changes.last_where(change => change.hours_on(day) is not none)
+  last = @timetables.last_where(timetable => timetable.hours_on(day) is not none)
   last?.hours_on(day) else @week[week_index(day)]
 }
 
 // Weekly schedules come by their first days, then seasons, and then single days.
-spec fn is_in_rank_order(changes: [Change]) -> Bool {
-  every later in 0..changes.size {
+spec fn is_in_rank_order(timetables: [Timetable]) -> Bool {
+  every later in 0..timetables.size {
     every earlier in 0..later {
-      (one, other) = (changes[earlier].scope, changes[later].scope)
+      (one, other) = (timetables[earlier].scope, timetables[later].scope)
       Int(one.layer()) <= Int(other.layer()) and if other is :onward(first) { one.first() <= first }
     }
   }
@@ -34,16 +34,17 @@ pub fn tidy(store: Store, counter: Text?, today: Day) -> Tidy {
     day < today or result.hours_on(day) == store.shown(counter, day)
   }
 
-  claim is_in_rank_order(result.changes)
+  claim is_in_rank_order(result.timetables)
 
   var tidied = tidy_weeks(store, counter, today)
   own = store.schedule_of(counter)
-  ends = (store.schedule.exceptions + own.exceptions).filter_map(change => change.scope.last())
+  ends =
+    (store.schedule.exceptions + own.exceptions).filter_map(exception => exception.scope.last())
   horizon: Day = max(ends.max() else today, today + a_year)
 
   // Past the horizon there are no exceptions, so the weeks are right already.
-  prove every change in store.schedule.exceptions + own.exceptions {
-    change.scope.last() is some(last) and last <= horizon
+  prove every exception in store.schedule.exceptions + own.exceptions {
+    exception.scope.last() is some(last) and last <= horizon
   }
 
   prove every day: Day {
@@ -58,18 +59,18 @@ pub fn tidy(store: Store, counter: Text?, today: Day) -> Tidy {
   seasons = days_through(today, horizon)
     .map(day => correction(tidied, day, store.shown(counter, day, top: :season)))
   for season in season_lines(today, seasons, closure_days(store, counter, today)) {
-    invariant is_in_rank_order(tidied.changes)
-    invariant every change in tidied.changes { change.scope is not :once(_) }
+    invariant is_in_rank_order(tidied.timetables)
+    invariant every timetable in tidied.timetables { timetable.scope is not :once(_) }
     invariant every day: Day {
       day <= horizon or tidied.hours_on(day) == store.shown(counter, day)
     }
 
     // A range of one day is left to the layer for single days.
-    if season.scope.last() != season.scope.first() { tidied.changes.push(season) }
+    if season.scope.last() != season.scope.first() { tidied.timetables.push(season) }
   }
 
   for day in today..=horizon {
-    invariant is_in_rank_order(tidied.changes)
+    invariant is_in_rank_order(tidied.timetables)
     invariant every done in today..day { tidied.hours_on(done) == store.shown(counter, done) }
     invariant every later: Day {
       later <= horizon or tidied.hours_on(later) == store.shown(counter, later)
@@ -77,7 +78,7 @@ pub fn tidy(store: Store, counter: Text?, today: Day) -> Tidy {
 
     var week: [Hours?; 7] = [none; 7]
     week[week_index(day)] = correction(tidied, day, store.shown(counter, day)) else continue
-    tidied.changes.push(Change { scope: :once(day), week })
+    tidied.timetables.push(Timetable { scope: :once(day), week })
   }
 
   tidied
@@ -88,13 +89,13 @@ pub fn tidy(store: Store, counter: Text?, today: Day) -> Tidy {
 fn closure_days(store: Store, counter: Text?, today: Day) -> Set<Day> {
   var found = Set<Day>()
   own = store.schedule_of(counter)
-  for change in store.schedule.exceptions + own.exceptions {
-    :range(range) = change.scope else continue
-    if range.last < today or not change.week.has(Hours.closed) { continue }
-    closed = change.scope.days().filter(day => change.hours_on(day) == :closed)
+  for exception in store.schedule.exceptions + own.exceptions {
+    :range(range) = exception.scope else continue
+    if range.last < today or not exception.week.has(Hours.closed) { continue }
+    closed = exception.scope.days().filter(day => exception.hours_on(day) == :closed)
     dates = days_through(closed.first() else continue, closed[closed.size - 1])
     is_by_the_week = dates.size > 7 and dates.any(day => {
-      change.hours_on(day) is none and store.shown(counter, day, top: :weekly) is :open(_)
+      exception.hours_on(day) is none and store.shown(counter, day, top: :weekly) is :open(_)
     })
 
     if is_by_the_week { continue }
@@ -113,13 +114,13 @@ fn closure_days(store: Store, counter: Text?, today: Day) -> Set<Day> {
 
 // The corrections from `first` on, as ranges. A closure has one to itself, which takes in any of
 // its days that would be closed anyway.
-fn season_lines(first: Day, wanted: [Hours?], closures: Set<Day>) -> List<Change> {
-  claim every change in result {
-    change.scope is :range(_)
-      and every day: Day { change.hours_on(day) is none or day < first + wanted.size }
+fn season_lines(first: Day, wanted: [Hours?], closures: Set<Day>) -> List<Timetable> {
+  claim every timetable in result {
+    timetable.scope is :range(_)
+      and every day: Day { timetable.hours_on(day) is none or day < first + wanted.size }
   }
 
-  var lines = List<Change>(), start = 0
+  var lines = List<Timetable>(), start = 0
   for end in 1..=wanted.size {
     is_closure = closures.has(first + start)
     if end < wanted.size and closures.has(first + end) == is_closure { continue }
@@ -138,8 +139,8 @@ fn tidy_weeks(store: Store, counter: Text?, today: Day) -> Tidy {
     day < today or result.hours_on(day) == store.shown(counter, day, top: :weekly)
   }
 
-  claim is_in_rank_order(result.changes)
-  claim every change in result.changes { change.scope is :onward(_) }
+  claim is_in_rank_order(result.timetables)
+  claim every timetable in result.timetables { timetable.scope is :onward(_) }
 
   permanent = store.schedule.permanent + store.schedule_of(counter).permanent
   starts = permanent.map(change => change.first).sorted()
@@ -164,9 +165,9 @@ fn tidy_weeks(store: Store, counter: Text?, today: Day) -> Tidy {
 
   for at, start in starts {
     // Each loop keeps the order because nothing that's there yet outranks what it adds.
-    invariant is_in_rank_order(tidied.changes)
-    invariant every change in tidied.changes {
-      change.scope is :onward(first) and at > 0 and first <= starts[at - 1]
+    invariant is_in_rank_order(tidied.timetables)
+    invariant every timetable in tidied.timetables {
+      timetable.scope is :onward(first) and at > 0 and first <= starts[at - 1]
     }
 
     invariant every day: Day {
@@ -179,7 +180,7 @@ fn tidy_weeks(store: Store, counter: Text?, today: Day) -> Tidy {
     week = corrected_week(tidied, store, counter, start)
     spec before = tidied
     if week.any(hours => hours is not none) {
-      tidied.changes.push(Change { scope: :onward(start), week })
+      tidied.timetables.push(Timetable { scope: :onward(start), week })
     }
 
     // A later day is like the same weekday in this first week, both in the store and here.
@@ -191,7 +192,10 @@ fn tidy_weeks(store: Store, counter: Text?, today: Day) -> Tidy {
       if day >= start {
         spec first = start + (day - start) % 7
         weeks_repeat(store, counter, starts, first, day)
-        prove every change in before.changes { change.hours_on(day) == change.hours_on(first) }
+        prove every timetable in before.timetables {
+          timetable.hours_on(day) == timetable.hours_on(first)
+        }
+
         prove before.hours_on(day) == before.hours_on(first)
         prove week[week_index(day)]
           == correction(before, first, store.shown(counter, first, top: :weekly))
@@ -253,18 +257,20 @@ pub data Listing { week: List<Line>, notices: List<Notice> }
 
 pub fn listing(store: Store, counter: Text?, today: Day) -> Listing {
   tidied = tidy(store, counter, today)
-  notices = tidied.changes.sorted_by(change => change.scope.first()).map(change => Notice {
-    dates: scope_text(change.scope, today),
-    hours: change_text(change),
-    is_exception: change.scope is not :onward(_),
-  })
+  notices = tidied.timetables
+    .sorted_by(timetable => timetable.scope.first())
+    .map(timetable => Notice {
+      dates: scope_text(timetable.scope, today),
+      hours: timetable_text(timetable),
+      is_exception: timetable.scope is not :onward(_),
+    })
 
   Listing { week: lines_of(tidied.week.map(hours => some(hours))), notices }
 }
 
 // The weekdays go without saying if every day has the same hours.
-fn change_text(change: Change) -> Text {
-  days = change.scope.days().map(day => change.hours_on(day))
+fn timetable_text(timetable: Timetable) -> Text {
+  days = timetable.scope.days().map(day => timetable.hours_on(day))
   if days[0] is some(hours) and days.all(other => other == hours) { return hours_text(hours) }
-  lines_of(change.week).map(line => line.text()).join("; ")
+  lines_of(timetable.week).map(line => line.text()).join("; ")
 }

@@ -4,7 +4,7 @@ import ./adjustment { Adjustment }
 import ./calendar { Day, Weekday, next_on, week_index, weekday_of }
 import ./hours { End, Hours, placed_in_day }
 import ./runs
-import ./schedule { Change, Layer, Permanent, Scope, either_order, new_exceptions_decide }
+import ./schedule { Layer, PermanentChange, Scope, Timetable, either_order, new_exceptions_decide }
 import ./store { Place, Store }
 
 // A one-day plan takes no notice of `weekdays`.
@@ -86,11 +86,11 @@ fn Plan.hours_on(self, store: Store, day: Day) -> Hours? {
 
 // A range that closes its days is kept whole, since its dates say which ranges it stands inside.
 // Returns none for any other plan.
-pub fn Plan.closure(self) -> Change? {
+pub fn Plan.closure(self) -> Timetable? {
   claim (result is not none) == (@scope is :range(_) and @adjustment is :closed)
-  claim if result is some(change) {
-    change.scope == @scope and every day: Day {
-      change.hours_on(day)
+  claim if result is some(closure) {
+    closure.scope == @scope and every day: Day {
+      closure.hours_on(day)
         == if is_about(@scope, @weekdays, day) { some(Hours.closed) } else { none }
     }
   }
@@ -98,36 +98,36 @@ pub fn Plan.closure(self) -> Change? {
   if @scope is not :range(_) or @adjustment is not :closed { return none }
   var week: [Hours?; 7] = [none; 7]
   for weekday in @weekdays { week[Int(weekday)] = Hours.closed }
-  Change { scope: @scope, week }
+  Timetable { scope: @scope, week }
 }
 
 // An exception holds whole hours, so a date range may take several, if the hours that it adjusts
 // differ along the way.
-fn Plan.exceptions(self, store: Store) -> List<Change> {
+fn Plan.exceptions(self, store: Store) -> List<Timetable> {
   proved require @scope is not :onward(_)
-  claim every change in result { change.scope.layer() == @scope.layer() }
+  claim every exception in result { exception.scope.layer() == @scope.layer() }
   claim every day: Day {
     wanted = @hours_on(store, day)
-    (wanted is none or any change in result { change.hours_on(day) == wanted })
-      and every change in result {
-        change.hours_on(day) is none or change.hours_on(day) == wanted
+    (wanted is none or any exception in result { exception.hours_on(day) == wanted })
+      and every exception in result {
+        exception.hours_on(day) is none or exception.hours_on(day) == wanted
       }
   }
 
-  if @closure() is some(change) { return [change] }
+  if @closure() is some(closure) { return [closure] }
   if @scope is :range(range) {
     return runs.as_ranges(range.first, @scope.days().map(day => @hours_on(store, day)))
   }
 
   var week: [Hours?; 7] = [none; 7]
   for day in @scope.days() { week[week_index(day)] = @hours_on(store, day) }
-  [Change { scope: @scope, week }]
+  [Timetable { scope: @scope, week }]
 }
 
 // Returns none for a dated plan.
-pub fn Plan.permanent(self) -> Permanent? {
+pub fn Plan.permanent(self) -> PermanentChange? {
   :onward(first) = @scope else return none
-  Permanent { first, weekdays: @weekdays, adjustment: @adjustment }
+  PermanentChange { first, weekdays: @weekdays, adjustment: @adjustment }
 }
 
 // The store as it would be with this plan.
@@ -138,7 +138,7 @@ pub fn Plan.applied_to(self, store: Store) -> Store {
   spec layer = @scope.layer()
   claim result.differs_only_at(store, counter)
   claim if @permanent() is some(change) { result.extends_by_permanent(store, counter, change) }
-  claim if @closure() is some(change) { result.extends(store, counter, [change]) }
+  claim if @closure() is some(closure) { result.extends(store, counter, [closure]) }
   claim if @scope is :once(_) { result.extends_by_one(store, counter) }
 
   claim every day: Day {
@@ -157,19 +157,19 @@ pub fn Plan.applied_to(self, store: Store) -> Store {
 
   if @permanent() is some(change) { return store.with_permanent(@place.counter, change) }
 
-  changes = @exceptions(store)
-  if changes is [only] { return store.with_change(@place.counter, only) }
+  exceptions = @exceptions(store)
+  if exceptions is [only] { return store.with_exception(@place.counter, only) }
 
   var changed = copy store
-  for at, change in changes {
-    invariant changed.extends(store, counter, changes[..at])
+  for at, exception in exceptions {
+    invariant changed.extends(store, counter, exceptions[..at])
 
-    changed.add(@place.counter, change)
+    changed.add(@place.counter, exception)
   }
 
   spec (was, own) = (store.schedule_of(counter), changed.schedule_of(counter))
   prove every day: Day { own.takes(@hours_on(store, day), was, layer, day) } by {
-    new_exceptions_decide(was, own, changes, layer, day, @hours_on(store, day))
+    new_exceptions_decide(was, own, exceptions, layer, day, @hours_on(store, day))
   }
 
   changed

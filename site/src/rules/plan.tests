@@ -1,12 +1,12 @@
 import ./fixtures {
-  change, closes_at, mill, mill_store, on, open, open_between, pharmacy, range, store_with,
+  closes_at, mill, mill_store, on, open, open_between, pharmacy, range, store_with, timetable,
   workdays,
 }
 import ./words { hours_text }
 
 test "a range changes only its weekdays, and only the time that it names" {
   var store = mill_store()
-  store.add(none, change(range("2027-01-18", "2027-01-24"), open(6, 23)))
+  store.add(none, timetable(range("2027-01-18", "2027-01-24"), open(6, 23)))
   scope = range("2027-01-05", "2027-01-28")
   changed =
     Plan { place: mill, scope, weekdays: workdays, adjustment: closes_at(19) }.applied_to(store)
@@ -59,7 +59,7 @@ test "a closure doesn't come back on the days that another range has reopened" {
 
 test "a new weekly schedule doesn't take its opening time from a holiday in its first week" {
   var store = mill_store()
-  store.add(none, change(:once(on("2027-01-04")), open(12, 16)))
+  store.add(none, timetable(:once(on("2027-01-04")), open(12, 16)))
   plan = Plan {
     place: mill,
     scope: :onward(on("2027-01-04")),
@@ -73,7 +73,7 @@ test "a new weekly schedule doesn't take its opening time from a holiday in its 
 
 test "a counter that opens after midnight does so on the night that its store opened" {
   friday = on("2027-01-08")
-  store = mill_store().with_change(none, change(:once(friday), open(18, 3)))
+  store = mill_store().with_exception(none, timetable(:once(friday), open(18, 3)))
   changed =
     Plan { place: pharmacy, scope: :once(friday), adjustment: open_between(1, 2) }.applied_to(store)
   expect changed.open_day("Pharmacy", friday + 1, 90) == friday
@@ -90,7 +90,7 @@ test "a counter's small hours follow its store's night, whichever change was mad
   expect store.open_day("Pharmacy", friday + 1, 90) == friday
 
   // A late night that's published by its date keeps the counter when the week goes back.
-  store.add(none, change(:once(friday + 14), open(8, 4)))
+  store.add(none, timetable(:once(friday + 14), open(8, 4)))
   store = Plan { ..late, scope: :onward(friday + 7), adjustment: closes_at(21) }.applied_to(store)
   expect store.shown("Pharmacy", friday + 7) == :closed
   expect store.open_day("Pharmacy", friday + 15, 90) == friday + 14
@@ -115,8 +115,8 @@ test "a counter's permanent morning stays at the end of its store's night, and i
   thursday = on("2027-03-11")
   var store =
     for_pharmacy(open_between(7, 9)).applied_to(store_with(open(22, 10), counter: open(22, 0)))
-  store.add(none, change(:once(thursday + 1), open(6, 22)))
-  store.add(none, change(:once(thursday + 2), open(22, 8)))
+  store.add(none, timetable(:once(thursday + 1), open(6, 22)))
+  store.add(none, timetable(:once(thursday + 2), open(22, 8)))
   expect [0, 1, 2].map(later => hours_text(store.shown("Pharmacy", thursday + later)))
     == ["7 am–9 am on the next day", "Closed", "7 am–8 am that night"]
 }
@@ -124,7 +124,7 @@ test "a counter's permanent morning stays at the end of its store's night, and i
 test "small hours that a permanent change has lengthened into the day no longer follow the night" {
   thursday = on("2027-03-11")
   store = store_with(open(5, 21), counter: open(5, 7))
-    .with_change(none, change(:once(thursday), open(18, 18)))
+    .with_exception(none, timetable(:once(thursday), open(18, 18)))
   expect hours_text(store.shown("Pharmacy", thursday)) == "5 am–7 am that night"
   expect for_pharmacy(closes_at(17)).applied_to(store).shown("Pharmacy", thursday) == :closed
 }

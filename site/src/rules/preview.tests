@@ -2,11 +2,11 @@ import ./adjustment { Adjustment }
 import ./calendar { Weekday, date_of }
 import ./draft { Dates, HoursDraft }
 import ./fixtures {
-  change, closes_at, desk_of, for_good, mill, mill_store, on, open, opens_at, pharmacy, range,
-  saturday,
+  closes_at, desk_of, for_good, mill, mill_store, on, open, opens_at, pharmacy, range, saturday,
+  timetable,
 }
 import ./hours { hour }
-import ./schedule { Permanent }
+import ./schedule { PermanentChange }
 
 const early = Draft {
   place: mill,
@@ -41,7 +41,7 @@ expect with_dates(Dates { ..early.dates, last: date_of(saturday), weekdays: [:mo
   == ["Choose a day of the week that falls within these dates."]
 
 test "the editor is told of an exception that outranks the change, however far off" {
-  store = mill_store().with_change(none, change(:once(on("2027-05-31")), open(10, 22)))
+  store = mill_store().with_exception(none, timetable(:once(on("2027-05-31")), open(10, 22)))
   expect said(early, store: store) == []
   expect said(Draft { ..early, dates: Dates { ..early.dates, extent: :onward } }, store: store)
     == ["A dated exception outranks this on Mon, May 31."]
@@ -62,9 +62,9 @@ test "the editor is told when a store takes its counter with it, or holds it bac
 
 test "the editor is told of every day that stays closed, but not of one that's been opened by itself" {
   store = mill_store()
-    .with_change(none, change(range("2027-01-11", "2027-01-14"), :closed))
-    .with_change(none, change(range("2027-01-20", "2027-01-22"), :closed))
-    .with_change(none, change(:once(on("2027-01-13")), open(10, 20)))
+    .with_exception(none, timetable(range("2027-01-11", "2027-01-14"), :closed))
+    .with_exception(none, timetable(range("2027-01-20", "2027-01-22"), :closed))
+    .with_exception(none, timetable(:once(on("2027-01-13")), open(10, 20)))
   closed = "Jan 11 – Jan 12, Jan 14 and Jan 20 – Jan 22 stay closed."
   expect said(early, store: store) == [closed, "A dated exception outranks this on Wed, Jan 13."]
   expect said(
@@ -73,12 +73,12 @@ test "the editor is told of every day that stays closed, but not of one that's b
   ) == [closed]
 }
 
-fn from(date: Str, adjustment: Adjustment, weekdays: [Weekday] = Weekday.all) -> Permanent {
-  Permanent { first: on(date), weekdays, adjustment }
+fn from(date: Str, adjustment: Adjustment, weekdays: [Weekday] = Weekday.all) -> PermanentChange {
+  PermanentChange { first: on(date), weekdays, adjustment }
 }
 
 // What's said of a permanent change to the pharmacy's weekends from Jan 9, once it has these.
-fn said_among(published: [Permanent], hours: HoursDraft) -> List<Text> {
+fn said_among(published: [PermanentChange], hours: HoursDraft) -> List<Text> {
   var store = mill_store()
   for made in published { store = store.with_permanent("Pharmacy", made) }
   dates = Dates { ..early.dates, extent: :onward, weekdays: [:saturday, :sunday] }

@@ -2,19 +2,19 @@ import ./adjustment { Times }
 import ./calendar { Day, Weekday, days_through }
 import ./draft { Draft }
 import ./fixtures {
-  change, closes_at, daily, desk_of, for_good, mill, mill_store, on, open, open_between, opens_at,
-  pharmacy, range, report, store_with, takings, till_of, with_hours, workdays,
+  closes_at, daily, desk_of, for_good, mill, mill_store, on, open, open_between, opens_at, pharmacy,
+  range, report, store_with, takings, till_of, timetable, with_hours, workdays,
 }
 import ./hours { Hours, Span, hour }
 import ./model { Shop }
 import ./reasons { reason_for }
 import ./report as reports
 import ./sales { Sales }
-import ./schedule { Change }
+import ./schedule { Timetable }
 import ./store { Store }
 
 // What's proposed for a report, at a store that has really kept its hours with these changes.
-fn proposed(filed: Report, truth: [Change], published: Store = mill_store()) -> Proposal {
+fn proposed(filed: Report, truth: [Timetable], published: Store = mill_store()) -> Proposal {
   var real = published
   for made in truth { real = with_hours(real, none, made) }
   proposed_at(filed, published, real)
@@ -30,7 +30,7 @@ fn proposed_at(filed: Report, published: Store, real: Store) -> Proposal {
   )
 }
 
-fn early(scope: Scope) -> Change { change(scope, open(8, 19), weekdays: workdays) }
+fn early(scope: Scope) -> Timetable { timetable(scope, open(8, 19), weekdays: workdays) }
 
 fn outcome(proposal: Proposal) -> (Finding, Scope?) { (proposal.finding, proposal.plan?.scope) }
 
@@ -64,7 +64,7 @@ test "the latest sales say whether early nights have stopped, even for an old re
   expect outcome(proposed(locked_out, [early(since), usual_day(on("2027-01-06"))])).0 == :settled
 }
 
-fn usual_day(day: Day) -> Change { change(:once(day), open(8, 21)) }
+fn usual_day(day: Day) -> Timetable { timetable(:once(day), open(8, 21)) }
 
 test "early nights become a weekly schedule in their third week" {
   expect outcome(proposed(locked_out, [early(:onward(on("2026-12-28")))]))
@@ -93,7 +93,7 @@ test "last year's season is given its own dates, though it ended sooner or began
 test "a season of nine months is known from last year's, near its start or its end" {
   today = on(each("2026-03-28", "2026-11-14"))
   (then, now) = (range("2025-03-03", "2025-11-28"), range("2026-03-02", "2026-11-27"))
-  real = mill_store().with_change(none, early(then)).with_change(none, early(now))
+  real = mill_store().with_exception(none, early(then)).with_exception(none, early(now))
   filed = Report { ..locked_out, scope: :once(today - 1) }
   expect proposed_on(today, filed, real).plan?.scope.last() == now.last()
 }
@@ -110,22 +110,22 @@ test "hours that have been wrong for over a year aren't taken for a season" {
 }
 
 test "last year's season counts even if it was published then" {
-  published = mill_store().with_change(none, early(range("2026-01-02", "2026-03-06")))
+  published = mill_store().with_exception(none, early(range("2026-01-02", "2026-03-06")))
   proposal = proposed(locked_out, [early(:onward(on("2026-11-02")))], published: published)
   expect proposal.plan?.scope == range("2026-11-02", "2027-03-05")
 }
 
 test "a weekly schedule isn't proposed for a day that an exception would hide it on" {
-  season = change(range("2026-12-01", "2027-01-31"), open(8, 23))
+  season = timetable(range("2026-12-01", "2027-01-31"), open(8, 23))
   truth = [early(range("2026-12-01", "2027-01-31"))]
-  expect outcome(proposed(locked_out, truth, published: mill_store().with_change(none, season)))
+  expect outcome(proposed(locked_out, truth, published: mill_store().with_exception(none, season)))
     == (:under_exception, range("2026-12-01", "2027-01-08"))
-  holiday = change(locked_out.scope, open(8, 23))
+  holiday = timetable(locked_out.scope, open(8, 23))
   expect outcome(
     proposed(
       locked_out,
       truth + [early(locked_out.scope)],
-      published: mill_store().with_change(none, holiday),
+      published: mill_store().with_exception(none, holiday),
     )
   ) == (:alone, locked_out.scope)
 }
@@ -140,18 +140,18 @@ test "a report that the sales contradict, or that the hours already agree with, 
 }
 
 test "a report isn't followed if the tills were ringing long after the time that it gives" {
-  late = change(locked_out.scope, open(8, 23))
+  late = timetable(locked_out.scope, open(8, 23))
   expect outcome(proposed(report(mill, "2027-01-05", :hours(closes_at(19))), [late]))
     == (:contradicted, none)
 
-  shut = mill_store().with_change(none, change(locked_out.scope, :closed))
+  shut = mill_store().with_exception(none, timetable(locked_out.scope, :closed))
   brief = report(mill, "2027-01-05", :hours(open_between(11, 12)))
   expect outcome(proposed(brief, [late], published: shut)) == (:contradicted, none)
 }
 
 test "a day with no sales yet rests on the report, and not on a snow day the week before" {
   tonight = report(mill, "2027-01-09", :shut_at(20 * hour + 10))
-  proposal = proposed(tonight, [change(:once(on("2027-01-02")), :closed)])
+  proposal = proposed(tonight, [timetable(:once(on("2027-01-02")), :closed)])
   expect outcome(proposal) == (:unchecked, tonight.scope)
   expect proposal.plan?.adjustment == closes_at(20)
 }
@@ -159,7 +159,7 @@ test "a day with no sales yet rests on the report, and not on a snow day the wee
 test "a closed day that's said to be open needs sales to say for how long" {
   published =
     mill_store().with_permanent(none, for_good(on("2026-01-01"), :closed, weekdays: [:sunday]))
-  truth = [change(:once(on("2027-01-03")), open(10, 16))]
+  truth = [timetable(:once(on("2027-01-03")), open(10, 16))]
   expect proposed(
     report(mill, "2027-01-03", :open_at(12 * hour)),
     truth,
@@ -187,16 +187,16 @@ test "a report that the day's sales fit isn't turned down because they fit other
 test "a counter's late sales don't count against it because its store's hours are wrong too" {
   day = locked_out.scope
   real = mill_store()
-    .with_change(none, change(day, open(8, 23)))
-    .with_change("Pharmacy", change(day, open(9, 23)))
+    .with_exception(none, timetable(day, open(8, 23)))
+    .with_exception("Pharmacy", timetable(day, open(9, 23)))
   filed = report(pharmacy, "2027-01-05", :open_at(20 * hour + 30))
   expect proposed_at(filed, mill_store(), real).plan?.place == pharmacy
 }
 
 test "a store that's found shut when two days' hours cover it needs a look" {
-  published = Store { schedule: daily(open(8, 2)) }.with_change(
+  published = Store { schedule: daily(open(8, 2)) }.with_exception(
     none,
-    change(:once(on("2027-01-16")), open(0, 0)),
+    timetable(:once(on("2027-01-16")), open(0, 0)),
   )
   filed = report(mill, "2027-01-15", :shut_at(25 * hour))
   desk = desk_of(published)
@@ -236,15 +236,15 @@ test "the sales of a closure don't count against a report of a longer range, whe
 ) {
   season = Range { first: on("2026-10-01"), last: on("2026-12-14") }
   first = season.first + start
-  closure = change(:range(Range { first, last: first + length }), :closed)
+  closure = timetable(:range(Range { first, last: first + length }), :closed)
   stated = Report {
     ..report(mill, "2027-01-05", :hours(open_between(7, 19))),
     scope: :range(season),
     weekdays: Weekday.all,
   }
 
-  published = mill_store().with_change(none, closure)
-  proposal = proposed(stated, [change(stated.scope, open(7, 19)), closure], published: published)
+  published = mill_store().with_exception(none, closure)
+  proposal = proposed(stated, [timetable(stated.scope, open(7, 19)), closure], published: published)
   expect outcome(proposal) == (:as_stated, stated.scope)
   expect proposal.run?.agreeing.size == 75 - (length + 1)
 }
@@ -257,8 +257,8 @@ test "a report that a closure was called off isn't given earlier dates that woul
     weekdays: Weekday.all,
   }
 
-  published = mill_store().with_change(none, change(dates, :closed))
-  truth = [change(range("2026-12-01", "2026-12-20"), open(7, 19))]
+  published = mill_store().with_exception(none, timetable(dates, :closed))
+  truth = [timetable(range("2026-12-01", "2026-12-20"), open(7, 19))]
   expect outcome(proposed(stated, truth, published: published)) == (:as_stated, dates)
 }
 
@@ -289,34 +289,34 @@ test "a counter's new week is proposed whole, though the store cuts one day of i
 
 test "a counter's report isn't put down to a store change that it's no better off for" {
   day = Scope.once(on("2026-12-01"))
-  published = mill_store().with_change(none, change(day, open(0, 1)))
+  published = mill_store().with_exception(none, timetable(day, open(0, 1)))
   stated = Report {
     ..report(pharmacy, "2026-12-01", :hours(:closed)),
     scope: :onward(day.first()),
     weekdays: [:tuesday],
   }
 
-  expect outcome(proposed(stated, [change(day, :closed)], published: published))
+  expect outcome(proposed(stated, [timetable(day, :closed)], published: published))
     == (:contradicted, none)
 }
 
 test "a counter's range isn't proposed if the store's own day would hide it" {
   day = Scope.once(on("2026-12-01"))
-  usual = mill_store().with_change(none, change(:once(on("2026-12-02")), :closed))
+  usual = mill_store().with_exception(none, timetable(:once(on("2026-12-02")), :closed))
   truth = [
-    change(range("2026-12-01", "2026-12-03"), :closed, weekdays: [:tuesday, :thursday]),
-    change(day, :closed),
+    timetable(range("2026-12-01", "2026-12-03"), :closed, weekdays: [:tuesday, :thursday]),
+    timetable(day, :closed),
   ]
   filed = report(pharmacy, "2026-12-01", :hours(open_between(0, 1)))
 
   // A range would put the counter at the end of Tuesday night, and this Tuesday ends at midnight.
   hiding = usual.with_permanent(none, for_good(day.first(), open(8, 1), weekdays: [:tuesday]))
-    .with_change(none, change(day, open(0, 0)))
+    .with_exception(none, timetable(day, open(0, 0)))
   expect outcome(proposed(filed, truth, published: hiding)) == (:under_exception, day)
 
   // A day that runs past midnight doesn't hide it.
   expect outcome(
-    proposed(filed, truth, published: usual.with_change(none, change(day, open(1, 1))))
+    proposed(filed, truth, published: usual.with_exception(none, timetable(day, open(1, 1))))
   ) == (:ended, range("2026-12-01", "2026-12-03"))
 }
 
@@ -348,7 +348,7 @@ fn Made.at(self, store: Store) -> Store {
   hours = if @times is some((opens, closes)) { open(opens, closes) } else { Hours.closed }
   weekdays = @when.weekdays + [weekday_of(@when.scope().first())]
   counter: Text? = if @is_counter { "Pharmacy" } else { none }
-  with_hours(store, counter, change(@when.scope(), hours, weekdays: weekdays))
+  with_hours(store, counter, timetable(@when.scope(), hours, weekdays: weekdays))
 }
 
 table statement(says: Says) -> reports.Statement {
@@ -425,13 +425,13 @@ test "no day's sales are said to fit a longer day that they fall over 90 minutes
 
 test "a day's sales aren't said to fit a counter's range that comes out at the other end of it" {
   wednesday = Scope.once(on("2026-12-02"))
-  published =
-    store_with(open(2, 1), counter: open(0, 0)).with_change(none, change(wednesday, open(1, 1)))
-  kept = change(range("2026-12-01", "2026-12-05"), open(0, 2), weekdays: [
+  published = store_with(open(2, 1), counter: open(0, 0))
+    .with_exception(none, timetable(wednesday, open(1, 1)))
+  kept = timetable(range("2026-12-01", "2026-12-05"), open(0, 2), weekdays: [
     :tuesday, :wednesday, :saturday,
   ])
   filed = report(pharmacy, "2026-12-02", :shut_at(4 * hour))
-  proposal = proposed_at(filed, published, published.with_change("Pharmacy", kept))
+  proposal = proposed_at(filed, published, published.with_exception("Pharmacy", kept))
   changed = (proposal.plan else panic("there's no plan")).applied_to(published)
   expect changed.shown("Pharmacy", wednesday.first()) == Hours.spanning(24 * hour, 25 * hour)
   expect proposal.run?.agreeing.has(wednesday.first()) == false
@@ -448,7 +448,7 @@ test "any change that a store has made and undone is found exactly, from one day
   weekdays: List<Weekday>,
 ) {
   (first, day) = (on("2026-08-01") + start, on("2026-08-01") + start + min(pick, length))
-  made = change(
+  made = timetable(
     :range(Range { first, last: first + length }),
     open(8, closing % 24),
     weekdays: weekdays + [weekday_of(day)],
@@ -460,7 +460,7 @@ test "any change that a store has made and undone is found exactly, from one day
   }
 
   plan = proposed(filed, [made]).plan else panic("there's no plan")
-  (found, real) = (plan.applied_to(mill_store()), mill_store().with_change(none, made))
+  (found, real) = (plan.applied_to(mill_store()), mill_store().with_exception(none, made))
   for other in first - 14..first + 200 {
     expect found.shown(none, other) == real.shown(none, other)
   }
@@ -499,13 +499,13 @@ test "a report's dates are moved sooner only from a day whose sales bear it out"
   filed = when.report(if is_closure { :closed } else { :closes(19) }, is_counter)
   first = filed.scope.first()
   published = known?.at(mill_store()) else mill_store()
-  kept = change(
+  kept = timetable(
     :range(Range { first: on("2026-11-16"), last: on("2026-12-01") + lasted }),
     if is_closure { :closed } else { open(8, 19) },
     weekdays: kept_on else Weekday.all,
   )
 
-  real = published.with_change(none, kept).with_change(none, usual_day(first - 1 - odd))
+  real = published.with_exception(none, kept).with_exception(none, usual_day(first - 1 - odd))
   Proposal { plan: some(plan), run: some(run), .. } =
     proposed_at(filed, published, real) else return
   if plan.scope.first() >= first {
@@ -536,11 +536,11 @@ test "a day that the change would leave alone doesn't stop it from starting soon
   (since, first) = (on("2026-12-14"), on("2027-01-18"))
   week = range("2027-01-11", "2027-01-15")
   (scope, other) = each(
-    (Scope.onward(first), change(week, open(8, 23))),
-    (range("2027-01-18", "2027-01-29"), change(week, :closed)),
+    (Scope.onward(first), timetable(week, open(8, 23))),
+    (range("2027-01-18", "2027-01-29"), timetable(week, :closed)),
   )
   stated = Report { ..stated_early(scope), says: :hours(open_between(8, 19)) }
-  published = mill_store().with_change(none, other)
+  published = mill_store().with_exception(none, other)
   expect proposed(stated, [early(:onward(since)), other], published: published).plan?.scope.first()
     == since
 }
@@ -635,8 +635,8 @@ test "a season that came within four weeks of this date last year is found, as i
   first = if shift < 0 { monday - 7 * (length - 1) } else { monday }
   then = Range { first, last: first + 7 * length - 3 }
   real = mill_store()
-    .with_change(none, early(:range(then)))
-    .with_change(none, early(range("2026-05-04", "2026-12-31")))
+    .with_exception(none, early(:range(then)))
+    .with_exception(none, early(range("2026-05-04", "2026-12-31")))
   filed = report(mill, "2026-06-02", :shut_at(20 * hour))
   proposal = proposed_on(today, filed, real)
   expect proposal.finding == :as_last_year(then)
@@ -663,7 +663,7 @@ test "a short change gets the same proposal with or without a long one that's we
   }
 
   [short, long] = [Range { first, last }, long_one].map(
-    dates => change(:range(dates), open(8, 19), weekdays: weekdays + [weekday_of(day)])
+    dates => timetable(:range(dates), open(8, 19), weekdays: weekdays + [weekday_of(day)])
   ) else panic("there are two")
   filed = Report { ..locked_out, scope: :once(day) }
   expect proposed(filed, [short, long]) == proposed(filed, [short])
@@ -680,7 +680,7 @@ test "a change of any length is permanent just if the latest sales keep to it, d
   dates = Range { first: last - length, last }
   odd_day = last - if days_over is none { 1 + odd } else { 3 + odd }
   filed = Report { ..locked_out, scope: :once(dates.first + 1) }
-  expect outcome(proposed(filed, [change(:range(dates), open(8, 19)), usual_day(odd_day)]))
+  expect outcome(proposed(filed, [timetable(:range(dates), open(8, 19)), usual_day(odd_day)]))
     == if days_over is none {
       (Finding.settled, Scope.onward(dates.first))
     } else {

@@ -1,5 +1,5 @@
 import ./calendar { days_through }
-import ./fixtures { change, daily, desk_of, mill, mill_store, on, pharmacy }
+import ./fixtures { daily, desk_of, mill, mill_store, on, pharmacy, timetable }
 import ./hours { Hours }
 import ./sales { Takings }
 import ./store { Store }
@@ -42,7 +42,8 @@ test "a sale within a day's hours is that day's, at any hours and whatever the n
   (friday, hours) = (on("2027-01-01"), Hours.between(opens * 15, closes * 15))
   :open(span) = hours else panic("it's open")
   next_hours = next.map(((from, to)) => Hours.between(from * 15, to * 15)) else :closed
-  store = Store { schedule: daily(hours) }.with_change(none, change(:once(friday + 1), next_hours))
+  store =
+    Store { schedule: daily(hours) }.with_exception(none, timetable(:once(friday + 1), next_hours))
   times = after_opening.map(minutes => span.opens + minutes % (span.closes - span.opens))
   rows = times.map(minute => {
     date = if minute < 1440 { "2027-01-01" } else { "2027-01-02" }

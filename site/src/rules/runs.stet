@@ -1,22 +1,22 @@
-// Turns hours that are given day by day into a few changes that repeat by the week.
+// Turns hours that are given day by day into a few timetables that repeat by the week.
 import ./calendar { Day, last_day, week_index }
 import ./hours { Hours }
-import ./schedule { Change, Range }
+import ./schedule { Range, Timetable }
 
 // `wanted` has an item for each day from `first` on, which is none for a day to leave alone.
-pub fn as_ranges(first: Day, wanted: [Hours?]) -> List<Change> {
+pub fn as_ranges(first: Day, wanted: [Hours?]) -> List<Timetable> {
   require first + wanted.size <= last_day
 
-  claim every change in result { change.scope is :range(_) }
+  claim every timetable in result { timetable.scope is :range(_) }
 
   // A day is in some range if it has hours, and no range gives it any others.
   claim every at in 0..wanted.size {
-    wanted[at] is none or any change in result { change.hours_on(first + at) == wanted[at] }
+    wanted[at] is none or any timetable in result { timetable.hours_on(first + at) == wanted[at] }
   }
 
-  claim every change in result { gives_only(change, first, wanted) }
+  claim every timetable in result { gives_only(timetable, first, wanted) }
 
-  var ranges = List<Change>(), start = 0
+  var ranges = List<Timetable>(), start = 0
   while start < wanted.size {
     if wanted[start] is none {
       start += 1
@@ -31,11 +31,11 @@ pub fn as_ranges(first: Day, wanted: [Hours?]) -> List<Change> {
   ranges
 }
 
-// Whether every day that the change covers is a wanted one, and gets the hours that it wants.
-pub spec fn gives_only(change: Change, first: Day, wanted: [Hours?]) -> Bool {
+// Whether every day that the timetable covers is a wanted one, and gets the hours that it wants.
+pub spec fn gives_only(timetable: Timetable, first: Day, wanted: [Hours?]) -> Bool {
   every day: Day {
-    change.hours_on(day) is none
-      or (0 <= day - first < wanted.size and change.hours_on(day) == wanted[day - first])
+    timetable.hours_on(day) is none
+      or (0 <= day - first < wanted.size and timetable.hours_on(day) == wanted[day - first])
   }
 }
 
@@ -43,14 +43,14 @@ spec fn repeats_weekly(days: [Hours?]) -> Bool {
   every at in 7..days.size { days[at] == days[at - 7] }
 }
 
-fn as_range(first: Day, run: [Hours?]) -> Change {
+fn as_range(first: Day, run: [Hours?]) -> Timetable {
   proved require not run.is_empty() and first + run.size <= last_day and repeats_weekly(run)
   claim result.scope == :range(Range { first, last: first + run.size - 1 })
   claim every at in 0..run.size { result.hours_on(first + at) == run[at] }
 
   var week: [Hours?; 7] = [none; 7]
   for at in 0..min(run.size, 7) { week[week_index(first + at)] = run[at] }
-  Change { scope: :range(Range { first, last: first + run.size - 1 }), week }
+  Timetable { scope: :range(Range { first, last: first + run.size - 1 }), week }
 }
 
 // How long each day goes on being like the one a week before, up to the last that has hours.
@@ -69,7 +69,8 @@ fn run_size(wanted: [Hours?]) -> Size {
 
 test "ten closed Sundays are one range, from the first to the last" {
   wanted = List.filled_by(70, at => if week_index(at) == 6 { some(Hours.closed) } else { none })
-  expect as_ranges(0, wanted).map(change => change.scope) == [:range(Range { first: 3, last: 66 })]
+  expect as_ranges(0, wanted).map(timetable => timetable.scope)
+    == [:range(Range { first: 3, last: 66 })]
 }
 
 test "any mix of days comes back from its ranges" (kinds: List<Bool?>) {

@@ -2,7 +2,7 @@
 import json { Json }
 import ./adjustment { Adjustment }
 import ./calendar { Day, Weekday, days_through, week_index, weekday_of }
-import ./hours { End, Hours, placed_in_day, placed_if_small }
+import ./hours { End, Hours, placed_if_small, placed_in_day }
 
 // A later layer outranks an earlier one. Seasons and single days are the dated exceptions.
 pub type Layer = weekly | season | day
@@ -52,29 +52,34 @@ fn Scope.is_inside(self, other: Scope) -> Bool {
 // A schedule that goes on for good is known by its first week.
 pub fn Scope.days(self) -> List<Day> { days_through(@first(), @last() else (@first() + 6)) }
 
-// `week` starts on Monday, and has none for each weekday that's left alone.
-pub data Change { scope: Scope, week: [Hours?; 7] }
+// Whole hours for some dates. `week` starts on Monday, and has none for each weekday that's left
+// alone.
+pub data Timetable { scope: Scope, week: [Hours?; 7] }
 
-pub fn Change.hours_on(self, day: Day) -> Hours? {
+pub fn Timetable.hours_on(self, day: Day) -> Hours? {
   if @scope.has(day) { @week[week_index(day)] } else { none }
 }
 
-fn Change.applies(self, day: Day, top: Layer) -> Bool {
+fn Timetable.applies(self, day: Day, top: Layer) -> Bool {
   Int(@scope.layer()) <= Int(top) and @hours_on(day) is not none
 }
 
-fn Change.outranks(self, other: Change) -> Bool { Int(@scope.layer()) > Int(other.scope.layer()) }
+fn Timetable.outranks(self, other: Timetable) -> Bool {
+  Int(@scope.layer()) > Int(other.scope.layer())
+}
 
 // A dated exception holds whole hours, so that a later change to the week can't show through it.
-pub type Exception = Change where it.scope is not :onward(_)
+pub type Exception = Timetable where it.scope is not :onward(_)
 
 // A permanent change holds only the times that it names, so that the others follow the week.
-pub data Permanent { first: Day, weekdays: List<Weekday>, adjustment: Adjustment }
+pub data PermanentChange { first: Day, weekdays: List<Weekday>, adjustment: Adjustment }
 
-pub fn Permanent.covers(self, day: Day) -> Bool { @first <= day and @weekdays.has(weekday_of(day)) }
+pub fn PermanentChange.covers(self, day: Day) -> Bool {
+  @first <= day and @weekdays.has(weekday_of(day))
+}
 
 // It leaves a day alone if it makes no sense for that day's hours.
-fn Permanent.applied_to(self, hours: Hours, day: Day, store_hours: Hours) -> Hours {
+fn PermanentChange.applied_to(self, hours: Hours, day: Day, store_hours: Hours) -> Hours {
   if not @covers(day) { return hours }
   placed_in_day(@adjustment.applied_to(hours) else return hours, store_hours)
 }
@@ -83,7 +88,7 @@ fn Permanent.applied_to(self, hours: Hours, day: Day, store_hours: Hours) -> Hou
 // day in the order that they were made. `exceptions` is in the order that they were made.
 pub type Schedule {
   pub readonly week: [Hours; 7],
-  pub readonly permanent: List<Permanent> = [],
+  pub readonly permanent: List<PermanentChange> = [],
   pub readonly exceptions: List<Exception> = [],
 }
   claim @permanent.is_sorted_by(change => change.first)
@@ -94,10 +99,11 @@ pub fn Schedule.new(week: [Hours; 7]) -> Schedule { Schedule { week } }
 
 // The days on which a permanent change begins or an exception ends. After them, each week repeats.
 pub fn Schedule.turning_days(self) -> List<Day> {
-  @permanent.map(change => change.first) + @exceptions.filter_map(change => change.scope.last())
+  @permanent.map(change => change.first)
+    + @exceptions.filter_map(exception => exception.scope.last())
 }
 
-fn weekly_hours(usual: Hours, changes: [Permanent], day: Day, store_hours: Hours) -> Hours {
+fn weekly_hours(usual: Hours, changes: [PermanentChange], day: Day, store_hours: Hours) -> Hours {
   var hours = placed_if_small(usual, store_hours)
   for change in changes { hours = change.applied_to(hours, day, store_hours) }
   hours
@@ -108,23 +114,23 @@ fn Schedule.ruling(self, day: Day, top: Layer) -> Size? {
   claim is_ruling(@exceptions, result, day, top)
 
   var best: Size? = none
-  for at, change in @exceptions {
-    if not change.applies(day, top) { continue }
-    if best is some(found) and @exceptions[found].outranks(change) { continue }
+  for at, exception in @exceptions {
+    if not exception.applies(day, top) { continue }
+    if best is some(found) and @exceptions[found].outranks(exception) { continue }
     best = at
   }
 
   best
 }
 
-spec fn is_ruling(changes: [Exception], position: Size?, day: Day, top: Layer) -> Bool {
-  best = position else return every change in changes { not change.applies(day, top) }
-  best < changes.size and changes[best].applies(day, top) and every at in 0..changes.size {
-    if changes[at].applies(day, top) {
+spec fn is_ruling(exceptions: [Exception], position: Size?, day: Day, top: Layer) -> Bool {
+  best = position else return every exception in exceptions { not exception.applies(day, top) }
+  best < exceptions.size and exceptions[best].applies(day, top) and every at in 0..exceptions.size {
+    if exceptions[at].applies(day, top) {
       if at > best {
-        changes[best].outranks(changes[at])
+        exceptions[best].outranks(exceptions[at])
       } else {
-        not changes[at].outranks(changes[best])
+        not exceptions[at].outranks(exceptions[best])
       }
     }
   }
@@ -138,7 +144,8 @@ fn Schedule.weekly_on(self, day: Day, store_hours: Hours) -> Hours {
 // needs its `store_hours` for the day, which say at which end of it the small hours are.
 pub fn Schedule.hours_on(self, day: Day, top: Layer = :day, store_hours: Hours = :closed) -> Hours {
   at = @ruling(day, top) else return @weekly_on(day, store_hours)
-  hours = @exceptions[at].hours_on(day) else panic("a change decides only the days that it covers")
+  hours =
+    @exceptions[at].hours_on(day) else panic("an exception decides only the days that it covers")
   placed_if_small(hours, store_hours)
 }
 
@@ -177,15 +184,15 @@ pub fn Schedule.is_closed_inside(self, dates: Scope, day: Day) -> Bool {
   // So only a one-day change can be showing it open.
   claim if result and @layer_on(day) != :day { @layer_on(day) == :season and @gives(:closed, day) }
 
-  for change in reverse @exceptions {
-    if change.opens_for_season(day) { return false }
-    if change.scope.is_inside(dates) and change.hours_on(day) == :closed { return true }
+  for exception in reverse @exceptions {
+    if exception.opens_for_season(day) { return false }
+    if exception.scope.is_inside(dates) and exception.hours_on(day) == :closed { return true }
   }
 
   false
 }
 
-pub fn Change.opens_for_season(self, day: Day) -> Bool {
+pub fn Timetable.opens_for_season(self, day: Day) -> Bool {
   @scope is :range(_) and @hours_on(day) is some(:open(_))
 }
 
@@ -197,8 +204,8 @@ pub proof fn exceptions_outrank_the_week(
   store_hours: Hours,
 ) {
   require schedule.exceptions.has(exception) and exception.hours_on(day) is not none
-  claim any change in schedule.exceptions {
-    change.hours_on(day) is some(hours)
+  claim any deciding in schedule.exceptions {
+    deciding.hours_on(day) is some(hours)
       and schedule.hours_on(day, store_hours: store_hours) == placed_if_small(hours, store_hours)
   }
 }
@@ -212,40 +219,40 @@ pub proof fn higher_layers_are_idle(schedule: Schedule, day: Day, top: Layer) {
   }
 }
 
-pub fn Schedule.add(edit self, take change: Exception) {
-  claim identical(self, Schedule { ..old self, exceptions: old @exceptions + [change] })
+pub fn Schedule.add(edit self, take exception: Exception) {
+  claim identical(self, Schedule { ..old self, exceptions: old @exceptions + [exception] })
 
   // A one-day change sets its day, and never alters another.
-  claim if change.scope is :once(only) {
+  claim if exception.scope is :once(only) {
     every day: Day {
       if day != only { @agrees_with(old self, day) }
     }
   }
 
-  claim if change.scope is :once(only) and change.hours_on(only) is some(hours) {
+  claim if exception.scope is :once(only) and exception.hours_on(only) is some(hours) {
     @gives(hours, only)
   }
 
   // No change reaches past its own dates and weekdays.
   claim every day: Day {
-    if change.hours_on(day) is none { @agrees_with(old self, day) }
+    if exception.hours_on(day) is none { @agrees_with(old self, day) }
   }
 
   // A season leaves every single day standing.
   claim every day: Day {
-    if Int((old self).layer_on(day)) > Int(change.scope.layer()) { @agrees_with(old self, day) }
+    if Int((old self).layer_on(day)) > Int(exception.scope.layer()) { @agrees_with(old self, day) }
   }
 
   // Otherwise a season has its way.
   claim every day: Day {
-    if change.scope is :range(_)
+    if exception.scope is :range(_)
         and (old self).layer_on(day) != :day
-        and change.hours_on(day) is some(hours) {
+        and exception.hours_on(day) is some(hours) {
       @gives(hours, day)
     }
   }
 
-  @exceptions.push(change)
+  @exceptions.push(exception)
 }
 
 pub fn Schedule.without_last_exception(self) -> Schedule {
@@ -255,10 +262,10 @@ pub fn Schedule.without_last_exception(self) -> Schedule {
 }
 
 // Whether this is `before` with these exceptions added.
-pub spec fn Schedule.extends(self, before: Schedule, changes: [Change]) -> Bool {
+pub spec fn Schedule.extends(self, before: Schedule, exceptions: [Timetable]) -> Bool {
   @week == before.week
     and @permanent == before.permanent
-    and @exceptions == before.exceptions + changes
+    and @exceptions == before.exceptions + exceptions
 }
 
 // Whether a day has the `wanted` hours, unless there are none or `before` outranks their layer.
@@ -275,23 +282,23 @@ pub spec fn Schedule.takes(self, wanted: Hours?, before: Schedule, layer: Layer,
 pub proof fn new_exceptions_decide(
   before: Schedule,
   after: Schedule,
-  changes: [Change],
+  exceptions: [Timetable],
   layer: Layer,
   day: Day,
   wanted: Hours?,
 ) {
-  require after.extends(before, changes)
-  require every change in changes {
-    change.scope.layer() == layer
-      and (change.hours_on(day) is none or change.hours_on(day) == wanted)
+  require after.extends(before, exceptions)
+  require every exception in exceptions {
+    exception.scope.layer() == layer
+      and (exception.hours_on(day) is none or exception.hours_on(day) == wanted)
   }
 
-  require wanted is none or any change in changes { change.hours_on(day) == wanted }
+  require wanted is none or any exception in exceptions { exception.hours_on(day) == wanted }
 
   claim after.takes(wanted, before, layer, day)
 }
 
-pub fn Schedule.add_permanent(edit self, take change: Permanent) {
+pub fn Schedule.add_permanent(edit self, take change: PermanentChange) {
   claim @extends_by_permanent(old self, change)
 
   // It leaves every dated exception standing, and doesn't reach past its own dates and weekdays.
@@ -316,7 +323,7 @@ pub fn Schedule.add_permanent(edit self, take change: Permanent) {
 
 // Whether this is `before` with the change added, after those that start by its first day and
 // ahead of those that start later.
-pub spec fn Schedule.extends_by_permanent(self, before: Schedule, change: Permanent) -> Bool {
+pub spec fn Schedule.extends_by_permanent(self, before: Schedule, change: PermanentChange) -> Bool {
   @week == before.week
     and @exceptions == before.exceptions
     and any at in 0..=before.permanent.size {
@@ -348,7 +355,9 @@ pub spec fn Schedule.agrees_weekly_with(self, other: Schedule, day: Day) -> Bool
   }
 }
 
-spec fn Permanent.sets(self, end: End, day: Day) -> Bool { @covers(day) and @adjustment.names(end) }
+spec fn PermanentChange.sets(self, end: End, day: Day) -> Bool {
+  @covers(day) and @adjustment.names(end)
+}
 
 // A time that no permanent change names is the usual week's, whatever else they've changed.
 pub proof fn an_unnamed_time_stays(schedule: Schedule, day: Day, end: End, store_hours: Hours) {
@@ -397,7 +406,7 @@ pub proof fn weekly_hours_repeat(schedule: Schedule, day: Day, later: Day) {
 
 proof fn same_changes_cover(
   usual: Hours,
-  changes: [Permanent],
+  changes: [PermanentChange],
   day: Day,
   other: Day,
   store_hours: Hours,
@@ -412,7 +421,7 @@ proof fn same_changes_cover(
   }
 }
 
-proof fn last_step(usual: Hours, changes: [Permanent], day: Day, store_hours: Hours) {
+proof fn last_step(usual: Hours, changes: [PermanentChange], day: Day, store_hours: Hours) {
   require not changes.is_empty()
 
   spec last = changes.size - 1
@@ -425,7 +434,7 @@ proof fn last_step(usual: Hours, changes: [Permanent], day: Day, store_hours: Ho
 
 proof fn time_is_kept(
   usual: Hours,
-  changes: [Permanent],
+  changes: [PermanentChange],
   from: Size,
   day: Day,
   end: End,
@@ -443,8 +452,8 @@ proof fn time_is_kept(
 
 proof fn is_passed_over(
   usual: Hours,
-  changes: [Permanent],
-  longer: [Permanent],
+  changes: [PermanentChange],
+  longer: [PermanentChange],
   at: Int,
   day: Day,
   store_hours: Hours,
@@ -462,8 +471,8 @@ proof fn is_passed_over(
 
 pub proof fn either_order(
   start: Schedule,
-  one: Permanent,
-  other: Permanent,
+  one: PermanentChange,
+  other: PermanentChange,
   with_one: Schedule,
   with_other: Schedule,
   both: Schedule,

@@ -3,7 +3,7 @@ import json { Json }
 import ./calendar { Day }
 import ./hours { ClockTime, Hours, Minute, hour, whole_day }
 import ./schedule {
-  Change, Exception, Layer, Permanent, Range, Schedule, Scope, weekly_hours_repeat,
+  Exception, Layer, PermanentChange, Range, Schedule, Scope, Timetable, weekly_hours_repeat,
 }
 
 // A store, or one of its counters.
@@ -145,9 +145,9 @@ fn turnover(last_night: Hours, today: Hours) -> Int {
   (closed_at + opens_at) / 2
 }
 
-pub fn Store.add(edit self, counter: Text?, take change: Exception) {
+pub fn Store.add(edit self, counter: Text?, take exception: Exception) {
   // A one-day change never alters another day, for the store or for any of its counters.
-  claim if change.scope is :once(only) {
+  claim if exception.scope is :once(only) {
     every day: Day {
       every place: Text? {
         if day != only and (old self).has(place) {
@@ -158,11 +158,11 @@ pub fn Store.add(edit self, counter: Text?, take change: Exception) {
   }
 
   claim if counter is not none { @schedule == old @schedule }
-  claim @extends(old self, counter, [change])
+  claim @extends(old self, counter, [exception])
 
-  name = counter else return @schedule.add(change)
+  name = counter else return @schedule.add(exception)
   edit own = @counters.get(name) else panic("the store has no such counter")
-  own.add(change)
+  own.add(exception)
 }
 
 // Whether this has the same counters as `before`, and every schedule but one is untouched.
@@ -176,24 +176,24 @@ pub spec fn Store.differs_only_at(self, before: Store, counter: Text?) -> Bool {
 }
 
 // Whether this is `before` with these exceptions added at one place.
-pub spec fn Store.extends(self, before: Store, counter: Text?, changes: [Change]) -> Bool {
+pub spec fn Store.extends(self, before: Store, counter: Text?, exceptions: [Timetable]) -> Bool {
   @differs_only_at(before, counter)
-    and @schedule_of(counter).extends(before.schedule_of(counter), changes)
+    and @schedule_of(counter).extends(before.schedule_of(counter), exceptions)
 }
 
 pub spec fn Store.extends_by_one(self, before: Store, counter: Text?) -> Bool {
   @has(counter)
-    and @schedule_of(counter).exceptions.last() is some(change)
-    and @extends(before, counter, [change])
+    and @schedule_of(counter).exceptions.last() is some(exception)
+    and @extends(before, counter, [exception])
 }
 
-pub fn Store.with_change(self, counter: Text?, change: Exception) -> Store {
+pub fn Store.with_exception(self, counter: Text?, exception: Exception) -> Store {
   var changed = copy self
-  changed.add(counter, change)
+  changed.add(counter, exception)
   changed
 }
 
-pub fn Store.with_permanent(self, counter: Text?, change: Permanent) -> Store {
+pub fn Store.with_permanent(self, counter: Text?, change: PermanentChange) -> Store {
   claim result.extends_by_permanent(self, counter, change)
   claim every day: Day {
     (before, after) = (@schedule_of(counter), result.schedule_of(counter))
@@ -216,7 +216,7 @@ pub spec fn Store.extends_by_permanent(
   self,
   before: Store,
   counter: Text?,
-  change: Permanent,
+  change: PermanentChange,
 ) -> Bool {
   @differs_only_at(before, counter)
     and @schedule_of(counter).extends_by_permanent(before.schedule_of(counter), change)

@@ -1,10 +1,10 @@
-import ./fixtures { change, daily, on, open, saturday, store_with }
+import ./fixtures { daily, on, open, saturday, store_with, timetable }
 
 test "a counter closes with its store, and gets its own hours back afterward" {
   var store = store_with(open(8, 22), counter: open(9, 21))
-  store.add(none, change(:once(on("2026-12-24")), open(8, 16)))
-  store.add(none, change(:once(on("2026-12-25")), :closed))
-  store.add("Pharmacy", change(:once(on("2026-12-25")), open(10, 14)))
+  store.add(none, timetable(:once(on("2026-12-24")), open(8, 16)))
+  store.add(none, timetable(:once(on("2026-12-25")), :closed))
+  store.add("Pharmacy", timetable(:once(on("2026-12-25")), open(10, 14)))
   expect store.shown("Pharmacy", on("2026-12-24")) == open(9, 16)
   expect store.shown("Pharmacy", on("2026-12-25")) == :closed
   expect store.shown("Pharmacy", on("2026-12-26")) == open(9, 21)
@@ -13,7 +13,7 @@ test "a counter closes with its store, and gets its own hours back afterward" {
 test "closing on Saturday doesn't cut Friday night short" {
   friday = saturday - 1
   var store = store_with(open(18, 2), counter: open(18, 1))
-  store.add(none, change(:once(saturday), :closed))
+  store.add(none, timetable(:once(saturday), :closed))
   expect store.open_day(none, saturday, 90) == friday
   expect store.open_day("Pharmacy", saturday, 90) is none
   expect store.open_day(none, saturday, 120) is none
@@ -23,7 +23,7 @@ test "closing on Saturday doesn't cut Friday night short" {
 test "a store that stays open into the next day doesn't take a counter's daytime hours with it" {
   thursday = on("2026-11-26")
   var store = store_with(open(8, 21), counter: open(9, 17))
-  store.add(none, change(:once(thursday), open(18, 18)))
+  store.add(none, timetable(:once(thursday), open(18, 18)))
   expect store.shown("Pharmacy", thursday) == :closed
 }
 
@@ -41,11 +41,14 @@ test "the day turns over later for a store that's open all night, and earlier fo
 }
 
 test "next to a closed day, the turnover is halfway through the time that the store is shut" {
-  bakery =
-    Store { schedule: daily(open(4, 14)) }.with_change(none, change(:once(saturday - 1), :closed))
+  bakery = Store { schedule: daily(open(4, 14)) }.with_exception(
+    none,
+    timetable(:once(saturday - 1), :closed),
+  )
   expect [2 * hour - 1, 2 * hour].map(time => bakery.trading_time(saturday, time).0)
     == [saturday - 1, saturday]
-  club = Store { schedule: daily(open(20, 6)) }.with_change(none, change(:once(saturday), :closed))
+  club =
+    Store { schedule: daily(open(20, 6)) }.with_exception(none, timetable(:once(saturday), :closed))
   expect [15 * hour - 1, 15 * hour].map(time => club.trading_time(saturday, time).0)
     == [saturday - 1, saturday]
 }

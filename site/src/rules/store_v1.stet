@@ -2,10 +2,10 @@
 import json { Json }
 import ./hours { Hours }
 import ./plan { Plan }
-import ./schedule { Change, Exception, Schedule }
+import ./schedule { Exception, Schedule, Timetable }
 import ./store { Place, Store }
 
-data ScheduleV1 { week: [Hours; 7], changes: List<Change> = [] }
+data ScheduleV1 { week: [Hours; 7], changes: List<Timetable> = [] }
 pub ScheduleV1 is Json
 
 pub type StoreV1 { schedule: ScheduleV1, counters: Map<Text, ScheduleV1> = Map() }

@@ -2,13 +2,13 @@
 // dates that it was given, which say which ranges it stands inside.
 import ./calendar { Day }
 import ./plan { Plan }
-import ./schedule { Change, Exception, Schedule }
+import ./schedule { Exception, Schedule, Timetable }
 import ./store { Place, Store }
 
 // The days that a range closes.
-fn closed_days(change: Change) -> List<Day> {
-  if change.scope is not :range(_) { return [] }
-  change.scope.days().filter(day => change.hours_on(day) == :closed)
+fn closed_days(exception: Timetable) -> List<Day> {
+  if exception.scope is not :range(_) { return [] }
+  exception.scope.days().filter(day => exception.hours_on(day) == :closed)
 }
 
 // The closures are in the order of the `plans` that made them. Each still closes the same days.
@@ -17,13 +17,13 @@ fn redated(saved: Schedule, place: Place, plans: [Plan]) -> Schedule {
     plans.filter(plan => plan.place == place).filter_map(plan => Exception.of(try plan.closure()))
   var schedule = Schedule(saved.week)
   for change in saved.permanent { schedule.add_permanent(change) }
-  for change in saved.exceptions {
-    days = closed_days(change)
+  for exception in saved.exceptions {
+    days = closed_days(exception)
     if not days.is_empty()
         and closures.find_where(closure => closed_days(closure) == days) is some(at) {
       schedule.add(closures.remove(at))
     } else {
-      schedule.add(change)
+      schedule.add(exception)
     }
   }
 

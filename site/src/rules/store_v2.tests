@@ -7,7 +7,7 @@ import ./runs
 fn as_saved(plan: Plan, store: Store) -> Store {
   closure = plan.closure() else return plan.applied_to(store)
   wanted = closure.scope.days().map(day => closure.hours_on(day))
-  store.with_change(plan.place.counter, runs.as_ranges(closure.scope.first(), wanted)[0])
+  store.with_exception(plan.place.counter, runs.as_ranges(closure.scope.first(), wanted)[0])
 }
 
 test "each closure gets its dates back, and nothing else changes" (wishes: [Wish; 8]) {

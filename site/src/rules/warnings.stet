@@ -6,7 +6,7 @@ import ./evidence { tally }
 import ./hours { End }
 import ./plan { Plan, adjusted, closed_days_in, days_in }
 import ./sales { Till }
-import ./schedule { Permanent, Range, Scope }
+import ./schedule { PermanentChange, Range, Scope }
 import ./store { Place, Store }
 import ./words { adjustment_text, date_text, dates_text, day_text, weekdays_text }
 
@@ -62,7 +62,7 @@ pub fn row_notes(
 }
 
 // The permanent changes that start later than this one, and replace a time that it sets.
-fn takeovers(plan: Plan, store: Store) -> List<Permanent> {
+fn takeovers(plan: Plan, store: Store) -> List<PermanentChange> {
   change = plan.permanent() else return []
   (counter, changed) = (plan.place.counter, plan.applied_to(store))
   store.schedule_of(counter).permanent.filter(later => {
@@ -78,7 +78,7 @@ fn takeovers(plan: Plan, store: Store) -> List<Permanent> {
   })
 }
 
-fn takeover_text(later: Permanent, today: Day) -> Text {
+fn takeover_text(later: PermanentChange, today: Day) -> Text {
   what = "{adjustment_text(later.adjustment)} · {weekdays_text(later.weekdays)}"
   "“{what}” overrides this from {date_text(later.first, today)}."
 }
@@ -100,8 +100,9 @@ fn exceptions_outranking(plan: Plan, store: Store, today: Day) -> List<Text> {
 // A weekly schedule goes on for good, so it may meet any exception that's been published.
 fn reach_of(plan: Plan, store: Store) -> Scope {
   :onward(first) = plan.scope else return plan.scope
-  last =
-    store.schedule_of(plan.place.counter).exceptions.filter_map(change => change.scope.last()).max()
+  last = store.schedule_of(plan.place.counter).exceptions
+    .filter_map(exception => exception.scope.last())
+    .max()
   :range(Range { first, last: max(first, last else first) })
 }
 
