@@ -158,8 +158,6 @@ pub fn Plan.applied_to(self, store: Store) -> Store {
   if @permanent() is some(change) { return store.with_permanent(@place.counter, change) }
 
   exceptions = @exceptions(store)
-  if exceptions is [only] { return store.with_exception(@place.counter, only) }
-
   var changed = copy store
   for at, exception in exceptions {
     invariant changed.extends(store, counter, exceptions[..at])
