@@ -1,11 +1,11 @@
 import json
 import ./calendar { Weekday }
 import ./desk { Desk }
+import ./drawn { Shop, Wish, place_at }
 import ./fixtures {
   closes_at, mill, mill_store, open, open_between, opens_at, pharmacy, store_with, timetable, today,
 }
 import ./hours { hour }
-import ./model { Shop, Wish }
 import ./schedule { PermanentChange }
 import ./words { hours_text, plan_text }
 
@@ -145,7 +145,7 @@ test "in any store, a press takes away the rest of one day, and adds nothing any
     store = Wish { ..wish, start: wish.start % 2 }.plan().applied_to(store)
   }
 
-  place = if is_counter { pharmacy } else { mill }
+  place = place_at(is_counter)
   for hours in 0..24 {
     time: ClockTime = hours * hour + past
     is_last_night = store.shown(place.counter, today).covers(time + whole_day)
@@ -243,7 +243,7 @@ test "whichever earlier changes are withdrawn, a closing cuts what's left at the
   was_saved_earlier: Bool,
   withdrawals: [(Pick, Bool); 3],
 ) {
-  place = if is_counter { pharmacy } else { mill }
+  place = place_at(is_counter)
   start = desk_with(kind, earlier.map(wish => Wish { ..wish, start: wish.start % 2 }.plan()))
   for hours in 0..24 {
     time: ClockTime = hours * hour + past

@@ -1,10 +1,10 @@
 import unicode
 import ./calendar { Day }
 import ./draft { farthest }
+import ./drawn { Hour, Wish, as_ranges, place_at }
 import ./fixtures { closes_at, elm_oak_and_ash, mill, open, pharmacy, sheet_of, today }
 import ./hours { ClockTime, Hours }
 import ./loading { loaded }
-import ./model { Hour, Wish, as_ranges }
 import ./schedule { Range, Scope }
 
 // Equal schedules give the same hours on every day.
@@ -81,7 +81,7 @@ test "the download brings back the same hours, whatever the editor has done" (
       :withdraw(at) => desk.withdraw(desk.amendments.keys().get(at) else continue)
       :withdraw_load => desk.withdraw_load((desk.loads().first() else continue).load)
       :close_now(is_counter, time) => {
-        place = if is_counter { pharmacy } else { mill }
+        place = place_at(is_counter)
         _ = desk.close_now(place, today + 1, time, today) catch :closed_already | :not_open_yet {
           continue
         }

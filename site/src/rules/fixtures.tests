@@ -1,10 +1,12 @@
 // Short ways to write dates, hours and changes in tests.
 import time
 import ./adjustment { Adjustment, Times }
-import ./calendar { Day, Weekday, days_through }
+import ./calendar { Day, Weekday, date_of, days_through }
 import ./desk { Desk }
+import ./draft { Dates, Draft, HoursDraft, extent_of }
 import ./hours { Hours, hour }
 import ./loading { loaded }
+import ./plan { Plan }
 import ./report { Report, Statement }
 import ./sales { Sales, Takings, Till }
 import ./schedule { PermanentChange, Range, Schedule, Scope, Timetable }
@@ -88,6 +90,26 @@ pub fn takings(kept: Hours) -> Takings {
 pub fn till_of(truth: Store, counter: Text? = none) -> Till {
   days = days_through(on("2026-01-01"), saturday - 1)
   Map.of(days, day => (day, takings(truth.shown(counter, day))))
+}
+
+// The plan as an editor would fill it in.
+pub fn draft_of(plan: Plan) -> Draft {
+  (first, wanted) = (date_of(plan.scope.first()), plan.adjustment)
+  Draft {
+    place: plan.place,
+    dates: Dates {
+      extent: extent_of(plan.scope),
+      day: first,
+      first,
+      last: plan.scope.last().map(date_of),
+      weekdays: plan.weekdays,
+    },
+    hours: HoursDraft {
+      is_closed: wanted is :closed,
+      opens: wanted.time_of(:opening),
+      closes: wanted.time_of(:closing),
+    },
+  }
 }
 
 // A spreadsheet of hours, whose first row is line 2.

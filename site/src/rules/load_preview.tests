@@ -1,7 +1,7 @@
+import ./drawn { Shop, Wish, as_ranges }
 import ./fixtures {
-  desk_of, elm_oak_and_ash, mill, mill_store, on, sheet_of, till_of, today, with_rows,
+  desk_of, draft_of, elm_oak_and_ash, mill, mill_store, on, sheet_of, till_of, today, with_rows,
 }
-import ./model { Shop, Wish, as_ranges, draft_of }
 import ./preview { outlook }
 import ./warnings { replacing_text }
 

@@ -1,105 +1,12 @@
 // Checks the desk against a plain model of the hours, which shares no code with it.
-import ./adjustment { Adjustment }
-import ./calendar { Day, Weekday, date_of, days_through, weekday_of }
+import ./calendar { Day, days_through, weekday_of }
 import ./desk { Desk }
-import ./draft { Dates, Draft, HoursDraft, extent_of }
-import ./fixtures { closes_at, desk_of, mill, open, open_between, opens_at, pharmacy, today }
+import ./drawn { Hour, Offset, Sets, Shop, Term, Wish, as_ranges, usual }
+import ./fixtures { desk_of, draft_of, mill, today }
 import ./hours { End, Hours, Span }
 import ./listing { tidy }
-import ./plan { Plan }
 import ./preview { outlook }
-import ./schedule { Range, Scope }
 import ./words { dates_text }
-
-// Times are whole hours on a clock, as an editor gives them.
-pub type Hour = Int where 0 <= it < 24
-pub type Sets = closed | opens(Hour) | closes(Hour) | both(Hour, Hour)
-pub type Offset = Int where 0 <= it <= 20
-pub type Term = onward | once | range(Offset)
-
-pub data Wish { is_counter: Bool, start: Offset, term: Term, skipped: Weekday?, sets: Sets }
-
-pub fn Wish.plan(self) -> Plan {
-  first = today + @start
-  scope: Scope = match @term {
-    :onward => :onward(first)
-    :once => :once(first)
-    :range(length) => :range(Range { first, last: first + length })
-  }
-
-  adjustment: Adjustment = match @sets {
-    :closed => :closed
-    :opens(opens) => opens_at(opens)
-    :closes(closes) => closes_at(closes)
-    :both(opens, closes) => open_between(opens, closes)
-  }
-
-  weekdays = Weekday.all.filter(weekday => weekday != @skipped)
-  Plan { place: if @is_counter { pharmacy } else { mill }, scope, weekdays, adjustment }
-}
-
-// The form refuses a range that has none of its weekdays, so such a one is given them all.
-pub fn Wish.accepted(self) -> Wish {
-  if @term == :range(0) and not @covers(today + @start) {
-    Wish { ..self, skipped: none }
-  } else {
-    self
-  }
-}
-
-// The wish as a row of a spreadsheet.
-pub fn Wish.row(self) -> Text {
-  first = date_of(today + @start)
-  days = Weekday.all.filter(weekday => weekday != @skipped).map(weekday => weekday.short).join(" ")
-  when = match @term {
-    :once => "once,,{first},"
-    :range(length) => "range,{days},{first},{date_of(today + @start + length)}"
-    :onward => "permanent,{days},{first.month}/{first.day}/{first.year},"
-  }
-
-  times = match @sets {
-    :closed => "closed,"
-    :opens(opens) => "{opens}:00,"
-    :closes(closes) => ",{closes}:00"
-    :both(opens, closes) => "{opens}:00,{closes}:00"
-  }
-
-  "Mill,{if @is_counter { "Pharmacy" } else { "" }},{when},{times}"
-}
-
-pub fn Wish.is_same_as(self, other: Wish) -> Bool {
-  self == Wish { ..other, skipped: @skipped }
-    and days_through(today, today + 48).all(day => @covers(day) == other.covers(day))
-}
-
-// The plan as an editor would fill it in.
-pub fn draft_of(plan: Plan) -> Draft {
-  (first, wanted) = (date_of(plan.scope.first()), plan.adjustment)
-  Draft {
-    place: plan.place,
-    dates: Dates {
-      extent: extent_of(plan.scope),
-      day: first,
-      first,
-      last: plan.scope.last().map(date_of),
-      weekdays: plan.weekdays,
-    },
-    hours: HoursDraft {
-      is_closed: wanted is :closed,
-      opens: wanted.time_of(:opening),
-      closes: wanted.time_of(:closing),
-    },
-  }
-}
-
-pub fn Wish.covers(self, day: Day) -> Bool {
-  since = day - today - @start
-  match @term {
-    :once => since == 0
-    :range(length) => 0 <= since <= length and weekday_of(day) != @skipped
-    :onward => 0 <= since and weekday_of(day) != @skipped
-  }
-}
 
 // Whether both are ranges, and this one is shorter and lies wholly within the other's dates.
 fn Wish.is_inside(self, other: Wish) -> Bool {
@@ -107,29 +14,10 @@ fn Wish.is_inside(self, other: Wish) -> Bool {
   length < longer and other.start <= @start and @start + length <= other.start + longer
 }
 
-table rank(term: Term) -> Int {
+table rank(term: Term<Offset>) -> Int {
   :onward   => 0
   :range(_) => 1
   :once     => 2
-}
-
-// The hours that a store and its counter are added with, for every day of the week.
-pub type Shop = daytime | late_night | all_day | dawn_to_dawn | other((Hour, Hour), (Hour, Hour))
-
-table usual(shop: Shop) -> ((Hour, Hour), (Hour, Hour)) {
-  :daytime               => ((8, 21), (9, 20))
-  :late_night            => ((18, 3), (1, 2))
-  :all_day               => ((0, 0), (1, 6))
-  :dawn_to_dawn          => ((6, 6), (22, 2))
-  :other(store, counter) => (store, counter)
-}
-
-pub fn Shop.desk(self) -> Desk {
-  var desk = Desk()
-  (store, counter) = usual(self)
-  desk.add_place(mill, [open(store.0, store.1); 7])
-  desk.add_place(pharmacy, [open(counter.0, counter.1); 7])
-  desk
 }
 
 // Its hours are counted from the day's start, and go on past 24. A day that's closed has no Sign.
@@ -144,8 +32,8 @@ fn next(hour: Int, start: Int) -> Int {
 
 // An opening time alone stays on the date that the place opened. A closing time alone is later on
 // that date, or by 8 am after the day's own midnight.
-pub fn Sets.makes_sense(self, sign: Sign?) -> Bool {
-  match self {
+pub fn makes_sense(sets: Sets<Hour>, sign: Sign?) -> Bool {
+  match sets {
     :opens(hour) => sign is some(was) and 0 < was.closes - (was.opens / 24 * 24 + hour) <= 24
     :closes(hour) => sign is some(was)
       and next(hour, was.opens) <= if was.opens < 24 { 32 } else { 47 }
@@ -153,9 +41,9 @@ pub fn Sets.makes_sense(self, sign: Sign?) -> Bool {
   }
 }
 
-fn Sets.over(self, sign: Sign?) -> Sign? {
-  if not @makes_sense(sign) { return sign }
-  match self {
+fn over(sets: Sets<Hour>, sign: Sign?) -> Sign? {
+  if not makes_sense(sets, sign) { return sign }
+  match sets {
     :closed => none
     :opens(hour) => Sign { ..try sign, opens: (try sign).opens / 24 * 24 + hour }
     :closes(hour) => Sign { ..try sign, closes: next(hour, (try sign).opens) }
@@ -184,8 +72,8 @@ fn followed(counter: Sign?, store: Sign?) -> Sign? {
 
 fn Shop.added_with(self, is_counter: Bool) -> Sign? {
   (outer, inner) = usual(self)
-  store = Sets.both(outer.0, outer.1).over(none)
-  counter = try Sets.both(inner.0, inner.1).over(none)
+  store = over(:both(outer.0, outer.1), none)
+  counter = try over(:both(inner.0, inner.1), none)
   if not is_counter {
     store
   } else if counter.closes <= 8 {
@@ -199,7 +87,7 @@ fn Shop.added_with(self, is_counter: Bool) -> Sign? {
 pub data Model { shop: Shop, applied: List<Wish> = [] }
 
 // As it would be without the changes that outrank this kind.
-pub fn Model.up_to(self, term: Term) -> Model {
+pub fn Model.up_to(self, term: Term<Offset>) -> Model {
   Model { ..self, applied: @applied.filter(wish => rank(wish.term) <= rank(term)) }
 }
 
@@ -213,7 +101,8 @@ fn Model.has_closure_inside(self, range: Wish, is_counter: Bool, day: Day) -> Bo
 
     if wish.sets == :closed {
       closures.push(wish)
-    } else if wish.sets.makes_sense(none) and not closures.any(closure => closure.is_inside(wish)) {
+    } else if makes_sense(wish.sets, none)
+        and not closures.any(closure => closure.is_inside(wish)) {
       closures.clear()
     }
   }
@@ -225,8 +114,8 @@ fn Model.has_closure_inside(self, range: Wish, is_counter: Bool, day: Day) -> Bo
 fn Model.weekly(self, is_counter: Bool, day: Day, store: Sign?) -> Sign? {
   var sign = followed(@shop.added_with(is_counter), store)
   for wish in @up_to(:onward).applied.sorted_by(wish => wish.start) {
-    if wish.is_counter == is_counter and wish.covers(day) and wish.sets.makes_sense(sign) {
-      sign = placed(wish.sets.over(sign), store)
+    if wish.is_counter == is_counter and wish.covers(day) and makes_sense(wish.sets, sign) {
+      sign = placed(over(wish.sets, sign), store)
     }
   }
 
@@ -251,8 +140,8 @@ fn Model.own(self, is_counter: Bool, day: Day) -> Sign? {
     if then.has_closure_inside(wish, is_counter, day) { continue }
     was = then.own(is_counter, day)
     store_was = if is_counter { then.own(false, day) } else { none }
-    if not wish.sets.makes_sense(was) { continue }
-    sign = followed(placed(wish.sets.over(was), store_was), store)
+    if not makes_sense(wish.sets, was) { continue }
+    sign = followed(placed(over(wish.sets, was), store_was), store)
     top = rank(wish.term)
   }
 
@@ -286,7 +175,7 @@ pub fn expect_hours(desk: Desk, model: Model) {
 // Whether the change would ever be seen, or would be but for the exceptions that outrank it.
 pub fn Model.is_altered_by(self, wish: Wish) -> Bool {
   after = Model { ..self, applied: @applied + [wish] }
-  [Term.once, wish.term].any(term => {
+  [wish.term, :once].any(term => {
     (one, other) = (@up_to(term), after.up_to(term))
     days_through(today, today + 48)
       .any(day => one.shown(wish.is_counter, day) != other.shown(wish.is_counter, day))
@@ -345,20 +234,6 @@ test "a counter's permanent hours meet any exceptions of its store" (
   expect_as_modeled(shop, counters[..] + stores[..], withdrawn)
 }
 
-// Every other one is a closure, so that they often lie inside one another.
-pub fn as_ranges(wishes: [Wish]) -> List<Wish> {
-  List.filled_by(wishes.size, at => {
-    wish = wishes[at]
-    length = if wish.term is :range(given) { given } else { 3 * at }
-    Wish {
-      ..wish,
-      start: wish.start % 6,
-      term: :range(length),
-      sets: if at % 2 == 0 { :closed } else { wish.sets },
-    }
-  })
-}
-
 test "a closure stands inside a longer range, and otherwise the newer range wins" (
   shop: Shop,
   wishes: [Wish; 6],
@@ -402,7 +277,7 @@ fn Model.is_set_by_range(self, is_counter: Bool, day: Day) -> Bool {
     }
 
     then = Model { ..self, applied: @applied[..at] }.up_to(wish.term)
-    if wish.sets.makes_sense(then.own(is_counter, day)) { return true }
+    if makes_sense(wish.sets, then.own(is_counter, day)) { return true }
   }
 
   false

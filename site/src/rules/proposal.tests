@@ -1,12 +1,12 @@
 import ./adjustment { Times }
 import ./calendar { Day, Weekday, days_through }
 import ./draft { Draft }
+import ./drawn { Shop }
 import ./fixtures {
   closes_at, daily, desk_of, for_good, mill, mill_store, on, open, open_between, opens_at, pharmacy,
   range, report, store_with, takings, till_of, timetable, with_hours, workdays,
 }
 import ./hours { Hours, Span, hour }
-import ./model { Shop }
 import ./reasons { reason_for }
 import ./report as reports
 import ./sales { Sales }

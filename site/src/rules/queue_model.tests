@@ -2,10 +2,11 @@
 import json
 import ./calendar { Day, days_through }
 import ./desk { Desk, Refusal, Status }
-import ./fixtures { mill, open, sheet_of, today }
+import ./drawn { Hour, Offset, Shop, Term, Wish, as_ranges }
+import ./fixtures { draft_of, mill, open, sheet_of, today }
 import ./hours { hour }
 import ./loading { loaded }
-import ./model { Hour, Model, Shop, Sign, Term, Wish, as_ranges, draft_of, expect_hours }
+import ./model { Model, Sign, expect_hours, makes_sense }
 import ./preview { outlook }
 import ./proposal { propose }
 import ./report { Report }
@@ -67,7 +68,7 @@ fn Told.fits(self, hours: Model, day: Day) -> Bool {
 // A report says nothing of a day on which it makes no sense, or that's shut for a closure inside
 // it.
 fn Told.is_silent_on(self, hours: Model, day: Day) -> Bool {
-  not @wish.sets.makes_sense(hours.shown(@wish.is_counter, day))
+  not makes_sense(@wish.sets, hours.shown(@wish.is_counter, day))
     or hours.is_shut_inside(@about(), day)
 }
 
@@ -184,7 +185,7 @@ type Pick = Int where 0 <= it < queue_size
 // Changes that are made from a report's own words are likelier to explain it, and others like it.
 type Step =
   | grant(Pick)
-  | grant_as(Pick, Term)
+  | grant_as(Pick, Term<Offset>)
   | grant_at_store(Pick)
   | answer(Pick, Wish)
   | publish(Wish)

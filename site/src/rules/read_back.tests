@@ -2,20 +2,16 @@
 // readers share no code with the words or the feed.
 import csv
 import time
-import ./adjustment { Adjustment, Times }
 import ./calendar { Day, Weekday, days_through }
+import ./drawn { Hour, Sets, Shop, Term, place_at }
 import ./finder { as_csv, as_text, status_text }
 import ./fixtures { daily, on }
 import ./hours { ClockTime, Hours }
-import ./model { Shop }
 import ./plan { Plan }
-import ./schedule { Range, Scope }
-import ./store { Place, Store }
+import ./store { Store }
 
-type Hour = Int where 0 <= it < 24
 type Past = Int where 0 <= it < 60
 data Time { hour: Hour, past: Past? }
-type Sets = closed | opens(Time) | closes(Time) | both(Time, Time)
 
 fn Time.minutes(self) -> ClockTime { @hour * 60 + (@past else 0) }
 
@@ -23,7 +19,6 @@ fn Time.minutes(self) -> ClockTime { @hour * 60 + (@past else 0) }
 type Few = Int where -10 <= it <= 20
 type Many = Int where 0 <= it <= 1830
 type Distance = near(Few) | half_a_year(Few) | far(Many)
-type Term = once | range(Distance) | onward
 
 table days_off(distance: Distance) -> Int {
   :near(days)        => days
@@ -31,32 +26,25 @@ table days_off(distance: Distance) -> Int {
   :far(days)         => days
 }
 
-data Made { is_counter: Bool, start: Distance, term: Term, skipped: List<Weekday>, sets: Sets }
+// Words have to be right for more than a Wish draws: any minute, any weekdays, and distant dates.
+data WideWish {
+  is_counter: Bool,
+  start: Distance,
+  term: Term<Distance>,
+  skipped: List<Weekday>,
+  sets: Sets<Time>,
+}
 
-fn Made.plan(self, today: Day) -> Plan {
-  first = today + days_off(@start)
-  scope: Scope = match @term {
-    :once => :once(first)
-    :range(length) => :range(Range { first, last: first + days_off(length).abs() })
-    :onward => :onward(first)
-  }
-
-  adjustment: Adjustment = match @sets {
-    :closed => :closed
-    :opens(opens) => :times(Times { opens: opens.minutes() })
-    :closes(closes) => :times(Times { closes: closes.minutes() })
-    :both(opens, closes) => :times(Times { opens: opens.minutes(), closes: closes.minutes() })
-  }
-
+fn WideWish.plan(self, today: Day) -> Plan {
   Plan {
-    place: Place { store: "Mill", counter: if @is_counter { "Pharmacy" } else { none } },
-    scope,
+    place: place_at(@is_counter),
+    scope: @term.scope(today + days_off(@start), length => days_off(length).abs()),
     weekdays: Weekday.all.filter(weekday => not @skipped.has(weekday)),
-    adjustment,
+    adjustment: @sets.adjustment(given => given.minutes()),
   }
 }
 
-data Sample { shop: Shop, changes: [Made; 6], since_new_year: Many }
+data Sample { shop: Shop, changes: [WideWish; 6], since_new_year: Many }
 
 fn Sample.today(self) -> Day { on("2027-01-01") + @since_new_year }
 
@@ -228,11 +216,11 @@ test "a closure's days are on one line that says only “Closed”, whatever it'
   start: Few,
   length: Length,
 ) {
-  (today, term) = (sample.today(), Term.range(:near(length)))
-  closure = Made {
+  today = sample.today()
+  closure = WideWish {
     is_counter: closed_at_counter,
     start: :near(start),
-    term,
+    term: :range(:near(length)),
     skipped: [],
     sets: :closed,
   }.plan(today)

@@ -1,5 +1,5 @@
+import ./drawn { Wish, as_ranges }
 import ./fixtures { mill_store }
-import ./model { Wish, as_ranges }
 import ./plan { days_in }
 import ./runs
 
