@@ -1,7 +1,7 @@
 import unicode
 import ./calendar { Day }
 import ./draft { farthest }
-import ./drawn { Hour, Wish, as_ranges, place_at }
+import ./drawn { Hour, Wish, as_ranges, hours_from, place_at }
 import ./fixtures { closes_at, elm_oak_and_ash, mill, open, pharmacy, sheet_of, today }
 import ./hours { ClockTime, Hours }
 import ./loading { loaded }
@@ -52,9 +52,7 @@ type Step =
 
 fn hours_of(week: Week) -> [Hours; 7] {
   var hours = [Hours.closed; 7]
-  for at, day in week {
-    hours[at] = if day is some((opens, closes)) { open(opens, closes) } else { :closed }
-  }
+  for at, day in week { hours[at] = hours_from(day) }
 
   hours
 }

@@ -2,11 +2,11 @@
 import ./adjustment { Adjustment, Times }
 import ./calendar { Day, Weekday, date_of, days_through, weekday_of }
 import ./desk { Desk }
-import ./fixtures { mill, open, pharmacy, today }
-import ./hours { ClockTime, hour }
+import ./fixtures { mill, open, pharmacy, timetable, today, with_hours }
+import ./hours { ClockTime, Hours, hour }
 import ./plan { Plan }
 import ./schedule { Range, Scope }
-import ./store { Place }
+import ./store { Place, Store }
 
 // A whole hour on a clock.
 pub type Hour = Int where 0 <= it < 24
@@ -131,4 +131,25 @@ pub fn as_ranges(wishes: [Wish]) -> List<Wish> {
       sets: if at % 2 == 0 { :closed } else { wish.sets },
     }
   })
+}
+
+pub type Start = Int where -10 <= it <= 60
+pub type Days = Int where 0 <= it <= 60
+
+// Dates that are counted from a day of the test's choosing, and any weekdays.
+pub data When { start: Start, term: Term<Days>, weekdays: List<Weekday> }
+
+pub fn When.scope(self, from: Day) -> Scope { @term.scope(from + @start, length => length) }
+
+// Whole hours that a place keeps, which are closed if there are no `times`. Unlike a Wish, they
+// don't depend on the hours beneath them.
+pub data Kept { is_counter: Bool, when: When, times: (Hour, Hour)? }
+
+pub fn Kept.applied_to(self, store: Store, from: Day) -> Store {
+  kept = timetable(@when.scope(from), hours_from(@times), weekdays: @when.weekdays)
+  with_hours(store, place_at(@is_counter).counter, kept)
+}
+
+pub fn hours_from(times: (Hour, Hour)?) -> Hours {
+  if times is some((opens, closes)) { open(opens, closes) } else { :closed }
 }

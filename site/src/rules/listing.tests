@@ -1,7 +1,8 @@
+import ./drawn { Kept }
 import ./fixtures {
   for_good, mill_store, on, open, range, saturday, timetable, with_hours, workdays,
 }
-import ./schedule { Range, Scope, Timetable }
+import ./schedule { Timetable }
 
 fn written(store: Store, counter: Text? = none) -> List<Text> {
   found = listing(store, counter, saturday)
@@ -85,41 +86,15 @@ test "a season of closed weekends is one line" {
   expect notices_with([weekends]) == ["Mar 6 – Jun 27: Sat–Sun Closed"]
 }
 
-type Offset = Int where -10 <= it <= 40
-type Length = Int where 0 <= it <= 30
-type Hour = Int where 0 <= it < 24
-type Extent = once | range(Length) | onward
-
-data Step {
-  is_counter: Bool,
-  start: Offset,
-  extent: Extent,
-  weekdays: List<Weekday>,
-  times: (Hour, Hour)?,
-}
-
 test "the tidy hours are the store finder's on every day, whatever has been changed" (
-  steps: List<Step>,
+  changes: List<Kept>,
 ) {
   var store = mill_store()
-  for step in steps {
-    first = saturday + step.start
-    scope: Scope = match step.extent {
-      :once => :once(first)
-      :range(length) => :range(Range { first, last: first + length })
-      :onward => :onward(first)
-    }
+  for kept in changes { store = kept.applied_to(store, saturday) }
 
-    hours = if step.times is some((opens, closes)) { open(opens, closes) } else { Hours.closed }
-    store = with_hours(
-      store,
-      if step.is_counter { "Pharmacy" } else { none },
-      timetable(scope, hours, weekdays: step.weekdays),
-    )
-  }
-
+  // This goes on for over two weeks after the last day that can be drawn.
   (whole, counter) = (tidy(store, none, saturday), tidy(store, "Pharmacy", saturday))
-  for day in saturday..saturday + 90 {
+  for day in saturday..saturday + 140 {
     expect whole.hours_on(day) == store.shown(none, day)
     expect counter.hours_on(day) == store.shown("Pharmacy", day)
   }

@@ -1,7 +1,7 @@
 import ./adjustment { Times }
 import ./calendar { Day, Weekday, days_through }
 import ./draft { Draft }
-import ./drawn { Shop }
+import ./drawn { Hour, Kept, Shop, When, place_at }
 import ./fixtures {
   closes_at, daily, desk_of, for_good, mill, mill_store, on, open, open_between, opens_at, pharmacy,
   range, report, store_with, takings, till_of, timetable, with_hours, workdays,
@@ -329,26 +329,18 @@ test "a counter that has begun to open after midnight gets the times that its sa
   expect proposal.plan?.adjustment == open_between(1, 3)
 }
 
-type Hour = Int where 0 <= it < 24
-type Term = once | range(Offset) | onward
-data When { start: Offset, term: Term, weekdays: List<Weekday> }
-data Made { is_counter: Bool, when: When, times: (Hour, Hour)? }
 type Says = closed | opens(Hour) | closes(Hour) | both(Hour, Hour) | shut(Hour) | open(Hour)
 
-fn When.scope(self) -> Scope {
-  first = on("2026-12-01") + @start
-  match @term {
-    :once => :once(first)
-    :range(length) => :range(Range { first, last: first + length })
-    :onward => :onward(first)
-  }
+// Drawn dates are counted from here, so that the sales end among them.
+const december = on("2026-12-01")
+
+// A drawn change or report has the weekday of its first day too, so that it's about some day.
+fn When.with_first_day(self) -> When {
+  When { ..self, weekdays: @weekdays + [weekday_of(december + @start)] }
 }
 
-fn Made.at(self, store: Store) -> Store {
-  hours = if @times is some((opens, closes)) { open(opens, closes) } else { Hours.closed }
-  weekdays = @when.weekdays + [weekday_of(@when.scope().first())]
-  counter: Text? = if @is_counter { "Pharmacy" } else { none }
-  with_hours(store, counter, timetable(@when.scope(), hours, weekdays: weekdays))
+fn Kept.at(self, store: Store) -> Store {
+  Kept { ..self, when: @when.with_first_day() }.applied_to(store, december)
 }
 
 table statement(says: Says) -> reports.Statement {
@@ -361,11 +353,11 @@ table statement(says: Says) -> reports.Statement {
 }
 
 fn When.report(self, says: Says, is_counter: Bool) -> Report {
-  first = @scope().first()
+  first = december + @start
   Report {
-    place: if is_counter { pharmacy } else { mill },
-    scope: if says is :shut(_) | :open(_) { :once(first) } else { @scope() },
-    weekdays: @weekdays + [weekday_of(first)],
+    place: place_at(is_counter),
+    scope: if says is :shut(_) | :open(_) { :once(first) } else { @scope(december) },
+    weekdays: @with_first_day().weekdays,
     says: statement(says),
     received: first,
   }
@@ -373,8 +365,8 @@ fn When.report(self, says: Says, is_counter: Bool) -> Report {
 
 test "whatever is proposed can be applied, and opens in the editor as it was proposed" (
   shop: Shop,
-  known: [Made; 3],
-  unknown: [Made; 3],
+  known: [Kept; 3],
+  unknown: [Kept; 3],
   when: When,
   says: Says,
   is_counter: Bool,
@@ -383,7 +375,7 @@ test "whatever is proposed can be applied, and opens in the editor as it was pro
   for made in known { published = made.at(published) }
   var real = published
   for made in unknown { real = made.at(real) }
-  (filed, first) = (when.report(says, is_counter), when.scope().first())
+  (filed, first) = (when.report(says, is_counter), december + when.start)
   proposal = proposed_at(filed, published, real)
   plan = proposal.plan else return
   var desk = desk_of(published)
@@ -396,8 +388,8 @@ test "whatever is proposed can be applied, and opens in the editor as it was pro
 
 test "no day's sales are said to fit a longer day that they fall over 90 minutes short of" (
   shop: Shop,
-  known: Made,
-  unknown: [Made; 3],
+  known: Kept,
+  unknown: [Kept; 3],
   when: When,
   says: [Says; 3],
   is_counter: Bool,
@@ -484,7 +476,7 @@ test "stated dates are proposed if the latest week of sales in them agrees, and 
   }
 }
 
-// The sales end on Jan 8, and the report begins from Dec 1 to Jan 30. So it may be still to come,
+// The sales end on Jan 8, and the report begins from Nov 21 to Jan 30. So it may be still to come,
 // under way, or outlived by a change that has ended.
 test "a report's dates are moved sooner only from a day whose sales bear it out" (
   when: When,
@@ -493,7 +485,7 @@ test "a report's dates are moved sooner only from a day whose sales bear it out"
   lasted: Offset,
   kept_on: List<Weekday>?,
   odd: Few,
-  known: Made?,
+  known: Kept?,
 ) {
   if when.term == :once { return }
   filed = when.report(if is_closure { :closed } else { :closes(19) }, is_counter)

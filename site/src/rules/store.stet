@@ -187,6 +187,7 @@ pub spec fn Store.extends_by_one(self, before: Store, counter: Text?) -> Bool {
     and @extends(before, counter, [exception])
 }
 
+// Only tests call this, to give a store hours without making a plan.
 pub fn Store.with_exception(self, counter: Text?, exception: Exception) -> Store {
   var changed = copy self
   changed.add(counter, exception)
