@@ -44,8 +44,9 @@ erases your work, so use a private window if you want to keep it.
 
 The main rules about the hours are proved, for any store and any change. They say which change
 decides a day, that a change leaves other days alone, that hours after midnight stay with their day,
-that a counter is shut while its store is, and that the tidy hours agree with the full schedule. So
-are the rules for closing and reopening reports, and most of what a load and "Close now" do.
+that a counter is shut while its store is, and that the tidy hours agree with the full schedule.
+Which reports are closed and reopened is proved too, and so is most of what a load and "Close now"
+do.
 
 The proposals are only tested, and haven't been tried on a real chain's sales. The warnings, the
 files, saved work, the hours that a withdrawal leaves and all that the page draws are only tested
