@@ -18,8 +18,8 @@ pub data Warnings { notes: List<Text>, takeover: Day?, replaces: Day? = none }
 // `changed` is the store with the plan.
 pub fn warnings_for(plan: Plan, store: Store, changed: Store, today: Day) -> Warnings {
   var found = limits(plan, store, today)
-  found.notes += times_affected(plan, store, changed, today)
-    + counters_affected(plan, store, changed)
+  found.notes.append(times_affected(plan, store, changed, today))
+  if counters_affected(plan, store, changed) is some(note) { found.notes.push(note) }
   found.replaces = first_replaced(plan, store, changed)
   found
 }
@@ -29,11 +29,16 @@ pub fn limits(plan: Plan, store: Store, today: Day) -> Warnings {
   later = takeovers(plan, store)
   days = days_in(plan.scope, plan.weekdays)
     .filter(day => not store.is_closed_inside(plan.place.counter, plan.scope, day))
-  notes = later.map(change => takeover_text(change, today))
-    + closures_standing(plan, store, today)
-    + exceptions_outranking(plan, store, today)
-    + days_skipped(plan, store, days, today)
-    + counter_cut_short(plan, store, days)
+  var notes = later.map(change => takeover_text(change, today))
+  for note in [
+    closures_standing(plan, store, today),
+    exceptions_outranking(plan, store, today),
+    days_skipped(plan, store, days, today),
+    counter_cut_short(plan, store, days),
+  ] {
+    notes.push(note else continue)
+  }
+
   Warnings { notes, takeover: later.first()?.first }
 }
 
@@ -47,7 +52,7 @@ pub fn row_notes(
   today: Day,
 ) -> List<Text> {
   by_hand = warnings_for(plan, store, changed, today)
-  var notes = by_hand.notes
+  var notes = take by_hand.notes
   if not alters(plan, store, changed) {
     notes.insert(0, "This wouldn't change what the store finder shows yet, but it's kept.")
   }
@@ -83,18 +88,18 @@ fn takeover_text(later: PermanentChange, today: Day) -> Text {
   "“{what}” overrides this from {date_text(later.first, today)}."
 }
 
-fn closures_standing(plan: Plan, store: Store, today: Day) -> List<Text> {
+fn closures_standing(plan: Plan, store: Store, today: Day) -> Text? {
   closed = closed_days_in(store, plan.place.counter, plan.scope, plan.weekdays)
-  if closed.is_empty() { return [] }
-  ["{dates_text(closed, today)} {if closed.size == 1 { "stays" } else { "stay" }} closed."]
+  if closed.is_empty() { return none }
+  "{dates_text(closed, today)} {if closed.size == 1 { "stays" } else { "stay" }} closed."
 }
 
-fn exceptions_outranking(plan: Plan, store: Store, today: Day) -> List<Text> {
+fn exceptions_outranking(plan: Plan, store: Store, today: Day) -> Text? {
   own = store.schedule_of(plan.place.counter)
   outranked = days_in(reach_of(plan, store), plan.weekdays)
     .filter(day => Int(own.layer_on(day)) > Int(plan.scope.layer()))
-  if outranked.is_empty() { return [] }
-  ["A dated exception outranks this on {some_days(outranked, today)}."]
+  if outranked.is_empty() { return none }
+  "A dated exception outranks this on {some_days(outranked, today)}."
 }
 
 // A weekly schedule goes on for good, so it may meet any exception that's been published.
@@ -107,21 +112,21 @@ fn reach_of(plan: Plan, store: Store) -> Scope {
 }
 
 // Here and below, `days` are those of the plan's that no closure keeps from it.
-fn days_skipped(plan: Plan, store: Store, days: [Day], today: Day) -> List<Text> {
+fn days_skipped(plan: Plan, store: Store, days: [Day], today: Day) -> Text? {
   (counter, layer) = (plan.place.counter, plan.scope.layer())
   skipped = days.filter(day => adjusted(store, counter, day, plan.adjustment, layer) is none)
-  if skipped.is_empty() { return [] }
-  ["It needs both times on {some_days(skipped, today)}, which would be left alone."]
+  if skipped.is_empty() { return none }
+  "It needs both times on {some_days(skipped, today)}, which would be left alone."
 }
 
-fn counter_cut_short(plan: Plan, store: Store, days: [Day]) -> List<Text> {
+fn counter_cut_short(plan: Plan, store: Store, days: [Day]) -> Text? {
   (counter, layer) = (plan.place.counter, plan.scope.layer())
   is_cut = counter is not none and days.any(day => {
     adjusted(store, counter, day, plan.adjustment, layer) is some(hours)
       and hours.go_outside(store.shown(none, day, top: layer))
   })
 
-  if is_cut { ["The counter is shown open only while the store is."] } else { [] }
+  if is_cut { "The counter is shown open only while the store is." } else { none }
 }
 
 // Opening at 11 from today would leave no sense in closing at 10 am from next month. That change
@@ -142,19 +147,16 @@ fn times_affected(plan: Plan, store: Store, changed: Store, today: Day) -> List<
   })
 }
 
-fn counters_affected(plan: Plan, store: Store, changed: Store) -> List<Text> {
-  if plan.place.counter is not none { return [] }
+fn counters_affected(plan: Plan, store: Store, changed: Store) -> Text? {
+  if plan.place.counter is not none { return none }
   top = plan.scope.layer()
   names = store.counters.keys().filter(name => {
     plan.scope.days()
       .any(day => store.shown(name, day, top: top) != changed.shown(name, day, top: top))
   })
 
-  if names.is_empty() {
-    []
-  } else {
-    ["This also changes what's shown for {names.join(" and ")}."]
-  }
+  if names.is_empty() { return none }
+  "This also changes what's shown for {names.join(" and ")}."
 }
 
 // The first day on which a range alters the hours that another range gives its place.
